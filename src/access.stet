@@ -1,7 +1,10 @@
 // Who may do what. A handler's first parameter is one of the callers here.
+import json { Json }
 import server/http
+import server/verbs
 
-// Each role may do what the ones before it may.
+// Each role may do what the ones before it may. Anyone can join, as an applicant, who may do
+// nothing.
 pub table Role | rank: Int {
   applicant    | 0
   volunteer    | 1
@@ -10,5 +13,17 @@ pub table Role | rank: Int {
   admin        | 4
 }
 
-// main sets the library's staff role to the coordinator's.
+pub Role is Json
+
+pub fn role_of(rank: Int) -> Role {
+  Role.all.first_where(role => role.rank == rank) else panic("only a Role's rank is ever saved")
+}
+
+// Each of these lets in the higher roles too. main sets the library's staff role to the
+// coordinator's.
+pub type Approved = verbs.HasRole<Text, 1>
 pub type Coordinator = http.Staff<Text>
+
+// An expert can read volunteers' answers, so making them a volunteer again would let them label
+// pictures whose answers they've seen. To take someone's access away, suspend them.
+pub fn may_change_role(from: Role, to: Role) -> Bool { to.rank >= from.rank }

@@ -11,12 +11,14 @@ import server/members
 import server/saved_state
 import ./access { Role }
 import ./accounts
+import ./people
 import ./state { database }
 import ./taxa
 
 fn add_routes(edit router: http.Router<Text>) {
   accounts.add_routes(edit router)
   taxa.add_routes(edit router)
+  people.add_routes(edit router)
   router.health("/healthz", () => true)
 }
 

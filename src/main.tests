@@ -1,6 +1,6 @@
 // Scenes that run the whole server.
 import server/scenarios { kill, start }
-import ./scenes { admin_settings, log_in, sign_up }
+import ./scenes { admin_settings, enroll, log_in, set_role, sign_up }
 
 fn with_server(scene: fn()) { scenarios.run(main, settings: admin_settings, scene) }
 
@@ -8,7 +8,7 @@ test "a coordinator adds groups and species, which survive a crash" with scenari
   with_server(() => {
     admin = log_in("admin")
     deer = `{"id":"deer","name":"Deer","kind":"group"}`
-    expect sign_up("ann").post("/taxa", deer).status() == 403
+    expect enroll(admin, "ann", "expert").client.post("/taxa", deer).status() == 403
     expect admin.post("/taxa", deer).status() == 201
 
     kill()
@@ -16,5 +16,34 @@ test "a coordinator adds groups and species, which survive a crash" with scenari
     expect admin.post("/taxa", deer).status() == 409
     roe = admin.post("/taxa", `{"id":"roe","name":"Roe deer","kind":"species","parent":"deer"}`)
     expect roe.text_at("parent") == "deer"
+  })
+}
+
+test "a role is raised by a coordinator, up to their own, and never lowered" with scenarios {
+  with_server(() => {
+    admin = log_in("admin")
+    (cy, ann) = (enroll(admin, "cy", "coordinator").client, sign_up("ann"))
+    expect set_role(ann.client, ann, "volunteer") == 403
+    expect set_role(cy, ann, "admin") == 403
+    expect set_role(cy, ann, "expert") == 204
+    expect set_role(cy, ann, "volunteer") == 409
+    expect set_role(admin, ann, "applicant") == 409
+
+    first = cy.get("/members?limit=2")
+    expect first.text_at("items.0.role") == "admin"
+    expect cy.get("/members?from={first.text_at("next")}").text_at("items.0.role") == "expert"
+  })
+}
+
+test "a suspended member is shut out until they're reinstated" with scenarios {
+  with_server(() => {
+    admin = log_in("admin")
+    cy = enroll(admin, "cy", "coordinator")
+    expect admin.put("/members/{cy.id}/suspension", "").status() == 204
+    expect cy.client.get("/members").status() == 401
+    expect admin.get("/members").json_at("items.1.is_suspended") == "true"
+
+    expect admin.delete("/members/{cy.id}/suspension").status() == 204
+    expect log_in("cy").get("/members").status() == 200
   })
 }

@@ -1,0 +1,12 @@
+// Lists that are sent a page at a time.
+import json { Json }
+import server/http
+
+pub type PageSize = Int where 1 <= it <= 1_000
+
+// `from` is the previous page's `next`.
+pub data Wanted is http.Query { from: Text = "", limit: PageSize = 100 }
+
+// `next` is null on the last page.
+pub data Page<T> { items: List<T>, next: Text? }
+pub Page<T: Json> is Json { writes_null = true }
