@@ -1,6 +1,6 @@
 // Scenes that run the whole server.
 import server/scenarios { kill, start }
-import ./scenes { admin_settings, enroll, log_in, set_role, sign_up }
+import ./scenes { add_taxa, admin_settings, enroll, log_in, set_role, sign_up }
 
 fn with_server(scene: fn()) { scenarios.run(main, settings: admin_settings, scene) }
 
@@ -45,5 +45,22 @@ test "a suspended member is shut out until they're reinstated" with scenarios {
 
     expect admin.delete("/members/{cy.id}/suspension").status() == 204
     expect log_in("cy").get("/members").status() == 200
+  })
+}
+
+test "volunteers read the list of taxa, and a coordinator keeps the rare list" with scenarios {
+  with_server(() => {
+    admin = log_in("admin")
+    add_taxa(admin)
+    ann = enroll(admin, "ann").client
+    expect sign_up("bo").client.get("/taxa").status() == 403
+    expect ann.get("/taxa").int_at("items.size") == 7
+
+    expect ann.put("/taxa/badger/rare", `{"is_rare":true}`).status() == 403
+    expect admin.put("/taxa/deer/rare", `{"is_rare":true}`).status() == 400
+    expect admin.put("/taxa/yeti/rare", `{"is_rare":true}`).status() == 404
+    expect admin.put("/taxa/badger/rare", `{"is_rare":true}`).status() == 204
+    expect ann.get("/taxa").json_at("items.0")
+      == `{"id":"badger","name":"Badger","kind":"species","is_rare":true}`
   })
 }

@@ -26,3 +26,18 @@ pub fn enroll(admin: TestClient, name: Str, role: Str = "volunteer") -> Person {
   expect set_role(admin, person, role) == 204
   person
 }
+
+// Adds three deer, in a group, and the fox, the badger and the rare wildcat, which are in none.
+pub fn add_taxa(admin: TestClient) {
+  taxa = [
+    `{"id":"deer","name":"Deer","kind":"group"}`,
+    `{"id":"roe","name":"Roe deer","kind":"species","parent":"deer"}`,
+    `{"id":"fallow","name":"Fallow deer","kind":"species","parent":"deer"}`,
+    `{"id":"sika","name":"Sika deer","kind":"species","parent":"deer"}`,
+    `{"id":"fox","name":"Red fox","kind":"species"}`,
+    `{"id":"badger","name":"Badger","kind":"species"}`,
+    `{"id":"wildcat","name":"Wildcat","kind":"species","is_rare":true}`,
+  ]
+
+  for taxon in taxa { expect admin.post("/taxa", taxon).status() == 201 }
+}

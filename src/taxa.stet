@@ -3,7 +3,7 @@ import error
 import json { Json }
 import server/http { Created, Reply, Request, Response }
 import server/verbs { Verbs }
-import ./access { Coordinator }
+import ./access { Approved, Coordinator }
 import ./state { database, State }
 import ./taxonomy { Kind, Taxon, TaxonId, TaxonName }
 
@@ -11,7 +11,11 @@ import ./taxonomy { Kind, Taxon, TaxonId, TaxonName }
 const max_taxa = 1_000
 const max_levels = 10
 
-pub fn add_routes(edit router: http.Router<Text>) { router.write("POST /taxa", create) }
+pub fn add_routes(edit router: http.Router<Text>) {
+  router.read("GET /taxa", list)
+  router.write("POST /taxa", create)
+  router.write("PUT /taxa/:id/rare", set_rare)
+}
 
 data TaxonJson is Json {
   id: TaxonId,
@@ -19,6 +23,19 @@ data TaxonJson is Json {
   kind: Kind,
   parent: TaxonId? = none,
   is_rare: Bool = false,
+}
+
+data TaxaJson is Json { items: List<TaxonJson> }
+
+fn list(_: Approved, request: Request) -> TaxaJson {
+  database.read(request, state => {
+    items = state.taxa.all().to_list().map(((id, taxon)) => {
+      Taxon { name, kind, parent, is_rare } = taxon
+      TaxonJson { id, name, kind, parent, is_rare }
+    })
+
+    TaxaJson { items }
+  })
 }
 
 fn create(caller: Coordinator, request: Request, new: TaxonJson) -> Response {
@@ -44,4 +61,15 @@ fn add(edit state: State, id: Str, take taxon: Taxon) {
   }
 
   state.taxa.insert(id, taxon)
+}
+
+data Rarity is Json { is_rare: Bool }
+
+fn set_rare(caller: Coordinator, request: Request, id: Str, rarity: Rarity) -> Response {
+  database.write(request, caller, (state, _) => {
+    taxon = error.found(state.taxa.get(id))
+    error.check(taxon.kind is :species, "only a species can be rare")
+    state.taxa.put(id, Taxon { ..taxon, is_rare: rarity.is_rare })
+    http.empty(204)
+  })
 }
