@@ -22,6 +22,7 @@ pub fn role_of(rank: Int) -> Role {
 // Each of these lets in the higher roles too. main sets the library's staff role to the
 // coordinator's.
 pub type Approved = verbs.HasRole<Text, 1>
+pub type Expert = verbs.HasRole<Text, 2>
 pub type Coordinator = http.Staff<Text>
 
 // An expert can read volunteers' answers, so making them a volunteer again would let them label

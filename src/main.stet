@@ -12,6 +12,7 @@ import server/saved_state
 import ./access { Role }
 import ./accounts
 import ./people
+import ./pictures
 import ./state { database }
 import ./taxa
 
@@ -19,6 +20,7 @@ fn add_routes(edit router: http.Router<Text>) {
   accounts.add_routes(edit router)
   taxa.add_routes(edit router)
   people.add_routes(edit router)
+  pictures.add_routes(edit router)
   router.health("/healthz", () => true)
 }
 

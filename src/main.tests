@@ -1,6 +1,6 @@
 // Scenes that run the whole server.
 import server/scenarios { kill, start }
-import ./scenes { add_taxa, admin_settings, enroll, log_in, set_role, sign_up }
+import ./scenes { add_picture, add_taxa, admin_settings, enroll, log_in, set_role, sign_up }
 
 fn with_server(scene: fn()) { scenarios.run(main, settings: admin_settings, scene) }
 
@@ -62,5 +62,33 @@ test "volunteers read the list of taxa, and a coordinator keeps the rare list" w
     expect admin.put("/taxa/badger/rare", `{"is_rare":true}`).status() == 204
     expect ann.get("/taxa").json_at("items.0")
       == `{"id":"badger","name":"Badger","kind":"species","is_rare":true}`
+  })
+}
+
+test "experts see the pictures, and volunteers don't" with scenarios {
+  with_server(() => {
+    admin = log_in("admin")
+    add_taxa(admin)
+    (eve, ann) = (enroll(admin, "eve", "expert").client, enroll(admin, "ann").client)
+    known = add_picture(admin, "a.jpg", "fox")
+    new = `{"pictures":[{"image":"b.jpg","camera":"Oak","taken_at":"2027-01-02T03:04:05Z"}]}`
+    expect admin.post("/pictures", new).status() == 201
+
+    expect eve.get("/pictures/{known}").text_at("taxon") == "fox"
+    expect eve.get("/pictures").int_at("items.size") == 2
+    waiting = eve.get("/pictures?status=waiting")
+    expect waiting.int_at("items.size") == 1 and waiting.text_at("items.0.camera") == "Oak"
+    expect ann.get("/pictures").status() == 403 and ann.get("/pictures/{known}").status() == 403
+  })
+}
+
+test "a batch with a repeated image or an unknown species adds nothing" with scenarios {
+  with_server(() => {
+    admin = log_in("admin")
+    repeated = admin.post("/pictures", `{"pictures":[{"image":"a.jpg"},{"image":"a.jpg"}]}`)
+    expect repeated.status() == 409 and repeated.text_at("field") == "pictures[1].image"
+    unknown = `{"pictures":[{"image":"a.jpg"},{"image":"b.jpg","identified_as":"yeti"}]}`
+    expect admin.post("/pictures", unknown).status() == 400
+    expect admin.get("/pictures").int_at("items.size") == 0
   })
 }

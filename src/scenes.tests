@@ -41,3 +41,10 @@ pub fn add_taxa(admin: TestClient) {
 
   for taxon in taxa { expect admin.post("/taxa", taxon).status() == 201 }
 }
+
+// Adds a picture and returns its id. With `species`, it's a known picture.
+pub fn add_picture(admin: TestClient, image: Str, species: Str? = none) -> Text {
+  var picture = json.object().put("image", image)
+  if species is some(id) { picture = picture.put("identified_as", id) }
+  admin.post("/pictures", `{"pictures":[` + picture.finish() + "]}").text_at("ids.0")
+}

@@ -1,9 +1,14 @@
 // The stored data, and the rules that every change to it has to follow.
 import server/saved_state { Tx }
 import server/store
+import ./picture { Picture, PictureIndexes }
 import ./taxonomy { Taxon }
 
-pub type State { pub taxa: store.Table<Text, Taxon> = store.Table() }
+pub type State {
+  pub taxa: store.Table<Text, Taxon> = store.Table(),
+  pub pictures: store.Table<Text, Picture, store.InMemory, PictureIndexes> = store.Table(),
+}
+
 pub State is store.Tables
 
 pub const database = saved_state.Database<State>.new()
@@ -13,7 +18,7 @@ pub State is saved_state.Stored {
 
   // This runs after every change. If a rule is broken, nothing is saved.
   fn rules(before: State, after: State, edit tx: Tx) {
-    State { taxa } = after
+    State { taxa, pictures: _ } = after
 
     // Otherwise "settled as deer" could come to mean something else.
     taxa_stay = taxa.all_changes(before.taxa, (_, was, now) => {
