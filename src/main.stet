@@ -13,6 +13,7 @@ import ./access { Role }
 import ./accounts
 import ./people
 import ./pictures
+import ./rounds
 import ./state { database }
 import ./taxa
 
@@ -21,6 +22,7 @@ fn add_routes(edit router: http.Router<Text>) {
   taxa.add_routes(edit router)
   people.add_routes(edit router)
   pictures.add_routes(edit router)
+  rounds.add_routes(edit router)
   router.health("/healthz", () => true)
 }
 

@@ -1,4 +1,5 @@
 // Scenes that run the whole server.
+import tasks
 import server/scenarios { kill, start }
 import ./scenes { add_picture, add_taxa, admin_settings, enroll, log_in, set_role, sign_up }
 
@@ -90,5 +91,22 @@ test "a batch with a repeated image or an unknown species adds nothing" with sce
     unknown = `{"pictures":[{"image":"a.jpg"},{"image":"b.jpg","identified_as":"yeti"}]}`
     expect admin.post("/pictures", unknown).status() == 400
     expect admin.get("/pictures").int_at("items.size") == 0
+  })
+}
+
+test "one round is open at a time" with scenarios {
+  with_server(() => {
+    admin = log_in("admin")
+    add_taxa(admin)
+    _ = (add_picture(admin, "a.jpg", "fox"), add_picture(admin, "b.jpg"))
+    expect admin.post("/rounds", `{"policy":{"threshold_percent":50}}`).status() == 400
+
+    opening = `{"policy":{"threshold_percent":90}}`
+    statuses =
+      simulate(only: [], () => tasks.map_index(2, _ => admin.post("/rounds", opening).status()))
+    expect statuses.sorted() == [201, 409]
+    expect admin.get("/rounds").int_at("items.size") == 1
+    expect admin.get("/rounds/1").int_at("policy.threshold_percent") == 90
+    expect enroll(admin, "ann").client.get("/rounds/1").status() == 403
   })
 }

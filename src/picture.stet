@@ -1,5 +1,6 @@
 // A picture's record, and how far it has got.
 import json { Json }
+import sha256
 import server/store
 import ./taxonomy { Kind }
 
@@ -22,6 +23,12 @@ pub data Picture {
   camera: Camera? = none,
   taken_at: Moment? = none,
   stage: Stage = :waiting,
+  rounds: Size = 0,  // how many it has been through
+}
+
+// The species of a known picture, which is one that volunteers' answers can be marked against.
+pub fn Picture.known_species(self) -> Text? {
+  if @stage is :identified(found) and found.kind is :species { found.taxon } else { none }
 }
 
 pub fn Picture.status(self) -> Status {
@@ -31,11 +38,19 @@ pub fn Picture.status(self) -> Status {
   }
 }
 
-pub data PictureIndexes { image: store.Index<Text>, status: store.Index<Text> }
+pub data PictureIndexes {
+  image: store.Index<Text>,
+  status: store.Index<Text>,
+  known: store.Index<(Int, [u8; 32])>,  // the order in which known pictures are mixed in
+}
 
 pub PictureIndexes is store.Indexes<Text, Picture> {
-  fn add_keys(edit self, _id: Text, picture: Picture) {
+  fn add_keys(edit self, id: Text, picture: Picture) {
     @image.add_unique(picture.image)  // With two records, it could be labelled twice.
     @status.add(picture.status().name)
+
+    // The least used come first. The hash breaks ties, or pictures that were added a species at a
+    // time would be mixed in a species at a time.
+    if picture.known_species() is not none { @known.add((picture.rounds, sha256.sha256(id))) }
   }
 }

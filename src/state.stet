@@ -2,14 +2,20 @@
 import server/saved_state { Tx }
 import server/store
 import ./picture { Picture, PictureIndexes }
+import ./round { Round, Slot, SlotKey }
 import ./taxonomy { Taxon }
 
 pub type State {
   pub taxa: store.Table<Text, Taxon> = store.Table(),
   pub pictures: store.Table<Text, Picture, store.InMemory, PictureIndexes> = store.Table(),
+  pub rounds: store.Table<Int, Round> = store.Table(),  // numbered from 1
+  pub slots: store.Table<SlotKey, Slot> = store.Table(),
 }
 
 pub State is store.Tables
+
+// The only round that may not have closed yet, or 0 if there are none.
+pub fn State.latest_round(self) -> Int { @rounds.size() }
 
 pub const database = saved_state.Database<State>.new()
 
@@ -18,7 +24,7 @@ pub State is saved_state.Stored {
 
   // This runs after every change. If a rule is broken, nothing is saved.
   fn rules(before: State, after: State, edit tx: Tx) {
-    State { taxa, pictures: _ } = after
+    State { taxa, pictures: _, rounds: _, slots: _ } = after
 
     // Otherwise "settled as deer" could come to mean something else.
     taxa_stay = taxa.all_changes(before.taxa, (_, was, now) => {

@@ -1,0 +1,94 @@
+// The routes that open a round and follow it.
+import error
+import json { Json }
+import random
+import server/http { Created, Reply, Request, Response }
+import server/verbs { Verbs }
+import ./access { Coordinator, Expert }
+import ./paging { Page, Wanted }
+import ./picture { Status }
+import ./round { Policy, Round, Slot }
+import ./state { database, State }
+
+pub fn add_routes(edit router: http.Router<Text>) {
+  router.write("POST /rounds", create)
+  router.read("GET /rounds", list)
+  router.read("GET /rounds/:number", show)
+}
+
+data RoundJson is Json {
+  number: Int,
+  status: Text,
+  opened_at: Moment,
+  size: Int,
+  known: Int,
+  policy: Policy,
+}
+
+fn round_json(number: Int, round: Round) -> RoundJson {
+  Round { opened_at, size, known, policy, .. } = round
+  status = match round.phase {
+    :open => "open"
+    :closed => "closed"
+  }
+
+  RoundJson { number, status, opened_at, size, known, policy }
+}
+
+fn list(_: Expert, request: Request, wanted: Wanted) -> Page<RoundJson> {
+  database.read(request, state => {
+    newest_first = state.rounds.all().reversed()
+    page =
+      newest_first.page(wanted.from, wanted.limit, (number, round) => round_json(number, round))
+    Page { items: page.items, next: page.next }
+  })
+}
+
+fn show(_: Expert, request: Request, number: Int) -> RoundJson {
+  database.read(request, state => round_json(number, error.found(state.rounds.get(number))))
+}
+
+// A round is opened in one change, which other writers wait for.
+type PictureCount = Int where 1 <= it <= 10_000
+
+// The most pictures to take of each kind. By default, there's a known one for every ten others.
+pub data NewRound is Json {
+  waiting: PictureCount = 1_000,
+  known: PictureCount? = none,
+  policy: Policy = Policy {},
+}
+
+fn create(caller: Coordinator, request: Request, new: NewRound) -> Response {
+  database.write(request, caller, (state, tx) => {
+    (number, round) = open(edit state, new, tx.now)
+    Created(round_json(number, round)).respond()
+  })
+}
+
+pub fn open(edit state: State, new: NewRound, now: Moment) -> (Int, Round) {
+  number = state.latest_round() + 1
+  if state.rounds.get(number - 1) is some(previous) and previous.phase is not :closed {
+    fail error.conflict("the last round hasn't closed", code: "round_in_progress")
+  }
+
+  // These come oldest first, which puts returned pictures ahead of new ones.
+  waiting =
+    state.pictures.all_with_key(it => it.status, Status.waiting.name).limit(new.waiting).keys()
+  if waiting.is_empty() {
+    fail error.conflict("no picture is waiting", code: "nothing_waiting")
+  }
+
+  known =
+    state.pictures.all_by(it => it.known).limit(new.known else waiting.size.ceil_div(10)).keys()
+  if known.is_empty() {
+    fail error.conflict("no picture has been identified as a species", code: "nothing_known")
+  }
+
+  var pictures = waiting + known, rng = random.new(Random.below(Int.max_value()))
+  rng.shuffle(edit pictures)
+  for slot, picture in pictures { state.slots.put((number, slot), Slot { picture }) }
+
+  round = Round { policy: new.policy, opened_at: now, size: pictures.size, known: known.size }
+  state.rounds.insert(number, round)
+  (number, round)
+}
