@@ -1,10 +1,12 @@
 // Who may do what. A handler's first parameter is one of the callers here.
+import error
 import json { Json }
 import server/http
+import server/saved_state { Tx }
 import server/verbs
 
-// Each role may do what the ones before it may. Anyone can join, as an applicant, who may do
-// nothing.
+// Each role may do what the ones before it may, except that only a volunteer labels. Anyone can
+// join, as an applicant, who may do nothing.
 pub table Role | rank: Int {
   applicant    | 0
   volunteer    | 1
@@ -24,6 +26,18 @@ pub fn role_of(rank: Int) -> Role {
 pub type Approved = verbs.HasRole<Text, 1>
 pub type Expert = verbs.HasRole<Text, 2>
 pub type Coordinator = http.Staff<Text>
+
+// The id of the volunteer whom this change is for. Their role is read again here, since they may
+// have been promoted, and have read some answers, while the request was on its way.
+pub fn labeller(tx: Tx) -> Text {
+  claim if succeeds { result == tx.user_id }
+
+  if tx.members.get(tx.user_id)?.role != Role.volunteer.rank {
+    fail error.forbidden("those who can read answers don't label", code: "not_a_volunteer")
+  }
+
+  tx.user_id
+}
 
 // An expert can read volunteers' answers, so making them a volunteer again would let them label
 // pictures whose answers they've seen. To take someone's access away, suspend them.

@@ -11,6 +11,7 @@ import server/members
 import server/saved_state
 import ./access { Role }
 import ./accounts
+import ./labelling
 import ./people
 import ./pictures
 import ./rounds
@@ -23,6 +24,7 @@ fn add_routes(edit router: http.Router<Text>) {
   people.add_routes(edit router)
   pictures.add_routes(edit router)
   rounds.add_routes(edit router)
+  labelling.add_routes(edit router)
   router.health("/healthz", () => true)
 }
 

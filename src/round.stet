@@ -1,5 +1,6 @@
 // A round, and the pictures in it.
 import json { Json }
+import server/store
 
 // It's over half, so the groups that reach it all lie inside one another, and one is the narrowest.
 pub type Threshold = Int where 51 <= it <= 99
@@ -18,11 +19,25 @@ pub data Policy is Json {
 pub type Phase = open | closed
 
 // `size` counts all of its pictures, and `known` those that were mixed in.
-pub data Round { policy: Policy, opened_at: Moment, size: Size, known: Size, phase: Phase = :open }
+pub data Round {
+  policy: Policy,
+  opened_at: Moment,
+  size: Size,
+  known: Size,
+  phase: Phase = :open,
+  answers: Size = 0,  // including passes
+}
 
 // A picture's place in a round. Slots are numbered at random, and are all that volunteers are given
 // to name a picture by, since its id would show how old it is.
-pub data Slot { picture: Text }
+pub data Slot { picture: Text, dealt: Size = 0 }
 
 // A round's number and a slot's.
 pub type SlotKey = (Int, Int)
+
+// `queue` has each round's slots in the order that they're dealt.
+pub data SlotIndexes { queue: store.Index<(Int, Int)> }
+
+pub SlotIndexes is store.Indexes<SlotKey, Slot> {
+  fn add_keys(edit self, key: SlotKey, slot: Slot) { @queue.add((key.0, slot.dealt)) }
+}

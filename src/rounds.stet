@@ -22,17 +22,18 @@ data RoundJson is Json {
   opened_at: Moment,
   size: Int,
   known: Int,
+  answers: Int,
   policy: Policy,
 }
 
 fn round_json(number: Int, round: Round) -> RoundJson {
-  Round { opened_at, size, known, policy, .. } = round
+  Round { opened_at, size, known, answers, policy, .. } = round
   status = match round.phase {
     :open => "open"
     :closed => "closed"
   }
 
-  RoundJson { number, status, opened_at, size, known, policy }
+  RoundJson { number, status, opened_at, size, known, answers, policy }
 }
 
 fn list(_: Expert, request: Request, wanted: Wanted) -> Page<RoundJson> {

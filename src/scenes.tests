@@ -1,7 +1,7 @@
 // Steps that the scenario tests share. They run the real server on a simulated network, disk and
 // clock.
 import json
-import server/scenarios { TestClient, anonymous, as_user }
+import server/scenarios { Reply, TestClient, anonymous, as_user }
 
 pub const admin_settings: List<Text> = ["ADMIN_NAME=admin", "ADMIN_PASSWORD=admin password"]
 
@@ -47,4 +47,34 @@ pub fn add_picture(admin: TestClient, image: Str, species: Str? = none) -> Text 
   var picture = json.object().put("image", image)
   if species is some(id) { picture = picture.put("identified_as", id) }
   admin.post("/pictures", `{"pictures":[` + picture.finish() + "]}").text_at("ids.0")
+}
+
+pub fn open_round(admin: TestClient, body: Str = `{}`) -> Int {
+  admin.post("/rounds", body).int_at("number")
+}
+
+// Answers an assignment with a species, or passes on it.
+pub fn answer(volunteer: TestClient, assignment: Reply, species: Text?) -> Reply {
+  body =
+    json.object().put("round", assignment.int_at("round")).put("slot", assignment.int_at("slot"))
+  volunteer.post("/answers", body.put("species", species).finish())
+}
+
+// Labels all that the volunteer is dealt, and returns those images.
+pub fn label_all(volunteer: TestClient, choose: fn(Str) -> Text?) -> List<Text> {
+  var images = List<Text>()
+  loop {
+    assignment = volunteer.post("/assignments", "")
+    if assignment.status() == 204 { return images }
+    image = assignment.text_at("image")
+    expect answer(volunteer, assignment, choose(image)).status() == 204
+    images.push(image)
+  }
+}
+
+// Adds the taxa, known.jpg, which shows a fox, and new.jpg. Returns the id of new.jpg.
+pub fn add_two_pictures(admin: TestClient) -> Text {
+  add_taxa(admin)
+  _ = add_picture(admin, "known.jpg", "fox")
+  add_picture(admin, "new.jpg")
 }

@@ -1,21 +1,29 @@
 // The stored data, and the rules that every change to it has to follow.
 import server/saved_state { Tx }
 import server/store
+import ./answers { Answers }
 import ./picture { Picture, PictureIndexes }
-import ./round { Round, Slot, SlotKey }
+import ./round { Round, Slot, SlotIndexes, SlotKey }
 import ./taxonomy { Taxon }
 
 pub type State {
   pub taxa: store.Table<Text, Taxon> = store.Table(),
   pub pictures: store.Table<Text, Picture, store.InMemory, PictureIndexes> = store.Table(),
   pub rounds: store.Table<Int, Round> = store.Table(),  // numbered from 1
-  pub slots: store.Table<SlotKey, Slot> = store.Table(),
+  pub slots: store.Table<SlotKey, Slot, store.InMemory, SlotIndexes> = store.Table(),
+  pub hands: store.Table<Text, SlotKey> = store.Table(),  // what each volunteer has yet to answer
+  pub answers: Answers = Answers.new(),
 }
 
 pub State is store.Tables
 
 // The only round that may not have closed yet, or 0 if there are none.
 pub fn State.latest_round(self) -> Int { @rounds.size() }
+
+// These follow a reference from another row. Nothing that's referred to is ever removed.
+pub fn State.picture(self, id: Str) -> Picture { @pictures.get(id) else panic("a picture is gone") }
+pub fn State.round(self, number: Int) -> Round { @rounds.get(number) else panic("a round is gone") }
+pub fn State.slot(self, key: SlotKey) -> Slot { @slots.get(key) else panic("a slot is gone") }
 
 pub const database = saved_state.Database<State>.new()
 
@@ -24,7 +32,7 @@ pub State is saved_state.Stored {
 
   // This runs after every change. If a rule is broken, nothing is saved.
   fn rules(before: State, after: State, edit tx: Tx) {
-    State { taxa, pictures: _, rounds: _, slots: _ } = after
+    State { taxa, pictures: _, rounds, slots: _, hands: _, answers } = after
 
     // Otherwise "settled as deer" could come to mean something else.
     taxa_stay = taxa.all_changes(before.taxa, (_, was, now) => {
@@ -32,5 +40,17 @@ pub State is saved_state.Stored {
     })
 
     tx.guard_rule("a taxon is never moved or removed", taxa_stay)
+
+    tx.guard_rule("an answer is never changed or removed", answers.keeps_all_of(before.answers))
+
+    own_answers = answers.are_new_only_from(before.answers, tx.user_id, before.rounds)
+    tx.guard_rule("a volunteer answers for themselves, in an open round", own_answers)
+
+    // Otherwise answers could be read, and then more be given.
+    never_reopened = rounds.all_changes(before.rounds, (_, was, now) => {
+      was is none or was?.phase == :open or (now is some(round) and round.phase is not :open)
+    })
+
+    tx.guard_rule("a round never reopens", never_reopened)
   }
 }

@@ -1,11 +1,23 @@
 // These tests break each rule in `State.rules` on purpose. The routes never do, so nothing else
 // would notice if a rule were weakened or removed.
 
+import ./answers { Answer }
+import ./round { Phase, Policy }
+
 const fox = Taxon { name: "Fox", kind: :species }
+
+fn round_in(phase: Phase) -> Round {
+  Round { policy: Policy {}, opened_at: Moment.epoch(), size: 1, known: 0, phase }
+}
+
+fn says_fox(round: Int) -> Answer { Answer { round, slot: 0, species: "fox" } }
 
 fn sample() -> State {
   var state = State {}
   state.taxa.put("fox", fox)
+  state.rounds.put(1, round_in(:closed))
+  state.rounds.put(2, round_in(:open))
+  state.answers.put("old", "ann", says_fox(1))
   state
 }
 
@@ -24,4 +36,30 @@ test "a taxon is never moved or removed" {
     == rule
   expect broken_by(sample(), state => state.taxa.put("fox", Taxon { ..fox, kind: :group })) == rule
   expect broken_by(sample(), state => state.taxa.remove("fox")) == rule
+}
+
+test "an answer is never changed or removed" {
+  rule = "an answer is never changed or removed"
+  expect broken_by(sample(), state => state.answers.put("old", "ann", says_fox(2))) == rule
+  expect broken_by(sample(), state => { state.answers = Answers.new() }) == rule
+}
+
+test "a volunteer answers for themselves, in an open round" {
+  rule = "a volunteer answers for themselves, in an open round"
+  expect broken_by(sample(), state => state.answers.put("new", "ann", says_fox(2))) == ""
+  expect broken_by(sample(), state => state.answers.put("new", "bo", says_fox(2))) == rule
+  expect broken_by(sample(), state => state.answers.put("new", "ann", says_fox(each(1, 3)))) == rule
+}
+
+test "a round never reopens" {
+  expect broken_by(sample(), state => state.rounds.put(2, round_in(:closed))) == ""
+  expect broken_by(sample(), state => state.rounds.put(1, round_in(:open)))
+    == "a round never reopens"
+  expect broken_by(sample(), state => state.rounds.remove(1)) == "a round never reopens"
+}
+
+test "an answer is sealed while its round is open" {
+  var state = sample()
+  state.answers.put("old", "bo", says_fox(2))
+  expect state.answers.unsealed("old", state.rounds).map(given => given.volunteer) == ["ann"]
 }

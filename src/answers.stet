@@ -1,0 +1,55 @@
+// Volunteers' answers. The table is private, so what an answer says can only be read through
+// `unsealed`.
+import server/store
+import ./round { Round }
+
+// `species` is none if the volunteer passed.
+pub data Answer { round: Int, slot: Int, species: Text? }
+
+// The key is the picture and the volunteer, so there's no room for a second answer.
+pub type Answers { rows: store.Table<(Text, Text), Answer> = store.Table() }
+pub Answers is store.Tables
+
+pub fn Answers.new() -> Answers { Answers {} }
+
+pub fn Answers.has(self, picture: Str, volunteer: Str) -> Bool { @rows.has((picture, volunteer)) }
+
+pub fn Answers.put(edit self, picture: Str, volunteer: Str, take answer: Answer) {
+  @rows.put((picture, volunteer), answer)
+}
+
+pub data Given { volunteer: Text, answer: Answer }
+
+// A picture's answers from the rounds that nobody can answer in any more.
+pub fn Answers.unsealed(self, picture: Str, rounds: store.Table<Int, Round>) -> List<Given> {
+  claim every given in result {
+    rounds.row(given.answer.round) is some(round) and round.phase is not :open
+  }
+
+  var unsealed = List<Given>()
+  for row in @rows.all().under(picture) {
+    answer = row.value()
+    if rounds.get(answer.round) is some(round) and round.phase is not :open {
+      unsealed.push(Given { volunteer: row.key().1, answer })
+    }
+  }
+
+  unsealed
+}
+
+// These two are for `State.rules`.
+
+pub fn Answers.keeps_all_of(self, before: Answers) -> Bool {
+  @rows.all_old_rows(before.rows, _ => false)
+}
+
+pub fn Answers.are_new_only_from(
+  self,
+  before: Answers,
+  volunteer: Str,
+  rounds: store.Table<Int, Round>,
+) -> Bool {
+  @rows.all_changes(before.rows, ((_, author), _, answer) => {
+    author == volunteer and answer is some(given) and rounds.get(given.round)?.phase == :open
+  })
+}

@@ -1,0 +1,86 @@
+// The routes by which a volunteer is dealt a picture and answers. Nothing here may depend on
+// whether a picture is a known one, or on what anyone else has answered.
+import error
+import json { Json }
+import server/http { Request, Response }
+import server/verbs { Verbs }
+import ./access { Approved }
+import ./answers { Answer }
+import ./round { Round, SlotKey }
+import ./state { database, State }
+import ./taxonomy { TaxonId }
+
+pub fn add_routes(edit router: http.Router<Text>) {
+  router.write("POST /assignments", next_picture)
+  router.write("POST /answers", give_answer)
+}
+
+data Assignment is Json { round: Int, slot: Int, image: Text }
+
+fn next_picture(approved: Approved, request: Request) -> Response {
+  database.write(request, approved.caller, (state, tx) => {
+    key = deal(edit state, access.labeller(tx)) else return http.empty(204)
+    image = state.picture(state.slot(key).picture).image
+    http.json_of(200, Assignment { round: key.0, slot: key.1, image })
+  })
+}
+
+// A volunteer holds one picture at a time, and is given the same one until they answer or pass, so
+// they can't shop around. Returns none if there's nothing for them to label.
+pub fn deal(edit state: State, volunteer: Str) -> SlotKey? {
+  number = state.latest_round()
+  round = try state.rounds.get(number)
+  if round.phase is not :open { return none }
+  if state.hands.get(volunteer) is some(held) and held.0 == number { return held }
+
+  key = try least_dealt(state, number, round, volunteer)
+  _ = state.slots.update(key, slot => { slot.dealt += 1 })
+  state.hands.put(volunteer, key)
+  key
+}
+
+fn least_dealt(state: State, number: Int, round: Round, volunteer: Str) -> SlotKey? {
+  queue = state.slots.all_by(it => it.queue).under(number)
+  for row in queue.before((number, round.policy.answers_per_picture)) {
+    if not state.answers.has(row.value().picture, volunteer) { return row.key() }
+  }
+
+  none
+}
+
+// `species` has to be sent, so that a client can't pass by mistake. A null is a pass.
+data NewAnswer is Json { round: Int, slot: Int, species: TaxonId?? }
+
+fn give_answer(approved: Approved, request: Request, new: NewAnswer) -> Response {
+  species = error.check_field("species", new.species, "is needed, and is null for a pass")
+  database.write(request, approved.caller, (state, tx) => {
+    answer(edit state, access.labeller(tx), (new.round, new.slot), species)
+    http.empty(204)
+  })
+}
+
+pub fn answer(edit state: State, volunteer: Str, key: SlotKey, species: Text?) {
+  (number, slot) = key
+  if state.hands.get(volunteer) != key {
+    fail error.conflict("that isn't the picture that you're to label", code: "not_assigned")
+  }
+
+  var round = state.round(number)
+  if round.phase is not :open {
+    fail error.conflict("that round is over", code: "round_over")
+  }
+
+  if species is some(id) and state.taxa.get(id)?.kind != :species {
+    fail error.with_field(error.bad_request("isn't a species on the list"), "species")
+  }
+
+  picture = state.slot(key).picture
+  if state.answers.has(picture, volunteer) {
+    panic("nobody is dealt a picture that they've labelled")
+  }
+
+  state.answers.put(picture, volunteer, Answer { round: number, slot, species })
+  state.hands.remove(volunteer)
+  round.answers += 1
+  state.rounds.put(number, round)
+}
