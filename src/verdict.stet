@@ -1,0 +1,113 @@
+// Decides what becomes of a picture, once its answers have been weighed.
+import json { Json }
+import ./round { Policy, Threshold }
+import ./taxonomy { Branch }
+import ./weighing { Weight }
+
+pub data Settlement { taxon: Text, confidence_percent: Int }
+
+// Why a picture goes to an expert. It's `rare_result` if the answers point to a rare species that
+// nobody named, as they can when the volunteers are known to mistake it for another.
+pub type Reason = rare_report | rare_result | undecided
+pub Reason is Json
+
+pub type Verdict = settled(Settlement) | returned | referred(Reason)
+
+// `reports` has the species of each answer that wasn't a pass, and `weights` is what they came to.
+// `rounds` includes the one that's closing.
+pub data Case { reports: List<Text>, weights: List<Weight>, rounds: Int }
+
+pub fn decide(case: Case, branches: [Branch], rare: Set<Text>, policy: Policy) -> Verdict {
+  spec is_rare_reported = any species in case.reports { rare.has(species) }
+  spec can_settle = case.reports.size >= policy.min_answers
+    and any branch in branches { reaches(branch, case.weights, policy.threshold_percent) }
+
+  claim (result is :referred(:rare_report)) == is_rare_reported
+  claim (result is :settled(_) | :referred(:rare_result)) == (can_settle and not is_rare_reported)
+  claim if result is :settled(settlement) {
+    any branch in branches {
+      branch.id == settlement.taxon
+        and is_narrowest(branch, branches, case.weights, policy.threshold_percent)
+    }
+  }
+
+  claim if result is :referred(:rare_result) {
+    any branch in branches {
+      rare.has(branch.id) and is_narrowest(branch, branches, case.weights, policy.threshold_percent)
+    }
+  }
+
+  // The harms: a coin toss is published as a result, a rare animal is recorded with no expert's
+  // word for it, a picture goes round for ever, or an expert is called in too soon.
+  claim if result is :settled(settlement) { settlement.confidence_percent > 50 }
+  claim if result is :settled(settlement) { not rare.has(settlement.taxon) }
+  claim if result is :returned { case.rounds < policy.max_rounds }
+  claim if result is :referred(:undecided) { case.rounds >= policy.max_rounds }
+
+  if case.reports.any(species => rare.has(species)) { return :referred(:rare_report) }
+
+  if case.reports.size >= policy.min_answers
+      and narrowest(branches, case.weights, policy.threshold_percent) is some(settlement) {
+    return if rare.has(settlement.taxon) { :referred(:rare_result) } else { :settled(settlement) }
+  }
+
+  if case.rounds >= policy.max_rounds { :referred(:undecided) } else { :returned }
+}
+
+spec fn reaches(branch: Branch, weights: [Weight], threshold: Int) -> Bool {
+  held = branch.species.sum(species => weights.get(species) else 0)
+  weights.sum() > 0 and 100 * held >= threshold * weights.sum()
+}
+
+spec fn is_narrowest(
+  branch: Branch,
+  branches: [Branch],
+  weights: [Weight],
+  threshold: Int,
+) -> Bool {
+  reaches(branch, weights, threshold) and every other in branches {
+    if reaches(other, weights, threshold) {
+      other.species.size > branch.species.size
+        or (other.species.size == branch.species.size and other.depth <= branch.depth)
+    }
+  }
+}
+
+fn narrowest(branches: [Branch], weights: [Weight], threshold: Threshold) -> Settlement? {
+  claim (result is not none) == any branch in branches { reaches(branch, weights, threshold) }
+  claim if result is some(settlement) {
+    settlement.confidence_percent >= threshold and any branch in branches {
+      branch.id == settlement.taxon and is_narrowest(branch, branches, weights, threshold)
+    }
+  }
+
+  total = weights.sum()
+  if total == 0 { return none }
+
+  var best: Size? = none
+  for at, branch in branches {
+    invariant match best {
+      some(so_far) =>
+        so_far < at and is_narrowest(branches[so_far], branches[..at], weights, threshold)
+      none => every earlier in branches[..at] { not reaches(earlier, weights, threshold) }
+    }
+
+    if 100 * weight_of(branch, weights) < threshold * total { continue }
+    if best is some(other) and not is_narrower(branch, branches[other]) { continue }
+    best = at
+  }
+
+  branch = branches[try best]
+  Settlement { taxon: branch.id, confidence_percent: 100 * weight_of(branch, weights) / total }
+}
+
+fn weight_of(branch: Branch, weights: [Weight]) -> Int {
+  claim result == branch.species.sum(species => weights.get(species) else 0)
+
+  branch.species.sum(species => weights[species])
+}
+
+// Depth tells a group from the only taxon in it.
+fn is_narrower(branch: Branch, other: Branch) -> Bool {
+  (branch.species.size, -branch.depth) < (other.species.size, -other.depth)
+}
