@@ -1,7 +1,7 @@
 // Volunteers' answers. The table is private, so what an answer says can only be read through
 // `unsealed`.
 import server/store
-import ./round { Round }
+import ./round { Rounds }
 
 // `species` is none if the volunteer passed.
 pub data Answer { round: Int, slot: Int, species: Text? }
@@ -21,7 +21,7 @@ pub fn Answers.put(edit self, picture: Str, volunteer: Str, take answer: Answer)
 pub data Given { volunteer: Text, answer: Answer }
 
 // A picture's answers from the rounds that nobody can answer in any more.
-pub fn Answers.unsealed(self, picture: Str, rounds: store.Table<Int, Round>) -> List<Given> {
+pub fn Answers.unsealed(self, picture: Str, rounds: Rounds) -> List<Given> {
   claim every given in result {
     rounds.row(given.answer.round) is some(round) and round.phase is not :open
   }
@@ -43,12 +43,7 @@ pub fn Answers.keeps_all_of(self, before: Answers) -> Bool {
   @rows.all_old_rows(before.rows, _ => false)
 }
 
-pub fn Answers.are_new_only_from(
-  self,
-  before: Answers,
-  volunteer: Str,
-  rounds: store.Table<Int, Round>,
-) -> Bool {
+pub fn Answers.are_new_only_from(self, before: Answers, volunteer: Str, rounds: Rounds) -> Bool {
   @rows.all_changes(before.rows, ((_, author), _, answer) => {
     author == volunteer and answer is some(given) and rounds.get(given.round)?.phase == :open
   })

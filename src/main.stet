@@ -14,6 +14,7 @@ import ./accounts
 import ./labelling
 import ./people
 import ./pictures
+import ./records
 import ./rounds
 import ./state { database }
 import ./taxa
@@ -25,6 +26,7 @@ fn add_routes(edit router: http.Router<Text>) {
   pictures.add_routes(edit router)
   rounds.add_routes(edit router)
   labelling.add_routes(edit router)
+  records.add_routes(edit router)
   router.health("/healthz", () => true)
 }
 

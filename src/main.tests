@@ -2,8 +2,8 @@
 import tasks
 import server/scenarios { kill, start, wait }
 import ./scenes {
-  add_picture, add_taxa, add_two_pictures, admin_settings, answer, enroll, label_all, log_in,
-  open_round, set_role, sign_up,
+  add_picture, add_taxa, add_two_pictures, admin_settings, answer, close_round, enroll, label_all,
+  log_in, open_round, set_role, sign_up,
 }
 
 fn with_server(scene: fn()) { scenarios.run(main, settings: admin_settings, scene) }
@@ -183,5 +183,39 @@ test "volunteers who label at once fill each picture's places, and no more" with
     expect seen.all(images => Set.of(images).size == images.size)
     expect seen.flat_map(images => images).sorted()
       == ["known.jpg", "known.jpg", "new.jpg", "new.jpg"]
+  })
+}
+
+// ## Closing
+
+test "closing learns what each volunteer confuses, and only experts can read that" with scenarios {
+  with_server(() => {
+    admin = log_in("admin")
+    _ = (add_two_pictures(admin), add_picture(admin, "fallow.jpg", "fallow"))
+    ann = enroll(admin, "ann")
+    round = open_round(admin, `{"known":2}`)
+    _ = label_all(ann.client, image => if image == "known.jpg" { "fox" } else { "roe" })
+    expect admin.get("/members/{ann.id}/record").int_at("marked") == 0
+
+    for _ in 0..2 { _ = close_round(admin, round) }
+    expect admin.get("/members/{ann.id}/record").body
+      == `{"marked":2,"right":1,"confusions":[{"shown":"fallow","said":"roe","count":1}]}`
+    expect ann.client.get("/members/{ann.id}/record").status() == 403
+  })
+}
+
+test "a later round deals a volunteer only what they haven't labelled" with scenarios {
+  with_server(() => {
+    admin = log_in("admin")
+    _ = (add_two_pictures(admin), open_round(admin))
+    ann = enroll(admin, "ann").client
+    expect answer(ann, ann.post("/assignments", ""), "fox").status() == 204
+    unanswered = ann.post("/assignments", "")
+    _ = close_round(admin, 1)
+    expect answer(ann, unanswered, "fox").text_at("error") == "round_over"
+    expect ann.post("/assignments", "").status() == 204
+
+    _ = open_round(admin)
+    expect label_all(ann, _ => "fox") == [unanswered.text_at("image")]
   })
 }

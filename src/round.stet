@@ -16,7 +16,10 @@ pub data Policy is Json {
   max_rounds: RoundCount = 3,  // how many a picture may take before it goes to an expert
 }
 
-pub type Phase = open | closed
+// How far closing has got, and when its next batch is due.
+pub data Progress { next_slot: Size, due: Moment }
+
+pub type Phase = open | closing(Progress) | closed
 
 // `size` counts all of its pictures, and `known` those that were mixed in.
 pub data Round {
@@ -26,6 +29,15 @@ pub data Round {
   known: Size,
   phase: Phase = :open,
   answers: Size = 0,  // including passes
+}
+
+pub type Rounds = store.Table<Int, Round, store.InMemory, RoundIndexes>
+pub data RoundIndexes { closing: store.Due }
+
+pub RoundIndexes is store.Indexes<Int, Round> {
+  fn add_keys(edit self, _number: Int, round: Round) {
+    if round.phase is :closing(progress) { @closing.add(progress.due) }
+  }
 }
 
 // A picture's place in a round. Slots are numbered at random, and are all that volunteers are given

@@ -1,10 +1,13 @@
-// The routes that open a round and follow it.
+// The routes that open a round, follow it and close it.
 import error
 import json { Json }
 import random
 import server/http { Created, Reply, Request, Response }
+import server/jobs
+import server/saved_state { Tx }
 import server/verbs { Verbs }
 import ./access { Coordinator, Expert }
+import ./closing
 import ./paging { Page, Wanted }
 import ./picture { Status }
 import ./round { Policy, Round, Slot }
@@ -14,6 +17,10 @@ pub fn add_routes(edit router: http.Router<Text>) {
   router.write("POST /rounds", create)
   router.read("GET /rounds", list)
   router.read("GET /rounds/:number", show)
+  router.write("POST /rounds/:number/close", close)
+  router.background(() => {
+    jobs.when_due(database, state => state.rounds.times(it => it.closing), close_some)
+  })
 }
 
 data RoundJson is Json {
@@ -30,6 +37,7 @@ fn round_json(number: Int, round: Round) -> RoundJson {
   Round { opened_at, size, known, answers, policy, .. } = round
   status = match round.phase {
     :open => "open"
+    :closing(_) => "closing"
     :closed => "closed"
   }
 
@@ -93,3 +101,12 @@ pub fn open(edit state: State, new: NewRound, now: Moment) -> (Int, Round) {
   state.rounds.insert(number, round)
   (number, round)
 }
+
+fn close(caller: Coordinator, request: Request, number: Int) -> Response {
+  database.write(request, caller, (state, tx) => {
+    closing.begin(edit state, number, tx.now)
+    http.json_of(202, round_json(number, state.round(number)))
+  })
+}
+
+fn close_some(edit state: State, edit _tx: Tx, number: Int) { closing.do_batch(edit state, number) }

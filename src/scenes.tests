@@ -1,7 +1,7 @@
 // Steps that the scenario tests share. They run the real server on a simulated network, disk and
 // clock.
 import json
-import server/scenarios { Reply, TestClient, anonymous, as_user }
+import server/scenarios { Reply, TestClient, anonymous, as_user, becomes_true }
 
 pub const admin_settings: List<Text> = ["ADMIN_NAME=admin", "ADMIN_PASSWORD=admin password"]
 
@@ -51,6 +51,13 @@ pub fn add_picture(admin: TestClient, image: Str, species: Str? = none) -> Text 
 
 pub fn open_round(admin: TestClient, body: Str = `{}`) -> Int {
   admin.post("/rounds", body).int_at("number")
+}
+
+// Returns the round, once it has closed.
+pub fn close_round(admin: TestClient, number: Int) -> Reply {
+  expect admin.post("/rounds/{number}/close", "").status() == 202
+  expect becomes_true(2m, () => admin.get("/rounds/{number}").text_at("status") == "closed")
+  admin.get("/rounds/{number}")
 }
 
 // Answers an assignment with a species, or passes on it.

@@ -3,16 +3,20 @@ import server/saved_state { Tx }
 import server/store
 import ./answers { Answers }
 import ./picture { Picture, PictureIndexes }
-import ./round { Round, Slot, SlotIndexes, SlotKey }
+import ./round { Round, Rounds, Slot, SlotIndexes, SlotKey }
 import ./taxonomy { Taxon }
 
 pub type State {
   pub taxa: store.Table<Text, Taxon> = store.Table(),
   pub pictures: store.Table<Text, Picture, store.InMemory, PictureIndexes> = store.Table(),
-  pub rounds: store.Table<Int, Round> = store.Table(),  // numbered from 1
+  pub rounds: Rounds = store.Table(),  // numbered from 1
   pub slots: store.Table<SlotKey, Slot, store.InMemory, SlotIndexes> = store.Table(),
   pub hands: store.Table<Text, SlotKey> = store.Table(),  // what each volunteer has yet to answer
   pub answers: Answers = Answers.new(),
+
+  // Volunteers' records. The key is the volunteer, the species shown and the species that they
+  // said.
+  pub tallies: store.Table<(Text, Text, Text), Size> = store.Table(),
 }
 
 pub State is store.Tables
@@ -32,7 +36,7 @@ pub State is saved_state.Stored {
 
   // This runs after every change. If a rule is broken, nothing is saved.
   fn rules(before: State, after: State, edit tx: Tx) {
-    State { taxa, pictures: _, rounds, slots: _, hands: _, answers } = after
+    State { taxa, pictures: _, rounds, slots: _, hands: _, answers, tallies: _ } = after
 
     // Otherwise "settled as deer" could come to mean something else.
     taxa_stay = taxa.all_changes(before.taxa, (_, was, now) => {
