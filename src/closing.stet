@@ -1,10 +1,16 @@
 // Closes a round. One change stops the answers, and then a background job goes through the slots a
 // batch at a time. Each batch is saved along with the job's place, so after a crash it carries on
 // without skipping a picture or counting one twice.
+//
+// It goes through them twice, so that every record is up to date before any answer is weighed.
 import error
+import ./answers { Given }
 import ./records
-import ./round { Progress, SlotKey }
+import ./round { Outcome, Policy, Progress, Slot, SlotKey }
 import ./state { State }
+import ./taxonomy { Tree }
+import ./verdict { Case, Verdict }
+import ./weighing { Evidence, Profile }
 
 // Other writers wait for a batch.
 const batch_size = 100
@@ -13,7 +19,7 @@ const batch_size = 100
 pub fn begin(edit state: State, number: Int, now: Moment) {
   var round = error.found(state.rounds.get(number))
   if round.phase is not :open { return }
-  round.phase = :closing(Progress { next_slot: 0, due: now })
+  round.phase = :closing(Progress { pass: :learning, next_slot: 0, due: now })
   state.rounds.put(number, round)
 }
 
@@ -21,10 +27,24 @@ pub fn do_batch(edit state: State, number: Int) {
   var round = state.round(number)
   :closing(progress) = round.phase else panic("only a closing round is due")
   end = min(progress.next_slot + batch_size, round.size)
-  for slot in progress.next_slot..end { learn_from(edit state, (number, slot)) }
+  var panel = Panel { tree: Tree.new(state.taxa.all().to_map()), rare: state.rare_species() }
+  for slot in progress.next_slot..end {
+    key = (number, slot)
+    Slot { picture, outcome, .. } = state.slot(key)
+    if outcome is not none { continue }
 
+    if state.picture(picture).stage is :identified(_) {
+      learn_from(edit state, key)
+    } else if progress.pass is :deciding {
+      round.totals.count(decide(edit state, key, round.policy, edit panel))
+    }
+  }
+
+  due = progress.due + 1ms
   round.phase = if end < round.size {
-    :closing(Progress { next_slot: end, due: progress.due + 1ms })
+    :closing(Progress { pass: progress.pass, next_slot: end, due })
+  } else if progress.pass is :learning {
+    :closing(Progress { pass: :deciding, next_slot: 0, due })
   } else {
     :closed
   }
@@ -32,14 +52,62 @@ pub fn do_batch(edit state: State, number: Int) {
   state.rounds.put(number, round)
 }
 
-// If the slot's picture has been identified, marks this round's answers about it.
+// Marks this round's answers about a picture that has been identified.
 fn learn_from(edit state: State, key: SlotKey) {
   id = state.slot(key).picture
   var picture = state.picture(id)
-  if picture.stage is not :identified(_) { return }
-
   answers = state.answers.unsealed(id, state.rounds).filter(given => given.answer.round == key.0)
   if picture.known_species() is some(shown) { records.mark(edit state, answers, shown) }
   picture.rounds += 1
   state.pictures.put(id, picture)
+  set_outcome(edit state, key, :known)
+}
+
+// Decides a waiting picture by its answers from every round so far.
+fn decide(edit state: State, key: SlotKey, policy: Policy, edit panel: Panel) -> Verdict {
+  id = state.slot(key).picture
+  var picture = state.picture(id)
+  answers = state.answers.unsealed(id, state.rounds)
+
+  // A round that closed before volunteers got to the picture doesn't bring it closer to an expert.
+  // Passes count, so one that nobody can make out gets there in the end.
+  if answers.size >= policy.min_answers { picture.rounds += 1 }
+
+  case = Case {
+    reports: answers.filter_map(given => given.answer.species),
+    weights: panel.weigh(state, answers).weights(),
+    rounds: picture.rounds,
+  }
+
+  decided = verdict.decide(case, panel.tree.branches, panel.rare, policy)
+  picture.stage = match decided {
+    :settled(settlement) => :settled(settlement)
+    :returned => :waiting
+    :referred(reason) => :referred(reason)
+  }
+
+  state.pictures.put(id, picture)
+  set_outcome(edit state, key, :decided(decided))
+  decided
+}
+
+fn set_outcome(edit state: State, key: SlotKey, take outcome: Outcome) {
+  state.slots.put(key, Slot { ..state.slot(key), outcome })
+}
+
+// What a batch's pictures share. Each volunteer's profile is made when it's first needed.
+type Panel { tree: Tree, rare: Set<Text>, profiles: Map<Text, Profile> = Map() }
+
+fn Panel.weigh(edit self, state: State, answers: [Given]) -> Evidence {
+  var evidence = Evidence.new(@tree)
+  for given in answers {
+    said = given.answer.species else continue
+    if not @profiles.has(given.volunteer) {
+      @profiles[given.volunteer] = Profile.new(records.record_of(state, given.volunteer), @tree)
+    }
+
+    evidence.add(@profiles[given.volunteer], said, @tree)
+  }
+
+  evidence
 }

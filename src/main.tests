@@ -1,6 +1,7 @@
 // Scenes that run the whole server.
+import json
 import tasks
-import server/scenarios { kill, start, wait }
+import server/scenarios { TestClient, kill, start, wait }
 import ./scenes {
   add_picture, add_taxa, add_two_pictures, admin_settings, answer, close_round, enroll, label_all,
   log_in, open_round, set_role, sign_up,
@@ -178,7 +179,7 @@ test "volunteers who label at once fill each picture's places, and no more" with
   with_server(() => {
     admin = log_in("admin")
     _ = (add_two_pictures(admin), open_round(admin, `{"policy":{"answers_per_picture":2}}`))
-    volunteers = ["ann", "bo", "cy"].map(name => enroll(admin, name).client)
+    volunteers = enroll_all(admin, ["ann", "bo", "cy"])
     seen = simulate(only: [], () => tasks.map(volunteers, client => label_all(client, _ => "fox")))
     expect seen.all(images => Set.of(images).size == images.size)
     expect seen.flat_map(images => images).sorted()
@@ -217,5 +218,73 @@ test "a later round deals a volunteer only what they haven't labelled" with scen
 
     _ = open_round(admin)
     expect label_all(ann, _ => "fox") == [unanswered.text_at("image")]
+  })
+}
+
+// Has the volunteers label all that they're dealt. An image's name lists what each of them says, as
+// in "roe fox -", where a hyphen is a pass. They all get known.jpg right.
+fn label_as_named(volunteers: [TestClient], first: Int = 0) {
+  for index, volunteer in volunteers {
+    _ = label_all(volunteer, image => {
+      said = if image == "known.jpg" { "fox" } else { image.words().list()[first + index] }
+      if said == "-" { none } else { said }
+    })
+  }
+}
+
+fn enroll_all(admin: TestClient, names: [Str]) -> List<TestClient> {
+  names.map(name => enroll(admin, name).client)
+}
+
+// Such as "settled deer" or "referred undecided".
+fn result_of(admin: TestClient, id: Str) -> Text {
+  picture = json.parse(admin.get("/pictures/{id}").body)
+  ["status", "taxon", "reason"].filter_map(field => picture.at(field).opt_text()).join(" ")
+}
+
+test "a picture is settled as a species or a group, returned, or sent to an expert" with scenarios {
+  with_server(() => {
+    admin = log_in("admin")
+    add_taxa(admin)
+    _ = add_picture(admin, "known.jpg", "fox")
+    cases = [
+      ("roe roe roe roe", "settled roe"),
+      ("roe fallow roe fallow", "settled deer"),
+      ("fox badger fox badger", "waiting"),
+      ("fox fox - -", "waiting"),
+      ("fox fox fox wildcat", "referred rare_report"),
+    ]
+
+    ids = cases.map(case => add_picture(admin, case.0))
+    round = open_round(admin)
+    label_as_named(enroll_all(admin, ["ann", "bo", "cy", "di"]))
+    expect close_round(admin, round).json_at("totals") == `{"settled":2,"returned":2,"referred":1}`
+    expect ids.map(id => result_of(admin, id)) == cases.map(case => Text(case.1))
+    expect admin.get("/pictures/{ids[1]}").text_at("kind") == "group"
+    expect admin.get("/pictures/{ids[1]}").int_at("confidence_percent") >= 95
+  })
+}
+
+test "a returned picture keeps its answers, and goes to an expert after its last round"
+    with scenarios {
+  with_server(() => {
+    admin = log_in("admin")
+    add_taxa(admin)
+    _ = add_picture(admin, "known.jpg", "fox")
+    ids = ["fox fox - fox", "fox badger roe -", "- - - -"].map(image => add_picture(admin, image))
+    volunteers = enroll_all(admin, ["ann", "bo", "cy", "di"])
+    two_rounds = `{"policy":{"max_rounds":2}}`
+
+    // Rounds that nobody takes part in don't count.
+    for _ in 0..2 { _ = close_round(admin, open_round(admin, two_rounds)) }
+    _ = open_round(admin, two_rounds)
+    label_as_named(volunteers[..3])
+    expect close_round(admin, 3).int_at("totals.returned") == 3
+
+    _ = open_round(admin, two_rounds)
+    label_as_named(volunteers[3..], first: 3)
+    _ = close_round(admin, 4)
+    expect ids.map(id => result_of(admin, id))
+      == ["settled fox", "referred undecided", "referred undecided"]
   })
 }

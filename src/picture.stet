@@ -3,6 +3,7 @@ import json { Json }
 import sha256
 import server/store
 import ./taxonomy { Kind }
+import ./verdict { Reason, Settlement }
 
 // Where the picture is, such as a URL. The service never fetches it.
 pub type Image = Text where not it.is_blank() and it.size <= 1_000, "must be 1 to 1000 bytes"
@@ -12,10 +13,11 @@ pub type Camera = Text where it.size <= 200
 // What an expert says that a picture shows. `by` is their id.
 pub data Identification { taxon: Text, kind: Kind, by: Text }
 
-pub type Stage = waiting | identified(Identification)
+// A picture is `waiting` while it's in an open round, and again if it's returned.
+pub type Stage = waiting | settled(Settlement) | referred(Reason) | identified(Identification)
 
 // A stage without its details.
-pub type Status = waiting | identified
+pub type Status = waiting | settled | referred | identified
 pub Status is Json
 
 pub data Picture {
@@ -34,6 +36,8 @@ pub fn Picture.known_species(self) -> Text? {
 pub fn Picture.status(self) -> Status {
   match @stage {
     :waiting => :waiting
+    :settled(_) => :settled
+    :referred(_) => :referred
     :identified(_) => :identified
   }
 }

@@ -8,7 +8,8 @@ import ./access { Coordinator, Expert }
 import ./paging { Page, PageSize }
 import ./picture { Camera, Identification, Image, Picture, Stage, Status }
 import ./state { database, State }
-import ./taxonomy { TaxonId }
+import ./taxonomy { Kind, TaxonId }
+import ./verdict { Reason }
 
 pub fn add_routes(edit router: http.Router<Text>) {
   router.read("GET /pictures", list)
@@ -22,17 +23,27 @@ data PictureJson is Json {
   camera: Text?,
   taken_at: Moment?,
   status: Status,
+  rounds: Int,
   taxon: Text? = none,
+  kind: Kind? = none,
+  confidence_percent: Int? = none,
+  reason: Reason? = none,
 }
 
-fn picture_json(id: Str, picture: Picture) -> PictureJson {
-  Picture { image, camera, taken_at, .. } = picture
-  var shown = PictureJson { id, image, camera, taken_at, status: picture.status() }
+fn picture_json(state: State, id: Str, picture: Picture) -> PictureJson {
+  Picture { image, camera, taken_at, rounds, .. } = picture
+  var shown = PictureJson { id, image, camera, taken_at, status: picture.status(), rounds }
   match picture.stage {
     :waiting => {}
+    :settled(settlement) => {
+      shown.taxon = settlement.taxon
+      shown.confidence_percent = settlement.confidence_percent
+    }
+    :referred(reason) => shown.reason = reason
     :identified(identification) => shown.taxon = identification.taxon
   }
 
+  if shown.taxon is some(taxon) { shown.kind = state.taxa.get(taxon)?.kind }
   shown
 }
 
@@ -43,10 +54,10 @@ fn list(_: Expert, request: Request, search: Search) -> Page<PictureJson> {
     page = if search.status is some(status) {
       state.pictures
         .all_with_key(it => it.status, status.name)
-        .page(search.from, search.limit, (id, picture) => picture_json(id, picture))
+        .page(search.from, search.limit, (id, picture) => picture_json(state, id, picture))
     } else {
       state.pictures.all()
-        .page(search.from, search.limit, (id, picture) => picture_json(id, picture))
+        .page(search.from, search.limit, (id, picture) => picture_json(state, id, picture))
     }
 
     Page { items: page.items, next: page.next }
@@ -54,7 +65,7 @@ fn list(_: Expert, request: Request, search: Search) -> Page<PictureJson> {
 }
 
 fn show(_: Expert, request: Request, id: Str) -> PictureJson {
-  database.read(request, state => picture_json(id, error.found(state.pictures.get(id))))
+  database.read(request, state => picture_json(state, id, error.found(state.pictures.get(id))))
 }
 
 data NewPicture {

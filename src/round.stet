@@ -1,6 +1,7 @@
 // A round, and the pictures in it.
 import json { Json }
 import server/store
+import ./verdict { Verdict }
 
 // It's over half, so the groups that reach it all lie inside one another, and one is the narrowest.
 pub type Threshold = Int where 51 <= it <= 99
@@ -16,8 +17,10 @@ pub data Policy is Json {
   max_rounds: RoundCount = 3,  // how many a picture may take before it goes to an expert
 }
 
+pub type Pass = learning | deciding
+
 // How far closing has got, and when its next batch is due.
-pub data Progress { next_slot: Size, due: Moment }
+pub data Progress { pass: Pass, next_slot: Size, due: Moment }
 
 pub type Phase = open | closing(Progress) | closed
 
@@ -29,6 +32,17 @@ pub data Round {
   known: Size,
   phase: Phase = :open,
   answers: Size = 0,  // including passes
+  totals: Totals = Totals {},
+}
+
+pub data Totals is Json { settled: Size = 0, returned: Size = 0, referred: Size = 0 }
+
+pub fn Totals.count(edit self, verdict: Verdict) {
+  match verdict {
+    :settled(_) => @settled += 1
+    :returned => @returned += 1
+    :referred(_) => @referred += 1
+  }
 }
 
 pub type Rounds = store.Table<Int, Round, store.InMemory, RoundIndexes>
@@ -42,7 +56,10 @@ pub RoundIndexes is store.Indexes<Int, Round> {
 
 // A picture's place in a round. Slots are numbered at random, and are all that volunteers are given
 // to name a picture by, since its id would show how old it is.
-pub data Slot { picture: Text, dealt: Size = 0 }
+pub data Slot { picture: Text, dealt: Size = 0, outcome: Outcome? = none }
+
+// It's `known` if the picture had been identified by the time that the round closed.
+pub type Outcome = known | decided(Verdict)
 
 // A round's number and a slot's.
 pub type SlotKey = (Int, Int)
@@ -51,5 +68,7 @@ pub type SlotKey = (Int, Int)
 pub data SlotIndexes { queue: store.Index<(Int, Int)> }
 
 pub SlotIndexes is store.Indexes<SlotKey, Slot> {
-  fn add_keys(edit self, key: SlotKey, slot: Slot) { @queue.add((key.0, slot.dealt)) }
+  fn add_keys(edit self, key: SlotKey, slot: Slot) {
+    if slot.outcome is none { @queue.add((key.0, slot.dealt)) }
+  }
 }

@@ -10,7 +10,7 @@ import ./access { Coordinator, Expert }
 import ./closing
 import ./paging { Page, Wanted }
 import ./picture { Status }
-import ./round { Policy, Round, Slot }
+import ./round { Policy, Round, Slot, Totals }
 import ./state { database, State }
 
 pub fn add_routes(edit router: http.Router<Text>) {
@@ -31,17 +31,18 @@ data RoundJson is Json {
   known: Int,
   answers: Int,
   policy: Policy,
+  totals: Totals,
 }
 
 fn round_json(number: Int, round: Round) -> RoundJson {
-  Round { opened_at, size, known, answers, policy, .. } = round
+  Round { opened_at, size, known, answers, policy, totals, .. } = round
   status = match round.phase {
     :open => "open"
     :closing(_) => "closing"
     :closed => "closed"
   }
 
-  RoundJson { number, status, opened_at, size, known, answers, policy }
+  RoundJson { number, status, opened_at, size, known, answers, policy, totals }
 }
 
 fn list(_: Expert, request: Request, wanted: Wanted) -> Page<RoundJson> {

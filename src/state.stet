@@ -24,6 +24,15 @@ pub State is store.Tables
 // The only round that may not have closed yet, or 0 if there are none.
 pub fn State.latest_round(self) -> Int { @rounds.size() }
 
+pub fn State.rare_species(self) -> Set<Text> {
+  var rare = Set<Text>()
+  for row in @taxa.all() {
+    if row.value().is_rare { rare.add(row.key()) }
+  }
+
+  rare
+}
+
 // These follow a reference from another row. Nothing that's referred to is ever removed.
 pub fn State.picture(self, id: Str) -> Picture { @pictures.get(id) else panic("a picture is gone") }
 pub fn State.round(self, number: Int) -> Round { @rounds.get(number) else panic("a round is gone") }
