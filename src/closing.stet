@@ -59,6 +59,7 @@ fn learn_from(edit state: State, key: SlotKey) {
   answers = state.answers.unsealed(id, state.rounds).filter(given => given.answer.round == key.0)
   if picture.known_species() is some(shown) { records.mark(edit state, answers, shown) }
   picture.rounds += 1
+  picture.note_reports(reports_in(answers))
   state.pictures.put(id, picture)
   set_outcome(edit state, key, :known)
 }
@@ -74,11 +75,12 @@ fn decide(edit state: State, key: SlotKey, policy: Policy, edit panel: Panel) ->
   if answers.size >= policy.min_answers { picture.rounds += 1 }
 
   case = Case {
-    reports: answers.filter_map(given => given.answer.species),
+    reports: reports_in(answers),
     weights: panel.weigh(state, answers).weights(),
     rounds: picture.rounds,
   }
 
+  picture.note_reports(case.reports)
   decided = verdict.decide(case, panel.tree.branches, panel.rare, policy)
   picture.stage = match decided {
     :settled(settlement) => :settled(settlement)
@@ -90,6 +92,8 @@ fn decide(edit state: State, key: SlotKey, policy: Policy, edit panel: Panel) ->
   set_outcome(edit state, key, :decided(decided))
   decided
 }
+
+fn reports_in(answers: [Given]) -> List<Text> { answers.filter_map(given => given.answer.species) }
 
 fn set_outcome(edit state: State, key: SlotKey, take outcome: Outcome) {
   state.slots.put(key, Slot { ..state.slot(key), outcome })

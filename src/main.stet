@@ -11,6 +11,7 @@ import server/members
 import server/saved_state
 import ./access { Role }
 import ./accounts
+import ./experts
 import ./labelling
 import ./people
 import ./pictures
@@ -27,6 +28,7 @@ fn add_routes(edit router: http.Router<Text>) {
   rounds.add_routes(edit router)
   labelling.add_routes(edit router)
   records.add_routes(edit router)
+  experts.add_routes(edit router)
   router.health("/healthz", () => true)
 }
 

@@ -1,7 +1,7 @@
 // Scenes that run the whole server.
 import json
 import tasks
-import server/scenarios { TestClient, kill, start, wait }
+import server/scenarios { Reply, TestClient, kill, start, wait }
 import ./scenes {
   add_picture, add_taxa, add_two_pictures, admin_settings, answer, close_round, enroll, label_all,
   log_in, open_round, set_role, sign_up,
@@ -286,5 +286,100 @@ test "a returned picture keeps its answers, and goes to an expert after its last
     _ = close_round(admin, 4)
     expect ids.map(id => result_of(admin, id))
       == ["settled fox", "referred undecided", "referred undecided"]
+  })
+}
+
+// ## Experts
+
+fn referred_images(expert: TestClient, limit: Int = 100) -> List<Text> {
+  var images = List<Text>(), from = ""
+  loop {
+    page = json.parse(expert.get("/referrals?limit={limit}&from={from}").body)
+    for item in page.at("items").items() { images.push(item.at("image").text()) }
+    from = page.at("next").opt_text() else return images
+  }
+}
+
+fn identify(expert: TestClient, id: Str, taxon: Str) -> Reply {
+  expert.put("/pictures/{id}/identification", json.object().put("taxon", taxon).finish())
+}
+
+test "an expert reads the answers once the round has closed, and has the last word" with scenarios {
+  with_server(() => {
+    admin = log_in("admin")
+    id = add_two_pictures(admin)
+    (ann, eve) = (enroll(admin, "ann"), enroll(admin, "eve", "expert").client)
+    _ = open_round(admin)
+    _ = label_all(ann.client, image => if image == "new.jpg" { "wildcat" } else { "fox" })
+    expect eve.get("/pictures/{id}/answers").int_at("items.size") == 0
+    expect referred_images(eve).is_empty()
+
+    _ = close_round(admin, 1)
+    expect eve.get("/pictures/{id}/answers").text_at("items.0.volunteer") == ann.id
+    expect eve.get("/referrals").json_at("items.0.rare_reports") == `["wildcat"]`
+    expect ann.client.get("/pictures/{id}/answers").status() == 403
+    expect identify(ann.client, id, "wildcat").status() == 403
+    expect identify(eve, id, "yeti").status() == 400
+
+    expect identify(eve, id, "wildcat").status() == 200
+    expect result_of(eve, id) == "identified wildcat" and referred_images(eve).is_empty()
+    expect eve.get("/members/{ann.id}/record").int_at("marked") == 1
+  })
+}
+
+test "a rare report on an identified picture goes to an expert, unless it agrees" with scenarios {
+  with_server(() => {
+    admin = log_in("admin")
+    id = add_two_pictures(admin)
+    _ = (add_picture(admin, "wildcat.jpg", "wildcat"), open_round(admin, `{"known":2}`))
+    _ = label_all(enroll(admin, "ann").client, _ => "wildcat")
+
+    // The expert can't have seen the report, which is still sealed.
+    expect identify(admin, id, "deer").status() == 200
+    _ = close_round(admin, 1)
+    expect referred_images(admin) == ["known.jpg", "new.jpg"]
+    expect result_of(admin, id) == "identified deer"
+  })
+}
+
+test "listing a species as rare sends its earlier reports to an expert" with scenarios {
+  with_server(() => {
+    admin = log_in("admin")
+    add_taxa(admin)
+    _ = add_picture(admin, "known.jpg", "fox")
+    images: List<Text> = [
+      "fox fox fox badger",
+      "fox fox fox wildcat",
+      "fox fox fox fox",
+      "badger wildcat - -",
+    ]
+    ids = images.map(image => add_picture(admin, image))
+    _ = open_round(admin, `{"policy":{"threshold_percent":90}}`)
+    label_as_named(enroll_all(admin, ["ann", "bo", "cy", "di"]))
+    _ = close_round(admin, 1)
+    expect result_of(admin, ids[0]) == "settled fox"
+    expect referred_images(admin) == [images[1], images[3]]
+
+    expect admin.put("/taxa/badger/rare", `{"is_rare":true}`).status() == 204
+    for limit in 1..=4 {
+      expect referred_images(admin, limit) == [images[0], images[1], images[3]]
+    }
+  })
+}
+
+test "correcting a known picture corrects the records that were marked against it" with scenarios {
+  with_server(() => {
+    admin = log_in("admin")
+    add_taxa(admin)
+    id = add_picture(admin, "mistaken.jpg", "roe")
+    _ = (add_picture(admin, "new.jpg"), open_round(admin))
+    ann = enroll(admin, "ann")
+    _ = (label_all(ann.client, _ => "sika"), close_round(admin, 1))
+
+    for (taxon, marked, right) in [("roe", 1, 0), ("deer", 0, 0), ("sika", 1, 1), ("fox", 1, 0)] {
+      expect identify(admin, id, taxon).status() == 200
+      record = admin.get("/members/{ann.id}/record")
+      expect (record.int_at("marked"), record.int_at("right")) == (marked, right)
+    }
   })
 }

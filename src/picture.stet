@@ -26,6 +26,17 @@ pub data Picture {
   taken_at: Moment? = none,
   stage: Stage = :waiting,
   rounds: Size = 0,  // how many it has been through
+
+  // The species that volunteers have reported since an expert last looked, whether or not they're
+  // rare, as any of them could be listed later.
+  unreviewed: List<Text> = [],
+}
+
+// Notes the species that a closing round's answers reported. Agreeing with an expert isn't news.
+pub fn Picture.note_reports(edit self, reports: [Text]) {
+  for species in reports {
+    if @known_species() != species { @unreviewed.push_unique(species) }
+  }
 }
 
 // The species of a known picture, which is one that volunteers' answers can be marked against.
@@ -45,6 +56,7 @@ pub fn Picture.status(self) -> Status {
 pub data PictureIndexes {
   image: store.Index<Text>,
   status: store.Index<Text>,
+  unreviewed: store.Index<Text>,
   known: store.Index<(Int, [u8; 32])>,  // the order in which known pictures are mixed in
 }
 
@@ -52,6 +64,7 @@ pub PictureIndexes is store.Indexes<Text, Picture> {
   fn add_keys(edit self, id: Text, picture: Picture) {
     @image.add_unique(picture.image)  // With two records, it could be labelled twice.
     @status.add(picture.status().name)
+    for species in picture.unreviewed { @unreviewed.add(species) }
 
     // The least used come first. The hash breaks ties, or pictures that were added a species at a
     // time would be mixed in a species at a time.

@@ -17,7 +17,7 @@ pub fn add_routes(edit router: http.Router<Text>) {
   router.with(http.Options { max_body: 2_000_000 }, group => group.write("POST /pictures", create))
 }
 
-data PictureJson is Json {
+pub data PictureJson is Json {
   id: Text,
   image: Text,
   camera: Text?,
@@ -28,9 +28,10 @@ data PictureJson is Json {
   kind: Kind? = none,
   confidence_percent: Int? = none,
   reason: Reason? = none,
+  rare_reports: List<Text> = [],  // that an expert has yet to look at
 }
 
-fn picture_json(state: State, id: Str, picture: Picture) -> PictureJson {
+pub fn picture_json(state: State, id: Str, picture: Picture) -> PictureJson {
   Picture { image, camera, taken_at, rounds, .. } = picture
   var shown = PictureJson { id, image, camera, taken_at, status: picture.status(), rounds }
   match picture.stage {
@@ -44,6 +45,8 @@ fn picture_json(state: State, id: Str, picture: Picture) -> PictureJson {
   }
 
   if shown.taxon is some(taxon) { shown.kind = state.taxa.get(taxon)?.kind }
+  shown.rare_reports =
+    picture.unreviewed.filter(species => state.taxa.get(species)?.is_rare == true)
   shown
 }
 

@@ -27,6 +27,16 @@ pub fn mark(edit state: State, answers: [Given], shown: Str) {
   }
 }
 
+// Undoes `mark`.
+pub fn unmark(edit state: State, answers: [Given], shown: Str) {
+  for given in answers {
+    said = given.answer.species else continue
+    key: (Text, Text, Text) = (given.volunteer, shown, said)
+    count = state.tallies.get(key) else panic("a marked answer is in its volunteer's record")
+    if count > 1 { state.tallies.put(key, count - 1) } else { state.tallies.remove(key) }
+  }
+}
+
 // `confusions` has the mistakes, commonest first.
 data RecordJson is Json { marked: Int, right: Int, confusions: List<Tally> }
 

@@ -1,0 +1,99 @@
+// The routes by which experts find the pictures that need them, read the answers and give their
+// own.
+import error
+import json { Json }
+import server/http { Request, Response }
+import server/verbs { Verbs }
+import ./access { Expert }
+import ./paging { Page, Wanted }
+import ./picture { Identification, Status }
+import ./pictures { PictureJson, picture_json }
+import ./records
+import ./state { database, State }
+import ./taxonomy { TaxonId }
+
+pub fn add_routes(edit router: http.Router<Text>) {
+  router.read("GET /referrals", list_referrals)
+  router.read("GET /pictures/:id/answers", list_answers)
+  router.write("PUT /pictures/:id/identification", give_identification)
+}
+
+fn list_referrals(_: Expert, request: Request, wanted: Wanted) -> Page<PictureJson> {
+  database.read(request, state => {
+    ids = referrals(state, wanted.from, wanted.limit + 1)
+    page = ids.first_items(wanted.limit)
+    Page {
+      items: page.map(id => picture_json(state, id, state.picture(id))),
+      next: if ids.size > page.size { copy page[page.size - 1] } else { none },
+    }
+  })
+}
+
+// The first pictures that need an expert and whose ids come after `after`. Besides those that a
+// round referred, that's any with a report of a species that's rare today. So a known picture can
+// be here, and so can one that was settled before the species was listed.
+pub fn referrals(state: State, after: Text, limit: Size) -> List<Text> {
+  referred = state.pictures.all_with_key(it => it.status, Status.referred.name)
+  var ids = Set.of(referred.after(after).limit(limit).keys())
+  for species in state.rare_species() {
+    reported = state.pictures.all_with_key(it => it.unreviewed, species)
+    ids.extend(reported.after(after).limit(limit).keys())
+  }
+
+  var sorted = ids.keys().sorted()
+  sorted.truncate(limit)
+  sorted
+}
+
+data AnswerJson { volunteer: Text, round: Int, species: Text? }
+AnswerJson is Json { writes_null = true }
+data AnswersJson is Json { items: List<AnswerJson> }
+
+fn list_answers(_: Expert, request: Request, id: Str) -> AnswersJson {
+  database.read(request, state => {
+    _ = error.found(state.pictures.get(id))
+    items = state.answers.unsealed(id, state.rounds).map(given => {
+      AnswerJson {
+        volunteer: given.volunteer,
+        round: given.answer.round,
+        species: given.answer.species,
+      }
+    })
+
+    AnswersJson { items }
+  })
+}
+
+data NewIdentification is Json { taxon: TaxonId }
+
+fn give_identification(
+  expert: Expert,
+  request: Request,
+  id: Str,
+  new: NewIdentification,
+) -> Response {
+  database.write(request, expert.caller, (state, tx) => {
+    identify(edit state, id, new.taxon, tx.user_id)
+    http.json_of(200, picture_json(state, id, state.picture(id)))
+  })
+}
+
+// An expert's word replaces any earlier result, including another expert's.
+pub fn identify(edit state: State, id: Str, taxon: Str, expert: Str) {
+  before = error.found(state.pictures.get(id))
+  kind = error.check_field("taxon", state.taxa.get(taxon), "isn't on the list").kind
+  var after = copy before
+  after.stage = :identified(Identification { taxon, kind, by: expert })
+  after.unreviewed.clear()
+
+  // If it has served as a known picture, volunteers were marked against what it was taken for then.
+  // Answers from before it was identified stay unmarked: experts mostly see the pictures that
+  // volunteers got wrong, so counting those would make every record look worse than it is.
+  marked = state.answers.unsealed(id, state.rounds).filter(given => {
+    state.slot((given.answer.round, given.answer.slot)).outcome == :known
+  })
+
+  if before.known_species() is some(shown) { records.unmark(edit state, marked, shown) }
+  if after.known_species() is some(shown) { records.mark(edit state, marked, shown) }
+  state.pictures.put(id, after)
+}
