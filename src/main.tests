@@ -383,3 +383,54 @@ test "correcting a known picture corrects the records that were marked against i
     }
   })
 }
+
+// ## Failures
+
+test "whatever fails, an acknowledged answer is kept, and counted once" with scenarios {
+  with_server(() => {
+    admin = log_in("admin")
+    _ = (add_two_pictures(admin), open_round(admin))
+    ann = enroll(admin, "ann").client
+    assignment = ann.post("/assignments", "")
+    reply = simulate(() => answer(ann, assignment, "fox"))
+    if reply.end is :status(204) { expect admin.get("/rounds/1").int_at("answers") == 1 }
+
+    _ = answer(ann, assignment, "fox")
+    expect admin.get("/rounds/1").int_at("answers") == 1
+  })
+}
+
+test "whatever fails while a round closes, each picture is decided once" with scenarios {
+  set_time_limit(5m)
+  with_server(() => {
+    admin = log_in("admin")
+    id = add_two_pictures(admin)
+    ann = enroll(admin, "ann")
+    _ = open_round(admin, `{"policy":{"min_answers":1,"threshold_percent":60}}`)
+    _ = label_all(ann.client, _ => "fox")
+    simulate(() => {
+      _ = admin.post("/rounds/1/close", "")
+      wait(2s)
+    })
+
+    expect close_round(admin, 1).json_at("totals") == `{"settled":1,"returned":0,"referred":0}`
+    expect result_of(admin, id) == "settled fox"
+      and admin.get("/pictures/{id}").int_at("rounds") == 1
+    expect admin.get("/members/{ann.id}/record").int_at("marked") == 1
+  })
+}
+
+test "an answer that races with closing is either counted or refused" with scenarios {
+  with_server(() => {
+    admin = log_in("admin")
+    _ = (add_two_pictures(admin), open_round(admin))
+    ann = enroll(admin, "ann").client
+    assignment = ann.post("/assignments", "")
+    replies = simulate(only: [], () => tasks.map_index(2, task => {
+      if task == 0 { answer(ann, assignment, "wildcat") } else { admin.post("/rounds/1/close", "") }
+    }))
+
+    _ = close_round(admin, 1)
+    expect [(204, 1), (409, 0)].has((replies[0].status(), referred_images(admin).size))
+  })
+}

@@ -33,6 +33,12 @@ pub fn State.rare_species(self) -> Set<Text> {
   rare
 }
 
+fn State.has_rare_report(self, picture: Str) -> Bool {
+  @answers.unsealed(picture, @rounds).any(given => {
+    given.answer.species is some(species) and @taxa.get(species)?.is_rare == true
+  })
+}
+
 // These follow a reference from another row. Nothing that's referred to is ever removed.
 pub fn State.picture(self, id: Str) -> Picture { @pictures.get(id) else panic("a picture is gone") }
 pub fn State.round(self, number: Int) -> Round { @rounds.get(number) else panic("a round is gone") }
@@ -45,7 +51,7 @@ pub State is saved_state.Stored {
 
   // This runs after every change. If a rule is broken, nothing is saved.
   fn rules(before: State, after: State, edit tx: Tx) {
-    State { taxa, pictures: _, rounds, slots: _, hands: _, answers, tallies: _ } = after
+    State { taxa, pictures, rounds, slots, hands: _, answers, tallies: _ } = after
 
     // Otherwise "settled as deer" could come to mean something else.
     taxa_stay = taxa.all_changes(before.taxa, (_, was, now) => {
@@ -65,5 +71,23 @@ pub State is saved_state.Stored {
     })
 
     tx.guard_rule("a round never reopens", never_reopened)
+
+    one_outcome =
+      slots.all_changes(before.slots, (_, was, now) => was?.outcome is none and now is not none)
+    tx.guard_rule("a picture's outcome in a round is final", one_outcome)
+
+    // A slot leaves the queue when it gets its outcome.
+    none_left_out = rounds.all_changes(before.rounds, (number, _, now) => {
+      now?.phase != :closed or slots.all_by(it => it.queue).under(number).limit(1).keys().is_empty()
+    })
+
+    tx.guard_rule("a round closes only once every picture has an outcome", none_left_out)
+
+    // This goes back to the answers, so it doesn't rely on what closing passes to `verdict.decide`.
+    rare_is_referred = pictures.all_changes(before.pictures, (id, _, now) => {
+      now?.stage is not some(:settled(_) | :waiting) or not after.has_rare_report(id)
+    })
+
+    tx.guard_rule("a picture with a rare report is never settled or returned", rare_is_referred)
   }
 }

@@ -2,7 +2,9 @@
 // would notice if a rule were weakened or removed.
 
 import ./answers { Answer }
+import ./picture { Stage }
 import ./round { Phase, Policy }
+import ./verdict { Settlement }
 
 const fox = Taxon { name: "Fox", kind: :species }
 
@@ -62,4 +64,33 @@ test "an answer is sealed while its round is open" {
   var state = sample()
   state.answers.put("old", "bo", says_fox(2))
   expect state.answers.unsealed("old", state.rounds).map(given => given.volunteer) == ["ann"]
+}
+
+test "a picture's outcome in a round is final" {
+  rule = "a picture's outcome in a round is final"
+  var before = sample()
+  before.slots.put((1, 0), Slot { picture: "old", outcome: :known })
+  before.slots.put((2, 0), Slot { picture: "new" })
+  returned = Slot { picture: "new", outcome: :decided(:returned) }
+  expect broken_by(before, state => state.slots.put((2, 0), returned)) == ""
+  expect broken_by(before, state => state.slots.put((1, 0), returned)) == rule
+  expect broken_by(before, state => state.slots.remove((each(1, 2), 0))) == rule
+}
+
+test "a round closes only once every picture has an outcome" {
+  var before = sample()
+  before.slots.put((2, 0), Slot { picture: "new" })
+  expect broken_by(before, state => state.rounds.put(2, round_in(:closed)))
+    == "a round closes only once every picture has an outcome"
+}
+
+test "a picture with a rare report is never settled or returned" {
+  var before = sample()
+  stage = each(Stage.waiting, Stage.settled(Settlement { taxon: "roe", confidence_percent: 99 }))
+  picture = Picture { image: "old.jpg", stage }
+  expect broken_by(before, state => state.pictures.put("old", picture)) == ""
+
+  before.taxa.put("fox", Taxon { ..fox, is_rare: true })
+  expect broken_by(before, state => state.pictures.put("old", picture))
+    == "a picture with a rare report is never settled or returned"
 }
