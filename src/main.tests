@@ -1,7 +1,10 @@
 // Scenes that run the whole server.
 import json
 import tasks
-import server/scenarios { Reply, TestClient, kill, start, wait }
+import server/access_test { Customer }
+import server/request_search
+import server/scenarios { Reply, TestClient, anonymous, kill, start, wait }
+import server/two_worlds
 import ./scenes {
   add_picture, add_taxa, add_two_pictures, admin_settings, answer, close_round, enroll, label_all,
   log_in, open_round, set_role, sign_up,
@@ -433,4 +436,109 @@ test "an answer that races with closing is either counted or refused" with scena
     _ = close_round(admin, 1)
     expect [(204, 1), (409, 0)].has((replies[0].status(), referred_images(admin).size))
   })
+}
+
+// ## What each role can learn
+
+// In these two, Ann and a guest try every route in two worlds, and must be sent the same in both.
+
+test "a volunteer can't tell what another has answered, even after closing" with scenarios {
+  two_worlds.run(with_server, worlds => {
+    admin = log_in("admin")
+    _ = (add_two_pictures(admin), open_round(admin))
+    (ann, bo) = (enroll(admin, "ann").client, enroll(admin, "bo").client)
+    assignment = bo.post("/assignments", "")
+    _ = worlds.secretly_either(
+      owner: admin,
+      outsiders: [ann, anonymous()],
+      () => answer(bo, assignment, "fox"),
+      () => answer(bo, assignment, "badger"),
+    )
+
+    _ = (close_round(admin, 1), open_round(admin))
+    expect label_all(ann, _ => "fox").size == 2
+    try_listing_as_rare([ann, anonymous()])
+  })
+}
+
+test "a volunteer can't tell whether a picture is known, or whether they got it right"
+    with scenarios {
+  two_worlds.run(with_server, worlds => {
+    admin = log_in("admin")
+    id = add_two_pictures(admin)
+    _ = open_round(admin)
+    ann = enroll(admin, "ann").client
+    _ = worlds.secretly(
+      owner: admin,
+      outsiders: [ann, anonymous()],
+      () => identify(admin, id, "roe"),
+    )
+    expect label_all(ann, _ => "fox").size == 2
+    _ = close_round(admin, 1)
+    try_listing_as_rare([ann, anonymous()])
+  })
+}
+
+// two_worlds can't make up this request by itself.
+fn try_listing_as_rare(outsiders: [TestClient]) {
+  for outsider in outsiders { _ = outsider.put("/taxa/fox/rare", `{"is_rare":true}`) }
+}
+
+fn with_open_round(scene: fn()) {
+  with_server(() => {
+    admin = log_in("admin")
+    _ = (add_two_pictures(admin), open_round(admin))
+    scene()
+  })
+}
+
+// The next two tests find each route by themselves, including any that's added later. They set up
+// two customers, who here are two teams at the one trust, and so share everything.
+fn set_up_team(name: Str) -> Customer {
+  admin = log_in("admin")
+  [coordinator, expert, volunteer] = ["coordinator", "expert", "volunteer"].map(role => {
+    enroll(admin, "{name}-{role}", role).client
+  }) else {
+    panic("there are three roles")
+  }
+
+  taxon =
+    json.object().put("id", name).put("name", name).put("kind", "species").put("parent", "deer")
+  _ = coordinator.post("/taxa", taxon.finish())
+  applicant = sign_up("{name}-applicant").client
+  _ = add_picture(coordinator, "{name}-known.jpg", "fox")
+  id = add_picture(coordinator, "{name}-new.jpg")
+  _ = close_round(coordinator, coordinator.get("/rounds").int_at("items.0.number"))
+  first = open_round(coordinator)
+  _ = (
+    label_all(volunteer, _ => "wildcat"),
+    close_round(coordinator, first),
+    identify(expert, id, "roe"),
+  )
+  _ = (add_picture(coordinator, "{name}-next.jpg"), open_round(coordinator))
+  _ = volunteer.post("/assignments", "")
+
+  open_to_all = "/join /login /logout /healthz"
+  Customer {
+    people: [coordinator, expert, volunteer, applicant],
+    refused: [
+      (applicant, "/* except {open_to_all}"),
+      (volunteer, "/* except {open_to_all} /taxa /assignments /answers"),
+      (volunteer, "POST /taxa"),
+      (expert, "POST PUT DELETE /* except {open_to_all} /pictures/:id/identification"),
+      (expert, "/members"),
+      (coordinator, "/assignments"),
+      (coordinator, "/answers"),
+    ],
+  }
+}
+
+test "each role is refused the routes that aren't for it" with scenarios {
+  set_time_limit(5m)
+  access_test.run(with_open_round, set_up_team, [:shared("/*")])
+}
+
+test "no sequence of requests breaks a rule" (seed: request_search.Seed) with scenarios {
+  set_time_limit(5m)
+  request_search.run(with_open_round, seed, set_up_team)
 }
