@@ -12,8 +12,10 @@ import ./taxonomy { Tree }
 import ./verdict { Case, Verdict }
 import ./weighing { Evidence, Profile }
 
-// Other writers wait for a batch.
+// Other writers wait for a batch, and one that took too long would be stopped, each time that it
+// was tried. Records grow over the years, so a batch also ends once it has read many lines of them.
 const batch_size = 100
+const batch_record_lines = 100_000
 
 // Does nothing if the round has already begun to close.
 pub fn begin(edit state: State, number: Int, now: Moment) {
@@ -23,12 +25,17 @@ pub fn begin(edit state: State, number: Int, now: Moment) {
   state.rounds.put(number, round)
 }
 
-pub fn do_batch(edit state: State, number: Int) {
+pub fn do_batch(edit state: State, number: Int, max_record_lines: Int = batch_record_lines) {
   var round = state.round(number)
   :closing(progress) = round.phase else panic("only a closing round is due")
-  end = min(progress.next_slot + batch_size, round.size)
+  var end = min(progress.next_slot + batch_size, round.size)
   var panel = Panel { tree: Tree.new(state.taxa.all().to_map()), rare: state.rare_species() }
   for slot in progress.next_slot..end {
+    if panel.lines_read > max_record_lines {
+      end = slot
+      break
+    }
+
     key = (number, slot)
     Slot { picture, outcome, .. } = state.slot(key)
     if outcome is not none { continue }
@@ -100,14 +107,21 @@ fn set_outcome(edit state: State, key: SlotKey, take outcome: Outcome) {
 }
 
 // What a batch's pictures share. Each volunteer's profile is made when it's first needed.
-type Panel { tree: Tree, rare: Set<Text>, profiles: Map<Text, Profile> = Map() }
+type Panel {
+  tree: Tree,
+  rare: Set<Text>,
+  profiles: Map<Text, Profile> = Map(),
+  lines_read: Int = 0,
+}
 
 fn Panel.weigh(edit self, state: State, answers: [Given]) -> Evidence {
   var evidence = Evidence.new(@tree)
   for given in answers {
     said = given.answer.species else continue
     if not @profiles.has(given.volunteer) {
-      @profiles[given.volunteer] = Profile.new(records.record_of(state, given.volunteer), @tree)
+      record = records.record_of(state, given.volunteer)
+      @lines_read += record.size
+      @profiles[given.volunteer] = Profile.new(record, @tree)
     }
 
     evidence.add(@profiles[given.volunteer], said, @tree)

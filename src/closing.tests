@@ -35,6 +35,29 @@ fn close_fully(edit state: State) {
   while state.round(number).phase is not :closed { do_batch(edit state, number) }
 }
 
+test "long records make for shorter batches, and the same results" {
+  var state = new_trust()
+  for i in 0..6 { add_picture(edit state, :fox, is_known: i == 0) }
+  _ = rounds.open(
+    edit state,
+    NewRound { policy: Policy { min_answers: 1, threshold_percent: 60 } },
+    Moment.epoch(),
+  )
+  while label_one(edit state, "ann", truth => truth) {}
+  var at_once = copy state, batches = 0
+  close_fully(edit at_once)
+
+  begin(edit state, 1, Moment.epoch())
+  while state.round(1).phase is not :closed {
+    do_batch(edit state, 1, max_record_lines: 0)
+    batches += 1
+  }
+
+  expect batches >= 1 + 5  // one to learn, and one for each waiting picture
+  expect state.round(1).totals.settled == 5
+  expect state.pictures.all().values() == at_once.pictures.all().values()
+}
+
 // ## How good the results are
 
 type Character = careful | muddles_deer | calls_all_roe | guesses
