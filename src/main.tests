@@ -506,6 +506,7 @@ fn set_up_team(name: Str) -> Customer {
     json.object().put("id", name).put("name", name).put("kind", "species").put("parent", "deer")
   _ = coordinator.post("/taxa", taxon.finish())
   applicant = sign_up("{name}-applicant").client
+  expect set_role(coordinator, sign_up("{name}-spare"), "volunteer") == 204
   _ = add_picture(coordinator, "{name}-known.jpg", "fox")
   id = add_picture(coordinator, "{name}-new.jpg")
   _ = close_round(coordinator, coordinator.get("/rounds").int_at("items.0.number"))

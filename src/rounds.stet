@@ -96,7 +96,7 @@ pub fn open(edit state: State, new: NewRound, now: Moment) -> (Int, Round) {
 
   var pictures = waiting + known, rng = random.new(Random.below(Int.max_value()))
   rng.shuffle(edit pictures)
-  for slot, picture in pictures { state.slots.put((number, slot), Slot { picture }) }
+  for slot, picture in pictures { state.slots.insert((number, slot), Slot { picture }) }
 
   round = Round { policy: new.policy, opened_at: now, size: pictures.size, known: known.size }
   state.rounds.insert(number, round)

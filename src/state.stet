@@ -49,7 +49,8 @@ pub const database = saved_state.Database<State>.new()
 pub State is saved_state.Stored {
   keeps_members = true
 
-  // This runs after every change. If a rule is broken, nothing is saved.
+  // This runs after every change. If a rule is broken, nothing is saved. Those with a
+  // `proved require` are also proved, for every route and job.
   fn rules(before: State, after: State, edit tx: Tx) {
     State { taxa, pictures, rounds, slots, hands: _, answers, tallies: _ } = after
 
@@ -58,23 +59,30 @@ pub State is saved_state.Stored {
       was is none or (now?.kind == was?.kind and now?.parent == was?.parent)
     })
 
-    tx.guard_rule("a taxon is never moved or removed", taxa_stay)
+    kept_taxa_stay = tx.keeps_rule("a taxon is never moved or removed", taxa_stay)
+    proved require kept_taxa_stay
 
-    tx.guard_rule("an answer is never changed or removed", answers.keeps_all_of(before.answers))
+    kept_answers =
+      tx.keeps_rule("an answer is never changed or removed", answers.keeps_all_of(before.answers))
+    proved require kept_answers
 
     own_answers = answers.are_new_only_from(before.answers, tx.user_id, before.rounds)
-    tx.guard_rule("a volunteer answers for themselves, in an open round", own_answers)
+    kept_own_answers =
+      tx.keeps_rule("a volunteer answers for themselves, in an open round", own_answers)
+    proved require kept_own_answers
 
     // Otherwise answers could be read, and then more be given.
     never_reopened = rounds.all_changes(before.rounds, (_, was, now) => {
       was is none or was?.phase == :open or (now is some(round) and round.phase is not :open)
     })
 
-    tx.guard_rule("a round never reopens", never_reopened)
+    kept_never_reopened = tx.keeps_rule("a round never reopens", never_reopened)
+    proved require kept_never_reopened
 
     one_outcome =
       slots.all_changes(before.slots, (_, was, now) => was?.outcome is none and now is not none)
-    tx.guard_rule("a picture's outcome in a round is final", one_outcome)
+    kept_one_outcome = tx.keeps_rule("a picture's outcome in a round is final", one_outcome)
+    proved require kept_one_outcome
 
     // A slot leaves the queue when it gets its outcome.
     none_left_out = rounds.all_changes(before.rounds, (number, _, now) => {
