@@ -265,6 +265,10 @@ test "a picture is settled as a species or a group, returned, or sent to an expe
     expect ids.map(id => result_of(admin, id)) == cases.map(case => Text(case.1))
     expect admin.get("/pictures/{ids[1]}").text_at("kind") == "group"
     expect admin.get("/pictures/{ids[1]}").int_at("confidence_percent") >= 95
+
+    slots = admin.get("/rounds/{round}/pictures")
+    expect List.filled_by(6, i => slots.text_at("items.{i}.outcome")).sorted()
+      == ["known", "referred", "returned", "returned", "settled", "settled"]
   })
 }
 

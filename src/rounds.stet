@@ -10,13 +10,15 @@ import ./access { Coordinator, Expert }
 import ./closing
 import ./paging { Page, Wanted }
 import ./picture { Status }
-import ./round { Policy, Round, Slot, Totals }
+import ./round { Policy, Round, Slot, SlotKey, Totals }
 import ./state { database, State }
+import ./verdict { Reason, Settlement }
 
 pub fn add_routes(edit router: http.Router<Text>) {
   router.write("POST /rounds", create)
   router.read("GET /rounds", list)
   router.read("GET /rounds/:number", show)
+  router.read("GET /rounds/:number/pictures", list_pictures)
   router.write("POST /rounds/:number/close", close)
   router.background(() => {
     jobs.when_due(database, state => state.rounds.times(it => it.closing), close_some)
@@ -56,6 +58,38 @@ fn list(_: Expert, request: Request, wanted: Wanted) -> Page<RoundJson> {
 
 fn show(_: Expert, request: Request, number: Int) -> RoundJson {
   database.read(request, state => round_json(number, error.found(state.rounds.get(number))))
+}
+
+// What this round made of a picture, whatever has happened to it since.
+data SlotJson is Json {
+  slot: Int,
+  picture: Text,
+  outcome: Text? = none,
+  taxon: Text? = none,
+  confidence_percent: Int? = none,
+  reason: Reason? = none,
+}
+
+fn slot_json(key: SlotKey, slot: Slot) -> SlotJson {
+  shown = SlotJson { slot: key.1, picture: slot.picture }
+  outcome = slot.outcome else return shown
+  match outcome {
+    :known => SlotJson { ..shown, outcome: "known" }
+    :decided(:settled(Settlement { taxon, confidence_percent })) => {
+      SlotJson { ..shown, outcome: "settled", taxon, confidence_percent }
+    }
+    :decided(:returned) => SlotJson { ..shown, outcome: "returned" }
+    :decided(:referred(reason)) => SlotJson { ..shown, outcome: "referred", reason }
+  }
+}
+
+fn list_pictures(_: Expert, request: Request, number: Int, wanted: Wanted) -> Page<SlotJson> {
+  database.read(request, state => {
+    _ = error.found(state.rounds.get(number))
+    slots = state.slots.all().under(number)
+    page = slots.page(wanted.from, wanted.limit, (key, slot) => slot_json(key, slot))
+    Page { items: page.items, next: page.next }
+  })
 }
 
 // A round is opened in one change, which other writers wait for.
