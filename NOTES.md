@@ -30,3 +30,24 @@
    once.
 7. No answer is lost, and every picture in a round gets exactly one outcome, even if the server
    crashes while the round closes.
+
+## Other rules that a user would notice
+
+- One round is open or closing at a time, and only a coordinator closes it. It can't open without a
+  waiting picture and a known one.
+- A known picture is any that's identified as a species, when it's added or later by an expert. The
+  least used are mixed in first.
+- A volunteer is dealt the least dealt picture that they haven't labelled, and gets the same one
+  until they answer or pass. If the round closes first, they may be dealt it in a later one.
+- An answer names a species, never a group. A pass uses up one of the picture's places in the round,
+  carries no weight, and is as final as an answer.
+- Volunteers never see results, or their own record.
+- A returned picture keeps its earlier answers, which are weighed by the records as they are at the
+  later closing. A settled picture isn't weighed again.
+- A round counts toward `max_rounds` only once the picture has `min_answers` answers or passes.
+- A picture whose answers point to a rare species goes to an expert, even if nobody named it.
+- A record has only the answers on pictures that were identified by the time their round closed. If
+  an expert corrects such a picture, the records are corrected too.
+- A suspended or promoted volunteer's answers still count. Accounts can't be deleted.
+- No two pictures may have the same `image`, which is compared exactly as it's spelled. A batch with
+  one bad picture adds none. Pictures can't be removed, and taxa can't be renamed.

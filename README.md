@@ -1,3 +1,131 @@
 # Camera Trap Consensus
 
-An HTTP service that combines volunteers' identifications of camera pictures. SPEC.md describes it.
+An HTTP service that combines volunteers' identifications of camera pictures. Volunteers label
+pictures in sealed rounds, with known pictures mixed in. When a round closes, each volunteer's
+answers are weighed by their record on the known ones, and each picture is settled as a species,
+settled as a broader group, returned for another round or sent to an expert. NOTES.md has the rules
+and the open questions.
+
+## Running it
+
+    stet build
+    ADMIN_NAME=admin ADMIN_PASSWORD='a long password' tmp/main
+
+It listens on `HOST` and `PORT` (127.0.0.1:8080), and saves its data in the folder `DATA` (data/).
+Set `HOSTS` to the names that it's served under. It holds all of its rows in memory too.
+
+This takes one picture through a round, in which two volunteers disagree about a deer:
+
+```sh
+api=http://127.0.0.1:8080
+field() { sed -n "s/.*\"$1\":\"\{0,1\}\([^\",}]*\).*/\1/p"; }
+call() { curl -sS -X "$2" "$api$3" -H "Authorization: Bearer $1" ${4:+--json "$4"}; echo; }
+
+admin=$(curl -sS $api/login --json '{"name":"admin","password":"a long password"}' | field token)
+call $admin POST /taxa '{"id":"deer","name":"Deer","kind":"group"}'
+call $admin POST /taxa '{"id":"roe","name":"Roe deer","kind":"species","parent":"deer"}'
+call $admin POST /taxa '{"id":"sika","name":"Sika deer","kind":"species","parent":"deer"}'
+call $admin POST /taxa '{"id":"wildcat","name":"Wildcat","kind":"species","is_rare":true}'
+call $admin POST /pictures '{"pictures":[{"image":"1.jpg","identified_as":"roe"},{"image":"2.jpg"}]}'
+call $admin POST /rounds '{"policy":{"min_answers":2,"threshold_percent":90}}'
+
+for species in roe sika; do
+  joined=$(curl -sS $api/join --json "{\"name\":\"$species-fan\",\"password\":\"a long password\"}")
+  call $admin PUT /members/$(echo "$joined" | field id)/role '{"role":"volunteer"}'
+  volunteer=$(echo "$joined" | field token)
+  for _ in 1 2; do
+    slot=$(call $volunteer POST /assignments | field slot)
+    call $volunteer POST /answers "{\"round\":1,\"slot\":$slot,\"species\":\"$species\"}"
+  done
+done
+
+call $admin POST /rounds/1/close
+sleep 1
+call $admin GET '/pictures?status=settled'   # 2.jpg is settled as "deer"
+```
+
+## The API
+
+The roles are `applicant`, `volunteer`, `expert`, `coordinator` and `admin`. Each may do what the
+ones before it may, except that only volunteers label. Bodies are JSON, and an error is
+`{"error": code, "message": text}`. A paged list takes `?limit=` and `?from=`, and returns
+`{"items", "next"}`, where `next` is the next page's `from`. To retry a write safely, send an
+`Idempotency-Key` header.
+
+| Who | Route | What it does |
+|-|-|-|
+| anyone | `POST /join`, `POST /login` | Takes `{name, password}`, and returns a bearer `token`. A new member is an applicant |
+| anyone | `GET /healthz` | Says whether it's up |
+| applicant | `POST /logout` | Ends the session |
+| volunteer | `GET /taxa` | Lists the species and groups |
+| volunteer | `POST /assignments` | Deals a picture, as `{round, slot, image}`, or 204 if there's none |
+| volunteer | `POST /answers` | Takes `{round, slot, species}`. A null `species` is a pass |
+| expert | `GET /referrals` | The pictures that need an expert, oldest first (paged) |
+| expert | `PUT /pictures/:id/identification` | Takes `{taxon}`, a species or a group. It replaces any earlier result |
+| expert | `GET /pictures`, `GET /pictures/:id` | Results (paged). `?status=` is `waiting`, `settled`, `referred` or `identified` |
+| expert | `GET /pictures/:id/answers` | Its answers, apart from the open round's |
+| expert | `GET /members/:id/record` | How many known pictures a volunteer got right, and what they confuse |
+| expert | `GET /rounds`, `GET /rounds/:number` | Rounds (paged), with their `status` and `totals` |
+| expert | `GET /rounds/:number/pictures` | Each picture's outcome in that round (paged) |
+| coordinator | `POST /taxa` | Takes `{id, name, kind, parent?, is_rare?}`. `kind` is `species` or `group` |
+| coordinator | `PUT /taxa/:id/rare` | Takes `{is_rare}` |
+| coordinator | `POST /pictures` | Takes `{pictures: [{image, camera?, taken_at?, identified_as?}]}`, and returns their `ids` |
+| coordinator | `POST /rounds` | Opens a round. Takes `{waiting?, known?, policy?}` |
+| coordinator | `POST /rounds/:number/close` | Stops the answers, and returns 202. Its `status` is `closing` while the results are worked out, and then `closed` |
+| coordinator | `GET /members` | Lists the members (paged) |
+| coordinator | `PUT /members/:id/role` | Takes `{role}`. A role can only be raised |
+| coordinator | `PUT`, `DELETE /members/:id/suspension` | Shuts a member out, or lets them back in |
+
+| A round's setting | Default | Range | Meaning |
+|-|-|-|-|
+| `waiting` | 1,000 | 1 to 10,000 | The most waiting pictures to take, oldest first |
+| `known` | a tenth of those | 1 to 10,000 | The most known pictures to mix in |
+| `policy.threshold_percent` | 95 | 51 to 99 | The confidence that settles a picture |
+| `policy.answers_per_picture` | 5 | 1 to 10 | How many volunteers are dealt each picture |
+| `policy.min_answers` | 3 | 1 to 10 | How many answers a picture needs, over all its rounds |
+| `policy.max_rounds` | 3 | 1 to 5 | How many rounds a picture may take before it goes to an expert |
+
+There may be 1,000 taxa in 10 levels, and 1,000 pictures and 2 MB in one request. When you set up:
+
+- Volunteers see `image`, so don't let its name or folder show that a picture is a known one.
+- Add a species such as `nothing` for empty frames.
+- Only add groups that are worth having as a result. If everything is in `animal`, every
+  disagreement is settled as that.
+
+## How answers are weighed
+
+A volunteer's record counts what they said about each species on known pictures. That gives the
+chance of each answer for each species, and Bayes's rule combines those over a picture's answers. A
+group's confidence is the sum of its species'. So someone who mixes up roe and sika deer is still
+good evidence for "deer", and someone who calls everything a fox counts for little. A volunteer with
+no record is taken to recognize a species half of the time. src/weighing.stet has the details.
+
+## What's proved and what's tested
+
+**Proved,** taking the store library's word for what it does:
+
+- No route or job changes or removes an answer, so nobody has two on one picture. An answer is only
+  saved under the name of whoever sent it, and while its round is open.
+- The one function that reads answers returns none from an open round, and a round never reopens.
+- Given a picture's reports, its species' weights and each group's species, the verdict is right. A
+  rare report always refers the picture. Otherwise, if it has enough answers and some group reaches
+  the threshold, it's settled at the narrowest, or referred if that's a rare species. If not, it's
+  returned, or referred after its last round. Working out those inputs is only tested.
+- A picture's outcome in a round never changes, and a taxon is never moved or removed.
+
+**Checked on every change,** which is refused if it breaks one:
+
+- A picture isn't saved as settled or returned if an answer from a finished round names a rare
+  species.
+- A round doesn't close until each of its pictures has an outcome.
+
+**Only tested:**
+
+- The weighing, on cases worked by hand and on a simulated crowd. It hasn't met real volunteers, so
+  have an expert spot-check settled pictures before you rely on the percentages.
+- The records and the experts' queue, against a plain log of the answers.
+- That nobody is dealt a picture again, that each role is kept to its routes, and that no reply to a
+  volunteer shows others' answers or which pictures are known. How long a reply takes isn't tested.
+- Simultaneous requests, and crashes and disk faults while answering and closing.
+- The largest round, through the built server. With 200,000 answers and 1,000 taxa, it closed in
+  under 4 seconds, including a restart.
