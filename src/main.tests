@@ -515,11 +515,10 @@ fn set_up_team(name: Str) -> Customer {
   id = add_picture(coordinator, "{name}-new.jpg")
   _ = close_round(coordinator, coordinator.get("/rounds").int_at("items.0.number"))
   first = open_round(coordinator)
-  _ = (
-    label_all(volunteer, _ => "wildcat"),
-    close_round(coordinator, first),
-    identify(expert, id, "roe"),
-  )
+
+  // A new volunteer's first slot is 0 whatever the shuffle, so this answer can be replayed.
+  expect answer(volunteer, volunteer.post("/assignments", ""), "wildcat").status() == 204
+  _ = (close_round(coordinator, first), identify(expert, id, "roe"))
   _ = (add_picture(coordinator, "{name}-next.jpg"), open_round(coordinator))
   _ = volunteer.post("/assignments", "")
 
