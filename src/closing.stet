@@ -25,10 +25,15 @@ pub fn begin(edit state: State, number: Int, now: Moment) {
   state.rounds.put(number, round)
 }
 
-pub fn do_batch(edit state: State, number: Int, max_record_lines: Int = batch_record_lines) {
+pub fn do_batch(
+  edit state: State,
+  number: Int,
+  max_slots: Size = batch_size,
+  max_record_lines: Int = batch_record_lines,
+) {
   var round = state.round(number)
   :closing(progress) = round.phase else panic("only a closing round is due")
-  var end = min(progress.next_slot + batch_size, round.size)
+  var end = min(progress.next_slot + max_slots, round.size)
   var panel = Panel { tree: Tree.new(state.taxa.all().to_map()), rare: state.rare_species() }
   for slot in progress.next_slot..end {
     if panel.lines_read > max_record_lines {

@@ -2,6 +2,7 @@
 import random
 import ./experts
 import ./labelling
+import ./model { Model }
 import ./picture { Identification, Picture }
 import ./rounds { NewRound }
 import ./samples { Animal, sample_taxa }
@@ -125,95 +126,127 @@ test "with a mixed crowd, results are as sure as the threshold says, and beat a 
 // ## What holds after any run of steps
 
 type Few = Int where 0 <= it < 4
+type Index = Int where 0 <= it < 8
 
 type Step =
   | add(Animal, Bool)
   | label(Few, Animal?)
-  | identify(Few, Animal?)
+  | identify(Index, Animal?)
   | list_as_rare(Animal, Bool)
   | open_or_close
+  | close_some(Few)  // one batch, so that other steps can come before the next
 
-// What the test itself saw happen to an answer.
-data Seen {
-  volunteer: Text,
-  picture: Text,
-  said: Animal?,
-  is_closed: Bool = false,
-  is_marked: Bool = false,
-  is_reviewed: Bool = false,
+// The service and its model, side by side.
+type Trial { state: State, model: Model, policy: Policy }
+
+fn Trial.new(policy: Policy) -> Trial { Trial { state: new_trust(), model: Model {}, policy } }
+
+fn Trial.play(edit self, step: Step) {
+  phase = @state.rounds.get(@state.latest_round())?.phase else :closed
+  match step {
+    :add(truth, is_known) => {
+      if is_known {
+        @model.identify("{truth.name} {@state.pictures.size()}", truth)
+      }
+
+      add_picture(edit @state, truth, is_known)
+    }
+    :label(number, said) => {
+      volunteer = "{number}"
+      key = labelling.deal(edit @state, volunteer) else return
+      expect label_one(edit @state, volunteer, _ => said)
+      @model.answer(volunteer, @state.slot(key).picture, said)
+    }
+    :identify(index, animal) => {
+      id = @state.pictures.all().keys().get(index) else return
+      experts.identify(edit @state, id, animal?.name else "deer", "eve")
+      @model.identify(id, animal)
+    }
+    :list_as_rare(animal, is_rare) => {
+      expect @state.taxa.update(animal.name, taxon => { taxon.is_rare = is_rare })
+      @model.list_as_rare(animal, is_rare)
+    }
+    :open_or_close => if phase is :closed {
+      new = NewRound { known: 4, policy: @policy }
+      _ = rounds.open(edit @state, new, Moment.epoch()) catch error.Error { status: 409, .. } {
+        return
+      }
+    } else {
+      while not @close_some(batch_size) {}
+    }
+    :close_some(extra_slots) => if phase is not :closed { _ = @close_some(1 + extra_slots) }
+  }
+
+  @model.expect_to_match(@state)
+}
+
+// Does one batch, and returns true if that closed the round. The model is only told which pictures
+// the batch finished with.
+fn Trial.close_some(edit self, max_slots: Size) -> Bool {
+  number = @state.latest_round()
+  begin(edit @state, number, Moment.epoch())
+  before = @state.slots.all().under(number).values()
+  do_batch(edit @state, number, max_slots)
+  after = @state.slots.all().under(number).values()
+  for at, slot in after {
+    if slot.outcome is some(outcome) and before[at].outcome is none {
+      @model.finish(slot.picture, outcome)
+    }
+  }
+
+  is_closed = @state.round(number).phase is :closed
+  expect not is_closed or after.all(slot => slot.outcome is not none)
+  is_closed
 }
 
 test "records and referrals always match a plain log of the answers" (steps: List<Step>) {
-  var state = new_trust(), log = List<Seen>(), named = Map<Text, Animal?>()
-  policy = Policy { min_answers: 1, threshold_percent: 60, max_rounds: 5 }
+  var trial = Trial.new(Policy { min_answers: 1, threshold_percent: 60, max_rounds: 5 })
   opening: List<Step> = [:add(:fox, true), :add(:roe, false), :add(:roe, false), :open_or_close]
-  for step in opening + steps + [:open_or_close] {
-    match step {
-      :add(truth, is_known) => {
-        if is_known { named["{truth.name} {state.pictures.size()}"] = truth }
-        add_picture(edit state, truth, is_known)
-      }
-      :label(number, said) => {
-        volunteer = "{number}"
-        key = labelling.deal(edit state, volunteer) else continue
-        picture = state.slot(key).picture
-        expect not log.any(seen => seen.volunteer == volunteer and seen.picture == picture)
-        expect label_one(edit state, volunteer, _ => said)
-        log.push(Seen { volunteer, picture, said })
-      }
-      :identify(index, animal) => {
-        id = state.pictures.all().keys().get(index) else continue
-        experts.identify(edit state, id, animal?.name else "deer", "eve")
-        named[id] = animal
-        for edit seen in log {
-          if seen.picture == id and seen.is_closed { seen.is_reviewed = true }
-        }
-      }
-      :list_as_rare(animal, is_rare) => {
-        expect state.taxa.update(animal.name, taxon => { taxon.is_rare = is_rare })
-      }
-      :open_or_close => if state.rounds.get(state.latest_round())?.phase == :open {
-        close_fully(edit state)
-        for edit seen in log {
-          if seen.is_closed { continue }
-          seen.is_closed = true
-          seen.is_marked = named.has(seen.picture)
-          seen.is_reviewed = named.get(seen.picture) == some(seen.said)
-        }
-      } else {
-        _ = rounds.open(
-          edit state,
-          NewRound { known: 4, policy },
-          Moment.epoch(),
-        ) catch error.Error { status: 409, .. } {
-          continue
-        }
-      }
+  for step in opening + steps + [:open_or_close] { trial.play(step) }
+}
+
+// A generated list seldom fills a round, so these runs are long, and take turns as a trust does.
+// Experts and coordinators mostly act while a round is closing.
+fn play_season(seed: Int) -> Trial {
+  var rng = random.new(seed)
+  var trial = Trial.new(Policy {
+    threshold_percent: 51 + rng.below(49),
+    answers_per_picture: 1 + rng.below(4),
+    min_answers: 1 + rng.below(3),
+    max_rounds: 1 + rng.below(3),
+  })
+
+  for _ in 0..4 {
+    for i in 0..3 { trial.play(:add(any_animal(edit rng), i == 0)) }
+    trial.play(:open_or_close)
+    for _ in 0..rng.below(24) {
+      trial.play(:label(rng.below(4), if rng.chance(0.15) { none } else { any_animal(edit rng) }))
+      if rng.chance(0.03) { trial.play(interruption(edit rng)) }
     }
 
-    expect_to_match(state, log, named)
+    while trial.state.round(trial.state.latest_round()).phase is not :closed {
+      trial.play(:close_some(rng.below(4)))
+      if rng.chance(0.3) { trial.play(interruption(edit rng)) }
+    }
+  }
+
+  trial
+}
+
+// It's mostly a deer, so that answers often agree or nearly agree.
+fn any_animal(edit rng: random.Rng) -> Animal {
+  if rng.chance(0.7) { deer[rng.below(2)] } else { Animal.all[rng.below(Animal.all.size)] }
+}
+
+fn interruption(edit rng: random.Rng) -> Step {
+  match rng.below(6) {
+    0 => :list_as_rare(Animal.all[rng.below(Animal.all.size)], rng.chance(0.5))
+    1 => :identify(rng.below(8), none)
+    2 => :label(rng.below(4), :fox)
+    else => :identify(rng.below(8), any_animal(edit rng))
   }
 }
 
-// `named` has what experts last said of each picture, which is none for a group.
-fn expect_to_match(state: State, log: [Seen], named: Map<Text, Animal?>) {
-  var tallies = Map<(Text, Text, Text), Int>(), for_experts = Set<Text>()
-  for seen in log {
-    said = seen.said else continue
-    if seen.is_marked and named[seen.picture] is some(shown) {
-      tallies.increment((seen.volunteer, shown.name, said.name))
-    }
-
-    is_rare = state.taxa.get(said.name)?.is_rare == true
-    if is_rare and seen.is_closed and not seen.is_reviewed { for_experts.add(seen.picture) }
-  }
-
-  expect state.tallies.size() == tallies.size
-  for key, count in tallies { expect state.tallies.get(key) == count }
-
-  for (id, picture) in state.pictures.all().to_list() {
-    if picture.stage is :referred(_) { for_experts.add(id) }
-  }
-
-  expect experts.referrals(state, "", 1_000) == for_experts.keys().sorted()
+test "they match over several rounds, whatever happens between two batches" (seed: Int) {
+  _ = play_season(seed)
 }
