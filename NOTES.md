@@ -46,8 +46,10 @@
   later closing. A settled picture isn't weighed again.
 - A round counts toward `max_rounds` only once the picture has `min_answers` answers or passes.
 - A picture whose answers point to a rare species goes to an expert, even if nobody named it.
-- A record has only the answers on pictures that were identified by the time their round closed. If
-  an expert corrects such a picture, the records are corrected too.
+- A record has only the answers on pictures that were identified before their round's closing could
+  decide them. If an expert corrects such a picture, the records are corrected too.
+- Experts can work while a round closes. Each picture is weighed by the records and the rare list as
+  they are when its turn comes.
 - A suspended or promoted volunteer's answers still count. Accounts can't be deleted.
 - No two pictures may have the same `image`, which is compared exactly as it's spelled. A batch with
   one bad picture adds none. Pictures can't be removed, and taxa can't be renamed.

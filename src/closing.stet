@@ -2,7 +2,8 @@
 // batch at a time. Each batch is saved along with the job's place, so after a crash it carries on
 // without skipping a picture or counting one twice.
 //
-// It goes through them twice, so that every record is up to date before any answer is weighed.
+// It goes through them twice, so that every record is up to date before any answer is weighed. The
+// second pass still learns from a picture that an expert has identified since the first.
 import error
 import ./answers { Given }
 import ./records
@@ -47,6 +48,7 @@ pub fn do_batch(
 
     if state.picture(picture).stage is :identified(_) {
       learn_from(edit state, key)
+      panel.profiles.clear()  // The records that they were made from have just changed.
     } else if progress.pass is :deciding {
       round.totals.count(decide(edit state, key, round.policy, edit panel))
     }

@@ -4,6 +4,7 @@ import ./experts
 import ./labelling
 import ./model { Model }
 import ./picture { Identification, Picture }
+import ./round { Round, Totals }
 import ./rounds { NewRound }
 import ./samples { Animal, sample_taxa }
 
@@ -57,6 +58,27 @@ test "long records make for shorter batches, and the same results" {
   expect batches >= 1 + 5  // one to learn, and one for each waiting picture
   expect state.round(1).totals.settled == 5
   expect state.pictures.all().values() == at_once.pictures.all().values()
+}
+
+test "a picture that's identified between batches counts in the weighing of the ones after it" {
+  var state = new_trust()
+  for i in 0..4 { add_picture(edit state, :fox, is_known: i == 0) }
+  policy = Policy { min_answers: 1, threshold_percent: 60 }
+  _ = rounds.open(edit state, NewRound { policy }, Moment.epoch())
+  while label_one(edit state, "ann", truth => truth) {}
+  begin(edit state, 1, Moment.epoch())
+  do_batch(edit state, 1)
+
+  left = state.slots.all().values().filter(slot => slot.outcome is none).map(slot => slot.picture)
+  experts.identify(edit state, left[1], "fox", "eve")
+  do_batch(edit state, 1, max_slots: each(1, batch_size))
+  while state.round(1).phase is not :closed { do_batch(edit state, 1, max_slots: 1) }
+
+  confidences = left.filter_map(id => {
+    if state.picture(id).stage is :settled(found) { found.confidence_percent } else { none }
+  })
+
+  expect confidences == [76, 83]  // worked by hand, for one right answer on her record and for two
 }
 
 // ## How good the results are
@@ -137,9 +159,9 @@ type Step =
   | close_some(Few)  // one batch, so that other steps can come before the next
 
 // The service and its model, side by side.
-type Trial { state: State, model: Model, policy: Policy }
+type Trial { state: State, model: Model, known_at_close: List<Text> = [] }
 
-fn Trial.new(policy: Policy) -> Trial { Trial { state: new_trust(), model: Model {}, policy } }
+fn Trial.new(policy: Policy) -> Trial { Trial { state: new_trust(), model: Model { policy } } }
 
 fn Trial.play(edit self, step: Step) {
   phase = @state.rounds.get(@state.latest_round())?.phase else :closed
@@ -167,7 +189,7 @@ fn Trial.play(edit self, step: Step) {
       @model.list_as_rare(animal, is_rare)
     }
     :open_or_close => if phase is :closed {
-      new = NewRound { known: 4, policy: @policy }
+      new = NewRound { known: 4, policy: @model.policy }
       _ = rounds.open(edit @state, new, Moment.epoch()) catch error.Error { status: 409, .. } {
         return
       }
@@ -184,6 +206,7 @@ fn Trial.play(edit self, step: Step) {
 // the batch finished with.
 fn Trial.close_some(edit self, max_slots: Size) -> Bool {
   number = @state.latest_round()
+  if @state.round(number).phase is :open { @known_at_close = @model.named.keys() }
   begin(edit @state, number, Moment.epoch())
   before = @state.slots.all().under(number).values()
   do_batch(edit @state, number, max_slots)
@@ -194,12 +217,24 @@ fn Trial.close_some(edit self, max_slots: Size) -> Bool {
     }
   }
 
-  is_closed = @state.round(number).phase is :closed
+  // No answer is weighed until the records have all of this round's known pictures.
+  if after.any(slot => slot.outcome is some(:decided(_))) {
+    expect before.all(slot => slot.outcome is not none or not @known_at_close.has(slot.picture))
+  }
+
+  Round { phase, totals, .. } = @state.round(number)
+  expect totals == Totals {
+    settled: after.count(slot => slot.outcome is some(:decided(:settled(_)))),
+    returned: after.count(slot => slot.outcome is some(:decided(:returned))),
+    referred: after.count(slot => slot.outcome is some(:decided(:referred(_)))),
+  }
+
+  is_closed = phase is :closed
   expect not is_closed or after.all(slot => slot.outcome is not none)
   is_closed
 }
 
-test "records and referrals always match a plain log of the answers" (steps: List<Step>) {
+test "records, verdicts and referrals always match a plain log of the answers" (steps: List<Step>) {
   var trial = Trial.new(Policy { min_answers: 1, threshold_percent: 60, max_rounds: 5 })
   opening: List<Step> = [:add(:fox, true), :add(:roe, false), :add(:roe, false), :open_or_close]
   for step in opening + steps + [:open_or_close] { trial.play(step) }
@@ -249,4 +284,21 @@ fn interruption(edit rng: random.Rng) -> Step {
 
 test "they match over several rounds, whatever happens between two batches" (seed: Int) {
   _ = play_season(seed)
+}
+
+test "those runs come to every kind of verdict" {
+  var kinds = Set<Text>()
+  for seed in 0..40 {
+    trial = play_season(seed)
+    for id, verdict in trial.model.verdicts {
+      kinds.add(match verdict {
+        :settled(_) if trial.model.rounds[id] > 1 => "settled after being returned"
+        :settled(settlement) => "{trial.state.taxa.get(settlement.taxon)?.kind else :species}"
+        :returned => "returned"
+        :referred(reason) => reason.name
+      })
+    }
+  }
+
+  expect kinds.size == 6
 }

@@ -1,9 +1,10 @@
 // A slow, plain model of the service, written from NOTES.md. It keeps a log of the answers, and
 // works everything out from that each time. It mustn't call the code that it checks.
 import ./experts
-import ./round { Outcome }
+import ./round { Outcome, Policy }
 import ./samples { Animal }
 import ./state { State }
+import ./verdict { Settlement, Verdict }
 
 // What happened to an answer. It's finished once closing has given its picture an outcome.
 data Seen {
@@ -16,6 +17,9 @@ data Seen {
 }
 
 pub data Model {
+  policy: Policy,
+  verdicts: Map<Text, Verdict> = Map(),  // each picture's latest
+  rounds: Map<Text, Int> = Map(),        // how many have counted for each picture
   log: List<Seen> = [],
   named: Map<Text, Animal?> = Map(),  // what experts last said of a picture, or none for a group
   rare: List<Animal> = [:wildcat],
@@ -47,6 +51,80 @@ pub fn Model.finish(edit self, picture: Str, outcome: Outcome) {
     seen.is_marked = @named.has(picture)
     seen.is_reviewed = @named.get(picture) == some(seen.said)
   }
+
+  :decided(verdict) = outcome else return
+  expect @verdicts.get(picture) is none | some(:returned)
+  if @log.count(seen => seen.picture == picture) >= @policy.min_answers {
+    @rounds.increment(picture)
+  }
+
+  expect [-rounding, rounding].map(error => @verdict_on(picture, error)).has(verdict)
+  @verdicts[picture] = verdict
+}
+
+// The service rounds each of 7 weights to a billionth of the largest. So a share that's this close
+// to a whole percentage may fall on either side of it.
+const rounding = 1e-6
+
+// The sample's taxa that hold any species, with each ahead of the groups that it's in.
+fn narrowest_first() -> List<(Text, List<Animal>)> {
+  groups: List<(Text, List<Animal>)> = [
+    ("dogs", [:fox]),
+    ("deer", [:roe, :fallow, :sika]),
+    ("hoofed", [:boar, :roe, :fallow, :sika]),
+  ]
+
+  Animal.all.map<(Text, List<Animal>)>(animal => (animal.name, [animal])) + groups
+}
+
+// `error` is added to each group's percentage.
+fn Model.verdict_on(self, picture: Str, error: F64) -> Verdict {
+  reports = @log.filter(seen => seen.picture == picture and seen.said is not none)
+  if @rare.any(animal => reports.any(seen => seen.said == animal)) {
+    return :referred(:rare_report)
+  }
+
+  likelihoods = Animal.all.map(shown => {
+    var product = 1.0
+    for seen in reports {
+      if seen.said is some(said) { product *= @chance(seen.volunteer, shown, said) }
+    }
+
+    product
+  })
+
+  for (taxon, animals) in narrowest_first() {
+    percent = 100.0 * animals.sum(animal => likelihoods[Int(animal)]) / likelihoods.sum() + error
+    if reports.size < @policy.min_answers or percent < F64(@policy.threshold_percent) { continue }
+    if @rare.any(animal => animal.name == taxon) { return :referred(:rare_result) }
+    return :settled(Settlement { taxon, confidence_percent: percent.to_int_clamped(0, 100) })
+  }
+
+  if (@rounds.get(picture) else 0) < @policy.max_rounds { :returned } else { :referred(:undecided) }
+}
+
+// What each known picture showed, and what the volunteer said of it.
+fn Model.record(self, volunteer: Str) -> List<(Animal, Animal)> {
+  @log
+    .filter(seen => seen.volunteer == volunteer and seen.is_marked)
+    .filter_map(seen => { (try @named[seen.picture], try seen.said) })
+}
+
+fn is_deer(animal: Animal) -> Bool { animal is :roe | :fallow | :sika }
+
+// The chance that a volunteer who is shown one species names another, as src/weighing.stet
+// describes it. In the sample, only the deer have siblings.
+fn Model.chance(self, volunteer: Str, shown: Animal, said: Animal) -> F64 {
+  record = @record(volunteer)
+  mistakes = record.filter(line => line.0 != line.1)
+  skill = F64(record.size - mistakes.size + 1) / F64(record.size + 2)
+  near_miss = if is_deer(shown) { skill * (1.0 - skill) / 2.0 } else { 0.0 }
+  habit = (F64(mistakes.count(line => line.1 == said)) + 10.0 / 7.0) / F64(mistakes.size + 10)
+
+  var guess = (1.0 - skill - near_miss) * habit
+  if said == shown { guess += skill } else if is_deer(said) { guess += near_miss / 2.0 }
+  (F64(record.count(line => line == (shown, said))) + 4.0 * guess)
+    / F64(record.count(line => line.0 == shown) + 4)
 }
 
 pub fn Model.expect_to_match(self, state: State) {
@@ -66,7 +144,15 @@ pub fn Model.expect_to_match(self, state: State) {
   for key, count in tallies { expect state.tallies.get(key) == count }
 
   for (id, picture) in state.pictures.all().to_list() {
-    if picture.stage is :referred(_) { for_experts.add(id) }
+    verdict = @verdicts.get(id) else :returned
+    if verdict is :referred(_) and not @named.has(id) { for_experts.add(id) }
+    expect match picture.stage {
+      :identified(found) =>
+        @named.get(id) is some(named) and found.taxon == (named?.name else "deer")
+      :waiting => not @named.has(id) and verdict is :returned
+      :settled(settlement) => not @named.has(id) and verdict == :settled(settlement)
+      :referred(reason) => not @named.has(id) and verdict == :referred(reason)
+    }
   }
 
   expect experts.referrals(state, "", 1_000) == for_experts.keys().sorted()

@@ -58,7 +58,7 @@ pub RoundIndexes is store.Indexes<Int, Round> {
 // to name a picture by, since its id would show how old it is.
 pub data Slot { picture: Text, dealt: Size = 0, outcome: Outcome? = none }
 
-// It's `known` if the picture had been identified by the time that the round closed.
+// It's `known` if the picture was identified before closing could decide it.
 pub type Outcome = known | decided(Verdict)
 
 // A round's number and a slot's.
