@@ -38,7 +38,3 @@ pub fn labeller(tx: Tx) -> Text {
 
   tx.user_id
 }
-
-// An expert can read volunteers' answers, so making them a volunteer again would let them label
-// pictures whose answers they've seen. To take someone's access away, suspend them.
-pub fn may_change_role(from: Role, to: Role) -> Bool { to.rank >= from.rank }

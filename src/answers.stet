@@ -37,10 +37,14 @@ pub fn Answers.unsealed(self, picture: Str, rounds: Rounds) -> List<Given> {
   unsealed
 }
 
-// These two are for `State.rules`.
+// These are for `State.rules`.
 
 pub fn Answers.keeps_all_of(self, before: Answers) -> Bool {
   @rows.all_old_rows(before.rows, _ => false)
+}
+
+pub fn Answers.has_none_new(self, before: Answers) -> Bool {
+  @rows.all_changes(before.rows, (_, was, _) => was is not none)
 }
 
 pub fn Answers.are_new_only_from(self, before: Answers, volunteer: Str, rounds: Rounds) -> Bool {

@@ -20,6 +20,9 @@ import ./rounds
 import ./state { database }
 import ./taxa
 
+// No route or job lowers a role, so whoever may read answers never becomes a volunteer again.
+claim never uses members.set_role except [people.raise_role]
+
 fn add_routes(edit router: http.Router<Text>) {
   accounts.add_routes(edit router)
   taxa.add_routes(edit router)

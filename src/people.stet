@@ -3,6 +3,7 @@ import error
 import json { Json }
 import server/http { Request, Response }
 import server/members { Member }
+import server/saved_state { Tx }
 import server/verbs { Verbs }
 import ./access { Coordinator, Role }
 import ./paging { Page, Wanted }
@@ -31,14 +32,24 @@ data NewRole is Json { role: Role }
 
 fn set_role(caller: Coordinator, request: Request, id: Str, new: NewRole) -> Response {
   database.write(request, caller, (_, tx) => {
-    member = error.found(tx.members.get(id))
-    if not access.may_change_role(access.role_of(member.role), new.role) {
-      fail error.conflict("a role can't be lowered, so suspend them", code: "role_lowered")
-    }
-
-    members.set_role(edit tx, id, new.role.rank, members.as_staff(caller), database)
+    raise_role(edit tx, id, new.role, members.as_staff(caller))
     http.empty(204)
   })
+}
+
+// The only way to change a role. An expert can read volunteers' answers, so making them a volunteer
+// again would let them label pictures whose answers they've seen.
+pub fn raise_role(edit tx: Tx, id: Str, role: Role, permission: members.Permission) {
+  claim members.set_role.calls.size <= 1
+  claim before members.set_role(_, member_id, rank, _, _) {
+    (old tx).members.get(member_id) is some(member) and rank >= member.role
+  }
+
+  if role.rank < error.found(tx.members.get(id)).role {
+    fail error.conflict("a role can't be lowered, so suspend them", code: "role_lowered")
+  }
+
+  members.set_role(edit tx, id, role.rank, permission, database)
 }
 
 fn suspend(caller: Coordinator, request: Request, id: Str) -> Response {

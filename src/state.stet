@@ -1,6 +1,7 @@
 // The stored data, and the rules that every change to it has to follow.
 import server/saved_state { Tx }
 import server/store
+import ./access { Role }
 import ./answers { Answers }
 import ./picture { Picture, PictureIndexes }
 import ./round { Round, Rounds, Slot, SlotIndexes, SlotKey }
@@ -70,6 +71,12 @@ pub State is saved_state.Stored {
     kept_own_answers =
       tx.keeps_rule("a volunteer answers for themselves, in an open round", own_answers)
     proved require kept_own_answers
+
+    // Every higher role may read answers, and main.stet proves that no role is ever lowered.
+    by_volunteer = tx.members.get(tx.user_id)?.role == Role.volunteer.rank
+      or answers.has_none_new(before.answers)
+    kept_by_volunteer = tx.keeps_rule("only a volunteer answers", by_volunteer)
+    proved require kept_by_volunteer
 
     // Otherwise answers could be read, and then more be given.
     never_reopened = rounds.all_changes(before.rounds, (_, was, now) => {

@@ -1,6 +1,7 @@
 // These tests break each rule in `State.rules` on purpose. The routes never do, so nothing else
 // would notice if a rule were weakened or removed.
 
+import server/members
 import ./answers { Answer }
 import ./picture { Stage }
 import ./round { Phase, Policy }
@@ -23,12 +24,27 @@ fn sample() -> State {
   state
 }
 
-// The name of the rule that Ann would break by editing `before` in this way, or "" if there's none.
+// The name of the rule that a volunteer would break by editing `before` in this way, or "" if
+// there's none.
 fn broken_by(before: State, make_edit: fn(edit State)) -> Text {
-  var after = copy before, tx = saved_state.fake_tx("ann", Moment.epoch())
+  broken_for(change_by(:volunteer), before, make_edit)
+}
+
+fn broken_for(take tx: Tx, before: State, make_edit: fn(edit State)) -> Text {
+  var after = copy before
   make_edit(edit after)
   saved_state.run_rules(before, after, edit tx)
   if tx.broken_rule is some(broken) { "{broken.text()}" } else { "" }
+}
+
+// A change that's made for a new member who has this role.
+fn change_by(role: Role) -> Tx {
+  var setup = saved_state.fake_tx("", Moment.epoch())
+  id = members.add_account(edit setup, "ann", members.no_password(), database).id
+  members.set_role(edit setup, id, role.rank, members.allowed_by_app(), database)
+  var tx = saved_state.fake_tx(id, Moment.epoch(), role.rank)
+  swap(edit tx.members, edit setup.members)
+  tx
 }
 
 test "a taxon is never moved or removed" {
@@ -46,11 +62,23 @@ test "an answer is never changed or removed" {
   expect broken_by(sample(), state => { state.answers = Answers.new() }) == rule
 }
 
+// The rule that a member would break by answering in a round, under their own name or `author`.
+fn broken_by_answer(role: Role, round: Int, author: Text? = none) -> Text {
+  tx = change_by(role)
+  name = author else tx.user_id
+  broken_for(tx, sample(), state => state.answers.put("new", name, says_fox(round)))
+}
+
 test "a volunteer answers for themselves, in an open round" {
   rule = "a volunteer answers for themselves, in an open round"
-  expect broken_by(sample(), state => state.answers.put("new", "ann", says_fox(2))) == ""
-  expect broken_by(sample(), state => state.answers.put("new", "bo", says_fox(2))) == rule
-  expect broken_by(sample(), state => state.answers.put("new", "ann", says_fox(each(1, 3)))) == rule
+  expect broken_by_answer(:volunteer, 2) == ""
+  expect broken_by_answer(:volunteer, 2, author: "bo") == rule
+  expect broken_by_answer(:volunteer, each(1, 3)) == rule
+}
+
+test "only a volunteer answers" {
+  role = each(Role.all.filter(other => other is not :volunteer))
+  expect broken_by_answer(role, 2) == "only a volunteer answers"
 }
 
 test "a round never reopens" {
