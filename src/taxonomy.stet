@@ -1,4 +1,6 @@
 // The species that volunteers choose from, and the groups that hold them. A taxon is either one.
+part proofs/taxonomy
+
 import json { Json }
 
 // Such as "roe-deer".
@@ -16,7 +18,7 @@ pub data Taxon { name: TaxonName, kind: Kind, parent: Text? = none, is_rare: Boo
 
 // `family` is the position of its group in `Tree.branches`, and `siblings` is how many other
 // species are directly in that group.
-pub data Species { family: Size?, siblings: Size }
+pub data Species { id: Text, family: Size?, siblings: Size }
 
 // A taxon, with the positions of all the species in it. A species holds just itself. `depth` is how
 // many groups it's in.
@@ -29,40 +31,127 @@ pub type Tree {
   positions: Map<Text, Size> = Map(),
 }
 
+// The group that's `steps` levels above a taxon, or the taxon itself for 0.
+spec fn above(taxa: Map<Text, Taxon>, id: Text, steps: Int) -> Text? {
+  if steps <= 0 { return id }
+  taxa.get(try above(taxa, id, steps - 1))?.parent
+}
+
+pub spec fn is_within(taxa: Map<Text, Taxon>, id: Text, group: Text) -> Bool {
+  any steps: Size { above(taxa, id, steps) == group }
+}
+
+// The positions of the species that are under a taxon, at any level.
+spec fn species_under(taxa: Map<Text, Taxon>, group: Text, species: [Species]) -> [Int] {
+  range_list(0, species.size).filter(at => is_within(taxa, species[at].id, group))
+}
+
 pub fn Tree.new(taxa: Map<Text, Taxon>) -> Tree {
+  // Every taxon has a branch, and every species has one position.
+  claim result.branches.map(branch => branch.id) == taxa.keys()
+  claim result.species.map(species => species.id)
+    == taxa.keys().filter(id => taxa.get(id)?.kind == :species)
+  claim every at, species in result.species { result.positions.get(species.id) == at }
+
+  // A branch holds just the species under it, each once.
+  claim every branch in result.branches {
+    branch.species == species_under(taxa, branch.id, result.species)
+  }
+
+  // Its depth is the number of groups that it's in.
+  claim every branch in result.branches {
+    above(taxa, branch.id, branch.depth) is not none
+      and above(taxa, branch.id, branch.depth + 1) is none
+  }
+
   var tree = Tree {}, branch_of = Map<Text, Size>(), species_in = Map<Text, Int>()
   for id, taxon in taxa {
+    invariant locates(branch_of, tree.branches)
+
     branch_of[id] = tree.branches.size
-    tree.branches.push(Branch { id, depth: groups_above(taxon, taxa).size })
+    tree.branches.push(Branch { id, depth: lineage(id, taxa).size - 1 })
     if taxon.kind is :species and taxon.parent is some(parent) { species_in.increment(parent) }
   }
 
   for id, taxon in taxa {
+    invariant locates(branch_of, tree.branches)
+    invariant every branch in tree.branches {
+      branch.species == species_under(taxa, branch.id, tree.species)
+    }
+
     if taxon.kind is :group { continue }
+    spec earlier = tree.species
     position = tree.species.size
     tree.positions[id] = position
     tree.species.push(match taxon.parent {
-      some(parent) => Species { family: branch_of[parent], siblings: species_in[parent] - 1 }
-      none => Species { family: none, siblings: 0 }
+      some(parent) => Species { id, family: branch_of[parent], siblings: species_in[parent] - 1 }
+      none => Species { id, family: none, siblings: 0 }
     })
 
-    tree.branches[branch_of[id]].species.push(position)
-    for group in groups_above(taxon, taxa) {
-      tree.branches[branch_of[group]].species.push(position)
+    add_to_branches(edit tree.branches, branch_of, lineage(id, taxa), position)
+    prove every branch in tree.branches {
+      branch.species == species_under(taxa, branch.id, tree.species)
+    } by {
+      one_more_species(taxa, branch.id, earlier, tree.species[position])
     }
   }
 
   tree
 }
 
-fn groups_above(taxon: Taxon, taxa: Map<Text, Taxon>) -> List<Text> {
-  var groups = List<Text>(), above = copy taxon.parent
-  while above is some(id) {
-    groups.push(id)
-    above = taxa[id].parent
+fn add_to_branches(
+  edit branches: List<Branch>,
+  branch_of: Map<Text, Size>,
+  holders: [Text],
+  position: Size,
+) {
+  proved require locates(branch_of, branches)
+  proved require every j in 0..holders.size {
+    every i in 0..j { holders[i] != holders[j] }
   }
 
-  groups
+  claim is_added(branches, old branches, holders, position)
+
+  for done, holder in holders {
+    invariant is_added(branches, old branches, holders[..done], position)
+
+    branches[branch_of[holder]].species.push(position)
+  }
+}
+
+// A taxon, and then each group that it's in.
+fn lineage(id: Text, taxa: Map<Text, Taxon>) -> List<Text> {
+  claim result.size > 0 and above(taxa, id, result.size) is none
+  claim every steps, holder in result { above(taxa, id, steps) == holder }
+  claim every group: Text { result.has(group) == is_within(taxa, id, group) }
+  claim every j in 0..result.size {
+    every i in 0..j { result[i] != result[j] }
+  }
+
+  var holders = List<Text>(), next: Text? = id
+  while next is some(holder) {
+    invariant next == above(taxa, id, holders.size)
+    invariant every steps, each in holders { above(taxa, id, steps) == each }
+
+    holders.push(holder)
+    next = taxa[holder].parent
+  }
+
+  prove every steps: Size {
+    if steps >= holders.size { above(taxa, id, steps) is none }
+  } by {
+    stays_ended(taxa, id, holders.size, steps)
+  }
+
+  prove every j in 0..holders.size {
+    every i in 0..j {
+      if holders[i] == holders[j] { false }
+    }
+  } by {
+    repeats(taxa, id, i, j, holders.size - j)
+  }
+
+  holders
 }
 
 pub fn Tree.position(self, species: Str) -> Size {
