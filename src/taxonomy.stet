@@ -37,12 +37,19 @@ spec fn above(taxa: Map<Text, Taxon>, id: Text, steps: Int) -> Text? {
   taxa.get(try above(taxa, id, steps - 1))?.parent
 }
 
+spec data Steps { count: Int }  // Unlike a plain Int, this has no limit.
+
 pub spec fn is_within(taxa: Map<Text, Taxon>, id: Text, group: Text) -> Bool {
-  any steps: Size { above(taxa, id, steps) == group }
+  any steps: Steps { steps.count >= 0 and above(taxa, id, steps.count) == group }
+}
+
+// The taxon is in exactly this many groups.
+pub spec fn is_depth(taxa: Map<Text, Taxon>, id: Text, depth: Size) -> Bool {
+  above(taxa, id, depth) is not none and above(taxa, id, depth + 1) is none
 }
 
 // The positions of the species that are under a taxon, at any level.
-spec fn species_under(taxa: Map<Text, Taxon>, group: Text, species: [Species]) -> [Int] {
+pub spec fn species_under(taxa: Map<Text, Taxon>, group: Text, species: [Species]) -> [Int] {
   range_list(0, species.size).filter(at => is_within(taxa, species[at].id, group))
 }
 
@@ -58,11 +65,7 @@ pub fn Tree.new(taxa: Map<Text, Taxon>) -> Tree {
     branch.species == species_under(taxa, branch.id, result.species)
   }
 
-  // Its depth is the number of groups that it's in.
-  claim every branch in result.branches {
-    above(taxa, branch.id, branch.depth) is not none
-      and above(taxa, branch.id, branch.depth + 1) is none
-  }
+  claim every branch in result.branches { is_depth(taxa, branch.id, branch.depth) }
 
   var tree = Tree {}, branch_of = Map<Text, Size>(), species_in = Map<Text, Int>()
   for id, taxon in taxa {
@@ -137,10 +140,14 @@ fn lineage(id: Text, taxa: Map<Text, Taxon>) -> List<Text> {
     next = taxa[holder].parent
   }
 
-  prove every steps: Size {
-    if steps >= holders.size { above(taxa, id, steps) is none }
+  prove every steps, holder in holders { is_within(taxa, id, holder) } by {
+    is_above(taxa, id, holder, steps)
+  }
+
+  prove every steps: Steps {
+    if steps.count >= holders.size { above(taxa, id, steps.count) is none }
   } by {
-    stays_ended(taxa, id, holders.size, steps)
+    stays_ended(taxa, id, holders.size, steps.count)
   }
 
   prove every j in 0..holders.size {

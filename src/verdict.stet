@@ -1,7 +1,7 @@
 // Decides what becomes of a picture, once its answers have been weighed.
 import json { Json }
 import ./round { Policy, Threshold }
-import ./taxonomy { Branch }
+import ./taxonomy { Branch, Taxon, Tree, is_within, species_under }
 import ./weighing { Weight }
 
 pub data Settlement { taxon: Text, confidence_percent: Int }
@@ -28,6 +28,7 @@ pub fn decide(case: Case, branches: [Branch], rare: Set<Text>, policy: Policy) -
     any branch in branches {
       branch.id == settlement.taxon
         and is_narrowest(branch, branches, case.weights, policy.threshold_percent)
+        and is_percentage(settlement.confidence_percent, branch.species, case.weights)
     }
   }
 
@@ -39,7 +40,10 @@ pub fn decide(case: Case, branches: [Branch], rare: Set<Text>, policy: Policy) -
 
   // The harms: a coin toss is published as a result, a rare animal is recorded with no expert's
   // word for it, a picture goes round for ever, or an expert is called in too soon.
-  claim if result is :settled(settlement) { settlement.confidence_percent > 50 }
+  claim if result is :settled(settlement) {
+    settlement.confidence_percent > 50 and settlement.confidence_percent >= policy.threshold_percent
+  }
+
   claim if result is :settled(settlement) { not rare.has(settlement.taxon) }
   claim if result is :returned { case.rounds < policy.max_rounds }
   claim if result is :referred(:undecided) { case.rounds >= policy.max_rounds }
@@ -54,9 +58,58 @@ pub fn decide(case: Case, branches: [Branch], rare: Set<Text>, policy: Policy) -
   if case.rounds >= policy.max_rounds { :referred(:undecided) } else { :returned }
 }
 
+// Rule 4, in terms of the taxa themselves and not of how they're arranged in branches.
+pub proof fn settles_at_the_narrowest(
+  taxa: Map<Text, Taxon>,
+  case: Case,
+  rare: Set<Text>,
+  policy: Policy,
+) {
+  claim if Tree.new(taxa) returns tree
+      and decide(case, tree.branches, rare, policy) returns :settled(settlement) {
+    // It's a real taxon, and the confidence is the share of the species under it.
+    taxa.has(settlement.taxon)
+      and is_percentage(
+        settlement.confidence_percent,
+        species_under(taxa, settlement.taxon, tree.species),
+        case.weights,
+      )
+      and settlement.confidence_percent >= policy.threshold_percent
+      and every inner, _ in taxa {
+        if inner != settlement.taxon and is_within(taxa, inner, settlement.taxon) {
+          100 * held(species_under(taxa, inner, tree.species), case.weights)
+            < policy.threshold_percent * case.weights.sum()
+        }
+      }
+  }
+
+  if Tree.new(taxa) returns tree {
+    prove every inner, _ in taxa {
+      any branch in tree.branches { branch.id == inner }
+    }
+
+    prove every outer in tree.branches {
+      every inner in tree.branches {
+        if inner.id != outer.id and is_within(taxa, inner.id, outer.id) {
+          inner.species.size <= outer.species.size and inner.depth > outer.depth
+        }
+      }
+    } by {
+      taxonomy.holds_no_more(taxa, inner.id, outer.id, tree.species)
+      taxonomy.lies_deeper(taxa, inner.id, outer.id, inner.depth, outer.depth)
+    }
+  }
+}
+
+spec fn held(species: [Int], weights: [Weight]) -> Int { species.sum(at => weights.get(at) else 0) }
+
+// It's the share of all the weight that these species hold, rounded down.
+spec fn is_percentage(percent: Int, species: [Int], weights: [Weight]) -> Bool {
+  weights.sum() > 0 and percent == 100 * held(species, weights) / weights.sum()
+}
+
 spec fn reaches(branch: Branch, weights: [Weight], threshold: Int) -> Bool {
-  held = branch.species.sum(species => weights.get(species) else 0)
-  weights.sum() > 0 and 100 * held >= threshold * weights.sum()
+  weights.sum() > 0 and 100 * held(branch.species, weights) >= threshold * weights.sum()
 }
 
 spec fn is_narrowest(
@@ -77,7 +130,9 @@ fn narrowest(branches: [Branch], weights: [Weight], threshold: Threshold) -> Set
   claim (result is not none) == any branch in branches { reaches(branch, weights, threshold) }
   claim if result is some(settlement) {
     settlement.confidence_percent >= threshold and any branch in branches {
-      branch.id == settlement.taxon and is_narrowest(branch, branches, weights, threshold)
+      branch.id == settlement.taxon
+        and is_narrowest(branch, branches, weights, threshold)
+        and is_percentage(settlement.confidence_percent, branch.species, weights)
     }
   }
 
@@ -102,7 +157,7 @@ fn narrowest(branches: [Branch], weights: [Weight], threshold: Threshold) -> Set
 }
 
 fn weight_of(branch: Branch, weights: [Weight]) -> Int {
-  claim result == branch.species.sum(species => weights.get(species) else 0)
+  claim result == held(branch.species, weights)
 
   branch.species.sum(species => weights[species])
 }

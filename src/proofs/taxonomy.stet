@@ -23,7 +23,14 @@ proof fn repeats(taxa: Map<Text, Taxon>, id: Text, i: Size, j: Size, more: Size)
   claim above(taxa, id, i + more) == above(taxa, id, j + more)
 }
 
-proof fn stays_ended(taxa: Map<Text, Taxon>, id: Text, end: Size, steps: Size) {
+proof fn is_above(taxa: Map<Text, Taxon>, id: Text, group: Text, steps: Int) {
+  require steps >= 0 and above(taxa, id, steps) == group
+  claim is_within(taxa, id, group)
+
+  prove above(taxa, id, Steps { count: steps }.count) == group
+}
+
+proof fn stays_ended(taxa: Map<Text, Taxon>, id: Text, end: Int, steps: Int) {
   require above(taxa, id, end) is none and steps >= end
   claim above(taxa, id, steps) is none
 }
@@ -40,4 +47,62 @@ proof fn one_more_species(taxa: Map<Text, Taxon>, group: Text, species: [Species
   }
 
   prove range_list(0, all.size) == range_list(0, species.size) + [species.size]
+}
+
+proof fn steps_add_up(taxa: Map<Text, Taxon>, id: Text, group: Text, steps: Int, more: Int) {
+  require steps >= 0 and more >= 0 and above(taxa, id, steps) == group
+  claim above(taxa, id, steps + more) == above(taxa, group, more)
+}
+
+proof fn within_is_transitive(taxa: Map<Text, Taxon>, id: Text, inner: Text, outer: Text) {
+  require is_within(taxa, id, inner) and is_within(taxa, inner, outer)
+  claim is_within(taxa, id, outer)
+
+  prove every steps: Steps {
+    every more: Steps {
+      if steps.count >= 0
+          and above(taxa, id, steps.count) == inner
+          and more.count >= 0
+          and above(taxa, inner, more.count) == outer {
+        is_within(taxa, id, outer)
+      }
+    }
+  } by {
+    steps_add_up(taxa, id, inner, steps.count, more.count)
+    is_above(taxa, id, outer, steps.count + more.count)
+  }
+}
+
+// These two say that a taxon inside another is the narrower, as a verdict measures that.
+
+pub proof fn holds_no_more(taxa: Map<Text, Taxon>, inner: Text, outer: Text, species: [Species]) {
+  require is_within(taxa, inner, outer)
+  claim species_under(taxa, inner, species).size <= species_under(taxa, outer, species).size
+
+  prove every each in species {
+    if is_within(taxa, each.id, inner) { is_within(taxa, each.id, outer) }
+  } by {
+    within_is_transitive(taxa, each.id, inner, outer)
+  }
+}
+
+pub proof fn lies_deeper(
+  taxa: Map<Text, Taxon>,
+  inner: Text,
+  outer: Text,
+  inner_depth: Size,
+  outer_depth: Size,
+) {
+  require inner != outer and is_within(taxa, inner, outer)
+  require is_depth(taxa, inner, inner_depth) and is_depth(taxa, outer, outer_depth)
+  claim inner_depth > outer_depth
+
+  prove every steps: Steps {
+    if steps.count >= 0 and above(taxa, inner, steps.count) == outer { inner_depth > outer_depth }
+  } by {
+    steps_add_up(taxa, inner, outer, steps.count, outer_depth)
+    if inner_depth <= outer_depth {
+      stays_ended(taxa, inner, inner_depth + 1, steps.count + outer_depth)
+    }
+  }
 }
