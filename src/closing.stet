@@ -34,6 +34,7 @@ pub fn do_batch(
 ) {
   var round = state.round(number)
   :closing(progress) = round.phase else panic("only a closing round is due")
+  if number != state.latest_round() { panic("no round opens until the last has closed") }
   var end = min(progress.next_slot + max_slots, round.size)
   var panel = Panel { tree: Tree.new(state.taxa.all().to_map()), rare: state.rare_species() }
   for slot in progress.next_slot..end {
@@ -80,6 +81,17 @@ fn learn_from(edit state: State, key: SlotKey) {
 
 // Decides a waiting picture by its answers from every round so far.
 fn decide(edit state: State, key: SlotKey, policy: Policy, edit panel: Panel) -> Verdict {
+  // What's saved, for the round and for the picture, is the verdict itself.
+  claim last verdict.decide returned given and given == result
+  claim state.slots.row(key) is some(slot)
+    and slot.outcome == :decided(result)
+    and state.pictures.row(slot.picture) is some(saved)
+    and match result {
+      :settled(settlement) => saved.stage == :settled(settlement)
+      :returned => saved.stage is :waiting
+      :referred(reason) => saved.stage == :referred(reason)
+    }
+
   id = state.slot(key).picture
   var picture = state.picture(id)
   answers = state.answers.unsealed(id, state.rounds)

@@ -6,6 +6,7 @@ import ./answers { Answers }
 import ./picture { Picture, PictureIndexes }
 import ./round { Round, Rounds, Slot, SlotIndexes, SlotKey }
 import ./taxonomy { Taxon }
+import ./verdict { Settlement }
 
 pub type State {
   pub taxa: store.Table<Text, Taxon> = store.Table(),
@@ -38,6 +39,12 @@ fn State.has_rare_report(self, picture: Str) -> Bool {
   @answers.unsealed(picture, @rounds).any(given => {
     given.answer.species is some(species) and @taxa.get(species)?.is_rare == true
   })
+}
+
+fn State.may_settle(self, number: Int, settlement: Settlement) -> Bool {
+  @rounds.get(number) is some(round)
+    and round.phase is :closing(_)
+    and settlement.confidence_percent >= round.policy.threshold_percent
 }
 
 // These follow a reference from another row. Nothing that's referred to is ever removed.
@@ -90,6 +97,33 @@ pub State is saved_state.Stored {
       slots.all_changes(before.slots, (_, was, now) => was?.outcome is none and now is not none)
     kept_one_outcome = tx.keeps_rule("a picture's outcome in a round is final", one_outcome)
     proved require kept_one_outcome
+
+    // Otherwise an answer could come to be about another picture, or a result be below the
+    // threshold.
+    stays_as_opened = rounds.all_changes(before.rounds, (_, was, now) => {
+      was is none or (now?.policy == was?.policy and now?.size == was?.size)
+    })
+      and slots.all_changes(before.slots, ((number, _), was, now) => {
+        if was is none { not before.rounds.has(number) } else { now?.picture == was?.picture }
+      })
+
+    kept_stays_as_opened =
+      tx.keeps_rule("a round keeps its pictures and its policy", stays_as_opened)
+    proved require kept_stays_as_opened
+
+    sure_enough = slots.all_changes(before.slots, ((number, _), _, now) => {
+      now?.outcome is not some(:decided(:settled(settlement)))
+        or before.may_settle(number, settlement)
+    })
+      and pictures.all_changes(before.pictures, (_, was, now) => {
+        now?.stage is not some(:settled(settlement))
+          or was?.stage == now?.stage
+          or before.may_settle(before.latest_round(), settlement)
+      })
+
+    kept_sure_enough =
+      tx.keeps_rule("only closing settles a picture, and never below the threshold", sure_enough)
+    proved require kept_sure_enough
 
     // A slot leaves the queue when it gets its outcome.
     none_left_out = rounds.all_changes(before.rounds, (number, _, now) => {

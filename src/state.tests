@@ -4,8 +4,7 @@
 import server/members
 import ./answers { Answer }
 import ./picture { Stage }
-import ./round { Phase, Policy }
-import ./verdict { Settlement }
+import ./round { Phase, Policy, Progress }
 
 const fox = Taxon { name: "Fox", kind: :species }
 
@@ -105,6 +104,43 @@ test "a picture's outcome in a round is final" {
   expect broken_by(before, state => state.slots.remove((each(1, 2), 0))) == rule
 }
 
+test "a round keeps its pictures and its policy" {
+  rule = "a round keeps its pictures and its policy"
+  var before = sample()
+  before.slots.put((2, 0), Slot { picture: "new" })
+  expect broken_by(before, state => state.slots.put((2, 0), Slot { picture: "other" })) == rule
+  expect broken_by(before, state => state.slots.put((2, 1), Slot { picture: "other" })) == rule
+  open = round_in(:open)
+  edited = each(Round { ..open, size: 0 }, Round { ..open, policy: Policy { min_answers: 1 } })
+  expect broken_by(before, state => state.rounds.put(2, edited)) == rule
+}
+
+// The sample, with round 2 closing.
+fn closing_sample() -> State {
+  var state = sample()
+  state.rounds.put(2, round_in(:closing(Progress {
+    pass: :deciding,
+    next_slot: 0,
+    due: Moment.epoch(),
+  })))
+
+  state.slots.put((2, 0), Slot { picture: "new" })
+  state
+}
+
+test "only closing settles a picture, and never below the threshold" {
+  rule = "only closing settles a picture, and never below the threshold"
+  (is_closing, confidence_percent, expected) =
+    each((true, 95, ""), (true, 94, rule), (false, 95, rule))
+  var before = closing_sample()
+  if not is_closing { before.rounds.put(2, round_in(:open)) }
+  settlement = Settlement { taxon: "fox", confidence_percent }
+  picture = Picture { image: "new.jpg", stage: :settled(settlement) }
+  slot = Slot { picture: "new", outcome: :decided(:settled(settlement)) }
+  expect broken_by(before, state => state.pictures.put("new", picture)) == expected
+  expect broken_by(before, state => state.slots.put((2, 0), slot)) == expected
+}
+
 test "a round closes only once every picture has an outcome" {
   var before = sample()
   before.slots.put((2, 0), Slot { picture: "new" })
@@ -113,7 +149,7 @@ test "a round closes only once every picture has an outcome" {
 }
 
 test "a picture with a rare report is never settled or returned" {
-  var before = sample()
+  var before = closing_sample()
   stage = each(Stage.waiting, Stage.settled(Settlement { taxon: "roe", confidence_percent: 99 }))
   picture = Picture { image: "old.jpg", stage }
   expect broken_by(before, state => state.pictures.put("old", picture)) == ""
