@@ -38,3 +38,10 @@ pub fn labeller(tx: Tx) -> Text {
 
   tx.user_id
 }
+
+// The id of the expert whom this change is for. Routes have checked that already, but the proof of
+// `State.rules` only sees what's checked inside the change.
+pub fn reviewer(tx: Tx) -> Text {
+  if (tx.members.get(tx.user_id)?.role else 0) < Role.expert.rank { fail error.forbidden() }
+  tx.user_id
+}

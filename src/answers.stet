@@ -1,7 +1,7 @@
 // Volunteers' answers. The table is private, so what an answer says can only be read through
 // `unsealed`.
 import server/store
-import ./round { Rounds }
+import ./round { Rounds, SlotKey }
 
 // `species` is none if the volunteer passed.
 pub data Answer { round: Int, slot: Int, species: Text? }
@@ -18,6 +18,10 @@ pub fn Answers.put(edit self, picture: Str, volunteer: Str, take answer: Answer)
   @rows.put((picture, volunteer), answer)
 }
 
+pub spec fn Answers.row(self, picture: Str, volunteer: Str) -> Answer? {
+  @rows.row((picture, volunteer))
+}
+
 pub data Given { volunteer: Text, answer: Answer }
 
 // A picture's answers from the rounds that nobody can answer in any more.
@@ -26,8 +30,27 @@ pub fn Answers.unsealed(self, picture: Str, rounds: Rounds) -> List<Given> {
     rounds.row(given.answer.round) is some(round) and round.phase is not :open
   }
 
+  // It makes none up, and leaves none out.
+  claim every given in result { @row(picture, given.volunteer) == given.answer }
+  claim every volunteer: Text {
+    if @row(picture, volunteer) is some(answer)
+        and rounds.row(answer.round) is some(round)
+        and round.phase is not :open {
+      result.has(Given { volunteer, answer })
+    }
+  }
+
   var unsealed = List<Given>()
   for row in @rows.all().under(picture) {
+    invariant every volunteer: Text {
+      if @row(picture, volunteer) is some(answer)
+          and not _rest.rows_left().has((picture, volunteer))
+          and rounds.row(answer.round) is some(round)
+          and round.phase is not :open {
+        unsealed.has(Given { volunteer, answer })
+      }
+    }
+
     answer = row.value()
     if rounds.get(answer.round) is some(round) and round.phase is not :open {
       unsealed.push(Given { volunteer: row.key().1, answer })
@@ -50,5 +73,11 @@ pub fn Answers.has_none_new(self, before: Answers) -> Bool {
 pub fn Answers.are_new_only_from(self, before: Answers, volunteer: Str, rounds: Rounds) -> Bool {
   @rows.all_changes(before.rows, ((_, author), _, answer) => {
     author == volunteer and answer is some(given) and rounds.get(given.round)?.phase == :open
+  })
+}
+
+pub fn Answers.are_new_only_in(self, before: Answers, picture_in: fn(SlotKey) -> Text?) -> Bool {
+  @rows.all_changes(before.rows, ((picture, _), _, answer) => {
+    answer is some(given) and picture_in((given.round, given.slot)) == picture
   })
 }

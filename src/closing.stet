@@ -8,7 +8,7 @@ import error
 import ./answers { Given }
 import ./records
 import ./round { Outcome, Policy, Progress, Slot, SlotKey }
-import ./state { State }
+import ./state { State, lists_reports }
 import ./taxonomy { Tree }
 import ./verdict { Case, Verdict }
 import ./weighing { Evidence, Profile }
@@ -38,6 +38,10 @@ pub fn do_batch(
   var end = min(progress.next_slot + max_slots, round.size)
   var panel = Panel { tree: Tree.new(state.taxa.all().to_map()), rare: state.rare_species() }
   for slot in progress.next_slot..end {
+    invariant every at: SlotKey {
+      state.slots.row(at) == (old state).slots.row(at) or (at.0 == number and is_noted(state, at))
+    }
+
     if panel.lines_read > max_record_lines {
       end = slot
       break
@@ -67,8 +71,19 @@ pub fn do_batch(
   state.rounds.put(number, round)
 }
 
+spec fn is_noted(state: State, key: SlotKey) -> Bool {
+  state.slots.row(key) is some(slot)
+    and state.pictures.row(slot.picture) is some(picture)
+    and lists_reports(picture, slot.picture, key.0, state.answers)
+}
+
 // Marks this round's answers about a picture that has been identified.
 fn learn_from(edit state: State, key: SlotKey) {
+  claim if (old state).rounds.row(key.0)?.phase is some(:closing(_)) { is_noted(state, key) }
+  claim every at: SlotKey {
+    if is_noted(old state, at) { is_noted(state, at) }
+  }
+
   id = state.slot(key).picture
   var picture = state.picture(id)
   answers = state.answers.unsealed(id, state.rounds).filter(given => given.answer.round == key.0)
@@ -92,8 +107,14 @@ fn decide(edit state: State, key: SlotKey, policy: Policy, edit panel: Panel) ->
       :referred(reason) => saved.stage == :referred(reason)
     }
 
+  claim if (old state).rounds.row(key.0)?.phase is some(:closing(_)) { is_noted(state, key) }
+  claim every at: SlotKey {
+    if is_noted(old state, at) { is_noted(state, at) }
+  }
+
   id = state.slot(key).picture
   var picture = state.picture(id)
+  if picture.stage is not :waiting { panic("a round only takes waiting and identified pictures") }
   answers = state.answers.unsealed(id, state.rounds)
 
   // A round that closed before volunteers got to the picture doesn't bring it closer to an expert.
@@ -119,7 +140,13 @@ fn decide(edit state: State, key: SlotKey, policy: Policy, edit panel: Panel) ->
   decided
 }
 
-fn reports_in(answers: [Given]) -> List<Text> { answers.filter_map(given => given.answer.species) }
+fn reports_in(answers: [Given]) -> List<Text> {
+  claim every given in answers {
+    if given.answer.species is some(species) { result.has(species) }
+  }
+
+  answers.filter_map(given => given.answer.species)
+}
 
 fn set_outcome(edit state: State, key: SlotKey, take outcome: Outcome) {
   state.slots.put(key, Slot { ..state.slot(key), outcome })

@@ -73,7 +73,7 @@ fn give_identification(
   new: NewIdentification,
 ) -> Response {
   database.write(request, expert.caller, (state, tx) => {
-    identify(edit state, id, new.taxon, tx.user_id)
+    identify(edit state, id, new.taxon, access.reviewer(tx))
     http.json_of(200, picture_json(state, id, state.picture(id)))
   })
 }

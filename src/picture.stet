@@ -34,6 +34,12 @@ pub data Picture {
 
 // Notes the species that a closing round's answers reported. Agreeing with an expert isn't news.
 pub fn Picture.note_reports(edit self, reports: [Text]) {
+  claim identical(self, Picture { ..old self, unreviewed: @unreviewed })
+  claim every species: Text {
+    @unreviewed.has(species)
+      == ((old @unreviewed).has(species) or (reports.has(species) and @known_species() != species))
+  }
+
   for species in reports {
     if @known_species() != species { @unreviewed.push_unique(species) }
   }

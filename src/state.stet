@@ -41,6 +41,43 @@ fn State.has_rare_report(self, picture: Str) -> Bool {
   })
 }
 
+// The picture lists each species that was reported of it in this round, unless an expert has
+// already identified it as that.
+pub spec fn lists_reports(picture: Picture, id: Str, number: Int, answers: Answers) -> Bool {
+  every volunteer: Text {
+    if answers.row(id, volunteer) is some(answer)
+        and answer.round == number
+        and answer.species is some(species) {
+      picture.unreviewed.has(species) or picture.known_species() == species
+    }
+  }
+}
+
+// The same, of a round that takes no more answers.
+fn State.has_noted_reports(self, id: Str, number: Int) -> Bool {
+  claim result
+    == (@rounds.row(number) is some(round)
+      and round.phase is not :open
+      and @pictures.row(id) is some(picture)
+      and lists_reports(picture, id, number, @answers))
+
+  round = @rounds.get(number) else return false
+  picture = @pictures.get(id) else return false
+  round.phase is not :open and @answers.unsealed(id, @rounds).all(given => {
+    given.answer.round != number
+      or given.answer.species is not some(species)
+      or picture.unreviewed.has(species)
+      or picture.known_species() == species
+  })
+}
+
+// It has lost no report, and any result that it had still stands.
+fn is_kept(earlier: Picture, later: Picture) -> Bool {
+  earlier.unreviewed.all(species => later.unreviewed.has(species))
+    and (later.stage == earlier.stage
+      or (earlier.stage is :waiting and later.stage is not :identified(_)))
+}
+
 fn State.may_settle(self, number: Int, settlement: Settlement) -> Bool {
   @rounds.get(number) is some(round)
     and round.phase is :closing(_)
@@ -131,6 +168,31 @@ pub State is saved_state.Stored {
     })
 
     tx.guard_rule("a round closes only once every picture has an outcome", none_left_out)
+
+    // With the next two, this puts every report among its picture's `unreviewed` by the time that
+    // its round has closed, and keeps it there. `experts.referrals` lists the rare ones.
+    in_its_slot = answers.are_new_only_in(before.answers, key => slots.get(key)?.picture)
+    kept_in_its_slot = tx.keeps_rule("an answer is about the picture in its slot", in_its_slot)
+    proved require kept_in_its_slot
+
+    reports_noted = slots.all_changes(before.slots, ((number, _), _, now) => {
+      now?.outcome is none or (now is some(slot) and after.has_noted_reports(slot.picture, number))
+    })
+
+    kept_reports_noted = tx.keeps_rule("an outcome comes with the picture's reports", reports_noted)
+    proved require kept_reports_noted
+
+    is_expert = (tx.members.get(tx.user_id)?.role else 0) >= Role.expert.rank
+    waits_for_expert = pictures.all_changes(before.pictures, (_, was, now) => {
+      was is not some(earlier)
+        or now is some(later)
+          and (is_kept(earlier, later)
+            or (is_expert and later.stage is :identified(found) and found.by == tx.user_id))
+    })
+
+    kept_waits_for_expert =
+      tx.keeps_rule("only an expert clears a report or replaces a result", waits_for_expert)
+    proved require kept_waits_for_expert
 
     // This goes back to the answers, so it doesn't rely on what closing passes to `verdict.decide`.
     rare_is_referred = pictures.all_changes(before.pictures, (id, _, now) => {

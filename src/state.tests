@@ -3,7 +3,7 @@
 
 import server/members
 import ./answers { Answer }
-import ./picture { Stage }
+import ./picture { Identification, Stage }
 import ./round { Phase, Policy, Progress }
 
 const fox = Taxon { name: "Fox", kind: :species }
@@ -65,7 +65,9 @@ test "an answer is never changed or removed" {
 fn broken_by_answer(role: Role, round: Int, author: Text? = none) -> Text {
   tx = change_by(role)
   name = author else tx.user_id
-  broken_for(tx, sample(), state => state.answers.put("new", name, says_fox(round)))
+  var before = sample()
+  before.slots.put((2, 0), Slot { picture: "new" })
+  broken_for(tx, before, state => state.answers.put("new", name, says_fox(round)))
 }
 
 test "a volunteer answers for themselves, in an open round" {
@@ -95,9 +97,8 @@ test "an answer is sealed while its round is open" {
 
 test "a picture's outcome in a round is final" {
   rule = "a picture's outcome in a round is final"
-  var before = sample()
+  var before = closing_sample()
   before.slots.put((1, 0), Slot { picture: "old", outcome: :known })
-  before.slots.put((2, 0), Slot { picture: "new" })
   returned = Slot { picture: "new", outcome: :decided(:returned) }
   expect broken_by(before, state => state.slots.put((2, 0), returned)) == ""
   expect broken_by(before, state => state.slots.put((1, 0), returned)) == rule
@@ -125,6 +126,7 @@ fn closing_sample() -> State {
   })))
 
   state.slots.put((2, 0), Slot { picture: "new" })
+  state.pictures.put("new", Picture { image: "new.jpg" })
   state
 }
 
@@ -157,4 +159,61 @@ test "a picture with a rare report is never settled or returned" {
   before.taxa.put("fox", Taxon { ..fox, is_rare: true })
   expect broken_by(before, state => state.pictures.put("old", picture))
     == "a picture with a rare report is never settled or returned"
+}
+
+test "an answer is about the picture in its slot" {
+  (tx, before) = (change_by(:volunteer), sample())
+  name = copy tx.user_id
+  expect broken_for(tx, before, state => state.answers.put("new", name, says_fox(2)))
+    == "an answer is about the picture in its slot"
+}
+
+fn identified(taxon: Str, by: Str = "eve") -> Stage {
+  :identified(Identification { taxon, kind: :species, by })
+}
+
+test "an outcome comes with the picture's reports" {
+  rule = "an outcome comes with the picture's reports"
+  var before = closing_sample()
+  before.answers.put("new", "bo", says_fox(2))
+  slot = Slot { picture: "new", outcome: :decided(:returned) }
+  expect broken_by(before, state => state.slots.put((2, 0), slot)) == rule
+
+  before.pictures.put("new", Picture { image: "new.jpg", unreviewed: ["fox"] })
+  expect broken_by(before, state => state.slots.put((2, 0), slot)) == ""
+
+  // An open round could still get more of them.
+  before.rounds.put(2, round_in(:open))
+  expect broken_by(before, state => state.slots.put((2, 0), slot)) == rule
+}
+
+test "a known picture's outcome comes with the reports that disagree" {
+  (shown, expected) = each(("fox", ""), ("roe", "an outcome comes with the picture's reports"))
+  var before = closing_sample()
+  before.answers.put("new", "bo", says_fox(2))
+  before.pictures.put("new", Picture { image: "new.jpg", stage: identified(shown) })
+  slot = Slot { picture: "new", outcome: :known }
+  expect broken_by(before, state => state.slots.put((2, 0), slot)) == expected
+}
+
+test "only an expert clears a report or replaces a result" {
+  rule = "only an expert clears a report or replaces a result"
+  referred = Picture { image: "new.jpg", stage: :referred(:rare_report), unreviewed: ["fox"] }
+  var before = sample()
+  before.pictures.put("new", referred)
+
+  role = each(Role.all)
+  tx = change_by(role)
+  reviewed = Picture { image: "new.jpg", stage: identified("fox", by: tx.user_id) }
+  expect broken_for(tx, before, state => state.pictures.put("new", reviewed))
+    == if role is :applicant | :volunteer { rule } else { "" }
+
+  dropped = each(
+    Picture { ..referred, unreviewed: [] },
+    Picture { ..referred, stage: :waiting },
+    Picture { ..referred, stage: identified("fox", by: "someone else") },
+  )
+
+  expect broken_for(change_by(role), before, state => state.pictures.put("new", dropped)) == rule
+  expect broken_for(change_by(role), before, state => state.pictures.remove("new")) == rule
 }
