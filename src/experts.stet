@@ -5,7 +5,7 @@ import json { Json }
 import server/http { Request, Response }
 import server/verbs { Verbs }
 import ./access { Expert }
-import ./paging { Page, Wanted }
+import ./paging { Page, Wanted, is_listed_or_later }
 import ./picture { Identification, Status }
 import ./pictures { PictureJson, picture_json }
 import ./records
@@ -29,20 +29,52 @@ fn list_referrals(_: Expert, request: Request, wanted: Wanted) -> Page<PictureJs
   })
 }
 
-// The first pictures that need an expert and whose ids come after `after`. Besides those that a
-// round referred, that's any with a report of a species that's rare today. So a known picture can
-// be here, and so can one that was settled before the species was listed.
+// Besides the pictures that a round referred, that's any with a report of a species that's rare
+// today. So a known picture can need one, and so can one that was settled before the listing.
+spec fn needs_expert(state: State, id: Text) -> Bool {
+  state.pictures.row(id) is some(picture)
+    and (picture.stage is :referred(_)
+      or any species in picture.unreviewed { state.taxa.row(species)?.is_rare == true })
+}
+
+// The first pictures that need an expert and whose ids come after `after`.
 pub fn referrals(state: State, after: Text, limit: Size) -> List<Text> {
-  referred = state.pictures.all_with_key(it => it.status, Status.referred.name)
-  var ids = Set.of(referred.after(after).limit(limit).keys())
-  for species in state.rare_species() {
-    reported = state.pictures.all_with_key(it => it.unreviewed, species)
-    ids.extend(reported.after(after).limit(limit).keys())
+  claim every id in result { needs_expert(state, id) }
+  claim every id: Text {
+    if id > after and needs_expert(state, id) { is_listed_or_later(id, result, limit) }
   }
 
-  var sorted = ids.keys().sorted()
-  sorted.truncate(limit)
-  sorted
+  rare = state.rare_species().keys()
+  reported = rare.map(species => first_reported(state, species, after, limit))
+  paging.merge([first_referred(state, after, limit)] + reported, limit)
+}
+
+spec fn is_referred(state: State, id: Text) -> Bool {
+  state.pictures.row(id)?.stage is some(:referred(_))
+}
+
+fn first_referred(state: State, after: Text, limit: Size) -> List<Text> {
+  claim result.all_distinct(id => id) and every id in result { is_referred(state, id) }
+  claim every id: Text {
+    if id > after and is_referred(state, id) { is_listed_or_later(id, result, limit) }
+  }
+
+  referred = state.pictures.all_with_key(it => it.status, Status.referred.name)
+  referred.after(after).limit(limit).keys()
+}
+
+spec fn is_reported(state: State, id: Text, species: Text) -> Bool {
+  state.pictures.row(id) is some(picture) and picture.unreviewed.has(species)
+}
+
+fn first_reported(state: State, species: Text, after: Text, limit: Size) -> List<Text> {
+  claim result.all_distinct(id => id) and every id in result { is_reported(state, id, species) }
+  claim every id: Text {
+    if id > after and is_reported(state, id, species) { is_listed_or_later(id, result, limit) }
+  }
+
+  reported = state.pictures.all_with_key(it => it.unreviewed, species)
+  reported.after(after).limit(limit).keys()
 }
 
 data AnswerJson { volunteer: Text, round: Int, species: Text? }

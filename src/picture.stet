@@ -68,6 +68,15 @@ pub data PictureIndexes {
 
 pub PictureIndexes is store.Indexes<Text, Picture> {
   fn add_keys(edit self, id: Text, picture: Picture) {
+    claim every species: Text {
+      @unreviewed.has(species)
+        == ((old @unreviewed).has(species) or picture.unreviewed.has(species))
+    }
+
+    claim every name: Text {
+      @status.has(name) == ((old @status).has(name) or name == picture.status().name)
+    }
+
     @image.add_unique(picture.image)  // With two records, it could be labelled twice.
     @status.add(picture.status().name)
     for species in picture.unreviewed { @unreviewed.add(species) }

@@ -27,8 +27,14 @@ pub State is store.Tables
 pub fn State.latest_round(self) -> Int { @rounds.size() }
 
 pub fn State.rare_species(self) -> Set<Text> {
+  claim every id: Text { result.has(id) == (@taxa.row(id)?.is_rare == true) }
+
   var rare = Set<Text>()
   for row in @taxa.all() {
+    invariant every id: Text {
+      rare.has(id) == (@taxa.row(id)?.is_rare == true and not _rest.rows_left().has(id))
+    }
+
     if row.value().is_rare { rare.add(row.key()) }
   }
 
