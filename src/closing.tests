@@ -1,5 +1,6 @@
 // These play whole rounds on a plain State, with simulated volunteers.
 import random
+import ./changes { broken_for, change_by }
 import ./experts
 import ./labelling
 import ./model { Model }
@@ -181,7 +182,7 @@ fn Trial.play(edit self, step: Step) {
     }
     :identify(index, animal) => {
       id = @state.pictures.all().keys().get(index) else return
-      experts.identify(edit @state, id, animal?.name else "deer", "eve")
+      @change((state, expert) => experts.identify(edit state, id, animal?.name else "deer", expert))
       @model.identify(id, animal)
     }
     :list_as_rare(animal, is_rare) => {
@@ -202,6 +203,17 @@ fn Trial.play(edit self, step: Step) {
   @model.expect_to_match(@state)
 }
 
+// Makes a change for an expert. A rule that refused it would be too strict, and could stop a round
+// from ever closing.
+fn Trial.change(edit self, make_edit: fn(edit State, Str)) {
+  tx = change_by(:expert)
+  expert = copy tx.user_id
+  var after = copy @state
+  make_edit(edit after, expert)
+  expect broken_for(tx, @state, state => { state = copy after }) == ""
+  @state = after
+}
+
 // Does one batch, and returns true if that closed the round. The model is only told which pictures
 // the batch finished with.
 fn Trial.close_some(edit self, max_slots: Size) -> Bool {
@@ -209,7 +221,7 @@ fn Trial.close_some(edit self, max_slots: Size) -> Bool {
   if @state.round(number).phase is :open { @known_at_close = @model.named.keys() }
   begin(edit @state, number, Moment.epoch())
   before = @state.slots.all().under(number).values()
-  do_batch(edit @state, number, max_slots)
+  @change((state, _) => do_batch(edit state, number, max_slots))
   after = @state.slots.all().under(number).values()
   for at, slot in after {
     if slot.outcome is some(outcome) and before[at].outcome is none {

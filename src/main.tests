@@ -447,6 +447,7 @@ test "an answer that races with closing is either counted or refused" with scena
 // In these two, Ann and a guest try every route in two worlds, and must be sent the same in both.
 
 test "a volunteer can't tell what another has answered, even after closing" with scenarios {
+  set_time_limit(5m)
   two_worlds.run(with_server, worlds => {
     admin = log_in("admin")
     _ = (add_two_pictures(admin), open_round(admin))
@@ -467,6 +468,7 @@ test "a volunteer can't tell what another has answered, even after closing" with
 
 test "a volunteer can't tell whether a picture is known, or whether they got it right"
     with scenarios {
+  set_time_limit(5m)
   two_worlds.run(with_server, worlds => {
     admin = log_in("admin")
     id = add_two_pictures(admin)

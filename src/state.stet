@@ -90,6 +90,41 @@ fn State.may_settle(self, number: Int, settlement: Settlement) -> Bool {
     and settlement.confidence_percent >= round.policy.threshold_percent
 }
 
+// The records have changed by just as much as the marked answers have. An answer can only become
+// marked, or stop being so, by a change to its slot or its picture.
+fn records_add_up(before: State, after: State) -> Bool {
+  var touched = Set<Text>()
+  _ = after.slots.all_changes(before.slots, (_, _, now) => {
+    if now is some(slot) and slot.outcome == :known { touched.add(slot.picture) }
+    true
+  })
+
+  _ = after.pictures.all_changes(before.pictures, (id, was, now) => {
+    if was?.known_species() != now?.known_species() { touched.add(id) }
+    true
+  })
+
+  var owed = Map<(Text, Text, Text), Int>()
+  for id in touched {
+    for line in after.marks_on(id) { owed.get_or_insert(line, 0) += 1 }
+    for line in before.marks_on(id) { owed.get_or_insert(line, 0) -= 1 }
+  }
+
+  after.tallies.all_changes(before.tallies, (line, _, _) => owed.has(line))
+    and owed.all((line, change) => {
+      (after.tallies.get(line) else 0) == (before.tallies.get(line) else 0) + change
+    })
+}
+
+// The line of a record that each of a picture's marked answers belongs in.
+fn State.marks_on(self, id: Str) -> List<(Text, Text, Text)> {
+  shown = @pictures.get(id)?.known_species() else return []
+  @answers.unsealed(id, @rounds).filter_map(given => {
+    if @slots.get((given.answer.round, given.answer.slot))?.outcome != :known { return none }
+    (given.volunteer, shown, try given.answer.species)
+  })
+}
+
 // These follow a reference from another row. Nothing that's referred to is ever removed.
 pub fn State.picture(self, id: Str) -> Picture { @pictures.get(id) else panic("a picture is gone") }
 pub fn State.round(self, number: Int) -> Round { @rounds.get(number) else panic("a round is gone") }
@@ -199,6 +234,8 @@ pub State is saved_state.Stored {
     kept_waits_for_expert =
       tx.keeps_rule("only an expert clears a report or replaces a result", waits_for_expert)
     proved require kept_waits_for_expert
+
+    tx.guard_rule("a record counts each marked answer once", records_add_up(before, after))
 
     // This goes back to the answers, so it doesn't rely on what closing passes to `verdict.decide`.
     rare_is_referred = pictures.all_changes(before.pictures, (id, _, now) => {

@@ -1,8 +1,8 @@
 // These tests break each rule in `State.rules` on purpose. The routes never do, so nothing else
 // would notice if a rule were weakened or removed.
 
-import server/members
 import ./answers { Answer }
+import ./changes { broken_for, change_by }
 import ./picture { Identification, Stage }
 import ./round { Phase, Policy, Progress }
 
@@ -23,27 +23,9 @@ fn sample() -> State {
   state
 }
 
-// The name of the rule that a volunteer would break by editing `before` in this way, or "" if
-// there's none.
+// The rule that a volunteer would break by editing `before` in this way.
 fn broken_by(before: State, make_edit: fn(edit State)) -> Text {
   broken_for(change_by(:volunteer), before, make_edit)
-}
-
-fn broken_for(take tx: Tx, before: State, make_edit: fn(edit State)) -> Text {
-  var after = copy before
-  make_edit(edit after)
-  saved_state.run_rules(before, after, edit tx)
-  if tx.broken_rule is some(broken) { "{broken.text()}" } else { "" }
-}
-
-// A change that's made for a new member who has this role.
-fn change_by(role: Role) -> Tx {
-  var setup = saved_state.fake_tx("", Moment.epoch())
-  id = members.add_account(edit setup, "ann", members.no_password(), database).id
-  members.set_role(edit setup, id, role.rank, members.allowed_by_app(), database)
-  var tx = saved_state.fake_tx(id, Moment.epoch(), role.rank)
-  swap(edit tx.members, edit setup.members)
-  tx
 }
 
 test "a taxon is never moved or removed" {
@@ -192,8 +174,12 @@ test "a known picture's outcome comes with the reports that disagree" {
   var before = closing_sample()
   before.answers.put("new", "bo", says_fox(2))
   before.pictures.put("new", Picture { image: "new.jpg", stage: identified(shown) })
-  slot = Slot { picture: "new", outcome: :known }
-  expect broken_by(before, state => state.slots.put((2, 0), slot)) == expected
+  broken = broken_by(before, state => {
+    state.slots.put((2, 0), Slot { picture: "new", outcome: :known })
+    state.tallies.put(("bo", shown, "fox"), 1)
+  })
+
+  expect broken == expected
 }
 
 test "only an expert clears a report or replaces a result" {
@@ -216,4 +202,39 @@ test "only an expert clears a report or replaces a result" {
 
   expect broken_for(change_by(role), before, state => state.pictures.put("new", dropped)) == rule
   expect broken_for(change_by(role), before, state => state.pictures.remove("new")) == rule
+}
+
+const records_rule = "a record counts each marked answer once"
+
+test "a known picture's answer is added to its volunteer's record, once" {
+  var before = closing_sample()
+  before.answers.put("new", "bo", says_fox(2))
+  before.pictures.put("new", Picture { image: "new.jpg", stage: identified("fox") })
+  before.tallies.put(("bo", "fox", "fox"), 1)
+  (volunteer, count) = (each("bo", "cy"), each(0..4))
+  broken = broken_by(before, state => {
+    state.slots.put((2, 0), Slot { picture: "new", outcome: :known })
+    state.tallies.put((volunteer, "fox", "fox"), count)
+  })
+
+  expect broken == if volunteer == "bo" and count == 2 { "" } else { records_rule }
+}
+
+test "a record doesn't change by itself, and does when its picture is corrected" {
+  var before = sample()
+  before.slots.put((1, 0), Slot { picture: "old", outcome: :known })
+  before.pictures.put("old", Picture { image: "old.jpg", stage: identified("fox") })
+  before.tallies.put(("ann", "fox", "fox"), 1)
+  expect broken_by(before, state => state.tallies.put(("ann", "fox", "fox"), 2)) == records_rule
+  expect broken_by(before, state => state.tallies.remove(("ann", "fox", "fox"))) == records_rule
+
+  (tx, unmarks, marks) = (change_by(:expert), each(true, false), each(true, false))
+  corrected = Picture { image: "old.jpg", stage: identified("roe", by: tx.user_id) }
+  broken = broken_for(tx, before, state => {
+    state.pictures.put("old", corrected)
+    if unmarks { state.tallies.remove(("ann", "fox", "fox")) }
+    if marks { state.tallies.put(("ann", "roe", "fox"), 1) }
+  })
+
+  expect broken == if unmarks and marks { "" } else { records_rule }
 }
