@@ -8,4 +8,6 @@ limits src/main.stet
   may edit ($DATA or data) including $MORE_DATA
   // The routes that volunteers use have no way to read what an answer says.
   only src/closing, src/experts, src/state may use src/answers.Answers.unsealed
+  // Nor can they use any other function of that module, even one that's added later.
+  only src/closing, src/experts, src/state may use src/answers.stet except src/answers.Answers.has, src/answers.Answers.put
   nobody may use saved_state.Tx.skip_proof

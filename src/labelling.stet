@@ -1,12 +1,16 @@
 // The routes by which a volunteer is dealt a picture and answers. Nothing here may depend on
-// whether a picture is a known one, or on what anyone else has answered.
+// whether a picture is a known one, or on what anyone else has answered. proofs/labelling.stet
+// proves that of `assign` and `answer`, so keep any new logic inside those.
+part proofs/labelling
+
 import error
 import json { Json }
 import server/http { Request, Response }
+import server/store
 import server/verbs { Verbs }
 import ./access { Approved }
-import ./answers { Answer }
-import ./round { Round, SlotKey }
+import ./answers { Answer, Answers }
+import ./round { Slot, SlotIndexes, SlotKey }
 import ./state { database, State }
 import ./taxonomy { TaxonId }
 
@@ -19,10 +23,13 @@ data Assignment is Json { round: Int, slot: Int, image: Text }
 
 fn next_picture(approved: Approved, request: Request) -> Response {
   database.write(request, approved.caller, (state, tx) => {
-    key = deal(edit state, access.labeller(tx)) else return http.empty(204)
-    image = state.picture(state.slot(key).picture).image
-    http.json_of(200, Assignment { round: key.0, slot: key.1, image })
+    http.json_of(200, assign(edit state, access.labeller(tx)) else return http.empty(204))
   })
+}
+
+fn assign(edit state: State, volunteer: Str) -> Assignment? {
+  key = try deal(edit state, volunteer)
+  Assignment { round: key.0, slot: key.1, image: state.picture(state.slot(key).picture).image }
 }
 
 // A volunteer holds one picture at a time, and is given the same one until they answer or pass, so
@@ -33,16 +40,29 @@ pub fn deal(edit state: State, volunteer: Str) -> SlotKey? {
   if round.phase is not :open { return none }
   if state.hands.get(volunteer) is some(held) and held.0 == number { return held }
 
-  key = try least_dealt(state, number, round, volunteer)
+  key = try least_dealt(
+    state.slots, state.answers, number, round.policy.answers_per_picture, volunteer,
+  )
   _ = state.slots.update(key, slot => { slot.dealt += 1 })
   state.hands.put(volunteer, key)
   key
 }
 
-fn least_dealt(state: State, number: Int, round: Round, volunteer: Str) -> SlotKey? {
-  queue = state.slots.all_by(it => it.queue).under(number)
-  for row in queue.before((number, round.policy.answers_per_picture)) {
-    if not state.answers.has(row.value().picture, volunteer) { return row.key() }
+// This isn't given the pictures or the records, and package.stet lets it ask only whether an answer
+// exists.
+fn least_dealt(
+  slots: store.Table<SlotKey, Slot, store.InMemory, SlotIndexes>,
+  answers: Answers,
+  number: Int,
+  places: Int,
+  volunteer: Str,
+) -> SlotKey? {
+  claim if result is some(key) {
+    slots.row(key) is some(slot) and answers.row(slot.picture, volunteer) is none
+  }
+
+  for row in slots.all_by(it => it.queue).under(number).before((number, places)) {
+    if not answers.has(row.value().picture, volunteer) { return row.key() }
   }
 
   none

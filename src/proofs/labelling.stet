@@ -1,0 +1,67 @@
+// Proves that labelling tells a volunteer nothing that's hidden from them. Nothing calls this code.
+// Each proof makes one request in two states that look alike, and shows that the replies are the
+// same and that the states still look alike. So that holds for any run of such requests.
+part of labelling
+
+// The two states may differ in all that's hidden from volunteers: what each answer says, all of a
+// picture but its image, outcomes, a round's counts, and the records.
+spec fn look_alike(a: State, b: State) -> Bool {
+  identical(a.taxa, b.taxa)
+    and identical(a.hands, b.hands)
+    and a.latest_round() == b.latest_round()
+    and (every number: Int {
+      a.rounds.row(number)?.phase == b.rounds.row(number)?.phase
+        and a.rounds.row(number)?.policy == b.rounds.row(number)?.policy
+    })
+    and (every key: SlotKey {
+      a.slots.row(key)?.picture == b.slots.row(key)?.picture
+        and a.slots.row(key)?.dealt == b.slots.row(key)?.dealt
+    })
+    and (every id: Text { a.pictures.row(id)?.image == b.pictures.row(id)?.image })
+    and every id: Text {
+      every volunteer: Text {
+        (a.answers.row(id, volunteer) is none) == (b.answers.row(id, volunteer) is none)
+      }
+    }
+}
+
+// This supposes that `least_dealt` finds the same slot in both, since the prover doesn't know the
+// order of a loop over an index. That part is tested.
+pub fn dealing_tells_nothing(edit a: State, edit b: State, volunteer: Str) -> ProofOnly<Bool>
+    fails nothing {
+  claim result
+
+  spec looked_alike = look_alike(a, b)
+  number = a.latest_round()
+  if a.rounds.get(number) is some(round) {
+    places = round.policy.answers_per_picture
+    if least_dealt(a.slots, a.answers, number, places, volunteer)
+        != least_dealt(b.slots, b.answers, number, places, volunteer) {
+      return proof_only(true)
+    }
+  }
+
+  in_a = assign(edit a, volunteer)
+  in_b = assign(edit b, volunteer)
+  proof_only(if looked_alike { identical(in_a, in_b) and look_alike(a, b) })
+}
+
+fn refusal_of(edit state: State, volunteer: Str, key: SlotKey, species: Text?) -> error.Error? {
+  answer(edit state, volunteer, key, species) catch refusal { return refusal }
+  none
+}
+
+pub fn answering_tells_nothing(
+  edit a: State,
+  edit b: State,
+  volunteer: Str,
+  key: SlotKey,
+  species: Text?,
+) -> ProofOnly<Bool> fails nothing {
+  claim result
+
+  spec looked_alike = look_alike(a, b)
+  in_a = refusal_of(edit a, volunteer, key, species)
+  in_b = refusal_of(edit b, volunteer, key, species)
+  proof_only(if looked_alike { identical(in_a, in_b) and look_alike(a, b) })
+}
