@@ -444,7 +444,7 @@ test "an answer that races with closing is either counted or refused" with scena
 
 // ## What each role can learn
 
-// In these two, Ann and a guest try every route in two worlds, and must be sent the same in both.
+// In these four, Ann and a guest try every route in two worlds, and must be sent the same in both.
 
 test "a volunteer can't tell what another has answered, even after closing" with scenarios {
   set_time_limit(5m)
@@ -483,6 +483,72 @@ test "a volunteer can't tell whether a picture is known, or whether they got it 
     _ = close_round(admin, 1)
     try_listing_as_rare([ann, anonymous()])
   })
+}
+
+// Adds the taxa and six waiting pictures, and returns their ids.
+fn add_six_pictures(admin: TestClient) -> List<Text> {
+  add_taxa(admin)
+  List.filled_by(6, i => add_picture(admin, "{i}.jpg"))
+}
+
+fn identify_all(expert: TestClient, ids: [Text], taxon: Str) -> Reply {
+  for id in ids[1..] { expect identify(expert, id, taxon).status() == 200 }
+  identify(expert, ids[0], taxon)
+}
+
+test "a volunteer can't tell which pictures were known when the round opened" with scenarios {
+  set_time_limit(5m)
+  two_worlds.run(with_server, worlds => {
+    admin = log_in("admin")
+    ids = add_six_pictures(admin)
+    (ann, bo) = (enroll(admin, "ann").client, enroll(admin, "bo").client)
+    _ = worlds.secretly_either(
+      owner: admin,
+      outsiders: [ann, bo],
+      () => identify_all(admin, ids[..2], "fox"),
+      () => identify_all(admin, ids[3..], "roe"),
+    )
+
+    _ = open_round(admin, `{"known":3}`)
+    expect answer(bo, bo.post("/assignments", ""), "roe").status() == 204
+    unanswered = bo.post("/assignments", "")
+    expect label_all(ann, _ => "fox").size == 6
+    _ = close_round(admin, 1)
+    expect answer(bo, unanswered, "fox").text_at("error") == "round_over"
+    try_listing_as_rare([ann, bo])
+  })
+}
+
+test "a volunteer can't tell whether others agreed, passed or saw something rare" with scenarios {
+  set_time_limit(5m)
+  two_worlds.run(with_server, worlds => {
+    admin = log_in("admin")
+    _ = identify_all(admin, add_six_pictures(admin)[..2], "fox")
+    _ = open_round(admin, `{"known":2,"policy":{"answers_per_picture":3,"min_answers":2}}`)
+    [ann, bo, cy] = enroll_all(admin, ["ann", "bo", "cy"]) else panic("there are three")
+    expect answer(ann, ann.post("/assignments", ""), "fox").status() == 204
+    _ = worlds.secretly_either(
+      owner: admin,
+      outsiders: [ann, anonymous()],
+      () => label_in_turn([bo, cy], ["fox"]),
+      () => label_in_turn([bo, cy], ["wildcat", none, "roe", "fox", "sika"]),
+    )
+
+    expect label_all(ann, _ => "fox").size == 5
+    _ = close_round(admin, 1)
+    try_listing_as_rare([ann, anonymous()])
+  })
+}
+
+// Has each volunteer label six pictures, going round these answers. Returns the last reply.
+fn label_in_turn(volunteers: [TestClient], answers: [Text?]) -> Reply {
+  replies = List.filled_by(6 * volunteers.size, turn => {
+    volunteer = volunteers[turn % volunteers.size]
+    answer(volunteer, volunteer.post("/assignments", ""), answers[turn % answers.size])
+  })
+
+  expect replies.all(reply => reply.status() == 204)
+  replies[replies.size - 1]
 }
 
 // two_worlds can't make up this request by itself.

@@ -128,13 +128,36 @@ pub fn open(edit state: State, new: NewRound, now: Moment) -> (Int, Round) {
     fail error.conflict("no picture has been identified as a species", code: "nothing_known")
   }
 
-  var pictures = waiting + known, rng = random.new(Random.below(Int.max_value()))
-  rng.shuffle(edit pictures)
+  pictures = mix(waiting, known, Random.below(Int.max_value()))
   for slot, picture in pictures { state.slots.insert((number, slot), Slot { picture }) }
 
   round = Round { policy: new.policy, opened_at: now, size: pictures.size, known: known.size }
   state.rounds.insert(number, round)
   (number, round)
+}
+
+// The order of a round's slots. Without the sort, whoever worked out the seed could undo the
+// shuffle, and find the known pictures at the end.
+fn mix(waiting: [Text], known: [Text], seed: Int) -> List<Text> {
+  shuffled((waiting + known).sorted(), seed)
+}
+
+fn shuffled(take pictures: List<Text>, seed: Int) -> List<Text> {
+  var rng = random.new(seed)
+  rng.shuffle(edit pictures)
+  pictures
+}
+
+// A round's order depends on which pictures are in it, and not on which of them are the known ones.
+pub proof fn order_hides_the_known(
+  waiting: [Text],
+  known: [Text],
+  other_waiting: [Text],
+  other_known: [Text],
+  seed: Int,
+) {
+  require is_permutation(waiting + known, other_waiting + other_known)
+  claim mix(waiting, known, seed) == mix(other_waiting, other_known, seed)
 }
 
 fn close(caller: Coordinator, request: Request, number: Int) -> Response {
