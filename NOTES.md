@@ -14,6 +14,9 @@
   through three rounds (a round's `max_rounds`) without being settled.
 - **Who counts as one volunteer?** One account. The service can't tell that two accounts are one
   person, so a coordinator approves each before it can label anything.
+- **Does it matter that a picture's return says something about it?** A settled picture never comes
+  back. So a volunteer who meets an image again in a later round, or compares notes with another,
+  learns that it's known or was returned, though not which. Slot numbers also hint at a round's size.
 - **Should common species be favoured?** They aren't. Every species starts equally likely, so a
   group that holds nearly all of the species reaches the threshold on little evidence.
 

@@ -102,30 +102,69 @@ no record is taken to recognize a species half of the time. src/weighing.stet ha
 
 ## What's proved and what's tested
 
-**Proved,** taking the store library's word for what it does:
+The rules are numbered as in NOTES.md. Proofs take the store library's word for what it does, and
+cover the calls that don't panic. "No route" means no route or job, including any that's added later.
 
-- No route or job changes or removes an answer, so nobody has two on one picture. An answer is only
-  saved under the name of whoever sent it, and while its round is open.
-- The one function that reads answers returns none from an open round, and a round never reopens.
-- Given a picture's reports, its species' weights and each group's species, the verdict is right. A
-  rare report always refers the picture. Otherwise, if it has enough answers and some group reaches
-  the threshold, it's settled at the narrowest, or referred if that's a rare species. If not, it's
-  returned, or referred after its last round. Working out those inputs is only tested.
-- A picture's outcome in a round never changes, and a taxon is never moved or removed.
+**1. Nobody labels a picture twice**
 
-**Checked on every change,** which is refused if it breaks one:
+- *Proved:* No route changes or removes an answer, so nobody has two on one picture. An answer is
+  only saved under the name of whoever sent it, and for the picture in its slot. The search for a
+  volunteer's next picture never finds one that they've labelled.
 
-- A picture isn't saved as settled or returned if an answer from a finished round names a rare
-  species.
-- A round doesn't close until each of its pictures has an outcome.
+**2. Nobody sees another's answer first,** and **3. the known pictures are hidden**
 
-**Only tested:**
+- *Proved:* No route lowers a role, and only a volunteer's answer is saved, while its round is open.
+  The one function that reads answers returns none from an open round, and a round never reopens.
+- *Proved:* Whether an answer is accepted, and how it's refused, doesn't depend on what anyone has
+  answered, on which pictures are known, on any result or on any record. Nor does an assignment,
+  once the search has picked its slot. That search isn't given the pictures or the records, and the
+  compiler keeps it from reading what an answer says.
+- *Proved:* The order of a round's slots depends on which pictures are in it, and not on which of
+  them are known. Which pictures a later round has does depend on results (see NOTES.md).
+- *Only tested:* That the search picks the same slot whatever is hidden, that each role is kept to
+  its routes, and that the whole server's replies to a volunteer are the same in two worlds that
+  differ in others' answers or in the known pictures. How long a reply takes isn't tested.
 
-- The weighing, on cases worked by hand and on a simulated crowd. It hasn't met real volunteers, so
-  have an expert spot-check settled pictures before you rely on the percentages.
-- The records and the experts' queue, against a plain log of the answers.
-- That nobody is dealt a picture again, that each role is kept to its routes, and that no reply to a
-  volunteer shows others' answers or which pictures are known. How long a reply takes isn't tested.
-- Simultaneous requests, and crashes and disk faults while answering and closing.
-- The largest round, through the built server. With 200,000 answers and 1,000 taxa, it closed in
-  under 4 seconds, including a restart.
+**4. The narrowest group that reaches the threshold**
+
+- *Proved:* A group holds exactly the species under it, each once. No route moves or removes a taxon.
+- *Proved:* Given a picture's reports and its species' weights, the verdict is right. A rare report
+  always refers the picture. Otherwise, if it has enough answers and some group reaches the
+  threshold, it's settled at the narrowest, or referred if that's a rare species. If not, it's
+  returned, or referred after its last round. `confidence_percent` is the settled taxon's share of
+  the weight, rounded down, and no taxon inside it reaches the threshold.
+- *Proved:* Closing saves that verdict as it is. No route settles a picture unless a round is
+  closing, or with a confidence below that round's threshold, and none changes a round's policy.
+- *Only tested:* The weights, and that closing passes the right reports, taxa and count of rounds to
+  the verdict. They're compared with a plain model that works out every verdict from a log of the
+  answers, over several rounds. The weighing is also tried on cases worked by hand and on a
+  simulated crowd. It hasn't met real volunteers, so have an expert spot-check settled pictures
+  before you rely on the percentages.
+
+**5. Rare reports go to an expert**
+
+- *Proved:* No route gives a picture its outcome without keeping each species that was reported of
+  it in that round, rare or not, apart from one that an expert has already identified it as. That
+  covers known pictures too. No route drops such a report, or replaces a result or a referral,
+  except when an expert identifies the picture.
+- *Proved:* The experts' queue has every picture that's referred or has a kept report of a species
+  that's rare today, and no others. A page skips none of them.
+- *Checked on every change,* which is refused if it breaks the rule: A picture isn't saved as
+  settled or returned if an answer from a finished round names a rare species.
+- *Only tested:* That `GET /referrals` sends those pages, and that each starts after the last.
+
+**6. Each answer counts once in a record**
+
+- *Checked on every change:* The records change by exactly the answers that have become marked, or
+  stopped being so, whether by closing or by an expert's correction.
+- *Only tested:* That each verdict uses the records as they are then. In the model's runs, experts
+  identify and correct pictures, and the rare list changes, between two batches of a closing.
+
+**7. No answer is lost, and each picture gets one outcome**
+
+- *Proved:* No route changes which pictures are in a round, or an outcome once it's given. Once a
+  round stops taking answers, the function that reads them leaves none of them out.
+- *Checked on every change:* A round doesn't close until each of its pictures has an outcome.
+- *Only tested:* That closing finishes, and a round's totals. Simultaneous requests, and crashes and
+  disk faults while answering and closing. The largest round, through the built server, with a
+  kill while it closes.

@@ -47,6 +47,9 @@ pub fn Picture.note_reports(edit self, reports: [Text]) {
 
 // The species of a known picture, which is one that volunteers' answers can be marked against.
 pub fn Picture.known_species(self) -> Text? {
+  // The rule on reports lets off this species, so it has to be the expert's own word.
+  claim if result is some(species) { @stage is :identified(found) and found.taxon == species }
+
   if @stage is :identified(found) and found.kind is :species { found.taxon } else { none }
 }
 
