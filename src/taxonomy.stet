@@ -77,7 +77,6 @@ pub fn Tree.new(taxa: Map<Text, Taxon>) -> Tree {
   }
 
   for id, taxon in taxa {
-    invariant locates(branch_of, tree.branches)
     invariant every branch in tree.branches {
       branch.species == species_under(taxa, branch.id, tree.species)
     }
@@ -138,10 +137,6 @@ fn lineage(id: Text, taxa: Map<Text, Taxon>) -> List<Text> {
 
     holders.push(holder)
     next = taxa[holder].parent
-  }
-
-  prove every steps, holder in holders { is_within(taxa, id, holder) } by {
-    is_above(taxa, id, holder, steps)
   }
 
   prove every steps: Steps {

@@ -23,13 +23,6 @@ proof fn repeats(taxa: Map<Text, Taxon>, id: Text, i: Size, j: Size, more: Size)
   claim above(taxa, id, i + more) == above(taxa, id, j + more)
 }
 
-proof fn is_above(taxa: Map<Text, Taxon>, id: Text, group: Text, steps: Int) {
-  require steps >= 0 and above(taxa, id, steps) == group
-  claim is_within(taxa, id, group)
-
-  prove above(taxa, id, Steps { count: steps }.count) == group
-}
-
 proof fn stays_ended(taxa: Map<Text, Taxon>, id: Text, end: Int, steps: Int) {
   require above(taxa, id, end) is none and steps >= end
   claim above(taxa, id, steps) is none
@@ -45,8 +38,6 @@ proof fn one_more_species(taxa: Map<Text, Taxon>, group: Text, species: [Species
     range_list(0, n).filter(at => is_within(taxa, all[at].id, group))
       == range_list(0, n).filter(at => is_within(taxa, species[at].id, group))
   }
-
-  prove range_list(0, all.size) == range_list(0, species.size) + [species.size]
 }
 
 proof fn steps_add_up(taxa: Map<Text, Taxon>, id: Text, group: Text, steps: Int, more: Int) {
@@ -69,7 +60,6 @@ proof fn within_is_transitive(taxa: Map<Text, Taxon>, id: Text, inner: Text, out
     }
   } by {
     steps_add_up(taxa, id, inner, steps.count, more.count)
-    is_above(taxa, id, outer, steps.count + more.count)
   }
 }
 
