@@ -121,9 +121,10 @@ cover the calls that don't panic. "No route" means no route or job, including an
   compiler keeps it from reading what an answer says.
 - *Proved:* The order of a round's slots depends on which pictures are in it, and not on which of
   them are known. Which pictures a later round has does depend on results (see NOTES.md).
-- *Only tested:* That the search picks the same slot whatever is hidden, that each role is kept to
-  its routes, and that the whole server's replies to a volunteer are the same in two worlds that
-  differ in others' answers or in the known pictures. How long a reply takes isn't tested.
+- *Only tested:* That the search picks the same slot whatever is hidden, and that each role is kept
+  to its routes. The proofs stop at the functions that the handlers call, and leave out `GET /taxa`.
+  So the whole server's replies to a volunteer are also compared in two worlds, which differ in
+  others' answers or in the known pictures. How long a reply takes isn't tested.
 
 **4. The narrowest group that reaches the threshold**
 
@@ -135,10 +136,10 @@ cover the calls that don't panic. "No route" means no route or job, including an
   the weight, rounded down, and no taxon inside it reaches the threshold.
 - *Proved:* Closing saves that verdict as it is. No route settles a picture unless a round is
   closing, or with a confidence below that round's threshold, and none changes a round's policy.
-- *Only tested:* The weights, and that closing passes the right reports, taxa and count of rounds to
-  the verdict. They're compared with a plain model that works out every verdict from a log of the
-  answers, over several rounds. The weighing is also tried on cases worked by hand and on a
-  simulated crowd. It hasn't met real volunteers, so have an expert spot-check settled pictures
+- *Only tested:* The weights, and that closing passes the right reports, taxa, rare list and count
+  of rounds to the verdict. They're compared with a plain model that works out every verdict from a
+  log of the answers, over several rounds. The weighing is also tried on cases worked by hand and on
+  a simulated crowd. It hasn't met real volunteers, so have an expert spot-check settled pictures
   before you rely on the percentages.
 
 **5. Rare reports go to an expert**

@@ -63,5 +63,8 @@ pub fn answering_tells_nothing(
   spec looked_alike = look_alike(a, b)
   in_a = refusal_of(edit a, volunteer, key, species)
   in_b = refusal_of(edit b, volunteer, key, species)
+
+  // The proof is quicker with the reply as a step of its own.
+  prove if looked_alike { identical(in_a, in_b) }
   proof_only(if looked_alike { identical(in_a, in_b) and look_alike(a, b) })
 }
