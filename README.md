@@ -168,4 +168,5 @@ cover the calls that don't panic. "No route" means no route or job, including an
 - *Checked on every change:* A round doesn't close until each of its pictures has an outcome.
 - *Only tested:* That closing finishes, and a round's totals. Simultaneous requests, and crashes and
   disk faults while answering and closing. The largest round, through the built server, with a
-  kill while it closes.
+  kill while it closes. With 200,000 answers and 1,000 taxa, closing took 14 seconds on a busy
+  machine, including the restart.
