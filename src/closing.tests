@@ -8,6 +8,7 @@ import ./picture { Identification, Picture }
 import ./round { Round, Totals }
 import ./rounds { NewRound }
 import ./samples { Animal, sample_taxa }
+import ./taxonomy { Taxon }
 
 fn new_trust() -> State {
   var state = State {}
@@ -144,6 +145,51 @@ test "with a mixed crowd, results are as sure as the threshold says, and beat a 
   expect settled >= 400 and as_groups >= 50
   expect 100 * wrong <= 5 * settled
   expect 4 * wrong <= wrong_by_vote
+}
+
+fn add_group(edit state: State, group: Str, members: [Text]) {
+  state.taxa.put(group, Taxon { name: "A group", kind: :group })
+  for id in members {
+    state.taxa.put(id, Taxon { name: "A species", kind: :species, parent: group })
+  }
+}
+
+// Adds a picture whose id lists what each volunteer will say of it, as in "roe fox fox".
+fn add_scripted(edit state: State, script: Str, known_as: Str? = none) -> Text {
+  id = "{script} {state.pictures.size()}"
+  state.pictures.insert(id, Picture { image: id })
+  if known_as is some(species) { experts.identify(edit state, id, species, "eve") }
+  id
+}
+
+fn play_scripted_round(edit state: State, volunteers: Int) {
+  _ = rounds.open(edit state, NewRound { known: 1_000 }, Moment.epoch())
+  for volunteer in 0..volunteers {
+    while labelling.deal(edit state, "{volunteer}") is some(key) {
+      script = state.slot(key).picture
+      labelling.answer(edit state, "{volunteer}", key, script.words().list()[volunteer])
+    }
+  }
+
+  close_fully(edit state)
+}
+
+test "a split between deer and stoat isn't settled as a bird, for want of known birds" {
+  var state = State {}
+  add_group(edit state, "deer", ["roe", "sika"])
+  add_group(edit state, "mustelids", ["stoat", "weasel"])
+  add_group(edit state, "birds", List.filled_by(30, i => "bird-{i}"))
+  lookalikes = [("roe", "sika"), ("sika", "roe"), ("stoat", "weasel"), ("weasel", "stoat")]
+  for (shown, lookalike) in lookalikes {
+    for i in 0..50 {
+      said = if i < 20 { lookalike } else { shown }
+      _ = add_scripted(edit state, "{said} ".repeat(4), known_as: shown)
+    }
+  }
+
+  split = add_scripted(edit state, "roe roe stoat stoat")
+  play_scripted_round(edit state, volunteers: 4)
+  expect state.picture(split).stage == :waiting
 }
 
 // ## What holds after any run of steps
