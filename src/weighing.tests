@@ -30,14 +30,58 @@ test "a newcomer's answer, worked by hand" {
   }
 }
 
+data Line { shown: Animal, said: Animal, count: u16 }
+
+fn profile_of(lines: [Line]) -> Profile {
+  record =
+    lines.map(line => Tally { shown: line.shown.name, said: line.said.name, count: line.count })
+  Profile.new(record, sample_tree())
+}
+
 test "whatever the record, the chances of a volunteer's answers add up to 1" (
-  lines: List<(Animal, Animal, u16)>,
+  lines: List<Line>,
   shown: Animal,
 ) {
-  record = lines.map(line => Tally { shown: line.0.name, said: line.1.name, count: line.2 })
-  profile = Profile.new(record, sample_tree())
+  profile = profile_of(lines)
   chances = Animal.all.map(said => profile.chances(Int(said), sample_tree())[Int(shown)])
   expect chances.all(chance => chance > 0.0) and (chances.sum() - 1.0).abs() < 1e-9
+}
+
+// In the sample, only the deer have siblings.
+fn is_deer(animal: Animal) -> Bool { animal is :roe | :fallow | :sika }
+
+test "an answer never favours a species just because the volunteer hasn't been shown it" (
+  lines: List<Line>,
+  unseen: Animal,
+) {
+  profile = profile_of(lines.filter(line => line.shown != unseen))
+  for said in Animal.all {
+    if said == unseen or (is_deer(said) and is_deer(unseen)) { continue }
+    chances = profile.chances(Int(said), sample_tree())
+    for other in Animal.all.filter(animal => is_deer(animal) == is_deer(unseen)) {
+      expect chances[Int(unseen)] <= chances[Int(other)]
+    }
+  }
+}
+
+test "mixing up the deer doesn't make naming one any more a sign of something else" (
+  lines: List<Line>,
+) {
+  muddled = profile_of(lines)
+  exact = profile_of(lines.map(line => {
+    if is_deer(line.shown) and is_deer(line.said) {
+      Line { ..line, said: line.shown }
+    } else {
+      line
+    }
+  }))
+
+  for said in Animal.all.filter(is_deer) {
+    for shown in Animal.all.filter(animal => not is_deer(animal)) {
+      expect muddled.chances(Int(said), sample_tree())[Int(shown)]
+        == exact.chances(Int(said), sample_tree())[Int(shown)]
+    }
+  }
 }
 
 test "a good record outweighs two volunteers with none" {
