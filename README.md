@@ -98,7 +98,9 @@ A volunteer's record counts what they said about each species on known pictures.
 chance of each answer for each species, and Bayes's rule combines those over a picture's answers. A
 group's confidence is the sum of its species'. So someone who mixes up roe and sika deer is still
 good evidence for "deer", and someone who calls everything a fox counts for little. A volunteer with
-no record is taken to recognize a species half of the time. src/weighing.stet has the details.
+no record is taken to recognize a species half of the time. Anyone may answer blindly about any
+species, however often they've got it right, so a disagreement doesn't favour the species that have
+no known pictures. src/weighing.stet has the details.
 
 ## What's proved and what's tested
 

@@ -117,14 +117,22 @@ fn is_deer(animal: Animal) -> Bool { animal is :roe | :fallow | :sika }
 fn Model.chance(self, volunteer: Str, shown: Animal, said: Animal) -> F64 {
   record = @record(volunteer)
   mistakes = record.filter(line => line.0 != line.1)
-  skill = F64(record.size - mistakes.size + 1) / F64(record.size + 2)
-  near_miss = if is_deer(shown) { skill * (1.0 - skill) / 2.0 } else { 0.0 }
-  habit = (F64(mistakes.count(line => line.1 == said)) + 10.0 / 7.0) / F64(mistakes.size + 10)
+  wild = mistakes.filter(line => not (is_deer(line.0) and is_deer(line.1)))
+  blind = (F64(wild.size) + if is_deer(shown) { 0.75 } else { 1.0 }) / F64(record.size + 2)
+  near_miss = if is_deer(shown) {
+    (F64(mistakes.size - wild.size) + 0.25) / F64(record.size + 2)
+  } else {
+    0.0
+  }
 
-  var guess = (1.0 - skill - near_miss) * habit
-  if said == shown { guess += skill } else if is_deer(said) { guess += near_miss / 2.0 }
-  (F64(record.count(line => line == (shown, said))) + 4.0 * guess)
+  habit = (F64(wild.count(line => line.1 == said)) + 10.0 / 7.0) / F64(wild.size + 10)
+
+  // These are shares of the answers that aren't blind.
+  muddled = near_miss / (1.0 - blind)
+  guess = if said == shown { 1.0 - muddled } else if is_deer(said) { muddled / 2.0 } else { 0.0 }
+  learned = (F64(record.count(line => line == (shown, said))) + 4.0 * guess)
     / F64(record.count(line => line.0 == shown) + 4)
+  blind * habit + (1.0 - blind) * learned
 }
 
 pub fn Model.expect_to_match(self, state: State) {

@@ -4,7 +4,7 @@
 // Bayes's rule, a species' weight is the product of those chances over the picture's answers, as in
 // Dawid and Skene's model. Most pairs of species never come up in a record, so each chance starts
 // from a guess that's based on the record as a whole.
-import ./taxonomy { Tree }
+import ./taxonomy { Species, Tree }
 
 // A line of a record: how often the volunteer said one species when a known picture showed another,
 // or the same one.
@@ -13,64 +13,87 @@ pub data Tally { shown: Text, said: Text, count: Size }
 // The guess about one species counts for as much as this many known pictures of it.
 const guess_strength = 4.0
 
-// After this many mistakes, a volunteer's favourite wrong answers are half believed.
+// After this many blind mistakes, a volunteer's favourite wrong answers are half believed.
 const habit_strength = 10.0
 
-// What has been learned about one volunteer. Species are named by their positions in the Tree.
+// A record is taken to start with one right answer and one wrong. For a species that has siblings,
+// this much of the wrong one is a near miss.
+const first_near_miss = 0.25
+
+// What has been learned about one volunteer. Species are named by their positions in the Tree. A
+// mistake is a near miss if it names a sibling of the species that was shown, and otherwise blind.
 pub type Profile {
-  skill: F64,  // their share of right answers, which starts at a half
-  mistakes: Int,
+  right: Int = 0,
+  near_misses: Int = 0,
+  blind_mistakes: Int = 0,
   times_shown: List<Int>,
-  times_wrongly_said: List<Int>,
-  shown_when_said: Map<Size, List<(Size, Size)>>,  // each species that was shown, and how often
+  times_blindly_said: List<Int>,
+  shown_when_said: Map<Size, List<(Size, Size)>> = Map(),  // each species shown, and how often
 }
 
 pub fn Profile.new(record: [Tally], tree: Tree) -> Profile {
-  var times_shown = List.filled(tree.species.size, 0)
-  var times_wrongly_said = List.filled(tree.species.size, 0)
-  var shown_when_said = Map<Size, List<(Size, Size)>>()
+  zeros = List.filled(tree.species.size, 0)
+  var profile = Profile { times_shown: zeros, times_blindly_said: zeros }
   for tally in record {
     (shown, said) = (tree.position(tally.shown), tree.position(tally.said))
-    times_shown[shown] += tally.count
-    if said != shown { times_wrongly_said[said] += tally.count }
-    shown_when_said.get_or_insert(said, []).push((shown, tally.count))
+    profile.times_shown[shown] += tally.count
+    profile.shown_when_said.get_or_insert(said, []).push((shown, tally.count))
+    if said == shown {
+      profile.right += tally.count
+    } else if share_a_family(tree.species[shown], tree.species[said]) {
+      profile.near_misses += tally.count
+    } else {
+      profile.blind_mistakes += tally.count
+      profile.times_blindly_said[said] += tally.count
+    }
   }
 
-  (answers, mistakes) = (times_shown.sum(), times_wrongly_said.sum())
-  skill = F64(answers - mistakes + 1) / F64(answers + 2)
-  Profile { skill, mistakes, times_shown, times_wrongly_said, shown_when_said }
+  profile
 }
 
-// For each species, the chance that this volunteer gives the answer `said` when they're shown it.
-pub fn Profile.chances(self, said: Size, tree: Tree) -> List<F64> {
-  // The guess is that they recognize the species, mistake it for a sibling, or answer blindly.
-  // Mistaking a sibling takes some skill too. A blind answer follows their habits, so someone who
-  // calls everything a fox tells us nothing by saying "fox".
-  near_miss = @skill * (1.0 - @skill) / 2.0
-  habit = (F64(@times_wrongly_said[said]) + habit_strength / F64(tree.species.size))
-    / (F64(@mistakes) + habit_strength)
-  family = tree.species[said].family
+fn share_a_family(a: Species, b: Species) -> Bool { a.family is not none and a.family == b.family }
 
-  var chances = List.filled_by(tree.species.size, shown => {
+// For each species, the chance that this volunteer gives the answer `said` when they're shown it.
+//
+// Some answers are blind, and follow the volunteer's habits whatever is shown. So someone who calls
+// everything a fox tells us nothing by saying "fox". A species' own known pictures never lessen
+// that part, or a disagreement would favour whichever species has had the fewest of them.
+//
+// The other answers follow what they've said of that species, starting from the guess that they
+// recognize it or mistake it for a sibling.
+pub fn Profile.chances(self, said: Size, tree: Tree) -> List<F64> {
+  answers = F64(@right + @near_misses + @blind_mistakes + 2)
+  habit = (F64(@times_blindly_said[said]) + habit_strength / F64(tree.species.size))
+    / (F64(@blind_mistakes) + habit_strength)
+
+  var times_said = List.filled(tree.species.size, 0)
+  if @shown_when_said.get(said) is some(counts) {
+    for (shown, count) in counts { times_said[shown] += count }
+  }
+
+  List.filled_by(tree.species.size, shown => {
     species = tree.species[shown]
-    blind = 1.0 - @skill - (if species.siblings > 0 { near_miss } else { 0.0 })
-    sighted = if shown == said {
-      @skill
-    } else if family is not none and species.family == family {
+    (near_miss, blind) = if species.siblings > 0 {
+      (
+        (F64(@near_misses) + first_near_miss) / answers,
+        (F64(@blind_mistakes + 1) - first_near_miss) / answers,
+      )
+    } else {
+      (0.0, F64(@blind_mistakes + 1) / answers)
+    }
+
+    guess = if shown == said {
+      1.0 - blind - near_miss
+    } else if share_a_family(species, tree.species[said]) {
       near_miss / F64(species.siblings)
     } else {
       0.0
     }
 
-    guess_strength * (sighted + blind * habit)
+    sighted = (guess_strength * guess + (1.0 - blind) * F64(times_said[shown]))
+      / (guess_strength + F64(@times_shown[shown]))
+    blind * habit + sighted
   })
-
-  if @shown_when_said.get(said) is some(counts) {
-    for (shown, count) in counts { chances[shown] += F64(count) }
-  }
-
-  for shown, edit chance in chances { chance /= F64(@times_shown[shown]) + guess_strength }
-  chances
 }
 
 // How likely a species is, compared with the others. It's a whole number so that comparing a group
