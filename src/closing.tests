@@ -192,6 +192,66 @@ test "a split between deer and stoat isn't settled as a bird, for want of known 
   expect state.picture(split).stage == :waiting
 }
 
+// ## Rare species that nobody named
+
+// Five volunteers call these cats a tabby, and a tabby a fox. So their "tabby" is one of the cats.
+// Returns a picture that they'll all say that of.
+fn add_misnamed_cats(edit state: State, cats: [Text]) -> Text {
+  add_group(edit state, "cats", cats)
+  add_group(edit state, "pets", ["tabby"])
+  for _ in 0..20 {
+    for cat in cats {
+      _ = add_scripted(edit state, "tabby ".repeat(5), known_as: cat)
+    }
+
+    _ = add_scripted(edit state, "fox ".repeat(5), known_as: "tabby")
+    for animal in common {
+      _ = add_scripted(edit state, "{animal} ".repeat(5), known_as: animal.name)
+    }
+  }
+
+  add_scripted(edit state, "tabby ".repeat(5))
+}
+
+fn list_as_rare(edit state: State, species: [Text]) {
+  for id in species {
+    expect state.taxa.update(id, taxon => { taxon.is_rare = true })
+  }
+}
+
+test "a picture goes to an expert when the species that it's settled as is listed as rare" {
+  var state = new_trust()
+  id = add_misnamed_cats(edit state, ["lynx"])
+  play_scripted_round(edit state, volunteers: 5)
+  expect state.picture(id).stage is :settled(found) and found.taxon == "lynx"
+  expect experts.referrals(state, "", 10).is_empty()
+
+  list_as_rare(edit state, ["lynx"])
+  expect experts.referrals(state, "", 10) == [id]
+  experts.identify(edit state, id, "lynx", "eve")
+  expect experts.referrals(state, "", 10).is_empty()
+}
+
+test "so does one that's settled as a group, once all of its species are listed" {
+  var state = new_trust()
+  id = add_misnamed_cats(edit state, ["lynx", "manul"])
+  list_as_rare(edit state, ["lynx"])
+  play_scripted_round(edit state, volunteers: 5)
+  expect state.picture(id).stage is :settled(found) and found.taxon == "cats"
+  expect experts.referrals(state, "", 10).is_empty()
+
+  list_as_rare(edit state, ["manul"])
+  expect experts.referrals(state, "", 10) == [id]
+}
+
+test "a picture isn't settled as a group whose species are all rare" {
+  var state = new_trust()
+  id = add_misnamed_cats(edit state, ["lynx", "manul"])
+  list_as_rare(edit state, ["lynx", "manul"])
+  play_scripted_round(edit state, volunteers: 5)
+  expect state.picture(id).stage == :referred(:rare_result)
+}
+
 // ## What holds after any run of steps
 
 type Few = Int where 0 <= it < 4
