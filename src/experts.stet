@@ -10,7 +10,7 @@ import ./picture { Identification, Status }
 import ./pictures { PictureJson, picture_json }
 import ./records
 import ./state { database, State }
-import ./taxonomy { TaxonId }
+import ./taxonomy { TaxonId, is_surely_rare }
 
 pub fn add_routes(edit router: http.Router<Text>) {
   router.read("GET /referrals", list_referrals)
@@ -42,6 +42,16 @@ pub fn referrals(state: State, after: Text, limit: Size) -> List<Text> {
   claim every id in result { needs_expert(state, id) }
   claim every id: Text {
     if id > after and needs_expert(state, id) { is_listed_or_later(id, result, limit) }
+  }
+
+  // The harm: a rare animal stays on record with no expert's word for it, however it got there.
+  spec taxa = state.all_taxa()
+  claim every id: Text {
+    if id > after
+        and state.pictures.row(id)?.stage is some(:settled(settlement))
+        and is_surely_rare(taxa, settlement.taxon) {
+      is_listed_or_later(id, result, limit)
+    }
   }
 
   rare = state.rare_species().keys()

@@ -26,6 +26,12 @@ pub State is store.Tables
 // The only round that may not have closed yet, or 0 if there are none.
 pub fn State.latest_round(self) -> Int { @rounds.size() }
 
+pub fn State.all_taxa(self) -> Map<Text, Taxon> {
+  claim every id: Text { result.get(id) == @taxa.row(id) }
+
+  @taxa.all().to_map()
+}
+
 pub fn State.rare_species(self) -> Set<Text> {
   claim every id: Text { result.has(id) == (@taxa.row(id)?.is_rare == true) }
 

@@ -53,6 +53,17 @@ pub spec fn species_under(taxa: Map<Text, Taxon>, group: Text, species: [Species
   range_list(0, species.size).filter(at => is_within(taxa, species[at].id, group))
 }
 
+spec fn holds_a_species(taxa: Map<Text, Taxon>, group: Text, is_rare: Bool) -> Bool {
+  any id, taxon in taxa {
+    taxon.kind is :species and taxon.is_rare == is_rare and is_within(taxa, id, group)
+  }
+}
+
+// Whichever species a picture of this taxon shows, it's a rare one.
+pub spec fn is_surely_rare(taxa: Map<Text, Taxon>, id: Text) -> Bool {
+  holds_a_species(taxa, id, is_rare: true) and not holds_a_species(taxa, id, is_rare: false)
+}
+
 pub fn Tree.new(taxa: Map<Text, Taxon>) -> Tree {
   // Every taxon has a branch, and every species has one position.
   claim result.branches.map(branch => branch.id) == taxa.keys()
