@@ -48,7 +48,9 @@
 - A returned picture keeps its earlier answers, which are weighed by the records as they are at the
   later closing. A settled picture isn't weighed again.
 - A round counts toward `max_rounds` only once the picture has `min_answers` answers or passes.
-- A picture whose answers point to a rare species goes to an expert, even if nobody named it.
+- A picture that would be settled as a rare species, or as a group whose species are all rare, goes
+  to an expert, even if nobody named one. If it was settled before the listing, it joins their queue
+  and keeps its result until they change it.
 - A record has only the answers on pictures that were identified before their round's closing could
   decide them. If an expert corrects such a picture, the records are corrected too.
 - Experts can work while a round closes. Each picture is weighed by the records and the rare list as

@@ -150,8 +150,9 @@ cover the calls that don't panic. "No route" means no route or job, including an
   it in that round, rare or not, apart from one that an expert has already identified it as. That
   covers known pictures too. No route drops such a report, or replaces a result or a referral,
   except when an expert identifies the picture.
-- *Proved:* The experts' queue has every picture that's referred or has a kept report of a species
-  that's rare today, and no others. A page skips none of them.
+- *Proved:* The experts' queue has every picture that's referred, has a kept report of a species
+  that's rare today, or is settled as such a species or a group of nothing else. It has no others,
+  and a page skips none of them.
 - *Checked on every change,* which is refused if it breaks the rule: A picture isn't saved as
   settled or returned if an answer from a finished round names a rare species.
 - *Only tested:* That `GET /referrals` sends those pages, and that each starts after the last.

@@ -36,7 +36,8 @@ pub fn do_batch(
   :closing(progress) = round.phase else panic("only a closing round is due")
   if number != state.latest_round() { panic("no round opens until the last has closed") }
   var end = min(progress.next_slot + max_slots, round.size)
-  var panel = Panel { tree: Tree.new(state.taxa.all().to_map()), rare: state.rare_species() }
+  taxa = state.all_taxa()
+  var panel = Panel { tree: Tree.new(taxa), rare: taxonomy.rare_taxa(taxa) }
   for slot in progress.next_slot..end {
     invariant every at: SlotKey {
       state.slots.row(at) == (old state).slots.row(at) or (at.0 == number and is_noted(state, at))

@@ -10,7 +10,7 @@ import ./picture { Identification, Status }
 import ./pictures { PictureJson, picture_json }
 import ./records
 import ./state { database, State }
-import ./taxonomy { TaxonId, is_surely_rare }
+import ./taxonomy { Taxon, TaxonId, is_surely_rare }
 
 pub fn add_routes(edit router: http.Router<Text>) {
   router.read("GET /referrals", list_referrals)
@@ -30,22 +30,24 @@ fn list_referrals(_: Expert, request: Request, wanted: Wanted) -> Page<PictureJs
 }
 
 // Besides the pictures that a round referred, that's any with a report of a species that's rare
-// today. So a known picture can need one, and so can one that was settled before the listing.
-spec fn needs_expert(state: State, id: Text) -> Bool {
+// today, or that's settled as something rare. So a known picture can need one, and so can one that
+// was settled before the listing.
+spec fn needs_expert(state: State, taxa: Map<Text, Taxon>, id: Text) -> Bool {
   state.pictures.row(id) is some(picture)
     and (picture.stage is :referred(_)
-      or any species in picture.unreviewed { state.taxa.row(species)?.is_rare == true })
+      or any species in picture.unreviewed { state.taxa.row(species)?.is_rare == true }
+      or (picture.settled_as() is some(taxon) and is_surely_rare(taxa, taxon)))
 }
 
 // The first pictures that need an expert and whose ids come after `after`.
 pub fn referrals(state: State, after: Text, limit: Size) -> List<Text> {
-  claim every id in result { needs_expert(state, id) }
+  spec taxa = state.all_taxa()
+  claim every id in result { needs_expert(state, taxa, id) }
   claim every id: Text {
-    if id > after and needs_expert(state, id) { is_listed_or_later(id, result, limit) }
+    if id > after and needs_expert(state, taxa, id) { is_listed_or_later(id, result, limit) }
   }
 
   // The harm: a rare animal stays on record with no expert's word for it, however it got there.
-  spec taxa = state.all_taxa()
   claim every id: Text {
     if id > after
         and state.pictures.row(id)?.stage is some(:settled(settlement))
@@ -56,7 +58,9 @@ pub fn referrals(state: State, after: Text, limit: Size) -> List<Text> {
 
   rare = state.rare_species().keys()
   reported = rare.map(species => first_reported(state, species, after, limit))
-  paging.merge([first_referred(state, after, limit)] + reported, limit)
+  rare_taxa = taxonomy.rare_taxa(state.all_taxa()).keys()
+  settled = rare_taxa.map(taxon => first_settled(state, taxon, after, limit))
+  paging.merge([first_referred(state, after, limit)] + reported + settled, limit)
 }
 
 spec fn is_referred(state: State, id: Text) -> Bool {
@@ -85,6 +89,20 @@ fn first_reported(state: State, species: Text, after: Text, limit: Size) -> List
 
   reported = state.pictures.all_with_key(it => it.unreviewed, species)
   reported.after(after).limit(limit).keys()
+}
+
+spec fn is_settled(state: State, id: Text, taxon: Text) -> Bool {
+  state.pictures.row(id) is some(picture) and picture.settled_as() == taxon
+}
+
+fn first_settled(state: State, taxon: Text, after: Text, limit: Size) -> List<Text> {
+  claim result.all_distinct(id => id) and every id in result { is_settled(state, id, taxon) }
+  claim every id: Text {
+    if id > after and is_settled(state, id, taxon) { is_listed_or_later(id, result, limit) }
+  }
+
+  settled = state.pictures.all_with_key(it => it.settled_as, taxon)
+  settled.after(after).limit(limit).keys()
 }
 
 data AnswerJson { volunteer: Text, round: Int, species: Text? }

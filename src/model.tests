@@ -77,6 +77,10 @@ fn narrowest_first() -> List<(Text, List<Animal>)> {
   Animal.all.map<(Text, List<Animal>)>(animal => (animal.name, [animal])) + groups
 }
 
+fn Model.is_all_rare(self, taxon: Str) -> Bool {
+  narrowest_first().any(((id, animals)) => id == taxon and animals.all(animal => @rare.has(animal)))
+}
+
 // `error` is added to each group's percentage.
 fn Model.verdict_on(self, picture: Str, error: F64) -> Verdict {
   reports = @log.filter(seen => seen.picture == picture and seen.said is not none)
@@ -96,7 +100,7 @@ fn Model.verdict_on(self, picture: Str, error: F64) -> Verdict {
   for (taxon, animals) in narrowest_first() {
     percent = 100.0 * animals.sum(animal => likelihoods[Int(animal)]) / likelihoods.sum() + error
     if reports.size < @policy.min_answers or percent < F64(@policy.threshold_percent) { continue }
-    if @rare.any(animal => animal.name == taxon) { return :referred(:rare_result) }
+    if @is_all_rare(taxon) { return :referred(:rare_result) }
     return :settled(Settlement { taxon, confidence_percent: percent.to_int_clamped(0, 100) })
   }
 
@@ -153,7 +157,8 @@ pub fn Model.expect_to_match(self, state: State) {
 
   for (id, picture) in state.pictures.all().to_list() {
     verdict = @verdicts.get(id) else :returned
-    if verdict is :referred(_) and not @named.has(id) { for_experts.add(id) }
+    is_rare_result = verdict is :settled(found) and @is_all_rare(found.taxon)
+    if (verdict is :referred(_) or is_rare_result) and not @named.has(id) { for_experts.add(id) }
     expect match picture.stage {
       :identified(found) =>
         @named.get(id) is some(named) and found.taxon == (named?.name else "deer")

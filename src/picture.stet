@@ -53,6 +53,10 @@ pub fn Picture.known_species(self) -> Text? {
   if @stage is :identified(found) and found.kind is :species { found.taxon } else { none }
 }
 
+pub fn Picture.settled_as(self) -> Text? {
+  if @stage is :settled(settlement) { settlement.taxon } else { none }
+}
+
 pub fn Picture.status(self) -> Status {
   match @stage {
     :waiting => :waiting
@@ -66,6 +70,7 @@ pub data PictureIndexes {
   image: store.Index<Text>,
   status: store.Index<Text>,
   unreviewed: store.Index<Text>,
+  settled_as: store.Index<Text>,
   known: store.Index<(Int, [u8; 32])>,  // the order in which known pictures are mixed in
 }
 
@@ -80,9 +85,14 @@ pub PictureIndexes is store.Indexes<Text, Picture> {
       @status.has(name) == ((old @status).has(name) or name == picture.status().name)
     }
 
+    claim every taxon: Text {
+      @settled_as.has(taxon) == ((old @settled_as).has(taxon) or picture.settled_as() == taxon)
+    }
+
     @image.add_unique(picture.image)  // With two records, it could be labelled twice.
     @status.add(picture.status().name)
     for species in picture.unreviewed { @unreviewed.add(species) }
+    if picture.settled_as() is some(taxon) { @settled_as.add(taxon) }
 
     // The least used come first. The hash breaks ties, or pictures that were added a species at a
     // time would be mixed in a species at a time.

@@ -64,6 +64,24 @@ pub spec fn is_surely_rare(taxa: Map<Text, Taxon>, id: Text) -> Bool {
   holds_a_species(taxa, id, is_rare: true) and not holds_a_species(taxa, id, is_rare: false)
 }
 
+// The rare species, and the groups that hold no others.
+pub fn rare_taxa(taxa: Map<Text, Taxon>) -> Set<Text> {
+  claim every id: Text { result.has(id) == is_surely_rare(taxa, id) }
+
+  holders_of(taxa, is_rare: true).difference(holders_of(taxa, is_rare: false))
+}
+
+fn holders_of(taxa: Map<Text, Taxon>, is_rare: Bool) -> Set<Text> {
+  claim every group: Text { result.has(group) == holds_a_species(taxa, group, is_rare) }
+
+  var holders = Set<Text>()
+  for id, taxon in taxa {
+    if taxon.kind is :species and taxon.is_rare == is_rare { holders.extend(lineage(id, taxa)) }
+  }
+
+  holders
+}
+
 pub fn Tree.new(taxa: Map<Text, Taxon>) -> Tree {
   // Every taxon has a branch, and every species has one position.
   claim result.branches.map(branch => branch.id) == taxa.keys()

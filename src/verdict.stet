@@ -17,6 +17,7 @@ pub type Verdict = settled(Settlement) | returned | referred(Reason)
 // `rounds` includes the one that's closing.
 pub data Case { reports: List<Text>, weights: List<Weight>, rounds: Int }
 
+// `rare` has the rare species, and the groups that hold no others.
 pub fn decide(case: Case, branches: [Branch], rare: Set<Text>, policy: Policy) -> Verdict {
   spec is_rare_reported = any species in case.reports { rare.has(species) }
   spec can_settle = case.reports.size >= policy.min_answers
