@@ -23,9 +23,10 @@ fn label_earlier(edit state: State, volunteer: Str, slot: Int) {
 }
 
 // Asks for a picture this many times, passing on each, and returns how many were dealt. It fails if
-// that takes far longer than it should.
+// that takes far longer than it should. A test counts that time in steps, so it's the same
+// anywhere.
 fn ask_quickly(state: State, volunteer: Str, times: Int) -> Int {
-  tasks.isolated(limits: tasks.Limits { cpu: :total(10s) }, () => {
+  tasks.isolated(limits: tasks.Limits { cpu: :total(200us * times) }, () => {
     var own = copy state, dealt = 0
     for _ in 0..times {
       key = deal(edit own, volunteer) else continue
@@ -42,4 +43,52 @@ test "a volunteer who has labelled half of the largest round before is dealt the
   var state = with_round(20_000, 5)
   for slot in 0..20_000 by 2 { label_earlier(edit state, "ann", slot) }
   expect ask_quickly(state, "ann", 10_000) == 10_000
+}
+
+// The pattern says which of every eight slots Ann has labelled before. She goes on asking once
+// there's nothing left.
+test "dealing stays quick, whatever a volunteer has labelled and however far another has got" (
+  pattern: [Bool; 8],
+  head_start: u8,
+  places: AnswerCount,
+) {
+  set_time_limit(120s)
+  var state = with_round(2_000, places)
+  for slot in 0..2_000 {
+    if pattern[slot % 8] { label_earlier(edit state, "ann", slot) }
+  }
+
+  for _ in 0..7 * Int(head_start) {
+    answer(edit state, "bo", deal(edit state, "bo") else panic("there are more"), none)
+  }
+
+  left = state.slots.all()
+    .to_list()
+    .count((((_, at), slot)) => not pattern[at % 8] and slot.dealt < places)
+  expect ask_quickly(state, "ann", 3_000) == left
+}
+
+type Volunteer = ann | bo | cy | di
+type SlotNumber = Int where 0 <= it < 4
+type FewPlaces = Int where 1 <= it <= 4
+
+test "a volunteer is dealt the first of the least dealt pictures that they haven't labelled" (
+  earlier: List<(Volunteer, SlotNumber)>,
+  turns: List<Volunteer>,
+  places: FewPlaces,
+) {
+  var state = with_round(4, places), dealt = [0; 4]
+  var labelled = copy earlier.first_items(6)
+  for (volunteer, slot) in labelled { label_earlier(edit state, volunteer.name, slot) }
+
+  // After the drawn turns, everyone asks until there's nothing left.
+  for volunteer in turns + List.filled_by(20, turn => Volunteer.all[turn % 4]) {
+    free = [0, 1, 2, 3].filter(slot => dealt[slot] < places and not labelled.has((volunteer, slot)))
+    key = deal(edit state, volunteer.name)
+    expect key.map(found => found.1) == free.sorted_by(slot => dealt[slot]).first()
+    (_, slot) = key else continue
+    answer(edit state, volunteer.name, (2, slot), none)
+    dealt[slot] += 1
+    labelled.push((volunteer, slot))
+  }
 }
