@@ -10,7 +10,7 @@ import server/store
 import server/verbs { Verbs }
 import ./access { Approved }
 import ./answers { Answer, Answers }
-import ./round { Slot, SlotIndexes, SlotKey }
+import ./round { QueueKey, Slot, SlotIndexes, SlotKey }
 import ./state { database, State }
 import ./taxonomy { TaxonId }
 
@@ -40,9 +40,15 @@ pub fn deal(edit state: State, volunteer: Str) -> SlotKey? {
   if round.phase is not :open { return none }
   if state.hands.get(volunteer) is some(held) and held.0 == number { return held }
 
-  key = try least_dealt(
-    state.slots, state.answers, number, round.policy.answers_per_picture, volunteer,
-  )
+  places = round.policy.answers_per_picture
+  found = least_dealt(state.slots, state.answers, state.bookmarks, number, places, volunteer)
+  key = found else {
+    end: QueueKey = (number, places, 0)
+    if state.bookmarks.get(volunteer) != end { state.bookmarks.put(volunteer, end) }
+    return none
+  }
+
+  state.bookmarks.put(volunteer, (number, state.slot(key).dealt, key.1))
   _ = state.slots.update(key, slot => { slot.dealt += 1 })
   state.hands.put(volunteer, key)
   key
@@ -53,6 +59,7 @@ pub fn deal(edit state: State, volunteer: Str) -> SlotKey? {
 fn least_dealt(
   slots: store.Table<SlotKey, Slot, store.InMemory, SlotIndexes>,
   answers: Answers,
+  bookmarks: store.Table<Text, QueueKey>,
   number: Int,
   places: Int,
   volunteer: Str,
@@ -61,7 +68,8 @@ fn least_dealt(
     slots.row(key) is some(slot) and answers.row(slot.picture, volunteer) is none
   }
 
-  for row in slots.all_by(it => it.queue).under(number).before((number, places)) {
+  start = bookmarks.get(volunteer) else (number, 0, 0)
+  for row in slots.all_by(it => it.queue).under(number).from(start).before((number, places)) {
     if not answers.has(row.value().picture, volunteer) { return row.key() }
   }
 

@@ -64,11 +64,14 @@ pub type Outcome = known | decided(Verdict)
 // A round's number and a slot's.
 pub type SlotKey = (Int, Int)
 
+// A slot's round, how often it has been dealt, and its number. A slot only ever moves further on.
+pub type QueueKey = (Int, Int, Int)
+
 // `queue` has each round's slots in the order that they're dealt.
-pub data SlotIndexes { queue: store.Index<(Int, Int)> }
+pub data SlotIndexes { queue: store.Index<QueueKey> }
 
 pub SlotIndexes is store.Indexes<SlotKey, Slot> {
   fn add_keys(edit self, key: SlotKey, slot: Slot) {
-    if slot.outcome is none { @queue.add((key.0, slot.dealt)) }
+    if slot.outcome is none { @queue.add((key.0, slot.dealt, key.1)) }
   }
 }

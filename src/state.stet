@@ -4,7 +4,7 @@ import server/store
 import ./access { Role }
 import ./answers { Answers }
 import ./picture { Picture, PictureIndexes }
-import ./round { Round, Rounds, Slot, SlotIndexes, SlotKey }
+import ./round { QueueKey, Round, Rounds, Slot, SlotIndexes, SlotKey }
 import ./taxonomy { Taxon }
 import ./verdict { Settlement }
 
@@ -19,6 +19,9 @@ pub type State {
   // Volunteers' records. The key is the volunteer, the species shown and the species that they
   // said.
   pub tallies: store.Table<(Text, Text, Text), Size> = store.Table(),
+
+  // How far each volunteer's search of the queue has got. They've labelled all that's before it.
+  pub bookmarks: store.Table<Text, QueueKey> = store.Table(),
 }
 
 pub State is store.Tables
@@ -144,7 +147,7 @@ pub State is saved_state.Stored {
   // This runs after every change. If a rule is broken, nothing is saved. Those with a
   // `proved require` are also proved, for every route and job.
   fn rules(before: State, after: State, edit tx: Tx) {
-    State { taxa, pictures, rounds, slots, hands: _, answers, tallies: _ } = after
+    State { taxa, pictures, rounds, slots, hands: _, answers, tallies: _, bookmarks: _ } = after
 
     // Otherwise "settled as deer" could come to mean something else.
     taxa_stay = taxa.all_changes(before.taxa, (_, was, now) => {

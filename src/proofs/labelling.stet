@@ -8,6 +8,7 @@ part of labelling
 spec fn look_alike(a: State, b: State) -> Bool {
   identical(a.taxa, b.taxa)
     and identical(a.hands, b.hands)
+    and identical(a.bookmarks, b.bookmarks)
     and a.latest_round() == b.latest_round()
     and (every number: Int {
       a.rounds.row(number)?.phase == b.rounds.row(number)?.phase
@@ -35,8 +36,8 @@ pub fn dealing_tells_nothing(edit a: State, edit b: State, volunteer: Str) -> Pr
   number = a.latest_round()
   if a.rounds.get(number) is some(round) {
     places = round.policy.answers_per_picture
-    if least_dealt(a.slots, a.answers, number, places, volunteer)
-        != least_dealt(b.slots, b.answers, number, places, volunteer) {
+    if least_dealt(a.slots, a.answers, a.bookmarks, number, places, volunteer)
+        != least_dealt(b.slots, b.answers, b.bookmarks, number, places, volunteer) {
       return proof_only(true)
     }
   }
