@@ -2,6 +2,12 @@
 
 ## Open questions for the owner
 
+- **May a known picture be used again, though that can break rule 3?** It is today. Those who have
+  labelled it skip it, so it's the least dealt, and a newcomer gets it first. In a trial, a
+  newcomer's first five pictures were exactly the five known ones, and the slot numbers showed where
+  they ended. Returned pictures come first in the same way. A volunteer who meets an image again, or
+  compares notes, also learns that it's known or was returned. The alternative is to mix in only
+  pictures that nobody has labelled, which needs new ones from the experts for every round.
 - **Does a rare report on a known picture go to an expert?** Yes, since a volunteer may have seen
   something that was missed. The one exception is a report of the very species that an expert has
   already identified the picture as.
@@ -14,18 +20,28 @@
   through three rounds (a round's `max_rounds`) without being settled.
 - **Who counts as one volunteer?** One account. The service can't tell that two accounts are one
   person, so a coordinator approves each before it can label anything.
-- **Does it matter that a picture's return says something about it?** A settled picture never comes
-  back. So a volunteer who meets an image again in a later round, or compares notes with another,
-  learns that it's known or was returned, though not which. Slot numbers also hint at a round's size.
 - **Should common species be favoured?** They aren't. Every species starts equally likely, so a
-  group that holds nearly all of the species reaches the threshold on little evidence.
+  group that holds nearly all of the species reaches the threshold on little evidence. With 200
+  birds among 206 species, three volunteers who call everything a fox give "birds" 94%. The
+  alternative is to start from how often each species is seen.
+- **Should a group that may be a rare species go to an expert?** Only if one was named, or all of
+  its species are rare. If volunteers call both a wildcat and a tabby "tabby", the picture is settled
+  as "cats". The alternative is to refer it once the rare species pass some share of the confidence.
+- **Must an expert have seen a report to clear it?** No. Identifying a picture clears all of its
+  reports, even a rare one from a round that closed after the expert loaded the picture. The
+  alternative is for them to send the reports that they saw, and be refused if there are more.
+- **What if nobody is left to label a returned picture?** With `min_answers` answers, it uses up its
+  rounds, even if they bring no new ones, and goes to an expert. With fewer, it keeps its place at
+  the head of every round until someone joins or `min_answers` is lowered, and enough of those keep
+  newer pictures out. The alternative is to refer those too.
 
 ## Rules that must always hold
 
 1. Nobody labels a picture twice, in any round, or changes an answer.
 2. Nobody sees another's answer before giving their own. An open round's answers are hidden from
    everyone, and whoever may read answers can never label again.
-3. A volunteer can't tell which pictures are the known ones.
+3. A volunteer can't tell which pictures are the known ones. The first question above is a gap in
+   this.
 4. A picture is settled at the narrowest group that reaches the confidence threshold, and never
    below that threshold.
 5. Any report of a rare species goes to an expert, however badly it's outvoted.
@@ -42,6 +58,8 @@
   least used are mixed in first.
 - A volunteer is dealt the least dealt picture that they haven't labelled, and gets the same one
   until they answer or pass. If the round closes first, they may be dealt it in a later one.
+- A picture that's dealt and never answered keeps that place taken until the round closes, even if
+  the volunteer is suspended.
 - An answer names a species, never a group. A pass uses up one of the picture's places in the round,
   carries no weight, and is as final as an answer.
 - Volunteers never see results, or their own record.

@@ -88,6 +88,7 @@ ones before it may, except that only volunteers label. Bodies are JSON, and an e
 There may be 1,000 taxa in 10 levels, and 1,000 pictures and 2 MB in one request. When you set up:
 
 - Volunteers see `image`, so don't let its name or folder show that a picture is a known one.
+- Add fresh known pictures for each round. A newcomer can tell those that are used again.
 - Add a species such as `nothing` for empty frames.
 - Only add groups that are worth having as a result. If everything is in `animal`, every
   disagreement is settled as that.
@@ -112,6 +113,7 @@ cover the calls that don't panic. "No route" means no route or job, including an
 - *Proved:* No route changes or removes an answer, so nobody has two on one picture. An answer is
   only saved under the name of whoever sent it, and for the picture in its slot. The search for a
   volunteer's next picture never finds one that they've labelled.
+- *Only tested:* That the search finds a picture whenever there is one, and finds it quickly.
 
 **2. Nobody sees another's answer first,** and **3. the known pictures are hidden**
 
@@ -127,15 +129,17 @@ cover the calls that don't panic. "No route" means no route or job, including an
   to its routes. The proofs stop at the functions that the handlers call, and leave out `GET /taxa`.
   So the whole server's replies to a volunteer are also compared in two worlds, which differ in
   others' answers or in the known pictures. How long a reply takes isn't tested.
+- *Not hidden:* The order of dealing depends on who has labelled which picture. That can give away
+  a known picture that has been in an earlier round (see NOTES.md).
 
 **4. The narrowest group that reaches the threshold**
 
 - *Proved:* A group holds exactly the species under it, each once. No route moves or removes a taxon.
 - *Proved:* Given a picture's reports and its species' weights, the verdict is right. A rare report
   always refers the picture. Otherwise, if it has enough answers and some group reaches the
-  threshold, it's settled at the narrowest, or referred if that's a rare species. If not, it's
-  returned, or referred after its last round. `confidence_percent` is the settled taxon's share of
-  the weight, rounded down, and no taxon inside it reaches the threshold.
+  threshold, it's settled at the narrowest, or referred if that holds only rare species. If not,
+  it's returned, or referred after its last round. `confidence_percent` is the settled taxon's share
+  of the weight, rounded down, and no taxon inside it reaches the threshold.
 - *Proved:* Closing saves that verdict as it is. No route settles a picture unless a round is
   closing, or with a confidence below that round's threshold, and none changes a round's policy.
 - *Only tested:* The weights, and that closing passes the right reports, taxa, rare list and count

@@ -118,8 +118,8 @@ fn decide(edit state: State, key: SlotKey, policy: Policy, edit panel: Panel) ->
   if picture.stage is not :waiting { panic("a round only takes waiting and identified pictures") }
   answers = state.answers.unsealed(id, state.rounds)
 
-  // A round that closed before volunteers got to the picture doesn't bring it closer to an expert.
-  // Passes count, so one that nobody can make out gets there in the end.
+  // Once a picture has enough answers, each round brings it closer to an expert, even one that adds
+  // none. Passes count, so one that nobody can make out gets there in the end.
   if answers.size >= policy.min_answers { picture.rounds += 1 }
 
   case = Case {
