@@ -192,6 +192,22 @@ test "a split between deer and stoat isn't settled as a bird, for want of known 
   expect state.picture(split).stage == :waiting
 }
 
+test "volunteers who call every mammal a fox don't settle a picture as the commonest known one" {
+  var state = State {}
+  add_group(edit state, "mammals", ["fox", "roe"] + List.filled_by(18, i => "mammal-{i}"))
+  for i in 0..30 {
+    _ = add_scripted(
+      edit state,
+      "fox ".repeat(5),
+      known_as: if i < 26 { "roe" } else { "mammal-{i - 26}" },
+    )
+  }
+
+  id = add_scripted(edit state, "fox ".repeat(5))
+  play_scripted_round(edit state, volunteers: 5)
+  expect state.picture(id).settled_as() == "mammals"
+}
+
 // ## Rare species that nobody named
 
 // Five volunteers call these cats a tabby, and a tabby a fox. So their "tabby" is one of the cats.
