@@ -1,4 +1,5 @@
 import ./samples { Animal, sample_tree }
+import ./taxonomy { Taxon }
 
 // A volunteer who has been shown each species `times` times, and always answered by `says`.
 fn who(times: Size, says: fn(Animal) -> Animal) -> Profile {
@@ -128,4 +129,52 @@ test "sixty answers from long records don't round every species to nothing" {
   answers =
     List.filled_by(61, i => (copy veteran, if i % 2 == 0 { Animal.fox } else { Animal.badger }))
   expect percent(:fox, answers) >= 99
+}
+
+// ## Whatever the groups
+
+// The first `inside` species are in one group, and the rest are in another or in none. Each is
+// named by its position.
+fn two_parts(inside: Int, outside: Int, is_rest_grouped: Bool = true) -> Tree {
+  var taxa = Map<Text, Taxon>()
+  for id in ["first", "rest"] { taxa[id] = Taxon { name: "A group", kind: :group } }
+  for at in 0..inside + outside {
+    parent: Text? = if at < inside { "first" } else if is_rest_grouped { "rest" } else { none }
+    taxa["{at}"] = Taxon { name: "A species", kind: :species, parent }
+  }
+
+  Tree.new(taxa)
+}
+
+fn tally(shown: Int, said: Int, count: Size) -> Tally {
+  Tally { shown: "{shown}", said: "{said}", count }
+}
+
+// Each species' percentage, when volunteers who all have this record give these answers.
+fn percentages(tree: Tree, record: [Tally], answers: [Int]) -> List<Int> {
+  profile = Profile.new(record, tree)
+  var evidence = Evidence.new(tree)
+  for said in answers { evidence.add(profile, "{said}", tree) }
+  weights = evidence.weights()
+  weights.map(weight => 100 * weight / weights.sum())
+}
+
+type FewSpecies = Int where 1 <= it <= 30
+type FewPictures = Int where 0 <= it <= 20
+
+// They've been wrong at least 20 times, and right by luck at most that often.
+test "five volunteers who always give one answer never make a species 95% sure" (
+  inside: FewSpecies,
+  outside: FewSpecies,
+  is_rest_grouped: Bool,
+  commonest: u8,
+  others: List<(u8, FewPictures)>,
+  lucky: FewPictures,
+) {
+  wrong = ([(commonest, 20)] + others).map(((shown, count)) => {
+    tally(1 + Int(shown) % (inside + outside - 1), 0, count)
+  })
+
+  tree = two_parts(inside, outside, is_rest_grouped)
+  expect percentages(tree, wrong + [tally(0, 0, lucky)], [0; 5]).all(percent => percent < 95)
 }
