@@ -133,7 +133,11 @@ fn Model.chance(self, volunteer: Str, shown: Animal, said: Animal) -> F64 {
 
   // These are shares of the answers that aren't blind.
   muddled = near_miss / (1.0 - blind)
-  guess = if said == shown { 1.0 - muddled } else if is_deer(said) { muddled / 2.0 } else { 0.0 }
+  mix_ups = mistakes.filter(line => is_deer(line.0) and is_deer(line.1)).map(line => line.1)
+  other_deer = Animal.all.filter(animal => is_deer(animal) and animal != shown)
+  picks = mix_ups + other_deer.flat_map(animal => List.filled(5, animal))
+  guess = muddled * F64(picks.count(pick => pick == said)) / F64(picks.size)
+    + if said == shown { 1.0 - muddled } else { 0.0 }
   learned = (F64(record.count(line => line == (shown, said))) + 4.0 * guess)
     / F64(record.count(line => line.0 == shown) + 4)
   blind * habit + (1.0 - blind) * learned

@@ -13,7 +13,7 @@ pub data Tally { shown: Text, said: Text, count: Size }
 // The guess about one species counts for as much as this many known pictures of it.
 const guess_strength = 4.0
 
-// After this many blind mistakes, a volunteer's favourite wrong answers are half believed.
+// After this many mistakes of a kind, a volunteer's favourite wrong answers are half believed.
 const habit_strength = 10.0
 
 // A record is taken to start with one right answer and one wrong. For a species that has siblings,
@@ -28,6 +28,8 @@ pub type Profile {
   blind_mistakes: Int = 0,
   times_shown: List<Int>,
   times_blindly_said: List<Int>,
+  times_nearly_said: Map<Size, Int> = Map(),
+  near_misses_in: Map<Size, Int> = Map(),                  // by family
   shown_when_said: Map<Size, List<(Size, Size)>> = Map(),  // each species shown, and how often
 }
 
@@ -40,8 +42,10 @@ pub fn Profile.new(record: [Tally], tree: Tree) -> Profile {
     profile.shown_when_said.get_or_insert(said, []).push((shown, tally.count))
     if said == shown {
       profile.right += tally.count
-    } else if share_a_family(tree.species[shown], tree.species[said]) {
+    } else if tree.species[shown].family is some(family) and tree.species[said].family == family {
       profile.near_misses += tally.count
+      profile.times_nearly_said.get_or_insert(said, 0) += tally.count
+      profile.near_misses_in.get_or_insert(family, 0) += tally.count
     } else {
       profile.blind_mistakes += tally.count
       profile.times_blindly_said[said] += tally.count
@@ -60,11 +64,17 @@ fn share_a_family(a: Species, b: Species) -> Bool { a.family is not none and a.f
 // that part, or a disagreement would favour whichever species has had the fewest of them.
 //
 // The other answers follow what they've said of that species, starting from the guess that they
-// recognize it or mistake it for a sibling.
+// recognize it or muddle it with its siblings. A muddled answer follows their habits in that
+// family, so calling every bird a pigeon tells us that it's a bird, and no more.
 pub fn Profile.chances(self, said: Size, tree: Tree) -> List<F64> {
   answers = F64(@right + @near_misses + @blind_mistakes + 2)
   habit = (F64(@times_blindly_said[said]) + habit_strength / F64(tree.species.size))
     / (F64(@blind_mistakes) + habit_strength)
+
+  favoured = F64(@times_nearly_said.get(said) else 0)
+  muddles = habit_strength + F64(
+    if tree.species[said].family is some(family) { @near_misses_in.get(family) else 0 } else { 0 }
+  )
 
   var times_said = List.filled(tree.species.size, 0)
   if @shown_when_said.get(said) is some(counts) {
@@ -83,9 +93,9 @@ pub fn Profile.chances(self, said: Size, tree: Tree) -> List<F64> {
     }
 
     guess = if shown == said {
-      1.0 - blind - near_miss
+      1.0 - blind - near_miss + near_miss * favoured / muddles
     } else if share_a_family(species, tree.species[said]) {
-      near_miss / F64(species.siblings)
+      near_miss * (favoured + habit_strength / F64(species.siblings)) / muddles
     } else {
       0.0
     }
