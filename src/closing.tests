@@ -208,6 +208,42 @@ test "volunteers who call every mammal a fox don't settle a picture as the commo
   expect state.picture(id).settled_as() == "mammals"
 }
 
+test "volunteers who guess at deer aren't believed about one, for knowing the other animals" {
+  var state = new_trust()
+  for i in 0..300 {
+    shown = [Animal.fox, Animal.badger, Animal.boar][i % 3]
+    _ = add_scripted(edit state, "{shown} ".repeat(3), known_as: shown.name)
+  }
+
+  for i in 0..30 {
+    _ = add_scripted(edit state, "{deer[i % 3]} ".repeat(3), known_as: "roe")
+  }
+
+  id = add_scripted(edit state, "sika sika sika")
+  play_scripted_round(edit state, volunteers: 3)
+  expect state.picture(id).settled_as() == "deer"
+}
+
+test "a split between two deer isn't settled as a third, because stoats and weasels are muddled" {
+  var state = State {}
+  add_group(edit state, "deer", ["roe", "fallow", "sika"])
+  add_group(edit state, "mustelids", ["stoat", "weasel"])
+  for i in 0..240 {
+    for shown in ["roe", "fallow"] {
+      _ = add_scripted(edit state, "{shown} ".repeat(4), known_as: shown)
+    }
+
+    said = if i % 2 == 0 { "stoat" } else { "weasel" }
+    for shown in ["stoat", "weasel"] {
+      _ = add_scripted(edit state, "{said} ".repeat(4), known_as: shown)
+    }
+  }
+
+  split = add_scripted(edit state, "roe roe fallow fallow")
+  play_scripted_round(edit state, volunteers: 4)
+  expect state.picture(split).settled_as() == "deer"
+}
+
 // ## Rare species that nobody named
 
 // Five volunteers call these cats a tabby, and a tabby a fox. So their "tabby" is one of the cats.
