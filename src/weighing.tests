@@ -178,3 +178,47 @@ test "five volunteers who always give one answer never make a species 95% sure" 
   tree = two_parts(inside, outside, is_rest_grouped)
   expect percentages(tree, wrong + [tally(0, 0, lucky)], [0; 5]).all(percent => percent < 95)
 }
+
+// What they said of the second part's species, which start at `first`.
+data OtherLine { shown: u8, said: u8, count: u16 }
+
+fn other_lines(lines: [OtherLine], first: Int, species: Int) -> List<Tally> {
+  lines.map(
+    line => tally(first + Int(line.shown) % species, first + Int(line.said) % species, line.count)
+  )
+}
+
+type Siblings = Int where 2 <= it <= 30
+
+// They've been shown some of the group, and have given each of its answers equally often.
+test "three who guess within a group never make one of it 95% sure, however they do elsewhere" (
+  inside: Siblings,
+  outside: FewSpecies,
+  shown: (u8, List<u8>),
+  elsewhere: List<OtherLine>,
+  said: u8,
+) {
+  guesses = ([shown.0] + shown.1).flat_map(species => {
+    List.filled_by(inside, guess => tally(Int(species) % inside, guess, 10))
+  })
+
+  record = guesses + other_lines(elsewhere, inside, outside)
+  expect percentages(two_parts(inside, outside), record, [Int(said) % inside; 3])
+    .all(percent => percent < 95)
+}
+
+type Pairs = Int where 1 <= it <= 5
+
+test "a split between two species that they always get right favours no third one" (
+  siblings: Siblings,
+  outside: FewSpecies,
+  times: u16,
+  elsewhere: List<OtherLine>,
+  pairs: Pairs,
+) {
+  right = [tally(0, 0, 10 + Int(times)), tally(1, 1, 10 + Int(times))]
+  record = right + other_lines(elsewhere, siblings + 1, outside)
+  split = List.filled_by(2 * pairs, turn => turn % 2)
+  found = percentages(two_parts(siblings + 1, outside), record, split)
+  expect found[2..].all(percent => percent <= found[0])
+}
