@@ -101,7 +101,8 @@ group's confidence is the sum of its species'. So someone who mixes up roe and s
 good evidence for "deer", and someone who calls everything a fox counts for little. A volunteer with
 no record is taken to recognize a species half of the time. Anyone may answer blindly about any
 species, however often they've got it right, so a disagreement doesn't favour the species that have
-no known pictures. src/weighing.stet has the details.
+no known pictures. Each group is judged by its own known pictures, so being good at mammals doesn't
+make up for guessing at birds, or for calling them all pigeons. src/weighing.stet has the details.
 
 ## What's proved and what's tested
 

@@ -123,24 +123,30 @@ fn Model.chance(self, volunteer: Str, shown: Animal, said: Animal) -> F64 {
   mistakes = record.filter(line => line.0 != line.1)
   wild = mistakes.filter(line => not (is_deer(line.0) and is_deer(line.1)))
   blind = (F64(wild.size) + if is_deer(shown) { 0.75 } else { 1.0 }) / F64(record.size + 2)
-  near_miss = if is_deer(shown) {
-    (F64(mistakes.size - wild.size) + 0.25) / F64(record.size + 2)
-  } else {
-    0.0
-  }
-
   habit = (F64(wild.count(line => line.1 == said)) + 10.0 / 7.0) / F64(wild.size + 10)
 
   // These are shares of the answers that aren't blind.
-  muddled = near_miss / (1.0 - blind)
-  mix_ups = mistakes.filter(line => is_deer(line.0) and is_deer(line.1)).map(line => line.1)
-  other_deer = Animal.all.filter(animal => is_deer(animal) and animal != shown)
-  picks = mix_ups + other_deer.flat_map(animal => List.filled(5, animal))
-  guess = muddled * F64(picks.count(pick => pick == said)) / F64(picks.size)
-    + if said == shown { 1.0 - muddled } else { 0.0 }
+  muddled = if is_deer(shown) { deer_muddles(record, 1.0 - blind) } else { List.filled(7, 0.0) }
+  guess = muddled[Int(said)] + if said == shown { 1.0 - muddled.sum() } else { 0.0 }
   learned = (F64(record.count(line => line == (shown, said))) + 4.0 * guess)
     / F64(record.count(line => line.0 == shown) + 4)
   blind * habit + (1.0 - blind) * learned
+}
+
+// How often they give each answer for a deer without recognizing it, as a share of `not_blind`.
+fn deer_muddles(record: [(Animal, Animal)], not_blind: F64) -> List<F64> {
+  on_deer = record.filter(line => is_deer(line.0))
+  mix_ups = F64(on_deer.count(line => is_deer(line.1) and line.0 != line.1))
+  per_deer = (mix_ups + 4.0 * (mix_ups + 0.25) / F64(record.size + 2)) / F64(on_deer.size + 4)
+  shares = Animal.all.map(said => {
+    if not is_deer(said) { return 0.0 }
+    others = on_deer.filter(line => line.0 != said)
+    imagined = min(5.0, 10.0 / per_deer * not_blind / 3.0)
+    (F64(others.count(line => line.1 == said)) + imagined) / (F64(others.size) + 10.0 / per_deer)
+      / not_blind
+  })
+
+  shares.map(share => share / max(shares.sum(), 1.0))
 }
 
 pub fn Model.expect_to_match(self, state: State) {

@@ -10,7 +10,7 @@ import ./taxonomy { Species, Tree }
 // or the same one.
 pub data Tally { shown: Text, said: Text, count: Size }
 
-// The guess about one species counts for as much as this many known pictures of it.
+// The guess about a species or a family counts for as much as this many known pictures of it.
 const guess_strength = 4.0
 
 // After this many mistakes of a kind, a volunteer's favourite wrong answers are half believed.
@@ -29,7 +29,6 @@ pub type Profile {
   times_shown: List<Int>,
   times_blindly_said: List<Int>,
   times_nearly_said: Map<Size, Int> = Map(),
-  near_misses_in: Map<Size, Int> = Map(),                  // by family
   shown_when_said: Map<Size, List<(Size, Size)>> = Map(),  // each species shown, and how often
 }
 
@@ -42,10 +41,9 @@ pub fn Profile.new(record: [Tally], tree: Tree) -> Profile {
     profile.shown_when_said.get_or_insert(said, []).push((shown, tally.count))
     if said == shown {
       profile.right += tally.count
-    } else if tree.species[shown].family is some(family) and tree.species[said].family == family {
+    } else if share_a_family(tree.species[shown], tree.species[said]) {
       profile.near_misses += tally.count
       profile.times_nearly_said.get_or_insert(said, 0) += tally.count
-      profile.near_misses_in.get_or_insert(family, 0) += tally.count
     } else {
       profile.blind_mistakes += tally.count
       profile.times_blindly_said[said] += tally.count
@@ -63,18 +61,12 @@ fn share_a_family(a: Species, b: Species) -> Bool { a.family is not none and a.f
 // everything a fox tells us nothing by saying "fox". A species' own known pictures never lessen
 // that part, or a disagreement would favour whichever species has had the fewest of them.
 //
-// The other answers follow what they've said of that species, starting from the guess that they
-// recognize it or muddle it with its siblings. A muddled answer follows their habits in that
-// family, so calling every bird a pigeon tells us that it's a bird, and no more.
+// The other answers follow what they've said of that species, starting from a guess that's based on
+// its family.
 pub fn Profile.chances(self, said: Size, tree: Tree) -> List<F64> {
-  answers = F64(@right + @near_misses + @blind_mistakes + 2)
   habit = (F64(@times_blindly_said[said]) + habit_strength / F64(tree.species.size))
     / (F64(@blind_mistakes) + habit_strength)
-
-  favoured = F64(@times_nearly_said.get(said) else 0)
-  muddles = habit_strength + F64(
-    if tree.species[said].family is some(family) { @near_misses_in.get(family) else 0 } else { 0 }
-  )
+  muddle = @muddle(said, tree)
 
   var times_said = List.filled(tree.species.size, 0)
   if @shown_when_said.get(said) is some(counts) {
@@ -82,20 +74,11 @@ pub fn Profile.chances(self, said: Size, tree: Tree) -> List<F64> {
   }
 
   List.filled_by(tree.species.size, shown => {
-    species = tree.species[shown]
-    (near_miss, blind) = if species.siblings > 0 {
-      (
-        (F64(@near_misses) + first_near_miss) / answers,
-        (F64(@blind_mistakes + 1) - first_near_miss) / answers,
-      )
-    } else {
-      (0.0, F64(@blind_mistakes + 1) / answers)
-    }
-
+    blind = @blind_rate(tree.species[shown])
     guess = if shown == said {
-      1.0 - blind - near_miss + near_miss * favoured / muddles
-    } else if share_a_family(species, tree.species[said]) {
-      near_miss * (favoured + habit_strength / F64(species.siblings)) / muddles
+      1.0 - blind - muddle.rate + muddle.naming_it
+    } else if share_a_family(tree.species[shown], tree.species[said]) {
+      muddle.naming_it
     } else {
       0.0
     }
@@ -105,6 +88,50 @@ pub fn Profile.chances(self, said: Size, tree: Tree) -> List<F64> {
     blind * habit + sighted
   })
 }
+
+fn Profile.answers(self) -> F64 { F64(@right + @near_misses + @blind_mistakes + 2) }
+
+fn Profile.blind_rate(self, shown: Species) -> F64 {
+  (F64(@blind_mistakes + 1) - if shown.siblings > 0 { first_near_miss } else { 0.0 }) / @answers()
+}
+
+// A muddled answer gets the family right, and then follows the volunteer's habits in it, so it may
+// be right by luck. Calling every bird a pigeon tells us that it's a bird, and no more.
+data Muddle { rate: F64, naming_it: F64 }
+
+// How often they're muddled by the family of `said`, and how often they are and give that answer.
+fn Profile.muddle(self, said: Size, tree: Tree) -> Muddle {
+  species = tree.species[said]
+  if species.siblings == 0 { return Muddle { rate: 0.0, naming_it: 0.0 } }
+
+  var family = List<Size>()
+  for at, other in tree.species {
+    if share_a_family(other, species) { family.push(at) }
+  }
+
+  // Their near misses elsewhere only count until they've been shown some of this family.
+  shown = family.sum(at => @times_shown[at])
+  overall = (F64(@near_misses) + first_near_miss) / @answers()
+  near_miss_rate = (F64(family.sum(at => @nearly_said(at))) + guess_strength * overall)
+    / (F64(shown) + guess_strength)
+
+  // How often they give each answer for a sibling. Only the siblings' pictures can show that, so it
+  // starts from near misses that fall evenly, and are no commoner than in pure guessing.
+  not_blind = 1.0 - @blind_rate(species)
+  evenly = min(near_miss_rate / F64(species.siblings), not_blind / F64(family.size))
+  start = habit_strength / near_miss_rate
+  var total = 0.0, own = 0.0
+  for at in family {
+    habit = (F64(@nearly_said(at)) + start * evenly) / (F64(shown - @times_shown[at]) + start)
+    total += habit
+    if at == said { own = habit }
+  }
+
+  rate = min(total, not_blind)
+  Muddle { rate, naming_it: rate * own / total }
+}
+
+fn Profile.nearly_said(self, species: Size) -> Int { @times_nearly_said.get(species) else 0 }
 
 // How likely a species is, compared with the others. It's a whole number so that comparing a group
 // with the threshold is exact.

@@ -108,7 +108,7 @@ fn swaps_two_deer(shown: Animal) -> Animal {
 }
 
 test "someone who swaps two species is understood, and more surely as their record grows" {
-  expect percent(:sika, [(who(10, swaps_two_deer), :roe)]) == 72
+  expect percent(:sika, [(who(10, swaps_two_deer), :roe)]) == 76
   expect percent(:sika, [(who(100, swaps_two_deer), :roe)]) >= 90
 }
 
