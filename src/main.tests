@@ -3,7 +3,7 @@ import json
 import tasks
 import server/access_test { Customer }
 import server/request_search
-import server/scenarios { Reply, TestClient, anonymous, kill, start, wait }
+import server/scenarios { Reply, TestClient, anonymous, kill, move_clock, start, wait }
 import server/two_worlds
 import ./scenes {
   add_picture, add_taxa, add_two_pictures, admin_settings, answer, close_round, enroll, label_all,
@@ -424,6 +424,18 @@ test "whatever fails while a round closes, each picture is decided once" with sc
     expect result_of(admin, id) == "settled fox"
       and admin.get("/pictures/{id}").int_at("rounds") == 1
     expect admin.get("/members/{ann.id}/record").int_at("marked") == 1
+  })
+}
+
+test "a round goes on closing if the clock is set back" with scenarios {
+  with_server(() => {
+    admin = log_in("admin")
+    _ = (add_two_pictures(admin), open_round(admin))
+    expect admin.post("/rounds/1/close", "").status() == 202
+    kill()
+    move_clock(-24h)
+    start([])
+    _ = close_round(admin, 1)
   })
 }
 
