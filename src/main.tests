@@ -439,6 +439,27 @@ test "a round goes on closing if the clock is set back" with scenarios {
   })
 }
 
+test "a round comes to the same end, however the clock moves between its steps" (hours: [i8; 4])
+    with scenarios {
+  set_time_limit(5m)
+  with_server(() => {
+    admin = log_in("admin")
+    oldest = add_two_pictures(admin)
+    ann = enroll(admin, "ann").client
+    move_clock(1h * Int(hours[0]))
+    _ = (add_picture(admin, "newer.jpg"), open_round(admin, `{"waiting":1}`))
+    move_clock(1h * Int(hours[1]))
+    expect label_all(ann, _ => "wildcat").size == 2
+    move_clock(1h * Int(hours[2]))
+    expect admin.post("/rounds/1/close", "").status() == 202
+    move_clock(1h * Int(hours[3]))
+
+    _ = close_round(admin, 1)
+    expect result_of(admin, oldest) == "referred rare_report"
+    expect open_round(admin) == 2
+  })
+}
+
 test "an answer that races with closing is either counted or refused" with scenarios {
   with_server(() => {
     admin = log_in("admin")
