@@ -40,7 +40,7 @@ for species in roe sika; do
 done
 
 call $admin POST /rounds/1/close
-sleep 1
+sleep 3
 call $admin GET '/pictures?status=settled'   # 2.jpg is settled as "deer"
 ```
 

@@ -19,10 +19,12 @@ const batch_size = 100
 const batch_record_lines = 100_000
 
 // Does nothing if the round has already begun to close.
-pub fn begin(edit state: State, number: Int, now: Moment) {
+pub fn begin(edit state: State, number: Int) {
   var round = error.found(state.rounds.get(number))
   if round.phase is not :open { return }
-  round.phase = :closing(Progress { pass: :learning, next_slot: 0, due: now })
+
+  // The batches are due long ago, so that they don't wait for a clock that has been set back.
+  round.phase = :closing(Progress { pass: :learning, next_slot: 0, due: Moment.epoch() })
   state.rounds.put(number, round)
 }
 

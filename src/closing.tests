@@ -35,7 +35,7 @@ fn label_one(edit state: State, volunteer: Str, says: fn(Animal) -> Animal?) -> 
 
 fn close_fully(edit state: State) {
   number = state.latest_round()
-  begin(edit state, number, Moment.epoch())
+  begin(edit state, number)
   while state.round(number).phase is not :closed { do_batch(edit state, number) }
 }
 
@@ -51,7 +51,7 @@ test "long records make for shorter batches, and the same results" {
   var at_once = copy state, batches = 0
   close_fully(edit at_once)
 
-  begin(edit state, 1, Moment.epoch())
+  begin(edit state, 1)
   while state.round(1).phase is not :closed {
     do_batch(edit state, 1, max_record_lines: 0)
     batches += 1
@@ -68,7 +68,7 @@ test "a picture that's identified between batches counts in the weighing of the 
   policy = Policy { min_answers: 1, threshold_percent: 60 }
   _ = rounds.open(edit state, NewRound { policy }, Moment.epoch())
   while label_one(edit state, "ann", truth => truth) {}
-  begin(edit state, 1, Moment.epoch())
+  begin(edit state, 1)
   do_batch(edit state, 1)
 
   left = state.slots.all().values().filter(slot => slot.outcome is none).map(slot => slot.picture)
@@ -377,7 +377,7 @@ fn Trial.change(edit self, make_edit: fn(edit State, Str)) {
 fn Trial.close_some(edit self, max_slots: Size) -> Bool {
   number = @state.latest_round()
   if @state.round(number).phase is :open { @known_at_close = @model.named.keys() }
-  begin(edit @state, number, Moment.epoch())
+  begin(edit @state, number)
   before = @state.slots.all().under(number).values()
   @change((state, _) => do_batch(edit state, number, max_slots))
   after = @state.slots.all().under(number).values()

@@ -161,8 +161,8 @@ pub proof fn order_hides_the_known(
 }
 
 fn close(caller: Coordinator, request: Request, number: Int) -> Response {
-  database.write(request, caller, (state, tx) => {
-    closing.begin(edit state, number, tx.now)
+  database.write(request, caller, (state, _) => {
+    closing.begin(edit state, number)
     http.json_of(202, round_json(number, state.round(number)))
   })
 }

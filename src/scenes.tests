@@ -1,7 +1,7 @@
 // Steps that the scenario tests share. They run the real server on a simulated network, disk and
 // clock.
 import json
-import server/scenarios { Reply, TestClient, anonymous, as_user, becomes_true }
+import server/scenarios { Reply, TestClient, anonymous, as_user, becomes_true, wait }
 
 pub const admin_settings: List<Text> = ["ADMIN_NAME=admin", "ADMIN_PASSWORD=admin password"]
 
@@ -56,6 +56,10 @@ pub fn open_round(admin: TestClient, body: Str = `{}`) -> Int {
 // Returns the round, once it has closed.
 pub fn close_round(admin: TestClient, number: Int) -> Reply {
   expect admin.post("/rounds/{number}/close", "").status() == 202
+
+  // The job starts within this time. Waiting for it keeps the number of requests the same in every
+  // call, which the access test needs.
+  wait(2s)
   expect becomes_true(2m, () => admin.get("/rounds/{number}").text_at("status") == "closed")
   admin.get("/rounds/{number}")
 }
