@@ -124,8 +124,9 @@ cover the calls that don't panic. "No route" means no route or job, including an
   answered, on which pictures are known, on any result or on any record. Nor does an assignment,
   once the search has picked its slot. That search isn't given the pictures or the records, and the
   compiler keeps it from reading what an answer says.
-- *Proved:* The order of a round's slots depends on which pictures are in it, and not on which of
-  them are known. Which pictures a later round has does depend on results (see NOTES.md).
+- *Proved:* A round opens with its slots in an order that depends on which pictures are in it, and
+  not on which of them are known. That the order is random is only tested. Which pictures a later
+  round has does depend on results (see NOTES.md).
 - *Only tested:* That the search picks the same slot whatever is hidden, and that each role is kept
   to its routes. The proofs stop at the functions that the handlers call, and leave out `GET /taxa`.
   So the whole server's replies to a volunteer are also compared in two worlds, which differ in
@@ -143,11 +144,11 @@ cover the calls that don't panic. "No route" means no route or job, including an
   of the weight, rounded down, and no taxon inside it reaches the threshold.
 - *Proved:* Closing saves that verdict as it is. No route settles a picture unless a round is
   closing, or with a confidence below that round's threshold, and none changes a round's policy.
-- *Only tested:* The weights, and that closing passes the right reports, taxa, rare list and count
-  of rounds to the verdict. They're compared with a plain model that works out every verdict from a
-  log of the answers, over several rounds. The weighing is also tried on cases worked by hand and on
-  a simulated crowd. It hasn't met real volunteers, so have an expert spot-check settled pictures
-  before you rely on the percentages.
+- *Only tested:* The weights, and that closing passes the right reports, taxa, rare list, policy and
+  count of rounds to the verdict. They're compared with a plain model that works out every verdict
+  from a log of the answers, over several rounds. The weighing is also tried on cases worked by
+  hand, on generated groups and records, and on a simulated crowd. It hasn't met real volunteers, so
+  have an expert spot-check settled pictures before you rely on the percentages.
 
 **5. Rare reports go to an expert**
 
@@ -160,7 +161,9 @@ cover the calls that don't panic. "No route" means no route or job, including an
   and a page skips none of them.
 - *Checked on every change,* which is refused if it breaks the rule: A picture isn't saved as
   settled or returned if an answer from a finished round names a rare species.
-- *Only tested:* That `GET /referrals` sends those pages, and that each starts after the last.
+- *Only tested:* That `GET /referrals` sends those pages, and that each starts after the last. Also
+  that only a coordinator changes the rare list. Taking a species off it takes its reports out of
+  the queue, and no proof stops a new route from doing that.
 
 **6. Each answer counts once in a record**
 
@@ -171,10 +174,11 @@ cover the calls that don't panic. "No route" means no route or job, including an
 
 **7. No answer is lost, and each picture gets one outcome**
 
+- *Proved:* The function that accepts an answer saves the species, or the pass, that it was given.
 - *Proved:* No route changes which pictures are in a round, or an outcome once it's given. Once a
   round stops taking answers, the function that reads them leaves none of them out.
 - *Checked on every change:* A round doesn't close until each of its pictures has an outcome.
-- *Only tested:* That closing finishes, and a round's totals. Simultaneous requests, and crashes and
-  disk faults while answering and closing. The largest round, through the built server, with a
-  kill while it closes. With 200,000 answers and 1,000 taxa, closing took 14 seconds on a busy
-  machine, including the restart.
+- *Only tested:* That closing finishes, and a round's totals. Simultaneous requests, and crashes,
+  disk faults and jumps of the clock while answering and closing. The largest round, through the
+  built server, with a kill while it closes. With 200,000 answers and 1,000 taxa, closing took 14
+  seconds on a busy machine, including the restart.

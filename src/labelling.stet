@@ -88,6 +88,13 @@ fn give_answer(approved: Approved, request: Request, new: NewAnswer) -> Response
 }
 
 pub fn answer(edit state: State, volunteer: Str, key: SlotKey, species: Text?) {
+  // An answer that's accepted is saved as it was given. The rules in state.stet start from there.
+  claim if succeeds {
+    state.slots.row(key) is some(held)
+      and state.answers.row(held.picture, volunteer)
+        == Answer { round: key.0, slot: key.1, species }
+  }
+
   (number, slot) = key
   if state.hands.get(volunteer) != key {
     fail error.conflict("that isn't the picture that you're to label", code: "not_assigned")

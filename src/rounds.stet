@@ -110,6 +110,13 @@ fn create(caller: Coordinator, request: Request, new: NewRound) -> Response {
 }
 
 pub fn open(edit state: State, new: NewRound, now: Moment) -> (Int, Round) {
+  // The slots are in the order that `order_hides_the_known` is about.
+  claim if succeeds {
+    last mix returned order
+      and result.1.size == order.size
+      and every slot, picture in order { state.slots.row((result.0, slot))?.picture == picture }
+  }
+
   number = state.latest_round() + 1
   if state.rounds.get(number - 1) is some(previous) and previous.phase is not :closed {
     fail error.conflict("the last round hasn't closed", code: "round_in_progress")
