@@ -22,8 +22,16 @@
   person, so a coordinator approves each before it can label anything.
 - **Should common species be favoured?** They aren't. Every species starts equally likely, so a
   group that holds nearly all of the species reaches the threshold on little evidence. With 200
-  birds among 206 species, three volunteers who call everything a fox give "birds" 94%. The
-  alternative is to start from how often each species is seen.
+  birds among 206 species, three volunteers who call everything a fox give "birds" 94 to 95%, which
+  can settle it. The alternative is to start from how often each species is seen.
+- **How long must a record be before it can settle a species?** Any length. A short one can't show
+  that someone calls every bird by the commonest bird's name. In a simulation with five volunteers
+  like that, 24% of the pictures settled as a species were wrong after 20 known pictures each, and
+  8% after 100. The alternative is to settle only groups until records reach some length. Mixing in
+  more known pictures, of many species, helps today.
+- **Who can shut out an admin?** Nobody. A member can only be suspended by someone of a higher role,
+  and passwords can't be changed. So an admin who leaves, or whose password is stolen, keeps their
+  access. The alternative is a role above admin, given only at startup.
 - **Should a group that may be a rare species go to an expert?** Only if one was named, or all of
   its species are rare. If volunteers call both a wildcat and a tabby "tabby", the picture is settled
   as "cats". The alternative is to refer it once the rare species pass some share of the confidence.
@@ -74,5 +82,7 @@
 - Experts can work while a round closes. Each picture is weighed by the records and the rare list as
   they are when its turn comes.
 - A suspended or promoted volunteer's answers still count. Accounts can't be deleted.
+- A coordinator or an admin can only promote or suspend those below them, and can't give a role
+  above their own.
 - No two pictures may have the same `image`, which is compared exactly as it's spelled. A batch with
   one bad picture adds none. Pictures can't be removed, and taxa can't be renamed.
