@@ -83,6 +83,45 @@ test "a picture that's identified between batches counts in the weighing of the 
   expect confidences == [74, 80]  // worked by hand, for one right answer on her record and for two
 }
 
+// ## Pictures that are used again
+
+// Plays two rounds, each with 50 new pictures and the same five known ones. The regulars label all
+// that they're dealt, and the second round is left open.
+fn with_reused_known(regulars: Int) -> State {
+  var state = new_trust()
+  for _ in 0..5 { add_picture(edit state, :fox, is_known: true) }
+  for number in 1..=2 {
+    for _ in 0..50 { add_picture(edit state, :fox, is_known: false) }
+    expect rounds.open(edit state, NewRound {}, Moment.epoch()).1.size == 55
+    for regular in 0..regulars {
+      while label_one(edit state, "{regular}", truth => truth) {}
+    }
+
+    if number == 1 { close_fully(edit state) }
+  }
+
+  state
+}
+
+test "a newcomer's first pictures aren't the known ones that others labelled before" {
+  var known = 0
+  for _ in 0..20 {
+    var state = with_reused_known(regulars: 3)
+    for _ in 0..5 {
+      key = labelling.deal(edit state, "newcomer") else panic("each picture has places left")
+      labelling.answer(edit state, "newcomer", key, "fox")
+      if state.picture(state.slot(key).picture).stage is :identified(_) { known += 1 }
+    }
+  }
+
+  expect known <= 25  // Chance gives about 9.
+}
+
+test "nor are those left for a newcomer once the fresh ones are full" {
+  var state = with_reused_known(regulars: 5)
+  expect labelling.deal(edit state, "newcomer") is none
+}
+
 // ## How good the results are
 
 type Character = careful | muddles_deer | calls_all_roe | guesses

@@ -6,8 +6,8 @@ import server/request_search
 import server/scenarios { Reply, TestClient, anonymous, kill, move_clock, start, wait }
 import server/two_worlds
 import ./scenes {
-  add_picture, add_taxa, add_two_pictures, admin_settings, answer, close_round, enroll, label_all,
-  log_in, open_round, set_role, sign_up,
+  add_picture, add_taxa, add_two_pictures, add_ungrouped_species, admin_settings, answer,
+  close_round, enroll, label_all, log_in, open_round, set_role, sign_up,
 }
 
 fn with_server(scene: fn()) { scenarios.run(main, settings: admin_settings, scene) }
@@ -293,6 +293,26 @@ test "a returned picture keeps its answers, and goes to an expert after its last
     _ = close_round(admin, 4)
     expect ids.map(id => result_of(admin, id))
       == ["settled fox", "referred undecided", "referred undecided"]
+  })
+}
+
+test "a newcomer can give a returned picture the answer that it lacks" with scenarios {
+  with_server(() => {
+    admin = log_in("admin")
+    add_ungrouped_species(admin)
+    _ = add_picture(admin, "known.jpg", "fox")
+    id = add_picture(admin, "new.jpg")
+    regulars = enroll_all(admin, ["ann", "bo"])
+    policy = each(`{}`, `{"policy":{"answers_per_picture":2}}`)
+    _ = open_round(admin, policy)
+    for regular in regulars { _ = label_all(regular, _ => "fox") }
+    expect close_round(admin, 1).int_at("totals.returned") == 1
+
+    _ = open_round(admin, policy)
+    for regular in regulars { expect regular.post("/assignments", "").status() == 204 }
+    expect label_all(enroll(admin, "cy").client, _ => "fox").has("new.jpg")
+    _ = close_round(admin, 2)
+    expect result_of(admin, id) == "settled fox"
   })
 }
 

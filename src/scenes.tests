@@ -42,6 +42,14 @@ pub fn add_taxa(admin: TestClient) {
   for taxon in taxa { expect admin.post("/taxa", taxon).status() == 201 }
 }
 
+// Adds six species, in no group, of which the wildcat is rare.
+pub fn add_ungrouped_species(admin: TestClient) {
+  for id in ["fox", "badger", "roe", "stoat", "hare", "wildcat"] {
+    taxon = json.object().put("id", id).put("name", id).put("kind", "species")
+    expect admin.post("/taxa", taxon.put("is_rare", id == "wildcat").finish()).status() == 201
+  }
+}
+
 // Adds a picture and returns its id. With `species`, it's a known picture.
 pub fn add_picture(admin: TestClient, image: Str, species: Str? = none) -> Text {
   var picture = json.object().put("image", image)
