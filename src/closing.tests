@@ -122,6 +122,57 @@ test "nor are those left for a newcomer once the fresh ones are full" {
   expect labelling.deal(edit state, "newcomer") is none
 }
 
+// Returns the pictures that they were dealt.
+fn label_all_as(edit state: State, volunteer: Str, species: Text?) -> List<Text> {
+  var pictures = List<Text>()
+  while labelling.deal(edit state, volunteer) is some(key) {
+    labelling.answer(edit state, volunteer, key, species)
+    pictures.push(state.slot(key).picture)
+  }
+
+  pictures
+}
+
+type UpToFive = Int where 1 <= it <= 5
+type FirstTurn = answers | passes | is_away
+
+// Five regulars have a turn in the first round, and some of them come back for the second.
+test "a newcomer only gets a reused picture without a fresh one while it's short of answers" (
+  first_turns: [FirstTurn; 5],
+  comes_back: [Bool; 5],
+  places: UpToFive,
+  min_answers: UpToFive,
+) {
+  var state = new_trust(), answers = 0
+  known = add_scripted(edit state, "known", known_as: "fox")
+  returned = add_scripted(edit state, "returned")
+  _ = rounds.open(edit state, NewRound { policy: Policy { min_answers: 10 } }, Moment.epoch())
+  for regular, turn in first_turns {
+    if turn is :is_away { continue }
+    _ = label_all_as(edit state, "{regular}", if turn is :answers { "fox" } else { none })
+    if turn is :answers { answers += 1 }
+  }
+
+  close_fully(edit state)
+  fresh = add_scripted(edit state, "fresh")
+  policy = Policy { answers_per_picture: places, min_answers }
+  _ = rounds.open(edit state, NewRound { policy }, Moment.epoch())
+  var new_answers = 0
+  for regular in 0..5 {
+    if comes_back[regular] and label_all_as(edit state, "{regular}", "fox").has(returned) {
+      new_answers += 1
+    }
+  }
+
+  for newcomer in 0..6 {
+    is_short = answers + new_answers < min_answers and new_answers < places
+    dealt = label_all_as(edit state, "newcomer {newcomer}", "fox")
+    expect dealt.has(known) == dealt.has(fresh)
+    expect dealt.has(returned) == (dealt.has(fresh) or is_short)
+    if dealt.has(returned) { new_answers += 1 }
+  }
+}
+
 // ## How good the results are
 
 type Character = careful | muddles_deer | calls_all_roe | guesses

@@ -92,3 +92,31 @@ test "a volunteer is dealt the first of the least dealt pictures that they haven
     labelled.push((volunteer, slot))
   }
 }
+
+// In the second world every picture is fresh, and volunteers pass at once on those that they've
+// labelled in the first. Di is new to both.
+test "whatever others have labelled before, pictures are dealt just as fresh ones would be" (
+  earlier: List<(Volunteer, SlotNumber)>,
+  turns: List<Volunteer>,
+  places: FewPlaces,
+) {
+  var reused = with_round(4, places), fresh = with_round(4, places)
+  labelled = earlier.filter(((volunteer, _)) => volunteer is not :di).first_items(8)
+  for (volunteer, slot) in labelled { label_earlier(edit reused, volunteer.name, slot) }
+
+  for volunteer in turns + List.filled_by(20, turn => Volunteer.all[turn % 4]) {
+    var expected = pass_on_next(edit fresh, volunteer.name)
+    while labelled.any(((who, slot)) => who == volunteer and expected == slot) {
+      expected = pass_on_next(edit fresh, volunteer.name)
+    }
+
+    expect pass_on_next(edit reused, volunteer.name) == expected
+  }
+}
+
+// Returns the number of the slot that they were dealt.
+fn pass_on_next(edit state: State, volunteer: Str) -> Int? {
+  key = try deal(edit state, volunteer)
+  answer(edit state, volunteer, key, none)
+  key.1
+}
