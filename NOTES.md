@@ -2,12 +2,10 @@
 
 ## Open questions for the owner
 
-- **May a known picture be used again, though that can break rule 3?** It is today. Those who have
-  labelled it skip it, so it's the least dealt, and a newcomer gets it first. In a trial, a
-  newcomer's first five pictures were exactly the five known ones, and the slot numbers showed where
-  they ended. Returned pictures come first in the same way. A volunteer who meets an image again, or
-  compares notes, also learns that it's known or was returned. The alternative is to mix in only
-  pictures that nobody has labelled, which needs new ones from the experts for every round.
+- **Should a known picture ever come after the fresh ones have run out?** It doesn't, even if it has
+  fewer than `min_answers` answers, since it needs none. A returned picture that's short of them
+  can, so a newcomer who notices can tell that such a picture isn't a known one. The alternative is
+  to treat both alike, but then a newcomer could be left with nothing except known pictures.
 - **Does a rare report on a known picture go to an expert?** Yes, since a volunteer may have seen
   something that was missed. The one exception is a report of the very species that an expert has
   already identified the picture as.
@@ -48,8 +46,8 @@
 1. Nobody labels a picture twice, in any round, or changes an answer.
 2. Nobody sees another's answer before giving their own. An open round's answers are hidden from
    everyone, and whoever may read answers can never label again.
-3. A volunteer can't tell which pictures are the known ones. The first question above is a gap in
-   this.
+3. A volunteer can't tell which pictures are the known ones. When, or whether, a picture is dealt to
+   a newcomer doesn't show that it's a known one, even if it's being used again.
 4. A picture is settled at the narrowest group that reaches the confidence threshold, and never
    below that threshold.
 5. Any report of a rare species goes to an expert, however badly it's outvoted.
@@ -63,9 +61,14 @@
 - One round is open or closing at a time, and only a coordinator closes it. It can't open without a
   waiting picture and a known one.
 - A known picture is any that's identified as a species, when it's added or later by an expert. The
-  least used are mixed in first.
-- A volunteer is dealt the least dealt picture that they haven't labelled, and gets the same one
-  until they answer or pass. If the round closes first, they may be dealt it in a later one.
+  least used are mixed in first, and they may be used again.
+- A volunteer is dealt the picture with the fewest places taken that they haven't labelled, and gets
+  the same one until they answer or pass. If the round closes first, they may be dealt it in a later
+  one.
+- A volunteer who comes to a picture that they labelled in an earlier round skips it, and that takes
+  one of its places, as if it were fresh. So it may get fewer new answers than a fresh one.
+- Skips never keep a returned picture from being dealt once for each answer that it's short of
+  `min_answers`, up to `answers_per_picture` times in a round. Earlier passes aren't answers here.
 - A picture that's dealt and never answered keeps that place taken until the round closes, even if
   the volunteer is suspended.
 - An answer names a species, never a group. A pass uses up one of the picture's places in the round,

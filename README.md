@@ -81,14 +81,15 @@ ones before it may, except that only volunteers label. Bodies are JSON, and an e
 | `waiting` | 1,000 | 1 to 10,000 | The most waiting pictures to take, oldest first |
 | `known` | a tenth of those | 1 to 10,000 | The most known pictures to mix in |
 | `policy.threshold_percent` | 95 | 51 to 99 | The confidence that settles a picture |
-| `policy.answers_per_picture` | 5 | 1 to 10 | How many volunteers are dealt each picture |
+| `policy.answers_per_picture` | 5 | 1 to 10 | How many volunteers are dealt each picture. One who skips it, having labelled it before, counts too |
 | `policy.min_answers` | 3 | 1 to 10 | How many answers a picture needs, over all its rounds |
 | `policy.max_rounds` | 3 | 1 to 5 | How many rounds a picture may take before it goes to an expert |
 
 There may be 1,000 taxa in 10 levels, and 1,000 pictures and 2 MB in one request. When you set up:
 
 - Volunteers see `image`, so don't let its name or folder show that a picture is a known one.
-- Add fresh known pictures for each round. A newcomer can tell those that are used again.
+- Known pictures can be used again, but nobody labels one twice. So add fresh ones when you can, or
+  your regulars' records stop growing.
 - Add a species such as `nothing` for empty frames.
 - Only add groups that are worth having as a result. If everything is in `animal`, every
   disagreement is settled as that.
@@ -123,7 +124,8 @@ cover the calls that don't panic. "No route" means no route or job, including an
 - *Proved:* Whether an answer is accepted, and how it's refused, doesn't depend on what anyone has
   answered, on which pictures are known, on any result or on any record. Nor does an assignment,
   once the search has picked its slot. That search isn't given the pictures or the records, and the
-  compiler keeps it from reading what an answer says.
+  compiler keeps it from reading what an answer says. It does see the places that are reserved for a
+  returned picture (see below), so these proofs compare rounds that reserve the same ones.
 - *Proved:* A round opens with its slots in an order that depends on which pictures are in it, and
   not on which of them are known. That the order is random is only tested. Which pictures a later
   round has does depend on results (see NOTES.md).
@@ -131,8 +133,15 @@ cover the calls that don't panic. "No route" means no route or job, including an
   to its routes. The proofs stop at the functions that the handlers call, and leave out `GET /taxa`.
   So the whole server's replies to a volunteer are also compared in two worlds, which differ in
   others' answers or in the known pictures. How long a reply takes isn't tested.
-- *Not hidden:* The order of dealing depends on who has labelled which picture. That can give away
-  a known picture that has been in an earlier round (see NOTES.md).
+- *Only tested:* That a picture from an earlier round comes to a newcomer just when a fresh one
+  would, and that one that's short of `min_answers` can still get them. Each deal is compared with a
+  round of fresh pictures, for generated histories.
+- *Not hidden:* Volunteers who compare notes can learn that a picture was in an earlier round, and
+  so is known or was returned. So can one who's dealt an image again, after leaving it unanswered.
+  A regular can see from gaps in the slot numbers, or a slower reply, that they've skipped some.
+- *Not hidden:* A returned picture that's short of `min_answers` has places reserved, so it can come
+  after the fresh ones have run out, which shows that it isn't a known one. That takes earlier
+  passes on it, or an `answers_per_picture` below `min_answers`.
 
 **4. The narrowest group that reaches the threshold**
 

@@ -7,7 +7,7 @@ limits src/main.stet
   // `including` lets an operator link a subfolder to another disk, which they name in MORE_DATA.
   may edit ($DATA or data) including $MORE_DATA
   // The routes that volunteers use have no way to read what an answer says.
-  only src/closing, src/experts, src/state may use src/answers.Answers.unsealed
+  only src/closing, src/experts, src/reuse, src/state may use src/answers.Answers.unsealed
   // Nor can they use any other function of that module, even one that's added later.
-  only src/closing, src/experts, src/state may use src/answers.stet except src/answers.Answers.has, src/answers.Answers.put
+  only src/closing, src/experts, src/reuse, src/state may use src/answers.stet except src/answers.Answers.round_of, src/answers.Answers.put
   nobody may use saved_state.Tx.skip_proof

@@ -12,7 +12,10 @@ pub Answers is store.Tables
 
 pub fn Answers.new() -> Answers { Answers {} }
 
-pub fn Answers.has(self, picture: Str, volunteer: Str) -> Bool { @rows.has((picture, volunteer)) }
+// The round in which the volunteer labelled the picture, if they have.
+pub fn Answers.round_of(self, picture: Str, volunteer: Str) -> Int? {
+  @rows.get((picture, volunteer))?.round
+}
 
 pub fn Answers.put(edit self, picture: Str, volunteer: Str, take answer: Answer) {
   @rows.put((picture, volunteer), answer)

@@ -1,6 +1,7 @@
 // The routes by which a volunteer is dealt a picture and answers. Nothing here may depend on
-// whether a picture is a known one, or on what anyone else has answered. proofs/labelling.stet
-// proves that of `assign` and `answer`, so keep any new logic inside those.
+// whether a picture is a known one, or on what anyone else has answered, apart from the places that
+// were reserved when the round opened. proofs/labelling.stet proves that of `assign` and `answer`,
+// so keep any new logic inside those.
 part proofs/labelling
 
 import error
@@ -10,7 +11,7 @@ import server/store
 import server/verbs { Verbs }
 import ./access { Approved }
 import ./answers { Answer, Answers }
-import ./round { QueueKey, Slot, SlotIndexes, SlotKey }
+import ./round { QueueKey, SlotKey, Slots }
 import ./state { database, State }
 import ./taxonomy { TaxonId }
 
@@ -41,39 +42,67 @@ pub fn deal(edit state: State, volunteer: Str) -> SlotKey? {
   if state.hands.get(volunteer) is some(held) and held.0 == number { return held }
 
   places = round.policy.answers_per_picture
-  found = least_dealt(state.slots, state.answers, state.bookmarks, number, places, volunteer)
-  key = found else {
-    end: QueueKey = (number, places, 0)
+  search = search_queue(state.slots, state.answers, state.bookmarks, number, places, volunteer)
+  skip(edit state.slots, search.skipped, volunteer)
+  key = search.found else {
+    end: QueueKey = (number + 1, 0, 0)
     if state.bookmarks.get(volunteer) != end { state.bookmarks.put(volunteer, end) }
     return none
   }
 
-  state.bookmarks.put(volunteer, (number, state.slot(key).dealt, key.1))
+  state.bookmarks.put(volunteer, (number, state.slot(key).places_taken(), key.1))
   _ = state.slots.update(key, slot => { slot.dealt += 1 })
   state.hands.put(volunteer, key)
   key
 }
 
+fn skip(edit slots: Slots, keys: [SlotKey], volunteer: Text) {
+  claim are_skipped(slots, old slots, keys, volunteer)
+
+  for done, key in keys {
+    invariant are_skipped(slots, old slots, keys[..done], volunteer)
+
+    _ = slots.update(key, slot => { slot.skipped_by.push_unique(volunteer) })
+  }
+}
+
+// `skipped` has the slots on the way whose pictures the volunteer labelled in an earlier round.
+data Search { found: SlotKey?, skipped: List<SlotKey> }
+
 // This isn't given the pictures or the records, and package.stet lets it ask only whether an answer
-// exists.
-fn least_dealt(
-  slots: store.Table<SlotKey, Slot, store.InMemory, SlotIndexes>,
+// exists, and from which round.
+fn search_queue(
+  slots: Slots,
   answers: Answers,
   bookmarks: store.Table<Text, QueueKey>,
   number: Int,
   places: Int,
   volunteer: Str,
-) -> SlotKey? {
-  claim if result is some(key) {
-    slots.row(key) is some(slot) and answers.row(slot.picture, volunteer) is none
+) -> Search {
+  claim if result.found is some(key) {
+    slots.row(key) is some(slot)
+      and slot.outcome is none
+      and answers.row(slot.picture, volunteer) is none
   }
+
+  claim every key in result.skipped { slots.row(key)?.outcome is none }
 
   start = bookmarks.get(volunteer) else (number, 0, 0)
+  var skipped = List<SlotKey>()
   for row in slots.all_by(it => it.queue).under(number).from(start).before((number, places)) {
-    if not answers.has(row.value().picture, volunteer) { return row.key() }
+    slot = row.value()
+    labelled_in = answers.round_of(slot.picture, volunteer)
+      else return Search { found: row.key(), skipped }
+    if labelled_in < number and not slot.skipped_by.has(volunteer) { skipped.push(row.key()) }
   }
 
-  none
+  for row in slots.all_by(it => it.reserved).under(number).from(start) {
+    if answers.round_of(row.value().picture, volunteer) is none {
+      return Search { found: row.key(), skipped }
+    }
+  }
+
+  Search { found: none, skipped }
 }
 
 // `species` has to be sent, so that a client can't pass by mistake. A null is a pass.
@@ -110,7 +139,7 @@ pub fn answer(edit state: State, volunteer: Str, key: SlotKey, species: Text?) {
   }
 
   picture = state.slot(key).picture
-  if state.answers.has(picture, volunteer) {
+  if state.answers.round_of(picture, volunteer) is not none {
     panic("nobody is dealt a picture that they've labelled")
   }
 

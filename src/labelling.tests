@@ -1,6 +1,6 @@
 // These deal from one round on a plain State. Other writers wait for a deal, so its time matters.
 import tasks
-import ./round { AnswerCount, Policy, Round }
+import ./round { AnswerCount, Policy, Round, Slot }
 
 // Round 2 is open, and each slot's picture is named by the slot's number.
 fn with_round(size: Size, answers_per_picture: AnswerCount) -> State {
@@ -45,6 +45,13 @@ test "a volunteer who has labelled half of the largest round before is dealt the
   expect ask_quickly(state, "ann", 10_000) == 10_000
 }
 
+test "one who has labelled all of it skips it in time, and only once" {
+  set_time_limit(120s)
+  var state = with_round(20_000, 5)
+  for slot in 0..20_000 { label_earlier(edit state, "ann", slot) }
+  expect ask_quickly(state, "ann", 5_000) == 0  // That allows a second, as a server's change does.
+}
+
 // The pattern says which of every eight slots Ann has labelled before. She goes on asking once
 // there's nothing left.
 test "dealing stays quick, whatever a volunteer has labelled and however far another has got" (
@@ -72,24 +79,29 @@ type Volunteer = ann | bo | cy | di
 type SlotNumber = Int where 0 <= it < 4
 type FewPlaces = Int where 1 <= it <= 4
 
-test "a volunteer is dealt the first of the least dealt pictures that they haven't labelled" (
+test "a volunteer takes a place in each of the emptiest slots, until one is new to them" (
   earlier: List<(Volunteer, SlotNumber)>,
   turns: List<Volunteer>,
   places: FewPlaces,
 ) {
-  var state = with_round(4, places), dealt = [0; 4]
-  var labelled = copy earlier.first_items(6)
+  var state = with_round(4, places), takers = List.filled(4, List<Volunteer>())
+  labelled = earlier.first_items(6)
   for (volunteer, slot) in labelled { label_earlier(edit state, volunteer.name, slot) }
 
   // After the drawn turns, everyone asks until there's nothing left.
   for volunteer in turns + List.filled_by(20, turn => Volunteer.all[turn % 4]) {
-    free = [0, 1, 2, 3].filter(slot => dealt[slot] < places and not labelled.has((volunteer, slot)))
-    key = deal(edit state, volunteer.name)
-    expect key.map(found => found.1) == free.sorted_by(slot => dealt[slot]).first()
-    (_, slot) = key else continue
-    answer(edit state, volunteer.name, (2, slot), none)
-    dealt[slot] += 1
-    labelled.push((volunteer, slot))
+    free =
+      [0, 1, 2, 3].filter(slot => takers[slot].size < places and not takers[slot].has(volunteer))
+    var expected: Int? = none
+    for slot in free.sorted_by(slot => takers[slot].size) {
+      takers[slot].push(volunteer)
+      if not labelled.has((volunteer, slot)) {
+        expected = slot
+        break
+      }
+    }
+
+    expect pass_on_next(edit state, volunteer.name) == expected
   }
 }
 

@@ -56,7 +56,17 @@ pub RoundIndexes is store.Indexes<Int, Round> {
 
 // A picture's place in a round. Slots are numbered at random, and are all that volunteers are given
 // to name a picture by, since its id would show how old it is.
-pub data Slot { picture: Text, dealt: Size = 0, outcome: Outcome? = none }
+pub data Slot {
+  picture: Text,
+  dealt: Size = 0,
+  outcome: Outcome? = none,
+  skipped_by: List<Text> = [],  // those who came to it, and had labelled it in an earlier round
+  reserved: Size = 0,           // how often it may be dealt even if skips have filled its places
+}
+
+// A skip takes a place, as that volunteer would have if the picture were fresh. Otherwise the
+// pictures that are used again would fall behind the rest, and a newcomer would get those first.
+pub fn Slot.places_taken(self) -> Int { @dealt + @skipped_by.size }
 
 // It's `known` if the picture was identified before closing could decide it.
 pub type Outcome = known | decided(Verdict)
@@ -64,14 +74,20 @@ pub type Outcome = known | decided(Verdict)
 // A round's number and a slot's.
 pub type SlotKey = (Int, Int)
 
-// A slot's round, how often it has been dealt, and its number. A slot only ever moves further on.
+// A slot's round, its places taken, and its number. A slot only ever moves further on.
 pub type QueueKey = (Int, Int, Int)
 
-// `queue` has each round's slots in the order that they're dealt.
-pub data SlotIndexes { queue: store.Index<QueueKey> }
+pub type Slots = store.Table<SlotKey, Slot, store.InMemory, SlotIndexes>
+
+// `queue` has each round's slots in the order that they're dealt, and `reserved` has those of them
+// that have reserved places left.
+pub data SlotIndexes { queue: store.Index<QueueKey>, reserved: store.Index<QueueKey> }
 
 pub SlotIndexes is store.Indexes<SlotKey, Slot> {
   fn add_keys(edit self, key: SlotKey, slot: Slot) {
-    if slot.outcome is none { @queue.add((key.0, slot.dealt, key.1)) }
+    if slot.outcome is not none { return }
+    position: QueueKey = (key.0, slot.places_taken(), key.1)
+    @queue.add(position)
+    if slot.dealt < slot.reserved { @reserved.add(position) }
   }
 }

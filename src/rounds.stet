@@ -10,6 +10,7 @@ import ./access { Coordinator, Expert }
 import ./closing
 import ./paging { Page, Wanted }
 import ./picture { Status }
+import ./reuse
 import ./round { Policy, Round, Slot, SlotKey, Totals }
 import ./state { database, State }
 import ./verdict { Reason, Settlement }
@@ -136,7 +137,10 @@ pub fn open(edit state: State, new: NewRound, now: Moment) -> (Int, Round) {
   }
 
   pictures = mix(waiting, known, Random.below(Int.max_value()))
-  for slot, picture in pictures { state.slots.insert((number, slot), Slot { picture }) }
+  for slot, picture in pictures {
+    reserved = reuse.reserved_places(state, picture, new.policy)
+    state.slots.insert((number, slot), Slot { picture, reserved })
+  }
 
   round = Round { policy: new.policy, opened_at: now, size: pictures.size, known: known.size }
   state.rounds.insert(number, round)

@@ -4,7 +4,7 @@ import server/store
 import ./access { Role }
 import ./answers { Answers }
 import ./picture { Picture, PictureIndexes }
-import ./round { QueueKey, Round, Rounds, Slot, SlotIndexes, SlotKey }
+import ./round { QueueKey, Round, Rounds, Slot, SlotKey, Slots }
 import ./taxonomy { Taxon }
 import ./verdict { Settlement }
 
@@ -12,7 +12,7 @@ pub type State {
   pub taxa: store.Table<Text, Taxon> = store.Table(),
   pub pictures: store.Table<Text, Picture, store.InMemory, PictureIndexes> = store.Table(),
   pub rounds: Rounds = store.Table(),  // numbered from 1
-  pub slots: store.Table<SlotKey, Slot, store.InMemory, SlotIndexes> = store.Table(),
+  pub slots: Slots = store.Table(),
   pub hands: store.Table<Text, SlotKey> = store.Table(),  // what each volunteer has yet to answer
   pub answers: Answers = Answers.new(),
 

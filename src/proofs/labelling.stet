@@ -3,12 +3,30 @@
 // same and that the states still look alike. So that holds for any run of such requests.
 part of labelling
 
+// These slots list the volunteer among those who've skipped them, and nothing else has changed.
+spec fn are_skipped(now: Slots, was: Slots, keys: [SlotKey], volunteer: Text) -> Bool {
+  every key: SlotKey {
+    if was.row(key) is some(earlier) and keys.has(key) and not earlier.skipped_by.has(volunteer) {
+      now.row(key) is some(later)
+        and later.picture == earlier.picture
+        and later.dealt == earlier.dealt
+        and later.outcome == earlier.outcome
+        and later.reserved == earlier.reserved
+        and later.skipped_by == earlier.skipped_by + [volunteer]
+    } else {
+      now.row(key) == was.row(key)
+    }
+  }
+}
+
 // The two states may differ in all that's hidden from volunteers: what each answer says, all of a
 // picture but its image, outcomes, a round's counts, and the records.
 spec fn look_alike(a: State, b: State) -> Bool {
   identical(a.taxa, b.taxa)
-    and identical(a.hands, b.hands)
-    and identical(a.bookmarks, b.bookmarks)
+    and (every volunteer: Text {
+      a.hands.row(volunteer) == b.hands.row(volunteer)
+        and a.bookmarks.row(volunteer) == b.bookmarks.row(volunteer)
+    })
     and a.latest_round() == b.latest_round()
     and (every number: Int {
       a.rounds.row(number)?.phase == b.rounds.row(number)?.phase
@@ -17,16 +35,18 @@ spec fn look_alike(a: State, b: State) -> Bool {
     and (every key: SlotKey {
       a.slots.row(key)?.picture == b.slots.row(key)?.picture
         and a.slots.row(key)?.dealt == b.slots.row(key)?.dealt
+        and a.slots.row(key)?.skipped_by == b.slots.row(key)?.skipped_by
+        and a.slots.row(key)?.reserved == b.slots.row(key)?.reserved
     })
     and (every id: Text { a.pictures.row(id)?.image == b.pictures.row(id)?.image })
     and every id: Text {
       every volunteer: Text {
-        (a.answers.row(id, volunteer) is none) == (b.answers.row(id, volunteer) is none)
+        a.answers.row(id, volunteer)?.round == b.answers.row(id, volunteer)?.round
       }
     }
 }
 
-// This supposes that `least_dealt` finds the same slot in both, since the prover doesn't know the
+// This supposes that `search_queue` finds the same slots in both, since the prover doesn't know the
 // order of a loop over an index. That part is tested.
 pub fn dealing_tells_nothing(edit a: State, edit b: State, volunteer: Str) -> ProofOnly<Bool>
     fails nothing {
@@ -36,8 +56,8 @@ pub fn dealing_tells_nothing(edit a: State, edit b: State, volunteer: Str) -> Pr
   number = a.latest_round()
   if a.rounds.get(number) is some(round) {
     places = round.policy.answers_per_picture
-    if least_dealt(a.slots, a.answers, a.bookmarks, number, places, volunteer)
-        != least_dealt(b.slots, b.answers, b.bookmarks, number, places, volunteer) {
+    if search_queue(a.slots, a.answers, a.bookmarks, number, places, volunteer)
+        != search_queue(b.slots, b.answers, b.bookmarks, number, places, volunteer) {
       return proof_only(true)
     }
   }
