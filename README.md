@@ -12,7 +12,8 @@ and the open questions.
     ADMIN_NAME=admin ADMIN_PASSWORD='a long password' tmp/main
 
 It listens on `HOST` and `PORT` (127.0.0.1:8080), and saves its data in the folder `DATA` (data/).
-Set `HOSTS` to the names that it's served under. It holds all of its rows in memory too.
+Set `HOSTS` to the names that it's served under. It holds all of its rows in memory too. It opens
+an older release's data, even in the middle of a round, but that release can't open the data again.
 
 This takes one picture through a round, in which two volunteers disagree about a deer:
 
@@ -135,7 +136,8 @@ cover the calls that don't panic. "No route" means no route or job, including an
   others' answers or in the known pictures. How long a reply takes isn't tested.
 - *Only tested:* That a picture from an earlier round comes to a newcomer just when a fresh one
   would, and that one that's short of `min_answers` can still get them. Each deal is compared with a
-  round of fresh pictures, for generated histories.
+  round of fresh pictures, for generated histories. A round that an older release left open has its
+  skips worked out at startup, which is tried on a few cases.
 - *Not hidden:* Volunteers who compare notes can learn that a picture was in an earlier round, and
   so is known or was returned. So can one who's dealt an image again, after leaving it unanswered.
   A regular can see from gaps in the slot numbers, or a slower reply, that they've skipped some.

@@ -8,6 +8,7 @@ import server/auth
 import server/config
 import server/http
 import server/members
+import server/rules
 import server/saved_state
 import ./access { Role }
 import ./accounts
@@ -16,6 +17,7 @@ import ./labelling
 import ./people
 import ./pictures
 import ./records
+import ./reuse
 import ./rounds
 import ./state { database }
 import ./taxa
@@ -53,6 +55,7 @@ fn main() {
   http_config.validate(host)
   with saved_state.Store = database.open() {
     members.add_admin_from_env("ADMIN_NAME", "ADMIN_PASSWORD", database, Role.admin.rank)
+    database.change(rules.no_caller(), (state, _) => reuse.catch_up(edit state))
     cores.each(config.core_count(port), _ => {
       http.serve(
         host,

@@ -33,6 +33,7 @@ pub data Round {
   phase: Phase = :open,
   answers: Size = 0,  // including passes
   totals: Totals = Totals {},
+  counts_skips: Bool = false,  // It's false if an older release opened it. See `reuse.catch_up`.
 }
 
 pub data Totals is Json { settled: Size = 0, returned: Size = 0, referred: Size = 0 }

@@ -142,7 +142,14 @@ pub fn open(edit state: State, new: NewRound, now: Moment) -> (Int, Round) {
     state.slots.insert((number, slot), Slot { picture, reserved })
   }
 
-  round = Round { policy: new.policy, opened_at: now, size: pictures.size, known: known.size }
+  round = Round {
+    policy: new.policy,
+    opened_at: now,
+    size: pictures.size,
+    known: known.size,
+    counts_skips: true,
+  }
+
   state.rounds.insert(number, round)
   (number, round)
 }
