@@ -369,6 +369,64 @@ test "a rare report on an identified picture goes to an expert, unless it agrees
   })
 }
 
+// Opens a round in which a volunteer reports each of these species of new.jpg, and returns its id.
+fn report_in_open_round(admin: TestClient, reports: [Text]) -> Text {
+  add_ungrouped_species(admin)
+  _ = add_picture(admin, "known.jpg", "fox")
+  id = add_picture(admin, "new.jpg")
+  _ = open_round(admin)
+  for at, species in reports {
+    volunteer = enroll(admin, "volunteer{at}").client
+    _ = label_all(volunteer, image => if image == "new.jpg" { species } else { "fox" })
+  }
+
+  id
+}
+
+test "an expert can't clear a rare report that they weren't shown" with scenarios {
+  with_server(() => {
+    admin = log_in("admin")
+    id = report_in_open_round(admin, ["wildcat"])
+    _ = close_round(admin, 1)
+    refusal = admin.put("/pictures/{id}/identification", `{"taxon":"fox"}`)
+    expect refusal.status() == 409 and refusal.text_at("error") == "unseen_report"
+    expect result_of(admin, id) == "referred rare_report" and referred_images(admin) == ["new.jpg"]
+
+    seen = `{"taxon":"fox","rare_reports":["wildcat"]}`
+    expect admin.put("/pictures/{id}/identification", seen).status() == 200
+    expect referred_images(admin).is_empty()
+  })
+}
+
+test "an expert has to list or agree with each of the rare reports" with scenarios {
+  with_server(() => {
+    admin = log_in("admin")
+    id = report_in_open_round(admin, ["wildcat", "stoat"])
+    expect admin.put("/taxa/stoat/rare", `{"is_rare":true}`).status() == 204
+    _ = close_round(admin, 1)
+    bodies = [
+      `{"taxon":"wildcat"}`,
+      `{"taxon":"fox","rare_reports":["stoat"]}`,
+      `{"taxon":"wildcat","rare_reports":["hare","stoat"]}`,
+    ]
+
+    expect bodies.map(body => admin.put("/pictures/{id}/identification", body).status())
+      == [409, 409, 200]
+  })
+}
+
+test "a sealed report causes no refusal, and reaches the queue at closing" with scenarios {
+  with_server(() => {
+    admin = log_in("admin")
+    id = report_in_open_round(admin, ["wildcat"])
+    identified = admin.put("/pictures/{id}/identification", `{"taxon":"fox"}`)
+    expect identified.status() == 200 and identified.json_at("rare_reports") == "[]"
+    _ = close_round(admin, 1)
+    expect referred_images(admin) == ["new.jpg"]
+    expect admin.get("/referrals").json_at("items.0.rare_reports") == `["wildcat"]`
+  })
+}
+
 test "listing a species as rare sends its earlier reports to an expert" with scenarios {
   with_server(() => {
     admin = log_in("admin")
