@@ -402,7 +402,7 @@ type Index = Int where 0 <= it < 8
 type Step =
   | add(Animal, Bool)
   | label(Few, Animal?)
-  | identify(Index, Animal?)
+  | identify(Index, Animal?, List<Animal>)  // with the rare reports that the expert lists
   | list_as_rare(Animal, Bool)
   | open_or_close
   | close_some(Few)  // one batch, so that other steps can come before the next
@@ -428,10 +428,18 @@ fn Trial.play(edit self, step: Step) {
       expect label_one(edit @state, volunteer, _ => said)
       @model.answer(volunteer, @state.slot(key).picture, said)
     }
-    :identify(index, animal) => {
+    :identify(index, animal, listed) => {
       id = @state.pictures.all().keys().get(index) else return
-      @change((state, expert) => experts.identify(edit state, id, animal?.name else "deer", expert))
-      @model.identify(id, animal)
+      (taxon, seen) = (animal?.name else "deer", listed.map(species => Text(species.name)))
+      if @model.has_unseen_report(id, animal, listed) {
+        expect experts.identify(edit @state, id, taxon, "eve", seen) fails error.Error {
+          status: 409,
+          ..,
+        }
+      } else {
+        @change((state, expert) => experts.identify(edit state, id, taxon, expert, seen))
+        @model.identify(id, animal)
+      }
     }
     :list_as_rare(animal, is_rare) => {
       expect @state.taxa.update(animal.name, taxon => { taxon.is_rare = is_rare })
@@ -534,11 +542,12 @@ fn any_animal(edit rng: random.Rng) -> Animal {
 }
 
 fn interruption(edit rng: random.Rng) -> Step {
+  listed = Animal.all.filter(_ => rng.chance(0.5))
   match rng.below(6) {
     0 => :list_as_rare(Animal.all[rng.below(Animal.all.size)], rng.chance(0.5))
-    1 => :identify(rng.below(8), none)
+    1 => :identify(rng.below(8), none, listed)
     2 => :label(rng.below(4), :fox)
-    else => :identify(rng.below(8), any_animal(edit rng))
+    else => :identify(rng.below(8), any_animal(edit rng), listed)
   }
 }
 

@@ -124,7 +124,8 @@ fn list_answers(_: Expert, request: Request, id: Str) -> AnswersJson {
   })
 }
 
-data NewIdentification is Json { taxon: TaxonId }
+// `rare_reports` has the ones that the expert was shown.
+data NewIdentification is Json { taxon: TaxonId, rare_reports: List<Text> = [] }
 
 fn give_identification(
   expert: Expert,
@@ -133,13 +134,38 @@ fn give_identification(
   new: NewIdentification,
 ) -> Response {
   database.write(request, expert.caller, (state, tx) => {
-    identify(edit state, id, new.taxon, access.reviewer(tx))
+    identify(edit state, id, new.taxon, access.reviewer(tx), new.rare_reports)
     http.json_of(200, picture_json(state, id, state.picture(id)))
   })
 }
 
-// An expert's word replaces any earlier result, including another expert's.
-pub fn identify(edit state: State, id: Str, taxon: Str, expert: Str) {
+spec fn is_rare_report(state: State, id: Text, species: Text) -> Bool {
+  is_reported(state, id, species) and state.taxa.row(species)?.is_rare == true
+}
+
+// An expert's word replaces any earlier result, including another expert's. `seen` has the rare
+// reports that they were shown.
+pub fn identify(edit state: State, id: Text, taxon: Text, expert: Str, seen: [Text] = []) {
+  // The harm: a rare report, of any picture, is gone though the expert knew nothing of it.
+  claim every picture: Text {
+    every species: Text {
+      if is_rare_report(old state, picture, species)
+          and not is_rare_report(state, picture, species) {
+        picture == id and (seen.has(species) or species == taxon)
+      }
+    }
+  }
+
+  // An expert who has seen them all isn't refused, and a refusal changes nothing.
+  claim succeeds
+    == ((old state).pictures.row(id) is not none
+      and (old state).taxa.row(taxon) is not none
+      and every species: Text {
+        if is_rare_report(old state, id, species) { seen.has(species) or species == taxon }
+      })
+
+  claim if fails { identical(state, old state) }
+
   before = error.found(state.pictures.get(id))
   kind = error.check_field("taxon", state.taxa.get(taxon), "isn't on the list").kind
   var after = copy before

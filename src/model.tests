@@ -37,6 +37,19 @@ pub fn Model.identify(edit self, picture: Str, animal: Animal?) {
   }
 }
 
+// Whether the picture has a rare report that an expert who names `animal` hasn't listed.
+pub fn Model.has_unseen_report(self, picture: Str, animal: Animal?, listed: [Animal]) -> Bool {
+  @log.any(seen => {
+    seen.picture == picture
+      and seen.is_finished
+      and not seen.is_reviewed
+      and seen.said is some(said)
+      and @rare.has(said)
+      and said != animal
+      and not listed.has(said)
+  })
+}
+
 pub fn Model.list_as_rare(edit self, animal: Animal, is_rare: Bool) {
   @rare.retain(other => other != animal)
   if is_rare { @rare.push(animal) }
