@@ -33,9 +33,6 @@
 - **Should a group that may be a rare species go to an expert?** Only if one was named, or all of
   its species are rare. If volunteers call both a wildcat and a tabby "tabby", the picture is settled
   as "cats". The alternative is to refer it once the rare species pass some share of the confidence.
-- **Must an expert have seen a report to clear it?** No. Identifying a picture clears all of its
-  reports, even a rare one from a round that closed after the expert loaded the picture. The
-  alternative is for them to send the reports that they saw, and be refused if there are more.
 - **What if nobody is left to label a returned picture?** With `min_answers` answers, it uses up its
   rounds, even if they bring no new ones, and goes to an expert. With fewer, it keeps its place at
   the head of every round until someone joins or `min_answers` is lowered, and enough of those keep
@@ -50,7 +47,8 @@
    a newcomer doesn't show that it's a known one, even if it's being used again.
 4. A picture is settled at the narrowest group that reaches the confidence threshold, and never
    below that threshold.
-5. Any report of a rare species goes to an expert, however badly it's outvoted.
+5. Any report of a rare species goes to an expert, however badly it's outvoted. No identification
+   clears a rare report that its expert didn't list or agree with.
 6. A volunteer's answers are weighed by their record on known pictures, in which each answer counts
    once.
 7. No answer is lost, and every picture in a round gets exactly one outcome, even if the server
@@ -82,6 +80,8 @@
   and keeps its result until they change it.
 - A record has only the answers on pictures that were identified before their round's closing could
   decide them. If an expert corrects such a picture, the records are corrected too.
+- Identifying a picture also clears its reports of species that aren't rare, so listing one of those
+  later doesn't bring it back to the queue.
 - Experts can work while a round closes. Each picture is weighed by the records and the rare list as
   they are when its turn comes.
 - A suspended or promoted volunteer's answers still count. Accounts can't be deleted.

@@ -62,7 +62,7 @@ ones before it may, except that only volunteers label. Bodies are JSON, and an e
 | volunteer | `POST /assignments` | Deals a picture, as `{round, slot, image}`, or 204 if there's none |
 | volunteer | `POST /answers` | Takes `{round, slot, species}`. A null `species` is a pass |
 | expert | `GET /referrals` | The pictures that need an expert, oldest first (paged) |
-| expert | `PUT /pictures/:id/identification` | Takes `{taxon}`, a species or a group. It replaces any earlier result |
+| expert | `PUT /pictures/:id/identification` | Takes `{taxon, rare_reports?}`, where `taxon` is a species or a group. It replaces any earlier result |
 | expert | `GET /pictures`, `GET /pictures/:id` | Results (paged). `?status=` is `waiting`, `settled`, `referred` or `identified` |
 | expert | `GET /pictures/:id/answers` | Its answers, apart from the open round's |
 | expert | `GET /members/:id/record` | How many known pictures a volunteer got right, and what they confuse |
@@ -76,6 +76,11 @@ ones before it may, except that only volunteers label. Bodies are JSON, and an e
 | coordinator | `GET /members` | Lists the members (paged) |
 | coordinator | `PUT /members/:id/role` | Takes `{role}`. A role can only be raised |
 | coordinator | `PUT`, `DELETE /members/:id/suspension` | Shuts a member out, or lets them back in |
+
+An expert sends back the `rare_reports` that they were shown with a picture. If it now has one that's
+neither in that list nor the `taxon`, the reply is 409 `unseen_report`, which names those species,
+and nothing changes. Order, repeats and extra names don't matter. A report that's still sealed causes
+no refusal, and reaches the queue when its round closes.
 
 | A round's setting | Default | Range | Meaning |
 |-|-|-|-|
@@ -167,6 +172,9 @@ cover the calls that don't panic. "No route" means no route or job, including an
   it in that round, rare or not, apart from one that an expert has already identified it as. That
   covers known pictures too. No route drops such a report, or replaces a result or a referral,
   except when an expert identifies the picture.
+- *Proved:* The function that identifies a picture clears no rare report that the expert didn't list
+  or name as the taxon. It accepts an expert who has covered them all, and a refusal changes nothing.
+  That the route passes it the request's list, and the words of the refusal, are only tested.
 - *Proved:* The experts' queue has every picture that's referred, has a kept report of a species
   that's rare today, or is settled as such a species or a group of nothing else. It has no others,
   and a page skips none of them.

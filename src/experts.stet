@@ -15,7 +15,11 @@ import ./taxonomy { Taxon, TaxonId, is_surely_rare }
 pub fn add_routes(edit router: http.Router<Text>) {
   router.read("GET /referrals", list_referrals)
   router.read("GET /pictures/:id/answers", list_answers)
-  router.write("PUT /pictures/:id/identification", give_identification)
+
+  // There's room to list every species, however long their ids are.
+  router.with(http.Options { max_body: 100_000 }, group => {
+    group.write("PUT /pictures/:id/identification", give_identification)
+  })
 }
 
 fn list_referrals(_: Expert, request: Request, wanted: Wanted) -> Page<PictureJson> {
@@ -168,6 +172,10 @@ pub fn identify(edit state: State, id: Text, taxon: Text, expert: Str, seen: [Te
 
   before = error.found(state.pictures.get(id))
   kind = error.check_field("taxon", state.taxa.get(taxon), "isn't on the list").kind
+  unseen = pictures.rare_reports(state, before)
+    .filter(species => species != taxon and not seen.has(species))
+  if not unseen.is_empty() { fail unseen_report(unseen) }
+
   var after = copy before
   after.stage = :identified(Identification { taxon, kind, by: expert })
   after.unreviewed.clear()
@@ -182,4 +190,15 @@ pub fn identify(edit state: State, id: Text, taxon: Text, expert: Str, seen: [Te
   if before.known_species() is some(shown) { records.unmark(edit state, marked, shown) }
   if after.known_species() is some(shown) { records.mark(edit state, marked, shown) }
   state.pictures.put(id, after)
+}
+
+// The names are ids from the list of taxa, and never the request's own text, so they're safe to
+// log.
+fn unseen_report(unseen: [Text]) -> error.Error {
+  var message: LogLine = "it has rare reports that you didn't list"
+  for at, species in unseen.sorted() {
+    message.add(if at == 0 { ": {species}" } else { ", {species}" })
+  }
+
+  error.conflict(error.any_text(message), code: "unseen_report")
 }

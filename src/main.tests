@@ -415,6 +415,21 @@ test "an expert has to list or agree with each of the rare reports" with scenari
   })
 }
 
+test "the refusal names just the reports that the expert hasn't seen" with scenarios {
+  with_server(() => {
+    admin = log_in("admin")
+    id = report_in_open_round(admin, ["wildcat", "stoat", "hare", "roe", "badger"])
+    _ = close_round(admin, 1)
+    for rare in ["stoat", "hare", "roe"] {
+      expect admin.put("/taxa/{rare}/rare", `{"is_rare":true}`).status() == 204
+    }
+
+    body = `{"taxon":"roe","rare_reports":["hare","No such species","hare"]}`
+    expect admin.put("/pictures/{id}/identification", body).text_at("message")
+      == "it has rare reports that you didn't list: stoat, wildcat"
+  })
+}
+
 test "a sealed report causes no refusal, and reaches the queue at closing" with scenarios {
   with_server(() => {
     admin = log_in("admin")

@@ -45,9 +45,12 @@ pub fn picture_json(state: State, id: Str, picture: Picture) -> PictureJson {
   }
 
   if shown.taxon is some(taxon) { shown.kind = state.taxa.get(taxon)?.kind }
-  shown.rare_reports =
-    picture.unreviewed.filter(species => state.taxa.get(species)?.is_rare == true)
+  shown.rare_reports = rare_reports(state, picture)
   shown
+}
+
+pub fn rare_reports(state: State, picture: Picture) -> List<Text> {
+  picture.unreviewed.filter(species => state.taxa.get(species)?.is_rare == true)
 }
 
 data Search is http.Query { status: Status? = none, from: Text = "", limit: PageSize = 100 }
