@@ -296,6 +296,63 @@ test "a returned picture keeps its answers, and goes to an expert after its last
   })
 }
 
+fn add_birds(admin: TestClient, birds: [Text]) {
+  expect admin.post("/taxa", `{"id":"birds","name":"Birds","kind":"group"}`).status() == 201
+  for id in birds {
+    taxon =
+      json.object().put("id", id).put("name", id).put("kind", "species").put("parent", "birds")
+    expect admin.post("/taxa", taxon.finish()).status() == 201
+  }
+}
+
+test "a picture that everyone calls a fox isn't settled as birds, for a long list of them"
+    with scenarios {
+  set_time_limit(120s)
+  with_server(() => {
+    admin = log_in("admin")
+    add_ungrouped_species(admin)
+    add_birds(admin, List.filled_by(200, i => "bird-{i}"))
+    for species in ["badger", "roe", "stoat", "hare"] {
+      for i in 0..10 { _ = add_picture(admin, "{species}-{i}.jpg", species) }
+    }
+
+    id = add_picture(admin, "new.jpg")
+    _ = open_round(admin, `{"known":40}`)
+    for volunteer in enroll_all(admin, ["ann", "bo", "cy"]) {
+      expect label_all(volunteer, _ => "fox").size == 41
+    }
+
+    expect close_round(admin, 1).int_at("totals.returned") == 1
+    expect result_of(admin, id) == "waiting"
+  })
+}
+
+test "two birds start with one share between them, and an empty group with none" with scenarios {
+  with_server(() => {
+    admin = log_in("admin")
+    add_birds(admin, ["crow", "rook"])
+    for (id, kind) in [("fox", "species"), ("badger", "species"), ("bats", "group")] {
+      taxon = json.object().put("id", id).put("name", id).put("kind", kind)
+      expect admin.post("/taxa", taxon.finish()).status() == 201
+    }
+
+    _ = add_picture(admin, "known.jpg", "fox")
+    id = add_picture(admin, "new.jpg")
+    _ = open_round(admin, `{"policy":{"min_answers":1,"threshold_percent":51}}`)
+    _ = label_all(enroll(admin, "ann").client, image => if image == "new.jpg" {
+      "fox"
+    } else {
+      none
+    })
+
+    _ = close_round(admin, 1)
+
+    // That's 5/8 × 1/3, out of that and 1/8 × 1/3 for the badger and 3/32 × 1/6 for each bird.
+    expect result_of(admin, id) == "settled fox"
+    expect admin.get("/pictures/{id}").int_at("confidence_percent") == 74
+  })
+}
+
 test "a newcomer can give a returned picture the answer that it lacks" with scenarios {
   with_server(() => {
     admin = log_in("admin")
