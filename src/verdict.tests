@@ -1,4 +1,5 @@
-import ./samples { Animal, sample_tree }
+import ./samples { Animal, NewTaxon, drawn_taxa, sample_tree }
+import ./weighing { Evidence }
 
 const three_reports: List<Text> = ["roe", "roe", "fox"]
 
@@ -49,4 +50,18 @@ test "a rare report goes to an expert, whether it's alone or outvoted 59 to 1" {
 
 test "only an expert says that a picture shows a rare species" {
   expect verdict_on([(:wildcat, 1)]) == :referred(:rare_result)
+}
+
+// Such answers multiply every species' weight by the same amount, and so leave them as they began.
+test "answers that favour no species settle nothing, unless one top-level taxon holds them all" (
+  additions: List<NewTaxon>,
+  threshold_percent: Threshold,
+) {
+  tree = Tree.new(drawn_taxa(additions))
+  case = Case { reports: three_reports, weights: Evidence.new(tree).weights(), rounds: 1 }
+  holders = tree.branches.count(branch => branch.depth == 0 and not branch.species.is_empty())
+  for threshold in [51, threshold_percent] {
+    verdict = decide(case, tree.branches, Set(), Policy { threshold_percent: threshold })
+    expect (verdict is :settled(_)) == (holders == 1)
+  }
 }

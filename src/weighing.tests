@@ -1,4 +1,4 @@
-import ./samples { Animal, sample_tree }
+import ./samples { Animal, NewTaxon, drawn_taxa, sample_tree }
 import ./taxonomy { Taxon }
 
 // A volunteer who has been shown each species `times` times, and always answered by `says`.
@@ -132,6 +132,21 @@ test "sixty answers from long records don't round every species to nothing" {
 }
 
 // ## Whatever the groups
+
+test "before any answer, taxa that are side by side are equally likely, unless they're empty" (
+  additions: List<NewTaxon>,
+) {
+  taxa = drawn_taxa(additions)
+  tree = Tree.new(taxa)
+  likelihoods = Evidence.new(tree).likelihoods
+  var first_in = Map<Text, F64>()
+  for branch in tree.branches {
+    if branch.species.is_empty() { continue }
+    share = branch.species.sum(species => likelihoods[species])
+    first = first_in.get_or_insert(taxa[branch.id].parent else "the top level", share)
+    expect share > 0.0 and (share / first - 1.0).abs() < 1e-9
+  }
+}
 
 // The first `inside` species are in one group, and the rest are in another or in none. Each is
 // named by its position.
