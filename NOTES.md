@@ -18,10 +18,11 @@
   through three rounds (a round's `max_rounds`) without being settled.
 - **Who counts as one volunteer?** One account. The service can't tell that two accounts are one
   person, so a coordinator approves each before it can label anything.
-- **Should common species be favoured?** They aren't. Every species starts equally likely, so a
-  group that holds nearly all of the species reaches the threshold on little evidence. With 200
-  birds among 206 species, three volunteers who call everything a fox give "birds" 94 to 95%, which
-  can settle it. The alternative is to start from how often each species is seen.
+- **Should a species that stands alone at the top level need stronger answers?** It doesn't, though
+  it starts as likely as a whole group. Beside one group of 24, it starts at 50%. Five volunteers
+  who give its name to everything then make it 95% sure, if their known pictures were 14 of it and
+  20 of one other species. Known pictures of many species guard against that. The alternative is to
+  change the chances that records give for species that a volunteer has never been shown.
 - **How long must a record be before it can settle a species?** Any length. A short one can't show
   that someone calls every bird by the commonest bird's name. In a simulation with five volunteers
   like that, 24% of the pictures settled as a species were wrong after 20 known pictures each, and
@@ -46,7 +47,8 @@
 3. A volunteer can't tell which pictures are the known ones. When, or whether, a picture is dealt to
    a newcomer doesn't show that it's a known one, even if it's being used again.
 4. A picture is settled at the narrowest group that reaches the confidence threshold, and never
-   below that threshold.
+   below that threshold. Answers that favour no species never settle a picture, unless one top-level
+   taxon holds every species.
 5. Any report of a rare species goes to an expert, however badly it's outvoted. No identification
    clears a rare report that its expert didn't list or agree with.
 6. A volunteer's answers are weighed by their record on known pictures, in which each answer counts

@@ -102,6 +102,11 @@ There may be 1,000 taxa in 10 levels, and 1,000 pictures and 2 MB in one request
 
 ## How answers are weighed
 
+Before any answer is weighed, the taxa at the top level are equally likely, and each group's share is
+split evenly among the taxa directly in it. A group with no species anywhere under it takes no share,
+and how often a species is seen plays no part. So 200 birds together start as likely as a fox that's
+in no group.
+
 A volunteer's record counts what they said about each species on known pictures. That gives the
 chance of each answer for each species, and Bayes's rule combines those over a picture's answers. A
 group's confidence is the sum of its species'. So someone who mixes up roe and sika deer is still
@@ -165,6 +170,8 @@ cover the calls that don't panic. "No route" means no route or job, including an
   from a log of the answers, over several rounds. The weighing is also tried on cases worked by
   hand, on generated groups and records, and on a simulated crowd. It hasn't met real volunteers, so
   have an expert spot-check settled pictures before you rely on the percentages.
+- *Only tested:* The starting shares, and that they settle nothing by themselves unless one top-level
+  taxon holds every species. Both are tried on generated lists of taxa.
 
 **5. Rare reports go to an expert**
 

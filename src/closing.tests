@@ -80,7 +80,7 @@ test "a picture that's identified between batches counts in the weighing of the 
     if state.picture(id).stage is :settled(found) { found.confidence_percent } else { none }
   })
 
-  expect confidences == [74, 80]  // worked by hand, for one right answer on her record and for two
+  expect confidences == [83, 88]  // worked by hand, for one right answer on her record and for two
 }
 
 // ## Pictures that are used again

@@ -90,6 +90,14 @@ fn narrowest_first() -> List<(Text, List<Animal>)> {
   Animal.all.map<(Text, List<Animal>)>(animal => (animal.name, [animal])) + groups
 }
 
+// The hoofed animals, the dogs, the badger and the wildcat have a quarter each, as there are no
+// birds. The boar has half of the first, and the three deer share the rest.
+table starting_share(animal: Animal) -> F64 {
+  :fox or :badger or :wildcat => 1.0 / 4.0
+  :boar                       => 1.0 / 8.0
+  :roe or :fallow or :sika    => 1.0 / 24.0
+}
+
 fn Model.is_all_rare(self, taxon: Str) -> Bool {
   narrowest_first().any(((id, animals)) => id == taxon and animals.all(animal => @rare.has(animal)))
 }
@@ -102,7 +110,7 @@ fn Model.verdict_on(self, picture: Str, error: F64) -> Verdict {
   }
 
   likelihoods = Animal.all.map(shown => {
-    var product = 1.0
+    var product = starting_share(shown)
     for seen in reports {
       if seen.said is some(said) { product *= @chance(seen.volunteer, shown, said) }
     }

@@ -1,9 +1,9 @@
 // Works out how likely each species is, from what volunteers said and their records.
 //
 // A record gives the chance that its volunteer says one species when they're shown another. By
-// Bayes's rule, a species' weight is the product of those chances over the picture's answers, as in
-// Dawid and Skene's model. Most pairs of species never come up in a record, so each chance starts
-// from a guess that's based on the record as a whole.
+// Bayes's rule, a species' weight is its starting share times the product of those chances over the
+// picture's answers, as in Dawid and Skene's model. Most pairs of species never come up in a
+// record, so each chance starts from a guess that's based on the record as a whole.
 import ./taxonomy { Species, Tree }
 
 // A line of a record: how often the volunteer said one species when a known picture showed another,
@@ -138,13 +138,11 @@ fn Profile.nearly_said(self, species: Size) -> Int { @times_nearly_said.get(spec
 const full_weight = 1_000_000_000
 pub type Weight = Int where 0 <= it <= full_weight
 
-// What a picture's answers say so far. The likeliest species is kept at 1, so that a long run of
-// small chances can't round them all to 0.
+// What a picture's answers say so far. Each one leaves the likeliest species at 1, so that a long
+// run of small chances can't round them all to 0.
 pub type Evidence { likelihoods: List<F64> }
 
-pub fn Evidence.new(tree: Tree) -> Evidence {
-  Evidence { likelihoods: List.filled(tree.species.size, 1.0) }
-}
+pub fn Evidence.new(tree: Tree) -> Evidence { Evidence { likelihoods: tree.shares } }
 
 pub fn Evidence.add(edit self, profile: Profile, said: Str, tree: Tree) {
   var highest = 0.0
