@@ -6,38 +6,11 @@
   fewer than `min_answers` answers, since it needs none. A returned picture that's short of them
   can, so a newcomer who notices can tell that such a picture isn't a known one. The alternative is
   to treat both alike, but then a newcomer could be left with nothing except known pictures.
-- **Does a rare report on a known picture go to an expert?** Yes, since a volunteer may have seen
-  something that was missed. The one exception is a report of the very species that an expert has
-  already identified the picture as.
-- **What about reports made before a species was listed as rare?** They go to an expert too, for as
-  long as the species stays on the list. A picture that was already settled keeps its result until
-  an expert changes it.
-- **Can one trusted volunteer settle a picture alone?** Not by default. A picture needs three
-  answers as well as the threshold. A round's `min_answers` can lower that to one.
-- **When is a picture returned, and when does it go to an expert?** It's returned until it has been
-  through three rounds (a round's `max_rounds`) without being settled.
-- **Who counts as one volunteer?** One account. The service can't tell that two accounts are one
-  person, so a coordinator approves each before it can label anything.
 - **Should a species that stands alone at the top level need stronger answers?** It doesn't, though
   it starts as likely as a whole group. Beside one group of 24, it starts at 50%. Five volunteers
   who give its name to everything then make it 95% sure, if their known pictures were 14 of it and
   20 of one other species. Known pictures of many species guard against that. The alternative is to
   change the chances that records give for species that a volunteer has never been shown.
-- **How long must a record be before it can settle a species?** Any length. A short one can't show
-  that someone calls every bird by the commonest bird's name. In a simulation with five volunteers
-  like that, 24% of the pictures settled as a species were wrong after 20 known pictures each, and
-  8% after 100. The alternative is to settle only groups until records reach some length. Mixing in
-  more known pictures, of many species, helps today.
-- **Who can shut out an admin?** Nobody. A member can only be suspended by someone of a higher role,
-  and passwords can't be changed. So an admin who leaves, or whose password is stolen, keeps their
-  access. The alternative is a role above admin, given only at startup.
-- **Should a group that may be a rare species go to an expert?** Only if one was named, or all of
-  its species are rare. If volunteers call both a wildcat and a tabby "tabby", the picture is settled
-  as "cats". The alternative is to refer it once the rare species pass some share of the confidence.
-- **What if nobody is left to label a returned picture?** With `min_answers` answers, it uses up its
-  rounds, even if they bring no new ones, and goes to an expert. With fewer, it keeps its place at
-  the head of every round until someone joins or `min_answers` is lowered, and enough of those keep
-  newer pictures out. The alternative is to refer those too.
 
 ## Rules that must always hold
 
@@ -76,18 +49,30 @@
 - Volunteers never see results, or their own record.
 - A returned picture keeps its earlier answers, which are weighed by the records as they are at the
   later closing. A settled picture isn't weighed again.
-- A round counts toward `max_rounds` only once the picture has `min_answers` answers or passes.
+- A picture needs `min_answers` answers as well as the threshold, so by default one trusted
+  volunteer can't settle it alone. A record of any length can help to settle a species.
+- A picture is returned until it has been through `max_rounds` rounds, and then goes to an expert. A
+  round counts only once the picture has `min_answers` answers or passes, and from then on even if
+  it brings no new ones. With fewer, the picture keeps its place at the head of every round until
+  someone joins or `min_answers` is lowered.
+- A rare report on a known picture goes to an expert too, unless it's of the very species that an
+  expert has already identified the picture as.
+- So does a report that was made before its species was listed as rare, for as long as it stays on
+  the list. A picture that was already settled keeps its result until an expert changes it.
 - A picture that would be settled as a rare species, or as a group whose species are all rare, goes
   to an expert, even if nobody named one. If it was settled before the listing, it joins their queue
-  and keeps its result until they change it.
+  and keeps its result until they change it. A group that only may be a rare species, such as
+  "cats", is settled as usual unless a rare one was named.
 - A record has only the answers on pictures that were identified before their round's closing could
   decide them. If an expert corrects such a picture, the records are corrected too.
 - Identifying a picture also clears its reports of species that aren't rare, so listing one of those
   later doesn't bring it back to the queue.
 - Experts can work while a round closes. Each picture is weighed by the records and the rare list as
   they are when its turn comes.
+- One account is one volunteer. The service can't tell that two are the same person, so a
+  coordinator approves each before it can label anything.
 - A suspended or promoted volunteer's answers still count. Accounts can't be deleted.
 - A coordinator or an admin can only promote or suspend those below them, and can't give a role
-  above their own.
+  above their own. So nobody can shut out an admin. Passwords can't be changed.
 - No two pictures may have the same `image`, which is compared exactly as it's spelled. A batch with
   one bad picture adds none. Pictures can't be removed, and taxa can't be renamed.

@@ -99,6 +99,12 @@ There may be 1,000 taxa in 10 levels, and 1,000 pictures and 2 MB in one request
 - Add a species such as `nothing` for empty frames.
 - Only add groups that are worth having as a result. If everything is in `animal`, every
   disagreement is settled as that.
+- Short records can mislead. They can't show that someone calls every bird by the commonest bird's
+  name, so mix in plenty of known pictures, of many species, and spot-check early results.
+- Nobody can shut out an admin, even one who has left or whose password is stolen. So make everyday
+  staff coordinators.
+- With fewer active volunteers than `min_answers`, unsettled pictures come back in every round, and
+  keep newer ones out. Recruit more volunteers, or lower `min_answers`.
 
 ## How answers are weighed
 
