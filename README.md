@@ -132,7 +132,9 @@ cover the calls that don't panic. "No route" means no route or job, including an
 - *Proved:* No route changes or removes an answer, so nobody has two on one picture. An answer is
   only saved under the name of whoever sent it, and for the picture in its slot. The search for a
   volunteer's next picture never finds one that they've labelled.
-- *Only tested:* That the search finds a picture whenever there is one, and finds it quickly.
+- *Only tested:* That the search finds a picture whenever there is one, and finds it quickly. The
+  slowest request is one that skips the whole of the largest round, which took about 0.25 seconds.
+  That happens once for that volunteer, and at most ten times in a round.
 
 **2. Nobody sees another's answer first,** and **3. the known pictures are hidden**
 

@@ -20,7 +20,7 @@ pub type State {
   // said.
   pub tallies: store.Table<(Text, Text, Text), Size> = store.Table(),
 
-  // How far each volunteer's search of the queue has got. They've labelled all that's before it.
+  // How far each volunteer's search of the queue has got. There's nothing for them before it.
   pub bookmarks: store.Table<Text, QueueKey> = store.Table(),
 }
 
