@@ -2,15 +2,10 @@
 
 ## Open questions for the owner
 
-- **Should a known picture ever come after the fresh ones have run out?** It doesn't, even if it has
-  fewer than `min_answers` answers, since it needs none. A returned picture that's short of them
-  can, so a newcomer who notices can tell that such a picture isn't a known one. The alternative is
-  to treat both alike, but then a newcomer could be left with nothing except known pictures.
-- **Should a species that stands alone at the top level need stronger answers?** It doesn't, though
-  it starts as likely as a whole group. Beside one group of 24, it starts at 50%. Five volunteers
-  who give its name to everything then make it 95% sure, if their known pictures were 14 of it and
-  20 of one other species. Known pictures of many species guard against that. The alternative is to
-  change the chances that records give for species that a volunteer has never been shown.
+- **Should `pending` also count the pictures just outside `since` and `until`?** It doesn't, as the
+  ticket says. So a month's figures can still change when it's 0: a picture that's waiting from 23:50
+  on 31 December may turn out to be the start of January's first sighting, which then moves to
+  December. README.md tells readers to check a wider period.
 
 ## Rules that must always hold
 
@@ -28,6 +23,12 @@
    once.
 7. No answer is lost, and every picture in a round gets exactly one outcome, even if the server
    crashes while the round closes.
+8. Every counted picture is in exactly one sighting, whatever the page size or the order in which
+   pictures were added. A picture counts if it has a camera and a time, and it's identified, or it's
+   settled and isn't in the experts' queue.
+9. Two sightings at one camera, whose taxa are the same or one inside the other, are more than the
+   gap apart.
+10. A rare species is never sighted unless an expert identified it.
 
 ## Other rules that a user would notice
 
@@ -42,6 +43,9 @@
   one of its places, as if it were fresh. So it may get fewer new answers than a fresh one.
 - Skips never keep a returned picture from being dealt once for each answer that it's short of
   `min_answers`, up to `answers_per_picture` times in a round. Earlier passes aren't answers here.
+- A known picture never comes after the fresh ones have run out, even if it has fewer than
+  `min_answers` answers, since it needs none. A returned picture that's short of them can, so a
+  newcomer who notices can tell that such a picture isn't a known one.
 - A picture that's dealt and never answered keeps that place taken until the round closes, even if
   the volunteer is suspended.
 - An answer names a species, never a group. A pass uses up one of the picture's places in the round,
@@ -51,6 +55,8 @@
   later closing. A settled picture isn't weighed again.
 - A picture needs `min_answers` answers as well as the threshold, so by default one trusted
   volunteer can't settle it alone. A record of any length can help to settle a species.
+- A species that stands alone at the top level needs no stronger answers than any other, though it
+  starts as likely as a whole group.
 - A picture is returned until it has been through `max_rounds` rounds, and then goes to an expert. A
   round counts only once the picture has `min_answers` answers or passes, and from then on even if
   it brings no new ones. With fewer, the picture keeps its place at the head of every round until
@@ -76,3 +82,10 @@
   above their own. So nobody can shut out an admin. Passwords can't be changed.
 - No two pictures may have the same `image`, which is compared exactly as it's spelled. A batch with
   one bad picture adds none. Pictures can't be removed, and taxa can't be renamed.
+- Sightings are worked out for each request, so a closing, a correction or a change to the rare list
+  shows at once. One that gains or loses its first picture between two pages may be on both or on
+  neither.
+- A picture that was added with `identified_as` counts as identified by an expert, even if it's of a
+  rare species.
+- An empty option on the sightings routes is never taken as left out. `camera=` has no sightings,
+  and any other gets 400. A `from` that no page could have given gets the first page.
