@@ -101,6 +101,10 @@ There may be 1,000 taxa in 10 levels, and 1,000 pictures and 2 MB in one request
   disagreement is settled as that.
 - Short records can mislead. They can't show that someone calls every bird by the commonest bird's
   name, so mix in plenty of known pictures, of many species, and spot-check early results.
+- A species that stands alone at the top level starts as likely as a whole group, so weak answers
+  can settle it. Beside one group of 24, it starts at 50%. Five volunteers who give its name to
+  everything then make it 95% sure, if their known pictures were 14 of it and 20 of one other
+  species. Known pictures of many species guard against that.
 - Nobody can shut out an admin, even one who has left or whose password is stolen. So make everyday
   staff coordinators.
 - With fewer active volunteers than `min_answers`, unsettled pictures come back in every round, and
