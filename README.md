@@ -149,6 +149,8 @@ cover the calls that don't panic. "No route" means no route or job, including an
   once the search has picked its slot. That search isn't given the pictures or the records, and the
   compiler keeps it from reading what an answer says. It does see the places that are reserved for a
   returned picture (see below), so these proofs compare rounds that reserve the same ones.
+- *Proved:* A round opens with no places reserved for a known picture, or for one that nobody has
+  labelled.
 - *Proved:* A round opens with its slots in an order that depends on which pictures are in it, and
   not on which of them are known. That the order is random is only tested. Which pictures a later
   round has does depend on results (see NOTES.md).

@@ -2,10 +2,18 @@
 import ./round { Policy, Round }
 import ./state { State }
 
+// The picture has been identified, as every known one has, or nobody has ever labelled it.
+pub spec fn is_known_or_fresh(state: State, id: Str) -> Bool {
+  state.pictures.row(id)?.stage is some(:identified(_))
+    or every volunteer: Text { state.answers.row(id, volunteer) is none }
+}
+
 // How many volunteers must be dealt a picture, however many others skip it. That's the answers that
 // it lacks, if skips could leave too few places for those. A known picture lacks none, so it never
 // outlasts the fresh ones.
 pub fn reserved_places(state: State, id: Str, policy: Policy) -> Size {
+  claim if is_known_or_fresh(state, id) { result == 0 }
+
   if state.picture(id).stage is not :waiting { return 0 }
   earlier = state.answers.unsealed(id, state.rounds)
   lacking = policy.min_answers - earlier.count(given => given.answer.species is not none)

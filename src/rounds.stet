@@ -118,6 +118,15 @@ pub fn open(edit state: State, new: NewRound, now: Moment) -> (Int, Round) {
       and every slot, picture in order { state.slots.row((result.0, slot))?.picture == picture }
   }
 
+  // The proofs of secrecy compare rounds that reserve the same places. This says that swapping a
+  // known picture for a fresh one doesn't change those.
+  claim if succeeds {
+    every at in 0..result.1.size {
+      state.slots.row((result.0, at)) is some(slot)
+        and if reuse.is_known_or_fresh(state, slot.picture) { slot.reserved == 0 }
+    }
+  }
+
   number = state.latest_round() + 1
   if state.rounds.get(number - 1) is some(previous) and previous.phase is not :closed {
     fail error.conflict("the last round hasn't closed", code: "round_in_progress")
