@@ -201,6 +201,20 @@ fn lineage(id: Text, taxa: Map<Text, Taxon>) -> List<Text> {
   holders
 }
 
+// Each taxon's lineage, worked out once, for code that asks about every picture.
+pub type Lineages { by_id: Map<Text, List<Text>> }
+
+pub fn Lineages.new(taxa: Map<Text, Taxon>) -> Lineages {
+  var by_id = Map<Text, List<Text>>()
+  for id, _ in taxa { by_id[id] = lineage(id, taxa) }
+  Lineages { by_id }
+}
+
+// A taxon, and then each group that it's in.
+pub fn Lineages.holders(self, id: Str) -> [Text] {
+  @by_id.get(id) else panic("only a taxon on the list is ever saved")
+}
+
 pub fn Tree.position(self, species: Str) -> Size {
   @positions.get(species) else panic("only a species on the list is ever saved")
 }
