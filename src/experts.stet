@@ -6,7 +6,7 @@ import server/http { Request, Response }
 import server/verbs { Verbs }
 import ./access { Expert }
 import ./paging { Page, Wanted, is_listed_or_later }
-import ./picture { Identification, Status }
+import ./picture { Identification, Picture, Status }
 import ./pictures { PictureJson, picture_json }
 import ./records
 import ./state { database, State }
@@ -41,6 +41,14 @@ spec fn needs_expert(state: State, taxa: Map<Text, Taxon>, id: Text) -> Bool {
     and (picture.stage is :referred(_)
       or any species in picture.unreviewed { state.taxa.row(species)?.is_rare == true }
       or (picture.settled_as() is some(taxon) and is_surely_rare(taxa, taxon)))
+}
+
+// The same test, for a picture that's at hand. `rare_taxa` also has the groups that hold only
+// `rare_species`.
+pub fn is_queued(picture: Picture, rare_species: Set<Text>, rare_taxa: Set<Text>) -> Bool {
+  picture.stage is :referred(_)
+    or picture.unreviewed.any(species => rare_species.has(species))
+    or (picture.stage is :settled(settlement) and rare_taxa.has(settlement.taxon))
 }
 
 // The first pictures that need an expert and whose ids come after `after`.

@@ -19,6 +19,7 @@ import ./pictures
 import ./records
 import ./reuse
 import ./rounds
+import ./sightings
 import ./state { database }
 import ./taxa
 
@@ -34,6 +35,7 @@ fn add_routes(edit router: http.Router<Text>) {
   labelling.add_routes(edit router)
   records.add_routes(edit router)
   experts.add_routes(edit router)
+  sightings.add_routes(edit router)
   router.health("/healthz", () => true)
 }
 

@@ -541,6 +541,199 @@ test "correcting a known picture corrects the records that were marked against i
   })
 }
 
+// ## Sightings
+
+// Runs a scene as the admin, with the fox, the rare wildcat, and the roe and the sika in `deer`.
+fn with_four_species(scene: fn(TestClient)) {
+  with_server(() => {
+    admin = log_in("admin")
+    taxa = [
+      `{"id":"deer","name":"Deer","kind":"group"}`,
+      `{"id":"roe","name":"Roe deer","kind":"species","parent":"deer"}`,
+      `{"id":"sika","name":"Sika deer","kind":"species","parent":"deer"}`,
+      `{"id":"fox","name":"Red fox","kind":"species"}`,
+      `{"id":"wildcat","name":"Wildcat","kind":"species","is_rare":true}`,
+    ]
+
+    for taxon in taxa { expect admin.post("/taxa", taxon).status() == 201 }
+    scene(admin)
+  })
+}
+
+// `time` is such as "10:25:00".
+fn at(time: Str) -> Text { "2027-01-05T{time}Z" }
+
+// Adds a picture whose image is its camera and time, such as "a 10:25:00". With no `taxon`, it's a
+// waiting one.
+fn add_taken(admin: TestClient, time: Str, taxon: Str?, camera: Str = "a") -> Text {
+  picture = json.object()
+    .put("image", "{camera} {time}")
+    .put("camera", camera)
+    .put("taken_at", at(time))
+    .put("identified_as", taxon)
+  admin.post("/pictures", `{"pictures":[` + picture.finish() + "]}").text_at("ids.0")
+}
+
+// Each sighting on every page, as in "a roe 10:00:00-11:00:00 3".
+fn sightings_for(expert: TestClient, query: Str = "") -> List<Text> {
+  var lines = List<Text>(), from = ""
+  loop {
+    page = json.parse(expert.get("/sightings?{query}&from={from}").body)
+    for item in page.at("items").items() {
+      times = ["start", "end"].map(field => Text(item.at(field).text()[11..19])).join("-")
+      size = item.at("pictures").items().count()
+      lines.push("{item.at("camera").text()} {item.at("taxon").text()} {times} {size}")
+    }
+
+    from = page.at("next").opt_text() else return lines
+  }
+}
+
+test "a camera's pictures are one sighting until there's more than the gap between two"
+    with scenarios {
+  with_four_species(admin => {
+    ids = ["11:30:01", "11:00:00", "10:30:00", "10:00:00"].map(
+      time => add_taken(admin, time, "roe")
+    )
+    two: List<Text> = ["a roe 10:00:00-11:00:00 3", "a roe 11:30:01-11:30:01 1"]
+    expect sightings_for(admin) == two
+    expect admin.get("/sightings").json_at("items.0.pictures") == json.encode(ids[1..].reversed())
+    expect sightings_for(admin, "gap_minutes=31") == ["a roe 10:00:00-11:30:01 4"]
+
+    _ = add_taken(admin, "10:10:00", "roe", camera: "b")
+    expect sightings_for(admin) == two + ["b roe 10:10:00-10:10:00 1"]
+    expect sightings_for(admin, "camera=a") == two
+
+    kill()
+    start([])
+    expect sightings_for(admin, "limit=1") == two + ["b roe 10:10:00-10:10:00 1"]
+  })
+}
+
+test "deer among roes make one roe sighting, which the options never cut short" with scenarios {
+  with_four_species(admin => {
+    shown = [
+      ("10:00", "deer"),
+      ("10:20", "roe"),
+      ("10:25", "fox"),
+      ("10:45", "deer"),
+      ("11:10", "roe"),
+    ]
+    for (time, taxon) in shown { _ = add_taken(admin, "{time}:00", taxon) }
+    (roe, fox) = ("a roe 10:00:00-11:10:00 4", "a fox 10:25:00-10:25:00 1")
+    expect sightings_for(admin) == [roe, fox]
+    expect sightings_for(admin, "taxon=deer") == [roe]
+    expect sightings_for(admin, "since={at("10:25:00")}") == [fox]
+    expect sightings_for(admin, "until={at("10:25:00")}") == [roe]
+    expect sightings_for(admin, "since=2027-01-05T11:25:00%2B01:00") == [fox]
+  })
+}
+
+test "a deer joins the latest sighting that it fits" with scenarios {
+  with_four_species(admin => {
+    shown = [("10:00", "roe"), ("10:05", "sika"), ("10:10", "deer"), ("10:35", "roe")]
+    for (time, taxon) in shown { _ = add_taken(admin, "{time}:00", taxon) }
+    expect sightings_for(admin, each("", "limit=1"))
+      == ["a roe 10:00:00-10:00:00 1", "a sika 10:05:00-10:10:00 2", "a roe 10:35:00-10:35:00 1"]
+    expect admin.get("/sightings?limit=1").int_at("items.size") == 1
+    expect admin.get("/sightings?limit=3").json_at("next") == "null"
+  })
+}
+
+test "a picture counts once closing has settled it, and no sooner" with scenarios {
+  with_four_species(admin => {
+    for time in ["10:00:00", "10:50:00"] { _ = add_taken(admin, time, "fox") }
+    _ = add_taken(admin, "10:25:00", none)
+    apart: List<Text> = ["a fox 10:00:00-10:00:00 1", "a fox 10:50:00-10:50:00 1"]
+    expect sightings_for(admin) == apart
+
+    _ = open_round(admin, `{"known":2}`)
+    for volunteer in enroll_all(admin, ["ann", "bo", "cy"]) { _ = label_all(volunteer, _ => "fox") }
+    expect sightings_for(admin) == apart
+
+    _ = close_round(admin, 1)
+    expect sightings_for(admin) == ["a fox 10:00:00-10:50:00 3"]
+  })
+}
+
+test "a settled picture doesn't count while it's in the experts' queue" with scenarios {
+  with_four_species(admin => {
+    (id, known) = (add_taken(admin, "10:00:00", none), add_taken(admin, "12:00:00", "roe"))
+    _ = open_round(admin)
+    for index, volunteer in enroll_all(admin, ["ann", "bo", "cy", "di", "ed"]) {
+      _ = label_all(volunteer, image => {
+        if image == "a 10:00:00" { "fox" } else if index == 0 { "wildcat" } else { "roe" }
+      })
+    }
+
+    _ = close_round(admin, 1)
+    expect result_of(admin, id) == "settled fox"
+    expect admin.get("/referrals").text_at("items.0.id") == known
+    (fox, roe) = ("a fox 10:00:00-10:00:00 1", "a roe 12:00:00-12:00:00 1")
+    expect sightings_for(admin) == [fox, roe]
+
+    expect admin.put("/taxa/fox/rare", `{"is_rare":true}`).status() == 204
+    expect sightings_for(admin) == [roe]
+
+    expect identify(admin, id, "fox").status() == 200
+    expect sightings_for(admin) == [fox, roe]
+  })
+}
+
+test "a picture with no camera or no time is in no sighting" with scenarios {
+  with_four_species(admin => {
+    pictures = [
+      `{"image":"1","taken_at":"2027-01-05T10:00:00Z","identified_as":"fox"}`,
+      `{"image":"2","camera":"","taken_at":"2027-01-05T10:00:00Z","identified_as":"fox"}`,
+      `{"image":"3","camera":"a"}`,
+    ]
+
+    expect admin.post("/pictures", `{"pictures":[` + pictures.join(",") + "]}").status() == 201
+    for query in ["", "camera=a", "camera="] {
+      expect admin.get("/sightings?{query}").body == `{"items":[],"next":null}`
+    }
+  })
+}
+
+test "sightings are for experts, and a bad option is refused" with scenarios {
+  with_four_species(admin => {
+    _ = add_taken(admin, "10:00:00", "fox")
+    (eve, ann) = (enroll(admin, "eve", "expert").client, enroll(admin, "ann").client)
+    path = "/sightings"
+    expect ann.get(path).status() == 403
+    bad: List<Text> = [
+      "gap_minutes=0",
+      "gap_minutes=1441",
+      "gap_minutes=",
+      "taxon=unicorn",
+      "taxon=",
+      "since=",
+      "since=yesterday",
+      "until=2027-01-05",
+      "since={at("10:00:01")}&until={at("10:00:00")}",
+    ]
+
+    expect bad.filter(query => eve.get("{path}?{query}").status() != 400) == []
+    empty: List<Text> = [
+      "camera=nowhere",
+      "camera=A",
+      "camera=",
+      "camera={"a".repeat(20_000)}",
+      "since={at("10:00:00")}&until={at("10:00:00")}",
+    ]
+
+    for query in empty { expect eve.get("{path}?{query}").int_at("items.size") == 0 }
+    for query in [
+      "gap_minutes=1",
+      "gap_minutes=1440",
+      "from=nonsense",
+      "from={"a".repeat(20_000)}",
+    ] {
+      expect eve.get("{path}?{query}").int_at("items.size") == 1
+    }
+  })
+}
+
 // ## Failures
 
 test "whatever fails, an acknowledged answer is kept, and counted once" with scenarios {

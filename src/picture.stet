@@ -57,6 +57,15 @@ pub fn Picture.settled_as(self) -> Text? {
   if @stage is :settled(settlement) { settlement.taxon } else { none }
 }
 
+// A picture's camera, time and image, which is the order that sightings take pictures in.
+pub type Position = (Text, Moment, Text)
+
+// None if it's unplaced, and so can't be in a sighting.
+pub fn Picture.position(self) -> Position? {
+  camera = try @camera
+  if camera.is_empty() { none } else { (camera, try @taken_at, @image) }
+}
+
 pub fn Picture.status(self) -> Status {
   match @stage {
     :waiting => :waiting
@@ -72,6 +81,7 @@ pub data PictureIndexes {
   unreviewed: store.Index<Text>,
   settled_as: store.Index<Text>,
   known: store.Index<(Int, [u8; 32])>,  // the order in which known pictures are mixed in
+  placed: store.Index<Position>,
 }
 
 pub PictureIndexes is store.Indexes<Text, Picture> {
@@ -97,5 +107,6 @@ pub PictureIndexes is store.Indexes<Text, Picture> {
     // The least used come first. The hash breaks ties, or pictures that were added a species at a
     // time would be mixed in a species at a time.
     if picture.known_species() is not none { @known.add((picture.rounds, sha256.sha256(id))) }
+    if picture.position() is some(position) { @placed.add(position) }
   }
 }

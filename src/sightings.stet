@@ -1,0 +1,138 @@
+// The routes that report sightings. None is saved: each request works them out from the pictures'
+// results and the rare list as they are then.
+import error
+import json { Json }
+import server/http { Request }
+import server/verbs { Verbs }
+import ./access { Expert }
+import ./experts
+import ./paging { Page, Wanted }
+import ./picture { Picture }
+import ./sighting { Frame, Sighting }
+import ./state { database, State }
+import ./taxonomy { Lineages, TaxonId }
+
+pub fn add_routes(edit router: http.Router<Text>) { router.read("GET /sightings", list) }
+
+type GapMinutes = Int where 1 <= it <= 1_440
+
+// Apart from `gap_minutes`, these only choose among whole sightings.
+data Options {
+  gap_minutes: GapMinutes = 30,
+  camera: Text? = none,
+  taxon: TaxonId? = none,
+  since: Moment? = none,
+  until: Moment? = none,
+}
+
+// Otherwise `since=` would be taken as left out, and give a reader the figures for all time.
+Options is http.Query { null_is_none = false }
+
+fn Options.covers(self, time: Moment) -> Bool {
+  (@since is not some(since) or since <= time) and (@until is not some(until) or time < until)
+}
+
+// What a request needs for each of its cameras.
+type Survey { options: Options, lineages: Lineages, rare_species: Set<Text>, rare_taxa: Set<Text> }
+
+fn Survey.new(state: State, options: Options) -> Survey {
+  if options.taxon is some(taxon) {
+    _ = error.check_field("taxon", state.taxa.get(taxon), "isn't on the list")
+  }
+
+  if options.since is some(since) and options.until is some(until) and since > until {
+    fail error.with_field(error.bad_request("is after `until`"), "since")
+  }
+
+  taxa = state.all_taxa()
+  Survey {
+    options,
+    lineages: Lineages.new(taxa),
+    rare_species: state.rare_species(),
+    rare_taxa: taxonomy.rare_taxa(taxa),
+  }
+}
+
+// The chosen cameras, in order.
+fn Survey.cameras(self, state: State) -> List<Text> {
+  if @options.camera is some(camera) { return [camera] }
+  var cameras = List<Text>(), last = ""
+  while state.pictures.all_by(it => it.placed).after(last).first() is some(row) {
+    last = row.walk_key().0
+    cameras.push(last)
+  }
+
+  cameras
+}
+
+// None if the picture doesn't count yet.
+fn Survey.counted_as(self, picture: Picture) -> Text? {
+  if picture.stage is :identified(found) { return found.taxon }
+  if experts.is_queued(picture, @rare_species, @rare_taxa) { none } else { picture.settled_as() }
+}
+
+// A camera's counted pictures, in order of time and then of image.
+fn Survey.frames(self, state: State, camera: Text) -> List<Frame> {
+  var frames = List<Frame>()
+  for row in state.pictures.all_by(it => it.placed).under(camera) {
+    picture = row.value()
+    taken_at = picture.taken_at else panic("only a placed picture is in the index")
+    if @counted_as(picture) is some(taxon) { frames.push(Frame { id: row.key(), taken_at, taxon }) }
+  }
+
+  frames
+}
+
+// The chosen sightings among one camera's frames.
+fn Survey.sightings(self, frames: [Frame]) -> List<Sighting> {
+  var sightings = sighting.group(frames, @lineages, 1m * @options.gap_minutes)
+  sightings.retain(each => {
+    @options.covers(each.start)
+      and (@options.taxon is not some(taxon) or @lineages.holders(each.taxon).has(taxon))
+  })
+
+  sightings
+}
+
+data SightingJson is Json {
+  camera: Text,
+  taxon: Text,
+  start: Moment,
+  end: Moment,
+  pictures: List<Text>,
+}
+
+fn list(_: Expert, request: Request, options: Options, wanted: Wanted) -> Page<SightingJson> {
+  database.read(request, state => page_of(state, options, wanted))
+}
+
+// A page's `next` is the id of its last sighting's first picture. That picture keeps its place in
+// the order, even if it stops counting or joins another sighting.
+fn page_of(state: State, options: Options, wanted: Wanted) -> Page<SightingJson> {
+  survey = Survey.new(state, options)
+  after = state.pictures.get(wanted.from)?.position()
+  var items = List<SightingJson>()
+  for camera in survey.cameras(state) {
+    if after is some(cursor) and camera < cursor.0 { continue }
+    frames = survey.frames(state, camera)
+    sightings = survey.sightings(frames)
+    listed = sightings.partition_point(each => {
+      after is some(cursor)
+        and state.picture(frames[each.frames[0]].id).position() is some(first)
+        and first <= cursor
+    })
+
+    for each in sightings[listed..] {
+      if items.size == wanted.limit {
+        next = copy items[items.size - 1].pictures[0]
+        return Page { items, next }
+      }
+
+      Sighting { taxon, start, end, .. } = each
+      pictures = each.frames.map(at => frames[at].id)
+      items.push(SightingJson { camera, taxon, start, end, pictures })
+    }
+  }
+
+  Page { items, next: none }
+}
