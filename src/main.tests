@@ -574,7 +574,7 @@ fn add_taken(admin: TestClient, time: Str, taxon: Str?, camera: Str = "a") -> Te
   admin.post("/pictures", `{"pictures":[` + picture.finish() + "]}").text_at("ids.0")
 }
 
-// Each sighting on every page, as in "a roe 10:00:00-11:00:00 3".
+// Each sighting on every page, as in "a roe 10:00:00-11:00:00 3", with a "?" if it's doubtful.
 fn sightings_for(expert: TestClient, query: Str = "") -> List<Text> {
   var lines = List<Text>(), from = ""
   loop {
@@ -582,7 +582,8 @@ fn sightings_for(expert: TestClient, query: Str = "") -> List<Text> {
     for item in page.at("items").items() {
       times = ["start", "end"].map(field => Text(item.at(field).text()[11..19])).join("-")
       size = item.at("pictures").items().count()
-      lines.push("{item.at("camera").text()} {item.at("taxon").text()} {times} {size}")
+      doubt = if item.at("is_doubtful").bool() { "?" } else { "" }
+      lines.push("{item.at("camera").text()} {item.at("taxon").text()} {times} {size}{doubt}")
     }
 
     from = page.at("next").opt_text() else return lines
@@ -637,6 +638,30 @@ test "a deer joins the latest sighting that it fits" with scenarios {
       == ["a roe 10:00:00-10:00:00 1", "a sika 10:05:00-10:10:00 2", "a roe 10:35:00-10:35:00 1"]
     expect admin.get("/sightings?limit=1").int_at("items.size") == 1
     expect admin.get("/sightings?limit=3").json_at("next") == "null"
+  })
+}
+
+test "a lone sika in a burst of roes is doubtful until an expert has looked" with scenarios {
+  with_four_species(admin => {
+    _ = add_picture(admin, "known.jpg", "fox")
+    shown = Map.of_pairs([("0", "roe"), ("1", "sika"), ("2", "fox"), ("3", "roe")])
+    ids = shown.keys().map(second => add_taken(admin, "10:00:0{second}", none))
+    _ = open_round(admin)
+    for volunteer in enroll_all(admin, ["ann", "bo", "cy", "di", "ed"]) {
+      _ = label_all(volunteer, image => shown.get(image.last_bytes(1)) else "fox")
+    }
+
+    _ = close_round(admin, 1)
+    roe = "a roe 10:00:00-10:00:03"
+    (sika, fox) = ("a sika 10:00:01-10:00:01 1", "a fox 10:00:02-10:00:02 1")
+    expect sightings_for(admin) == ["{roe} 2", "{sika}?", fox]
+    expect sightings_for(admin, "taxon=sika&is_doubtful=true") == ["{sika}?"]
+    expect sightings_for(admin, "is_doubtful=false") == ["{roe} 2", fox]
+
+    expect identify(admin, ids[1], "roe").status() == 200
+    expect sightings_for(admin) == ["{roe} 3", fox]
+    expect identify(admin, ids[1], "sika").status() == 200
+    expect sightings_for(admin) == ["{roe} 2", sika, fox]
   })
 }
 
@@ -708,6 +733,11 @@ test "sightings are for experts, and a bad option is refused" with scenarios {
       "taxon=unicorn",
       "taxon=",
       "since=",
+      "is_doubtful=maybe",
+      "is_doubtful=",
+      "is_doubtful=1",
+      "is_doubtful=on",
+      "is_doubtful=True",
       "since=yesterday",
       "until=2027-01-05",
       "since={at("10:00:01")}&until={at("10:00:00")}",

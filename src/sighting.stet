@@ -3,10 +3,16 @@
 import ./taxonomy { Lineages }
 
 // A picture that counts, and what it shows.
-pub data Frame { id: Text, taken_at: Moment, taxon: Text }
+pub data Frame { id: Text, taken_at: Moment, taxon: Text, is_identified: Bool }
 
 // `frames` has its frames' positions among the camera's, in order.
-pub data Sighting { taxon: Text, start: Moment, end: Moment, frames: List<Size> }
+pub data Sighting {
+  taxon: Text,
+  start: Moment,
+  end: Moment,
+  frames: List<Size>,
+  is_doubtful: Bool = false,
+}
 
 // The sightings come in the order of their first frames.
 pub fn group(frames: [Frame], lineages: Lineages, gap: Duration) -> List<Sighting> {
@@ -49,4 +55,27 @@ fn fitting(
   }
 
   none
+}
+
+const burst = 60s
+
+// A lone frame that no expert has seen, in a burst with a related animal, may just be misjudged.
+pub fn mark_doubtful(edit sightings: List<Sighting>, frames: [Frame], lineages: Lineages) {
+  var is_in_burst = List.filled(frames.size, false)
+  var previous = Map<Text, Size>()  // the last frame so far in each top-level group
+  for at, frame in frames {
+    holders = lineages.holders(frame.taxon)
+    top = holders[holders.size - 1]
+    if previous.get(top) is some(before) and frame.taken_at - frames[before].taken_at <= burst {
+      is_in_burst[before] = true
+      is_in_burst[at] = true
+    }
+
+    previous[top] = at
+  }
+
+  for edit sighting in sightings {
+    sighting.is_doubtful =
+      sighting.frames is [only] and not frames[only].is_identified and is_in_burst[only]
+  }
 }

@@ -1,11 +1,13 @@
 import ./samples { sample_taxa }
 
-// Reads frames such as "roe@0 deer@20", where each number is a minute.
-fn frames_of(script: Str) -> List<Frame> {
+// Reads frames such as "roe@0 deer@20!", where each number counts `unit`s, and "!" marks one that
+// an expert identified.
+fn frames_of(script: Str, unit: Duration = 1m) -> List<Frame> {
   script.words().map(word => {
-    (taxon, minute) = word.cut('@')
-    minutes = minute?.to_int() else panic("each frame has a minute")
-    Frame { id: word, taken_at: Moment.epoch() + 1m * minutes, taxon }
+    (taxon, time) = word.trim_suffix("!").cut('@')
+    units = time?.to_int() else panic("each frame has a time")
+    taken_at = Moment.epoch() + unit * units
+    Frame { id: word, taken_at, taxon, is_identified: word.ends_with("!") }
   })
 }
 
@@ -27,4 +29,25 @@ test grouped {
   "roe@0 boar@1 deer@2 hoofed@3"        => "roe [0, 2, 3], boar [1]"
   "roe@0 hoofed@31 roe@32 birds@33"     => "roe [0], roe [1, 2], birds [3]"
   "hoofed@0 boar@31 deer@32 hoofed@100" => "hoofed [0], boar [1], deer [2], hoofed [3]"
+}
+
+// The doubtful sightings' taxa. The times are in milliseconds.
+fn doubted(script: Str) -> Text {
+  (frames, lineages) = (frames_of(script, 1ms), Lineages.new(sample_taxa()))
+  var sightings = group(frames, lineages, 30m)
+  mark_doubtful(edit sightings, frames, lineages)
+  sightings.filter(sighting => sighting.is_doubtful).map(sighting => sighting.taxon).join(" ")
+}
+
+test doubted {
+  "roe@0"                        => ""
+  "roe@0 sika@60000"             => "roe sika"
+  "roe@0 sika@60001"             => ""
+  "roe@0! sika@0"                => "sika"
+  "roe@0 fox@1 badger@2"         => ""
+  "roe@0 fox@1 boar@2"           => "roe boar"
+  "deer@0 boar@1"                => "deer boar"
+  "roe@0 sika@1 sika@2"          => "roe"
+  "roe@0 sika@1 hoofed@2"        => "roe"
+  "sika@0 roe@60000 sika@600000" => "roe"
 }

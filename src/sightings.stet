@@ -16,6 +16,9 @@ pub fn add_routes(edit router: http.Router<Text>) { router.read("GET /sightings"
 
 type GapMinutes = Int where 1 <= it <= 1_440
 
+// A query's Bool would also take words such as "on" and "1".
+type TrueOrFalse = Text where it == "true" or it == "false", "must be true or false"
+
 // Apart from `gap_minutes`, these only choose among whole sightings.
 data Options {
   gap_minutes: GapMinutes = 30,
@@ -23,6 +26,7 @@ data Options {
   taxon: TaxonId? = none,
   since: Moment? = none,
   until: Moment? = none,
+  is_doubtful: TrueOrFalse? = none,
 }
 
 // Otherwise `since=` would be taken as left out, and give a reader the figures for all time.
@@ -77,7 +81,10 @@ fn Survey.frames(self, state: State, camera: Text) -> List<Frame> {
   for row in state.pictures.all_by(it => it.placed).under(camera) {
     picture = row.value()
     taken_at = picture.taken_at else panic("only a placed picture is in the index")
-    if @counted_as(picture) is some(taxon) { frames.push(Frame { id: row.key(), taken_at, taxon }) }
+    if @counted_as(picture) is some(taxon) {
+      is_identified = picture.stage is :identified(_)
+      frames.push(Frame { id: row.key(), taken_at, taxon, is_identified })
+    }
   }
 
   frames
@@ -86,9 +93,11 @@ fn Survey.frames(self, state: State, camera: Text) -> List<Frame> {
 // The chosen sightings among one camera's frames.
 fn Survey.sightings(self, frames: [Frame]) -> List<Sighting> {
   var sightings = sighting.group(frames, @lineages, 1m * @options.gap_minutes)
+  sighting.mark_doubtful(edit sightings, frames, @lineages)
   sightings.retain(each => {
     @options.covers(each.start)
       and (@options.taxon is not some(taxon) or @lineages.holders(each.taxon).has(taxon))
+      and (@options.is_doubtful is not some(word) or each.is_doubtful == (word == "true"))
   })
 
   sightings
@@ -100,6 +109,7 @@ data SightingJson is Json {
   start: Moment,
   end: Moment,
   pictures: List<Text>,
+  is_doubtful: Bool,
 }
 
 fn list(_: Expert, request: Request, options: Options, wanted: Wanted) -> Page<SightingJson> {
@@ -128,9 +138,9 @@ fn page_of(state: State, options: Options, wanted: Wanted) -> Page<SightingJson>
         return Page { items, next }
       }
 
-      Sighting { taxon, start, end, .. } = each
+      Sighting { taxon, start, end, is_doubtful, .. } = each
       pictures = each.frames.map(at => frames[at].id)
-      items.push(SightingJson { camera, taxon, start, end, pictures })
+      items.push(SightingJson { camera, taxon, start, end, pictures, is_doubtful })
     }
   }
 
