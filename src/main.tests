@@ -590,6 +590,10 @@ fn sightings_for(expert: TestClient, query: Str = "") -> List<Text> {
   }
 }
 
+fn pending_for(expert: TestClient, query: Str = "") -> Int {
+  expert.get("/sightings/totals?{query}").int_at("pending")
+}
+
 test "a camera's pictures are one sighting until there's more than the gap between two"
     with scenarios {
   with_four_species(admin => {
@@ -638,6 +642,10 @@ test "a deer joins the latest sighting that it fits" with scenarios {
       == ["a roe 10:00:00-10:00:00 1", "a sika 10:05:00-10:10:00 2", "a roe 10:35:00-10:35:00 1"]
     expect admin.get("/sightings?limit=1").int_at("items.size") == 1
     expect admin.get("/sightings?limit=3").json_at("next") == "null"
+
+    roe = `{"camera":"a","taxon":"roe","sightings":2,"pictures":2,"doubtful":0}`
+    sika = `{"camera":"a","taxon":"sika","sightings":1,"pictures":2,"doubtful":0}`
+    expect admin.get("/sightings/totals?limit=1").json_at("items") == "[{roe},{sika}]"
   })
 }
 
@@ -657,6 +665,8 @@ test "a lone sika in a burst of roes is doubtful until an expert has looked" wit
     expect sightings_for(admin) == ["{roe} 2", "{sika}?", fox]
     expect sightings_for(admin, "taxon=sika&is_doubtful=true") == ["{sika}?"]
     expect sightings_for(admin, "is_doubtful=false") == ["{roe} 2", fox]
+    expect admin.get("/sightings/totals?taxon=sika&is_doubtful=true").json_at("items")
+      == `[{"camera":"a","taxon":"sika","sightings":1,"pictures":1,"doubtful":1}]`
 
     expect identify(admin, ids[1], "roe").status() == 200
     expect sightings_for(admin) == ["{roe} 3", fox]
@@ -670,14 +680,17 @@ test "a picture counts once closing has settled it, and no sooner" with scenario
     for time in ["10:00:00", "10:50:00"] { _ = add_taken(admin, time, "fox") }
     _ = add_taken(admin, "10:25:00", none)
     apart: List<Text> = ["a fox 10:00:00-10:00:00 1", "a fox 10:50:00-10:50:00 1"]
+    queries = ["", "camera=b", "until={at("10:25:00")}", "since={at("10:25:00")}", "taxon=roe"]
     expect sightings_for(admin) == apart
+    expect queries.map(query => pending_for(admin, query)) == [1, 0, 0, 1, 1]
 
     _ = open_round(admin, `{"known":2}`)
     for volunteer in enroll_all(admin, ["ann", "bo", "cy"]) { _ = label_all(volunteer, _ => "fox") }
     expect sightings_for(admin) == apart
+    expect queries.map(query => pending_for(admin, query)) == [1, 0, 0, 1, 1]
 
     _ = close_round(admin, 1)
-    expect sightings_for(admin) == ["a fox 10:00:00-10:50:00 3"]
+    expect sightings_for(admin) == ["a fox 10:00:00-10:50:00 3"] and pending_for(admin) == 0
   })
 }
 
@@ -698,10 +711,10 @@ test "a settled picture doesn't count while it's in the experts' queue" with sce
     expect sightings_for(admin) == [fox, roe]
 
     expect admin.put("/taxa/fox/rare", `{"is_rare":true}`).status() == 204
-    expect sightings_for(admin) == [roe]
+    expect sightings_for(admin) == [roe] and pending_for(admin) == 1
 
     expect identify(admin, id, "fox").status() == 200
-    expect sightings_for(admin) == [fox, roe]
+    expect sightings_for(admin) == [fox, roe] and pending_for(admin) == 0
   })
 }
 
@@ -716,6 +729,7 @@ test "a picture with no camera or no time is in no sighting" with scenarios {
     expect admin.post("/pictures", `{"pictures":[` + pictures.join(",") + "]}").status() == 201
     for query in ["", "camera=a", "camera="] {
       expect admin.get("/sightings?{query}").body == `{"items":[],"next":null}`
+      expect admin.get("/sightings/totals?{query}").body == `{"items":[],"pending":0,"unplaced":3}`
     }
   })
 }
@@ -724,7 +738,7 @@ test "sightings are for experts, and a bad option is refused" with scenarios {
   with_four_species(admin => {
     _ = add_taken(admin, "10:00:00", "fox")
     (eve, ann) = (enroll(admin, "eve", "expert").client, enroll(admin, "ann").client)
-    path = "/sightings"
+    path = each("/sightings", "/sightings/totals")
     expect ann.get(path).status() == 403
     bad: List<Text> = [
       "gap_minutes=0",

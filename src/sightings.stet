@@ -12,7 +12,10 @@ import ./sighting { Frame, Sighting }
 import ./state { database, State }
 import ./taxonomy { Lineages, TaxonId }
 
-pub fn add_routes(edit router: http.Router<Text>) { router.read("GET /sightings", list) }
+pub fn add_routes(edit router: http.Router<Text>) {
+  router.read("GET /sightings", list)
+  router.read("GET /sightings/totals", show_totals)
+}
 
 type GapMinutes = Int where 1 <= it <= 1_440
 
@@ -75,19 +78,23 @@ fn Survey.counted_as(self, picture: Picture) -> Text? {
   if experts.is_queued(picture, @rare_species, @rare_taxa) { none } else { picture.settled_as() }
 }
 
-// A camera's counted pictures, in order of time and then of image.
-fn Survey.frames(self, state: State, camera: Text) -> List<Frame> {
-  var frames = List<Frame>()
+// A camera's pictures: those that count, in order of time and then of image, and the others' times.
+data Footage { frames: List<Frame> = [], pending: List<Moment> = [] }
+
+fn Survey.footage(self, state: State, camera: Text) -> Footage {
+  var footage = Footage {}
   for row in state.pictures.all_by(it => it.placed).under(camera) {
     picture = row.value()
     taken_at = picture.taken_at else panic("only a placed picture is in the index")
     if @counted_as(picture) is some(taxon) {
       is_identified = picture.stage is :identified(_)
-      frames.push(Frame { id: row.key(), taken_at, taxon, is_identified })
+      footage.frames.push(Frame { id: row.key(), taken_at, taxon, is_identified })
+    } else {
+      footage.pending.push(taken_at)
     }
   }
 
-  frames
+  footage
 }
 
 // The chosen sightings among one camera's frames.
@@ -124,7 +131,7 @@ fn page_of(state: State, options: Options, wanted: Wanted) -> Page<SightingJson>
   var items = List<SightingJson>()
   for camera in survey.cameras(state) {
     if after is some(cursor) and camera < cursor.0 { continue }
-    frames = survey.frames(state, camera)
+    frames = survey.footage(state, camera).frames
     sightings = survey.sightings(frames)
     listed = sightings.partition_point(each => {
       after is some(cursor)
@@ -145,4 +152,33 @@ fn page_of(state: State, options: Options, wanted: Wanted) -> Page<SightingJson>
   }
 
   Page { items, next: none }
+}
+
+data Total { camera: Text, taxon: Text, sightings: Int = 0, pictures: Int = 0, doubtful: Int = 0 }
+data TotalsJson is Json { items: List<Total>, pending: Int, unplaced: Int }
+
+fn show_totals(_: Expert, request: Request, options: Options) -> TotalsJson {
+  database.read(request, state => totals_of(state, options))
+}
+
+fn totals_of(state: State, options: Options) -> TotalsJson {
+  survey = Survey.new(state, options)
+  var items = List<Total>(), pending = 0
+  for camera in survey.cameras(state) {
+    footage = survey.footage(state, camera)
+    pending += footage.pending.count(time => options.covers(time))
+
+    var by_taxon = Map<Text, Total>()
+    for each in survey.sightings(footage.frames) {
+      edit total = by_taxon.get_or_insert_by(each.taxon, () => Total { camera, taxon: each.taxon })
+      total.sightings += 1
+      total.pictures += each.frames.size
+      if each.is_doubtful { total.doubtful += 1 }
+    }
+
+    items.append(by_taxon.values().sorted_by(total => total.taxon[..]))
+  }
+
+  unplaced = state.pictures.size() - state.pictures.all_by(it => it.placed).count()
+  TotalsJson { items, pending, unplaced }
 }
