@@ -13,8 +13,11 @@ import ./state { database, State }
 import ./taxonomy { Lineages, TaxonId }
 
 pub fn add_routes(edit router: http.Router<Text>) {
-  router.read("GET /sightings", list)
-  router.read("GET /sightings/totals", show_totals)
+  // These may read every picture, which can take longer than a request usually gets.
+  router.with(http.Options { slow: :cut }, group => {
+    group.read("GET /sightings", list)
+    group.read("GET /sightings/totals", show_totals)
+  })
 }
 
 type GapMinutes = Int where 1 <= it <= 1_440
@@ -84,10 +87,13 @@ data Footage { frames: List<Frame> = [], pending: List<Moment> = [] }
 fn Survey.footage(self, state: State, camera: Text) -> Footage {
   var footage = Footage {}
   for row in state.pictures.all_by(it => it.placed).under(camera) {
-    picture = row.value()
-    taken_at = picture.taken_at else panic("only a placed picture is in the index")
-    if @counted_as(picture) is some(taxon) {
-      is_identified = picture.stage is :identified(_)
+    // Copying the whole picture would take longer than grouping it.
+    (taken_at, counted_as, is_identified) = row.read(picture => {
+      time = picture.taken_at else panic("only a placed picture is in the index")
+      (time, @counted_as(picture), picture.stage is :identified(_))
+    })
+
+    if counted_as is some(taxon) {
       footage.frames.push(Frame { id: row.key(), taken_at, taxon, is_identified })
     } else {
       footage.pending.push(taken_at)

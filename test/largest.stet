@@ -7,14 +7,13 @@ import json { Json }
 import settings
 import tasks
 import web
+import ./built { Member, enter, start }
 
 const groups = 9  // each inside the last, and all of the species are in the innermost
 const species = 991
 const pictures_of_each_kind = 10_000
 const volunteers = 10
 
-data Login is Json { name: Text, password: Text }
-data Joined is Json { id: Text, token: Text }
 data Taxon is Json { id: Text, name: Text, kind: Text, parent: Text? }
 data Picture is Json { image: Text, camera: Text, identified_as: Text? }
 data Batch is Json { pictures: List<Picture> }
@@ -23,36 +22,6 @@ data Answer is Json { round: Int, slot: Int, species: Text }
 data Totals { settled: Int, returned: Int, referred: Int }
 data Round is Json { status: Text, size: Int, answers: Int, totals: Totals }
 data Record is Json { marked: Int, right: Int }
-
-const password = "a long password"
-
-// Starts the server, and waits until it says that it's ready.
-fn start() -> exec.Child {
-  program = settings.program("PROGRAM") else panic("PROGRAM isn't set")
-  options = exec.Start {
-    output: :pipe,
-    overrides: exec.any_environment(),
-    settings: [
-      exec.EnvVar { name: "ADMIN_NAME", value: "admin" },
-      exec.EnvVar { name: "ADMIN_PASSWORD", value: password },
-    ],
-  }
-
-  :started(server) = exec.start(program, options) else panic("the server didn't start")
-  if Exec.stream(server, :output)?.next() is none { panic("the server didn't start") }
-  server
-}
-
-data Member { id: Text, api: web.Client }
-
-// `path` is /join or /login.
-fn enter(path: Url, name: Str) -> Member {
-  url = settings.url("URL") else panic("URL isn't set")
-  var api = web.Client { site: web.site(url) }
-  joined = api.post_json<Joined>(path, json.encode(Login { name, password }))
-  api.auth = web.bearer_from_secret(copy joined.token, url)
-  Member { id: joined.id, api }
-}
 
 fn add_taxa(admin: web.Client) {
   for i in 0..groups + species {
