@@ -1,6 +1,8 @@
 // Groups one camera's pictures into sightings. A sighting is one visit by an animal, however many
 // pictures it took.
-import ./taxonomy { Lineages }
+part proofs/sighting
+
+import ./taxonomy { Lineages, Taxon, are_related, is_within }
 
 // A picture that counts, and what it shows.
 pub data Frame { id: Text, taken_at: Moment, taxon: Text, is_identified: Bool }
@@ -16,12 +18,33 @@ pub data Sighting {
 
 // The sightings come in the order of their first frames.
 pub fn group(frames: [Frame], lineages: Lineages, gap: Duration) -> List<Sighting> {
+  require gap >= 0s
   require every at in 1..frames.size { frames[at - 1].taken_at <= frames[at].taken_at }
+
+  // Every frame is in exactly one sighting.
+  claim every at in 0..frames.size { times_sighted(result, at) == 1 }
+  claim every sighting in result { is_one_visit(sighting, frames, lineages.taxa, gap) }
+  claim are_apart(result, lineages.taxa, gap)
 
   // For each taxon, `latest` has the sighting that was last added to, of it or of one inside it.
   var sightings = List<Sighting>(), latest = Map<Text, Size>()
   for at, frame in frames {
+    invariant every each: Int {
+      times_sighted(sightings, each) == if 0 <= each < at { 1 } else { 0 }
+    }
+
+    invariant every sighting in sightings { is_one_visit(sighting, frames, lineages.taxa, gap) }
+    invariant every sighting in sightings {
+      at > 0 and sighting.start <= sighting.end <= frames[at - 1].taken_at
+    }
+
+    invariant are_apart(sightings, lineages.taxa, gap)
+    invariant has_the_latest(latest, sightings, lineages.taxa)
+
+    spec earlier = sightings
+    spec latest_earlier = latest
     Frame { taken_at, taxon, .. } = frame
+    proof taxonomy.is_within_itself(lineages.taxa, taxon)
     joined = fitting(sightings, latest, frame, lineages, gap) else sightings.size
     if joined == sightings.size {
       sightings.push(Sighting { taxon, start: taken_at, end: taken_at, frames: [at] })
@@ -30,9 +53,22 @@ pub fn group(frames: [Frame], lineages: Lineages, gap: Duration) -> List<Sightin
       if lineages.holders(taxon).has(sighting.taxon) { sighting.taxon = taxon }
       sighting.end = taken_at
       sighting.frames.push(at)
+      proof taxonomy.is_within_itself(lineages.taxa, earlier[joined].taxon)
+      proof goes_on(earlier[joined], sightings[joined], frames, at, lineages.taxa, gap)
+      proof stay_apart(earlier, sightings, joined, lineages.taxa, gap)
     }
 
-    for holder in lineages.holders(sightings[joined].taxon) { latest[holder] = joined }
+    holders = lineages.holders(sightings[joined].taxon)
+    for done, holder in holders {
+      invariant every each: Text {
+        latest.get(each)
+          == if holders[..done].has(each) { some(joined) } else { latest_earlier.get(each) }
+      }
+
+      latest[holder] = joined
+    }
+
+    proof is_the_latest(latest_earlier, latest, earlier, sightings, joined, lineages.taxa)
   }
 
   sightings
@@ -48,6 +84,21 @@ fn fitting(
   lineages: Lineages,
   gap: Duration,
 ) -> Size? {
+  proved require gap >= 0s and are_apart(sightings, lineages.taxa, gap)
+  proved require has_the_latest(latest, sightings, lineages.taxa)
+  proved require every sighting in sightings { sighting.start <= sighting.end <= frame.taken_at }
+  claim match result {
+    some(at) => at < sightings.size and fits(frame, sightings[at], lineages.taxa, gap)
+    none => every sighting in sightings { not fits(frame, sighting, lineages.taxa, gap) }
+  }
+
+  proof taxonomy.is_within_itself(lineages.taxa, frame.taxon)
+  prove every sighting in sightings {
+    is_within(lineages.taxa, sighting.taxon, sighting.taxon)
+  } by {
+    taxonomy.is_within_itself(lineages.taxa, sighting.taxon)
+  }
+
   for holder in lineages.holders(frame.taxon) {
     at = latest.get(holder) else continue
     is_related = holder == frame.taxon or holder == sightings[at].taxon

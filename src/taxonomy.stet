@@ -44,6 +44,11 @@ pub spec fn is_within(taxa: Map<Text, Taxon>, id: Text, group: Text) -> Bool {
   any steps: Steps { steps.count >= 0 and above(taxa, id, steps.count) == group }
 }
 
+// They're the same, or one is inside the other.
+pub spec fn are_related(taxa: Map<Text, Taxon>, a: Text, b: Text) -> Bool {
+  is_within(taxa, a, b) or is_within(taxa, b, a)
+}
+
 // The taxon is in exactly this many groups.
 pub spec fn is_depth(taxa: Map<Text, Taxon>, id: Text, depth: Size) -> Bool {
   above(taxa, id, depth) is not none and above(taxa, id, depth + 1) is none
@@ -202,16 +207,23 @@ fn lineage(id: Text, taxa: Map<Text, Taxon>) -> List<Text> {
 }
 
 // Each taxon's lineage, worked out once, for code that asks about every picture.
-pub type Lineages { by_id: Map<Text, List<Text>> }
+pub type Lineages { pub readonly taxa: ProofOnly<Map<Text, Taxon>>, by_id: Map<Text, List<Text>> }
+  claim every id, holders in @by_id {
+    every group: Text { holders.has(group) == is_within(@taxa, id, group) }
+  }
 
 pub fn Lineages.new(taxa: Map<Text, Taxon>) -> Lineages {
+  claim identical(result.taxa, taxa)
+
   var by_id = Map<Text, List<Text>>()
   for id, _ in taxa { by_id[id] = lineage(id, taxa) }
-  Lineages { by_id }
+  Lineages { taxa: proof_only(taxa), by_id }
 }
 
 // A taxon, and then each group that it's in.
 pub fn Lineages.holders(self, id: Str) -> [Text] {
+  claim every group: Text { result.has(group) == is_within(@taxa, id, group) }
+
   @by_id.get(id) else panic("only a taxon on the list is ever saved")
 }
 

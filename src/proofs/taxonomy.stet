@@ -1,4 +1,4 @@
-// The lemmas behind the claims on `Tree.new`.
+// The lemmas behind the claims on `Tree.new`, and those that other modules use.
 part of taxonomy
 
 // `branch_of` says where each branch is.
@@ -45,7 +45,7 @@ proof fn steps_add_up(taxa: Map<Text, Taxon>, id: Text, group: Text, steps: Int,
   claim above(taxa, id, steps + more) == above(taxa, group, more)
 }
 
-proof fn within_is_transitive(taxa: Map<Text, Taxon>, id: Text, inner: Text, outer: Text) {
+pub proof fn within_is_transitive(taxa: Map<Text, Taxon>, id: Text, inner: Text, outer: Text) {
   require is_within(taxa, id, inner) and is_within(taxa, inner, outer)
   claim is_within(taxa, id, outer)
 
@@ -61,6 +61,51 @@ proof fn within_is_transitive(taxa: Map<Text, Taxon>, id: Text, inner: Text, out
   } by {
     steps_add_up(taxa, id, inner, steps.count, more.count)
   }
+}
+
+pub proof fn is_within_itself(taxa: Map<Text, Taxon>, id: Text) {
+  claim is_within(taxa, id, id)
+
+  spec no_steps = Steps { count: 0 }
+  prove above(taxa, id, no_steps.count) == id
+}
+
+// Two groups that hold the same taxon lie one inside the other.
+pub proof fn holders_are_related(taxa: Map<Text, Taxon>, id: Text, a: Text, b: Text) {
+  require is_within(taxa, id, a) and is_within(taxa, id, b)
+  claim are_related(taxa, a, b)
+
+  prove every to_a: Steps {
+    every to_b: Steps {
+      if to_a.count >= 0
+          and above(taxa, id, to_a.count) == a
+          and to_b.count >= 0
+          and above(taxa, id, to_b.count) == b {
+        are_related(taxa, a, b)
+      }
+    }
+  } by {
+    if to_a.count <= to_b.count {
+      further_is_outer(taxa, id, a, b, to_a.count, to_b.count)
+    } else {
+      further_is_outer(taxa, id, b, a, to_b.count, to_a.count)
+    }
+  }
+}
+
+proof fn further_is_outer(
+  taxa: Map<Text, Taxon>,
+  id: Text,
+  inner: Text,
+  outer: Text,
+  near: Int,
+  far: Int,
+) {
+  require 0 <= near <= far and above(taxa, id, near) == inner and above(taxa, id, far) == outer
+  claim is_within(taxa, inner, outer)
+
+  spec between = Steps { count: far - near }
+  steps_add_up(taxa, id, inner, near, between.count)
 }
 
 // These two say that a taxon inside another is the narrower, as a verdict measures that.
