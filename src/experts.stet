@@ -36,7 +36,7 @@ fn list_referrals(_: Expert, request: Request, wanted: Wanted) -> Page<PictureJs
 // Besides the pictures that a round referred, that's any with a report of a species that's rare
 // today, or that's settled as something rare. So a known picture can need one, and so can one that
 // was settled before the listing.
-spec fn needs_expert(state: State, taxa: Map<Text, Taxon>, id: Text) -> Bool {
+pub spec fn needs_expert(state: State, taxa: Map<Text, Taxon>, id: Text) -> Bool {
   state.pictures.row(id) is some(picture)
     and (picture.stage is :referred(_)
       or any species in picture.unreviewed { state.taxa.row(species)?.is_rare == true }
