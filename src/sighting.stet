@@ -38,8 +38,9 @@ pub fn group(frames: [Frame], lineages: Lineages, gap: Duration) -> List<Sightin
       at > 0 and sighting.start <= sighting.end <= frames[at - 1].taken_at
     }
 
+    // These two are why `fitting` misses nothing, though it only looks at the latest sightings.
     invariant are_apart(sightings, lineages.taxa, gap)
-    invariant has_the_latest(latest, sightings, lineages.taxa)
+      and has_the_latest(latest, sightings, lineages.taxa)
 
     spec earlier = sightings
     spec latest_earlier = latest
@@ -53,7 +54,6 @@ pub fn group(frames: [Frame], lineages: Lineages, gap: Duration) -> List<Sightin
       if lineages.holders(taxon).has(sighting.taxon) { sighting.taxon = taxon }
       sighting.end = taken_at
       sighting.frames.push(at)
-      proof taxonomy.is_within_itself(lineages.taxa, earlier[joined].taxon)
       proof goes_on(earlier[joined], sightings[joined], frames, at, lineages.taxa, gap)
       proof stay_apart(earlier, sightings, joined, lineages.taxa, gap)
     }

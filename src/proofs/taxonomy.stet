@@ -63,12 +63,7 @@ pub proof fn within_is_transitive(taxa: Map<Text, Taxon>, id: Text, inner: Text,
   }
 }
 
-pub proof fn is_within_itself(taxa: Map<Text, Taxon>, id: Text) {
-  claim is_within(taxa, id, id)
-
-  spec no_steps = Steps { count: 0 }
-  prove above(taxa, id, no_steps.count) == id
-}
+pub proof fn is_within_itself(taxa: Map<Text, Taxon>, id: Text) { claim is_within(taxa, id, id) }
 
 // Two groups that hold the same taxon lie one inside the other.
 pub proof fn holders_are_related(taxa: Map<Text, Taxon>, id: Text, a: Text, b: Text) {
