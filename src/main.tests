@@ -718,6 +718,25 @@ test "a settled picture doesn't count while it's in the experts' queue" with sce
   })
 }
 
+test "totals that are read while experts work count each picture once" with scenarios {
+  with_four_species(admin => {
+    ids = ["10:00:00", "10:10:00"].map(time => add_taken(admin, time, none))
+    simulate(only: [], () => {
+      _ = tasks.map_index(4, task => {
+        if task < 2 {
+          expect identify(admin, ids[task], "roe").status() == 200
+        } else {
+          totals = json.parse(admin.get("/sightings/totals").body)
+          counted = totals.at("items").items().map(item => item.at("pictures").int()).sum()
+          expect counted + totals.at("pending").int() == 2
+        }
+      })
+    })
+
+    expect sightings_for(admin) == ["a roe 10:00:00-10:10:00 2"]
+  })
+}
+
 test "a picture with no camera or no time is in no sighting" with scenarios {
   with_four_species(admin => {
     pictures = [
