@@ -3,8 +3,9 @@
 An HTTP service that combines volunteers' identifications of camera pictures. Volunteers label
 pictures in sealed rounds, with known pictures mixed in. When a round closes, each volunteer's
 answers are weighed by their record on the known ones, and each picture is settled as a species,
-settled as a broader group, returned for another round or sent to an expert. NOTES.md has the rules
-and the open questions.
+settled as a broader group, returned for another round or sent to an expert. The results are
+grouped into sightings, which count visits and not pictures. NOTES.md has the rules and the open
+questions.
 
 ## Running it
 
@@ -68,6 +69,8 @@ ones before it may, except that only volunteers label. Bodies are JSON, and an e
 | expert | `GET /members/:id/record` | How many known pictures a volunteer got right, and what they confuse |
 | expert | `GET /rounds`, `GET /rounds/:number` | Rounds (paged), with their `status` and `totals` |
 | expert | `GET /rounds/:number/pictures` | Each picture's outcome in that round (paged) |
+| expert | `GET /sightings` | Visits by animals (paged). See [Sightings](#sightings) |
+| expert | `GET /sightings/totals` | How many there were, for each camera and taxon |
 | coordinator | `POST /taxa` | Takes `{id, name, kind, parent?, is_rare?}`. `kind` is `species` or `group` |
 | coordinator | `PUT /taxa/:id/rare` | Takes `{is_rare}` |
 | coordinator | `POST /pictures` | Takes `{pictures: [{image, camera?, taken_at?, identified_as?}]}`, and returns their `ids` |
@@ -110,6 +113,60 @@ There may be 1,000 taxa in 10 levels, and 1,000 pictures and 2 MB in one request
 - With fewer active volunteers than `min_answers`, unsettled pictures come back in every round, and
   keep newer ones out. Recruit more volunteers, or lower `min_answers`.
 
+## Sightings
+
+A sighting is one visit by an animal, however many pictures it took. A picture with no `taken_at`,
+or with no `camera` or an empty one, is *unplaced*. Any other *counts* if it's identified, or if it's
+settled and isn't in the experts' queue. The rest are *pending*.
+
+Each camera's counted pictures are taken in order of `taken_at`, and then of `image`. A picture fits
+a sighting whose last picture is at most `gap_minutes` earlier, if their taxa are the same or one is
+inside the other. It joins the one of those whose last picture is latest, or else starts its own. A
+sighting takes the narrower taxon, so "deer" frames among roe frames make one roe sighting.
+
+One misjudged frame in a burst makes a false sighting. So a sighting is *doubtful* if it has just one
+picture, which is settled and not identified, and its camera has another counted picture within 60
+seconds whose taxon is in the same top-level group.
+
+`GET /sightings` lists `{camera, taxon, start, end, pictures, is_doubtful}`, in order of camera and
+then of first picture. `pictures` has their ids, in order. Text is compared exactly, and ordered by
+its bytes. Both routes take these options, of which only the first can change a sighting:
+
+| Option | Meaning |
+|-|-|
+| `gap_minutes` | 1 to 1,440, and 30 by default |
+| `camera` | Just this camera. An unknown one has no sightings |
+| `taxon` | Just this taxon, and all inside it |
+| `since`, `until` | Just those that start at or after `since`, and before `until`. They're written as `taken_at` is, with `%2B` for a `+` |
+| `is_doubtful` | `true` or `false` |
+
+A bad value, an unknown taxon, or `since` after `until` gets 400.
+
+`GET /sightings/totals` isn't paged, and returns `{items, pending, unplaced}`. It has an item
+`{camera, taxon, sightings, pictures, doubtful}` for each camera and taxon among the chosen sightings,
+in that order. A roe sighting counts only under roe. `pending` counts the pending pictures that match
+`camera`, `since` and `until`, and `unplaced` counts every unplaced picture.
+
+To report a month, check its doubtful sightings first, and then get the figures. This goes on from
+the example above, as an expert or higher:
+
+```sh
+january='since=2027-01-01T00:00:00Z&until=2027-02-01T00:00:00Z'
+call $admin GET "/sightings?$january&is_doubtful=true"
+
+# For each of those, look at the image of its one picture, and say what it shows.
+picture=...   # the id in its `pictures`
+call $admin GET /pictures/$picture
+call $admin PUT /pictures/$picture/identification '{"taxon":"roe"}'
+
+# When none is left, these are the month's figures.
+call $admin GET "/sightings/totals?$january"
+```
+
+While `pending` isn't 0, the figures may still change. A pending picture just outside the month can
+change them too, by joining a sighting that runs over midnight, so also check `pending` for a period
+that's a day or two longer at each end.
+
 ## How answers are weighed
 
 Before any answer is weighed, the taxa at the top level are equally likely, and each group's share is
@@ -149,8 +206,8 @@ cover the calls that don't panic. "No route" means no route or job, including an
   once the search has picked its slot. That search isn't given the pictures or the records, and the
   compiler keeps it from reading what an answer says. It does see the places that are reserved for a
   returned picture (see below), so these proofs compare rounds that reserve the same ones.
-- *Proved:* A round opens with no places reserved for a known picture, or for one that nobody has
-  labelled.
+- *Proved:* The function that opens a round reserves no places for a picture that's identified, as
+  every known one is, or for one that nobody has labelled.
 - *Proved:* A round opens with its slots in an order that depends on which pictures are in it, and
   not on which of them are known. That the order is random is only tested. Which pictures a later
   round has does depend on results (see NOTES.md).
@@ -222,3 +279,24 @@ cover the calls that don't panic. "No route" means no route or job, including an
   disk faults and jumps of the clock while answering and closing. The largest round, through the
   built server, with a kill while it closes. With 200,000 answers and 1,000 taxa, closing took 14
   seconds on a busy machine, including the restart.
+
+**8. Every counted picture is in one sighting,** and **9. no visit is split in two**
+
+- *Proved:* Given a camera's counted pictures in order of time, grouping puts each in exactly one
+  sighting. A sighting runs from its first picture to its last, with no break of more than the gap,
+  and its taxon is the narrowest of theirs. Two whose taxa are the same, or one inside the other, are
+  more than the gap apart. Every picture that's read for grouping is identified, or is settled and
+  isn't in the experts' queue.
+- *Only tested:* That no counted picture is missed or read twice, the order of ties, and that a
+  picture that fits several sightings joins the latest. Also the doubt, the options, the pages and the
+  totals' counts. They're compared with a plain model, on drawn pictures and page sizes.
+- *Only tested:* The speed, by slow/run.sh, which the gate doesn't run. With 200,000 pictures and the
+  longest names, on one camera or a hundred, a reply took up to 0.8 seconds. Each reply reads all of
+  the pictures of the cameras that it covers, however short its period.
+
+**10. A rare species is only sighted on an expert's word**
+
+- *Proved:* A listed sighting of a rare species, or of a group of nothing else, has a picture that's
+  identified as that very taxon. The totals name such a taxon only if some picture is identified as
+  it. The proofs stop at the functions that the handlers call.
+- *Only tested:* That only an expert or higher can identify a picture as it's added.
