@@ -2,10 +2,11 @@
 
 ## Open questions for the owner
 
-- **Should `pending` also count the pictures just outside `since` and `until`?** It doesn't, as the
-  ticket says. So a month's figures can still change when it's 0: a picture that's waiting from 23:50
-  on 31 December may turn out to be the start of January's first sighting, which then moves to
-  December. README.md tells readers to check a wider period.
+- **Should a suspended member's report of a rare species still go to an expert?** It does. The ticket
+  makes each of their answers a pass, but rule 5 says that any such report goes to an expert, and the
+  ticket doesn't lift that. So the picture is referred as `rare_report`, even if the others' answers
+  would settle it. The cost is that an account that called everything a wildcat still fills the
+  experts' queue after it's suspended.
 
 ## Rules that must always hold
 
@@ -17,8 +18,9 @@
 4. A picture is settled at the narrowest group that reaches the confidence threshold, and never
    below that threshold. Answers that favour no species never settle a picture, unless one top-level
    taxon holds every species.
-5. Any report of a rare species goes to an expert, however badly it's outvoted. No identification
-   clears a rare report that its expert didn't list or agree with.
+5. Any report of a rare species goes to an expert, however badly it's outvoted, and even if its
+   author is suspended. No identification clears a rare report that its expert didn't list or agree
+   with.
 6. A volunteer's answers are weighed by their record on known pictures, in which each answer counts
    once.
 7. No answer is lost, and every picture in a round gets exactly one outcome, even if the server
@@ -29,6 +31,9 @@
 9. Two sightings at one camera, whose taxa are the same or one inside the other, are more than the
    gap apart.
 10. A rare species is never sighted unless an expert identified it.
+11. No answer helps to settle a picture while the member who gave it is suspended.
+12. Suspending someone and letting them back in, while no round is opened or is closing, changes no
+    picture's outcome.
 
 ## Other rules that a user would notice
 
@@ -42,7 +47,10 @@
 - A volunteer who comes to a picture that they labelled in an earlier round skips it, and that takes
   one of its places, as if it were fresh. So it may get fewer new answers than a fresh one.
 - Skips never keep a returned picture from being dealt once for each answer that it's short of
-  `min_answers`, up to `answers_per_picture` times in a round. Earlier passes aren't answers here.
+  `min_answers`, up to `answers_per_picture` times in a round. Earlier passes aren't answers here,
+  and nor are the answers of those who are suspended when the round opens. That number then stands
+  for the round. If a release that didn't count skips left the round open, it's worked out at the
+  next startup, by who is suspended then.
 - A known picture never comes after the fresh ones have run out, even if it has fewer than
   `min_answers` answers, since it needs none. A returned picture that's short of them can, so a
   newcomer who notices can tell that such a picture isn't a known one.
@@ -73,11 +81,17 @@
   decide them. If an expert corrects such a picture, the records are corrected too.
 - Identifying a picture also clears its reports of species that aren't rare, so listing one of those
   later doesn't bring it back to the queue.
-- Experts can work while a round closes. Each picture is weighed by the records and the rare list as
-  they are when its turn comes.
+- Experts can work while a round closes. Each picture is weighed by the records, the rare list and
+  the suspensions as they are when its turn comes.
 - One account is one volunteer. The service can't tell that two are the same person, so a
   coordinator approves each before it can label anything.
-- A suspended or promoted volunteer's answers still count. Accounts can't be deleted.
+- Closing treats each answer from a suspended member as a pass, whichever round it was given in, and
+  whatever their role is now. It carries no weight and doesn't help to reach `min_answers`, but it
+  does help a round to count towards `max_rounds`. Once they're let back in, their answers count
+  again. A picture that's already settled or referred isn't decided again.
+- Suspension erases nothing. The answers are still listed, counted in their round's `answers` and
+  marked in the member's record. Their reports are kept too, in case a species is listed as rare.
+- A promoted volunteer's answers still count. Accounts can't be deleted.
 - A coordinator or an admin can only promote or suspend those below them, and can't give a role
   above their own. So nobody can shut out an admin. Passwords can't be changed.
 - No two pictures may have the same `image`, which is compared exactly as it's spelled. A batch with
@@ -85,6 +99,8 @@
 - Sightings are worked out for each request, so a closing, a correction or a change to the rare list
   shows at once. One that gains or loses its first picture between two pages may be on both or on
   neither.
+- `pending` counts only the pictures between `since` and `until`. So a month's figures can still
+  change when it's 0, if a pending picture just outside the month joins a sighting over midnight.
 - A picture that was added with `identified_as` counts as identified by an expert, even if it's of a
   rare species.
 - An empty option on the sightings routes is never taken as left out. `camera=` has no sightings,
