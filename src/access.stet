@@ -2,6 +2,7 @@
 import error
 import json { Json }
 import server/http
+import server/members { Members }
 import server/saved_state { Tx }
 import server/verbs
 
@@ -20,6 +21,8 @@ pub Role is Json
 pub fn role_of(rank: Int) -> Role {
   Role.all.first_where(role => role.rank == rank) else panic("only a Role's rank is ever saved")
 }
+
+pub fn is_suspended(members: Members, id: Str) -> Bool { members.get(id)?.disabled == true }
 
 // Each of these lets in the higher roles too. main sets the library's staff role to the
 // coordinator's.

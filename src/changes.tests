@@ -1,5 +1,5 @@
 // Runs `State.rules` on an edit, with no server.
-import server/members
+import server/members { Members }
 import server/saved_state { Tx }
 import ./access { Role }
 import ./state { database, State }
@@ -11,6 +11,9 @@ pub fn broken_for(take tx: Tx, before: State, make_edit: fn(edit State)) -> Text
   saved_state.run_rules(before, after, edit tx)
   if tx.broken_rule is some(broken) { "{broken.text()}" } else { "" }
 }
+
+// With these, nobody is suspended.
+pub fn no_members() -> Members { saved_state.fake_tx("", Moment.epoch()).members }
 
 // A change that's made for a new member who has this role.
 pub fn change_by(role: Role) -> Tx {

@@ -5,6 +5,8 @@
 // It goes through them twice, so that every record is up to date before any answer is weighed. The
 // second pass still learns from a picture that an expert has identified since the first.
 import error
+import server/members { Members }
+import ./access { is_suspended }
 import ./answers { Given }
 import ./records
 import ./round { Outcome, Policy, Progress, Slot, SlotKey }
@@ -30,6 +32,7 @@ pub fn begin(edit state: State, number: Int) {
 
 pub fn do_batch(
   edit state: State,
+  members: Members,
   number: Int,
   max_slots: Size = batch_size,
   max_record_lines: Int = batch_record_lines,
@@ -58,7 +61,7 @@ pub fn do_batch(
       learn_from(edit state, key)
       panel.profiles.clear()  // The records that they were made from have just changed.
     } else if progress.pass is :deciding {
-      round.totals.count(decide(edit state, key, round.policy, edit panel))
+      round.totals.count(decide(edit state, members, key, round.policy, edit panel))
     }
   }
 
@@ -98,7 +101,13 @@ fn learn_from(edit state: State, key: SlotKey) {
 }
 
 // Decides a waiting picture by its answers from every round so far.
-fn decide(edit state: State, key: SlotKey, policy: Policy, edit panel: Panel) -> Verdict {
+fn decide(
+  edit state: State,
+  members: Members,
+  key: SlotKey,
+  policy: Policy,
+  edit panel: Panel,
+) -> Verdict {
   // What's saved, for the round and for the picture, is the verdict itself.
   claim last verdict.decide returned given and given == result
   claim state.slots.row(key) is some(slot)
@@ -124,9 +133,15 @@ fn decide(edit state: State, key: SlotKey, policy: Policy, edit panel: Panel) ->
   // none. Passes count, so one that nobody can make out gets there in the end.
   if answers.size >= policy.min_answers { picture.rounds += 1 }
 
+  // A suspended member's answer is a pass, except that a rare report still goes to an expert.
+  counted = answers.filter(given => {
+    given.answer.species is not none and not is_suspended(members, given.volunteer)
+  })
+
   case = Case {
     reports: reports_in(answers),
-    weights: panel.weigh(state, answers).weights(),
+    weighed: counted.size,
+    weights: panel.weigh(state, counted).weights(),
     rounds: picture.rounds,
   }
 

@@ -1,6 +1,6 @@
 // These play whole rounds on a plain State, with simulated volunteers.
 import random
-import ./changes { broken_for, change_by }
+import ./changes { broken_for, change_by, no_members }
 import ./experts
 import ./labelling
 import ./model { Model }
@@ -36,7 +36,7 @@ fn label_one(edit state: State, volunteer: Str, says: fn(Animal) -> Animal?) -> 
 fn close_fully(edit state: State) {
   number = state.latest_round()
   begin(edit state, number)
-  while state.round(number).phase is not :closed { do_batch(edit state, number) }
+  while state.round(number).phase is not :closed { do_batch(edit state, no_members(), number) }
 }
 
 test "long records make for shorter batches, and the same results" {
@@ -53,7 +53,7 @@ test "long records make for shorter batches, and the same results" {
 
   begin(edit state, 1)
   while state.round(1).phase is not :closed {
-    do_batch(edit state, 1, max_record_lines: 0)
+    do_batch(edit state, no_members(), 1, max_record_lines: 0)
     batches += 1
   }
 
@@ -69,12 +69,12 @@ test "a picture that's identified between batches counts in the weighing of the 
   _ = rounds.open(edit state, NewRound { policy }, Moment.epoch())
   while label_one(edit state, "ann", truth => truth) {}
   begin(edit state, 1)
-  do_batch(edit state, 1)
+  do_batch(edit state, no_members(), 1)
 
   left = state.slots.all().values().filter(slot => slot.outcome is none).map(slot => slot.picture)
   experts.identify(edit state, left[1], "fox", "eve")
-  do_batch(edit state, 1, max_slots: each(1, batch_size))
-  while state.round(1).phase is not :closed { do_batch(edit state, 1, max_slots: 1) }
+  do_batch(edit state, no_members(), 1, max_slots: each(1, batch_size))
+  while state.round(1).phase is not :closed { do_batch(edit state, no_members(), 1, max_slots: 1) }
 
   confidences = left.filter_map(id => {
     if state.picture(id).stage is :settled(found) { found.confidence_percent } else { none }
@@ -477,7 +477,7 @@ fn Trial.close_some(edit self, max_slots: Size) -> Bool {
   if @state.round(number).phase is :open { @known_at_close = @model.named.keys() }
   begin(edit @state, number)
   before = @state.slots.all().under(number).values()
-  @change((state, _) => do_batch(edit state, number, max_slots))
+  @change((state, _) => do_batch(edit state, no_members(), number, max_slots))
   after = @state.slots.all().under(number).values()
   for at, slot in after {
     if slot.outcome is some(outcome) and before[at].outcome is none {

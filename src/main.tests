@@ -6,7 +6,7 @@ import server/request_search
 import server/scenarios { Reply, TestClient, anonymous, kill, move_clock, start, wait }
 import server/two_worlds
 import ./scenes {
-  add_picture, add_taxa, add_two_pictures, add_ungrouped_species, admin_settings, answer,
+  Person, add_picture, add_taxa, add_two_pictures, add_ungrouped_species, admin_settings, answer,
   close_round, enroll, label_all, log_in, open_round, set_role, sign_up,
 }
 
@@ -370,6 +370,148 @@ test "a newcomer can give a returned picture the answer that it lacks" with scen
     expect label_all(enroll(admin, "cy").client, _ => "fox").has("new.jpg")
     _ = close_round(admin, 2)
     expect result_of(admin, id) == "settled fox"
+  })
+}
+
+// ## Suspended members
+
+// Runs a scene as the admin, with three species, a known fox, and the id of the waiting p.jpg.
+fn with_one_waiting(scene: fn(TestClient, Str)) {
+  with_server(() => {
+    admin = log_in("admin")
+    for id in ["fox", "badger", "hare"] {
+      taxon = json.object().put("id", id).put("name", id).put("kind", "species")
+      expect admin.post("/taxa", taxon.finish()).status() == 201
+    }
+
+    _ = add_picture(admin, "known.jpg", "fox")
+    scene(admin, add_picture(admin, "p.jpg"))
+  })
+}
+
+// Enrolls volunteers who call p.jpg this species, and get the known picture right.
+fn enroll_saying(admin: TestClient, names: [Str], species: Str) -> List<Person> {
+  people = names.map(name => enroll(admin, name))
+  for person in people {
+    images = label_all(person.client, image => if image == "p.jpg" { species } else { "fox" })
+    expect images.has("p.jpg")
+  }
+
+  people
+}
+
+fn suspend(admin: TestClient, people: [Person]) {
+  for person in people {
+    expect admin.put("/members/{person.id}/suspension", "").status() == 204
+  }
+}
+
+fn let_back_in(admin: TestClient, people: [Person]) {
+  for person in people {
+    expect admin.delete("/members/{person.id}/suspension").status() == 204
+  }
+}
+
+// Such as "settled badger 99%, rounds 1".
+fn standing_of(admin: TestClient, id: Str) -> Text {
+  picture = json.parse(admin.get("/pictures/{id}").body)
+  confidence = if picture.at("confidence_percent").opt_int() is some(n) { " {n}%" } else { "" }
+  "{result_of(admin, id)}{confidence}, rounds {picture.at("rounds").int()}"
+}
+
+test "suspended members' answers settle nothing, and none is erased" with scenarios {
+  with_one_waiting((admin, p) => {
+    _ = open_round(admin)
+    people = enroll_saying(admin, ["ann", "bo", "cy"], "badger")
+    suspend(admin, people)
+    expect close_round(admin, 1).int_at("answers") == 6
+    expect standing_of(admin, p) == "waiting, rounds 1"
+
+    answers = json.parse(admin.get("/pictures/{p}/answers").body)
+    expect answers.at("items").items().map(item => Text(item.at("species").text()))
+      == ["badger", "badger", "badger"]
+    record = admin.get("/members/{people[0].id}/record")
+    expect (record.int_at("marked"), record.int_at("right")) == (1, 1)
+  })
+}
+
+test "a suspension that ends before closing, or begins after it, changes nothing" with scenarios {
+  with_one_waiting((admin, p) => {
+    _ = open_round(admin)
+    people = enroll_saying(admin, ["ann", "bo", "cy"], "badger")
+    suspend(admin, people)
+    let_back_in(admin, people)
+    _ = close_round(admin, 1)
+    expect standing_of(admin, p) == "settled badger 99%, rounds 1"
+
+    suspend(admin, people)
+    expect standing_of(admin, p) == "settled badger 99%, rounds 1"
+    _ = (add_picture(admin, "next.jpg"), close_round(admin, open_round(admin)))
+    expect standing_of(admin, p) == "settled badger 99%, rounds 1"
+  })
+}
+
+test "suspended members' answers carry no weight against the others'" with scenarios {
+  with_one_waiting((admin, p) => {
+    _ = open_round(admin)
+    cheats = enroll_saying(admin, ["ann", "bo"], "badger")
+    _ = enroll_saying(admin, ["cy", "di", "ed"], "hare")
+    suspend(admin, cheats)
+    _ = close_round(admin, 1)
+    expect standing_of(admin, p) == "settled hare 99%, rounds 1"
+  })
+}
+
+test "their answers from an earlier round are passes too, even if they've been promoted since"
+    with scenarios {
+  with_one_waiting((admin, p) => {
+    _ = open_round(admin)
+    people = enroll_saying(admin, ["ann", "bo"], "badger")
+    _ = close_round(admin, 1)
+    role = each("volunteer", "expert")
+    for person in people { expect set_role(admin, person, role) == 204 }
+    suspend(admin, people)
+
+    _ = (open_round(admin), enroll_saying(admin, ["cy"], "badger"), close_round(admin, 2))
+    expect standing_of(admin, p) == "waiting, rounds 1"
+  })
+}
+
+test "a member's answers count again once they're let back in" with scenarios {
+  with_one_waiting((admin, p) => {
+    _ = open_round(admin)
+    people = enroll_saying(admin, ["ann", "bo", "cy"], "badger")
+    suspend(admin, people[..1])
+    _ = close_round(admin, 1)
+    expect result_of(admin, p) == "waiting"
+
+    let_back_in(admin, people[..1])
+    _ = close_round(admin, open_round(admin))
+    expect standing_of(admin, p) == "settled badger 99%, rounds 2"
+  })
+}
+
+test "a suspended member's answer still helps a round to count" with scenarios {
+  with_one_waiting((admin, p) => {
+    _ = open_round(admin, `{"policy":{"max_rounds":1}}`)
+    suspend(admin, enroll_saying(admin, ["ann", "bo", "cy"], "badger")[..1])
+    _ = close_round(admin, 1)
+    expect result_of(admin, p) == "referred undecided"
+  })
+}
+
+test "a suspended member's rare report still goes to an expert, whenever it's listed"
+    with scenarios {
+  with_one_waiting((admin, p) => {
+    _ = (open_round(admin), enroll_saying(admin, ["ann", "bo", "cy"], "badger"))
+    suspend(admin, enroll_saying(admin, ["di"], "hare"))
+    (is_listed_first, expected) = each((true, "referred rare_report"), (false, "settled badger"))
+    if not is_listed_first { _ = close_round(admin, 1) }
+    expect admin.put("/taxa/hare/rare", `{"is_rare":true}`).status() == 204
+    _ = close_round(admin, 1)
+
+    expect result_of(admin, p) == expected and referred_images(admin) == ["p.jpg"]
+    expect admin.get("/referrals").json_at("items.0.rare_reports") == `["hare"]`
   })
 }
 

@@ -194,4 +194,6 @@ fn close(caller: Coordinator, request: Request, number: Int) -> Response {
   })
 }
 
-fn close_some(edit state: State, edit _tx: Tx, number: Int) { closing.do_batch(edit state, number) }
+fn close_some(edit state: State, edit tx: Tx, number: Int) {
+  closing.do_batch(edit state, tx.members, number)
+}

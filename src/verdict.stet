@@ -13,14 +13,15 @@ pub Reason is Json
 
 pub type Verdict = settled(Settlement) | returned | referred(Reason)
 
-// `reports` has the species of each answer that wasn't a pass, and `weights` is what they came to.
-// `rounds` includes the one that's closing.
-pub data Case { reports: List<Text>, weights: List<Weight>, rounds: Int }
+// `reports` has every species that was named, even by a suspended member. `weighed` is how many of
+// those answers count, and `weights` is what they came to. `rounds` includes the one that's
+// closing.
+pub data Case { reports: List<Text>, weighed: Size, weights: List<Weight>, rounds: Int }
 
 // `rare` has the rare species, and the groups that hold no others.
 pub fn decide(case: Case, branches: [Branch], rare: Set<Text>, policy: Policy) -> Verdict {
   spec is_rare_reported = any species in case.reports { rare.has(species) }
-  spec can_settle = case.reports.size >= policy.min_answers
+  spec can_settle = case.weighed >= policy.min_answers
     and any branch in branches { reaches(branch, case.weights, policy.threshold_percent) }
 
   claim (result is :referred(:rare_report)) == is_rare_reported
@@ -51,7 +52,7 @@ pub fn decide(case: Case, branches: [Branch], rare: Set<Text>, policy: Policy) -
 
   if case.reports.any(species => rare.has(species)) { return :referred(:rare_report) }
 
-  if case.reports.size >= policy.min_answers
+  if case.weighed >= policy.min_answers
       and narrowest(branches, case.weights, policy.threshold_percent) is some(settlement) {
     return if rare.has(settlement.taxon) { :referred(:rare_result) } else { :settled(settlement) }
   }

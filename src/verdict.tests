@@ -11,7 +11,8 @@ fn verdict_on(
 ) -> Verdict {
   var weights = List<Weight>.filled(Animal.all.size, 0)
   for (animal, weight) in shares { weights[Int(animal)] = weight }
-  decide(Case { reports, weights, rounds }, sample_tree().branches, Set.of(["wildcat"]), Policy {})
+  case = Case { reports, weighed: reports.size, weights, rounds }
+  decide(case, sample_tree().branches, Set.of(["wildcat"]), Policy {})
 }
 
 fn settled(taxon: Str, confidence_percent: Int) -> Verdict {
@@ -58,7 +59,13 @@ test "answers that favour no species settle nothing, unless one top-level taxon 
   threshold_percent: Threshold,
 ) {
   tree = Tree.new(drawn_taxa(additions))
-  case = Case { reports: three_reports, weights: Evidence.new(tree).weights(), rounds: 1 }
+  case = Case {
+    reports: three_reports,
+    weighed: 3,
+    weights: Evidence.new(tree).weights(),
+    rounds: 1,
+  }
+
   holders = tree.branches.count(branch => branch.depth == 0 and not branch.species.is_empty())
   for threshold in [51, threshold_percent] {
     verdict = decide(case, tree.branches, Set(), Policy { threshold_percent: threshold })
