@@ -1,6 +1,8 @@
 // Volunteers' answers. The table is private, so what an answer says can only be read through
 // `unsealed`.
+import server/members { Members }
 import server/store
+import ./access { is_suspended }
 import ./round { Rounds, SlotKey }
 
 // `species` is none if the volunteer passed.
@@ -26,6 +28,11 @@ pub spec fn Answers.row(self, picture: Str, volunteer: Str) -> Answer? {
 }
 
 pub data Given { volunteer: Text, answer: Answer }
+
+// False for a pass, and for any answer while the member who gave it is suspended.
+pub fn Given.counts(self, members: Members) -> Bool {
+  @answer.species is not none and not is_suspended(members, @volunteer)
+}
 
 // A picture's answers from the rounds that nobody can answer in any more.
 pub fn Answers.unsealed(self, picture: Str, rounds: Rounds) -> List<Given> {

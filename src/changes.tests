@@ -15,6 +15,14 @@ pub fn broken_for(take tx: Tx, before: State, make_edit: fn(edit State)) -> Text
 // With these, nobody is suspended.
 pub fn no_members() -> Members { saved_state.fake_tx("", Moment.epoch()).members }
 
+// These have one member, who is suspended, and whose id comes with them.
+pub fn suspended_member() -> (Members, Text) {
+  var tx = change_by(:volunteer)
+  id = copy tx.user_id
+  members.disable(edit tx, id, members.allowed_by_app(), database)
+  (tx.members, id)
+}
+
 // A change that's made for a new member who has this role.
 pub fn change_by(role: Role) -> Tx {
   var setup = saved_state.fake_tx("", Moment.epoch())

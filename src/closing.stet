@@ -6,7 +6,6 @@
 // second pass still learns from a picture that an expert has identified since the first.
 import error
 import server/members { Members }
-import ./access { is_suspended }
 import ./answers { Given }
 import ./records
 import ./round { Outcome, Policy, Progress, Slot, SlotKey }
@@ -134,10 +133,7 @@ fn decide(
   if answers.size >= policy.min_answers { picture.rounds += 1 }
 
   // A suspended member's answer is a pass, except that a rare report still goes to an expert.
-  counted = answers.filter(given => {
-    given.answer.species is not none and not is_suspended(members, given.volunteer)
-  })
-
+  counted = answers.filter(given => given.counts(members))
   case = Case {
     reports: reports_in(answers),
     weighed: counted.size,

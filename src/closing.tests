@@ -44,6 +44,7 @@ test "long records make for shorter batches, and the same results" {
   for i in 0..6 { add_picture(edit state, :fox, is_known: i == 0) }
   _ = rounds.open(
     edit state,
+    no_members(),
     NewRound { policy: Policy { min_answers: 1, threshold_percent: 60 } },
     Moment.epoch(),
   )
@@ -66,7 +67,7 @@ test "a picture that's identified between batches counts in the weighing of the 
   var state = new_trust()
   for i in 0..4 { add_picture(edit state, :fox, is_known: i == 0) }
   policy = Policy { min_answers: 1, threshold_percent: 60 }
-  _ = rounds.open(edit state, NewRound { policy }, Moment.epoch())
+  _ = rounds.open(edit state, no_members(), NewRound { policy }, Moment.epoch())
   while label_one(edit state, "ann", truth => truth) {}
   begin(edit state, 1)
   do_batch(edit state, no_members(), 1)
@@ -92,7 +93,7 @@ fn with_reused_known(regulars: Int) -> State {
   for _ in 0..5 { add_picture(edit state, :fox, is_known: true) }
   for number in 1..=2 {
     for _ in 0..50 { add_picture(edit state, :fox, is_known: false) }
-    expect rounds.open(edit state, NewRound {}, Moment.epoch()).1.size == 55
+    expect rounds.open(edit state, no_members(), NewRound {}, Moment.epoch()).1.size == 55
     for regular in 0..regulars {
       while label_one(edit state, "{regular}", truth => truth) {}
     }
@@ -146,7 +147,12 @@ test "a newcomer only gets a reused picture without a fresh one while it's short
   var state = new_trust(), answers = 0
   known = add_scripted(edit state, "known", known_as: "fox")
   returned = add_scripted(edit state, "returned")
-  _ = rounds.open(edit state, NewRound { policy: Policy { min_answers: 10 } }, Moment.epoch())
+  _ = rounds.open(
+    edit state,
+    no_members(),
+    NewRound { policy: Policy { min_answers: 10 } },
+    Moment.epoch(),
+  )
   for regular, turn in first_turns {
     if turn is :is_away { continue }
     _ = label_all_as(edit state, "{regular}", if turn is :answers { "fox" } else { none })
@@ -156,7 +162,7 @@ test "a newcomer only gets a reused picture without a fresh one while it's short
   close_fully(edit state)
   fresh = add_scripted(edit state, "fresh")
   policy = Policy { answers_per_picture: places, min_answers }
-  _ = rounds.open(edit state, NewRound { policy }, Moment.epoch())
+  _ = rounds.open(edit state, no_members(), NewRound { policy }, Moment.epoch())
   var new_answers = 0
   for regular in 0..5 {
     if comes_back[regular] and label_all_as(edit state, "{regular}", "fox").has(returned) {
@@ -214,7 +220,7 @@ test "with a mixed crowd, results are as sure as the threshold says, and beat a 
     add_picture(edit state, common[i % common.size], is_known: i < 150)
   }
 
-  _ = rounds.open(edit state, NewRound { known: 150 }, Moment.epoch())
+  _ = rounds.open(edit state, no_members(), NewRound { known: 150 }, Moment.epoch())
   for _ in 0..5_000 {
     volunteer = rng.below(12)
     character = Character.all[volunteer % 4]
@@ -253,7 +259,7 @@ fn add_scripted(edit state: State, script: Str, known_as: Str? = none) -> Text {
 }
 
 fn play_scripted_round(edit state: State, volunteers: Int) {
-  _ = rounds.open(edit state, NewRound { known: 1_000 }, Moment.epoch())
+  _ = rounds.open(edit state, no_members(), NewRound { known: 1_000 }, Moment.epoch())
   for volunteer in 0..volunteers {
     while labelling.deal(edit state, "{volunteer}") is some(key) {
       script = state.slot(key).picture
@@ -447,7 +453,12 @@ fn Trial.play(edit self, step: Step) {
     }
     :open_or_close => if phase is :closed {
       new = NewRound { known: 4, policy: @model.policy }
-      _ = rounds.open(edit @state, new, Moment.epoch()) catch error.Error { status: 409, .. } {
+      _ = rounds.open(
+        edit @state,
+        no_members(),
+        new,
+        Moment.epoch(),
+      ) catch error.Error { status: 409, .. } {
         return
       }
     } else {

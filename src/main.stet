@@ -57,7 +57,7 @@ fn main() {
   http_config.validate(host)
   with saved_state.Store = database.open() {
     members.add_admin_from_env("ADMIN_NAME", "ADMIN_PASSWORD", database, Role.admin.rank)
-    database.change(rules.no_caller(), (state, _) => reuse.catch_up(edit state))
+    database.change(rules.no_caller(), (state, tx) => reuse.catch_up(edit state, tx.members))
     cores.each(config.core_count(port), _ => {
       http.serve(
         host,

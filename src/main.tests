@@ -500,6 +500,43 @@ test "a suspended member's answer still helps a round to count" with scenarios {
   })
 }
 
+test "a round reserves a place for the answer of one who is suspended as it opens, and keeps it"
+    with scenarios {
+  with_one_waiting((admin, p) => {
+    _ = open_round(admin)
+    people = enroll_saying(admin, ["ann", "bo", "cy"], "badger")
+    suspend(admin, people[..1])
+    _ = (close_round(admin, 1), open_round(admin, `{"policy":{"answers_per_picture":2}}`))
+    (is_let_back_in, percent) = each((false, 98), (true, 99))
+    if is_let_back_in { let_back_in(admin, people[..1]) }
+
+    for person in people[1..] {
+      expect person.client.post("/assignments", "").status() == 204
+    }
+
+    expect label_all(enroll(admin, "di").client, _ => "badger") == ["p.jpg"]
+    expect enroll(admin, "ed").client.post("/assignments", "").status() == 204
+    _ = close_round(admin, 2)
+    expect standing_of(admin, p) == "settled badger {percent}%, rounds 2"
+  })
+}
+
+test "it reserves none for one who is suspended after it has opened" with scenarios {
+  with_one_waiting((admin, _) => {
+    _ = open_round(admin)
+    people = enroll_saying(admin, ["ann", "bo"], "badger") + enroll_saying(admin, ["cy"], "hare")
+    expect close_round(admin, 1).int_at("totals.returned") == 1
+    _ = open_round(admin, `{"policy":{"answers_per_picture":2}}`)
+    suspend(admin, people[..1])
+
+    for person in people[1..] {
+      expect person.client.post("/assignments", "").status() == 204
+    }
+
+    expect enroll(admin, "di").client.post("/assignments", "").status() == 204
+  })
+}
+
 test "a suspended member's rare report still goes to an expert, whenever it's listed"
     with scenarios {
   with_one_waiting((admin, p) => {

@@ -1,4 +1,5 @@
 // What a round needs to know of its pictures' earlier rounds.
+import server/members { Members }
 import ./round { Policy, Round }
 import ./state { State }
 
@@ -11,19 +12,19 @@ pub spec fn is_known_or_fresh(state: State, id: Str) -> Bool {
 // How many volunteers must be dealt a picture, however many others skip it. That's the answers that
 // it lacks, if skips could leave too few places for those. A known picture lacks none, so it never
 // outlasts the fresh ones.
-pub fn reserved_places(state: State, id: Str, policy: Policy) -> Size {
+pub fn reserved_places(state: State, members: Members, id: Str, policy: Policy) -> Size {
   claim if is_known_or_fresh(state, id) { result == 0 }
 
   if state.picture(id).stage is not :waiting { return 0 }
   earlier = state.answers.unsealed(id, state.rounds)
-  lacking = policy.min_answers - earlier.count(given => given.answer.species is not none)
+  lacking = policy.min_answers - earlier.count(given => given.counts(members))
   needed = min(lacking, policy.answers_per_picture)
   if needed > 0 and earlier.size + needed > policy.answers_per_picture { needed } else { 0 }
 }
 
 // Brings a round up to date if it was opened by a release that didn't count skips, and is still
 // open. The bookmarks show how far each volunteer had got.
-pub fn catch_up(edit state: State) {
+pub fn catch_up(edit state: State, members: Members) {
   number = state.latest_round()
   round = state.rounds.get(number) else return
   if round.counts_skips or round.phase is not :open { return }
@@ -31,7 +32,7 @@ pub fn catch_up(edit state: State) {
   for key in state.slots.all().under(number).keys() {
     var slot = state.slot(key)
     if slot.outcome is not none { panic("no picture has an outcome while its round is open") }
-    slot.reserved = reserved_places(state, slot.picture, round.policy)
+    slot.reserved = reserved_places(state, members, slot.picture, round.policy)
     regulars = state.answers.unsealed(slot.picture, state.rounds)
       .filter_map(given => { (try state.bookmarks.get(given.volunteer), given.volunteer) })
 

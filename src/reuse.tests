@@ -1,6 +1,6 @@
 // These start from a round as an older release left it, with no skips counted.
 import ./answers { Answer }
-import ./changes { broken_for, change_by }
+import ./changes { broken_for, change_by, no_members, suspended_member }
 import ./labelling
 import ./picture { Identification, Picture, Stage }
 import ./round { AnswerCount, Slot }
@@ -51,18 +51,29 @@ test "an older release's open round deals to a newcomer as if it had counted ski
   everyone: List<Text> = ["ann", "bo", "cy"]
   (regulars, places, expected) = each((3, 5, names), (3, 3, []), (2, 2, ["returned"]))
   var state = left_by_older_release(everyone[..regulars], places)
-  expect broken_for(change_by(:applicant), state, after => catch_up(edit after)) == ""
-  catch_up(edit state)
+  expect broken_for(change_by(:applicant), state, after => catch_up(edit after, no_members())) == ""
+  catch_up(edit state, no_members())
   expect dealt_to_newcomer(state) == expected
 }
 
 test "a skip isn't counted before the volunteer has come to it, or twice" {
   var state = left_by_older_release(["ann"], 5)
   state.bookmarks.put("ann", (2, 0, 1))
-  catch_up(edit state)
+  catch_up(edit state, no_members())
   expect state.slots.all().values().map(slot => slot.skipped_by.size) == [1, 0, 0, 0]
 
   expect labelling.deal(edit state, "ann") is none
-  catch_up(edit state)
+  catch_up(edit state, no_members())
   expect state.slots.all().values().map(slot => slot.skipped_by.size) == [1, 0, 1, 0]
+}
+
+test "an older release's open round reserves places for the answers of those suspended now" {
+  (members, id) = suspended_member()
+  var state = left_by_older_release([id, "bo", "cy"], 3)
+  catch_up(edit state, members)
+  expect dealt_to_newcomer(copy state) == ["returned"]
+
+  // That number stands, even if they're let back in before another restart.
+  catch_up(edit state, no_members())
+  expect dealt_to_newcomer(state) == ["returned"]
 }

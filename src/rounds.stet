@@ -4,6 +4,7 @@ import json { Json }
 import random
 import server/http { Created, Reply, Request, Response }
 import server/jobs
+import server/members { Members }
 import server/saved_state { Tx }
 import server/verbs { Verbs }
 import ./access { Coordinator, Expert }
@@ -105,12 +106,12 @@ pub data NewRound is Json {
 
 fn create(caller: Coordinator, request: Request, new: NewRound) -> Response {
   database.write(request, caller, (state, tx) => {
-    (number, round) = open(edit state, new, tx.now)
+    (number, round) = open(edit state, tx.members, new, tx.now)
     Created(round_json(number, round)).respond()
   })
 }
 
-pub fn open(edit state: State, new: NewRound, now: Moment) -> (Int, Round) {
+pub fn open(edit state: State, members: Members, new: NewRound, now: Moment) -> (Int, Round) {
   // The slots are in the order that `order_hides_the_known` is about.
   claim if succeeds {
     last mix returned order
@@ -147,7 +148,7 @@ pub fn open(edit state: State, new: NewRound, now: Moment) -> (Int, Round) {
 
   pictures = mix(waiting, known, Random.below(Int.max_value()))
   for slot, picture in pictures {
-    reserved = reuse.reserved_places(state, picture, new.policy)
+    reserved = reuse.reserved_places(state, members, picture, new.policy)
     state.slots.insert((number, slot), Slot { picture, reserved })
   }
 
