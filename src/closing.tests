@@ -1,6 +1,6 @@
 // These play whole rounds on a plain State, with simulated volunteers.
 import random
-import ./changes { broken_for, change_by, no_members }
+import ./changes { add_member, broken_for, change_by, no_members, set_suspended }
 import ./experts
 import ./labelling
 import ./model { Model }
@@ -135,16 +135,18 @@ fn label_all_as(edit state: State, volunteer: Str, species: Text?) -> List<Text>
 }
 
 type UpToFive = Int where 1 <= it <= 5
-type FirstTurn = answers | passes | is_away
+type FirstTurn = answers | passes | is_away | answers_and_is_suspended
 
-// Five regulars have a turn in the first round, and some of them come back for the second.
+// Five regulars have a turn in the first round, and some of them come back for the second. Any who
+// are suspended when it opens may be let back in for that.
 test "a newcomer only gets a reused picture without a fresh one while it's short of answers" (
   first_turns: [FirstTurn; 5],
   comes_back: [Bool; 5],
   places: UpToFive,
   min_answers: UpToFive,
 ) {
-  var state = new_trust(), answers = 0
+  var state = new_trust(), members = no_members(), answers = 0
+  regulars = List.filled_by(5, regular => add_member(edit members, "regular{regular}"))
   known = add_scripted(edit state, "known", known_as: "fox")
   returned = add_scripted(edit state, "returned")
   _ = rounds.open(
@@ -155,17 +157,18 @@ test "a newcomer only gets a reused picture without a fresh one while it's short
   )
   for regular, turn in first_turns {
     if turn is :is_away { continue }
-    _ = label_all_as(edit state, "{regular}", if turn is :answers { "fox" } else { none })
+    _ = label_all_as(edit state, regulars[regular], if turn is :passes { none } else { "fox" })
+    set_suspended(edit members, regulars[regular], turn is :answers_and_is_suspended)
     if turn is :answers { answers += 1 }
   }
 
   close_fully(edit state)
   fresh = add_scripted(edit state, "fresh")
   policy = Policy { answers_per_picture: places, min_answers }
-  _ = rounds.open(edit state, no_members(), NewRound { policy }, Moment.epoch())
+  _ = rounds.open(edit state, members, NewRound { policy }, Moment.epoch())
   var new_answers = 0
   for regular in 0..5 {
-    if comes_back[regular] and label_all_as(edit state, "{regular}", "fox").has(returned) {
+    if comes_back[regular] and label_all_as(edit state, regulars[regular], "fox").has(returned) {
       new_answers += 1
     }
   }
@@ -410,13 +413,24 @@ type Step =
   | label(Few, Animal?)
   | identify(Index, Animal?, List<Animal>)  // with the rare reports that the expert lists
   | list_as_rare(Animal, Bool)
+  | suspend(Few, Bool)  // or let back in
   | open_or_close
   | close_some(Few)  // one batch, so that other steps can come before the next
 
 // The service and its model, side by side.
-type Trial { state: State, model: Model, known_at_close: List<Text> = [] }
+type Trial {
+  state: State,
+  members: Members,
+  volunteers: List<Text>,  // their ids
+  model: Model,
+  known_at_close: List<Text> = [],
+}
 
-fn Trial.new(policy: Policy) -> Trial { Trial { state: new_trust(), model: Model { policy } } }
+fn Trial.new(policy: Policy) -> Trial {
+  var members = no_members()
+  volunteers = List.filled_by(4, number => add_member(edit members, "volunteer{number}"))
+  Trial { state: new_trust(), members, volunteers, model: Model { policy } }
+}
 
 fn Trial.play(edit self, step: Step) {
   phase = @state.rounds.get(@state.latest_round())?.phase else :closed
@@ -429,7 +443,8 @@ fn Trial.play(edit self, step: Step) {
       add_picture(edit @state, truth, is_known)
     }
     :label(number, said) => {
-      volunteer = "{number}"
+      volunteer = @volunteers[number]
+      if @model.suspended.has(volunteer) { return }  // They can't log in.
       key = labelling.deal(edit @state, volunteer) else return
       expect label_one(edit @state, volunteer, _ => said)
       @model.answer(volunteer, @state.slot(key).picture, said)
@@ -451,11 +466,15 @@ fn Trial.play(edit self, step: Step) {
       expect @state.taxa.update(animal.name, taxon => { taxon.is_rare = is_rare })
       @model.list_as_rare(animal, is_rare)
     }
+    :suspend(number, is_suspended) => {
+      set_suspended(edit @members, @volunteers[number], is_suspended)
+      @model.suspend(@volunteers[number], is_suspended)
+    }
     :open_or_close => if phase is :closed {
       new = NewRound { known: 4, policy: @model.policy }
       _ = rounds.open(
         edit @state,
-        no_members(),
+        @members,
         new,
         Moment.epoch(),
       ) catch error.Error { status: 409, .. } {
@@ -473,7 +492,7 @@ fn Trial.play(edit self, step: Step) {
 // Makes a change for an expert. A rule that refused it would be too strict, and could stop a round
 // from ever closing.
 fn Trial.change(edit self, make_edit: fn(edit State, Str)) {
-  tx = change_by(:expert)
+  tx = change_by(:expert, copy @members)
   expert = copy tx.user_id
   var after = copy @state
   make_edit(edit after, expert)
@@ -488,7 +507,8 @@ fn Trial.close_some(edit self, max_slots: Size) -> Bool {
   if @state.round(number).phase is :open { @known_at_close = @model.named.keys() }
   begin(edit @state, number)
   before = @state.slots.all().under(number).values()
-  @change((state, _) => do_batch(edit state, no_members(), number, max_slots))
+  members = copy @members
+  @change((state, _) => do_batch(edit state, members, number, max_slots))
   after = @state.slots.all().under(number).values()
   for at, slot in after {
     if slot.outcome is some(outcome) and before[at].outcome is none {
@@ -536,11 +556,13 @@ fn play_season(seed: Int) -> Trial {
     for _ in 0..rng.below(24) {
       trial.play(:label(rng.below(4), if rng.chance(0.15) { none } else { any_animal(edit rng) }))
       if rng.chance(0.03) { trial.play(interruption(edit rng)) }
+      if rng.chance(0.05) { trial.play(:suspend(rng.below(4), rng.chance(0.3))) }
     }
 
     while trial.state.round(trial.state.latest_round()).phase is not :closed {
       trial.play(:close_some(rng.below(4)))
       if rng.chance(0.3) { trial.play(interruption(edit rng)) }
+      if rng.chance(0.3) { trial.play(:suspend(rng.below(4), rng.chance(0.3))) }
     }
   }
 

@@ -552,6 +552,48 @@ test "a suspended member's rare report still goes to an expert, whenever it's li
   })
 }
 
+test "a suspension in the middle of someone's labelling changes nothing, once it has ended"
+    with scenarios {
+  with_one_waiting((admin, p) => {
+    _ = (open_round(admin), enroll_saying(admin, ["ann", "bo"], "badger"))
+    (cy, pause) = (enroll(admin, "cy"), each(0..3))
+    var client = copy cy.client
+    for turn in 0..2 {
+      assignment = client.post("/assignments", "")
+      if turn == pause {
+        suspend(admin, [cy])
+        let_back_in(admin, [cy])
+        client = log_in("cy")
+      }
+
+      said = if assignment.text_at("image") == "p.jpg" { "badger" } else { "fox" }
+      expect answer(client, assignment, said).status() == 204
+    }
+
+    _ = close_round(admin, 1)
+    expect standing_of(admin, p) == "settled badger 99%, rounds 1"
+  })
+}
+
+test "when a suspension races with closing, the picture stays as it is once that's acknowledged"
+    with scenarios {
+  set_time_limit(120s)
+  with_one_waiting((admin, p) => {
+    _ = open_round(admin)
+    people = enroll_saying(admin, ["ann", "bo", "cy"], "badger")
+    delay = each(0s, 1s, 2s)
+    seen = simulate(only: [], () => tasks.map_index(2, task => {
+      if task == 0 { return admin.post("/rounds/1/close", "").text_at("status") }
+      wait(delay)
+      suspend(admin, people[..1])
+      result_of(admin, p)
+    }))
+
+    _ = close_round(admin, 1)
+    expect result_of(admin, p) == seen[1]
+  })
+}
+
 // ## Experts
 
 fn referred_images(expert: TestClient, limit: Int = 100) -> List<Text> {

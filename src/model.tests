@@ -23,6 +23,7 @@ pub data Model {
   log: List<Seen> = [],
   named: Map<Text, Animal?> = Map(),  // what experts last said of a picture, or none for a group
   rare: List<Animal> = [:wildcat],
+  suspended: List<Text> = [],
 }
 
 pub fn Model.answer(edit self, volunteer: Str, picture: Str, said: Animal?) {
@@ -53,6 +54,11 @@ pub fn Model.has_unseen_report(self, picture: Str, animal: Animal?, listed: [Ani
 pub fn Model.list_as_rare(edit self, animal: Animal, is_rare: Bool) {
   @rare.retain(other => other != animal)
   if is_rare { @rare.push(animal) }
+}
+
+pub fn Model.suspend(edit self, volunteer: Text, is_suspended: Bool) {
+  @suspended.retain(other => other != volunteer)
+  if is_suspended { @suspended.push(volunteer) }
 }
 
 // Closing has got to this picture, and given it this outcome.
@@ -104,11 +110,12 @@ fn Model.is_all_rare(self, taxon: Str) -> Bool {
 
 // `error` is added to each group's percentage.
 fn Model.verdict_on(self, picture: Str, error: F64) -> Verdict {
-  reports = @log.filter(seen => seen.picture == picture and seen.said is not none)
-  if @rare.any(animal => reports.any(seen => seen.said == animal)) {
+  all_reports = @log.filter(seen => seen.picture == picture and seen.said is not none)
+  if @rare.any(animal => all_reports.any(seen => seen.said == animal)) {
     return :referred(:rare_report)
   }
 
+  reports = all_reports.filter(seen => not @suspended.has(seen.volunteer))
   likelihoods = Animal.all.map(shown => {
     var product = starting_share(shown)
     for seen in reports {

@@ -1,6 +1,6 @@
 // These start from a round as an older release left it, with no skips counted.
 import ./answers { Answer }
-import ./changes { broken_for, change_by, no_members, suspended_member }
+import ./changes { add_member, broken_for, change_by, no_members, set_suspended }
 import ./labelling
 import ./picture { Identification, Picture, Stage }
 import ./round { AnswerCount, Slot }
@@ -68,7 +68,9 @@ test "a skip isn't counted before the volunteer has come to it, or twice" {
 }
 
 test "an older release's open round reserves places for the answers of those suspended now" {
-  (members, id) = suspended_member()
+  var members = no_members()
+  id = add_member(edit members, "ann")
+  set_suspended(edit members, id, true)
   var state = left_by_older_release([id, "bo", "cy"], 3)
   catch_up(edit state, members)
   expect dealt_to_newcomer(copy state) == ["returned"]
