@@ -1,4 +1,5 @@
 // The stored data, and the rules that every change to it has to follow.
+import server/members { Members }
 import server/saved_state { Tx }
 import server/store
 import ./access { Role }
@@ -53,6 +54,13 @@ pub fn State.rare_species(self) -> Set<Text> {
 fn State.has_rare_report(self, picture: Str) -> Bool {
   @answers.unsealed(picture, @rounds).any(given => {
     given.answer.species is some(species) and @taxa.get(species)?.is_rare == true
+  })
+}
+
+// How many members who aren't suspended have named a species for it.
+fn State.witnesses(self, picture: Str, members: Members) -> Int {
+  @answers.unsealed(picture, @rounds).count(given => {
+    given.answer.species is not none and members.get(given.volunteer)?.disabled != true
   })
 }
 
@@ -252,5 +260,15 @@ pub State is saved_state.Stored {
     })
 
     tx.guard_rule("a picture with a rare report is never settled or returned", rare_is_referred)
+
+    // So does this. A picture that was settled before a suspension keeps its result.
+    enough_witnesses = pictures.all_changes(before.pictures, (id, was, now) => {
+      now?.stage is not some(:settled(_))
+        or was?.stage == now?.stage
+        or (rounds.get(after.latest_round()) is some(round)
+          and after.witnesses(id, tx.members) >= round.policy.min_answers)
+    })
+
+    tx.guard_rule("suspended members never make up a settled picture's answers", enough_witnesses)
   }
 }

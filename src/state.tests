@@ -2,7 +2,7 @@
 // would notice if a rule were weakened or removed.
 
 import ./answers { Answer }
-import ./changes { broken_for, change_by }
+import ./changes { add_member, broken_for, change_by, no_members, set_suspended }
 import ./picture { Identification, Stage }
 import ./round { Phase, Policy, Progress }
 
@@ -112,11 +112,17 @@ fn closing_sample() -> State {
   state
 }
 
+// Adds the three answers that a picture needs before it can be settled.
+fn add_three_answers(edit state: State, picture: Str) {
+  for volunteer in ["bo", "cy", "di"] { state.answers.put(picture, volunteer, says_fox(1)) }
+}
+
 test "only closing settles a picture, and never below the threshold" {
   rule = "only closing settles a picture, and never below the threshold"
   (is_closing, confidence_percent, expected) =
     each((true, 95, ""), (true, 94, rule), (false, 95, rule))
   var before = closing_sample()
+  add_three_answers(edit before, "new")
   if not is_closing { before.rounds.put(2, round_in(:open)) }
   settlement = Settlement { taxon: "fox", confidence_percent }
   picture = Picture { image: "new.jpg", stage: :settled(settlement) }
@@ -134,6 +140,7 @@ test "a round closes only once every picture has an outcome" {
 
 test "a picture with a rare report is never settled or returned" {
   var before = closing_sample()
+  add_three_answers(edit before, "old")
   stage = each(Stage.waiting, Stage.settled(Settlement { taxon: "roe", confidence_percent: 99 }))
   picture = Picture { image: "old.jpg", stage }
   expect broken_by(before, state => state.pictures.put("old", picture)) == ""
@@ -141,6 +148,26 @@ test "a picture with a rare report is never settled or returned" {
   before.taxa.put("fox", Taxon { ..fox, is_rare: true })
   expect broken_by(before, state => state.pictures.put("old", picture))
     == "a picture with a rare report is never settled or returned"
+}
+
+test "suspended members never make up a settled picture's answers" {
+  rule = "suspended members never make up a settled picture's answers"
+  var before = closing_sample(), members = no_members()
+  third = add_member(edit members, "third")
+  (species, is_suspended, expected) =
+    each<(Text?, Bool, Text)>(("fox", false, ""), ("fox", true, rule), (none, false, rule))
+  for volunteer in ["bo", "cy"] { before.answers.put("new", volunteer, says_fox(2)) }
+  before.answers.put("new", third, Answer { round: 2, slot: 0, species })
+  set_suspended(edit members, third, is_suspended)
+
+  stage: Stage = :settled(Settlement { taxon: "fox", confidence_percent: 99 })
+  settled = Picture { image: "new.jpg", stage }
+  tx = change_by(:volunteer, copy members)
+  expect broken_for(copy tx, before, state => state.pictures.put("new", settled)) == expected
+
+  before.pictures.put("new", settled)
+  reported = Picture { ..settled, unreviewed: ["fox"] }
+  expect broken_for(tx, before, state => state.pictures.put("new", reported)) == ""
 }
 
 test "an answer is about the picture in its slot" {
