@@ -99,6 +99,10 @@ fn learn_from(edit state: State, key: SlotKey) {
   set_outcome(edit state, key, :known)
 }
 
+spec fn is_heeded(given: Given, members: Members) -> Bool {
+  given.answer.species is not none and members.get(given.volunteer)?.disabled != true
+}
+
 // Decides a waiting picture by its answers from every round so far.
 fn decide(
   edit state: State,
@@ -117,6 +121,23 @@ fn decide(
       :returned => saved.stage is :waiting
       :referred(reason) => saved.stage == :referred(reason)
     }
+
+  // Just the answers of members who aren't suspended are weighed, and only they count towards
+  // `min_answers`.
+  spec given_so_far =
+    (old state).answers.unsealed((old state).slot(key).picture, (old state).rounds)
+  claim before Panel.weigh(_, _, weighed) {
+    weighed == given_so_far.filter(given => is_heeded(given, members))
+  }
+
+  claim before verdict.decide(case, _, _, _) {
+    last Panel.weigh(_, _, weighed) returned _ and case.weighed == weighed.size
+  }
+
+  // The harm: it takes someone who has been shut out to make up a result's answers.
+  claim if result is :settled(_) {
+    given_so_far.count(given => is_heeded(given, members)) >= policy.min_answers
+  }
 
   claim if (old state).rounds.row(key.0)?.phase is some(:closing(_)) { is_noted(state, key) }
   claim every at: SlotKey {
