@@ -78,7 +78,7 @@ ones before it may, except that only volunteers label. Bodies are JSON, and an e
 | coordinator | `POST /rounds/:number/close` | Stops the answers, and returns 202. Its `status` is `closing` while the results are worked out, and then `closed` |
 | coordinator | `GET /members` | Lists the members (paged) |
 | coordinator | `PUT /members/:id/role` | Takes `{role}`. A role can only be raised |
-| coordinator | `PUT`, `DELETE /members/:id/suspension` | Shuts a member out, or lets them back in |
+| coordinator | `PUT`, `DELETE /members/:id/suspension` | Shuts a member out, or lets them back in. See [Suspending someone](#suspending-someone) |
 
 An expert sends back the `rare_reports` that they were shown with a picture. If it now has one that's
 neither in that list nor the `taxon`, the reply is 409 `unseen_report`, which names those species,
@@ -112,6 +112,20 @@ There may be 1,000 taxa in 10 levels, and 1,000 pictures and 2 MB in one request
   staff coordinators.
 - With fewer active volunteers than `min_answers`, unsettled pictures come back in every round, and
   keep newer ones out. Recruit more volunteers, or lower `min_answers`.
+
+## Suspending someone
+
+One person with three accounts can settle a picture alone. If you find such accounts, **suspend them
+before you close the round.** A picture that's already settled or referred isn't decided again, so
+after that only an expert can change it.
+
+While a member is suspended, closing treats each of their answers as a pass, whichever round it was
+given in. It carries no weight and doesn't help to reach `min_answers`, though it still helps a round
+to count towards `max_rounds`. So in its last round, a picture that's left short goes to an expert.
+Once they're let back in, their answers count again. Nothing is erased: their answers are still
+listed, and still go into their record.
+
+Their reports of rare species are the exception. Those still go to an expert, as anyone's do.
 
 ## Sightings
 
@@ -224,16 +238,17 @@ cover the calls that don't panic. "No route" means no route or job, including an
   A regular can see from gaps in the slot numbers, or a slower reply, that they've skipped some.
 - *Not hidden:* A returned picture that's short of `min_answers` has places reserved, so it can come
   after the fresh ones have run out, which shows that it isn't a known one. That takes earlier
-  passes on it, or an `answers_per_picture` below `min_answers`.
+  passes on it, answers from members who were suspended when the round opened, or an
+  `answers_per_picture` below `min_answers`.
 
 **4. The narrowest group that reaches the threshold**
 
 - *Proved:* A group holds exactly the species under it, each once. No route moves or removes a taxon.
-- *Proved:* Given a picture's reports and its species' weights, the verdict is right. A rare report
-  always refers the picture. Otherwise, if it has enough answers and some group reaches the
-  threshold, it's settled at the narrowest, or referred if that holds only rare species. If not,
-  it's returned, or referred after its last round. `confidence_percent` is the settled taxon's share
-  of the weight, rounded down, and no taxon inside it reaches the threshold.
+- *Proved:* Given a picture's reports, how many of them count and its species' weights, the verdict
+  is right. A rare report always refers the picture. Otherwise, if enough answers count and some
+  group reaches the threshold, it's settled at the narrowest, or referred if that holds only rare
+  species. If not, it's returned, or referred after its last round. `confidence_percent` is the
+  settled taxon's share of the weight, rounded down, and no taxon inside it reaches the threshold.
 - *Proved:* Closing saves that verdict as it is. No route settles a picture unless a round is
   closing, or with a confidence below that round's threshold, and none changes a round's policy.
 - *Only tested:* The weights, and that closing passes the right reports, taxa, rare list, policy and
@@ -248,8 +263,8 @@ cover the calls that don't panic. "No route" means no route or job, including an
 
 - *Proved:* No route gives a picture its outcome without keeping each species that was reported of
   it in that round, rare or not, apart from one that an expert has already identified it as. That
-  covers known pictures too. No route drops such a report, or replaces a result or a referral,
-  except when an expert identifies the picture.
+  covers known pictures and suspended members too. No route drops such a report, or replaces a
+  result or a referral, except when an expert identifies the picture.
 - *Proved:* The function that identifies a picture clears no rare report that the expert didn't list
   or name as the taxon. It accepts an expert who has covered them all, and a refusal changes nothing.
   That the route passes it the request's list, and the words of the refusal, are only tested.
@@ -300,3 +315,17 @@ cover the calls that don't panic. "No route" means no route or job, including an
   identified as that very taxon. The totals name such a taxon only if some picture is identified as
   it. The proofs stop at the functions that the handlers call.
 - *Only tested:* That only an expert or higher can identify a picture as it's added.
+
+**11. A suspended member's answer settles nothing,** and **12. a suspension that has ended changes
+nothing**
+
+- *Proved:* Given the list of members, the function that decides a picture passes on for weighing
+  just the answers, other than passes, of those who aren't suspended. Only those count towards
+  `min_answers`, and it never settles a picture with fewer.
+- *Checked on every change:* A picture isn't newly saved as settled unless `min_answers` members who
+  aren't suspended at that moment have named a species for it.
+- *Only tested:* That the weights come from those answers alone, and that each picture is decided by
+  who is suspended when its turn comes. In the model's runs, volunteers are suspended and let back in
+  during a round and between two batches of a closing. A suspension is also raced with a closing.
+- *Only tested:* Rule 12, and how many places a round reserves for the answers of those who are
+  suspended when it opens.
