@@ -199,36 +199,36 @@ make up for guessing at birds, or for calling them all pigeons. src/weighing.ste
 
 ## What's proved and what's tested
 
-The rules are numbered as in NOTES.md. Proofs take the store library's word for what it does, and
-cover the calls that don't panic. "No route" means no route or job, including any that's added later.
+The rules are numbered as in NOTES.md. "No route" means no route or job, including any that's added
+later. "Checked on every change" means that the server refuses to save a change that breaks the rule.
+
+Proofs take the store library's word for what it does, and cover the calls that don't panic. They
+stop short of HTTP. So it's only tested that a route reads its request and sends its reply correctly,
+and that each role is kept to its routes. That includes who may read answers, change the rare list or
+add a picture that's already identified.
 
 **1. Nobody labels a picture twice**
 
 - *Proved:* No route changes or removes an answer, so nobody has two on one picture. An answer is
   only saved under the name of whoever sent it, and for the picture in its slot. The search for a
   volunteer's next picture never finds one that they've labelled.
-- *Only tested:* That the search finds a picture whenever there is one, and finds it quickly. The
-  slowest request is one that skips the whole of the largest round, which took about 0.25 seconds.
-  That happens once for that volunteer, and at most ten times in a round.
+- *Only tested:* That the search finds a picture whenever there is one, and finds it quickly. At its
+  slowest, it skips the whole of the largest round, which took about 0.25 seconds. That happens once
+  for that volunteer, and at most ten times in a round.
 
 **2. Nobody sees another's answer first,** and **3. the known pictures are hidden**
 
-- *Proved:* No route lowers a role, and only a volunteer's answer is saved, while its round is open.
-  The one function that reads answers returns none from an open round, and a round never reopens.
-- *Proved:* Whether an answer is accepted, and how it's refused, doesn't depend on what anyone has
-  answered, on which pictures are known, on any result or on any record. Nor does an assignment,
-  once the search has picked its slot. That search isn't given the pictures or the records, and the
-  compiler keeps it from reading what an answer says. It does see the places that are reserved for a
-  returned picture (see below), so these proofs compare rounds that reserve the same ones.
-- *Proved:* The function that opens a round reserves no places for a picture that's identified, as
-  every known one is, or for one that nobody has labelled.
-- *Proved:* A round opens with its slots in an order that depends on which pictures are in it, and
-  not on which of them are known. That the order is random is only tested. Which pictures a later
-  round has does depend on results (see NOTES.md).
-- *Only tested:* That the search picks the same slot whatever is hidden, and that each role is kept
-  to its routes. The proofs stop at the functions that the handlers call, and leave out `GET /taxa`.
-  So the whole server's replies to a volunteer are also compared in two worlds, which differ in
-  others' answers or in the known pictures. How long a reply takes isn't tested.
+- *Proved:* Only a volunteer's answer is saved, and only while its round is open. No route lowers a
+  role, or reopens a round. The one function that reads answers returns none from an open round.
+- *Proved:* The reply to an answer gives away nothing that's hidden: what anyone has answered, which
+  pictures are known, any result or any record. Nor does the reply that deals a picture, apart from
+  the choice of picture. The compiler keeps that choice from reading what an answer says.
+- *Proved:* When a round opens, the order of its slots doesn't depend on which of its pictures are
+  known. No places are reserved for a known picture, or for one that nobody has labelled.
+- *Only tested:* That the choice of picture gives away no more than is listed below, that the order
+  is random, and that `GET /taxa` shows nothing hidden. The server's replies to a volunteer are
+  compared in two runs, which differ in others' answers or in the known pictures. How long a reply
+  takes isn't tested.
 - *Only tested:* That a picture from an earlier round comes to a newcomer just when a fresh one
   would, and that one that's short of `min_answers` can still get them. Each deal is compared with a
   round of fresh pictures, for generated histories. A round that an older release left open has its
@@ -244,67 +244,70 @@ cover the calls that don't panic. "No route" means no route or job, including an
 **4. The narrowest group that reaches the threshold**
 
 - *Proved:* A group holds exactly the species under it, each once. No route moves or removes a taxon.
-- *Proved:* Given a picture's reports, how many of them count and its species' weights, the verdict
-  is right. A rare report always refers the picture. Otherwise, if enough answers count and some
-  group reaches the threshold, it's settled at the narrowest, or referred if that holds only rare
-  species. If not, it's returned, or referred after its last round. `confidence_percent` is the
-  settled taxon's share of the weight, rounded down, and no taxon inside it reaches the threshold.
-- *Proved:* Closing saves that verdict as it is. No route settles a picture unless a round is
-  closing, or with a confidence below that round's threshold, and none changes a round's policy.
-- *Only tested:* The weights, and that closing passes the right reports, taxa, rare list, policy and
-  count of rounds to the verdict. They're compared with a plain model that works out every verdict
-  from a log of the answers, over several rounds. The weighing is also tried on cases worked by
-  hand, on generated groups and records, and on a simulated crowd. It hasn't met real volunteers, so
+- *Proved:* The verdict follows from the weight that each species was given. A rare report always
+  refers the picture. Otherwise, if enough answers count and some taxon reaches the threshold, it's
+  settled at the narrowest, or referred if that holds only rare species. If not, it's returned, or
+  referred after its last round. `confidence_percent` is the settled taxon's share of the weight,
+  rounded down, and no taxon inside it reaches the threshold.
+- *Proved:* Closing saves that verdict as it is. A picture is only settled while a round is closing,
+  and never with a confidence below that round's threshold. No route changes a round's policy.
+- *Only tested:* The weights themselves, so **no proof says that a picture settled at 95% is right 95
+  times in 100.** They're tried on cases worked by hand, on generated groups and records, and on a
+  simulated crowd, but not on real volunteers. REVIEWS.md has cases in which they're too sure. So
   have an expert spot-check settled pictures before you rely on the percentages.
+- *Only tested:* That closing gives the verdict the right reports, taxa, rare list, policy and count
+  of rounds. It's compared with a plain model that works out every verdict from a log of the answers.
 - *Only tested:* The starting shares, and that they settle nothing by themselves unless one top-level
   taxon holds every species. Both are tried on generated lists of taxa.
 
 **5. Rare reports go to an expert**
 
-- *Proved:* No route gives a picture its outcome without keeping each species that was reported of
-  it in that round, rare or not, apart from one that an expert has already identified it as. That
-  covers known pictures and suspended members too. No route drops such a report, or replaces a
-  result or a referral, except when an expert identifies the picture.
-- *Proved:* The function that identifies a picture clears no rare report that the expert didn't list
-  or name as the taxon. It accepts an expert who has covered them all, and a refusal changes nothing.
-  That the route passes it the request's list, and the words of the refusal, are only tested.
-- *Proved:* The experts' queue has every picture that's referred, has a kept report of a species
-  that's rare today, or is settled as such a species or a group of nothing else. It has no others,
-  and a page skips none of them.
-- *Checked on every change,* which is refused if it breaks the rule: A picture isn't saved as
-  settled or returned if an answer from a finished round names a rare species.
-- *Only tested:* That `GET /referrals` sends those pages, and that each starts after the last. Also
-  that only a coordinator changes the rare list. Taking a species off it takes its reports out of
-  the queue, and no proof stops a new route from doing that.
+- *Proved:* Closing keeps a report of each species that was named for a picture, rare or not, unless
+  an expert has already identified it as that species. That covers known pictures and suspended
+  members too. No route drops a report, or replaces a result or a referral, except when an expert
+  identifies the picture.
+- *Proved:* Identifying a picture clears no rare report that the expert didn't list or name as the
+  taxon. An expert who has covered them all isn't refused, and a refusal changes nothing.
+- *Proved:* A picture is in the experts' queue just when it's referred, has a report of a rare
+  species, or is settled as a rare species or a group of nothing else.
+- *Checked on every change:* A picture isn't saved as settled or returned if an answer from a
+  finished round names a rare species.
+- *Only tested:* The order of the queue, and that following the pages of `GET /referrals` skips
+  nothing in it.
+- *Not covered:* All of these go by the rare list as it is at that moment. While a species is off
+  the list, its reports bring no picture to the queue, and an identification clears them for good.
 
 **6. Each answer counts once in a record**
 
-- *Checked on every change:* The records change by exactly the answers that have become marked, or
-  stopped being so, whether by closing or by an expert's correction.
+- *Checked on every change:* Each answer on a known picture goes into its volunteer's record once,
+  when its round closes. If an expert corrects the picture, the record is corrected to match. Nothing
+  else changes a record.
 - *Only tested:* That each verdict uses the records as they are then. In the model's runs, experts
   identify and correct pictures, and the rare list changes, between two batches of a closing.
 
 **7. No answer is lost, and each picture gets one outcome**
 
-- *Proved:* The function that accepts an answer saves the species, or the pass, that it was given.
+- *Proved:* An answer that's accepted is saved as it was given, whether it's a species or a pass.
 - *Proved:* No route changes which pictures are in a round, or an outcome once it's given. Once a
   round stops taking answers, the function that reads them leaves none of them out.
 - *Checked on every change:* A round doesn't close until each of its pictures has an outcome.
-- *Only tested:* That closing finishes, and a round's totals. Simultaneous requests, and crashes,
-  disk faults and jumps of the clock while answering and closing. The largest round, through the
-  built server, with a kill while it closes. With 200,000 answers and 1,000 taxa, closing took 14
-  seconds on a busy machine, including the restart.
+- *Only tested:* That a valid answer is accepted, that closing finishes, and a round's totals.
+- *Only tested:* Simultaneous requests, and crashes, disk faults and jumps of the clock while
+  answering and closing. The built server is also killed while it closes the largest round. With
+  200,000 answers and 1,000 taxa, closing took 14 seconds on a busy machine, including the restart.
 
 **8. Every counted picture is in one sighting,** and **9. no visit is split in two**
 
 - *Proved:* Given a camera's counted pictures in order of time, grouping puts each in exactly one
   sighting. A sighting runs from its first picture to its last, with no break of more than the gap,
   and its taxon is the narrowest of theirs. Two whose taxa are the same, or one inside the other, are
-  more than the gap apart. Every picture that's read for grouping is identified, or is settled and
-  isn't in the experts' queue.
-- *Only tested:* That no counted picture is missed or read twice, the order of ties, and that a
-  picture that fits several sightings joins the latest. Also the doubt, the options, the pages and the
-  totals' counts. They're compared with a plain model, on drawn pictures and page sizes.
+  more than the gap apart.
+- *Proved:* Only pictures that count are grouped: those that are identified, or are settled and
+  aren't in the experts' queue.
+- *Only tested:* That grouping is given each of the camera's counted pictures once, and that the
+  replies show its sightings as they are. Also the order of ties, which sighting a picture joins if it
+  fits several, `is_doubtful`, the options, the pages and the totals' counts. They're compared with a
+  plain model, on random pictures and page sizes.
 - *Only tested:* The speed, by slow/run.sh, which the gate doesn't run. With 200,000 pictures and the
   longest names, on one camera or a hundred, a reply took up to 0.8 seconds. Each reply reads all of
   the pictures of the cameras that it covers, however short its period.
@@ -312,16 +315,15 @@ cover the calls that don't panic. "No route" means no route or job, including an
 **10. A rare species is only sighted on an expert's word**
 
 - *Proved:* A listed sighting of a rare species, or of a group of nothing else, has a picture that's
-  identified as that very taxon. The totals name such a taxon only if some picture is identified as
-  it. The proofs stop at the functions that the handlers call.
-- *Only tested:* That only an expert or higher can identify a picture as it's added.
+  identified as that very taxon. The totals name such a taxon only if some picture, at any camera, is
+  identified as it.
+- *Only tested:* That the totals put it at the right camera, and count it the right number of times.
 
 **11. A suspended member's answer settles nothing,** and **12. a suspension that has ended changes
 nothing**
 
-- *Proved:* Given the list of members, the function that decides a picture passes on for weighing
-  just the answers, other than passes, of those who aren't suspended. Only those count towards
-  `min_answers`, and it never settles a picture with fewer.
+- *Proved:* Given who is suspended, closing sends just the other members' answers to be weighed,
+  leaving out passes. Only those count towards `min_answers`, and no picture is settled with fewer.
 - *Checked on every change:* A picture isn't newly saved as settled unless `min_answers` members who
   aren't suspended at that moment have named a species for it.
 - *Only tested:* That the weights come from those answers alone, and that each picture is decided by
