@@ -82,3 +82,89 @@ hurt a user.
   as the store library's way, and not as a bug.
 - Sizes: the largest round, with 1,000 taxa and 120,000 answers, closed in 8 seconds. With 200,000
   pictures, the totals took under 0.4 seconds, and all of the pages of 1,000 sightings under 7.
+
+## 2027-01-07, a second review, of 501e5f5
+
+The code is the same, so bugs 1 and 2 are still open. There are three more, each seen through the
+built server. Bugs 3 and 4 start on fresh data, with the default policy and with every known picture
+in the round. Their lists have no subgroups.
+
+### Bug 3. Answers given at random settle a third of the pictures as a group, and half of those wrongly
+
+- **Input:** There are two groups, say `mammals` and `birds`, of 25 species each. There are 100 known
+  pictures, 2 of each species, and 1,000 waiting pictures, 20 of each. Five volunteers label the whole
+  round, and for every picture they pick one of the 50 species at random.
+- **Right answer:** Another round, for all or nearly all. The answers don't depend on the picture, and
+  each record shows that: 1 to 4 right out of 100. SPEC.md weighs answers by those records, and rule 4
+  says "Answers that favour no species never settle a picture".
+- **What it did:** It settled 342 pictures as a group, at 95 to 99%, and **180 of those were the wrong
+  group.** Two more draws gave 162 wrong of 316, and 183 of 367.
+- **To compare:** With 200 known pictures, 125 to 145 were wrong. With 500 it was 26 to 29, and with
+  1,000 it was 0 to 2. With about 100 known pictures, three groups of 33 gave 147 to 160 wrong, and
+  five groups of 10 gave 16 to 23.
+- **It doesn't take luck.** Let the groups have 20 species each, and let the known pictures be 4 of
+  each mammal and 1 of each bird. Five volunteers call everything a fox, including all 20 known birds.
+  One waiting picture of each species was added, and **all 20 birds were settled as `mammals`, at
+  99%.** Three such volunteers made it 96%. README.md says "someone who calls everything a fox counts
+  for little".
+
+### Bug 4. If most known pictures are empty, those who call everything `nothing` erase every animal
+
+- **Input:** `nothing` is a species at the top level, beside `mammals` and `birds`, of 20 species each.
+  The 200 known pictures are 160 empty frames and one of each of the 40 animals. There's one waiting
+  picture of each animal. Five volunteers answer `nothing` to every picture.
+- **Right answer:** Another round. Each of them has been shown every animal on the list, and has called
+  them all `nothing`, so that answer favours no species (rule 4). README.md recommends `nothing`, and
+  warns of volunteers who give one name to everything, but says "Known pictures of many species guard
+  against that". Here they're of every species.
+- **What it did:** It settled **all 40 animals as `nothing`, at 99%.**
+- **To compare:** With the same 40 known animals and 40 empty frames or fewer, all were returned. With
+  60 it was 95%. A long record isn't enough: 800 empty frames and one each of 200 animals gave 98%.
+  Nor is putting `nothing` in a group, beside `vegetation`, which gave 97%. With five known pictures of
+  each of the 40 animals, and 800 empty frames, all were returned.
+- **Empty frames also make up for guessing,** so bug 1 doesn't need subgroups. With the same known
+  pictures, five volunteers got the empty frames right, and picked one of the 40 at random for every
+  animal. Of 1,000 animals, 39 to 51 were settled as the wrong species. With no empty frames, none were.
+
+### Bug 5. Once the records are long, closing takes minutes in place of seconds
+
+- **Input:** There are 40 groups of 24 species. The same ten volunteers label four of the largest rounds
+  in full, each with 10,000 new waiting pictures, 10,000 new known ones and `answers_per_picture` 10.
+  They're right 70% of the time, and otherwise name any species at random.
+- **Right answer:** About 10 seconds for the fourth closing. It has as many answers as the third, and
+  the records are only a third longer (11,877 `confusions` against 8,919, for one volunteer).
+  README.md gives 14 seconds for 200,000 answers and 1,000 taxa.
+- **What it did:** The first three closed in 7, 7 and 9 seconds, and **the fourth took 478.** From a
+  copy of the same data, with nothing else running, it took 383. No round can open meanwhile, though
+  other writes still took under 0.1 seconds.
+- **To compare:** A round of the default size took 1 second to close after the second of those rounds,
+  and 16 after the fourth. It takes very heavy use to get here, so this matters least.
+
+### More for the owner to decide
+
+13. **One expert can undo another's rare sighting without knowing it.** Two experts work from the same
+    queue, and the first identifies a picture as a wildcat. The second then sends `cat`, even with no
+    `rare_reports`, and gets 200. The wildcat leaves the totals, and nothing shows that they disagreed.
+14. **Reports that agreed with an identification never reach the queue.** Three volunteers called a
+    known wildcat a wildcat. An expert changed it to `cat`, and wasn't refused or shown their reports.
+15. **A suspended expert's identifications stand, and are hard to find.** No reply says who identified
+    a picture.
+16. **A coordinator can let back in a volunteer whom an admin suspended,** so their answers count again.
+17. **A stranger can join under a name that looks like a member's,** such as `admin` with a Cyrillic
+    first letter. A coordinator has only the name and the id to go by when they approve someone.
+
+### What else I tried, and found sound
+
+- An honest crowd that's right 75% of the time, on species of very uneven frequency. Of 1,000 pictures,
+  1 to 3 were settled wrongly, in three draws.
+- Five of the largest rounds on the same pictures, with the longest ids and images, until each waiting
+  picture had 40 answers or passes. Opening took up to 0.6 seconds, and closing up to 6. Skipping a
+  whole round took about 0.4, or up to 2.5 with seven at once, and none was refused.
+- A queue of 10,000 pictures, with 960 rare species. Its pages had each picture once, in order.
+- Leap seconds, fractions of a second, and offsets that cross the year 0 or 9999. Cameras named `null`,
+  or with NULs, `+` or `%`. Repeated options and fields, and an image that's twice in one batch.
+- A journal that can't grow: writes got 507, and all 5,119 that were acknowledged survived a kill.
+- `DATA` through a link, with a second server on the real folder, which was refused. `ADMIN_NAME` set to
+  an applicant's name, which gave them no role.
+- The data folder swapped for a copy while in use. Three writes were still acknowledged, which the copy
+  lacked after a restart, and those three seconds later got 503. I took that as the store library's way.
