@@ -1,13 +1,5 @@
 # Notes
 
-## Open questions for the owner
-
-- **Should a suspended member's report of a rare species still go to an expert?** It does. The ticket
-  makes each of their answers a pass, but rule 5 says that any such report goes to an expert, and the
-  ticket doesn't lift that. So the picture is referred as `rare_report`, even if the others' answers
-  would settle it. The cost is that an account that called everything a wildcat still fills the
-  experts' queue after it's suspended.
-
 ## Rules that must always hold
 
 1. Nobody labels a picture twice, in any round, or changes an answer.

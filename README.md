@@ -4,8 +4,7 @@ An HTTP service that combines volunteers' identifications of camera pictures. Vo
 pictures in sealed rounds, with known pictures mixed in. When a round closes, each volunteer's
 answers are weighed by their record on the known ones, and each picture is settled as a species,
 settled as a broader group, returned for another round or sent to an expert. The results are
-grouped into sightings, which count visits and not pictures. NOTES.md has the rules and the open
-questions.
+grouped into sightings, which count visits and not pictures. NOTES.md has the rules.
 
 ## Running it
 
