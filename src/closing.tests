@@ -253,7 +253,8 @@ fn add_group(edit state: State, group: Str, members: [Text]) {
   }
 }
 
-// Adds a picture whose id lists what each volunteer will say of it, as in "roe fox fox".
+// Adds a picture whose id lists what each volunteer will say of it, as in "roe fox -", where a
+// hyphen is a pass.
 fn add_scripted(edit state: State, script: Str, known_as: Str? = none) -> Text {
   id = "{script} {state.pictures.size()}"
   state.pictures.insert(id, Picture { image: id })
@@ -266,7 +267,8 @@ fn play_scripted_round(edit state: State, volunteers: Int) {
   for volunteer in 0..volunteers {
     while labelling.deal(edit state, "{volunteer}") is some(key) {
       script = state.slot(key).picture
-      labelling.answer(edit state, "{volunteer}", key, script.words().list()[volunteer])
+      said = script.words().list()[volunteer]
+      labelling.answer(edit state, "{volunteer}", key, if said == "-" { none } else { said })
     }
   }
 
@@ -341,6 +343,54 @@ test "a split between two deer isn't settled as a third, because stoats and weas
   split = add_scripted(edit state, "roe roe fallow fallow")
   play_scripted_round(edit state, volunteers: 4)
   expect state.picture(split).settled_as() == "deer"
+}
+
+// Adds known pictures of a species, to each of which five volunteers will give the answer `said`.
+fn add_known(edit state: State, count: Int, shown: Str, said: Str) {
+  for _ in 0..count {
+    _ = add_scripted(edit state, "{said} ".repeat(5), known_as: shown)
+  }
+}
+
+// Plays a round for five volunteers, and returns what each of these pictures is settled as.
+fn results_of(edit state: State, scripts: [Str]) -> List<Text> {
+  ids = scripts.map(script => add_scripted(edit state, script))
+  play_scripted_round(edit state, volunteers: 5)
+  ids.map(id => Text(state.picture(id).settled_as() else "returned"))
+}
+
+test "an animal that half of them saw isn't settled as an empty frame" {
+  var state = State {}
+  state.taxa.put("nothing", Taxon { name: "An empty frame", kind: :species })
+  add_group(edit state, "mammals", ["fox", "hare"] + List.filled_by(38, i => "mammal-{i}"))
+  add_group(edit state, "birds", ["crow"] + List.filled_by(59, i => "bird-{i}"))
+  for species in ["nothing", "fox", "crow"] { add_known(edit state, 10, species, species) }
+
+  cases = [
+    ("fox fox nothing nothing -", "returned"),
+    ("fox hare nothing nothing -", "returned"),
+    ("fox crow nothing - -", "returned"),
+    ("fox fox fox fox nothing", "fox"),
+    ("nothing nothing nothing nothing fox", "nothing"),
+  ]
+
+  expect results_of(edit state, cases.map(case => case.0)) == cases.map(case => Text(case.1))
+}
+
+test "a tie doesn't go to the deer that has no known pictures" {
+  (known_deer, known, birds) = each(("roe", 50, 10), ("sika", 50, 10), ("roe", 20, 300))
+  var state = State {}
+  add_group(edit state, "deer", ["roe", "sika"])
+  add_group(edit state, "mustelids", ["stoat", "weasel"])
+  add_group(edit state, "birds", List.filled_by(birds, i => "bird-{i}"))
+  add_known(edit state, known, known_deer, known_deer)
+  for (shown, lookalike) in [("stoat", "weasel"), ("weasel", "stoat")] {
+    add_known(edit state, 19, shown, shown)
+    add_known(edit state, 6, shown, lookalike)
+  }
+
+  scripts = ["roe roe sika sika -", "sika sika sika sika sika", "roe roe roe roe roe"]
+  expect results_of(edit state, scripts) == ["deer", "sika", "roe"]
 }
 
 // ## Rare species that nobody named
