@@ -2,6 +2,7 @@
 part proofs/taxonomy
 
 import json { Json }
+import ./forks { Forks }
 
 // Such as "roe-deer".
 pub type TaxonId = Text
@@ -28,7 +29,7 @@ pub data Branch { id: Text, depth: Size, species: List<Size> = [] }
 pub type Tree {
   pub readonly species: List<Species> = [],
   pub readonly branches: List<Branch> = [],
-  pub readonly shares: List<F64> = [],  // how likely each species is before any answer is weighed
+  pub readonly forks: Forks = Forks.new([]),
   positions: Map<Text, Size> = Map(),
 }
 
@@ -133,22 +134,8 @@ pub fn Tree.new(taxa: Map<Text, Taxon>) -> Tree {
     }
   }
 
-  tree.shares = shares_of(tree.species, taxa)
+  tree.forks = Forks.new(tree.species.map(species => lineage(species.id, taxa)))
   tree
-}
-
-// The top level, and then each group, splits its share evenly among the taxa directly in it that
-// hold any species. So a group is no likelier for having a long list of them.
-fn shares_of(species: [Species], taxa: Map<Text, Taxon>) -> List<F64> {
-  lineages = species.map(each => lineage(each.id, taxa))
-  var sharers = Map<Text?, Int>()  // by their parent
-  for id in Set.of(lineages.flat_map(holders => holders)) { sharers.increment(taxa[id].parent) }
-
-  lineages.map(holders => {
-    var share = 1.0
-    for id in holders { share /= F64(sharers[taxa[id].parent]) }
-    share
-  })
 }
 
 fn add_to_branches(

@@ -142,7 +142,7 @@ pub type Weight = Int where 0 <= it <= full_weight
 // run of small chances can't round them all to 0.
 pub type Evidence { likelihoods: List<F64> }
 
-pub fn Evidence.new(tree: Tree) -> Evidence { Evidence { likelihoods: tree.shares } }
+pub fn Evidence.new(tree: Tree) -> Evidence { Evidence { likelihoods: tree.forks.shares } }
 
 pub fn Evidence.add(edit self, profile: Profile, said: Str, tree: Tree) {
   var highest = 0.0
