@@ -26,6 +26,8 @@
 11. No answer helps to settle a picture while the member who gave it is suspended.
 12. Suspending someone and letting them back in, while no round is opened or is closing, changes no
     picture's outcome.
+13. When volunteers with the same record split two against two, no species wins just because it
+    stands alone at the top level, or has no known pictures.
 
 ## Other rules that a user would notice
 
@@ -55,8 +57,8 @@
   later closing. A settled picture isn't weighed again.
 - A picture needs `min_answers` answers as well as the threshold, so by default one trusted
   volunteer can't settle it alone. A record of any length can help to settle a species.
-- A species that stands alone at the top level needs no stronger answers than any other, though it
-  starts as likely as a whole group.
+- A species that stands alone at the top level starts as likely as a whole group. So once most of the
+  answers name it, weaker records are enough to settle it than a species in a group would need.
 - A picture is returned until it has been through `max_rounds` rounds, and then goes to an expert. A
   round counts only once the picture has `min_answers` answers or passes, and from then on even if
   it brings no new ones. With fewer, the picture keeps its place at the head of every round until

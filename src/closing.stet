@@ -12,7 +12,7 @@ import ./round { Outcome, Policy, Progress, Slot, SlotKey }
 import ./state { State, lists_reports }
 import ./taxonomy { Tree }
 import ./verdict { Case, Verdict }
-import ./weighing { Evidence, Profile }
+import ./weighing { Profile, Vote, Weight }
 
 // Other writers wait for a batch, and one that took too long would be stopped, each time that it
 // was tried. Records grow over the years, so a batch also ends once it has read many lines of them.
@@ -158,7 +158,7 @@ fn decide(
   case = Case {
     reports: reports_in(answers),
     weighed: counted.size,
-    weights: panel.weigh(state, counted).weights(),
+    weights: panel.weigh(state, counted),
     rounds: picture.rounds,
   }
 
@@ -195,18 +195,19 @@ type Panel {
   lines_read: Int = 0,
 }
 
-fn Panel.weigh(edit self, state: State, answers: [Given]) -> Evidence {
-  var evidence = Evidence.new(@tree)
+fn Panel.weigh(edit self, state: State, answers: [Given]) -> List<Weight> {
   for given in answers {
-    said = given.answer.species else continue
-    if not @profiles.has(given.volunteer) {
-      record = records.record_of(state, given.volunteer)
-      @lines_read += record.size
-      @profiles[given.volunteer] = Profile.new(record, @tree)
-    }
-
-    evidence.add(@profiles[given.volunteer], said, @tree)
+    if @profiles.has(given.volunteer) { continue }
+    record = records.record_of(state, given.volunteer)
+    @lines_read += record.size
+    @profiles[given.volunteer] = Profile.new(record, @tree)
   }
 
-  evidence
+  var votes = List<Vote>()
+  for given in answers {
+    said = given.answer.species else continue
+    votes.push(Vote { profile: @profiles[given.volunteer], said: @tree.position(said) })
+  }
+
+  weighing.weigh(votes, @tree)
 }

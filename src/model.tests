@@ -116,7 +116,7 @@ fn Model.verdict_on(self, picture: Str, error: F64) -> Verdict {
   }
 
   reports = all_reports.filter(seen => not @suspended.has(seen.volunteer))
-  likelihoods = Animal.all.map(shown => {
+  var likelihoods = Animal.all.map(shown => {
     var product = starting_share(shown)
     for seen in reports {
       if seen.said is some(said) { product *= @chance(seen.volunteer, shown, said) }
@@ -125,6 +125,7 @@ fn Model.verdict_on(self, picture: Str, error: F64) -> Verdict {
     product
   })
 
+  @keep_ties(edit likelihoods, reports, Animal.all)
   for (taxon, animals) in narrowest_first() {
     percent = 100.0 * animals.sum(animal => likelihoods[Int(animal)]) / likelihoods.sum() + error
     if reports.size < @policy.min_answers or percent < F64(@policy.threshold_percent) { continue }
@@ -133,6 +134,63 @@ fn Model.verdict_on(self, picture: Str, error: F64) -> Verdict {
   }
 
   if (@rounds.get(picture) else 0) < @policy.max_rounds { :returned } else { :referred(:undecided) }
+}
+
+// The sample's choices. The fox is all that `dogs` holds, so that group isn't one.
+fn options_among(animals: [Animal]) -> List<List<Animal>> {
+  match animals.size {
+    7 => [[:boar, :roe, :fallow, :sika], [:fox], [:badger], [:wildcat]]
+    4 => [[:boar], [:roe, :fallow, :sika]]
+    3 => [[:roe], [:fallow], [:sika]]
+    else => []
+  }
+}
+
+fn total_of(animals: [Animal], weights: [F64]) -> F64 {
+  animals.sum(animal => weights[Int(animal)])
+}
+
+fn likeliest_of(animals: [Animal], weights: [F64]) -> Animal {
+  animals.max_by(animal => weights[Int(animal)]) else panic("no option is empty")
+}
+
+fn naming(animals: [Animal], reports: [Seen]) -> List<Seen> {
+  reports.filter(seen => seen.said is some(said) and animals.has(said))
+}
+
+// Limits the lead of the likeliest option among these animals, and then does the same inside it.
+fn Model.keep_ties(self, edit weights: [F64], reports: [Seen], animals: [Animal]) {
+  options = options_among(animals)
+  leader = options.max_by(option => total_of(option, weights)) else return
+  (best, leading, total) =
+    (likeliest_of(leader, weights), total_of(leader, weights), total_of(animals, weights))
+  backers = naming(leader, reports)
+  is_misnamed = backers.is_empty()
+    and reports.any(seen => seen.said is some(said) and @sign_of(said, best, seen) < -0.4)
+
+  for rival in options {
+    dissenters = naming(rival, reports)
+    if rival == leader or dissenters.is_empty() or is_misnamed { continue }
+    other = likeliest_of(rival, weights)
+    (pros, cons) = (@strengths(backers, best, other), @strengths(dissenters, best, other))
+    left_over = if pros.sum() > cons.sum() { 1.0 - cons.sum() / pros.sum() } else { 0.0 }
+    if left_over > 0.0 and pros.count(pro => pro > 0.4) > cons.count(con => con > 0.4) { continue }
+    odds = (left_over * backers.sum(seen => max(@sign_of(best, other, seen), 0.0))).exp()
+    weights[Int(other)] += max(leading / odds - total_of(rival, weights), 0.0)
+  }
+
+  scale = total / total_of(animals, weights)
+  for animal in animals { weights[Int(animal)] *= scale }
+  @keep_ties(edit weights, reports, leader)
+}
+
+// How well each of these volunteers tells two species apart.
+fn Model.strengths(self, reports: [Seen], a: Animal, b: Animal) -> List<F64> {
+  reports.map(seen => max(min(@sign_of(a, b, seen), @sign_of(b, a, seen)), 0.01))
+}
+
+fn Model.sign_of(self, named: Animal, other: Animal, seen: Seen) -> F64 {
+  @chance(seen.volunteer, named, named).ln() - @chance(seen.volunteer, other, named).ln()
 }
 
 // What each known picture showed, and what the volunteer said of it.

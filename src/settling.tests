@@ -4,7 +4,7 @@ import ./round { Policy, Threshold }
 import ./samples { NewTaxon, drawn_taxa }
 import ./taxonomy { Branch, Tree }
 import ./verdict { Case }
-import ./weighing { Evidence, Profile, Tally }
+import ./weighing { Profile, Tally, Vote }
 
 // Species are named by their positions in the Tree.
 fn tally(tree: Tree, shown: Int, said: Int, count: Size) -> Tally {
@@ -13,9 +13,15 @@ fn tally(tree: Tree, shown: Int, said: Int, count: Size) -> Tally {
 
 // What a picture is settled as, if each of these volunteers gives the answer in their position.
 fn settled_as(tree: Tree, crowd: [Profile], answers: [Int], threshold: Threshold = 95) -> Branch? {
-  var evidence = Evidence.new(tree)
-  for at, said in answers { evidence.add(crowd[at], tree.species[said].id, tree) }
-  case = Case { reports: [], weighed: answers.size, weights: evidence.weights(), rounds: 1 }
+  var votes = List<Vote>()
+  for at, said in answers { votes.push(Vote { profile: crowd[at], said }) }
+  case = Case {
+    reports: [],
+    weighed: answers.size,
+    weights: weighing.weigh(votes, tree),
+    rounds: 1,
+  }
+
   policy = Policy { threshold_percent: threshold, min_answers: 1 }
   :settled(settlement) = verdict.decide(case, tree.branches, Set(), policy) else return none
   tree.branches.first_where(branch => branch.id == settlement.taxon)

@@ -1,5 +1,5 @@
 import ./samples { Animal, NewTaxon, drawn_taxa, sample_tree }
-import ./weighing { Evidence }
+import ./weighing
 
 const three_reports: List<Text> = ["roe", "roe", "fox"]
 
@@ -59,12 +59,7 @@ test "answers that favour no species settle nothing, unless one top-level taxon 
   threshold_percent: Threshold,
 ) {
   tree = Tree.new(drawn_taxa(additions))
-  case = Case {
-    reports: three_reports,
-    weighed: 3,
-    weights: Evidence.new(tree).weights(),
-    rounds: 1,
-  }
+  case = Case { reports: three_reports, weighed: 3, weights: weighing.weigh([], tree), rounds: 1 }
 
   holders = tree.branches.count(branch => branch.depth == 0 and not branch.species.is_empty())
   for threshold in [51, threshold_percent] {

@@ -5,6 +5,7 @@
 // picture's answers, as in Dawid and Skene's model. Most pairs of species never come up in a
 // record, so each chance starts from a guess that's based on the record as a whole.
 import ./taxonomy { Species, Tree }
+import ./ties
 
 // A line of a record: how often the volunteer said one species when a known picture showed another,
 // or the same one.
@@ -89,6 +90,10 @@ pub fn Profile.chances(self, said: Size, tree: Tree) -> List<F64> {
   })
 }
 
+pub fn Profile.chance(self, said: Size, shown: Size, tree: Tree) -> F64 {
+  @chances(said, tree)[shown]
+}
+
 fn Profile.answers(self) -> F64 { F64(@right + @near_misses + @blind_mistakes + 2) }
 
 fn Profile.blind_rate(self, shown: Species) -> F64 {
@@ -138,24 +143,26 @@ fn Profile.nearly_said(self, species: Size) -> Int { @times_nearly_said.get(spec
 const full_weight = 1_000_000_000
 pub type Weight = Int where 0 <= it <= full_weight
 
-// What a picture's answers say so far. Each one leaves the likeliest species at 1, so that a long
-// run of small chances can't round them all to 0.
-pub type Evidence { likelihoods: List<F64> }
+// One answer about a picture, with its volunteer's profile.
+pub data Vote { profile: read Profile, said: Size }
 
-pub fn Evidence.new(tree: Tree) -> Evidence { Evidence { likelihoods: tree.forks.shares } }
-
-pub fn Evidence.add(edit self, profile: Profile, said: Str, tree: Tree) {
-  var highest = 0.0
-  for species, chance in profile.chances(tree.position(said), tree) {
-    @likelihoods[species] *= chance
-    highest = max(highest, @likelihoods[species])
+pub fn weigh(votes: [Vote], tree: Tree) -> List<Weight> {
+  var likelihoods = copy tree.forks.shares
+  for vote in votes {
+    for species, chance in vote.profile.chances(vote.said, tree) { likelihoods[species] *= chance }
+    scale_to_one(edit likelihoods)
   }
 
-  for edit likelihood in @likelihoods { likelihood /= highest }
-}
-
-pub fn Evidence.weights(self) -> List<Weight> {
-  @likelihoods.map<Weight>(likelihood => {
+  ties.limit_leads(edit likelihoods, votes, tree)
+  scale_to_one(edit likelihoods)
+  likelihoods.map<Weight>(likelihood => {
     (likelihood * F64(full_weight)).to_int(0, full_weight) else panic("no chance is ever 0")
   })
+}
+
+// Leaves the likeliest species at 1, so that a long run of small chances can't round them all to 0.
+fn scale_to_one(edit likelihoods: [F64]) {
+  var highest = 0.0
+  for likelihood in likelihoods { highest = max(highest, likelihood) }
+  for edit likelihood in likelihoods { likelihood /= highest }
 }

@@ -14,9 +14,9 @@ fn reliable() -> Profile { who(10, shown => shown) }
 
 // The percentage that these answers give to a species.
 fn percent(animal: Animal, answers: [(Profile, Animal)]) -> Int {
-  var evidence = Evidence.new(sample_tree())
-  for (profile, said) in answers { evidence.add(profile, said.name, sample_tree()) }
-  weights = evidence.weights()
+  var votes = List<Vote>()
+  for (profile, said) in answers { votes.push(Vote { profile, said: Int(said) }) }
+  weights = weigh(votes, sample_tree())
   100 * weights[Int(animal)] / weights.sum()
 }
 
@@ -138,7 +138,7 @@ test "before any answer, taxa that are side by side are equally likely, unless t
 ) {
   taxa = drawn_taxa(additions)
   tree = Tree.new(taxa)
-  likelihoods = Evidence.new(tree).likelihoods
+  likelihoods = tree.forks.shares
   var first_in = Map<Text, F64>()
   for branch in tree.branches {
     if branch.species.is_empty() { continue }
@@ -167,18 +167,10 @@ fn tally(shown: Int, said: Int, count: Size) -> Tally {
 
 // Each species' percentage, when volunteers who all have this record give these answers.
 fn percentages(tree: Tree, record: [Tally], answers: [Int]) -> List<Int> {
-  percentages_from(Evidence.new(tree), tree, record, answers)
-}
-
-fn percentages_from(
-  take evidence: Evidence,
-  tree: Tree,
-  record: [Tally],
-  answers: [Int],
-) -> List<Int> {
   profile = Profile.new(record, tree)
-  for said in answers { evidence.add(profile, "{said}", tree) }
-  weights = evidence.weights()
+  var votes = List<Vote>()
+  for said in answers { votes.push(Vote { profile, said }) }
+  weights = weigh(votes, tree)
   weights.map(weight => 100 * weight / weights.sum())
 }
 
@@ -199,9 +191,9 @@ test "from an even start, five who always give one answer never make a species 9
   })
 
   tree = two_parts(inside, outside, is_rest_grouped)
-  even = Evidence { likelihoods: List.filled(inside + outside, 1.0) }
-  expect percentages_from(even, tree, wrong + [tally(0, 0, lucky)], [0; 5])
-    .all(percent => percent < 95)
+  chances = Profile.new(wrong + [tally(0, 0, lucky)], tree).chances(0, tree)
+  likelihoods = chances.map(chance => chance.powi(5))
+  expect likelihoods.all(likelihood => likelihood < 0.95 * likelihoods.sum())
 }
 
 // NOTES.md puts this to the owner.
