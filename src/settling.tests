@@ -1,8 +1,9 @@
 // What a crowd's records and answers must settle, and mustn't, on lists of any shape. These only
 // look at results, so they hold however the weights are worked out.
+import random { Rng }
 import ./round { Policy, Threshold }
 import ./samples { NewTaxon, drawn_taxa }
-import ./taxonomy { Branch, Tree }
+import ./taxonomy { Branch, Taxon, Tree }
 import ./verdict { Case }
 import ./weighing { Profile, Tally, Vote }
 
@@ -58,4 +59,124 @@ test "when volunteers with the same record split evenly, no side wins, at any th
   if settled_as(tree, crowd, answers, threshold: 51) is some(taxon) {
     expect disputed.count(side => taxon.species.has(side)) != 1
   }
+}
+
+// ## Whole rounds
+
+// A list that has this many species in each group, in this order. "birds/owls" is a subgroup, and
+// "" is the top level.
+fn list_of(groups: [(Str, Int)]) -> Tree {
+  var taxa = Map<Text, Taxon>()
+  for (path, size) in groups {
+    var parent: Text? = none
+    for id in path.split('/') {
+      if id.is_empty() { continue }
+      taxa[id] = Taxon { name: "A group", kind: :group, parent }
+      parent = id
+    }
+
+    for i in 0..size {
+      taxa["{path} {i}"] = Taxon { name: "A species", kind: :species, parent }
+    }
+  }
+
+  Tree.new(taxa)
+}
+
+// How many pictures there are of a species.
+data Pictures { known: Int, waiting: Int }
+
+// The first three were settled as the species that they show, or as a group that holds it.
+data Results {
+  right: Int = 0,
+  as_subgroup: Int = 0,
+  as_top_group: Int = 0,
+  wrong: Int = 0,
+  returned: Int = 0,
+}
+
+// Five volunteers label every picture, in each of these draws. The results are added up.
+fn play(tree: Tree, seeds: [Int], pictures: [Pictures], says: fn(Int, edit Rng) -> Int) -> Results {
+  var results = Results {}
+  for seed in seeds {
+    var rng = random.new(seed)
+    crowd = List.filled_by(5, _ => {
+      var counts = Map<(Int, Int), Int>()
+      for shown in 0..tree.species.size {
+        for _ in 0..pictures[shown].known { counts.increment((shown, says(shown, edit rng))) }
+      }
+
+      Profile.new(counts.map((pair, count) => tally(tree, pair.0, pair.1, count)), tree)
+    })
+
+    for shown in 0..tree.species.size {
+      for _ in 0..pictures[shown].waiting {
+        match settled_as(tree, crowd, List.filled_by(5, _ => says(shown, edit rng))) {
+          none => results.returned += 1
+          some(taxon) if not taxon.species.has(shown) => results.wrong += 1
+          some(taxon) if taxon.species.size == 1 => results.right += 1
+          some(taxon) if taxon.depth > 0 => results.as_subgroup += 1
+          some(_) => results.as_top_group += 1
+        }
+      }
+    }
+  }
+
+  results
+}
+
+const five_draws = [1, 2, 3, 4, 5]
+
+// In this list, species 0 is `nothing`, for an empty frame.
+fn list_with_nothing() -> Tree { list_of([("", 1), ("mammals", 20), ("birds", 20)]) }
+const nothing = 0
+
+fn mostly_empty(waiting: Int) -> List<Pictures> {
+  [Pictures { known: 160, waiting: 0 }] + List.filled(40, Pictures { known: 1, waiting })
+}
+
+test "those who call everything nothing erase no animal, however many known frames are empty" {
+  tree = list_with_nothing()
+  expect play(tree, [0], mostly_empty(1), (_, _) => nothing) == Results { returned: 40 }
+  expect play(tree, [0], mostly_empty(1), (shown, _) => shown) == Results { right: 40 }
+}
+
+test "getting the empty frames right doesn't make up for guessing at the animals" {
+  results = play(list_with_nothing(), five_draws, mostly_empty(25), (shown, rng) => {
+    if shown == nothing { nothing } else { 1 + rng.below(40) }
+  })
+
+  expect results.wrong <= 5 * 80
+}
+
+test "a careful crowd settles nearly every picture" {
+  results = play(list_with_nothing(), five_draws, mostly_empty(25), (shown, rng) => {
+    if rng.chance(0.8) { shown } else { rng.below(41) }
+  })
+
+  expect results.right >= 5 * 930 and results.wrong <= 5 * 10
+}
+
+test "answers that are given at random don't settle a picture as a group" {
+  tree = list_of([("mammals", 25), ("birds", 25)])
+  pictures = List.filled(50, Pictures { known: 2, waiting: 20 })
+  expect play(tree, five_draws, pictures, (_, rng) => rng.below(50)).returned >= 5 * 980
+}
+
+test "nor does calling everything a fox, when most known pictures are of mammals" {
+  tree = list_of([("mammals", 20), ("birds", 20)])
+  pictures = List.filled_by(40, at => Pictures { known: if at < 20 { 4 } else { 1 }, waiting: 1 })
+  expect play(tree, [0], pictures, (_, _) => 0) == Results { returned: 40 }
+}
+
+test "being good at mammals doesn't make up for guessing at birds that are in subgroups" {
+  subgroups = ["birds/a", "birds/b", "birds/c", "birds/d", "birds/e"]
+  tree = list_of([("mammals", 4)] + subgroups.map(path => (path, 4)))
+  pictures = List.filled(4, Pictures { known: 15, waiting: 0 })
+    + List.filled(20, Pictures { known: 2, waiting: 50 })
+  results = play(tree, five_draws, pictures, (shown, rng) => {
+    if shown < 4 { shown } else { 4 + rng.below(20) }
+  })
+
+  expect results.as_top_group >= 5 * 900 and results.wrong <= 5 * 20
 }
