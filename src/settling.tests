@@ -180,3 +180,92 @@ test "being good at mammals doesn't make up for guessing at birds that are in su
 
   expect results.as_top_group >= 5 * 900 and results.wrong <= 5 * 20
 }
+
+// ## A poor record, beside a good one
+
+fn pick(species: [Size], number: u16) -> Size { species[Int(number) % species.size] }
+
+// One of the taxa that hold some of the species, and not all.
+fn some_taxon(tree: Tree, number: u16) -> Branch? {
+  taxa = tree.branches.filter(branch => 0 < branch.species.size < tree.species.size)
+  if taxa.is_empty() { none } else { taxa[Int(number) % taxa.size] }
+}
+
+fn species_outside(taxon: Branch, tree: Tree) -> List<Size> {
+  List.filled_by<Size>(tree.species.size, at => at).filter(at => not taxon.species.has(at))
+}
+
+// Twenty pictures take turns among the species in `outside`. The `others` may be of anything, so
+// the one name may be right any number of times.
+data OneName { outside: (u16, List<u16>), others: List<(u16, u16)>, lucky: u16 }
+
+test "five who gave one name to twenty pictures outside a taxon can't settle a picture as that" (
+  additions: List<NewTaxon>,
+  taxon_number: u16,
+  name_number: u16,
+  records: (OneName, List<OneName>),
+) {
+  tree = Tree.new(drawn_taxa(additions))
+  taxon = some_taxon(tree, taxon_number) else return
+  (outside, count) = (species_outside(taxon, tree), tree.species.size)
+  name = each(pick(taxon.species, name_number), pick(outside, name_number))
+  crowd = List.filled_by(5, volunteer => {
+    record = records.1.get(volunteer) else records.0
+    turns = [record.outside.0] + record.outside.1
+    lines = List.filled_by(20, at => tally(tree, pick(outside, turns[at % turns.size]), name, 1))
+      + record.others.map(((shown, times)) => tally(tree, Int(shown) % count, name, times))
+      + [tally(tree, name, name, record.lucky)]
+    Profile.new(lines, tree)
+  })
+
+  // Nor as anything in it.
+  if settled_as(tree, crowd, [name; 5]) is some(result) {
+    expect result.species.any(species => outside.has(species))
+  }
+}
+
+type Poorly = one_name_in_it | one_name_beside_it | guesses_in_it | guesses_around_it
+
+// The taxa that hold the same species as this one aren't counted as being around it.
+fn species_around(taxon: Branch, tree: Tree) -> List<Size> {
+  around = tree.branches.filter(branch => {
+    branch.species.size > taxon.species.size and branch.species.has(taxon.species[0])
+  })
+
+  around.min_by(branch => branch.species.size)?.species
+    else List.filled_by<Size>(tree.species.size, at => at)
+}
+
+// They've been shown every species in the taxon, and 20 of its pictures or more. They're always
+// right about the rest, and may have been shown any number of those.
+test "however good they are at the rest, they seldom settle a taxon that they're poor at wrongly" (
+  additions: List<NewTaxon>,
+  taxon_number: u16,
+  name_number: u16,
+  known_elsewhere: (u8, List<u8>),
+  seed: Int,
+) {
+  tree = Tree.new(drawn_taxa(additions))
+  taxon = some_taxon(tree, taxon_number) else return
+  around = species_around(taxon, tree)
+  answers: List<Size> = match each(Poorly.all) {
+    :one_name_in_it => [pick(taxon.species, name_number)]
+    :one_name_beside_it => [pick(around.filter(at => not taxon.species.has(at)), name_number)]
+    :guesses_in_it => taxon.species
+    :guesses_around_it => around
+  }
+
+  size = taxon.species.size
+  elsewhere = [known_elsewhere.0] + known_elsewhere.1
+  pictures = List.filled_by(tree.species.size, at => if taxon.species.has(at) {
+    Pictures { known: 20.ceil_div(size), waiting: 100.ceil_div(size) }
+  } else {
+    Pictures { known: elsewhere[at % elsewhere.size], waiting: 0 }
+  })
+
+  results = play(tree, [seed], pictures, (shown, rng) => {
+    if pictures[shown].waiting == 0 { shown } else { answers[rng.below(answers.size)] }
+  })
+
+  expect 100 * results.wrong <= 10 * pictures.sum(each => each.waiting)
+}
