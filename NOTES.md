@@ -28,6 +28,8 @@
     picture's outcome.
 13. When volunteers with the same record split two against two, no species wins just because it
     stands alone at the top level, or has no known pictures.
+14. Being right about one kind of picture, or by luck, doesn't make up for a record of guessing at
+    another kind, or of giving it all one name.
 
 ## Other rules that a user would notice
 

@@ -347,9 +347,9 @@ test "two birds start with one share between them, and an empty group with none"
 
     _ = close_round(admin, 1)
 
-    // That's 5/8 × 1/3, out of that and 1/8 × 1/3 for the badger and 3/32 × 1/6 for each bird.
+    // That's 5/8 × 1/3, out of that and 1/8 × 1/3 for the badger and 1/8 × 1/6 for each bird.
     expect result_of(admin, id) == "settled fox"
-    expect admin.get("/pictures/{id}").int_at("confidence_percent") == 74
+    expect admin.get("/pictures/{id}").int_at("confidence_percent") == 71
   })
 }
 

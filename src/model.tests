@@ -150,8 +150,11 @@ fn total_of(animals: [Animal], weights: [F64]) -> F64 {
   animals.sum(animal => weights[Int(animal)])
 }
 
+// The service lists the species in order of name, and takes the first of those that are level.
 fn likeliest_of(animals: [Animal], weights: [F64]) -> Animal {
-  animals.max_by(animal => weights[Int(animal)]) else panic("no option is empty")
+  animals.sorted_by(animal => animal.name).first_where(animal => {
+    animals.all(other => weights[Int(other)] - weights[Int(animal)] <= 1e-9 * weights[Int(animal)])
+  }) else panic("one of them is the likeliest")
 }
 
 fn naming(animals: [Animal], reports: [Seen]) -> List<Seen> {
@@ -165,8 +168,11 @@ fn Model.keep_ties(self, edit weights: [F64], reports: [Seen], animals: [Animal]
   (best, leading, total) =
     (likeliest_of(leader, weights), total_of(leader, weights), total_of(animals, weights))
   backers = naming(leader, reports)
-  is_misnamed = backers.is_empty()
-    and reports.any(seen => seen.said is some(said) and @sign_of(said, best, seen) < -0.4)
+  is_misnamed = backers.is_empty() and reports.any(seen => {
+    @record(seen.volunteer).any(mark => mark.shown == best)
+      and seen.said is some(said)
+      and @sign_of(said, best, seen) < -0.4
+  })
 
   for rival in options {
     dissenters = naming(rival, reports)
@@ -193,46 +199,131 @@ fn Model.sign_of(self, named: Animal, other: Animal, seen: Seen) -> F64 {
   @chance(seen.volunteer, named, named).ln() - @chance(seen.volunteer, other, named).ln()
 }
 
-// What each known picture showed, and what the volunteer said of it.
-fn Model.record(self, volunteer: Str) -> List<(Animal, Animal)> {
-  @log
+// What a known picture showed, what the volunteer said, and how much it counts beside the others.
+data Mark { shown: Animal, said: Animal, weight: F64 }
+
+fn Model.record(self, volunteer: Str) -> List<Mark> {
+  pairs = @log
     .filter(seen => seen.volunteer == volunteer and seen.is_marked)
     .filter_map(seen => { (try @named[seen.picture], try seen.said) })
+  pairs.map(((shown, said)) => {
+    Mark { shown, said, weight: 1.0 / F64(pairs.count(pair => pair.0 == shown) + 2) }
+  })
 }
 
-fn is_deer(animal: Animal) -> Bool { animal is :roe | :fallow | :sika }
+// The species of each ever narrower taxon that holds this one, starting with the top level's.
+fn taxa_holding(animal: Animal, among: [Animal] = Animal.all) -> List<List<Animal>> {
+  option = options_among(among).first_where(each => each.has(animal)) else return []
+  [option] + taxa_holding(animal, option)
+}
 
-// The chance that a volunteer who is shown one species names another, as src/weighing.stet
-// describes it. In the sample, only the deer have siblings.
+// The chance that a volunteer who is shown one species names another, as src/weighing.stet and
+// src/choice.stet describe it.
 fn Model.chance(self, volunteer: Str, shown: Animal, said: Animal) -> F64 {
   record = @record(volunteer)
-  mistakes = record.filter(line => line.0 != line.1)
-  wild = mistakes.filter(line => not (is_deer(line.0) and is_deer(line.1)))
-  blind = (F64(wild.size) + if is_deer(shown) { 0.75 } else { 1.0 }) / F64(record.size + 2)
-  habit = (F64(wild.count(line => line.1 == said)) + 10.0 / 7.0) / F64(wild.size + 10)
+  in_groups = taxa_holding(:roe)[..2].flat_map(group => trials(record, group, _ => 1.0))
+  muddling = rate(in_groups, 0.125)
 
-  // These are shares of the answers that aren't blind.
-  muddled = if is_deer(shown) { deer_muddles(record, 1.0 - blind) } else { List.filled(7, 0.0) }
-  guess = muddled[Int(said)] + if said == shown { 1.0 - muddled.sum() } else { 0.0 }
-  learned = (F64(record.count(line => line == (shown, said))) + 4.0 * guess)
-    / F64(record.count(line => line.0 == shown) + 4)
-  blind * habit + (1.0 - blind) * learned
+  var chance = 1.0, assumed = 0.5, animals = copy Animal.all[..]
+  for option in taxa_holding(said) {
+    apparent = rate(trials(record, animals, _ => 1.0), assumed)
+    fork = Fork { animals, apparent, marks: record.filter(mark => animals.has(mark.said)) }
+    chance *= fork.chance(shown, option, assumed)
+
+    by_luck = apparent * fork.portion(option)
+    skilled = (1.0 - apparent) / (1.0 - apparent + by_luck)
+    assumed = 1.0 - skilled * (1.0 - muddling)
+    animals = option
+  }
+
+  chance
 }
 
-// How often they give each answer for a deer without recognizing it, as a share of `not_blind`.
-fn deer_muddles(record: [(Animal, Animal)], not_blind: F64) -> List<F64> {
-  on_deer = record.filter(line => is_deer(line.0))
-  mix_ups = F64(on_deer.count(line => is_deer(line.1) and line.0 != line.1))
-  per_deer = (mix_ups + 4.0 * (mix_ups + 0.25) / F64(record.size + 2)) / F64(on_deer.size + 4)
-  shares = Animal.all.map(said => {
-    if not is_deer(said) { return 0.0 }
-    others = on_deer.filter(line => line.0 != said)
-    imagined = min(5.0, 10.0 / per_deer * not_blind / 3.0)
-    (F64(others.count(line => line.1 == said)) + imagined) / (F64(others.size) + 10.0 / per_deer)
-      / not_blind
+// One picture's part in a rate, which is `hit` out of `weight`.
+data Trial { count: F64, weight: F64, hit: F64 }
+
+fn rate(trials: [Trial], assumed: F64, strength: F64 = 2.0) -> F64 {
+  if trials.is_empty() { return assumed }
+  count = trials.sum(trial => trial.count)
+  seen = trials.sum(trial => trial.hit) / trials.sum(trial => trial.weight)
+  min(assumed + (seen - assumed) * count / (count + strength), 1.0)
+}
+
+// The chances that they've had to show that they guess among these animals.
+fn trials(marks: [Mark], animals: [Animal], part_of: fn(Mark) -> F64) -> List<Trial> {
+  marks.filter(mark => animals.has(mark.shown) and animals.has(mark.said)).map(mark => {
+    (right, part) = (taxa_holding(mark.shown, animals)[0], part_of(mark))
+    risk = F64(animals.size - right.size) / F64(animals.size)
+    Trial {
+      count: if mark.said == mark.shown { part } else { part * risk },
+      weight: mark.weight * part * risk,
+      hit: if right.has(mark.said) { 0.0 } else { mark.weight * part },
+    }
+  })
+}
+
+// A choice among these animals, with the marks whose answer is one of them.
+data Fork { animals: List<Animal>, apparent: F64, marks: List<Mark> }
+
+fn Fork.portion(self, option: [Animal]) -> F64 { F64(option.size) / F64(@animals.size) }
+
+// For each taxon that holds this animal and not the whole fork, the marks on its pictures.
+fn Fork.marks_near(self, animal: Animal) -> List<List<Mark>> {
+  taxa_holding(animal)
+    .filter(taxon => not @animals.all(each => taxon.has(each)))
+    .map(taxon => @marks.filter(mark => taxon.has(mark.shown)))
+}
+
+fn Fork.marks_outside(self, option: [Animal]) -> List<Mark> {
+  @marks.filter(mark => not option.has(mark.shown))
+}
+
+// How much of this answer is put down to a habit.
+fn Fork.habit_in(self, mark: Mark) -> F64 {
+  option = taxa_holding(mark.said, @animals)[0]
+  if option.has(mark.shown) { return 0.0 }
+  parts = (@marks_near(mark.shown) + [@marks_outside(option)]).map(marks => {
+    (all, wrong) = (F64(marks.size), F64(marks.count(each => option.has(each.said))))
+    guesses = marks.sum(each => if @animals.has(each.shown) { @apparent } else { 1.0 })
+    expected = guesses * @portion(option)
+    (wrong - expected - 1.0) * all / (all - expected) / wrong
   })
 
-  shares.map(share => share / max(shares.sum(), 1.0))
+  max(parts.max() else 0.0, 0.0)
+}
+
+fn Fork.habit_rate(self, marks: [Mark], option: [Animal], assumed: F64) -> F64 {
+  rate(
+    marks.map(mark => Trial {
+      count: 1.0,
+      weight: mark.weight,
+      hit: if option.has(mark.said) { mark.weight * @habit_in(mark) } else { 0.0 },
+    }),
+    assumed,
+  )
+}
+
+fn Fork.chance(self, shown: Animal, chosen: [Animal], assumed: F64) -> F64 {
+  options = options_among(@animals)
+  var habits = options.map(option => @habit_rate(@marks_outside(option), option, 0.0))
+  (total, most) = (habits.sum(), F64(@marks.size) / F64(@marks.size + 2))
+  if total > most { habits = habits.map(habit => habit * most / total) }
+
+  var guessing = if @animals.has(shown) {
+    rate(trials(@marks, @animals, mark => 1.0 - @habit_in(mark)), assumed)
+  } else {
+    1.0
+  }
+
+  for marks in @marks_near(shown) {
+    for at, option in options { habits[at] = @habit_rate(marks, option, habits[at]) }
+    own = rate(trials(marks, @animals, mark => 1.0 - @habit_in(mark)), guessing, strength: 1.0)
+    guessing = max(guessing, own)
+  }
+
+  habit = habits[options.find_where(option => option == chosen) else panic("it's an option")]
+  otherwise = guessing * @portion(chosen) + if chosen.has(shown) { 1.0 - guessing } else { 0.0 }
+  habit + (1.0 - habits.sum()) * otherwise
 }
 
 pub fn Model.expect_to_match(self, state: State) {

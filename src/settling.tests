@@ -34,6 +34,14 @@ fn settled_as(tree: Tree, crowd: [Profile], answers: [Int], threshold: Threshold
 type OneOfFew = Int where 0 <= it < 6
 data Line { shown: OneOfFew, said: OneOfFew?, count: u8 }  // `said` is none if they were right
 
+fn profile_of(lines: [Line], species: [Int], tree: Tree) -> Profile {
+  record = lines.map(line => {
+    tally(tree, species[line.shown], species[line.said else line.shown], line.count)
+  })
+
+  Profile.new(record, tree)
+}
+
 type Sides = Int where 2 <= it <= 3
 type Backers = Int where 1 <= it <= 3
 
@@ -50,14 +58,25 @@ test "when volunteers with the same record split evenly, no side wins, at any th
   disputed = species[..sides]
   if Set.of(disputed).size < sides { return }
 
-  record = lines.map(line => {
-    tally(tree, species[line.shown], species[line.said else line.shown], line.count)
-  })
-
   answers = List.filled_by(sides * backers, turn => disputed[turn % sides])
-  crowd = List.filled(answers.size, Profile.new(record, tree))
+  crowd = List.filled(answers.size, profile_of(lines, species, tree))
   if settled_as(tree, crowd, answers, threshold: 51) is some(taxon) {
     expect disputed.count(side => taxon.species.has(side)) != 1
+  }
+}
+
+test "whatever their records, a species that nobody named or has been shown never wins" (
+  additions: List<NewTaxon>,
+  few: [u16; 6],
+  records: List<(List<Line>, OneOfFew)>,
+) {
+  tree = Tree.new(drawn_taxa(additions))
+  if tree.species.size < 2 or records.is_empty() { return }
+  species = few.map(number => Int(number) % tree.species.size)
+  crowd = records.map(record => profile_of(record.0, species, tree))
+  answers = records.map(record => species[record.1])
+  if settled_as(tree, crowd, answers, threshold: 51) is some(taxon) {
+    expect taxon.species.any(at => answers.has(at) or crowd.any(who => who.has_been_shown(at)))
   }
 }
 
@@ -224,7 +243,14 @@ test "five who gave one name to twenty pictures outside a taxon can't settle a p
   }
 }
 
-type Poorly = one_name_in_it | one_name_beside_it | guesses_in_it | guesses_around_it
+// Guesses agree by luck. If the taxon is one species among many, that's more often than the record
+// can rule out, since it looks like a crowd that's only sometimes wrong.
+table Poorly         | most_percent_wrong: Int {
+  one_name_in_it     | 0
+  one_name_beside_it | 0
+  guesses_in_it      | 5
+  guesses_around_it  | 20
+}
 
 // The taxa that hold the same species as this one aren't counted as being around it.
 fn species_around(taxon: Branch, tree: Tree) -> List<Size> {
@@ -248,7 +274,8 @@ test "however good they are at the rest, they seldom settle a taxon that they're
   tree = Tree.new(drawn_taxa(additions))
   taxon = some_taxon(tree, taxon_number) else return
   around = species_around(taxon, tree)
-  answers: List<Size> = match each(Poorly.all) {
+  poorly = each(Poorly.all)
+  answers: List<Size> = match poorly {
     :one_name_in_it => [pick(taxon.species, name_number)]
     :one_name_beside_it => [pick(around.filter(at => not taxon.species.has(at)), name_number)]
     :guesses_in_it => taxon.species
@@ -258,14 +285,14 @@ test "however good they are at the rest, they seldom settle a taxon that they're
   size = taxon.species.size
   elsewhere = [known_elsewhere.0] + known_elsewhere.1
   pictures = List.filled_by(tree.species.size, at => if taxon.species.has(at) {
-    Pictures { known: 20.ceil_div(size), waiting: 100.ceil_div(size) }
+    Pictures { known: 20.ceil_div(size), waiting: 40.ceil_div(size) }
   } else {
     Pictures { known: elsewhere[at % elsewhere.size], waiting: 0 }
   })
 
-  results = play(tree, [seed], pictures, (shown, rng) => {
+  results = play(tree, five_draws.map(draw => seed ^ draw), pictures, (shown, rng) => {
     if pictures[shown].waiting == 0 { shown } else { answers[rng.below(answers.size)] }
   })
 
-  expect 100 * results.wrong <= 10 * pictures.sum(each => each.waiting)
+  expect 100 * results.wrong <= poorly.most_percent_wrong * 5 * pictures.sum(each => each.waiting)
 }

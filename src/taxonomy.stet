@@ -17,9 +17,7 @@ pub Kind is Json
 // `parent` is the group that it's directly in, if any.
 pub data Taxon { name: TaxonName, kind: Kind, parent: Text? = none, is_rare: Bool = false }
 
-// `family` is the position of its group in `Tree.branches`, and `siblings` is how many other
-// species are directly in that group.
-pub data Species { id: Text, family: Size?, siblings: Size }
+pub data Species { id: Text }
 
 // A taxon, with the positions of all the species in it. A species holds just itself. `depth` is how
 // many groups it's in.
@@ -103,13 +101,12 @@ pub fn Tree.new(taxa: Map<Text, Taxon>) -> Tree {
 
   claim every branch in result.branches { is_depth(taxa, branch.id, branch.depth) }
 
-  var tree = Tree {}, branch_of = Map<Text, Size>(), species_in = Map<Text, Int>()
-  for id, taxon in taxa {
+  var tree = Tree {}, branch_of = Map<Text, Size>()
+  for id, _ in taxa {
     invariant locates(branch_of, tree.branches)
 
     branch_of[id] = tree.branches.size
     tree.branches.push(Branch { id, depth: lineage(id, taxa).size - 1 })
-    if taxon.kind is :species and taxon.parent is some(parent) { species_in.increment(parent) }
   }
 
   for id, taxon in taxa {
@@ -121,11 +118,7 @@ pub fn Tree.new(taxa: Map<Text, Taxon>) -> Tree {
     spec earlier = tree.species
     position = tree.species.size
     tree.positions[id] = position
-    tree.species.push(match taxon.parent {
-      some(parent) => Species { id, family: branch_of[parent], siblings: species_in[parent] - 1 }
-      none => Species { id, family: none, siblings: 0 }
-    })
-
+    tree.species.push(Species { id })
     add_to_branches(edit tree.branches, branch_of, lineage(id, taxa), position)
     prove every branch in tree.branches {
       branch.species == species_under(taxa, branch.id, tree.species)

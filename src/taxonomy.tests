@@ -12,7 +12,3 @@ test "a group holds the species of the groups inside it" {
   expect branch("birds").species.is_empty()
   expect ["hoofed", "deer", "roe"].map(id => branch(id).depth) == [0, 1, 2]
 }
-
-test "siblings are directly in the same group" {
-  expect sample_tree().species.map(species => species.siblings) == [0, 2, 2, 2, 0, 0, 0]
-}

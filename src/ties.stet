@@ -31,7 +31,13 @@ pub fn limit_leads(edit weights: [F64], votes: [Vote], tree: Tree) {
 data Contender { node: Size, weight: F64, species: Size }
 
 fn Contender.new(node: Size, weights: [F64], forks: Forks) -> Contender {
-  species = forks.nodes[node].species.max_by(at => weights[at]) else panic("no option is empty")
+  // Of species that are equally likely, it's the first, and not whichever rounding has favoured.
+  all = forks.nodes[node].species
+  var species = all[0]
+  for other in all {
+    if weights[other] > weights[species] * (1.0 + 1e-9) { species = other }
+  }
+
   Contender { node, weight: weight_of(node, weights, forks), species }
 }
 
@@ -39,10 +45,12 @@ fn weight_of(node: Size, weights: [F64], forks: Forks) -> F64 {
   forks.nodes[node].species.sum(species => weights[species])
 }
 
-// Nobody named it, but somebody gave the answer that their record says they give for it.
+// Nobody named it, but somebody gave the answer that they've given to its known pictures.
 fn is_misnamed(leader: Contender, votes: [Vote], tree: Tree) -> Bool {
-  not votes.any(vote => tree.forks.holds(leader.node, vote.said))
-    and votes.any(vote => evidence(vote, vote.said, leader.species, tree) < -telling)
+  not votes.any(vote => tree.forks.holds(leader.node, vote.said)) and votes.any(vote => {
+    vote.profile.has_been_shown(leader.species)
+      and evidence(vote, vote.said, leader.species, tree) < -telling
+  })
 }
 
 fn limit_lead(edit weights: [F64], fork: Size, leader: Contender, votes: [Vote], tree: Tree) {

@@ -2,141 +2,100 @@
 //
 // A record gives the chance that its volunteer says one species when they're shown another. By
 // Bayes's rule, a species' weight is its starting share times the product of those chances over the
-// picture's answers, as in Dawid and Skene's model. Most pairs of species never come up in a
-// record, so each chance starts from a guess that's based on the record as a whole.
-import ./taxonomy { Species, Tree }
+// picture's answers, as in Dawid and Skene's model. An answer is taken as a series of choices, such
+// as birds, then owls, then the barn owl, and each choice is judged by its own known pictures.
+import ./choice { Choice, Learner, Rate, assumption_strength }
+import ./forks { Forks, whole_list }
+import ./taxonomy { Tree }
 import ./ties
 
 // A line of a record: how often the volunteer said one species when a known picture showed another,
 // or the same one.
 pub data Tally { shown: Text, said: Text, count: Size }
 
-// The guess about a species or a family counts for as much as this many known pictures of it.
-const guess_strength = 4.0
+// How often someone with no record is taken to guess, at the top level and then inside a group.
+const first_guessing = 0.5
+const first_muddling = 0.125
 
-// After this many mistakes of a kind, a volunteer's favourite wrong answers are half believed.
-const habit_strength = 10.0
-
-// A record is taken to start with one right answer and one wrong. For a species that has siblings,
-// this much of the wrong one is a near miss.
-const first_near_miss = 0.25
-
-// What has been learned about one volunteer. Species are named by their positions in the Tree. A
-// mistake is a near miss if it names a sibling of the species that was shown, and otherwise blind.
+// What has been learned about one volunteer. Species are named by their positions in the Tree.
 pub type Profile {
-  right: Int = 0,
-  near_misses: Int = 0,
-  blind_mistakes: Int = 0,
-  times_shown: List<Int>,
-  times_blindly_said: List<Int>,
-  times_nearly_said: Map<Size, Int> = Map(),
-  shown_when_said: Map<Size, List<(Size, Size)>> = Map(),  // each species shown, and how often
+  times_shown: List<F64>,
+  choices: Map<Size, Choice>,  // by fork
 }
 
 pub fn Profile.new(record: [Tally], tree: Tree) -> Profile {
-  zeros = List.filled(tree.species.size, 0)
-  var profile = Profile { times_shown: zeros, times_blindly_said: zeros }
+  var times_shown = List.filled(tree.species.size, 0.0), lines = List<choice.Line>()
   for tally in record {
+    if tally.count == 0 { continue }
     (shown, said) = (tree.position(tally.shown), tree.position(tally.said))
-    profile.times_shown[shown] += tally.count
-    profile.shown_when_said.get_or_insert(said, []).push((shown, tally.count))
-    if said == shown {
-      profile.right += tally.count
-    } else if share_a_family(tree.species[shown], tree.species[said]) {
-      profile.near_misses += tally.count
-      profile.times_nearly_said.get_or_insert(said, 0) += tally.count
-    } else {
-      profile.blind_mistakes += tally.count
-      profile.times_blindly_said[said] += tally.count
+    times_shown[shown] += F64(tally.count)
+    lines.push(choice.Line { shown, said, count: F64(tally.count), weight: 0.0 })
+  }
+
+  for edit line in lines {
+    line.weight = line.count / (times_shown[line.shown] + assumption_strength)
+  }
+
+  Profile { times_shown, choices: learn_choices(lines, tree.forks) }
+}
+
+fn learn_choices(lines: [choice.Line], forks: Forks) -> Map<Size, Choice> {
+  // At first, every mistake is taken for a guess.
+  var guesses = List.filled(forks.nodes.size, Rate {}), in_any_group = Rate {}
+  for line in lines {
+    for right in forks.paths[line.shown][1..] {
+      fork = forks.nodes[right].parent
+      guesses[fork].add_choice(line, 1.0, right, forks)
+      if fork != whole_list { in_any_group.add_choice(line, 1.0, right, forks) }
+      if not forks.holds(right, line.said) { break }
     }
   }
 
-  profile
-}
+  muddling = in_any_group.estimate(first_muddling)
+  var learner = Learner.new(lines, forks)
+  var choices = Map<Size, Choice>()
+  var apparent = Map<Size, F64>()
+  for fork, node in forks.nodes {
+    if node.options.is_empty() { continue }
 
-fn share_a_family(a: Species, b: Species) -> Bool { a.family is not none and a.family == b.family }
-
-// For each species, the chance that this volunteer gives the answer `said` when they're shown it.
-//
-// Some answers are blind, and follow the volunteer's habits whatever is shown. So someone who calls
-// everything a fox tells us nothing by saying "fox". A species' own known pictures never lessen
-// that part, or a disagreement would favour whichever species has had the fewest of them.
-//
-// The other answers follow what they've said of that species, starting from a guess that's based on
-// its family.
-pub fn Profile.chances(self, said: Size, tree: Tree) -> List<F64> {
-  habit = (F64(@times_blindly_said[said]) + habit_strength / F64(tree.species.size))
-    / (F64(@blind_mistakes) + habit_strength)
-  muddle = @muddle(said, tree)
-
-  var times_said = List.filled(tree.species.size, 0)
-  if @shown_when_said.get(said) is some(counts) {
-    for (shown, count) in counts { times_said[shown] += count }
-  }
-
-  List.filled_by(tree.species.size, shown => {
-    blind = @blind_rate(tree.species[shown])
-    guess = if shown == said {
-      1.0 - blind - muddle.rate + muddle.naming_it
-    } else if share_a_family(tree.species[shown], tree.species[said]) {
-      muddle.naming_it
+    // Someone who only got to a group by a lucky guess goes on guessing.
+    assumed = if fork == whole_list {
+      first_guessing
     } else {
-      0.0
+      lucky = apparent[node.parent] * forks.portion(fork)
+      muddling + (1.0 - muddling) * lucky / (lucky + 1.0 - apparent[node.parent])
     }
 
-    sighted = (guess_strength * guess + (1.0 - blind) * F64(times_said[shown]))
-      / (guess_strength + F64(@times_shown[shown]))
-    blind * habit + sighted
-  })
+    apparent[fork] = guesses[fork].estimate(assumed)
+    choices[fork] = learner.learn(fork, assumed, apparent[fork], forks)
+  }
+
+  choices
 }
 
+pub fn Profile.has_been_shown(self, species: Size) -> Bool { @times_shown[species] > 0.0 }
+
+// The chance that this volunteer gives the answer `said` when they're shown this species.
 pub fn Profile.chance(self, said: Size, shown: Size, tree: Tree) -> F64 {
-  @chances(said, tree)[shown]
-}
-
-fn Profile.answers(self) -> F64 { F64(@right + @near_misses + @blind_mistakes + 2) }
-
-fn Profile.blind_rate(self, shown: Species) -> F64 {
-  (F64(@blind_mistakes + 1) - if shown.siblings > 0 { first_near_miss } else { 0.0 }) / @answers()
-}
-
-// A muddled answer gets the family right, and then follows the volunteer's habits in it, so it may
-// be right by luck. Calling every bird a pigeon tells us that it's a bird, and no more.
-data Muddle { rate: F64, naming_it: F64 }
-
-// How often they're muddled by the family of `said`, and how often they are and give that answer.
-fn Profile.muddle(self, said: Size, tree: Tree) -> Muddle {
-  species = tree.species[said]
-  if species.siblings == 0 { return Muddle { rate: 0.0, naming_it: 0.0 } }
-
-  var family = List<Size>()
-  for at, other in tree.species {
-    if share_a_family(other, species) { family.push(at) }
+  forks = tree.forks
+  var chance = 1.0
+  for option in forks.paths[said][1..] {
+    chance *= @choices[forks.nodes[option].parent].chance(option, shown, forks)
   }
 
-  // Their near misses elsewhere only count until they've been shown some of this family.
-  shown = family.sum(at => @times_shown[at])
-  overall = (F64(@near_misses) + first_near_miss) / @answers()
-  near_miss_rate = (F64(family.sum(at => @nearly_said(at))) + guess_strength * overall)
-    / (F64(shown) + guess_strength)
-
-  // How often they give each answer for a sibling. Only the siblings' pictures can show that, so it
-  // starts from near misses that fall evenly, and are no commoner than in pure guessing.
-  not_blind = 1.0 - @blind_rate(species)
-  evenly = min(near_miss_rate / F64(species.siblings), not_blind / F64(family.size))
-  start = habit_strength / near_miss_rate
-  var total = 0.0, own = 0.0
-  for at in family {
-    habit = (F64(@nearly_said(at)) + start * evenly) / (F64(shown - @times_shown[at]) + start)
-    total += habit
-    if at == said { own = habit }
-  }
-
-  rate = min(total, not_blind)
-  Muddle { rate, naming_it: rate * own / total }
+  chance
 }
 
-fn Profile.nearly_said(self, species: Size) -> Int { @times_nearly_said.get(species) else 0 }
+// The same, for each species.
+pub fn Profile.chances(self, said: Size, tree: Tree) -> List<F64> {
+  forks = tree.forks
+  var chances = List.filled(tree.species.size, 1.0)
+  for option in forks.paths[said][1..] {
+    @choices[forks.nodes[option].parent].multiply(edit chances, option, forks)
+  }
+
+  chances
+}
 
 // How likely a species is, compared with the others. It's a whole number so that comparing a group
 // with the threshold is exact.

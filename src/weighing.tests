@@ -21,11 +21,16 @@ fn percent(animal: Animal, answers: [(Profile, Animal)]) -> Int {
 }
 
 test "a newcomer's answer, worked by hand" {
-  // Shown a deer, they're right by skill 1/2 of the time, name each other deer 1/16 of the time,
-  // and otherwise pick any of the 7 species. Shown anything else, they have no sibling to name.
-  (blind_on_deer, blind) = (0.375 / 7.0, 0.5 / 7.0)
-  sibling = 0.0625 + blind_on_deer
-  expected = [blind, 0.5 + blind_on_deer, sibling, sibling, blind, blind, blind]
+  // At the top level they guess half of the time, and 4 in 7 guesses are hoofed. So 4/11 of their
+  // hoofed answers for a hoofed animal are luck, and they guess at those and at 1/8 of the rest.
+  (hoofed, guessing_hoofed) = (11.0 / 14.0, 39.0 / 88.0)
+
+  // Likewise, 3 in 4 of those guesses are deer, which is 117/313 of their deer answers for a deer.
+  (deer, guessing_deer) = (hoofed * 313.0 / 352.0, 283.0 / 626.0)
+  (for_boar, for_others) = (hoofed * guessing_hoofed / 4.0, 0.5 / 7.0)
+  for_sibling = deer * guessing_deer / 3.0
+  for_roe = deer - 2.0 * for_sibling
+  expected = [for_boar, for_roe, for_sibling, for_sibling, for_others, for_others, for_others]
   for species, chance in newcomer().chances(Int(Animal.roe), sample_tree()) {
     expect (chance - expected[species]).abs() < 1e-12
   }
@@ -48,41 +53,46 @@ test "whatever the record, the chances of a volunteer's answers add up to 1" (
   expect chances.all(chance => chance > 0.0) and (chances.sum() - 1.0).abs() < 1e-9
 }
 
-// In the sample, only the deer have siblings.
-fn is_deer(animal: Animal) -> Bool { animal is :roe | :fallow | :sika }
-
-test "an answer never favours a species just because the volunteer hasn't been shown it" (
+test "asking for one chance gives the same as asking for them all" (
   lines: List<Line>,
-  unseen: Animal,
+  said: Animal,
 ) {
-  profile = profile_of(lines.filter(line => line.shown != unseen))
-  for said in Animal.all {
-    if said == unseen or (is_deer(said) and is_deer(unseen)) { continue }
-    chances = profile.chances(Int(said), sample_tree())
-    for other in Animal.all.filter(animal => is_deer(animal) == is_deer(unseen)) {
-      expect chances[Int(unseen)] <= chances[Int(other)]
-    }
+  profile = profile_of(lines)
+  for shown, chance in profile.chances(Int(said), sample_tree()) {
+    expect (profile.chance(Int(said), shown, sample_tree()) / chance - 1.0).abs() < 1e-9
   }
 }
 
-test "mixing up the deer doesn't make naming one any more a sign of something else" (
+fn is_deer(animal: Animal) -> Bool { animal is :roe | :fallow | :sika }
+fn is_hoofed(animal: Animal) -> Bool { is_deer(animal) or animal is :boar }
+
+// If they have given it wrongly, it may be a habit, which they're taken to have for the unseen too.
+test "a new mistake is no likelier for a species that they've never seen than for one that they know" (
+  lines: List<Line>,
+  times_known: u16,
+) {
+  (unseen, known, said) = each((Animal.sika, Animal.roe, Animal.fox), (:wildcat, :badger, :fox))
+  others = lines.filter(line => {
+    line.shown != unseen and line.shown != known and (line.said != said or line.shown == said)
+  })
+
+  profile = profile_of(others + [Line { shown: known, said: known, count: times_known }])
+  chances = profile.chances(Int(said), sample_tree())
+  expect chances[Int(unseen)] <= chances[Int(known)] * (1.0 + 1e-12)
+}
+
+test "mixing up the deer doesn't make a hoofed answer any more a sign of something else" (
   lines: List<Line>,
 ) {
-  muddled = profile_of(lines)
-  exact = profile_of(lines.map(line => {
-    if is_deer(line.shown) and is_deer(line.said) {
-      Line { ..line, said: line.shown }
-    } else {
-      line
-    }
-  }))
+  right = lines.map(line => Line { ..line, said: line.shown })
+  mix_ups = lines.filter(line => is_deer(line.shown) and is_deer(line.said))
+  shown = each(Animal.all.filter(animal => not is_hoofed(animal)))
+  expect chance_of_hoofed(profile_of(right + mix_ups), shown)
+    <= chance_of_hoofed(profile_of(right), shown) * (1.0 + 1e-12)
+}
 
-  for said in Animal.all.filter(is_deer) {
-    for shown in Animal.all.filter(animal => not is_deer(animal)) {
-      expect muddled.chances(Int(said), sample_tree())[Int(shown)]
-        == exact.chances(Int(said), sample_tree())[Int(shown)]
-    }
-  }
+fn chance_of_hoofed(profile: Profile, shown: Animal) -> F64 {
+  Animal.all.filter(is_hoofed).sum(said => profile.chance(Int(said), Int(shown), sample_tree()))
 }
 
 test "a good record outweighs two volunteers with none" {
@@ -108,7 +118,7 @@ fn swaps_two_deer(shown: Animal) -> Animal {
 }
 
 test "someone who swaps two species is understood, and more surely as their record grows" {
-  expect percent(:sika, [(who(10, swaps_two_deer), :roe)]) == 74
+  expect percent(:sika, [(who(10, swaps_two_deer), :roe)]) == 67
   expect percent(:sika, [(who(100, swaps_two_deer), :roe)]) >= 90
 }
 
@@ -178,7 +188,7 @@ type FewSpecies = Int where 1 <= it <= 30
 type FewPictures = Int where 0 <= it <= 20
 
 // They've been wrong at least 20 times, and right by luck at most that often.
-test "from an even start, five who always give one answer never make a species 95% sure" (
+test "five who always give one answer never make a species 95% sure" (
   inside: FewSpecies,
   outside: FewSpecies,
   is_rest_grouped: Bool,
@@ -191,14 +201,11 @@ test "from an even start, five who always give one answer never make a species 9
   })
 
   tree = two_parts(inside, outside, is_rest_grouped)
-  chances = Profile.new(wrong + [tally(0, 0, lucky)], tree).chances(0, tree)
-  likelihoods = chances.map(chance => chance.powi(5))
-  expect likelihoods.all(likelihood => likelihood < 0.95 * likelihoods.sum())
+  expect percentages(tree, wrong + [tally(0, 0, lucky)], [0; 5]).all(percent => percent < 95)
 }
 
-// NOTES.md puts this to the owner.
-test "they can if it starts with half of the weight, and most others have no known pictures" {
-  expect percentages(two_parts(1, 24), [tally(1, 0, 20), tally(0, 0, 14)], [0; 5])[0] == 95
+test "they add next to nothing to one that starts with half of the weight" {
+  expect percentages(two_parts(1, 24), [tally(1, 0, 20), tally(0, 0, 14)], [0; 5])[0] == 50
 }
 
 // What they said of the second part's species, which start at `first`.
