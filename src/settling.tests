@@ -243,6 +243,17 @@ test "five who gave one name to twenty pictures outside a taxon can't settle a p
   }
 }
 
+// Nearly any guess among the birds would be an owl, so choosing the owls shows no habit.
+test "nor can they when it holds nearly all of its group, and each was shown something else" {
+  tree = list_of([("mammals", 6), ("birds", 1), ("birds/owls", 30)])
+  (mammal, crow, owl) = (0, 6, 7)
+  crowd = [mammal, mammal, mammal, mammal, crow].map(shown => {
+    Profile.new([tally(tree, shown, owl, 20), tally(tree, owl, owl, 1_000)], tree)
+  })
+
+  expect settled_as(tree, crowd, [owl; 5])?.id is none
+}
+
 // Guesses agree by luck. If the taxon is one species among many, that's more often than the record
 // can rule out, since it looks like a crowd that's only sometimes wrong.
 table Poorly         | most_percent_wrong: Int {
