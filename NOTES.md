@@ -30,6 +30,8 @@
     stands alone at the top level, or has no known pictures.
 14. Being right about one kind of picture, or by luck, doesn't make up for a record of guessing at
     another kind, or of giving it all one name.
+15. At the default threshold, five volunteers who have given one name to every known picture, twenty
+    or more of them outside some taxon, can't settle a picture as that taxon by giving the name again.
 
 ## Other rules that a user would notice
 

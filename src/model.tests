@@ -236,7 +236,13 @@ fn Model.chance(self, volunteer: Str, shown: Animal, said: Animal) -> F64 {
     animals = option
   }
 
-  chance
+  stock = Animal.all.map(name => {
+    wrong = record.count(mark => mark.said == name and mark.shown != name)
+    others = record.count(mark => mark.said != name)
+    F64(max(wrong - others - 1, 0)) / F64(wrong + others + 2)
+  })
+
+  stock[Int(said)] + (1.0 - stock.sum()) * chance
 }
 
 // One picture's part in a rate, which is `hit` out of `weight`.

@@ -20,8 +20,13 @@ const first_muddling = 0.125
 // What has been learned about one volunteer. Species are named by their positions in the Tree.
 pub type Profile {
   times_shown: List<F64>,
+  stock_answer: StockAnswer,
   choices: Map<Size, Choice>,  // by fork
 }
+
+// A name that they give this often without looking. It's judged on the whole record, since a single
+// fork may see too little of it, and it's just as likely whatever is shown.
+data StockAnswer { species: Size, rate: F64 }
 
 pub fn Profile.new(record: [Tally], tree: Tree) -> Profile {
   var times_shown = List.filled(tree.species.size, 0.0), lines = List<choice.Line>()
@@ -36,7 +41,29 @@ pub fn Profile.new(record: [Tally], tree: Tree) -> Profile {
     line.weight = line.count / (times_shown[line.shown] + assumption_strength)
   }
 
-  Profile { times_shown, choices: learn_choices(lines, tree.forks) }
+  stock_answer = StockAnswer.new(lines, tree.species.size)
+  Profile { times_shown, stock_answer, choices: learn_choices(lines, tree.forks) }
+}
+
+// The rate is 0 unless they've given one name wrongly more often than they've given all the others.
+// Giving it rightly is no defence, and one mistake is put down to luck.
+fn StockAnswer.new(lines: [choice.Line], species_count: Size) -> StockAnswer {
+  var wrongly_said = List.filled(species_count, 0.0)
+  for line in lines {
+    if line.said != line.shown { wrongly_said[line.said] += line.count }
+  }
+
+  species = wrongly_said.find_max_by(count => count)
+    else return StockAnswer { species: 0, rate: 0.0 }
+  wrong = wrongly_said[species]
+  others = lines.sum(line => if line.said == species { 0.0 } else { line.count })
+  rate = max(wrong - others - 1.0, 0.0) / (wrong + others + assumption_strength)
+  StockAnswer { species, rate }
+}
+
+// The chance of an answer, given the chance that their choices lead to it.
+fn StockAnswer.mixed_with(self, said: Size, chance: F64) -> F64 {
+  (1.0 - @rate) * chance + if said == @species { @rate } else { 0.0 }
 }
 
 fn learn_choices(lines: [choice.Line], forks: Forks) -> Map<Size, Choice> {
@@ -83,7 +110,7 @@ pub fn Profile.chance(self, said: Size, shown: Size, tree: Tree) -> F64 {
     chance *= @choices[forks.nodes[option].parent].chance(option, shown, forks)
   }
 
-  chance
+  @stock_answer.mixed_with(said, chance)
 }
 
 // The same, for each species.
@@ -94,6 +121,7 @@ pub fn Profile.chances(self, said: Size, tree: Tree) -> List<F64> {
     @choices[forks.nodes[option].parent].multiply(edit chances, option, forks)
   }
 
+  for edit chance in chances { chance = @stock_answer.mixed_with(said, chance) }
   chances
 }
 

@@ -84,7 +84,11 @@ test "a new mistake is no likelier for a species that they've never seen than fo
 test "mixing up the deer doesn't make a hoofed answer any more a sign of something else" (
   lines: List<Line>,
 ) {
-  right = lines.map(line => Line { ..line, said: line.shown })
+  // The foxes keep a deer's name from being most of what they've ever said.
+  right = lines.flat_map(line => {
+    [line.shown, :fox].map(animal => Line { shown: animal, said: animal, count: line.count })
+  })
+
   mix_ups = lines.filter(line => is_deer(line.shown) and is_deer(line.said))
   shown = each(Animal.all.filter(animal => not is_hoofed(animal)))
   expect chance_of_hoofed(profile_of(right + mix_ups), shown)
