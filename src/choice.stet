@@ -7,241 +7,320 @@
 // Both rates start from the fork as a whole, and are then corrected for each taxon by its own known
 // pictures. Those can only raise the rate of guessing, so being right is never held against a
 // species when somebody disagrees.
-import ./forks { Forks, whole_list }
+import ./forks { Forks, Node, Place, whole_list }
 
 // What's assumed about a rate counts for as much as this many known pictures.
 pub const assumption_strength = 2.0
 
-// It counts for less against a taxon's own sign of guessing, as that's the cautious way to be
-// wrong.
+// It counts for less against a taxon's own signs of guessing, as that's the safer way to be wrong.
 const benefit_of_doubt = 1.0
 
 // A line of a record. `weight` is how much it counts beside other species' lines. It's less than 1
 // for all of a species' lines together, so that a common species can't drown out the rest.
-pub data Line { shown: Size, said: Size, count: F64, weight: F64 }
+pub data Line { shown: Place, said: Place, count: F64, weight: F64 }
 
-// How often something happened on some known pictures.
+// How often something happened on some known pictures. `hits` is the weight of those where it did.
 pub data Rate { pictures: F64 = 0.0, weight: F64 = 0.0, hits: F64 = 0.0 }
+
+pub fn Rate.add(edit self, other: Rate, part: F64 = 1.0) {
+  @pictures += other.pictures * part
+  @weight += other.weight * part
+  @hits += other.hits * part
+}
 
 // What's assumed, corrected by the pictures.
 pub fn Rate.estimate(self, assumed: F64, strength: F64 = assumption_strength) -> F64 {
   if @pictures == 0.0 { return assumed }
-  min((strength * assumed + @pictures * @hits / @weight) / (strength + @pictures), 1.0)
+  min((strength * assumed * @weight + @pictures * @hits) / ((strength + @pictures) * @weight), 1.0)
 }
 
-// Counts `part` of a line towards the rate of guessing, at the fork where `right` was the option to
-// choose. A guess only shows if it misses, so a picture counts for as much as the chance of that.
-// But an answer that went on to name the very species was no guess, however large the option.
-pub fn Rate.add_choice(edit self, line: Line, part: F64, right: Size, forks: Forks) {
-  would_miss = 1.0 - forks.portion(right)
-  @pictures += line.count * part * if line.said == line.shown { 1.0 } else { would_miss }
-  @weight += line.weight * part * would_miss
-  if not forks.holds(right, line.said) { @hits += line.weight * part }
+// What a line shows about guessing, at the fork where `right` was the option to choose. A guess
+// only shows if it misses, so a picture counts for as much as the chance of that. But an answer
+// that went on to name the very species was no guess, however large the option.
+pub fn Line.guesses(self, right: Node) -> Rate {
+  would_miss = 1.0 - right.portion
+  Rate {
+    pictures: @count * if @said == @shown { 1.0 } else { would_miss },
+    weight: @weight * would_miss,
+    hits: if right.holds(@said) { 0.0 } else { @weight },
+  }
 }
 
 // What they do when they're shown some taxon. `kept` is how much of a fork's habit is left after
 // the taxon's own pictures, and `habit_free` is how often they follow none.
 data Manner { kept: F64, habit_free: F64, guessing: F64 }
 
-// A habit of choosing some option for the species in a node. Its chance is `rate` times their
-// `kept`.
-data Habit { node: Size, rate: F64 }
+fn Manner.lucky(self, option: Node) -> F64 { @habit_free * @guessing * option.portion }
+fn Manner.skilled(self) -> F64 { @habit_free * (1.0 - @guessing) }
+
+// Their manner for the species from the end of the previous span to the end of this one.
+data Span { end: Place, manner: Manner }
+
+// A habit of choosing some option for these species. Its chance is `rate` times their `kept`.
+data Habit { first: Place, end: Place, rate: F64 }
 
 pub type Choice {
-  fork: Size,
-  inside: Manner,  // for a species in the fork, if they've been shown nothing closer to it
-  outside: Manner,  // the same, for one that isn't in it
-  manners: Map<Size, Manner> = Map(),  // by node, with each ahead of those inside it
-  habits: Map<Size, List<Habit>> = Map(),  // by option
+  apparent_guessing: F64,  // the rate of guessing, if none of their mistakes were a habit
+  spans: List<Span> = [],
+
+  // These are by the option's rank. `lines` has those that chose it, if it's another fork.
+  habits: List<List<Habit>>,
+  lines: List<List<Line>>,
 }
 
 // The chance that they choose this option when they're shown this species.
-pub fn Choice.chance(self, option: Size, shown: Size, forks: Forks) -> F64 {
-  var manner = if forks.holds(@fork, shown) { @inside } else { @outside }
-  for node in forks.path_below(@fork, shown) { manner = @manners.get(node) else break }
-
+pub fn Choice.chance(self, option: Node, shown: Place) -> F64 {
+  manner = @spans[@span_of(shown)].manner
   var habit = 0.0
-  if @habits.get(option) is some(habits) {
-    habit = habits.sum(each => if forks.holds(each.node, shown) { each.rate } else { 0.0 })
+  for each in @habits[option.rank] {
+    if each.first > shown { break }
+    if shown < each.end { habit += each.rate }
   }
 
-  manner.chance(habit, forks.portion(option), forks.holds(option, shown))
+  chance = manner.kept * habit + manner.lucky(option)
+  if option.holds(shown) { chance + manner.skilled() } else { chance }
 }
 
-// Multiplies each species' chance by what `chance` gives for it, much faster than asking for each.
-pub fn Choice.multiply(self, edit chances: [F64], option: Size, forks: Forks) {
-  var manners = List.filled(chances.size, @outside), habits = List.filled(chances.size, 0.0)
-  for shown in forks.nodes[@fork].species { manners[shown] = @inside }
-  for node, manner in @manners {
-    for shown in forks.nodes[node].species { manners[shown] = manner }
+// The same, for each species. It's several times as fast as asking for each in turn.
+pub fn Choice.find_chances(self, edit chances: [F64], option: Node) {
+  chances.fill(0.0)
+  for habit in @habits[option.rank] {
+    for edit chance in chances[habit.first..habit.end] { chance += habit.rate }
   }
 
-  if @habits.get(option) is some(found) {
-    for habit in found {
-      for shown in forks.nodes[habit.node].species { habits[shown] += habit.rate }
-    }
+  var at = 0
+  for Span { end, manner } in @spans {
+    (kept, lucky) = (manner.kept, manner.lucky(option))
+    for edit chance in chances[at..end] { chance = kept * chance + lucky }
+    at = end
   }
 
-  portion = forks.portion(option)
-  for shown, edit chance in chances {
-    chance *= manners[shown].chance(habits[shown], portion, forks.holds(option, shown))
+  at = @span_of(option.first)
+  for shown in option.first..option.end {
+    if @spans[at].end == shown { at += 1 }
+    chances[shown] += @spans[at].manner.skilled()
   }
 }
 
-fn Manner.chance(self, habit: F64, portion: F64, is_right: Bool) -> F64 {
-  skill = if is_right { 1.0 - @guessing } else { 0.0 }
-  @kept * habit + @habit_free * (@guessing * portion + skill)
+fn Choice.span_of(self, species: Place) -> Size {
+  @spans.partition_point(span => span.end <= species)
 }
 
-// ## Learning them from a record
-
-// Of the answers that got to a fork, the ones about a node's pictures.
-data Sums {
-  habitual: Rate = Rate {},
-  guessed: Rate = Rate {},  // among the rest
-
-  // These are about one option at a time.
-  wrongly_chosen: F64 = 0.0,
-  weight_by_habit: F64 = 0.0,
+// Learns how they choose inside one of this choice's options. `muddling` is how often they're taken
+// to guess in a group, apart from when they only got to it by a lucky guess.
+pub fn Choice.inside(self, option: Node, muddling: F64, forks: Forks) -> Choice {
+  lucky = @apparent_guessing * option.portion
+  assumed = muddling + (1.0 - muddling) * lucky / (lucky + 1.0 - @apparent_guessing)
+  Choice.new(option, @lines[option.rank], assumed, forks)
 }
 
-// Both are by node. `naming` has the lines whose answer is in the node. `sums` is shared by the
-// forks, and each leaves it empty, so that one that's seldom named costs next to nothing.
-pub type Learner { naming: List<List<Line>>, sums: List<Sums> }
+// A line whose answer got to the fork. `by_habit` is the part of it that's put down to a habit.
+data Mark { line: Line, chosen: Size, is_mistake: Bool, guesses: Rate, by_habit: F64 = 0.0 }
 
-pub fn Learner.new(lines: [Line], forks: Forks) -> Learner {
-  var naming = List.filled(forks.nodes.size, List<Line>())
+// `lines` are those whose answer is in the fork, in order of the species shown. `assumed` is the
+// rate of guessing to start from.
+pub fn Choice.new(fork: Node, lines: [Line], assumed: F64, forks: Forks) -> Choice {
+  var marks = List<Mark>(), guesses = Rate {}
+  var lines_by_option = List.filled(fork.options.size, List<Line>())
+  marks.reserve(lines.size)
   for line in lines {
-    for node in forks.paths[line.said] { naming[node].push(line) }
-  }
-
-  Learner { naming, sums: List.filled(forks.nodes.size, Sums {}) }
-}
-
-// `assumed` is the rate of guessing to start from, and `apparent` is what that rate would be if
-// none of their mistakes were a habit.
-pub fn Learner.learn(edit self, fork: Size, assumed: F64, apparent: F64, forks: Forks) -> Choice {
-  var shown = List<Size>()  // nodes, with each ahead of those inside it
-  for line in @naming[fork] {
-    for node in forks.paths[line.shown] {
-      if @sums[node].habitual.pictures == 0.0 { shown.push(node) }
-      @sums[node].habitual.pictures += line.count
-      @sums[node].habitual.weight += line.weight
+    chosen = forks.option_for(line.said, fork)
+    if not chosen.options.is_empty() { lines_by_option[chosen.rank].push(line) }
+    own = if fork.holds(line.shown) {
+      line.guesses(forks.option_for(line.shown, fork))
+    } else {
+      Rate {}
     }
+
+    guesses.add(own)
+    marks.push(Mark {
+      line,
+      chosen: chosen.rank,
+      is_mistake: not chosen.holds(line.shown),
+      guesses: own,
+    })
   }
 
-  var habits = Map<Size, List<Habit>>()
-  for option in forks.nodes[fork].options {
-    found = @sort_out_mistakes(option, apparent, forks)
-    if not found.is_empty() { habits[option] = found }
+  var learner = Learner {
+    fork,
+    forks,
+    sums: List.filled(fork.options.size, 0.0),
+    choice: Choice {
+      apparent_guessing: guesses.estimate(assumed),
+      habits: List.filled(fork.options.size, List<Habit>()),
+      lines: lines_by_option,
+    },
   }
 
-  // Each option's habit was measured on different pictures, so together they can come to too much.
-  pictures = @sums[whole_list].habitual.pictures
-  var total = 0.0
-  for _, found in habits { total += found[0].rate }
-  habitual = min(total, pictures / (pictures + assumption_strength))
-
-  outside = Manner { kept: 1.0, habit_free: 1.0 - habitual, guessing: 1.0 }
-  inside = Manner { ..outside, guessing: @sums[fork].guessed.estimate(assumed) }
-  var choice = Choice { fork, inside, outside }
-  choice.manners.reserve(shown.size)
-  for node in shown {
-    sums = replace(edit @sums[node], Sums {})
-    if forks.encloses(node, fork) { continue }
-    parent = forks.nodes[node].parent
-    around = choice.manners.get(parent) else if parent == fork { inside } else { outside }
-    choice.manners[node] = around.corrected_by(sums)
-  }
-
-  for _, edit found in habits {
-    found[0].rate *= habitual / total
-    for edit habit in found[1..] { habit.rate /= choice.manners[habit.node].kept }
-  }
-
-  choice.habits = habits
-  choice
+  learner.learn(edit marks, assumed)
+  take learner.choice
 }
 
-fn Manner.corrected_by(self, sums: Sums) -> Manner {
+// `sums` is room to add something up for each option, and is left at 0.
+type Learner {
+  fork: read Node,
+  forks: read Forks,
+  sums: List<F64>,
+  choice: Choice,
+  done: Place = 0,
+}
+
+fn Learner.learn(edit self, edit marks: [Mark], assumed: F64) {
+  // An option's habit is measured on the pictures that it would be wrong for.
+  var all = Rate {}, own = List.filled(@sums.size, Rate {}), inside = 0.0
+  for mark in marks {
+    pictures = Rate { pictures: mark.line.count, weight: mark.line.weight }
+    all.add(pictures)
+    if mark.is_mistake { @sums[mark.chosen] += mark.line.count }
+    if not @fork.holds(mark.line.shown) { continue }
+    own[@forks.option_for(mark.line.shown, @fork).rank].add(pictures)
+    inside += mark.line.count
+  }
+
+  for edit mark in marks {
+    if not mark.is_mistake { continue }
+    others = all.pictures - own[mark.chosen].pictures
+    guesses = others - (1.0 - @choice.apparent_guessing) * (inside - own[mark.chosen].pictures)
+    mark.by_habit = beyond_chance(@sums[mark.chosen], others, guesses * @portion_of(mark))
+  }
+
+  @sums.fill(0.0)
+  everything = @forks.nodes[whole_list]
+  @find_habits(edit marks, everything)
+
+  var guesses = Rate {}
+  for mark in marks {
+    guesses.add(mark.guesses, 1.0 - mark.by_habit)
+    @sums[mark.chosen] += mark.line.weight * mark.by_habit
+  }
+
+  // As they were measured on different pictures, the habits can add up to too much.
+  var rates = List.filled_by(@sums.size, rank => {
+    var others = Rate { ..all, hits: @sums[rank] }
+    others.add(own[rank], -1.0)
+    if others.hits > 0.0 { others.estimate(0.0) } else { 0.0 }
+  })
+
+  @sums.fill(0.0)
+  total = rates.sum()
+  habitual = min(total, all.pictures / (all.pictures + assumption_strength))
+  for rank, rate in rates {
+    if rate == 0.0 { continue }
+    @choice.habits[rank].push(Habit {
+      first: 0,
+      end: everything.end,
+      rate: rate * habitual / total,
+    })
+  }
+
+  @add_spans(marks, everything, Manner {
+    kept: 1.0,
+    habit_free: 1.0 - habitual,
+    guessing: guesses.estimate(assumed),
+  })
+}
+
+fn Learner.portion_of(self, mark: Mark) -> F64 { @forks.nodes[@fork.options[mark.chosen]].portion }
+
+fn Learner.holds_the_fork(self, node: Node) -> Bool {
+  node.first <= @fork.first and @fork.end <= node.end
+}
+
+// Looks for habits that show on a node's own pictures, and then on those of each node inside it.
+fn Learner.find_habits(edit self, edit marks: [Mark], node: Node) {
+  if marks.sum(mark => if mark.is_mistake { mark.line.count } else { 0.0 }) <= 1.0 { return }
+  if not @holds_the_fork(node) {
+    var pictures = 0.0
+    for mark in marks {
+      pictures += mark.line.count
+      @sums[mark.chosen] += mark.line.count
+    }
+
+    guesses = pictures * if @fork.holds(node.first) { @choice.apparent_guessing } else { 1.0 }
+    for edit mark in marks {
+      if not mark.is_mistake { continue }
+      part = beyond_chance(@sums[mark.chosen], pictures, guesses * @portion_of(mark))
+      mark.by_habit = max(mark.by_habit, part)
+    }
+
+    for mark in marks { @sums[mark.chosen] = 0.0 }
+  }
+
+  var start = 0
+  while start < marks.size and not node.options.is_empty() {
+    inner = @forks.option_for(marks[start].line.shown, node)
+    end = end_of_run(marks, start, inner)
+    @find_habits(edit marks[start..end], inner)
+    start = end
+  }
+}
+
+// Where the marks on a node's pictures end.
+fn end_of_run(marks: [Mark], start: Size, node: Node) -> Size {
+  var end = start
+  while end < marks.size and marks[end].line.shown < node.end { end += 1 }
+  end
+}
+
+// The part of these mistakes that's left after those that guessing is expected to make on so many
+// pictures. One more than that is always put down to luck.
+fn beyond_chance(mistakes: F64, pictures: F64, expected: F64) -> F64 {
+  excess = mistakes - expected - 1.0
+  if excess > 0.0 { excess * pictures / ((pictures - expected) * mistakes) } else { 0.0 }
+}
+
+// Adds the spans for a node, given their manner for whatever is around it.
+fn Learner.add_spans(edit self, marks: [Mark], node: Node, around: Manner) {
+  manner = if @holds_the_fork(node) { around } else { @correct(around, marks, node) }
+  var start = 0
+  while start < marks.size and not node.options.is_empty() {
+    inner = @forks.option_for(marks[start].line.shown, node)
+    end = end_of_run(marks, start, inner)
+    @extend_to(inner.first, manner)
+    @add_spans(marks[start..end], inner, manner)
+    start = end
+  }
+
+  @extend_to(node.end, manner)
+}
+
+// Gives this manner to the species before `end` that have none yet.
+fn Learner.extend_to(edit self, end: Place, manner: Manner) {
+  if end <= @done { return }
+  outside = Manner { ..manner, guessing: 1.0 }
+  @add_span(min(end, @fork.first), outside)
+  @add_span(min(end, @fork.end), manner)
+  @add_span(end, outside)
+}
+
+fn Learner.add_span(edit self, end: Place, manner: Manner) {
+  if end <= @done { return }
+  @choice.spans.push(Span { end, manner })
+  @done = end
+}
+
+// Corrects a manner by a node's own pictures, and adds the habits that they show.
+fn Learner.correct(edit self, around: Manner, marks: [Mark], node: Node) -> Manner {
+  var habitual = Rate {}, guesses = Rate {}
+  for mark in marks {
+    weight = mark.line.weight
+    habitual.add(Rate { pictures: mark.line.count, weight, hits: weight * mark.by_habit })
+    guesses.add(mark.guesses, 1.0 - mark.by_habit)
+    @sums[mark.chosen] += weight * mark.by_habit
+  }
+
+  kept = around.kept * assumption_strength / (assumption_strength + habitual.pictures)
+  for mark in marks {
+    if habitual.hits == 0.0 { break }
+    hits = replace(edit @sums[mark.chosen], 0.0)
+    if hits == 0.0 { continue }
+    rate = Rate { ..habitual, hits }.estimate(0.0) / kept
+    @choice.habits[mark.chosen].push(Habit { first: node.first, end: node.end, rate })
+  }
+
   Manner {
-    kept: @kept * assumption_strength / (assumption_strength + sums.habitual.pictures),
-    habit_free: 1.0 - sums.habitual.estimate(1.0 - @habit_free),
-    guessing: max(@guessing, sums.guessed.estimate(@guessing, benefit_of_doubt)),
+    kept,
+    habit_free: 1.0 - habitual.estimate(1.0 - around.habit_free),
+    guessing: max(around.guessing, guesses.estimate(around.guessing, benefit_of_doubt)),
   }
-}
-
-// Splits the answers that chose an option into habits and the rest. Returns how much each node's
-// pictures add to the habit of choosing it, if any do, with the whole list first.
-fn Learner.sort_out_mistakes(edit self, option: Size, apparent: F64, forks: Forks) -> List<Habit> {
-  fork = forks.nodes[option].parent
-  var mistaken = List<Size>()
-  for line in @naming[option] {
-    if forks.holds(option, line.shown) { continue }
-    for node in forks.paths[line.shown] {
-      if @sums[node].wrongly_chosen == 0.0 { mistaken.push(node) }
-      @sums[node].wrongly_chosen += line.count
-    }
-  }
-
-  for line in @naming[option] {
-    path = forks.paths[line.shown]
-    is_mistake = not forks.holds(option, line.shown)
-    by_habit = if is_mistake { @part_by_habit(line.shown, option, apparent, forks) } else { 0.0 }
-    for node in path {
-      @sums[node].habitual.hits += line.weight * by_habit
-      @sums[node].weight_by_habit += line.weight * by_habit
-    }
-
-    if not forks.holds(fork, line.shown) { continue }
-    depth = forks.nodes[fork].depth
-    for node in path[depth..] {
-      @sums[node].guessed.add_choice(line, 1.0 - by_habit, path[depth + 1], forks)
-    }
-  }
-
-  var habits = List<Habit>()
-  for node in mistaken {
-    @sums[node].wrongly_chosen = 0.0
-    var rate = Rate { ..@sums[node].habitual, hits: replace(edit @sums[node].weight_by_habit, 0.0) }
-    if rate.hits == 0.0 { continue }
-    if node == whole_list {
-      rate.pictures -= @sums[option].habitual.pictures
-      rate.weight -= @sums[option].habitual.weight
-    } else if forks.encloses(node, fork) {
-      continue
-    }
-
-    habits.push(Habit { node, rate: rate.estimate(0.0) })
-  }
-
-  habits
-}
-
-// How much of wrongly choosing an option for this species is a habit. It may show on the species'
-// own pictures, on those of any group that it's in, or on all that aren't in the option.
-fn Learner.part_by_habit(self, shown: Size, option: Size, apparent: F64, forks: Forks) -> F64 {
-  (fork, portion) = (forks.nodes[option].parent, forks.portion(option))
-  inside = @sums[fork].habitual.pictures - @sums[option].habitual.pictures
-  outside = @sums[whole_list].habitual.pictures - @sums[fork].habitual.pictures
-  var part = beyond_chance(
-    @sums[whole_list].wrongly_chosen,
-    inside + outside,
-    portion * (apparent * inside + outside) / (inside + outside),
-  )
-
-  chance = portion * if forks.holds(fork, shown) { apparent } else { 1.0 }
-  for node in forks.path_below(fork, shown) {
-    part =
-      max(part, beyond_chance(@sums[node].wrongly_chosen, @sums[node].habitual.pictures, chance))
-  }
-
-  part
-}
-
-// The part of these mistakes that guessing doesn't explain, if it makes one with this chance. One
-// more than expected is always put down to luck.
-fn beyond_chance(mistakes: F64, pictures: F64, chance: F64) -> F64 {
-  excess = mistakes - pictures * chance - 1.0
-  if excess > 0.0 { excess / (1.0 - chance) / mistakes } else { 0.0 }
 }

@@ -58,7 +58,7 @@ pub fn do_batch(
 
     if state.picture(picture).stage is :identified(_) {
       learn_from(edit state, key)
-      panel.profiles.clear()  // The records that they were made from have just changed.
+      panel.forget_profiles()  // The records that they were made from have just changed.
     } else if progress.pass is :deciding {
       round.totals.count(decide(edit state, members, key, round.policy, edit panel))
     }
@@ -191,23 +191,29 @@ fn set_outcome(edit state: State, key: SlotKey, take outcome: Outcome) {
 type Panel {
   tree: Tree,
   rare: Set<Text>,
-  profiles: Map<Text, Profile> = Map(),
+  profiles: List<Profile> = [],
+  profile_of: Map<Text, Size> = Map(),  // each volunteer's position in `profiles`
   lines_read: Int = 0,
 }
 
-fn Panel.weigh(edit self, state: State, answers: [Given]) -> List<Weight> {
-  for given in answers {
-    if @profiles.has(given.volunteer) { continue }
-    record = records.record_of(state, given.volunteer)
-    @lines_read += record.size
-    @profiles[given.volunteer] = Profile.new(record, @tree)
-  }
+fn Panel.forget_profiles(edit self) {
+  @profiles.clear()
+  @profile_of.clear()
+}
 
+fn Panel.weigh(edit self, state: State, answers: [Given]) -> List<Weight> {
   var votes = List<Vote>()
   for given in answers {
     said = given.answer.species else continue
-    votes.push(Vote { profile: @profiles[given.volunteer], said: @tree.position(said) })
+    if not @profile_of.has(given.volunteer) {
+      record = records.record_of(state, given.volunteer)
+      @lines_read += record.size
+      @profile_of[given.volunteer] = @profiles.size
+      @profiles.push(Profile.new(record, @tree))
+    }
+
+    votes.push(Vote { volunteer: @profile_of[given.volunteer], said: @tree.place(said) })
   }
 
-  weighing.weigh(votes, @tree)
+  weighing.weigh(votes, edit @profiles, @tree.forks)
 }

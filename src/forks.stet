@@ -2,47 +2,78 @@
 // in the group that was chosen. A taxon that holds all of its group's species is no choice, so the
 // two share a node.
 
-// The whole list, a group or a species. One that has any `options` is a fork, and has at least two.
-// Species are named by their positions in the Tree, and nodes by theirs in `Forks.nodes`.
-pub data Node { parent: Size, depth: Size, species: List<Size> = [], options: List<Size> = [] }
+// Species are lined up so that each group's are together, and one is named by its place in that
+// line.
+pub type Place = Size
 
-pub const whole_list = 0  // It's its own parent.
+// The whole list, a group or a species. One that has any `options` is a fork, and has at least two.
+// Nodes are named by their positions in `Forks.nodes`.
+pub data Node {
+  first: Place,
+  end: Place,
+  depth: Size = 0,
+  rank: Size = 0,      // its position among its fork's options
+  portion: F64 = 1.0,  // how many of its fork's species it holds
+  options: List<Size> = [],
+}
+
+pub fn Node.holds(self, species: Place) -> Bool { @first <= species < @end }
+
+pub const whole_list = 0
 
 pub type Forks {
-  pub readonly nodes: List<Node> = [],  // each comes after the fork that it's an option of
-  pub readonly paths: List<List<Size>> = [],  // for each species, from the whole list down to it
-  pub readonly shares: List<F64> = [],  // how likely each species is before any answer is weighed
+  pub readonly nodes: List<Node>,
+  pub readonly places: List<Place> = [],  // by position in the Tree
+  pub readonly paths: List<List<Size>>,   // by place, from the whole list down to the species
+  pub readonly shares: List<F64> = [],    // by place, before any answer is weighed
 }
 
 // A species' lineage is its own id, and then that of each group that it's in.
 pub fn Forks.new(lineages: [List<Text>]) -> Forks {
-  var sizes = Map<Text, Int>()
+  var sizes = Map<Text, Size>()
   for lineage in lineages {
-    for id in lineage { sizes.increment(id) }
+    for id in lineage { sizes.get_or_insert(id, 0) += 1 }
   }
 
-  var forks = Forks { nodes: [Node { parent: whole_list, depth: 0 }] }, node_of = Map<Text, Size>()
-  for species, lineage in lineages {
-    var path: List<Size> = [whole_list], size = lineages.size
-    for id in reverse lineage {
-      if sizes[id] == size { continue }
-      size = sizes[id]
-      if not node_of.has(id) {
-        parent = path[path.size - 1]
-        node_of[id] = forks.nodes.size
-        forks.nodes[parent].options.push(node_of[id])
-        forks.nodes.push(Node { parent, depth: path.size })
-      }
+  var node_of = Map<Text, Size>()
+  var forks = Forks {
+    nodes: [Node { first: 0, end: lineages.size }],
+    paths: List.filled(lineages.size, List<Size>()),
+  }
 
-      path.push(node_of[id])
+  for lineage in lineages {
+    var path: List<Size> = [whole_list], node: Size = whole_list
+    for id in reverse lineage {
+      if sizes[id] == forks.nodes[node].end - forks.nodes[node].first { continue }
+      if not node_of.has(id) { node_of[id] = forks.add_option(node, sizes[id]) }
+      node = node_of[id]
+      path.push(node)
     }
 
-    for node in path { forks.nodes[node].species.push(species) }
-    forks.paths.push(path)
+    place = forks.nodes[node].first
+    forks.places.push(place)
+    forks.paths[place] = path
   }
 
   forks.shares = forks.paths.map(path => forks.share_at_end_of(path))
   forks
+}
+
+fn Forks.add_option(edit self, fork: Size, size: Size) -> Size {
+  Node { first, end, depth, options, .. } = @nodes[fork]
+  start = if options.last() is some(previous) { @nodes[previous].end } else { first }
+  option = Node {
+    first: start,
+    end: start + size,
+    depth: depth + 1,
+    rank: options.size,
+    portion: F64(size) / F64(end - first),
+  }
+
+  added = @nodes.size
+  @nodes.push(option)
+  @nodes[fork].options.push(added)
+  added
 }
 
 // Each fork splits its share evenly, so a group is no likelier for having a long list of species.
@@ -52,23 +83,9 @@ fn Forks.share_at_end_of(self, path: [Size]) -> F64 {
   share
 }
 
-pub fn Forks.holds(self, node: Size, species: Size) -> Bool {
-  @paths[species].get(@nodes[node].depth) == node
-}
+// The option that holds a species, which has to be in the fork.
+pub fn Forks.option_for(self, species: Place, fork: Node) -> read Node {
+  from self
 
-// It's the same node, or one that the other is inside.
-pub fn Forks.encloses(self, outer: Size, inner: Size) -> Bool {
-  @nodes[outer].depth <= @nodes[inner].depth and @holds(outer, @nodes[inner].species[0])
-}
-
-// The end of a species' path, without the nodes that enclose this fork.
-pub fn Forks.path_below(self, fork: Size, species: Size) -> [Size] {
-  var node = fork
-  while not @holds(node, species) { node = @nodes[node].parent }
-  @paths[species][@nodes[node].depth + 1..]
-}
-
-// How much of its fork's list of species an option holds.
-pub fn Forks.portion(self, option: Size) -> F64 {
-  F64(@nodes[option].species.size) / F64(@nodes[@nodes[option].parent].species.size)
+  @nodes[@paths[species][fork.depth + 1]]
 }

@@ -12,10 +12,10 @@ import ./weighing { Tally }
 pub fn add_routes(edit router: http.Router<Text>) { router.read("GET /members/:id/record", show) }
 
 pub fn record_of(state: State, volunteer: Str) -> List<Tally> {
-  state.tallies.all()
-    .under(volunteer)
-    .to_list()
-    .map((((_, shown, said), count)) => Tally { shown, said, count })
+  state.tallies.all().under(volunteer).map(row => {
+    (_, shown, said) = row.key()
+    Tally { shown, said, count: row.value() }
+  })
 }
 
 // Adds answers about a picture of the species `shown` to their volunteers' records.

@@ -13,16 +13,16 @@ fn tally(tree: Tree, shown: Int, said: Int, count: Size) -> Tally {
 }
 
 // What a picture is settled as, if each of these volunteers gives the answer in their position.
-fn settled_as(tree: Tree, crowd: [Profile], answers: [Int], threshold: Threshold = 95) -> Branch? {
-  var votes = List<Vote>()
-  for at, said in answers { votes.push(Vote { profile: crowd[at], said }) }
-  case = Case {
-    reports: [],
-    weighed: answers.size,
-    weights: weighing.weigh(votes, tree),
-    rounds: 1,
-  }
-
+fn settled_as(
+  tree: Tree,
+  edit crowd: [Profile],
+  answers: [Int],
+  threshold: Threshold = 95,
+) -> Branch? {
+  votes =
+    List.filled_by(answers.size, at => Vote { volunteer: at, said: tree.forks.places[answers[at]] })
+  weights = weighing.weigh(votes, edit crowd, tree.forks)
+  case = Case { reports: [], weighed: answers.size, weights, rounds: 1 }
   policy = Policy { threshold_percent: threshold, min_answers: 1 }
   :settled(settlement) = verdict.decide(case, tree.branches, Set(), policy) else return none
   tree.branches.first_where(branch => branch.id == settlement.taxon)
@@ -59,8 +59,8 @@ test "when volunteers with the same record split evenly, no side wins, at any th
   if Set.of(disputed).size < sides { return }
 
   answers = List.filled_by(sides * backers, turn => disputed[turn % sides])
-  crowd = List.filled(answers.size, profile_of(lines, species, tree))
-  if settled_as(tree, crowd, answers, threshold: 51) is some(taxon) {
+  var crowd = List.filled(answers.size, profile_of(lines, species, tree))
+  if settled_as(tree, edit crowd, answers, threshold: 51) is some(taxon) {
     expect disputed.count(side => taxon.species.has(side)) != 1
   }
 }
@@ -73,10 +73,12 @@ test "whatever their records, a species that nobody named or has been shown neve
   tree = Tree.new(drawn_taxa(additions))
   if tree.species.size < 2 or records.is_empty() { return }
   species = few.map(number => Int(number) % tree.species.size)
-  crowd = records.map(record => profile_of(record.0, species, tree))
+  var crowd = records.map(record => profile_of(record.0, species, tree))
   answers = records.map(record => species[record.1])
-  if settled_as(tree, crowd, answers, threshold: 51) is some(taxon) {
-    expect taxon.species.any(at => answers.has(at) or crowd.any(who => who.has_been_shown(at)))
+  if settled_as(tree, edit crowd, answers, threshold: 51) is some(taxon) {
+    expect taxon.species.any(
+      at => answers.has(at) or crowd.any(who => who.has_been_shown(tree.forks.places[at]))
+    )
   }
 }
 
@@ -119,7 +121,7 @@ fn play(tree: Tree, seeds: [Int], pictures: [Pictures], says: fn(Int, edit Rng) 
   var results = Results {}
   for seed in seeds {
     var rng = random.new(seed)
-    crowd = List.filled_by(5, _ => {
+    var crowd = List.filled_by(5, _ => {
       var counts = Map<(Int, Int), Int>()
       for shown in 0..tree.species.size {
         for _ in 0..pictures[shown].known { counts.increment((shown, says(shown, edit rng))) }
@@ -130,7 +132,7 @@ fn play(tree: Tree, seeds: [Int], pictures: [Pictures], says: fn(Int, edit Rng) 
 
     for shown in 0..tree.species.size {
       for _ in 0..pictures[shown].waiting {
-        match settled_as(tree, crowd, List.filled_by(5, _ => says(shown, edit rng))) {
+        match settled_as(tree, edit crowd, List.filled_by(5, _ => says(shown, edit rng))) {
           none => results.returned += 1
           some(taxon) if not taxon.species.has(shown) => results.wrong += 1
           some(taxon) if taxon.species.size == 1 => results.right += 1
@@ -228,7 +230,7 @@ test "five who gave one name to twenty pictures outside a taxon can't settle a p
   taxon = some_taxon(tree, taxon_number) else return
   (outside, count) = (species_outside(taxon, tree), tree.species.size)
   name = each(pick(taxon.species, name_number), pick(outside, name_number))
-  crowd = List.filled_by(5, volunteer => {
+  var crowd = List.filled_by(5, volunteer => {
     record = records.1.get(volunteer) else records.0
     turns = [record.outside.0] + record.outside.1
     lines = List.filled_by(20, at => tally(tree, pick(outside, turns[at % turns.size]), name, 1))
@@ -238,7 +240,7 @@ test "five who gave one name to twenty pictures outside a taxon can't settle a p
   })
 
   // Nor as anything in it.
-  if settled_as(tree, crowd, [name; 5]) is some(result) {
+  if settled_as(tree, edit crowd, [name; 5]) is some(result) {
     expect result.species.any(species => outside.has(species))
   }
 }
@@ -247,11 +249,11 @@ test "five who gave one name to twenty pictures outside a taxon can't settle a p
 test "nor can they when it holds nearly all of its group, and each was shown something else" {
   tree = list_of([("mammals", 6), ("birds", 1), ("birds/owls", 30)])
   (mammal, crow, owl) = (0, 6, 7)
-  crowd = [mammal, mammal, mammal, mammal, crow].map(shown => {
+  var crowd = [mammal, mammal, mammal, mammal, crow].map(shown => {
     Profile.new([tally(tree, shown, owl, 20), tally(tree, owl, owl, 1_000)], tree)
   })
 
-  expect settled_as(tree, crowd, [owl; 5])?.id is none
+  expect settled_as(tree, edit crowd, [owl; 5])?.id is none
 }
 
 // Guesses agree by luck. If the taxon is one species among many, that's more often than the record

@@ -2,7 +2,7 @@
 part proofs/taxonomy
 
 import json { Json }
-import ./forks { Forks }
+import ./forks { Forks, Place }
 
 // Such as "roe-deer".
 pub type TaxonId = Text
@@ -210,3 +210,5 @@ pub fn Lineages.holders(self, id: Str) -> [Text] {
 pub fn Tree.position(self, species: Str) -> Size {
   @positions.get(species) else panic("only a species on the list is ever saved")
 }
+
+pub fn Tree.place(self, species: Str) -> Place { @forks.places[@position(species)] }

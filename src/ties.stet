@@ -3,9 +3,8 @@
 // Bayes's rule breaks a tie by whatever else differs between the sides, such as their starting
 // shares, or which of them has had known pictures. None of that is a reason to publish a result. So
 // at each fork, the leading option needs a majority of the answers, or better records behind it.
-import ./forks { Forks, whole_list }
-import ./taxonomy { Tree }
-import ./weighing { Vote }
+import ./forks { Forks, Node, Place, whole_list }
+import ./weighing { Profile, Vote }
 
 // Evidence here is the natural log of a ratio of chances. This much, about 3 to 2, is the least
 // that shows anything, and a volunteer who is weaker than that doesn't help to make a majority.
@@ -16,86 +15,82 @@ const least_strength = 0.01
 
 // Moves weight from a leading option to its rivals, until it leads them by no more than it may. So
 // it can only make a result broader, or keep a picture from being settled.
-pub fn limit_leads(edit weights: [F64], votes: [Vote], tree: Tree) {
-  forks = tree.forks
-  var fork: Size = whole_list
-  while forks.nodes[fork].options.max_by(option => weight_of(option, weights, forks))
-      is some(best) {
-    leader = Contender.new(best, weights, forks)
-    if not is_misnamed(leader, votes, tree) { limit_lead(edit weights, fork, leader, votes, tree) }
-    fork = best
+pub fn limit_leads(edit weights: [F64], votes: [Vote], edit profiles: [Profile], forks: Forks) {
+  var at: Size = whole_list
+  loop {
+    fork = forks.nodes[at]
+    at = fork.options.max_by(option => weight_of(forks.nodes[option], weights)) else return
+    leader = Contender.new(forks.nodes[at], weights)
+    if is_misnamed(leader, votes, edit profiles, forks) { continue }
+
+    total = weight_of(fork, weights)
+    var added = 0.0
+    for rank in named_options(fork, votes, forks) {
+      if rank == leader.node.rank { continue }
+      rival = Contender.new(forks.nodes[fork.options[rank]], weights)
+      backers = Side.new(leader, rival, votes, edit profiles, forks)
+      dissenters = Side.new(rival, leader, votes, edit profiles, forks)
+      lead = backers.greatest_lead(dissenters) else continue
+      shortfall = max(leader.weight / lead.exp() - rival.weight, 0.0)
+      weights[rival.species] += shortfall
+      added += shortfall
+    }
+
+    if added == 0.0 { continue }
+    for edit weight in weights[fork.first..fork.end] { weight *= total / (total + added) }
   }
+}
+
+fn weight_of(node: Node, weights: [F64]) -> F64 { weights[node.first..node.end].sum() }
+
+// The ranks of the options that hold any answer.
+fn named_options(fork: Node, votes: [Vote], forks: Forks) -> Set<Size> {
+  inside = votes.filter(vote => fork.holds(vote.said))
+  Set.of(inside.map(vote => forks.option_for(vote.said, fork).rank))
 }
 
 // One of a fork's options, with its likeliest species.
-data Contender { node: Size, weight: F64, species: Size }
+data Contender { node: read Node, weight: F64, species: Place }
 
-fn Contender.new(node: Size, weights: [F64], forks: Forks) -> Contender {
+fn Contender.new(node: Node, weights: [F64]) -> Contender {
+  from node
+
   // Of species that are equally likely, it's the first, and not whichever rounding has favoured.
-  all = forks.nodes[node].species
-  var species = all[0]
-  for other in all {
+  var species = node.first
+  for other in node.first..node.end {
     if weights[other] > weights[species] * (1.0 + 1e-9) { species = other }
   }
 
-  Contender { node, weight: weight_of(node, weights, forks), species }
-}
-
-fn weight_of(node: Size, weights: [F64], forks: Forks) -> F64 {
-  forks.nodes[node].species.sum(species => weights[species])
+  Contender { node, weight: weight_of(node, weights), species }
 }
 
 // Nobody named it, but somebody gave the answer that they've given to its known pictures.
-fn is_misnamed(leader: Contender, votes: [Vote], tree: Tree) -> Bool {
-  not votes.any(vote => tree.forks.holds(leader.node, vote.said)) and votes.any(vote => {
-    vote.profile.has_been_shown(leader.species)
-      and evidence(vote, vote.said, leader.species, tree) < -telling
+fn is_misnamed(leader: Contender, votes: [Vote], edit profiles: [Profile], forks: Forks) -> Bool {
+  not votes.any(vote => leader.node.holds(vote.said)) and votes.any(vote => {
+    profiles[vote.volunteer].has_been_shown(leader.species)
+      and evidence(edit profiles[vote.volunteer], vote.said, leader.species, forks) < -telling
   })
-}
-
-fn limit_lead(edit weights: [F64], fork: Size, leader: Contender, votes: [Vote], tree: Tree) {
-  forks = tree.forks
-  total = weight_of(fork, weights, forks)
-  var added = 0.0
-  for option in named_options(fork, votes, forks) {
-    if option == leader.node { continue }
-    rival = Contender.new(option, weights, forks)
-    lead = greatest_lead(leader, rival, votes, tree) else continue
-    shortfall = max(leader.weight / lead.exp() - rival.weight, 0.0)
-    weights[rival.species] += shortfall
-    added += shortfall
-  }
-
-  for species in forks.nodes[fork].species { weights[species] *= total / (total + added) }
-}
-
-fn named_options(fork: Size, votes: [Vote], forks: Forks) -> Set<Size> {
-  inside = votes.filter(vote => forks.holds(fork, vote.said))
-  Set.of(inside.map(vote => forks.paths[vote.said][forks.nodes[fork].depth + 1]))
-}
-
-// The most evidence that the leader may have over this rival, or none if there's no limit. The
-// rival's answers cancel their own strength of the leader's, and what's left over is the limit.
-fn greatest_lead(leader: Contender, rival: Contender, votes: [Vote], tree: Tree) -> F64? {
-  backers = Side.new(leader, rival, votes, tree)
-  dissenters = Side.new(rival, leader, votes, tree)
-  if backers.strength <= dissenters.strength { return 0.0 }
-  if backers.heads > dissenters.heads { return none }
-  backers.evidence * (1.0 - dissenters.strength / backers.strength)
 }
 
 // Those who named one of two contenders.
 data Side { heads: Int = 0, strength: F64 = 0.0, evidence: F64 = 0.0 }
 
-fn Side.new(own: Contender, other: Contender, votes: [Vote], tree: Tree) -> Side {
+fn Side.new(
+  own: Contender,
+  other: Contender,
+  votes: [Vote],
+  edit profiles: [Profile],
+  forks: Forks,
+) -> Side {
   var side = Side {}
   for vote in votes {
-    if not tree.forks.holds(own.node, vote.said) { continue }
+    if not own.node.holds(vote.said) { continue }
 
     // It's what the weaker of the two answers would be worth, whichever they gave. That's what
     // makes equal records cancel exactly.
-    for_own = evidence(vote, own.species, other.species, tree)
-    strength = min(for_own, evidence(vote, other.species, own.species, tree))
+    edit profile = profiles[vote.volunteer]
+    for_own = evidence(edit profile, own.species, other.species, forks)
+    strength = min(for_own, evidence(edit profile, other.species, own.species, forks))
     if strength > telling { side.heads += 1 }
     side.strength += max(strength, least_strength)
     side.evidence += max(for_own, 0.0)
@@ -104,7 +99,15 @@ fn Side.new(own: Contender, other: Contender, votes: [Vote], tree: Tree) -> Side
   side
 }
 
+// The most evidence that their option may have over the dissenters', or none if there's no limit.
+// The dissenters cancel as much strength as they have, and what's left over is the limit.
+fn Side.greatest_lead(self, dissenters: Side) -> F64? {
+  if @strength <= dissenters.strength { return 0.0 }
+  if @heads > dissenters.heads { return none }
+  @evidence * (1.0 - dissenters.strength / @strength)
+}
+
 // How much more of a sign of `named` than of `other` it would be, if this volunteer named it.
-fn evidence(vote: Vote, named: Size, other: Size, tree: Tree) -> F64 {
-  (vote.profile.chance(named, named, tree) / vote.profile.chance(named, other, tree)).ln()
+fn evidence(edit profile: Profile, named: Place, other: Place, forks: Forks) -> F64 {
+  (profile.chance(named, named, forks) / profile.chance(named, other, forks)).ln()
 }

@@ -59,7 +59,9 @@ test "answers that favour no species settle nothing, unless one top-level taxon 
   threshold_percent: Threshold,
 ) {
   tree = Tree.new(drawn_taxa(additions))
-  case = Case { reports: three_reports, weighed: 3, weights: weighing.weigh([], tree), rounds: 1 }
+  var nobody = List<weighing.Profile>()
+  weights = weighing.weigh([], edit nobody, tree.forks)
+  case = Case { reports: three_reports, weighed: 3, weights, rounds: 1 }
 
   holders = tree.branches.count(branch => branch.depth == 0 and not branch.species.is_empty())
   for threshold in [51, threshold_percent] {

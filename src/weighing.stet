@@ -4,8 +4,8 @@
 // Bayes's rule, a species' weight is its starting share times the product of those chances over the
 // picture's answers, as in Dawid and Skene's model. An answer is taken as a series of choices, such
 // as birds, then owls, then the barn owl, and each choice is judged by its own known pictures.
-import ./choice { Choice, Learner, Rate, assumption_strength }
-import ./forks { Forks, whole_list }
+import ./choice { Choice, Rate, assumption_strength }
+import ./forks { Forks, Place, whole_list }
 import ./taxonomy { Tree }
 import ./ties
 
@@ -17,33 +17,92 @@ pub data Tally { shown: Text, said: Text, count: Size }
 const first_guessing = 0.5
 const first_muddling = 0.125
 
-// What has been learned about one volunteer. Species are named by their positions in the Tree.
+// What has been learned about one volunteer.
 pub type Profile {
-  times_shown: List<F64>,
+  times_shown: List<F64>,  // by place
   stock_answer: StockAnswer,
-  choices: Map<Size, Choice>,  // by fork
+  muddling: F64,               // how often they guess inside groups, taking all of those together
+  choices: Map<Size, Choice>,  // by fork, each learned when it's first needed
+}
+
+pub fn Profile.new(record: [Tally], tree: Tree) -> Profile {
+  forks = tree.forks
+  var times_shown = List.filled(tree.species.size, 0.0), lines = List<choice.Line>()
+  for tallies in record.chunks_by(tally => tally.shown[..]) {
+    shown = tree.place(tallies[0].shown)
+    for tally in tallies {
+      if tally.count == 0 { continue }
+      count = F64(tally.count)
+      times_shown[shown] += count
+      lines.push(choice.Line { shown, said: tree.place(tally.said), count, weight: 0.0 })
+    }
+  }
+
+  lines.sort_by_int(line => line.shown)
+  var in_groups = Rate {}
+  for edit line in lines {
+    line.weight = line.count / (times_shown[line.shown] + assumption_strength)
+    path = forks.paths[line.shown]
+    for depth in 2..path.size {
+      if not forks.nodes[path[depth - 1]].holds(line.said) { break }
+      in_groups.add(line.guesses(forks.nodes[path[depth]]))
+    }
+  }
+
+  var choices = Map<Size, Choice>()
+  if tree.species.size > 1 {
+    choices[whole_list] = Choice.new(forks.nodes[whole_list], lines, first_guessing, forks)
+  }
+
+  Profile {
+    times_shown,
+    stock_answer: StockAnswer.new(lines, tree.species.size),
+    muddling: in_groups.estimate(first_muddling),
+    choices,
+  }
+}
+
+pub fn Profile.has_been_shown(self, species: Place) -> Bool { @times_shown[species] > 0.0 }
+
+// The chance that this volunteer gives the answer `said` when they're shown this species.
+pub fn Profile.chance(edit self, said: Place, shown: Place, forks: Forks) -> F64 {
+  @learn_choices(said, forks)
+  path = forks.paths[said]
+  var chance = 1.0
+  for depth in 1..path.size {
+    chance *= @choices[path[depth - 1]].chance(forks.nodes[path[depth]], shown)
+  }
+
+  @stock_answer.mixed_with(said, chance)
+}
+
+// The same, for each species.
+fn Profile.chances(edit self, said: Place, forks: Forks) -> List<F64> {
+  @learn_choices(said, forks)
+  path = forks.paths[said]
+  var chances = List.filled(forks.paths.size, 1.0), at_fork = List.filled(forks.paths.size, 0.0)
+  for depth in 1..path.size {
+    @choices[path[depth - 1]].find_chances(edit at_fork, forks.nodes[path[depth]])
+    for shown, edit chance in chances { chance *= at_fork[shown] }
+  }
+
+  for edit chance in chances { chance = @stock_answer.mixed_with(said, chance) }
+  chances
+}
+
+// Learns the choices that lead to this answer, unless that has been done.
+fn Profile.learn_choices(edit self, said: Place, forks: Forks) {
+  path = forks.paths[said]
+  for depth in 1..path.size - 1 {
+    if @choices.has(path[depth]) { continue }
+    group = forks.nodes[path[depth]]
+    @choices[path[depth]] = @choices[path[depth - 1]].inside(group, @muddling, forks)
+  }
 }
 
 // A name that they give this often without looking. It's judged on the whole record, since a single
 // fork may see too little of it, and it's just as likely whatever is shown.
-data StockAnswer { species: Size, rate: F64 }
-
-pub fn Profile.new(record: [Tally], tree: Tree) -> Profile {
-  var times_shown = List.filled(tree.species.size, 0.0), lines = List<choice.Line>()
-  for tally in record {
-    if tally.count == 0 { continue }
-    (shown, said) = (tree.position(tally.shown), tree.position(tally.said))
-    times_shown[shown] += F64(tally.count)
-    lines.push(choice.Line { shown, said, count: F64(tally.count), weight: 0.0 })
-  }
-
-  for edit line in lines {
-    line.weight = line.count / (times_shown[line.shown] + assumption_strength)
-  }
-
-  stock_answer = StockAnswer.new(lines, tree.species.size)
-  Profile { times_shown, stock_answer, choices: learn_choices(lines, tree.forks) }
-}
+data StockAnswer { species: Place, rate: F64 }
 
 // The rate is 0 unless they've given one name wrongly more often than they've given all the others.
 // Giving it rightly is no defence, and one mistake is put down to luck.
@@ -62,67 +121,8 @@ fn StockAnswer.new(lines: [choice.Line], species_count: Size) -> StockAnswer {
 }
 
 // The chance of an answer, given the chance that their choices lead to it.
-fn StockAnswer.mixed_with(self, said: Size, chance: F64) -> F64 {
+fn StockAnswer.mixed_with(self, said: Place, chance: F64) -> F64 {
   (1.0 - @rate) * chance + if said == @species { @rate } else { 0.0 }
-}
-
-fn learn_choices(lines: [choice.Line], forks: Forks) -> Map<Size, Choice> {
-  // At first, every mistake is taken for a guess.
-  var guesses = List.filled(forks.nodes.size, Rate {}), in_any_group = Rate {}
-  for line in lines {
-    for right in forks.paths[line.shown][1..] {
-      fork = forks.nodes[right].parent
-      guesses[fork].add_choice(line, 1.0, right, forks)
-      if fork != whole_list { in_any_group.add_choice(line, 1.0, right, forks) }
-      if not forks.holds(right, line.said) { break }
-    }
-  }
-
-  muddling = in_any_group.estimate(first_muddling)
-  var learner = Learner.new(lines, forks)
-  var choices = Map<Size, Choice>()
-  var apparent = Map<Size, F64>()
-  for fork, node in forks.nodes {
-    if node.options.is_empty() { continue }
-
-    // Someone who only got to a group by a lucky guess goes on guessing.
-    assumed = if fork == whole_list {
-      first_guessing
-    } else {
-      lucky = apparent[node.parent] * forks.portion(fork)
-      muddling + (1.0 - muddling) * lucky / (lucky + 1.0 - apparent[node.parent])
-    }
-
-    apparent[fork] = guesses[fork].estimate(assumed)
-    choices[fork] = learner.learn(fork, assumed, apparent[fork], forks)
-  }
-
-  choices
-}
-
-pub fn Profile.has_been_shown(self, species: Size) -> Bool { @times_shown[species] > 0.0 }
-
-// The chance that this volunteer gives the answer `said` when they're shown this species.
-pub fn Profile.chance(self, said: Size, shown: Size, tree: Tree) -> F64 {
-  forks = tree.forks
-  var chance = 1.0
-  for option in forks.paths[said][1..] {
-    chance *= @choices[forks.nodes[option].parent].chance(option, shown, forks)
-  }
-
-  @stock_answer.mixed_with(said, chance)
-}
-
-// The same, for each species.
-pub fn Profile.chances(self, said: Size, tree: Tree) -> List<F64> {
-  forks = tree.forks
-  var chances = List.filled(tree.species.size, 1.0)
-  for option in forks.paths[said][1..] {
-    @choices[forks.nodes[option].parent].multiply(edit chances, option, forks)
-  }
-
-  for edit chance in chances { chance = @stock_answer.mixed_with(said, chance) }
-  chances
 }
 
 // How likely a species is, compared with the others. It's a whole number so that comparing a group
@@ -130,26 +130,26 @@ pub fn Profile.chances(self, said: Size, tree: Tree) -> List<F64> {
 const full_weight = 1_000_000_000
 pub type Weight = Int where 0 <= it <= full_weight
 
-// One answer about a picture, with its volunteer's profile.
-pub data Vote { profile: read Profile, said: Size }
+// One answer about a picture. `volunteer` is the position of its author's profile.
+pub data Vote { volunteer: Size, said: Place }
 
-pub fn weigh(votes: [Vote], tree: Tree) -> List<Weight> {
-  var likelihoods = copy tree.forks.shares
+// Returns a weight for each of the Tree's species.
+pub fn weigh(votes: [Vote], edit profiles: [Profile], forks: Forks) -> List<Weight> {
+  var likelihoods = copy forks.shares
   for vote in votes {
-    for species, chance in vote.profile.chances(vote.said, tree) { likelihoods[species] *= chance }
-    scale_to_one(edit likelihoods)
+    chances = profiles[vote.volunteer].chances(vote.said, forks)
+    for species, chance in chances { likelihoods[species] *= chance }
+
+    // Otherwise a long run of small chances could round them all to 0.
+    scale = 1.0 / likelihoods.sum()
+    for edit likelihood in likelihoods { likelihood *= scale }
   }
 
-  ties.limit_leads(edit likelihoods, votes, tree)
-  scale_to_one(edit likelihoods)
-  likelihoods.map<Weight>(likelihood => {
-    (likelihood * F64(full_weight)).to_int(0, full_weight) else panic("no chance is ever 0")
-  })
-}
-
-// Leaves the likeliest species at 1, so that a long run of small chances can't round them all to 0.
-fn scale_to_one(edit likelihoods: [F64]) {
+  ties.limit_leads(edit likelihoods, votes, edit profiles, forks)
   var highest = 0.0
   for likelihood in likelihoods { highest = max(highest, likelihood) }
-  for edit likelihood in likelihoods { likelihood /= highest }
+  forks.places.map<Weight>(place => {
+    weight = likelihoods[place] / highest * F64(full_weight)
+    weight.to_int(0, full_weight) else panic("no chance is ever 0")
+  })
 }

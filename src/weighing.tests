@@ -12,11 +12,16 @@ fn who(times: Size, says: fn(Animal) -> Animal) -> Profile {
 fn newcomer() -> Profile { Profile.new([], sample_tree()) }
 fn reliable() -> Profile { who(10, shown => shown) }
 
+// The chance of this answer for each species. In these lists, a species' place is its position.
+fn Profile.chances_of(take self, said: Place, tree: Tree) -> List<F64> {
+  @chances(said, tree.forks)
+}
+
 // The percentage that these answers give to a species.
 fn percent(animal: Animal, answers: [(Profile, Animal)]) -> Int {
-  var votes = List<Vote>()
-  for (profile, said) in answers { votes.push(Vote { profile, said: Int(said) }) }
-  weights = weigh(votes, sample_tree())
+  var profiles = answers.map(answer => answer.0)
+  votes = List.filled_by(answers.size, at => Vote { volunteer: at, said: Int(answers[at].1) })
+  weights = weigh(votes, edit profiles, sample_tree().forks)
   100 * weights[Int(animal)] / weights.sum()
 }
 
@@ -31,7 +36,7 @@ test "a newcomer's answer, worked by hand" {
   for_sibling = deer * guessing_deer / 3.0
   for_roe = deer - 2.0 * for_sibling
   expected = [for_boar, for_roe, for_sibling, for_sibling, for_others, for_others, for_others]
-  for species, chance in newcomer().chances(Int(Animal.roe), sample_tree()) {
+  for species, chance in newcomer().chances_of(Int(Animal.roe), sample_tree()) {
     expect (chance - expected[species]).abs() < 1e-12
   }
 }
@@ -49,7 +54,7 @@ test "whatever the record, the chances of a volunteer's answers add up to 1" (
   shown: Animal,
 ) {
   profile = profile_of(lines)
-  chances = Animal.all.map(said => profile.chances(Int(said), sample_tree())[Int(shown)])
+  chances = Animal.all.map(said => profile.chances_of(Int(said), sample_tree())[Int(shown)])
   expect chances.all(chance => chance > 0.0) and (chances.sum() - 1.0).abs() < 1e-9
 }
 
@@ -57,9 +62,9 @@ test "asking for one chance gives the same as asking for them all" (
   lines: List<Line>,
   said: Animal,
 ) {
-  profile = profile_of(lines)
-  for shown, chance in profile.chances(Int(said), sample_tree()) {
-    expect (profile.chance(Int(said), shown, sample_tree()) / chance - 1.0).abs() < 1e-9
+  var profile = profile_of(lines)
+  for shown, chance in profile_of(lines).chances_of(Int(said), sample_tree()) {
+    expect profile.chance(Int(said), shown, sample_tree().forks) == chance
   }
 }
 
@@ -77,7 +82,7 @@ test "a new mistake is no likelier for a species that they've never seen than fo
   })
 
   profile = profile_of(others + [Line { shown: known, said: known, count: times_known }])
-  chances = profile.chances(Int(said), sample_tree())
+  chances = profile.chances_of(Int(said), sample_tree())
   expect chances[Int(unseen)] <= chances[Int(known)] * (1.0 + 1e-12)
 }
 
@@ -96,7 +101,7 @@ test "mixing up the deer doesn't make a hoofed answer any more a sign of somethi
 }
 
 fn chance_of_hoofed(profile: Profile, shown: Animal) -> F64 {
-  Animal.all.filter(is_hoofed).sum(said => profile.chance(Int(said), Int(shown), sample_tree()))
+  Animal.all.filter(is_hoofed).sum(said => profile.chances_of(Int(said), sample_tree())[Int(shown)])
 }
 
 test "a good record outweighs two volunteers with none" {
@@ -152,7 +157,7 @@ test "before any answer, taxa that are side by side are equally likely, unless t
 ) {
   taxa = drawn_taxa(additions)
   tree = Tree.new(taxa)
-  likelihoods = tree.forks.shares
+  likelihoods = tree.forks.places.map(place => tree.forks.shares[place])
   var first_in = Map<Text, F64>()
   for branch in tree.branches {
     if branch.species.is_empty() { continue }
@@ -181,10 +186,8 @@ fn tally(shown: Int, said: Int, count: Size) -> Tally {
 
 // Each species' percentage, when volunteers who all have this record give these answers.
 fn percentages(tree: Tree, record: [Tally], answers: [Int]) -> List<Int> {
-  profile = Profile.new(record, tree)
-  var votes = List<Vote>()
-  for said in answers { votes.push(Vote { profile, said }) }
-  weights = weigh(votes, tree)
+  var profiles = [Profile.new(record, tree)]
+  weights = weigh(answers.map(said => Vote { volunteer: 0, said }), edit profiles, tree.forks)
   weights.map(weight => 100 * weight / weights.sum())
 }
 
