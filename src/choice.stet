@@ -122,10 +122,11 @@ data Mark { line: Line, chosen: Size, is_mistake: Bool, guesses: Rate, by_habit:
 pub fn Choice.new(fork: Node, lines: [Line], assumed: F64, forks: Forks) -> Choice {
   var marks = List<Mark>(), guesses = Rate {}
   var lines_by_option = List.filled(fork.options.size, List<Line>())
-  marks.reserve(lines.size)
+  skips_strays = not strays_have_a_pattern(fork, lines, forks)
   for line in lines {
     chosen = forks.option_for(line.said, fork)
     if not chosen.options.is_empty() { lines_by_option[chosen.rank].push(line) }
+    if skips_strays and not fork.holds(line.shown) { continue }
     own = if fork.holds(line.shown) {
       line.guesses(forks.option_for(line.shown, fork))
     } else {
@@ -154,6 +155,26 @@ pub fn Choice.new(fork: Node, lines: [Line], assumed: F64, forks: Forks) -> Choi
 
   learner.learn(edit marks, assumed)
   take learner.choice
+}
+
+// Strays are answers that came to the fork for a picture that isn't in it. Most are scattered at
+// random, and searching those for habits would double the time that closing takes. So they only
+// count if one was given three times, or an option has three standard deviations more than its
+// portion.
+fn strays_have_a_pattern(fork: Node, lines: [Line], forks: Forks) -> Bool {
+  var chosen = List.filled(fork.options.size, 0.0), strays = 0.0
+  for line in lines {
+    if fork.holds(line.shown) { continue }
+    if line.count >= 3.0 { return true }
+    chosen[forks.option_for(line.said, fork).rank] += line.count
+    strays += line.count
+  }
+
+  strays > 0.0 and fork.options.any(at => {
+    Node { rank, portion, .. } = forks.nodes[at]
+    expected = strays * portion
+    chosen[rank] - expected - 1.0 > 3.0 * (expected * (1.0 - portion)).sqrt()
+  })
 }
 
 // `sums` is room to add something up for each option, and is left at 0.

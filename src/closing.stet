@@ -16,8 +16,8 @@ import ./weighing { Profile, Vote, Weight }
 
 // Other writers wait for a batch, and one that took too long would be stopped, each time that it
 // was tried. Records grow over the years, so a batch also ends once it has read many lines of them.
-const batch_size = 100
-const batch_record_lines = 100_000
+const batch_size = 300
+const batch_record_lines = 200_000
 
 // Does nothing if the round has already begun to close.
 pub fn begin(edit state: State, number: Int) {

@@ -169,7 +169,7 @@ fn Model.keep_ties(self, edit weights: [F64], reports: [Seen], animals: [Animal]
     (likeliest_of(leader, weights), total_of(leader, weights), total_of(animals, weights))
   backers = naming(leader, reports)
   is_misnamed = backers.is_empty() and reports.any(seen => {
-    @record(seen.volunteer).any(mark => mark.shown == best)
+    @record(seen.volunteer).any(pair => pair.0 == best)
       and seen.said is some(said)
       and @sign_of(said, best, seen) < -0.4
   })
@@ -199,17 +199,19 @@ fn Model.sign_of(self, named: Animal, other: Animal, seen: Seen) -> F64 {
   @chance(seen.volunteer, named, named).ln() - @chance(seen.volunteer, other, named).ln()
 }
 
-// What a known picture showed, what the volunteer said, and how much it counts beside the others.
-data Mark { shown: Animal, said: Animal, weight: F64 }
-
-fn Model.record(self, volunteer: Str) -> List<Mark> {
-  pairs = @log
+// What each known picture showed, and what the volunteer said of it.
+fn Model.record(self, volunteer: Str) -> List<(Animal, Animal)> {
+  @log
     .filter(seen => seen.volunteer == volunteer and seen.is_marked)
     .filter_map(seen => { (try @named[seen.picture], try seen.said) })
-  pairs.map(((shown, said)) => {
-    Mark { shown, said, weight: 1.0 / F64(pairs.count(pair => pair.0 == shown) + 2) }
-  })
 }
+
+fn Model.chance(self, volunteer: Str, shown: Animal, said: Animal) -> F64 {
+  chance_by_record(@record(volunteer), shown, said)
+}
+
+// One known picture in a record, with how much it counts beside the others.
+data Mark { shown: Animal, said: Animal, weight: F64 }
 
 // The species of each ever narrower taxon that holds this one, starting with the top level's.
 fn taxa_holding(animal: Animal, among: [Animal] = Animal.all) -> List<List<Animal>> {
@@ -219,15 +221,22 @@ fn taxa_holding(animal: Animal, among: [Animal] = Animal.all) -> List<List<Anima
 
 // The chance that a volunteer who is shown one species names another, as src/weighing.stet and
 // src/choice.stet describe it.
-fn Model.chance(self, volunteer: Str, shown: Animal, said: Animal) -> F64 {
-  record = @record(volunteer)
+pub fn chance_by_record(pairs: [(Animal, Animal)], shown: Animal, said: Animal) -> F64 {
+  record = pairs.map(pair => {
+    Mark {
+      shown: pair.0,
+      said: pair.1,
+      weight: 1.0 / F64(pairs.count(each => each.0 == pair.0) + 2),
+    }
+  })
+
   in_groups = taxa_holding(:roe)[..2].flat_map(group => trials(record, group, _ => 1.0))
   muddling = rate(in_groups, 0.125)
 
   var chance = 1.0, assumed = 0.5, animals = copy Animal.all[..]
   for option in taxa_holding(said) {
     apparent = rate(trials(record, animals, _ => 1.0), assumed)
-    fork = Fork { animals, apparent, marks: record.filter(mark => animals.has(mark.said)) }
+    fork = Fork { animals, apparent, marks: marks_for(animals, record) }
     chance *= fork.chance(shown, option, assumed)
 
     by_luck = apparent * fork.portion(option)
@@ -268,7 +277,21 @@ fn trials(marks: [Mark], animals: [Animal], part_of: fn(Mark) -> F64) -> List<Tr
   })
 }
 
-// A choice among these animals, with the marks whose answer is one of them.
+// The marks whose answer is one of these animals. Those on other animals' pictures need a pattern.
+fn marks_for(animals: [Animal], record: [Mark]) -> List<Mark> {
+  marks = record.filter(mark => animals.has(mark.said))
+  strays = marks.filter(mark => not animals.has(mark.shown))
+  is_lopsided = options_among(animals).any(option => {
+    (all, chance) = (F64(strays.size), F64(option.size) / F64(animals.size))
+    F64(strays.count(mark => option.has(mark.said)) - 1)
+      > all * chance + 3.0 * (all * chance * (1.0 - chance)).sqrt()
+  })
+
+  is_repeated = strays.any(stray => strays.count(other => other == stray) >= 3)
+  if is_lopsided or is_repeated { marks } else { marks.filter(mark => animals.has(mark.shown)) }
+}
+
+// A choice among these animals.
 data Fork { animals: List<Animal>, apparent: F64, marks: List<Mark> }
 
 fn Fork.portion(self, option: [Animal]) -> F64 { F64(option.size) / F64(@animals.size) }

@@ -202,6 +202,17 @@ test "being good at mammals doesn't make up for guessing at birds that are in su
   expect results.as_top_group >= 5 * 900 and results.wrong <= 5 * 20
 }
 
+test "nor do many stray answers hide that they call every bird a fox" {
+  pictures = [Pictures { known: 400, waiting: 0 }]
+    + List.filled(20, Pictures { known: 4, waiting: 0 })
+    + List.filled(20, Pictures { known: 1, waiting: 1 })
+  results = play(list_with_nothing(), five_draws, pictures, (shown, rng) => {
+    if shown > 20 { 1 } else if rng.chance(0.8) { shown } else { rng.below(41) }
+  })
+
+  expect results.wrong == 0
+}
+
 // ## A poor record, beside a good one
 
 fn pick(species: [Size], number: u16) -> Size { species[Int(number) % species.size] }

@@ -1,3 +1,4 @@
+import ./model
 import ./samples { Animal, NewTaxon, drawn_taxa, sample_tree }
 import ./taxonomy { Taxon }
 
@@ -56,6 +57,23 @@ test "whatever the record, the chances of a volunteer's answers add up to 1" (
   profile = profile_of(lines)
   chances = Animal.all.map(said => profile.chances_of(Int(said), sample_tree())[Int(shown)])
   expect chances.all(chance => chance > 0.0) and (chances.sum() - 1.0).abs() < 1e-9
+}
+
+type FewTimes = Int where 1 <= it <= 6
+
+// The records in src/closing.tests are too short to show most habits.
+test "the chances match the plain model's" (
+  repeats: List<(Animal, Animal, FewTimes)>,
+  shown: Animal,
+  said: Animal,
+) {
+  pairs = repeats.first_items(16).flat_map(each => List.filled(each.2, (each.0, each.1)))
+  var profile = profile_of(pairs
+    .group_by(pair => pair)
+    .map((pair, all) => { Line { shown: pair.0, said: pair.1, count: u16(all.size) } }))
+
+  chance = profile.chance(Int(said), Int(shown), sample_tree().forks)
+  expect (chance / model.chance_by_record(pairs, shown, said) - 1.0).abs() < 1e-9
 }
 
 test "asking for one chance gives the same as asking for them all" (
