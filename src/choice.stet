@@ -5,8 +5,8 @@
 // they're right. Someone who has come to a fork that the picture isn't in can only guess.
 //
 // Both rates start from the fork as a whole, and are then corrected for each taxon by its own known
-// pictures. Those can only raise the rate of guessing, so being right is never held against a
-// species when somebody disagrees.
+// pictures. Those can only raise the rate of guessing. Otherwise a dissenting answer would count
+// most against the species that has had the most known pictures.
 import ./forks { Forks, Node, Place, whole_list }
 
 // What's assumed about a rate counts for as much as this many known pictures.
@@ -114,7 +114,9 @@ pub fn Choice.inside(self, option: Node, muddling: F64, forks: Forks) -> Choice 
   Choice.new(option, @lines[option.rank], assumed, forks)
 }
 
-// A line whose answer got to the fork. `by_habit` is the part of it that's put down to a habit.
+// ## Learning a choice from a record
+
+// A line whose answer got to the fork. `chosen` is an option's rank, and `by_habit` is the part of it that's put down to a habit.
 data Mark { line: Line, chosen: Size, is_mistake: Bool, guesses: Rate, by_habit: F64 = 0.0 }
 
 // `lines` are those whose answer is in the fork, in order of the species shown. `assumed` is the
@@ -177,68 +179,81 @@ fn strays_have_a_pattern(fork: Node, lines: [Line], forks: Forks) -> Bool {
   })
 }
 
-// `sums` is room to add something up for each option, and is left at 0.
 type Learner {
   fork: read Node,
   forks: read Forks,
-  sums: List<F64>,
   choice: Choice,
-  done: Place = 0,
+  sums: List<F64>,  // room to add something up for each option, which is left at 0
+  done: Place = 0,  // where the spans so far end
 }
 
 fn Learner.learn(edit self, edit marks: [Mark], assumed: F64) {
-  // An option's habit is measured on the pictures that it would be wrong for.
-  var all = Rate {}, own = List.filled(@sums.size, Rate {}), inside = 0.0
+  everything = @forks.nodes[whole_list]
+  wrong_for = @pictures_outside_each_option(marks)
+  @find_shared_habits(edit marks, wrong_for)
+  @find_habits(edit marks, everything)
+
+  var guesses = Rate {}
+  for mark in marks { guesses.add(mark.guesses, 1.0 - mark.by_habit) }
+  habit_free = 1.0 - @add_shared_habits(marks, wrong_for)
+  manner = Manner { kept: 1.0, habit_free, guessing: guesses.estimate(assumed) }
+  @add_spans(marks, everything, manner)
+}
+
+// Only those can show a habit of choosing it, so being right about it by luck is no defence.
+fn Learner.pictures_outside_each_option(self, marks: [Mark]) -> List<Rate> {
+  var all = Rate {}, outside = List.filled(@sums.size, Rate {})
   for mark in marks {
     pictures = Rate { pictures: mark.line.count, weight: mark.line.weight }
     all.add(pictures)
-    if mark.is_mistake { @sums[mark.chosen] += mark.line.count }
     if not @fork.holds(mark.line.shown) { continue }
-    own[@forks.option_for(mark.line.shown, @fork).rank].add(pictures)
-    inside += mark.line.count
+    outside[@forks.option_for(mark.line.shown, @fork).rank].add(pictures, -1.0)
+  }
+
+  for edit rate in outside { rate.add(all) }
+  outside
+}
+
+// Looks for habits that show on all of the pictures together.
+fn Learner.find_shared_habits(edit self, edit marks: [Mark], wrong_for: [Rate]) {
+  var strays = 0.0
+  for mark in marks {
+    if mark.is_mistake { @sums[mark.chosen] += mark.line.count }
+    if not @fork.holds(mark.line.shown) { strays += mark.line.count }
   }
 
   for edit mark in marks {
     if not mark.is_mistake { continue }
-    others = all.pictures - own[mark.chosen].pictures
-    guesses = others - (1.0 - @choice.apparent_guessing) * (inside - own[mark.chosen].pictures)
-    mark.by_habit = beyond_chance(@sums[mark.chosen], others, guesses * @portion_of(mark))
+    pictures = wrong_for[mark.chosen].pictures
+    guesses = strays + @choice.apparent_guessing * (pictures - strays)
+    mark.by_habit = beyond_chance(@sums[mark.chosen], pictures, guesses * @portion_of(mark))
   }
 
   @sums.fill(0.0)
-  everything = @forks.nodes[whole_list]
-  @find_habits(edit marks, everything)
+}
 
-  var guesses = Rate {}
+// Adds the habits that every species starts with, and returns how often they follow one of those.
+fn Learner.add_shared_habits(edit self, marks: [Mark], wrong_for: [Rate]) -> F64 {
+  var pictures = 0.0, rates = List.filled(wrong_for.size, 0.0)
   for mark in marks {
-    guesses.add(mark.guesses, 1.0 - mark.by_habit)
-    @sums[mark.chosen] += mark.line.weight * mark.by_habit
+    pictures += mark.line.count
+    rates[mark.chosen] += mark.line.weight * mark.by_habit
   }
 
-  // As they were measured on different pictures, the habits can add up to too much.
-  var rates = List.filled_by(@sums.size, rank => {
-    var others = Rate { ..all, hits: @sums[rank] }
-    others.add(own[rank], -1.0)
-    if others.hits > 0.0 { others.estimate(0.0) } else { 0.0 }
-  })
+  for rank, edit rate in rates {
+    if rate > 0.0 { rate = Rate { ..wrong_for[rank], hits: rate }.estimate(0.0) }
+  }
 
-  @sums.fill(0.0)
+  // As they were measured on different pictures, they can add up to too much.
   total = rates.sum()
-  habitual = min(total, all.pictures / (all.pictures + assumption_strength))
+  habitual = min(total, pictures / (pictures + assumption_strength))
+  end = @forks.nodes[whole_list].end
   for rank, rate in rates {
     if rate == 0.0 { continue }
-    @choice.habits[rank].push(Habit {
-      first: 0,
-      end: everything.end,
-      rate: rate * habitual / total,
-    })
+    @choice.habits[rank].push(Habit { first: 0, end, rate: rate * habitual / total })
   }
 
-  @add_spans(marks, everything, Manner {
-    kept: 1.0,
-    habit_free: 1.0 - habitual,
-    guessing: guesses.estimate(assumed),
-  })
+  habitual
 }
 
 fn Learner.portion_of(self, mark: Mark) -> F64 { @forks.nodes[@fork.options[mark.chosen]].portion }
@@ -271,6 +286,7 @@ fn Learner.find_habits(edit self, edit marks: [Mark], node: Node) {
   while start < marks.size and not node.options.is_empty() {
     inner = @forks.option_for(marks[start].line.shown, node)
     end = end_of_run(marks, start, inner)
+    // allow(may-not-terminate): it goes one level down the list, which has at most ten
     @find_habits(edit marks[start..end], inner)
     start = end
   }
@@ -298,6 +314,7 @@ fn Learner.add_spans(edit self, marks: [Mark], node: Node, around: Manner) {
     inner = @forks.option_for(marks[start].line.shown, node)
     end = end_of_run(marks, start, inner)
     @extend_to(inner.first, manner)
+    // allow(may-not-terminate): it goes one level down the list, which has at most ten
     @add_spans(marks[start..end], inner, manner)
     start = end
   }
@@ -332,7 +349,6 @@ fn Learner.correct(edit self, around: Manner, marks: [Mark], node: Node) -> Mann
 
   kept = around.kept * assumption_strength / (assumption_strength + habitual.pictures)
   for mark in marks {
-    if habitual.hits == 0.0 { break }
     hits = replace(edit @sums[mark.chosen], 0.0)
     if hits == 0.0 { continue }
     rate = Rate { ..habitual, hits }.estimate(0.0) / kept

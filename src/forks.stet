@@ -13,7 +13,7 @@ pub data Node {
   end: Place,
   depth: Size = 0,
   rank: Size = 0,      // its position among its fork's options
-  portion: F64 = 1.0,  // how many of its fork's species it holds
+  portion: F64 = 1.0,  // the fraction of its fork's species that it holds
   options: List<Size> = [],
 }
 

@@ -4,6 +4,7 @@
 // Bayes's rule, a species' weight is its starting share times the product of those chances over the
 // picture's answers, as in Dawid and Skene's model. An answer is taken as a series of choices, such
 // as birds, then owls, then the barn owl, and each choice is judged by its own known pictures.
+// src/choice.stet does that, and src/ties.stet then keeps an even split from being settled.
 import ./choice { Choice, Rate, assumption_strength }
 import ./forks { Forks, Place, whole_list }
 import ./taxonomy { Tree }
