@@ -213,6 +213,17 @@ test "nor do many stray answers hide that they call every bird a fox" {
   expect results.wrong == 0
 }
 
+test "a species that they always call nothing isn't erased, for being one of many in its group" {
+  otter = 1
+  var pictures = mostly_empty(1)
+  pictures[otter].known = 20
+  results = play(list_with_nothing(), [0], pictures, (shown, _) => {
+    if shown == otter { nothing } else { shown }
+  })
+
+  expect results == Results { right: 39, returned: 1 }
+}
+
 // ## A poor record, beside a good one
 
 fn pick(species: [Size], number: u16) -> Size { species[Int(number) % species.size] }
@@ -272,6 +283,7 @@ test "nor can they when it holds nearly all of its group, and each was shown som
 table Poorly         | most_percent_wrong: Int {
   one_name_in_it     | 0
   one_name_beside_it | 0
+  one_name_anywhere  | 0
   guesses_in_it      | 5
   guesses_around_it  | 20
 }
@@ -302,6 +314,7 @@ test "however good they are at the rest, they seldom settle a taxon that they're
   answers: List<Size> = match poorly {
     :one_name_in_it => [pick(taxon.species, name_number)]
     :one_name_beside_it => [pick(around.filter(at => not taxon.species.has(at)), name_number)]
+    :one_name_anywhere => [pick(species_outside(taxon, tree), name_number)]
     :guesses_in_it => taxon.species
     :guesses_around_it => around
   }
