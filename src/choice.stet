@@ -116,7 +116,8 @@ pub fn Choice.inside(self, option: Node, muddling: F64, forks: Forks) -> Choice 
 
 // ## Learning a choice from a record
 
-// A line whose answer got to the fork. `chosen` is an option's rank, and `by_habit` is the part of it that's put down to a habit.
+// A line whose answer got to the fork. `chosen` is an option's rank, and `by_habit` is the part of
+// it that's put down to a habit.
 data Mark { line: Line, chosen: Size, is_mistake: Bool, guesses: Rate, by_habit: F64 = 0.0 }
 
 // `lines` are those whose answer is in the fork, in order of the species shown. `assumed` is the
@@ -286,6 +287,7 @@ fn Learner.find_habits(edit self, edit marks: [Mark], node: Node) {
   while start < marks.size and not node.options.is_empty() {
     inner = @forks.option_for(marks[start].line.shown, node)
     end = end_of_run(marks, start, inner)
+
     // allow(may-not-terminate): it goes one level down the list, which has at most ten
     @find_habits(edit marks[start..end], inner)
     start = end
@@ -314,6 +316,7 @@ fn Learner.add_spans(edit self, marks: [Mark], node: Node, around: Manner) {
     inner = @forks.option_for(marks[start].line.shown, node)
     end = end_of_run(marks, start, inner)
     @extend_to(inner.first, manner)
+
     // allow(may-not-terminate): it goes one level down the list, which has at most ten
     @add_spans(marks[start..end], inner, manner)
     start = end

@@ -174,15 +174,27 @@ fn Model.keep_ties(self, edit weights: [F64], reports: [Seen], animals: [Animal]
       and @sign_of(said, best, seen) < -0.4
   })
 
+  fit = Animal.all.map(animal => weights[Int(animal)] / starting_share(animal))
+  leading_fit = leader.map(animal => fit[Int(animal)]).max() else panic("no option is empty")
   for rival in options {
-    dissenters = naming(rival, reports)
-    if rival == leader or dissenters.is_empty() or is_misnamed { continue }
+    if rival == leader { continue }
     other = likeliest_of(rival, weights)
+    var least = 0.0
+    for animal in rival {
+      if not backers.is_empty() and not naming([animal], reports).is_empty() { continue }
+      least = max(least, leading * min(fit[Int(animal)] / leading_fit, 1.0))
+    }
+
+    dissenters = naming(rival, reports)
     (pros, cons) = (@strengths(backers, best, other), @strengths(dissenters, best, other))
     left_over = if pros.sum() > cons.sum() { 1.0 - cons.sum() / pros.sum() } else { 0.0 }
-    if left_over > 0.0 and pros.count(pro => pro > 0.4) > cons.count(con => con > 0.4) { continue }
-    odds = (left_over * backers.sum(seen => max(@sign_of(best, other, seen), 0.0))).exp()
-    weights[Int(other)] += max(leading / odds - total_of(rival, weights), 0.0)
+    is_outvoted = left_over > 0.0 and pros.count(pro => pro > 0.4) > cons.count(con => con > 0.4)
+    if not (dissenters.is_empty() or is_outvoted or is_misnamed) {
+      odds = (left_over * backers.sum(seen => max(@sign_of(best, other, seen), 0.0))).exp()
+      least = max(least, leading / odds)
+    }
+
+    weights[Int(other)] += max(least - total_of(rival, weights), 0.0)
   }
 
   scale = total / total_of(animals, weights)

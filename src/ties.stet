@@ -1,8 +1,9 @@
-// Keeps an even split from being settled.
+// Keeps a picture from being settled when its answers leave two options level.
 //
 // Bayes's rule breaks a tie by whatever else differs between the sides, such as their starting
 // shares, or which of them has had known pictures. None of that is a reason to publish a result. So
 // at each fork, the leading option needs a majority of the answers, or better records behind it.
+// And the answers have to fit it better than they fit any species that nobody named.
 import ./forks { Forks, Node, Place, whole_list }
 import ./weighing { Profile, Vote }
 
@@ -21,17 +22,24 @@ pub fn limit_leads(edit weights: [F64], votes: [Vote], edit profiles: [Profile],
     fork = forks.nodes[at]
     at = fork.options.max_by(option => weight_of(forks.nodes[option], weights)) else return
     leader = Contender.new(forks.nodes[at], weights)
-    if is_misnamed(leader, votes, edit profiles, forks) { continue }
+    is_named = votes.any(vote => leader.node.holds(vote.said))
+    heeds_dissent = is_named or not is_misnamed(leader, votes, edit profiles, forks)
+    dissent = if is_named { votes } else { [] }
+    leading_fit = best_fit(leader.node, weights, [], forks)
 
     total = weight_of(fork, weights)
     var added = 0.0
-    for rank in named_options(fork, votes, forks) {
-      if rank == leader.node.rank { continue }
-      rival = Contender.new(forks.nodes[fork.options[rank]], weights)
-      backers = Side.new(leader, rival, votes, edit profiles, forks)
-      dissenters = Side.new(rival, leader, votes, edit profiles, forks)
-      lead = backers.greatest_lead(dissenters) else continue
-      shortfall = max(leader.weight / lead.exp() - rival.weight, 0.0)
+    for option in fork.options {
+      if option == at { continue }
+      rival = Contender.new(forks.nodes[option], weights)
+      var odds = min(best_fit(rival.node, weights, dissent, forks) / leading_fit, 1.0)
+      if heeds_dissent and votes.any(vote => rival.node.holds(vote.said)) {
+        backers = Side.new(leader, rival, votes, edit profiles, forks)
+        dissenters = Side.new(rival, leader, votes, edit profiles, forks)
+        odds = max(odds, dissenters.least_odds_against(backers))
+      }
+
+      shortfall = max(leader.weight * odds - rival.weight, 0.0)
       weights[rival.species] += shortfall
       added += shortfall
     }
@@ -43,10 +51,16 @@ pub fn limit_leads(edit weights: [F64], votes: [Vote], edit profiles: [Profile],
 
 fn weight_of(node: Node, weights: [F64]) -> F64 { weights[node.first..node.end].sum() }
 
-// The ranks of the options that hold any answer.
-fn named_options(fork: Node, votes: [Vote], forks: Forks) -> Set<Size> {
-  inside = votes.filter(vote => fork.holds(vote.said))
-  Set.of(inside.map(vote => forks.option_for(vote.said, fork).rank))
+// How well the answers fit the best of a node's species, whatever its starting share. Those that
+// `dissent` names are left out, since a majority may outvote them.
+fn best_fit(node: Node, weights: [F64], dissent: [Vote], forks: Forks) -> F64 {
+  var best = 0.0
+  for species in node.first..node.end {
+    fit = weights[species] / forks.shares[species]
+    if fit > best and not dissent.any(vote => vote.said == species) { best = fit }
+  }
+
+  best
 }
 
 // One of a fork's options, with its likeliest species.
@@ -64,9 +78,9 @@ fn Contender.new(node: Node, weights: [F64]) -> Contender {
   Contender { node, weight: weight_of(node, weights), species }
 }
 
-// Nobody named it, but somebody gave the answer that they've given to its known pictures.
+// Somebody gave the answer that they've given to its known pictures.
 fn is_misnamed(leader: Contender, votes: [Vote], edit profiles: [Profile], forks: Forks) -> Bool {
-  not votes.any(vote => leader.node.holds(vote.said)) and votes.any(vote => {
+  votes.any(vote => {
     profiles[vote.volunteer].has_been_shown(leader.species)
       and evidence(edit profiles[vote.volunteer], vote.said, leader.species, forks) < -telling
   })
@@ -99,12 +113,12 @@ fn Side.new(
   side
 }
 
-// The most evidence that their option may have over the dissenters', or none if there's no limit.
-// The dissenters cancel as much strength as they have, and what's left over is the limit.
-fn Side.greatest_lead(self, dissenters: Side) -> F64? {
-  if @strength <= dissenters.strength { return 0.0 }
-  if @heads > dissenters.heads { return none }
-  @evidence * (1.0 - dissenters.strength / @strength)
+// The least weight that their option keeps, as a part of the leader's. Unless they're outvoted,
+// they cancel as much strength as they have, and the leader only has what's left of its evidence.
+fn Side.least_odds_against(self, backers: Side) -> F64 {
+  if backers.strength <= @strength { return 1.0 }
+  if backers.heads > @heads { return 0.0 }
+  (-backers.evidence * (1.0 - @strength / backers.strength)).exp()
 }
 
 // How much more of a sign of `named` than of `other` it would be, if this volunteer named it.
