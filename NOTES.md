@@ -31,7 +31,8 @@
 14. Being right about one kind of picture, or by luck, doesn't make up for a record of guessing at
     another kind, or of giving it all one name.
 15. At the default threshold, five volunteers who have given one name to every known picture, twenty
-    or more of them outside some taxon, can't settle a picture as that taxon by giving the name again.
+    or more of them outside some taxon, can't settle a picture as that taxon by giving the name
+    again.
 
 ## Other rules that a user would notice
 
@@ -61,8 +62,10 @@
   later closing. A settled picture isn't weighed again.
 - A picture needs `min_answers` answers as well as the threshold, so by default one trusted
   volunteer can't settle it alone. A record of any length can help to settle a species.
-- A species that stands alone at the top level starts as likely as a whole group. So once most of the
-  answers name it, weaker records are enough to settle it than a species in a group would need.
+- An even split between volunteers with the same record is never settled for either side, at any
+  threshold, even if their record suggests that one of the two answers is the likelier mistake.
+- In a disagreement, answers count together for the group that holds them. So with equal records, two
+  who agree on `nothing` can't settle a picture against two or more who name different mammals.
 - A picture is returned until it has been through `max_rounds` rounds, and then goes to an expert. A
   round counts only once the picture has `min_answers` answers or passes, and from then on even if
   it brings no new ones. With fewer, the picture keeps its place at the head of every round until

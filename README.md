@@ -101,12 +101,9 @@ There may be 1,000 taxa in 10 levels, and 1,000 pictures and 2 MB in one request
 - Add a species such as `nothing` for empty frames.
 - Only add groups that are worth having as a result. If everything is in `animal`, every
   disagreement is settled as that.
-- Short records can mislead. They can't show that someone calls every bird by the commonest bird's
-  name, so mix in plenty of known pictures, of many species, and spot-check early results.
-- A species that stands alone at the top level starts as likely as a whole group, so weak answers
-  can settle it. Beside one group of 24, it starts at 50%. Five volunteers who give its name to
-  everything then make it 95% sure, if their known pictures were 14 of it and 20 of one other
-  species. Known pictures of many species guard against that.
+- Put species that look alike in a group, so that guessing among them is judged by itself.
+- Short records can mislead, so mix in plenty of known pictures, of many species, and spot-check
+  early results. See [What a record can't show](#what-a-record-cant-show).
 - Nobody can shut out an admin, even one who has left or whose password is stolen. So make everyday
   staff coordinators.
 - With fewer active volunteers than `min_answers`, unsettled pictures come back in every round, and
@@ -190,11 +187,42 @@ in no group.
 A volunteer's record counts what they said about each species on known pictures. That gives the
 chance of each answer for each species, and Bayes's rule combines those over a picture's answers. A
 group's confidence is the sum of its species'. So someone who mixes up roe and sika deer is still
-good evidence for "deer", and someone who calls everything a fox counts for little. A volunteer with
-no record is taken to recognize a species half of the time. Anyone may answer blindly about any
-species, however often they've got it right, so a disagreement doesn't favour the species that have
-no known pictures. Each group is judged by its own known pictures, so being good at mammals doesn't
-make up for guessing at birds, or for calling them all pigeons. src/weighing.stet has the details.
+good evidence for "deer".
+
+- **An answer is a series of choices,** such as birds, then owls, then the barn owl, and each choice
+  is judged by its own known pictures. So being good at mammals doesn't make up for guessing at birds.
+  A volunteer with no record is taken to guess half of the time at the top level.
+- **Guessing is measured by the guesses that miss,** so the lucky ones aren't taken for skill. A
+  species or a group can show that they guess more than usual at it, but never less. A common species
+  counts for little more than a rare one, so empty frames can't hide a poor record on animals.
+- **A mistake that's repeated more than guessing explains is a habit,** and is expected again. So
+  someone who calls every bird a pigeon tells us that it's a bird, and someone who calls everything
+  a fox, or `nothing`, tells us next to nothing.
+- **Equal records cancel out.** At each choice, the leading side needs more of the answers, or better
+  records. So fox, fox, nothing, nothing is returned, and so is fox, hare, nothing, nothing. Roe,
+  roe, sika, sika is "deer", whichever of them has known pictures.
+- **A starting share doesn't beat a species that fits the answers as well.** If five volunteers
+  have called 20 known otters `nothing`, that answer settles no picture, even one that's empty.
+
+src/weighing.stet has the details.
+
+### What a record can't show
+
+Where the known pictures can't tell, **one mistake is put down to luck, and a species or a group with
+no known pictures is judged like those around it.** These are the limits of that:
+
+- Someone who has only been shown empty frames, and called them `nothing`, looks faultless. Five of
+  them can still settle an animal as `nothing` if each has missed one known animal, but not if each
+  has missed two and named none. With twenty known pictures outside a taxon, and one name for every
+  known picture, five can't settle a picture as that taxon by giving the name again, at the
+  default threshold.
+- A habit with one species takes several known pictures of that species to show, if the rest of the
+  record is good. Four otters that were called `nothing` may not be enough.
+- Guesses sometimes agree by luck. With only two known pictures each, five who answer at random have
+  about a fifth of their pictures settled as one of two groups. Ten known pictures nearly stop that.
+- Guessing is hard to see among species that have no group of their own. If 20 of 100 ungrouped
+  species are guessed at, and have two known pictures each, about a tenth of their pictures are
+  settled wrongly. With a group for those 20, none are.
 
 ## What's proved and what's tested
 
@@ -251,9 +279,9 @@ add a picture that's already identified.
 - *Proved:* Closing saves that verdict as it is. A picture is only settled while a round is closing,
   and never with a confidence below that round's threshold. No route changes a round's policy.
 - *Only tested:* The weights themselves, so **no proof says that a picture settled at 95% is right 95
-  times in 100.** They're tried on cases worked by hand, on generated groups and records, and on a
-  simulated crowd, but not on real volunteers. REVIEWS.md has cases in which they're too sure. So
-  have an expert spot-check settled pictures before you rely on the percentages.
+  times in 100.** They're tried on cases worked by hand, against a plain model, on generated groups
+  and records, and on simulated crowds, but not on real volunteers. So have an expert spot-check
+  settled pictures before you rely on the percentages.
 - *Only tested:* That closing gives the verdict the right reports, taxa, rare list, policy and count
   of rounds. It's compared with a plain model that works out every verdict from a log of the answers.
 - *Only tested:* The starting shares, and that they settle nothing by themselves unless one top-level
@@ -330,3 +358,10 @@ nothing**
   during a round and between two batches of a closing. A suspension is also raced with a closing.
 - *Only tested:* Rule 12, and how many places a round reserves for the answers of those who are
   suspended when it opens.
+
+**13. No species wins a tie,** **14. a good record doesn't make up for a poor one,** and **15. giving
+one name to everything settles nothing**
+
+- *Only tested:* All three, on generated lists and records, and on simulated crowds who guess or who
+  give one name. Rule 14 is only as good as the record: see
+  [What a record can't show](#what-a-record-cant-show).

@@ -333,3 +333,26 @@ test "however good they are at the rest, they seldom settle a taxon that they're
 
   expect 100 * results.wrong <= poorly.most_percent_wrong * 5 * pictures.sum(each => each.waiting)
 }
+
+// ## What a short record can't show, as README.md gives it
+
+test "one mistake is put down to luck, and a second with the same name isn't" {
+  tree = list_with_nothing()
+  (missed, result) = each((1, "settled"), (2, "returned"))
+  record = [tally(tree, nothing, nothing, 160)]
+    + List.filled_by(missed, at => tally(tree, 1 + at, nothing, 1))
+  var crowd = List.filled(5, Profile.new(record, tree))
+  expect result
+    == if settled_as(tree, edit crowd, [nothing; 5]) is none { "returned" } else { "settled" }
+}
+
+test "guessing at a fifth of the list gets through unless those species have a group" {
+  pictures = List.filled(80, Pictures { known: 15, waiting: 0 })
+    + List.filled(20, Pictures { known: 2, waiting: 50 })
+  (group, most_wrong) = each(("", 130), ("birds", 0))
+  results = play(list_of([("", 80), (group, 20)]), five_draws, pictures, (shown, rng) => {
+    if shown < 80 { shown } else { 80 + rng.below(20) }
+  })
+
+  expect results.wrong <= 5 * most_wrong
+}
