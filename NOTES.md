@@ -26,8 +26,9 @@
 11. No answer helps to settle a picture while the member who gave it is suspended.
 12. Suspending someone and letting them back in, while no round is opened or is closing, changes no
     picture's outcome.
-13. When volunteers with the same record split two against two, no species wins just because it
-    stands alone at the top level, or has no known pictures.
+13. An even split between volunteers with the same record is never settled for either side, at any
+    threshold. No species wins it for standing alone at the top level, for having no known pictures,
+    or because the record makes the other answer the likelier mistake.
 14. Being right about one kind of picture, or by luck, doesn't make up for a record of guessing at
     another kind, or of giving it all one name.
 15. At the default threshold, five volunteers who have given one name to every known picture, twenty
@@ -36,73 +37,54 @@
 
 ## Other rules that a user would notice
 
-- One round is open or closing at a time, and only a coordinator closes it. It can't open without a
-  waiting picture and a known one.
-- A known picture is any that's identified as a species, when it's added or later by an expert. The
-  least used are mixed in first, and they may be used again.
+### Rounds and dealing
+
+- One round is open or closing at a time. It can't open without a waiting picture and a known one.
+- A known picture is any that's identified as a species. The least used are mixed in first.
 - A volunteer is dealt the picture with the fewest places taken that they haven't labelled, and gets
-  the same one until they answer or pass. If the round closes first, they may be dealt it in a later
-  one.
-- A volunteer who comes to a picture that they labelled in an earlier round skips it, and that takes
-  one of its places, as if it were fresh. So it may get fewer new answers than a fresh one.
+  the same one until they answer or pass. If they never do, it keeps that place taken until the
+  round closes, even if they're suspended, and they may be dealt it in a later round.
+- An answer names a species, never a group. A pass uses up one of the picture's places in the round,
+  carries no weight, and is as final as an answer.
 - Skips never keep a returned picture from being dealt once for each answer that it's short of
   `min_answers`, up to `answers_per_picture` times in a round. Earlier passes aren't answers here,
   and nor are the answers of those who are suspended when the round opens. That number then stands
   for the round. If a release that didn't count skips left the round open, it's worked out at the
   next startup, by who is suspended then.
-- A known picture never comes after the fresh ones have run out, even if it has fewer than
-  `min_answers` answers, since it needs none. A returned picture that's short of them can, so a
-  newcomer who notices can tell that such a picture isn't a known one.
-- A picture that's dealt and never answered keeps that place taken until the round closes, even if
-  the volunteer is suspended.
-- An answer names a species, never a group. A pass uses up one of the picture's places in the round,
-  carries no weight, and is as final as an answer.
-- Volunteers never see results, or their own record.
-- A returned picture keeps its earlier answers, which are weighed by the records as they are at the
-  later closing. A settled picture isn't weighed again.
-- A picture needs `min_answers` answers as well as the threshold, so by default one trusted
-  volunteer can't settle it alone. A record of any length can help to settle a species.
-- An even split between volunteers with the same record is never settled for either side, at any
-  threshold, even if their record suggests that one of the two answers is the likelier mistake.
-- In a disagreement, answers count together for the group that holds them. So with equal records, two
-  who agree on `nothing` can't settle a picture against two or more who name different mammals.
-- A picture is returned until it has been through `max_rounds` rounds, and then goes to an expert. A
-  round counts only once the picture has `min_answers` answers or passes, and from then on even if
-  it brings no new ones. With fewer, the picture keeps its place at the head of every round until
-  someone joins or `min_answers` is lowered.
-- A rare report on a known picture goes to an expert too, unless it's of the very species that an
-  expert has already identified the picture as.
-- So does a report that was made before its species was listed as rare, for as long as it stays on
-  the list. A picture that was already settled keeps its result until an expert changes it.
-- A picture that would be settled as a rare species, or as a group whose species are all rare, goes
-  to an expert, even if nobody named one. If it was settled before the listing, it joins their queue
-  and keeps its result until they change it. A group that only may be a rare species, such as
-  "cats", is settled as usual unless a rare one was named.
+
+### Closing
+
+- A returned picture keeps its earlier answers. Experts can work while a round closes, so each
+  picture is weighed by the records, the rare list and the suspensions as they are when its turn
+  comes.
+- A round counts towards `max_rounds` only once the picture has `min_answers` answers or passes, and
+  from then on even if it brings no new ones.
 - A record has only the answers on pictures that were identified before their round's closing could
   decide them. If an expert corrects such a picture, the records are corrected too.
-- Identifying a picture also clears its reports of species that aren't rare, so listing one of those
-  later doesn't bring it back to the queue.
-- Experts can work while a round closes. Each picture is weighed by the records, the rare list and
-  the suspensions as they are when its turn comes.
-- One account is one volunteer. The service can't tell that two are the same person, so a
-  coordinator approves each before it can label anything.
-- Closing treats each answer from a suspended member as a pass, whichever round it was given in, and
-  whatever their role is now. It carries no weight and doesn't help to reach `min_answers`, but it
-  does help a round to count towards `max_rounds`. Once they're let back in, their answers count
-  again. A picture that's already settled or referred isn't decided again.
-- Suspension erases nothing. The answers are still listed, counted in their round's `answers` and
-  marked in the member's record. Their reports are kept too, in case a species is listed as rare.
-- A promoted volunteer's answers still count. Accounts can't be deleted.
+
+### Rare species
+
+- A rare report on a known picture goes to an expert too, unless it's of the very species that the
+  picture is identified as.
+- A picture that would be settled as a rare species, or as a group whose species are all rare, goes
+  to an expert, even if nobody named one. A group that only may be a rare species, such as "cats",
+  is settled as usual unless a rare one was named.
+- Listing a species as rare applies both to earlier reports and to earlier results, for as long as
+  it stays on the list. A settled picture that joins the queue keeps its result until an expert
+  changes it. Identifying a picture clears all of its reports, rare or not, so a later listing
+  doesn't bring those back.
+
+### Members, pictures and sightings
+
 - A coordinator or an admin can only promote or suspend those below them, and can't give a role
-  above their own. So nobody can shut out an admin. Passwords can't be changed.
+  above their own. A promoted volunteer's answers still count, unless they're suspended. Accounts
+  can't be deleted, and passwords can't be changed.
 - No two pictures may have the same `image`, which is compared exactly as it's spelled. A batch with
   one bad picture adds none. Pictures can't be removed, and taxa can't be renamed.
+- A picture that was added with `identified_as` counts as identified by an expert, even if it's of a
+  rare species.
 - Sightings are worked out for each request, so a closing, a correction or a change to the rare list
   shows at once. One that gains or loses its first picture between two pages may be on both or on
   neither.
-- `pending` counts only the pictures between `since` and `until`. So a month's figures can still
-  change when it's 0, if a pending picture just outside the month joins a sighting over midnight.
-- A picture that was added with `identified_as` counts as identified by an expert, even if it's of a
-  rare species.
 - An empty option on the sightings routes is never taken as left out. `camera=` has no sightings,
   and any other gets 400. A `from` that no page could have given gets the first page.

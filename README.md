@@ -119,9 +119,10 @@ While a member is suspended, closing treats each of their answers as a pass, whi
 given in. It carries no weight and doesn't help to reach `min_answers`, though it still helps a round
 to count towards `max_rounds`. So in its last round, a picture that's left short goes to an expert.
 Once they're let back in, their answers count again. Nothing is erased: their answers are still
-listed, and still go into their record.
+listed, are counted in their round's `answers`, and go into their record.
 
-Their reports of rare species are the exception. Those still go to an expert, as anyone's do.
+Their reports of rare species are the exception. Those still go to an expert, as anyone's do, even
+if the species is only listed as rare later.
 
 ## Sightings
 
@@ -199,8 +200,9 @@ good evidence for "deer".
   someone who calls every bird a pigeon tells us that it's a bird, and someone who calls everything
   a fox, or `nothing`, tells us next to nothing.
 - **Equal records cancel out.** At each choice, the leading side needs more of the answers, or better
-  records. So fox, fox, nothing, nothing is returned, and so is fox, hare, nothing, nothing. Roe,
-  roe, sika, sika is "deer", whichever of them has known pictures.
+  records. So fox, fox, nothing, nothing is returned. Answers count together for the group that
+  holds them, so fox, hare, nothing, nothing is returned too, if the fox and the hare are in one
+  group. Roe, roe, sika, sika is "deer", whichever of them has known pictures.
 - **A starting share doesn't beat a species that fits the answers as well.** If five volunteers
   have called 20 known otters `nothing`, that answer settles no picture, even one that's empty.
 
