@@ -6,11 +6,9 @@ import server/request_search
 import server/scenarios { Reply, TestClient, anonymous, kill, move_clock, start, wait }
 import server/two_worlds
 import ./scenes {
-  Person, add_picture, add_taxa, add_two_pictures, add_ungrouped_species, admin_settings, answer,
-  close_round, enroll, label_all, log_in, open_round, set_role, sign_up,
+  Person, add_picture, add_taxa, add_two_pictures, answer, close_round, enroll, label_all, log_in,
+  open_round, set_role, sign_up, ungrouped_list, usual_list, with_server, with_taxa,
 }
-
-fn with_server(scene: fn()) { scenarios.run(main, settings: admin_settings, scene) }
 
 test "a coordinator adds groups and species, which survive a crash" with scenarios {
   with_server(() => {
@@ -57,9 +55,7 @@ test "a suspended member is shut out until they're reinstated" with scenarios {
 }
 
 test "volunteers read the list of taxa, and a coordinator keeps the rare list" with scenarios {
-  with_server(() => {
-    admin = log_in("admin")
-    add_taxa(admin)
+  with_taxa(usual_list, admin => {
     ann = enroll(admin, "ann").client
     expect sign_up("bo").client.get("/taxa").status() == 403
     expect ann.get("/taxa").int_at("items.size") == 7
@@ -74,9 +70,7 @@ test "volunteers read the list of taxa, and a coordinator keeps the rare list" w
 }
 
 test "experts see the pictures, and volunteers don't" with scenarios {
-  with_server(() => {
-    admin = log_in("admin")
-    add_taxa(admin)
+  with_taxa(usual_list, admin => {
     (eve, ann) = (enroll(admin, "eve", "expert").client, enroll(admin, "ann").client)
     known = add_picture(admin, "a.jpg", "fox")
     new = `{"pictures":[{"image":"b.jpg","camera":"Oak","taken_at":"2027-01-02T03:04:05Z"}]}`
@@ -102,8 +96,7 @@ test "a batch with a repeated image or an unknown species adds nothing" with sce
 }
 
 test "one round is open at a time" with scenarios {
-  with_server(() => {
-    admin = log_in("admin")
+  with_taxa(usual_list, admin => {
     _ = add_two_pictures(admin)
     expect admin.post("/rounds", `{"policy":{"threshold_percent":50}}`).status() == 400
 
@@ -120,8 +113,7 @@ test "one round is open at a time" with scenarios {
 // ## Labelling
 
 test "a volunteer holds one picture until they answer, and labels each once" with scenarios {
-  with_server(() => {
-    admin = log_in("admin")
+  with_taxa(usual_list, admin => {
     _ = add_two_pictures(admin)
     (ann, bo) = (enroll(admin, "ann").client, enroll(admin, "bo").client)
     expect ann.post("/assignments", "").status() == 204
@@ -143,8 +135,7 @@ test "a volunteer holds one picture until they answer, and labels each once" wit
 
 test "only volunteers label, even if one is promoted while their answer is on its way"
     with scenarios {
-  with_server(() => {
-    admin = log_in("admin")
+  with_taxa(usual_list, admin => {
     _ = (add_two_pictures(admin), open_round(admin))
     expect admin.post("/assignments", "").status() == 403
     expect sign_up("bo").client.post("/assignments", "").status() == 403
@@ -165,8 +156,7 @@ test "only volunteers label, even if one is promoted while their answer is on it
 }
 
 test "of two answers sent at once, one counts" with scenarios {
-  with_server(() => {
-    admin = log_in("admin")
+  with_taxa(usual_list, admin => {
     _ = (add_two_pictures(admin), open_round(admin))
     ann = enroll(admin, "ann").client
     assignment = ann.post("/assignments", "")
@@ -179,8 +169,7 @@ test "of two answers sent at once, one counts" with scenarios {
 }
 
 test "volunteers who label at once fill each picture's places, and no more" with scenarios {
-  with_server(() => {
-    admin = log_in("admin")
+  with_taxa(usual_list, admin => {
     _ = (add_two_pictures(admin), open_round(admin, `{"policy":{"answers_per_picture":2}}`))
     volunteers = enroll_all(admin, ["ann", "bo", "cy"])
     seen = simulate(only: [], () => tasks.map(volunteers, client => label_all(client, _ => "fox")))
@@ -193,8 +182,7 @@ test "volunteers who label at once fill each picture's places, and no more" with
 // ## Closing
 
 test "closing learns what each volunteer confuses, and only experts can read that" with scenarios {
-  with_server(() => {
-    admin = log_in("admin")
+  with_taxa(usual_list, admin => {
     _ = (add_two_pictures(admin), add_picture(admin, "fallow.jpg", "fallow"))
     ann = enroll(admin, "ann")
     round = open_round(admin, `{"known":2}`)
@@ -209,8 +197,7 @@ test "closing learns what each volunteer confuses, and only experts can read tha
 }
 
 test "a later round deals a volunteer only what they haven't labelled" with scenarios {
-  with_server(() => {
-    admin = log_in("admin")
+  with_taxa(usual_list, admin => {
     _ = (add_two_pictures(admin), open_round(admin))
     ann = enroll(admin, "ann").client
     expect answer(ann, ann.post("/assignments", ""), "fox").status() == 204
@@ -246,9 +233,7 @@ fn result_of(admin: TestClient, id: Str) -> Text {
 }
 
 test "a picture is settled as a species or a group, returned, or sent to an expert" with scenarios {
-  with_server(() => {
-    admin = log_in("admin")
-    add_taxa(admin)
+  with_taxa(usual_list, admin => {
     _ = add_picture(admin, "known.jpg", "fox")
     cases = [
       ("roe roe roe roe", "settled roe"),
@@ -274,9 +259,7 @@ test "a picture is settled as a species or a group, returned, or sent to an expe
 
 test "a returned picture keeps its answers, and goes to an expert after its last round"
     with scenarios {
-  with_server(() => {
-    admin = log_in("admin")
-    add_taxa(admin)
+  with_taxa(usual_list, admin => {
     _ = add_picture(admin, "known.jpg", "fox")
     ids = ["fox fox - fox", "fox badger roe -", "- - - -"].map(image => add_picture(admin, image))
     volunteers = enroll_all(admin, ["ann", "bo", "cy", "di"])
@@ -296,22 +279,10 @@ test "a returned picture keeps its answers, and goes to an expert after its last
   })
 }
 
-fn add_birds(admin: TestClient, birds: [Text]) {
-  expect admin.post("/taxa", `{"id":"birds","name":"Birds","kind":"group"}`).status() == 201
-  for id in birds {
-    taxon =
-      json.object().put("id", id).put("name", id).put("kind", "species").put("parent", "birds")
-    expect admin.post("/taxa", taxon.finish()).status() == 201
-  }
-}
-
 test "a picture that everyone calls a fox isn't settled as birds, for a long list of them"
     with scenarios {
   set_time_limit(120s)
-  with_server(() => {
-    admin = log_in("admin")
-    add_ungrouped_species(admin)
-    add_birds(admin, List.filled_by(200, i => "bird-{i}"))
+  with_taxa("{ungrouped_list}; birds: 200", admin => {
     for species in ["badger", "roe", "stoat", "hare"] {
       for i in 0..10 { _ = add_picture(admin, "{species}-{i}.jpg", species) }
     }
@@ -328,16 +299,8 @@ test "a picture that everyone calls a fox isn't settled as birds, for a long lis
 }
 
 test "two birds start with one share between them, and an empty group with none" with scenarios {
-  with_server(() => {
-    admin = log_in("admin")
-    add_birds(admin, ["crow", "rook"])
-    for (id, kind) in [("fox", "species"), ("badger", "species"), ("bats", "group")] {
-      taxon = json.object().put("id", id).put("name", id).put("kind", kind)
-      expect admin.post("/taxa", taxon.finish()).status() == 201
-    }
-
-    _ = add_picture(admin, "known.jpg", "fox")
-    id = add_picture(admin, "new.jpg")
+  with_taxa("birds: crow rook; fox badger; bats:", admin => {
+    id = add_two_pictures(admin)
     _ = open_round(admin, `{"policy":{"min_answers":1,"threshold_percent":51}}`)
     _ = label_all(enroll(admin, "ann").client, image => if image == "new.jpg" {
       "fox"
@@ -354,11 +317,8 @@ test "two birds start with one share between them, and an empty group with none"
 }
 
 test "a newcomer can give a returned picture the answer that it lacks" with scenarios {
-  with_server(() => {
-    admin = log_in("admin")
-    add_ungrouped_species(admin)
-    _ = add_picture(admin, "known.jpg", "fox")
-    id = add_picture(admin, "new.jpg")
+  with_taxa(ungrouped_list, admin => {
+    id = add_two_pictures(admin)
     regulars = enroll_all(admin, ["ann", "bo"])
     policy = each(`{}`, `{"policy":{"answers_per_picture":2}}`)
     _ = open_round(admin, policy)
@@ -375,26 +335,14 @@ test "a newcomer can give a returned picture the answer that it lacks" with scen
 
 // ## Suspended members
 
-// Runs a scene as the admin, with three species, a known fox, and the id of the waiting p.jpg.
-fn with_one_waiting(scene: fn(TestClient, Str)) {
-  with_server(() => {
-    admin = log_in("admin")
-    for id in ["fox", "badger", "hare"] {
-      taxon = json.object().put("id", id).put("name", id).put("kind", "species")
-      expect admin.post("/taxa", taxon.finish()).status() == 201
-    }
+const three_species = "fox badger hare"
 
-    _ = add_picture(admin, "known.jpg", "fox")
-    scene(admin, add_picture(admin, "p.jpg"))
-  })
-}
-
-// Enrolls volunteers who call p.jpg this species, and get the known picture right.
+// Enrolls volunteers who call new.jpg this species, and get the known picture right.
 fn enroll_saying(admin: TestClient, names: [Str], species: Str) -> List<Person> {
   people = names.map(name => enroll(admin, name))
   for person in people {
-    images = label_all(person.client, image => if image == "p.jpg" { species } else { "fox" })
-    expect images.has("p.jpg")
+    images = label_all(person.client, image => if image == "new.jpg" { species } else { "fox" })
+    expect images.has("new.jpg")
   }
 
   people
@@ -420,14 +368,15 @@ fn standing_of(admin: TestClient, id: Str) -> Text {
 }
 
 test "suspended members' answers settle nothing, and none is erased" with scenarios {
-  with_one_waiting((admin, p) => {
+  with_taxa(three_species, admin => {
+    id = add_two_pictures(admin)
     _ = open_round(admin)
     people = enroll_saying(admin, ["ann", "bo", "cy"], "badger")
     suspend(admin, people)
     expect close_round(admin, 1).int_at("answers") == 6
-    expect standing_of(admin, p) == "waiting, rounds 1"
+    expect standing_of(admin, id) == "waiting, rounds 1"
 
-    answers = json.parse(admin.get("/pictures/{p}/answers").body)
+    answers = json.parse(admin.get("/pictures/{id}/answers").body)
     expect answers.at("items").items().map(item => Text(item.at("species").text()))
       == ["badger", "badger", "badger"]
     record = admin.get("/members/{people[0].id}/record")
@@ -436,35 +385,38 @@ test "suspended members' answers settle nothing, and none is erased" with scenar
 }
 
 test "a suspension that ends before closing, or begins after it, changes nothing" with scenarios {
-  with_one_waiting((admin, p) => {
+  with_taxa(three_species, admin => {
+    id = add_two_pictures(admin)
     _ = open_round(admin)
     people = enroll_saying(admin, ["ann", "bo", "cy"], "badger")
     suspend(admin, people)
     let_back_in(admin, people)
     _ = close_round(admin, 1)
-    expect standing_of(admin, p) == "settled badger 99%, rounds 1"
+    expect standing_of(admin, id) == "settled badger 99%, rounds 1"
 
     suspend(admin, people)
-    expect standing_of(admin, p) == "settled badger 99%, rounds 1"
+    expect standing_of(admin, id) == "settled badger 99%, rounds 1"
     _ = (add_picture(admin, "next.jpg"), close_round(admin, open_round(admin)))
-    expect standing_of(admin, p) == "settled badger 99%, rounds 1"
+    expect standing_of(admin, id) == "settled badger 99%, rounds 1"
   })
 }
 
 test "suspended members' answers carry no weight against the others'" with scenarios {
-  with_one_waiting((admin, p) => {
+  with_taxa(three_species, admin => {
+    id = add_two_pictures(admin)
     _ = open_round(admin)
     cheats = enroll_saying(admin, ["ann", "bo"], "badger")
     _ = enroll_saying(admin, ["cy", "di", "ed"], "hare")
     suspend(admin, cheats)
     _ = close_round(admin, 1)
-    expect standing_of(admin, p) == "settled hare 99%, rounds 1"
+    expect standing_of(admin, id) == "settled hare 99%, rounds 1"
   })
 }
 
 test "their answers from an earlier round are passes too, even if they've been promoted since"
     with scenarios {
-  with_one_waiting((admin, p) => {
+  with_taxa(three_species, admin => {
+    id = add_two_pictures(admin)
     _ = open_round(admin)
     people = enroll_saying(admin, ["ann", "bo"], "badger")
     _ = close_round(admin, 1)
@@ -473,36 +425,39 @@ test "their answers from an earlier round are passes too, even if they've been p
     suspend(admin, people)
 
     _ = (open_round(admin), enroll_saying(admin, ["cy"], "badger"), close_round(admin, 2))
-    expect standing_of(admin, p) == "waiting, rounds 1"
+    expect standing_of(admin, id) == "waiting, rounds 1"
   })
 }
 
 test "a member's answers count again once they're let back in" with scenarios {
-  with_one_waiting((admin, p) => {
+  with_taxa(three_species, admin => {
+    id = add_two_pictures(admin)
     _ = open_round(admin)
     people = enroll_saying(admin, ["ann", "bo", "cy"], "badger")
     suspend(admin, people[..1])
     _ = close_round(admin, 1)
-    expect result_of(admin, p) == "waiting"
+    expect result_of(admin, id) == "waiting"
 
     let_back_in(admin, people[..1])
     _ = close_round(admin, open_round(admin))
-    expect standing_of(admin, p) == "settled badger 99%, rounds 2"
+    expect standing_of(admin, id) == "settled badger 99%, rounds 2"
   })
 }
 
 test "a suspended member's answer still helps a round to count" with scenarios {
-  with_one_waiting((admin, p) => {
+  with_taxa(three_species, admin => {
+    id = add_two_pictures(admin)
     _ = open_round(admin, `{"policy":{"max_rounds":1}}`)
     suspend(admin, enroll_saying(admin, ["ann", "bo", "cy"], "badger")[..1])
     _ = close_round(admin, 1)
-    expect result_of(admin, p) == "referred undecided"
+    expect result_of(admin, id) == "referred undecided"
   })
 }
 
 test "a round reserves a place for the answer of one who is suspended as it opens, and keeps it"
     with scenarios {
-  with_one_waiting((admin, p) => {
+  with_taxa(three_species, admin => {
+    id = add_two_pictures(admin)
     _ = open_round(admin)
     people = enroll_saying(admin, ["ann", "bo", "cy"], "badger")
     suspend(admin, people[..1])
@@ -514,15 +469,16 @@ test "a round reserves a place for the answer of one who is suspended as it open
       expect person.client.post("/assignments", "").status() == 204
     }
 
-    expect label_all(enroll(admin, "di").client, _ => "badger") == ["p.jpg"]
+    expect label_all(enroll(admin, "di").client, _ => "badger") == ["new.jpg"]
     expect enroll(admin, "ed").client.post("/assignments", "").status() == 204
     _ = close_round(admin, 2)
-    expect standing_of(admin, p) == "settled badger {percent}%, rounds 2"
+    expect standing_of(admin, id) == "settled badger {percent}%, rounds 2"
   })
 }
 
 test "it reserves none for one who is suspended after it has opened" with scenarios {
-  with_one_waiting((admin, _) => {
+  with_taxa(three_species, admin => {
+    _ = add_two_pictures(admin)
     _ = open_round(admin)
     people = enroll_saying(admin, ["ann", "bo"], "badger") + enroll_saying(admin, ["cy"], "hare")
     expect close_round(admin, 1).int_at("totals.returned") == 1
@@ -539,7 +495,8 @@ test "it reserves none for one who is suspended after it has opened" with scenar
 
 test "a suspended member's rare report still goes to an expert, whenever it's listed"
     with scenarios {
-  with_one_waiting((admin, p) => {
+  with_taxa(three_species, admin => {
+    id = add_two_pictures(admin)
     _ = (open_round(admin), enroll_saying(admin, ["ann", "bo", "cy"], "badger"))
     suspend(admin, enroll_saying(admin, ["di"], "hare"))
     (is_listed_first, expected) = each((true, "referred rare_report"), (false, "settled badger"))
@@ -547,14 +504,15 @@ test "a suspended member's rare report still goes to an expert, whenever it's li
     expect admin.put("/taxa/hare/rare", `{"is_rare":true}`).status() == 204
     _ = close_round(admin, 1)
 
-    expect result_of(admin, p) == expected and referred_images(admin) == ["p.jpg"]
+    expect result_of(admin, id) == expected and referred_images(admin) == ["new.jpg"]
     expect admin.get("/referrals").json_at("items.0.rare_reports") == `["hare"]`
   })
 }
 
 test "a suspension in the middle of someone's labelling changes nothing, once it has ended"
     with scenarios {
-  with_one_waiting((admin, p) => {
+  with_taxa(three_species, admin => {
+    id = add_two_pictures(admin)
     _ = (open_round(admin), enroll_saying(admin, ["ann", "bo"], "badger"))
     (cy, pause) = (enroll(admin, "cy"), each(0..3))
     var client = copy cy.client
@@ -566,19 +524,20 @@ test "a suspension in the middle of someone's labelling changes nothing, once it
         client = log_in("cy")
       }
 
-      said = if assignment.text_at("image") == "p.jpg" { "badger" } else { "fox" }
+      said = if assignment.text_at("image") == "new.jpg" { "badger" } else { "fox" }
       expect answer(client, assignment, said).status() == 204
     }
 
     _ = close_round(admin, 1)
-    expect standing_of(admin, p) == "settled badger 99%, rounds 1"
+    expect standing_of(admin, id) == "settled badger 99%, rounds 1"
   })
 }
 
 test "when a suspension races with closing, the picture stays as it is once that's acknowledged"
     with scenarios {
   set_time_limit(120s)
-  with_one_waiting((admin, p) => {
+  with_taxa(three_species, admin => {
+    id = add_two_pictures(admin)
     _ = open_round(admin)
     people = enroll_saying(admin, ["ann", "bo", "cy"], "badger")
     delay = each(0s, 1s, 2s)
@@ -586,11 +545,11 @@ test "when a suspension races with closing, the picture stays as it is once that
       if task == 0 { return admin.post("/rounds/1/close", "").text_at("status") }
       wait(delay)
       suspend(admin, people[..1])
-      result_of(admin, p)
+      result_of(admin, id)
     }))
 
     _ = close_round(admin, 1)
-    expect result_of(admin, p) == seen[1]
+    expect result_of(admin, id) == seen[1]
   })
 }
 
@@ -610,8 +569,7 @@ fn identify(expert: TestClient, id: Str, taxon: Str) -> Reply {
 }
 
 test "an expert reads the answers once the round has closed, and has the last word" with scenarios {
-  with_server(() => {
-    admin = log_in("admin")
+  with_taxa(usual_list, admin => {
     id = add_two_pictures(admin)
     (ann, eve) = (enroll(admin, "ann"), enroll(admin, "eve", "expert").client)
     _ = open_round(admin)
@@ -633,8 +591,7 @@ test "an expert reads the answers once the round has closed, and has the last wo
 }
 
 test "a rare report on an identified picture goes to an expert, unless it agrees" with scenarios {
-  with_server(() => {
-    admin = log_in("admin")
+  with_taxa(usual_list, admin => {
     id = add_two_pictures(admin)
     _ = (add_picture(admin, "wildcat.jpg", "wildcat"), open_round(admin, `{"known":2}`))
     _ = label_all(enroll(admin, "ann").client, _ => "wildcat")
@@ -649,9 +606,7 @@ test "a rare report on an identified picture goes to an expert, unless it agrees
 
 // Opens a round in which a volunteer reports each of these species of new.jpg, and returns its id.
 fn report_in_open_round(admin: TestClient, reports: [Text]) -> Text {
-  add_ungrouped_species(admin)
-  _ = add_picture(admin, "known.jpg", "fox")
-  id = add_picture(admin, "new.jpg")
+  id = add_two_pictures(admin)
   _ = open_round(admin)
   for at, species in reports {
     volunteer = enroll(admin, "volunteer{at}").client
@@ -662,8 +617,7 @@ fn report_in_open_round(admin: TestClient, reports: [Text]) -> Text {
 }
 
 test "an expert can't clear a rare report that they weren't shown" with scenarios {
-  with_server(() => {
-    admin = log_in("admin")
+  with_taxa(ungrouped_list, admin => {
     id = report_in_open_round(admin, ["wildcat"])
     _ = close_round(admin, 1)
     refusal = admin.put("/pictures/{id}/identification", `{"taxon":"fox"}`)
@@ -677,8 +631,7 @@ test "an expert can't clear a rare report that they weren't shown" with scenario
 }
 
 test "an expert has to list or agree with each of the rare reports" with scenarios {
-  with_server(() => {
-    admin = log_in("admin")
+  with_taxa(ungrouped_list, admin => {
     id = report_in_open_round(admin, ["wildcat", "stoat"])
     expect admin.put("/taxa/stoat/rare", `{"is_rare":true}`).status() == 204
     _ = close_round(admin, 1)
@@ -694,8 +647,7 @@ test "an expert has to list or agree with each of the rare reports" with scenari
 }
 
 test "the refusal names just the reports that the expert hasn't seen" with scenarios {
-  with_server(() => {
-    admin = log_in("admin")
+  with_taxa(ungrouped_list, admin => {
     id = report_in_open_round(admin, ["wildcat", "stoat", "hare", "roe", "badger"])
     _ = close_round(admin, 1)
     for rare in ["stoat", "hare", "roe"] {
@@ -709,8 +661,7 @@ test "the refusal names just the reports that the expert hasn't seen" with scena
 }
 
 test "a sealed report causes no refusal, and reaches the queue at closing" with scenarios {
-  with_server(() => {
-    admin = log_in("admin")
+  with_taxa(ungrouped_list, admin => {
     id = report_in_open_round(admin, ["wildcat"])
     identified = admin.put("/pictures/{id}/identification", `{"taxon":"fox"}`)
     expect identified.status() == 200 and identified.json_at("rare_reports") == "[]"
@@ -721,9 +672,7 @@ test "a sealed report causes no refusal, and reaches the queue at closing" with 
 }
 
 test "listing a species as rare sends its earlier reports to an expert" with scenarios {
-  with_server(() => {
-    admin = log_in("admin")
-    add_taxa(admin)
+  with_taxa(usual_list, admin => {
     _ = add_picture(admin, "known.jpg", "fox")
     images: List<Text> = [
       "fox fox fox badger",
@@ -746,9 +695,7 @@ test "listing a species as rare sends its earlier reports to an expert" with sce
 }
 
 test "correcting a known picture corrects the records that were marked against it" with scenarios {
-  with_server(() => {
-    admin = log_in("admin")
-    add_taxa(admin)
+  with_taxa(usual_list, admin => {
     id = add_picture(admin, "mistaken.jpg", "roe")
     _ = (add_picture(admin, "new.jpg"), open_round(admin))
     ann = enroll(admin, "ann")
@@ -764,22 +711,7 @@ test "correcting a known picture corrects the records that were marked against i
 
 // ## Sightings
 
-// Runs a scene as the admin, with the fox, the rare wildcat, and the roe and the sika in `deer`.
-fn with_four_species(scene: fn(TestClient)) {
-  with_server(() => {
-    admin = log_in("admin")
-    taxa = [
-      `{"id":"deer","name":"Deer","kind":"group"}`,
-      `{"id":"roe","name":"Roe deer","kind":"species","parent":"deer"}`,
-      `{"id":"sika","name":"Sika deer","kind":"species","parent":"deer"}`,
-      `{"id":"fox","name":"Red fox","kind":"species"}`,
-      `{"id":"wildcat","name":"Wildcat","kind":"species","is_rare":true}`,
-    ]
-
-    for taxon in taxa { expect admin.post("/taxa", taxon).status() == 201 }
-    scene(admin)
-  })
-}
+const four_species = "deer: roe sika; fox wildcat!"
 
 // `time` is such as "10:25:00".
 fn at(time: Str) -> Text { "2027-01-05T{time}Z" }
@@ -817,7 +749,7 @@ fn pending_for(expert: TestClient, query: Str = "") -> Int {
 
 test "a camera's pictures are one sighting until there's more than the gap between two"
     with scenarios {
-  with_four_species(admin => {
+  with_taxa(four_species, admin => {
     ids = ["11:30:01", "11:00:00", "10:30:00", "10:00:00"].map(
       time => add_taken(admin, time, "roe")
     )
@@ -837,7 +769,7 @@ test "a camera's pictures are one sighting until there's more than the gap betwe
 }
 
 test "deer among roes make one roe sighting, which the options never cut short" with scenarios {
-  with_four_species(admin => {
+  with_taxa(four_species, admin => {
     shown = [
       ("10:00", "deer"),
       ("10:20", "roe"),
@@ -856,7 +788,7 @@ test "deer among roes make one roe sighting, which the options never cut short" 
 }
 
 test "a deer joins the latest sighting that it fits" with scenarios {
-  with_four_species(admin => {
+  with_taxa(four_species, admin => {
     shown = [("10:00", "roe"), ("10:05", "sika"), ("10:10", "deer"), ("10:35", "roe")]
     for (time, taxon) in shown { _ = add_taken(admin, "{time}:00", taxon) }
     expect sightings_for(admin, each("", "limit=1"))
@@ -871,7 +803,7 @@ test "a deer joins the latest sighting that it fits" with scenarios {
 }
 
 test "a lone sika in a burst of roes is doubtful until an expert has looked" with scenarios {
-  with_four_species(admin => {
+  with_taxa(four_species, admin => {
     _ = add_picture(admin, "known.jpg", "fox")
     shown = Map.of_pairs([("0", "roe"), ("1", "sika"), ("2", "fox"), ("3", "roe")])
     ids = shown.keys().map(second => add_taken(admin, "10:00:0{second}", none))
@@ -897,7 +829,7 @@ test "a lone sika in a burst of roes is doubtful until an expert has looked" wit
 }
 
 test "a picture counts once closing has settled it, and no sooner" with scenarios {
-  with_four_species(admin => {
+  with_taxa(four_species, admin => {
     for time in ["10:00:00", "10:50:00"] { _ = add_taken(admin, time, "fox") }
     _ = add_taken(admin, "10:25:00", none)
     apart: List<Text> = ["a fox 10:00:00-10:00:00 1", "a fox 10:50:00-10:50:00 1"]
@@ -916,7 +848,7 @@ test "a picture counts once closing has settled it, and no sooner" with scenario
 }
 
 test "a settled picture doesn't count while it's in the experts' queue" with scenarios {
-  with_four_species(admin => {
+  with_taxa(four_species, admin => {
     (id, known) = (add_taken(admin, "10:00:00", none), add_taken(admin, "12:00:00", "roe"))
     _ = open_round(admin)
     for index, volunteer in enroll_all(admin, ["ann", "bo", "cy", "di", "ed"]) {
@@ -940,7 +872,7 @@ test "a settled picture doesn't count while it's in the experts' queue" with sce
 }
 
 test "totals that are read while experts work count each picture once" with scenarios {
-  with_four_species(admin => {
+  with_taxa(four_species, admin => {
     ids = ["10:00:00", "10:10:00"].map(time => add_taken(admin, time, none))
     simulate(only: [], () => {
       _ = tasks.map_index(4, task => {
@@ -959,7 +891,7 @@ test "totals that are read while experts work count each picture once" with scen
 }
 
 test "a picture with no camera or no time is in no sighting" with scenarios {
-  with_four_species(admin => {
+  with_taxa(four_species, admin => {
     pictures = [
       `{"image":"1","taken_at":"2027-01-05T10:00:00Z","identified_as":"fox"}`,
       `{"image":"2","camera":"","taken_at":"2027-01-05T10:00:00Z","identified_as":"fox"}`,
@@ -975,7 +907,7 @@ test "a picture with no camera or no time is in no sighting" with scenarios {
 }
 
 test "sightings are for experts, and a bad option is refused" with scenarios {
-  with_four_species(admin => {
+  with_taxa(four_species, admin => {
     _ = add_taken(admin, "10:00:00", "fox")
     (eve, ann) = (enroll(admin, "eve", "expert").client, enroll(admin, "ann").client)
     path = each("/sightings", "/sightings/totals")
@@ -1021,8 +953,7 @@ test "sightings are for experts, and a bad option is refused" with scenarios {
 // ## Failures
 
 test "whatever fails, an acknowledged answer is kept, and counted once" with scenarios {
-  with_server(() => {
-    admin = log_in("admin")
+  with_taxa(usual_list, admin => {
     _ = (add_two_pictures(admin), open_round(admin))
     ann = enroll(admin, "ann").client
     assignment = ann.post("/assignments", "")
@@ -1036,8 +967,7 @@ test "whatever fails, an acknowledged answer is kept, and counted once" with sce
 
 test "whatever fails while a round closes, each picture is decided once" with scenarios {
   set_time_limit(5m)
-  with_server(() => {
-    admin = log_in("admin")
+  with_taxa(usual_list, admin => {
     id = add_two_pictures(admin)
     ann = enroll(admin, "ann")
     _ = open_round(admin, `{"policy":{"min_answers":1,"threshold_percent":60}}`)
@@ -1055,8 +985,7 @@ test "whatever fails while a round closes, each picture is decided once" with sc
 }
 
 test "a round goes on closing if the clock is set back" with scenarios {
-  with_server(() => {
-    admin = log_in("admin")
+  with_taxa(usual_list, admin => {
     _ = (add_two_pictures(admin), open_round(admin))
     expect admin.post("/rounds/1/close", "").status() == 202
     kill()
@@ -1069,8 +998,7 @@ test "a round goes on closing if the clock is set back" with scenarios {
 test "a round comes to the same end, however the clock moves between its steps" (hours: [i8; 4])
     with scenarios {
   set_time_limit(5m)
-  with_server(() => {
-    admin = log_in("admin")
+  with_taxa(usual_list, admin => {
     oldest = add_two_pictures(admin)
     ann = enroll(admin, "ann").client
     move_clock(1h * Int(hours[0]))
@@ -1088,8 +1016,7 @@ test "a round comes to the same end, however the clock moves between its steps" 
 }
 
 test "an answer that races with closing is either counted or refused" with scenarios {
-  with_server(() => {
-    admin = log_in("admin")
+  with_taxa(usual_list, admin => {
     _ = (add_two_pictures(admin), open_round(admin))
     ann = enroll(admin, "ann").client
     assignment = ann.post("/assignments", "")
@@ -1110,6 +1037,7 @@ test "a volunteer can't tell what another has answered, even after closing" with
   set_time_limit(5m)
   two_worlds.run(with_server, worlds => {
     admin = log_in("admin")
+    add_taxa(admin, usual_list)
     _ = (add_two_pictures(admin), open_round(admin))
     (ann, bo) = (enroll(admin, "ann").client, enroll(admin, "bo").client)
     assignment = bo.post("/assignments", "")
@@ -1131,6 +1059,7 @@ test "a volunteer can't tell whether a picture is known, or whether they got it 
   set_time_limit(5m)
   two_worlds.run(with_server, worlds => {
     admin = log_in("admin")
+    add_taxa(admin, usual_list)
     id = add_two_pictures(admin)
     _ = open_round(admin)
     ann = enroll(admin, "ann").client
@@ -1145,9 +1074,8 @@ test "a volunteer can't tell whether a picture is known, or whether they got it 
   })
 }
 
-// Adds the taxa and six waiting pictures, and returns their ids.
+// Adds six waiting pictures, and returns their ids.
 fn add_six_pictures(admin: TestClient) -> List<Text> {
-  add_taxa(admin)
   List.filled_by(6, i => add_picture(admin, "{i}.jpg"))
 }
 
@@ -1160,6 +1088,7 @@ test "a volunteer can't tell which pictures were known when the round opened" wi
   set_time_limit(5m)
   two_worlds.run(with_server, worlds => {
     admin = log_in("admin")
+    add_taxa(admin, usual_list)
     ids = add_six_pictures(admin)
     (ann, bo) = (enroll(admin, "ann").client, enroll(admin, "bo").client)
     _ = worlds.secretly_either(
@@ -1183,6 +1112,7 @@ test "a volunteer can't tell whether others agreed, passed or saw something rare
   set_time_limit(5m)
   two_worlds.run(with_server, worlds => {
     admin = log_in("admin")
+    add_taxa(admin, usual_list)
     _ = identify_all(admin, add_six_pictures(admin)[..2], "fox")
     _ = open_round(admin, `{"known":2,"policy":{"answers_per_picture":3,"min_answers":2}}`)
     [ann, bo, cy] = enroll_all(admin, ["ann", "bo", "cy"]) else panic("there are three")
@@ -1217,8 +1147,7 @@ fn try_listing_as_rare(outsiders: [TestClient]) {
 }
 
 fn with_open_round(scene: fn()) {
-  with_server(() => {
-    admin = log_in("admin")
+  with_taxa(usual_list, admin => {
     _ = (add_two_pictures(admin), open_round(admin))
     scene()
   })

@@ -1,4 +1,4 @@
-// Data that the tests of the arithmetic share.
+// The lists of taxa that tests use: a fixed sample, one that a test writes out, or a drawn one.
 import ./taxonomy { Taxon, Tree }
 
 fn species(parent: Text? = none) -> Taxon { Taxon { name: "A species", kind: :species, parent } }
@@ -24,6 +24,46 @@ pub fn sample_tree() -> Tree { Tree.new(sample_taxa()) }
 
 // The sample's species, in the Tree's order.
 pub type Animal = boar | roe | fallow | sika | fox | badger | wildcat
+
+// Reads a list such as "fox wildcat!; deer: roe sika; birds/owls: 30; bats:". Each part has a
+// group, unless it's for the top level, and then the species in it. A "!" marks a rare one, and a
+// number stands for that many more, which here are owls-0 to owls-29.
+pub fn taxa_of(list: Str) -> Map<Text, Taxon> {
+  var taxa = Map<Text, Taxon>()
+  for section in list.split(';') {
+    (before_colon, after_colon) = section.cut(':')
+    var parent: Text? = none
+    if after_colon is not none {
+      for id in before_colon.trim().split('/') {
+        taxa[id] = group(parent)
+        parent = id
+      }
+    }
+
+    for word in (after_colon else section).words() {
+      if word.to_int() is some(count) {
+        for number in 0..count { taxa["{parent else "species"}-{number}"] = species(parent) }
+      } else {
+        taxa[word.trim_suffix("!")] = Taxon { ..species(parent), is_rare: word.ends_with("!") }
+      }
+    }
+  }
+
+  taxa
+}
+
+test "a written list has its groups, its rare species and its numbered ones" {
+  expect taxa_of("wildcat! 1; birds/owls: barn 2; bats:") == Map.of_pairs<Text, Taxon>([
+    ("wildcat", Taxon { ..species(), is_rare: true }),
+    ("species-0", species()),
+    ("birds", group()),
+    ("owls", group("birds")),
+    ("barn", species("owls")),
+    ("owls-0", species("owls")),
+    ("owls-1", species("owls")),
+    ("bats", group()),
+  ])
+}
 
 // A taxon to add. `parent` picks one of the groups so far, or the top level.
 pub type NewTaxon = group(parent: u8) | species(parent: u8, copies: u8)

@@ -2,8 +2,25 @@
 // clock.
 import json
 import server/scenarios { Reply, TestClient, anonymous, as_user, becomes_true, wait }
+import ./main as server
+import ./samples { taxa_of }
 
-pub const admin_settings: List<Text> = ["ADMIN_NAME=admin", "ADMIN_PASSWORD=admin password"]
+// Runs a scene on fresh data.
+pub fn with_server(scene: fn()) {
+  scenarios.run(server.main, settings: ["ADMIN_NAME=admin", "ADMIN_PASSWORD=admin password"], scene)
+}
+
+// The same, once the admin has logged in and added this list. `samples.taxa_of` says how it's read.
+pub fn with_taxa(list: Str, scene: fn(TestClient)) {
+  with_server(() => {
+    admin = log_in("admin")
+    add_taxa(admin, list)
+    scene(admin)
+  })
+}
+
+pub const usual_list = "deer: roe fallow sika; fox badger wildcat!"
+pub const ungrouped_list = "fox badger roe stoat hare wildcat!"
 
 pub data Person { id: Text, client: TestClient }
 
@@ -27,26 +44,16 @@ pub fn enroll(admin: TestClient, name: Str, role: Str = "volunteer") -> Person {
   person
 }
 
-// Adds three deer, in a group, and the fox, the badger and the rare wildcat, which are in none.
-pub fn add_taxa(admin: TestClient) {
-  taxa = [
-    `{"id":"deer","name":"Deer","kind":"group"}`,
-    `{"id":"roe","name":"Roe deer","kind":"species","parent":"deer"}`,
-    `{"id":"fallow","name":"Fallow deer","kind":"species","parent":"deer"}`,
-    `{"id":"sika","name":"Sika deer","kind":"species","parent":"deer"}`,
-    `{"id":"fox","name":"Red fox","kind":"species"}`,
-    `{"id":"badger","name":"Badger","kind":"species"}`,
-    `{"id":"wildcat","name":"Wildcat","kind":"species","is_rare":true}`,
-  ]
-
-  for taxon in taxa { expect admin.post("/taxa", taxon).status() == 201 }
-}
-
-// Adds six species, in no group, of which the wildcat is rare.
-pub fn add_ungrouped_species(admin: TestClient) {
-  for id in ["fox", "badger", "roe", "stoat", "hare", "wildcat"] {
-    taxon = json.object().put("id", id).put("name", id).put("kind", "species")
-    expect admin.post("/taxa", taxon.put("is_rare", id == "wildcat").finish()).status() == 201
+// Each taxon's name is its id with a capital letter.
+pub fn add_taxa(admin: TestClient, list: Str) {
+  for id, taxon in taxa_of(list) {
+    body = json.object()
+      .put("id", id)
+      .put("name", id[..1].upper_ascii() + id[1..])
+      .put("kind", taxon.kind)
+      .put("parent", taxon.parent)
+      .put("is_rare", taxon.is_rare)
+    expect admin.post("/taxa", body.finish()).status() == 201
   }
 }
 
@@ -91,9 +98,8 @@ pub fn label_all(volunteer: TestClient, choose: fn(Str) -> Text?) -> List<Text> 
   }
 }
 
-// Adds the taxa, known.jpg, which shows a fox, and new.jpg. Returns the id of new.jpg.
+// Adds known.jpg, which shows a fox, and the waiting new.jpg. Returns the id of new.jpg.
 pub fn add_two_pictures(admin: TestClient) -> Text {
-  add_taxa(admin)
   _ = add_picture(admin, "known.jpg", "fox")
   add_picture(admin, "new.jpg")
 }
