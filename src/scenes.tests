@@ -1,5 +1,5 @@
-// Steps that the scenario tests share. They run the real server on a simulated network, disk and
-// clock.
+// The steps that the scenes in src/scenes/ share. A scene runs the real server on a simulated
+// network, disk and clock. A step that only one subject needs is at the top of that subject's file.
 import json
 import server/scenarios { Reply, TestClient, anonymous, as_user, becomes_true, wait }
 import ./main as server
@@ -21,6 +21,8 @@ pub fn with_taxa(list: Str, scene: fn(TestClient)) {
 
 pub const usual_list = "deer: roe fallow sika; fox badger wildcat!"
 pub const ungrouped_list = "fox badger roe stoat hare wildcat!"
+
+// ## Members
 
 pub data Person { id: Text, client: TestClient }
 
@@ -44,6 +46,24 @@ pub fn enroll(admin: TestClient, name: Str, role: Str = "volunteer") -> Person {
   person
 }
 
+pub fn enroll_all(admin: TestClient, names: [Str]) -> List<TestClient> {
+  names.map(name => enroll(admin, name).client)
+}
+
+pub fn suspend(admin: TestClient, people: [Person]) {
+  for person in people {
+    expect admin.put("/members/{person.id}/suspension", "").status() == 204
+  }
+}
+
+pub fn let_back_in(admin: TestClient, people: [Person]) {
+  for person in people {
+    expect admin.delete("/members/{person.id}/suspension").status() == 204
+  }
+}
+
+// ## Taxa, pictures and rounds
+
 // Each taxon's name is its id with a capital letter.
 pub fn add_taxa(admin: TestClient, list: Str) {
   for id, taxon in taxa_of(list) {
@@ -64,6 +84,12 @@ pub fn add_picture(admin: TestClient, image: Str, species: Str? = none) -> Text 
   admin.post("/pictures", `{"pictures":[` + picture.finish() + "]}").text_at("ids.0")
 }
 
+// Adds known.jpg, which shows a fox, and the waiting new.jpg. Returns the id of new.jpg.
+pub fn add_two_pictures(admin: TestClient) -> Text {
+  _ = add_picture(admin, "known.jpg", "fox")
+  add_picture(admin, "new.jpg")
+}
+
 pub fn open_round(admin: TestClient, body: Str = `{}`) -> Int {
   admin.post("/rounds", body).int_at("number")
 }
@@ -78,6 +104,8 @@ pub fn close_round(admin: TestClient, number: Int) -> Reply {
   expect becomes_true(2m, () => admin.get("/rounds/{number}").text_at("status") == "closed")
   admin.get("/rounds/{number}")
 }
+
+// ## Labelling
 
 // Answers an assignment with a species, or passes on it.
 pub fn answer(volunteer: TestClient, assignment: Reply, species: Text?) -> Reply {
@@ -98,8 +126,42 @@ pub fn label_all(volunteer: TestClient, choose: fn(Str) -> Text?) -> List<Text> 
   }
 }
 
-// Adds known.jpg, which shows a fox, and the waiting new.jpg. Returns the id of new.jpg.
-pub fn add_two_pictures(admin: TestClient) -> Text {
-  _ = add_picture(admin, "known.jpg", "fox")
-  add_picture(admin, "new.jpg")
+// Has the volunteers label all that they're dealt. An image's name lists what each of them says, as
+// in "roe fox -", where a hyphen is a pass. They all get known.jpg right.
+pub fn label_as_named(volunteers: [TestClient], first: Int = 0) {
+  for index, volunteer in volunteers {
+    _ = label_all(volunteer, image => {
+      said = if image == "known.jpg" { "fox" } else { image.words().list()[first + index] }
+      if said == "-" { none } else { said }
+    })
+  }
+}
+
+// ## Results
+
+// Such as "settled deer" or "referred undecided".
+pub fn result_of(admin: TestClient, id: Str) -> Text {
+  picture = json.parse(admin.get("/pictures/{id}").body)
+  ["status", "taxon", "reason"].filter_map(field => picture.at(field).opt_text()).join(" ")
+}
+
+// Such as "settled badger 99%, rounds 1".
+pub fn standing_of(admin: TestClient, id: Str) -> Text {
+  picture = json.parse(admin.get("/pictures/{id}").body)
+  confidence = if picture.at("confidence_percent").opt_int() is some(n) { " {n}%" } else { "" }
+  "{result_of(admin, id)}{confidence}, rounds {picture.at("rounds").int()}"
+}
+
+// The images in the experts' queue, from all of its pages.
+pub fn referred_images(expert: TestClient, limit: Int = 100) -> List<Text> {
+  var images = List<Text>(), from = ""
+  loop {
+    page = json.parse(expert.get("/referrals?limit={limit}&from={from}").body)
+    for item in page.at("items").items() { images.push(item.at("image").text()) }
+    from = page.at("next").opt_text() else return images
+  }
+}
+
+pub fn identify(expert: TestClient, id: Str, taxon: Str) -> Reply {
+  expert.put("/pictures/{id}/identification", json.object().put("taxon", taxon).finish())
 }
