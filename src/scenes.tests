@@ -20,6 +20,7 @@ pub fn with_taxa(list: Str, scene: fn(TestClient)) {
 }
 
 pub const usual_list = "deer: roe fallow sika; fox badger wildcat!"
+pub const two_deer_list = "deer: roe sika; fox badger hare wildcat!"
 pub const ungrouped_list = "fox badger roe stoat hare wildcat!"
 
 // ## Members
@@ -127,11 +128,11 @@ pub fn label_all(volunteer: TestClient, choose: fn(Str) -> Text?) -> List<Text> 
 }
 
 // Has the volunteers label all that they're dealt. An image's name lists what each of them says, as
-// in "roe fox -", where a hyphen is a pass. They all get known.jpg right.
+// in "roe fox -", where a hyphen is a pass. They all say fox of any whose name begins with "known".
 pub fn label_as_named(volunteers: [TestClient], first: Int = 0) {
   for index, volunteer in volunteers {
     _ = label_all(volunteer, image => {
-      said = if image == "known.jpg" { "fox" } else { image.words().list()[first + index] }
+      said = if image.starts_with("known") { "fox" } else { image.words().list()[first + index] }
       if said == "-" { none } else { said }
     })
   }

@@ -2,7 +2,8 @@
 import server/scenarios { TestClient }
 import ../scenes {
   add_picture, add_two_pictures, close_round, enroll, enroll_all, identify, label_all,
-  label_as_named, open_round, referred_images, result_of, ungrouped_list, usual_list, with_taxa,
+  label_as_named, open_round, referred_images, result_of, two_deer_list, ungrouped_list, usual_list,
+  with_taxa,
 }
 
 with scenarios
@@ -130,6 +131,20 @@ test "listing a species as rare sends its earlier reports to an expert" {
     for limit in 1..=4 {
       expect referred_images(admin, limit) == [images[0], images[1], images[3]]
     }
+  })
+}
+
+test "a report that's cleared while its species is off the rare list doesn't come back" {
+  with_taxa(two_deer_list, admin => {
+    id = report_in_open_round(admin, ["wildcat"])
+    _ = close_round(admin, 1)
+    expect result_of(admin, id) == "referred rare_report"
+    expect admin.put("/taxa/wildcat/rare", `{"is_rare":false}`).status() == 204
+    expect referred_images(admin) == ["new.jpg"]
+
+    expect identify(enroll(admin, "eve", "expert").client, id, "fox").status() == 200
+    expect admin.put("/taxa/wildcat/rare", `{"is_rare":true}`).status() == 204
+    expect referred_images(admin).is_empty()
   })
 }
 

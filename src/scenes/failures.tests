@@ -3,7 +3,7 @@ import tasks
 import server/scenarios { kill, move_clock, start, wait }
 import ../scenes {
   add_picture, add_two_pictures, answer, close_round, enroll, label_all, open_round,
-  referred_images, result_of, usual_list, with_taxa,
+  referred_images, result_of, two_deer_list, usual_list, with_taxa,
 }
 
 with scenarios
@@ -18,6 +18,24 @@ test "whatever fails, an acknowledged answer is kept, and counted once" {
 
     _ = answer(ann, assignment, "fox")
     expect admin.get("/rounds/1").int_at("answers") == 1
+  })
+}
+
+test "a write that's repeated with its key gets the same reply, even after a crash" {
+  with_taxa(two_deer_list, admin => {
+    (with_key, body) =
+      (admin.with_header("Idempotency-Key", "a-key"), `{"pictures":[{"image":"a.jpg"}]}`)
+    first = with_key.post("/pictures", body)
+    expect first.status() == 201
+
+    kill()
+    start([])
+    repeat = with_key.post("/pictures", body)
+    expect repeat.status() == 201 and repeat.body == first.body
+    expect admin.get("/pictures").int_at("items.size") == 1
+
+    without_key = admin.post("/pictures", body)
+    expect without_key.status() == 409 and without_key.text_at("error") == "taken"
   })
 }
 

@@ -3,7 +3,7 @@ import tasks
 import server/scenarios
 import ../scenes {
   add_picture, add_two_pictures, answer, close_round, enroll, enroll_all, label_all, label_as_named,
-  open_round, result_of, ungrouped_list, usual_list, with_taxa,
+  open_round, result_of, standing_of, two_deer_list, ungrouped_list, usual_list, with_taxa,
 }
 
 with scenarios
@@ -23,6 +23,20 @@ test "one round is open at a time" {
   })
 }
 
+test "rounds are listed newest first, a page at a time" {
+  with_taxa(two_deer_list, admin => {
+    _ = add_two_pictures(admin)
+    for _ in 0..3 { _ = close_round(admin, open_round(admin)) }
+    first = admin.get("/rounds?limit=2")
+    expect first.int_at("items.size") == 2
+    expect (first.int_at("items.0.number"), first.int_at("items.1.number")) == (3, 2)
+
+    last = admin.get("/rounds?limit=2&from={first.text_at("next")}")
+    expect last.int_at("items.size") == 1 and last.int_at("items.0.number") == 1
+    expect last.json_at("next") == "null"
+  })
+}
+
 test "closing learns what each volunteer confuses, and only experts can read that" {
   with_taxa(usual_list, admin => {
     _ = (add_two_pictures(admin), add_picture(admin, "fallow.jpg", "fallow"))
@@ -35,6 +49,37 @@ test "closing learns what each volunteer confuses, and only experts can read tha
     expect admin.get("/members/{ann.id}/record").body
       == `{"marked":2,"right":1,"confusions":[{"shown":"fallow","said":"roe","count":1}]}`
     expect ann.client.get("/members/{ann.id}/record").status() == 403
+  })
+}
+
+test "a record leaves out passes, and lists the commonest confusions first" {
+  with_taxa(two_deer_list, admin => {
+    known = [
+      ("roe", "sika"),
+      ("roe", "sika"),
+      ("roe", "sika"),
+      ("sika", "roe"),
+      ("sika", "roe"),
+      ("fox", "badger"),
+      ("hare", "hare"),
+      ("badger", "-"),
+    ]
+
+    for at, (shown, said) in known { _ = add_picture(admin, "{said} {at}.jpg", shown) }
+    _ = (add_picture(admin, "fox new.jpg"), open_round(admin, `{"known":8}`))
+    ann = enroll(admin, "ann")
+    label_as_named([ann.client])
+    _ = close_round(admin, 1)
+
+    record = admin.get("/members/{ann.id}/record")
+    expect (record.int_at("marked"), record.int_at("right")) == (7, 1)
+    confusions = [
+      `{"shown":"roe","said":"sika","count":3}`,
+      `{"shown":"sika","said":"roe","count":2}`,
+      `{"shown":"fox","said":"badger","count":1}`,
+    ]
+
+    expect record.json_at("confusions") == "[{confusions.join(",")}]"
   })
 }
 
@@ -75,6 +120,23 @@ test "a picture is settled as a species or a group, returned, or sent to an expe
     slots = admin.get("/rounds/{round}/pictures")
     expect List.filled_by(6, i => slots.text_at("items.{i}.outcome")).sorted()
       == ["known", "referred", "returned", "returned", "settled", "settled"]
+  })
+}
+
+test "three answers against two can settle a picture" {
+  with_taxa(two_deer_list, admin => {
+    for i in 0..10 { _ = add_picture(admin, "known-{i}.jpg", "fox") }
+    cases = [
+      ("roe roe roe sika sika", "settled deer 99%, rounds 1"),
+      ("fox fox fox badger badger", "settled fox 98%, rounds 1"),
+      ("roe roe sika fox fox", "waiting, rounds 1"),
+    ]
+
+    ids = cases.map(case => add_picture(admin, case.0))
+    _ = open_round(admin, `{"known":10}`)
+    label_as_named(enroll_all(admin, ["ann", "bo", "cy", "di", "ed"]))
+    _ = close_round(admin, 1)
+    expect ids.map(id => standing_of(admin, id)) == cases.map(case => Text(case.1))
   })
 }
 
@@ -149,5 +211,27 @@ test "a newcomer can give a returned picture the answer that it lacks" {
     expect label_all(enroll(admin, "cy").client, _ => "fox").has("new.jpg")
     _ = close_round(admin, 2)
     expect result_of(admin, id) == "settled fox"
+  })
+}
+
+test "regulars' skips can fill a returned picture's places, so it gets no second look" {
+  with_taxa(two_deer_list, admin => {
+    _ = add_picture(admin, "known.jpg", "fox")
+    id = add_picture(admin, "fox fox badger badger -")
+    regulars = enroll_all(admin, ["ann", "bo", "cy", "di", "ed"])
+    newcomer = enroll(admin, "flo").client
+    _ = open_round(admin)
+    label_as_named(regulars)
+    expect close_round(admin, 1).int_at("totals.returned") == 1
+
+    for expected in ["waiting", "referred undecided"] {
+      number = open_round(admin)
+      for volunteer in regulars + [newcomer] {
+        expect volunteer.post("/assignments", "").status() == 204
+      }
+
+      _ = close_round(admin, number)
+      expect result_of(admin, id) == expected
+    }
   })
 }

@@ -3,8 +3,8 @@ import json
 import tasks
 import server/scenarios { TestClient, kill, start }
 import ../scenes {
-  add_picture, close_round, enroll, enroll_all, identify, label_all, open_round, result_of,
-  with_taxa,
+  add_picture, close_round, enroll, enroll_all, identify, label_all, open_round, referred_images,
+  result_of, two_deer_list, with_taxa,
 }
 
 with scenarios
@@ -39,6 +39,14 @@ fn sightings_for(expert: TestClient, query: Str = "") -> List<Text> {
 
     from = page.at("next").opt_text() else return lines
   }
+}
+
+// Each line of the totals, as in "a roe 2", where the number counts sightings.
+fn totals_for(expert: TestClient, query: Str = "") -> List<Text> {
+  totals = json.parse(expert.get("/sightings/totals?{query}").body)
+  totals.at("items").items().map(item => {
+    "{item.at("camera").text()} {item.at("taxon").text()} {item.at("sightings").int()}"
+  })
 }
 
 fn pending_for(expert: TestClient, query: Str = "") -> Int {
@@ -165,6 +173,33 @@ test "a settled picture doesn't count while it's in the experts' queue" {
 
     expect identify(admin, id, "fox").status() == 200
     expect sightings_for(admin) == [fox, roe] and pending_for(admin) == 0
+  })
+}
+
+test "a second expert's identification replaces the first's, even of a rare species" {
+  with_taxa(two_deer_list, admin => {
+    id = add_taken(admin, "10:00:00", none)
+    expect identify(enroll(admin, "eve", "expert").client, id, "wildcat").status() == 200
+    expect totals_for(admin) == ["a wildcat 1"]
+
+    expect identify(enroll(admin, "fay", "expert").client, id, "fox").status() == 200
+    expect totals_for(admin) == ["a fox 1"] and referred_images(admin).is_empty()
+  })
+}
+
+test "a picture from the night before can change a month's totals, though none is pending" {
+  with_taxa(two_deer_list, admin => {
+    pictures = [
+      `{"image":"1","camera":"a","taken_at":"2027-01-01T00:05:00Z","identified_as":"fox"}`,
+      `{"image":"2","camera":"a","taken_at":"2026-12-31T23:55:00Z"}`,
+    ]
+
+    added = admin.post("/pictures", `{"pictures":[` + pictures.join(",") + "]}")
+    january = "since=2027-01-01T00:00:00Z"
+    expect totals_for(admin, january) == ["a fox 1"] and pending_for(admin, january) == 0
+
+    expect identify(admin, added.text_at("ids.1"), "fox").status() == 200
+    expect totals_for(admin, january).is_empty() and pending_for(admin, january) == 0
   })
 }
 
