@@ -5,30 +5,16 @@ import client
 import exec
 import json { Json }
 import web
-import /test/built { enter, start }
+import /test/built { add_longest_list, enter, species, species_id, start }
 
-const groups = 9  // each inside the last, and all of the species are in the innermost
-const species = 991
 const pictures = 200_000
 
-data Taxon is Json { id: Text, name: Text, kind: Text, parent: Text? }
 data Picture is Json { image: Text, camera: Text, taken_at: Moment, identified_as: Text }
 data Batch is Json { pictures: List<Picture> }
 data Sighting { pictures: List<Text> }
 data Page is Json { items: List<Sighting>, next: Text? }
 data Total { sightings: Int, pictures: Int }
 data Totals is Json { items: List<Total>, pending: Int, unplaced: Int }
-
-fn taxon_id(number: Int) -> Text { "{number}".pad_start(64, 'x') }
-
-fn add_taxa(admin: web.Client) {
-  for i in 0..groups + species {
-    kind = if i < groups { "group" } else { "species" }
-    parent: Text? = if i == 0 { none } else { taxon_id(min(i, groups) - 1) }
-    taxon = Taxon { id: taxon_id(i), name: "n".repeat(200), kind, parent }
-    _ = admin.post("/taxa", :json(json.encode(taxon)))
-  }
-}
 
 // They're a second apart, take the cameras and the species in turn, and are added out of order.
 fn add_pictures(admin: web.Client, cameras: Int) {
@@ -39,7 +25,7 @@ fn add_pictures(admin: web.Client, cameras: Int) {
         image: "{number}".pad_start(1_000, 'x'),
         camera: "{number % cameras}".pad_start(200, 'c'),
         taken_at: Moment.epoch() + 1s * number,
-        identified_as: taxon_id(groups + number % species),
+        identified_as: species_id(number % species),
       }
     })
 
@@ -59,7 +45,7 @@ fn timed(admin: web.Client, path: Url) -> List<u8> {
 fn run(folder: Setting, cameras: Int, sightings: Int) {
   server = start(folder)
   admin = enter("/login", "admin").api
-  add_taxa(admin)
+  add_longest_list(admin)
   add_pictures(admin, cameras)
 
   totals = json.decode<Totals>(timed(admin, "/sightings/totals"))

@@ -7,14 +7,11 @@ import json { Json }
 import settings
 import tasks
 import web
-import ./built { Member, enter, start }
+import ./built { Member, add_longest_list, enter, species, species_id, start }
 
-const groups = 9  // each inside the last, and all of the species are in the innermost
-const species = 991
 const pictures_of_each_kind = 10_000
 const volunteers = 10
 
-data Taxon is Json { id: Text, name: Text, kind: Text, parent: Text? }
 data Picture is Json { image: Text, camera: Text, identified_as: Text? }
 data Batch is Json { pictures: List<Picture> }
 data Assignment is Json { round: Int, slot: Int, image: Text }
@@ -23,21 +20,13 @@ data Totals { settled: Int, returned: Int, referred: Int }
 data Round is Json { status: Text, size: Int, answers: Int, totals: Totals }
 data Record is Json { marked: Int, right: Int }
 
-fn add_taxa(admin: web.Client) {
-  for i in 0..groups + species {
-    (id, kind) = if i < groups { ("g{i}", "group") } else { ("s{i - groups}", "species") }
-    parent: Text? = if i == 0 { none } else { "g{min(i, groups) - 1}" }
-    _ = admin.post("/taxa", :json(json.encode(Taxon { id, name: "n".repeat(200), kind, parent })))
-  }
-}
-
 // An image's name begins with the species that it shows, and says if it's a known one.
 fn add_pictures(admin: web.Client) {
   for first in 0..2 * pictures_of_each_kind by 1_000 {
     pictures = List.filled_by(1_000, i => {
-      (truth, is_known) = ("s{(first + i) % species}", first < pictures_of_each_kind)
+      (truth, is_known) = (species_id((first + i) % species), first < pictures_of_each_kind)
       Picture {
-        image: "{truth} {is_known} {first + i} ".pad_end(1_000, 'x'),
+        image: "{truth} {is_known} {first + i}".pad_end(1_000),
         camera: "c".repeat(200),
         identified_as: if is_known { truth } else { none },
       }
@@ -47,14 +36,14 @@ fn add_pictures(admin: web.Client) {
   }
 }
 
-// Answers correctly `count` times, and returns the images, cut short.
+// Answers correctly `count` times, and returns the images, without their padding.
 fn label(volunteer: web.Client, count: Int) -> List<Text> {
   var images = List<Text>()
   for _ in 0..count {
     Assignment { round, slot, image } = volunteer.post_json<Assignment>("/assignments", "\{}")
     answer = Answer { round, slot, species: image.cut(' ').0 }
     _ = volunteer.post("/answers", :json(json.encode(answer)))
-    images.push(image.first_bytes(20))
+    images.push(image.trim_end())
   }
 
   images
@@ -63,7 +52,7 @@ fn label(volunteer: web.Client, count: Int) -> List<Text> {
 fn run(answers_each: Int) {
   var server = start()
   admin = enter("/login", "admin").api
-  add_taxa(admin)
+  add_longest_list(admin)
   add_pictures(admin)
   crowd = List.filled_by(volunteers, i => enter("/join", "volunteer{i}"))
   for member in crowd {
