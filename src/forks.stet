@@ -2,12 +2,12 @@
 // in the group that was chosen. A taxon that holds all of its group's species is no choice, so the
 // two share a node.
 
-// Species are lined up so that each group's are together, and one is named by its place in that
-// line.
+// A species' one number. They're lined up so that each group's are together, and this is its place
+// in that line. `Tree.species`, and every list of weights or chances, is in that order.
 pub type Place = Size
 
 // The whole list, a group or a species. One that has any `options` is a fork, and has at least two.
-// Nodes are named by their positions in `Forks.nodes`.
+// Nodes are named by their indexes in `Forks.nodes`.
 pub data Node {
   first: Place,
   end: Place,
@@ -23,19 +23,19 @@ pub const whole_list = 0
 
 pub type Forks {
   pub readonly nodes: List<Node>,
-  pub readonly places: List<Place> = [],  // by position in the Tree
-  pub readonly paths: List<List<Size>>,   // by place, from the whole list down to the species
-  pub readonly shares: List<F64> = [],    // by place, before any answer is weighed
+  pub readonly paths: List<List<Size>>,  // by place, from the whole list down to the species
+  pub readonly shares: List<F64> = [],   // by place, before any answer is weighed
 }
 
-// A species' lineage is its own id, and then that of each group that it's in.
-pub fn Forks.new(lineages: [List<Text>]) -> Forks {
+// Lines up the species, and returns the forks and each one's place. A species' lineage is its own
+// id, and then that of each group that it's in.
+pub fn Forks.arrange(lineages: [List<Text>]) -> (Forks, Map<Text, Place>) {
   var sizes = Map<Text, Size>()
   for lineage in lineages {
     for id in lineage { sizes.get_or_insert(id, 0) += 1 }
   }
 
-  var node_of = Map<Text, Size>()
+  var node_of = Map<Text, Size>(), places = Map<Text, Place>()
   var forks = Forks {
     nodes: [Node { first: 0, end: lineages.size }],
     paths: List.filled(lineages.size, List<Size>()),
@@ -51,12 +51,12 @@ pub fn Forks.new(lineages: [List<Text>]) -> Forks {
     }
 
     place = forks.nodes[node].first
-    forks.places.push(place)
+    places[lineage[0]] = place
     forks.paths[place] = path
   }
 
   forks.shares = forks.paths.map(path => forks.share_at_end_of(path))
-  forks
+  (forks, places)
 }
 
 fn Forks.add_option(edit self, fork: Size, size: Size) -> Size {

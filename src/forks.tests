@@ -30,7 +30,7 @@ test "a fork's options split its species between them" (additions: List<NewTaxon
 
   // No group is left out, unless it's empty.
   for branch in tree.branches {
-    places = Set.of(branch.species.map(species => forks.places[species]))
+    places = Set.of(branch.species)
     expect places.is_empty() or forks.nodes.any(node => {
       node.end - node.first == branch.species.size
         and places.size == branch.species.size

@@ -22,7 +22,7 @@ pub fn sample_taxa() -> Map<Text, Taxon> {
 
 pub fn sample_tree() -> Tree { Tree.new(sample_taxa()) }
 
-// The sample's species, in the Tree's order.
+// The sample's species, in order of place.
 pub type Animal = boar | roe | fallow | sika | fox | badger | wildcat
 
 // Reads a list such as "fox wildcat!; deer: roe sika; birds/owls: 30; bats:". Each part has a

@@ -7,9 +7,9 @@ import ./taxonomy { Branch, Taxon, Tree }
 import ./verdict { Case }
 import ./weighing { Profile, Tally, Vote }
 
-// Species are named by their positions in the Tree.
+// Species are named by their places.
 fn tally(tree: Tree, shown: Int, said: Int, count: Size) -> Tally {
-  Tally { shown: tree.species[shown].id, said: tree.species[said].id, count }
+  Tally { shown: tree.species[shown], said: tree.species[said], count }
 }
 
 // What a picture is settled as, if each of these volunteers gives the answer in their position.
@@ -19,8 +19,7 @@ fn settled_as(
   answers: [Int],
   threshold: Threshold = 95,
 ) -> Branch? {
-  votes =
-    List.filled_by(answers.size, at => Vote { volunteer: at, said: tree.forks.places[answers[at]] })
+  votes = List.filled_by(answers.size, at => Vote { volunteer: at, said: answers[at] })
   weights = weighing.weigh(votes, edit crowd, tree.forks)
   case = Case { reports: [], weighed: answers.size, weights, rounds: 1 }
   policy = Policy { threshold_percent: threshold, min_answers: 1 }
@@ -76,9 +75,7 @@ test "whatever their records, a species that nobody named or has been shown neve
   var crowd = records.map(record => profile_of(record.0, species, tree))
   answers = records.map(record => species[record.1])
   if settled_as(tree, edit crowd, answers, threshold: 51) is some(taxon) {
-    expect taxon.species.any(
-      at => answers.has(at) or crowd.any(who => who.has_been_shown(tree.forks.places[at]))
-    )
+    expect taxon.species.any(at => answers.has(at) or crowd.any(who => who.has_been_shown(at)))
   }
 }
 

@@ -17,18 +17,16 @@ pub Kind is Json
 // `parent` is the group that it's directly in, if any.
 pub data Taxon { name: TaxonName, kind: Kind, parent: Text? = none, is_rare: Bool = false }
 
-pub data Species { id: Text }
-
-// A taxon, with the positions of all the species in it. A species holds just itself. `depth` is how
+// A taxon, with the places of all the species in it. A species holds just itself. `depth` is how
 // many groups it's in.
-pub data Branch { id: Text, depth: Size, species: List<Size> = [] }
+pub data Branch { id: Text, depth: Size, species: List<Place> = [] }
 
-// The taxa, arranged for arithmetic, which names a species by its position in `species`.
+// The taxa, arranged for arithmetic, which names a species by its Place.
 pub type Tree {
-  pub readonly species: List<Species> = [],
+  pub readonly species: List<Text> = [],  // their ids, by place
   pub readonly branches: List<Branch> = [],
-  pub readonly forks: Forks = Forks.new([]),
-  positions: Map<Text, Size> = Map(),
+  pub readonly forks: Forks,
+  places: Map<Text, Place> = Map(),
 }
 
 // The group that's `steps` levels above a taxon, or the taxon itself for 0.
@@ -53,9 +51,9 @@ pub spec fn is_depth(taxa: Map<Text, Taxon>, id: Text, depth: Size) -> Bool {
   above(taxa, id, depth) is not none and above(taxa, id, depth + 1) is none
 }
 
-// The positions of the species that are under a taxon, at any level.
-pub spec fn species_under(taxa: Map<Text, Taxon>, group: Text, species: [Species]) -> [Int] {
-  range_list(0, species.size).filter(at => is_within(taxa, species[at].id, group))
+// The places of the species that are under a taxon, at any level.
+pub spec fn species_under(taxa: Map<Text, Taxon>, group: Text, species: [Text]) -> [Int] {
+  range_list(0, species.size).filter(at => is_within(taxa, species[at], group))
 }
 
 spec fn holds_a_species(taxa: Map<Text, Taxon>, group: Text, is_rare: Bool) -> Bool {
@@ -88,11 +86,10 @@ fn holders_of(taxa: Map<Text, Taxon>, is_rare: Bool) -> Set<Text> {
 }
 
 pub fn Tree.new(taxa: Map<Text, Taxon>) -> Tree {
-  // Every taxon has a branch, and every species has one position.
+  // Every taxon has a branch, and every species has one place.
   claim result.branches.map(branch => branch.id) == taxa.keys()
-  claim result.species.map(species => species.id)
-    == taxa.keys().filter(id => taxa.get(id)?.kind == :species)
-  claim every at, species in result.species { result.positions.get(species.id) == at }
+  claim is_permutation(result.species, taxa.keys().filter(id => taxa.get(id)?.kind == :species))
+  claim every place, id in result.species { result.places.get(id) == place }
 
   // A branch holds just the species under it, each once.
   claim every branch in result.branches {
@@ -101,7 +98,8 @@ pub fn Tree.new(taxa: Map<Text, Taxon>) -> Tree {
 
   claim every branch in result.branches { is_depth(taxa, branch.id, branch.depth) }
 
-  var tree = Tree {}, branch_of = Map<Text, Size>()
+  (species, forks) = line_up(taxa)
+  var tree = Tree { forks }, branch_of = Map<Text, Size>()
   for id, _ in taxa {
     invariant locates(branch_of, tree.branches)
 
@@ -109,45 +107,53 @@ pub fn Tree.new(taxa: Map<Text, Taxon>) -> Tree {
     tree.branches.push(Branch { id, depth: lineage(id, taxa).size - 1 })
   }
 
-  for id, taxon in taxa {
+  for place, id in species {
+    invariant tree.species == species[..place]
     invariant every branch in tree.branches {
       branch.species == species_under(taxa, branch.id, tree.species)
     }
 
-    if taxon.kind is :group { continue }
     spec earlier = tree.species
-    position = tree.species.size
-    tree.positions[id] = position
-    tree.species.push(Species { id })
-    add_to_branches(edit tree.branches, branch_of, lineage(id, taxa), position)
+    tree.places[id] = place
+    tree.species.push(id)
+    add_to_branches(edit tree.branches, branch_of, lineage(id, taxa), place)
     prove every branch in tree.branches {
       branch.species == species_under(taxa, branch.id, tree.species)
     } by {
-      one_more_species(taxa, branch.id, earlier, tree.species[position])
+      one_more_species(taxa, branch.id, earlier, id)
     }
   }
 
-  tree.forks = Forks.new(tree.species.map(species => lineage(species.id, taxa)))
   tree
+}
+
+// The species' ids, in order of place, and the forks that lead to them.
+fn line_up(taxa: Map<Text, Taxon>) -> (List<Text>, Forks) {
+  claim is_permutation(result.0, taxa.keys().filter(id => taxa.get(id)?.kind == :species))
+
+  var species = taxa.keys().filter(id => taxa.get(id)?.kind == :species)
+  (forks, places) = Forks.arrange(species.map(id => lineage(id, taxa)))
+  species.sort_by_int(id => places[id])
+  (species, forks)
 }
 
 fn add_to_branches(
   edit branches: List<Branch>,
   branch_of: Map<Text, Size>,
   holders: [Text],
-  position: Size,
+  place: Place,
 ) {
   proved require locates(branch_of, branches)
   proved require every j in 0..holders.size {
     every i in 0..j { holders[i] != holders[j] }
   }
 
-  claim is_added(branches, old branches, holders, position)
+  claim is_added(branches, old branches, holders, place)
 
   for done, holder in holders {
-    invariant is_added(branches, old branches, holders[..done], position)
+    invariant is_added(branches, old branches, holders[..done], place)
 
-    branches[branch_of[holder]].species.push(position)
+    branches[branch_of[holder]].species.push(place)
   }
 }
 
@@ -207,8 +213,6 @@ pub fn Lineages.holders(self, id: Str) -> [Text] {
   @by_id.get(id) else panic("only a taxon on the list is ever saved")
 }
 
-pub fn Tree.position(self, species: Str) -> Size {
-  @positions.get(species) else panic("only a species on the list is ever saved")
+pub fn Tree.place(self, species: Str) -> Place {
+  @places.get(species) else panic("only a species on the list is ever saved")
 }
-
-pub fn Tree.place(self, species: Str) -> Place { @forks.places[@position(species)] }

@@ -134,7 +134,7 @@ pub type Weight = Int where 0 <= it <= full_weight
 // One answer about a picture. `volunteer` is the position of its author's profile.
 pub data Vote { volunteer: Size, said: Place }
 
-// Returns a weight for each of the Tree's species.
+// Returns each species' weight, by place.
 pub fn weigh(votes: [Vote], edit profiles: [Profile], forks: Forks) -> List<Weight> {
   var likelihoods = copy forks.shares
   for vote in votes {
@@ -149,8 +149,8 @@ pub fn weigh(votes: [Vote], edit profiles: [Profile], forks: Forks) -> List<Weig
   ties.limit_leads(edit likelihoods, votes, edit profiles, forks)
   var highest = 0.0
   for likelihood in likelihoods { highest = max(highest, likelihood) }
-  forks.places.map<Weight>(place => {
-    weight = likelihoods[place] / highest * F64(full_weight)
+  likelihoods.map<Weight>(likelihood => {
+    weight = likelihood / highest * F64(full_weight)
     weight.to_int(0, full_weight) else panic("no chance is ever 0")
   })
 }

@@ -13,7 +13,7 @@ fn who(times: Size, says: fn(Animal) -> Animal) -> Profile {
 fn newcomer() -> Profile { Profile.new([], sample_tree()) }
 fn reliable() -> Profile { who(10, shown => shown) }
 
-// The chance of this answer for each species. In these lists, a species' place is its position.
+// The chance of this answer for each species.
 fn Profile.chances_of(take self, said: Place, tree: Tree) -> List<F64> {
   @chances(said, tree.forks)
 }
@@ -175,18 +175,17 @@ test "before any answer, taxa that are side by side are equally likely, unless t
 ) {
   taxa = drawn_taxa(additions)
   tree = Tree.new(taxa)
-  likelihoods = tree.forks.places.map(place => tree.forks.shares[place])
   var first_in = Map<Text, F64>()
   for branch in tree.branches {
     if branch.species.is_empty() { continue }
-    share = branch.species.sum(species => likelihoods[species])
+    share = branch.species.sum(species => tree.forks.shares[species])
     first = first_in.get_or_insert(taxa[branch.id].parent else "the top level", share)
     expect share > 0.0 and (share / first - 1.0).abs() < 1e-9
   }
 }
 
 // The first `inside` species are in one group, and the rest are in another or in none. Each is
-// named by its position.
+// named by its place.
 fn two_parts(inside: Int, outside: Int, is_rest_grouped: Bool = true) -> Tree {
   var taxa = Map<Text, Taxon>()
   for id in ["first", "rest"] { taxa[id] = Taxon { name: "A group", kind: :group } }

@@ -7,13 +7,13 @@ spec fn locates(branch_of: Map<Text, Size>, branches: [Branch]) -> Bool {
     and every id, at in branch_of { at < branches.size and branches[at].id == id }
 }
 
-// The holders' branches have gained this position, and nothing else has changed.
-spec fn is_added(now: [Branch], was: [Branch], holders: [Text], position: Size) -> Bool {
+// The holders' branches have gained this place, and nothing else has changed.
+spec fn is_added(now: [Branch], was: [Branch], holders: [Text], place: Place) -> Bool {
   now.size == was.size and every at, branch in now {
     branch.id == was[at].id
       and branch.depth == was[at].depth
       and branch.species
-        == if holders.has(branch.id) { was[at].species + [position] } else { was[at].species }
+        == if holders.has(branch.id) { was[at].species + [place] } else { was[at].species }
   }
 }
 
@@ -28,15 +28,15 @@ proof fn stays_ended(taxa: Map<Text, Taxon>, id: Text, end: Int, steps: Int) {
   claim above(taxa, id, steps) is none
 }
 
-proof fn one_more_species(taxa: Map<Text, Taxon>, group: Text, species: [Species], last: Species) {
+proof fn one_more_species(taxa: Map<Text, Taxon>, group: Text, species: [Text], last: Text) {
   claim species_under(taxa, group, species + [last])
     == species_under(taxa, group, species)
-      + if is_within(taxa, last.id, group) { [species.size] } else { [] }
+      + if is_within(taxa, last, group) { [species.size] } else { [] }
 
   all = species + [last]
   prove every n in 0..species.size + 1 {
-    range_list(0, n).filter(at => is_within(taxa, all[at].id, group))
-      == range_list(0, n).filter(at => is_within(taxa, species[at].id, group))
+    range_list(0, n).filter(at => is_within(taxa, all[at], group))
+      == range_list(0, n).filter(at => is_within(taxa, species[at], group))
   }
 }
 
@@ -105,14 +105,14 @@ proof fn further_is_outer(
 
 // These two say that a taxon inside another is the narrower, as a verdict measures that.
 
-pub proof fn holds_no_more(taxa: Map<Text, Taxon>, inner: Text, outer: Text, species: [Species]) {
+pub proof fn holds_no_more(taxa: Map<Text, Taxon>, inner: Text, outer: Text, species: [Text]) {
   require is_within(taxa, inner, outer)
   claim species_under(taxa, inner, species).size <= species_under(taxa, outer, species).size
 
   prove every each in species {
-    if is_within(taxa, each.id, inner) { is_within(taxa, each.id, outer) }
+    if is_within(taxa, each, inner) { is_within(taxa, each, outer) }
   } by {
-    within_is_transitive(taxa, each.id, inner, outer)
+    within_is_transitive(taxa, each, inner, outer)
   }
 }
 
