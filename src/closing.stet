@@ -7,12 +7,13 @@
 import error
 import server/members { Members }
 import ./answers { Given }
+import ./profile { Profile, Vote }
 import ./records
 import ./round { Outcome, Policy, Progress, Slot, SlotKey }
 import ./state { State, lists_reports }
 import ./taxonomy { Tree }
 import ./verdict { Case, Verdict }
-import ./weighing { Profile, Vote, Weight }
+import ./weighing { Weight }
 
 // Other writers wait for a batch, and one that took too long would be stopped, each time that it
 // was tried. Records grow over the years, so a batch also ends once it has read many lines of them.

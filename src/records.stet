@@ -6,8 +6,8 @@ import server/http { Request }
 import server/verbs { Verbs }
 import ./access { Expert }
 import ./answers { Given }
+import ./profile { Tally }
 import ./state { database, State }
-import ./weighing { Tally }
 
 pub fn add_routes(edit router: http.Router<Text>) { router.read("GET /members/:id/record", show) }
 

@@ -1,11 +1,12 @@
 // What a crowd's records and answers must settle, and mustn't, on lists of any shape. These only
 // look at results, so they hold however the weights are worked out.
 import random { Rng }
+import ./profile { Profile, Tally, Vote }
 import ./round { Policy, Threshold }
 import ./samples { NewTaxon, drawn_taxa }
 import ./taxonomy { Branch, Taxon, Tree }
 import ./verdict { Case }
-import ./weighing { Profile, Tally, Vote }
+import ./weighing
 
 // Species are named by their places.
 fn tally(tree: Tree, shown: Int, said: Int, count: Size) -> Tally {

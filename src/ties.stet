@@ -5,7 +5,7 @@
 // at each fork, the leading option needs a majority of the answers, or better records behind it.
 // And the answers have to fit it better than they fit any species that nobody named.
 import ./forks { Forks, Node, Place, whole_list }
-import ./weighing { Profile, Vote }
+import ./profile { Profile, Vote }
 
 // Evidence here is the natural log of a ratio of chances. This much, about 3 to 2, is the least
 // that shows anything, and a volunteer who is weaker than that doesn't help to make a majority.

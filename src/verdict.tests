@@ -1,3 +1,4 @@
+import ./profile { Profile }
 import ./samples { Animal, NewTaxon, drawn_taxa, sample_tree }
 import ./weighing
 
@@ -59,7 +60,7 @@ test "answers that favour no species settle nothing, unless one top-level taxon 
   threshold_percent: Threshold,
 ) {
   tree = Tree.new(drawn_taxa(additions))
-  var nobody = List<weighing.Profile>()
+  var nobody = List<Profile>()
   weights = weighing.weigh([], edit nobody, tree.forks)
   case = Case { reports: three_reports, weighed: 3, weights, rounds: 1 }
 

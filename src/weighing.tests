@@ -1,6 +1,8 @@
+import ./forks { Place }
 import ./model
+import ./profile { Tally }
 import ./samples { Animal, NewTaxon, drawn_taxa, sample_tree }
-import ./taxonomy { Taxon }
+import ./taxonomy { Taxon, Tree }
 
 // A volunteer who has been shown each species `times` times, and always answered by `says`.
 fn who(times: Size, says: fn(Animal) -> Animal) -> Profile {
