@@ -2,8 +2,13 @@
 //
 // Bayes's rule breaks a tie by whatever else differs between the sides, such as their starting
 // shares, or which of them has had known pictures. None of that is a reason to publish a result. So
-// at each fork, the leading option needs a majority of the answers, or better records behind it.
-// And the answers have to fit it better than they fit any species that nobody named.
+// at each fork, two rules limit how far the leading option may be ahead of each rival:
+//
+// - Equal records cancel out. The leader needs a majority of the answers, or better records.
+// - A starting share doesn't beat an equal fit. The answers have to fit the leader better.
+//
+// Each rule gives the rival's odds, which is the least weight that it keeps, as a part of the
+// leader's. Odds of 1 hold the two level, and 0 sets no limit.
 import ./forks { Forks, Node, Place, whole_list }
 import ./profile { Profile, Vote }
 
@@ -14,54 +19,56 @@ const telling = 0.4
 // Every answer has this much strength, so that even those who can't tell two species apart can tie.
 const least_strength = 0.01
 
-// Moves weight from a leading option to its rivals, until it leads them by no more than it may. So
-// it can only make a result broader, or keep a picture from being settled.
+// Follows the leading options down from the top level, and limits the lead of each. That can only
+// make a result broader, or keep a picture from being settled.
 pub fn limit_leads(edit weights: [F64], votes: [Vote], edit profiles: [Profile], forks: Forks) {
   var at: Size = whole_list
   loop {
     fork = forks.nodes[at]
     at = fork.options.max_by(option => weight_of(forks.nodes[option], weights)) else return
-    leader = Contender.new(forks.nodes[at], weights)
-    is_named = votes.any(vote => leader.node.holds(vote.said))
-    heeds_dissent = is_named or not is_misnamed(leader, votes, edit profiles, forks)
-    dissent = if is_named { votes } else { [] }
-    leading_fit = best_fit(leader.node, weights, [], forks)
+    limit_lead(edit weights, fork, forks.nodes[at], votes, edit profiles, forks)
+  }
+}
 
-    total = weight_of(fork, weights)
-    var added = 0.0
-    for option in fork.options {
-      if option == at { continue }
-      rival = Contender.new(forks.nodes[option], weights)
-      var odds = min(best_fit(rival.node, weights, dissent, forks) / leading_fit, 1.0)
-      if heeds_dissent and votes.any(vote => rival.node.holds(vote.said)) {
-        backers = Side.new(leader, rival, votes, edit profiles, forks)
-        dissenters = Side.new(rival, leader, votes, edit profiles, forks)
-        odds = max(odds, dissenters.least_odds_against(backers))
-      }
+// Moves weight to each rival that has less than its odds give it. The fork's total stays the same.
+fn limit_lead(
+  edit weights: [F64],
+  fork: Node,
+  leading: Node,
+  votes: [Vote],
+  edit profiles: [Profile],
+  forks: Forks,
+) {
+  leader = Contender.new(leading, weights)
+  backing = backing_of(leader, votes, edit profiles, forks)
+  leading_fit = best_fit(leading, weights, [], forks)
+  total = weight_of(fork, weights)
+  var added = 0.0
+  for rank, option in fork.options {
+    if rank == leading.rank { continue }
+    rival = Contender.new(forks.nodes[option], weights)
+    odds = match backing {
+      // A majority may outvote a species that was named, so those are left to the rule on records.
+      :named => max(
+        odds_by_records(rival, leader, votes, edit profiles, forks),
+        odds_by_fit(rival, leading_fit, weights, left_out: votes, forks: forks),
+      )
 
-      shortfall = max(leader.weight * odds - rival.weight, 0.0)
-      weights[rival.species] += shortfall
-      added += shortfall
+      // With no answers behind it, it can't be ahead of a rival that has any.
+      :unnamed if rival.is_named(votes) => 1.0
+      :unnamed | :misnamed => odds_by_fit(rival, leading_fit, weights, left_out: [], forks: forks)
     }
 
-    if added == 0.0 { continue }
-    for edit weight in weights[fork.first..fork.end] { weight *= total / (total + added) }
+    shortfall = max(leader.weight * odds - rival.weight, 0.0)
+    weights[rival.species] += shortfall
+    added += shortfall
   }
+
+  if added == 0.0 { return }
+  for edit weight in weights[fork.first..fork.end] { weight *= total / (total + added) }
 }
 
 fn weight_of(node: Node, weights: [F64]) -> F64 { weights[node.first..node.end].sum() }
-
-// How well the answers fit the best of a node's species, whatever its starting share. Those that
-// `dissent` names are left out, since a majority may outvote them.
-fn best_fit(node: Node, weights: [F64], dissent: [Vote], forks: Forks) -> F64 {
-  var best = 0.0
-  for species in node.first..node.end {
-    fit = weights[species] / forks.shares[species]
-    if fit > best and not dissent.any(vote => vote.said == species) { best = fit }
-  }
-
-  best
-}
 
 // One of a fork's options, with its likeliest species.
 data Contender { node: read Node, weight: F64, species: Place }
@@ -78,12 +85,49 @@ fn Contender.new(node: Node, weights: [F64]) -> Contender {
   Contender { node, weight: weight_of(node, weights), species }
 }
 
-// Somebody gave the answer that they've given to its known pictures.
-fn is_misnamed(leader: Contender, votes: [Vote], edit profiles: [Profile], forks: Forks) -> Bool {
-  votes.any(vote => {
+fn Contender.is_named(self, votes: [Vote]) -> Bool { votes.any(vote => @node.holds(vote.said)) }
+
+// How much more of a sign of `named` than of `other` it would be, if this volunteer named it.
+fn evidence(edit profile: Profile, named: Place, other: Place, forks: Forks) -> F64 {
+  (profile.chance(named, named, forks) / profile.chance(named, other, forks)).ln()
+}
+
+// ## Why an option leads
+
+// It's `misnamed` if nobody named it, but a record shows that one of the answers is that
+// volunteer's name for it. Someone who swaps roe and sika says "roe" of a sika, so their answer
+// isn't dissent. Without this exception, no learned confusion could ever overturn an answer.
+type Backing = named | misnamed | unnamed
+
+fn backing_of(leader: Contender, votes: [Vote], edit profiles: [Profile], forks: Forks) -> Backing {
+  if leader.is_named(votes) { return :named }
+
+  // They must have been shown it, or a species could win just for having no known pictures.
+  is_misnamed = votes.any(vote => {
     profiles[vote.volunteer].has_been_shown(leader.species)
       and evidence(edit profiles[vote.volunteer], vote.said, leader.species, forks) < -telling
   })
+
+  if is_misnamed { :misnamed } else { :unnamed }
+}
+
+// ## Equal records cancel out
+
+// Unless those who named the rival are outvoted, they cancel as much strength as they have, and the
+// leader only has what's left of its evidence.
+fn odds_by_records(
+  rival: Contender,
+  leader: Contender,
+  votes: [Vote],
+  edit profiles: [Profile],
+  forks: Forks,
+) -> F64 {
+  if not rival.is_named(votes) { return 0.0 }
+  backers = Side.new(leader, rival, votes, edit profiles, forks)
+  dissenters = Side.new(rival, leader, votes, edit profiles, forks)
+  if backers.strength <= dissenters.strength { return 1.0 }
+  if backers.heads > dissenters.heads { return 0.0 }
+  (-backers.evidence * (1.0 - dissenters.strength / backers.strength)).exp()
 }
 
 // Those who named one of two contenders.
@@ -113,15 +157,27 @@ fn Side.new(
   side
 }
 
-// The least weight that their option keeps, as a part of the leader's. Unless they're outvoted,
-// they cancel as much strength as they have, and the leader only has what's left of its evidence.
-fn Side.least_odds_against(self, backers: Side) -> F64 {
-  if backers.strength <= @strength { return 1.0 }
-  if backers.heads > @heads { return 0.0 }
-  (-backers.evidence * (1.0 - @strength / backers.strength)).exp()
+// ## A starting share doesn't beat an equal fit
+
+// The rival keeps as much as its best fit is of the leader's, up to being level.
+fn odds_by_fit(
+  rival: Contender,
+  leading_fit: F64,
+  weights: [F64],
+  left_out: [Vote],
+  forks: Forks,
+) -> F64 {
+  min(best_fit(rival.node, weights, left_out, forks) / leading_fit, 1.0)
 }
 
-// How much more of a sign of `named` than of `other` it would be, if this volunteer named it.
-fn evidence(edit profile: Profile, named: Place, other: Place, forks: Forks) -> F64 {
-  (profile.chance(named, named, forks) / profile.chance(named, other, forks)).ln()
+// How well the answers fit the best of a node's species, whatever its starting share. It passes
+// over the species that are named in `left_out`.
+fn best_fit(node: Node, weights: [F64], left_out: [Vote], forks: Forks) -> F64 {
+  var best = 0.0
+  for species in node.first..node.end {
+    fit = weights[species] / forks.shares[species]
+    if fit > best and not left_out.any(vote => vote.said == species) { best = fit }
+  }
+
+  best
 }
