@@ -232,7 +232,7 @@ fn taxa_holding(animal: Animal, among: [Animal] = Animal.all) -> List<List<Anima
 }
 
 // The chance that a volunteer who is shown one species names another, as src/profile.stet and
-// src/choice.stet describe it.
+// the files that it names describe it.
 pub fn chance_by_record(pairs: [(Animal, Animal)], shown: Animal, said: Animal) -> F64 {
   record = pairs.map(pair => {
     Mark {

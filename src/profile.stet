@@ -1,8 +1,13 @@
 // What a volunteer's record says of them: the chance that they name one species when they're shown
 // another. An answer is taken as a series of choices, such as birds, then owls, then the barn owl,
-// and each choice is judged by its own known pictures.
-import ./choice { Choice, Rate, assumption_strength }
+// and each choice is judged by its own known pictures. src/choice.stet gives the chances at one
+// fork, src/learning.stet learns them, and src/habits.stet says how the three forms of habit fit
+// together.
 import ./forks { Forks, Place, whole_list }
+import ./habits { StockAnswer }
+import ./learning { Lesson }
+import ./picks { Line }
+import ./rate { Rate, assumption_strength }
 import ./taxonomy { Tree }
 
 // A line of a record: how often the volunteer said one species when a known picture showed another,
@@ -21,19 +26,19 @@ pub type Profile {
   times_shown: List<F64>,  // by place
   stock_answer: StockAnswer,
   muddling: F64,               // how often they guess inside groups, taking all of those together
-  choices: Map<Size, Choice>,  // by fork, each learned when it's first needed
+  lessons: Map<Size, Lesson>,  // by fork, each learned when it's first needed
 }
 
 pub fn Profile.new(record: [Tally], tree: Tree) -> Profile {
   forks = tree.forks
-  var times_shown = List.filled(tree.species.size, 0.0), lines = List<choice.Line>()
+  var times_shown = List.filled(tree.species.size, 0.0), lines = List<Line>()
   for tallies in record.chunks_by(tally => tally.shown[..]) {
     shown = tree.place(tallies[0].shown)
     for tally in tallies {
       if tally.count == 0 { continue }
       count = F64(tally.count)
       times_shown[shown] += count
-      lines.push(choice.Line { shown, said: tree.place(tally.said), count, weight: 0.0 })
+      lines.push(Line { shown, said: tree.place(tally.said), count, weight: 0.0 })
     }
   }
 
@@ -48,16 +53,16 @@ pub fn Profile.new(record: [Tally], tree: Tree) -> Profile {
     }
   }
 
-  var choices = Map<Size, Choice>()
+  var lessons = Map<Size, Lesson>()
   if tree.species.size > 1 {
-    choices[whole_list] = Choice.new(forks.nodes[whole_list], lines, first_guessing, forks)
+    lessons[whole_list] = Lesson.new(forks.nodes[whole_list], lines, first_guessing, forks)
   }
 
   Profile {
     times_shown,
     stock_answer: StockAnswer.new(lines, tree.species.size),
     muddling: in_groups.estimate(first_muddling),
-    choices,
+    lessons,
   }
 }
 
@@ -69,7 +74,7 @@ pub fn Profile.chance(edit self, said: Place, shown: Place, forks: Forks) -> F64
   path = forks.paths[said]
   var chance = 1.0
   for depth in 1..path.size {
-    chance *= @choices[path[depth - 1]].chance(forks.nodes[path[depth]], shown)
+    chance *= @lessons[path[depth - 1]].choice.chance(forks.nodes[path[depth]], shown)
   }
 
   @stock_answer.mixed_with(said, chance)
@@ -81,7 +86,7 @@ pub fn Profile.chances(edit self, said: Place, forks: Forks) -> List<F64> {
   path = forks.paths[said]
   var chances = List.filled(forks.paths.size, 1.0), at_fork = List.filled(forks.paths.size, 0.0)
   for depth in 1..path.size {
-    @choices[path[depth - 1]].find_chances(edit at_fork, forks.nodes[path[depth]])
+    @lessons[path[depth - 1]].choice.find_chances(edit at_fork, forks.nodes[path[depth]])
     for shown, edit chance in chances { chance *= at_fork[shown] }
   }
 
@@ -93,33 +98,8 @@ pub fn Profile.chances(edit self, said: Place, forks: Forks) -> List<F64> {
 fn Profile.learn_choices(edit self, said: Place, forks: Forks) {
   path = forks.paths[said]
   for depth in 1..path.size - 1 {
-    if @choices.has(path[depth]) { continue }
+    if @lessons.has(path[depth]) { continue }
     group = forks.nodes[path[depth]]
-    @choices[path[depth]] = @choices[path[depth - 1]].inside(group, @muddling, forks)
+    @lessons[path[depth]] = @lessons[path[depth - 1]].inside(group, @muddling, forks)
   }
-}
-
-// A name that they give this often without looking. It's judged on the whole record, since a single
-// fork may see too little of it, and it's just as likely whatever is shown.
-data StockAnswer { species: Place, rate: F64 }
-
-// The rate is 0 unless they've given one name wrongly more often than they've given all the others.
-// Giving it rightly is no defence, and one mistake is put down to luck.
-fn StockAnswer.new(lines: [choice.Line], species_count: Size) -> StockAnswer {
-  var wrongly_said = List.filled(species_count, 0.0)
-  for line in lines {
-    if line.said != line.shown { wrongly_said[line.said] += line.count }
-  }
-
-  species = wrongly_said.find_max_by(count => count)
-    else return StockAnswer { species: 0, rate: 0.0 }
-  wrong = wrongly_said[species]
-  others = lines.sum(line => if line.said == species { 0.0 } else { line.count })
-  rate = max(wrong - others - 1.0, 0.0) / (wrong + others + assumption_strength)
-  StockAnswer { species, rate }
-}
-
-// The chance of an answer, given the chance that their choices lead to it.
-fn StockAnswer.mixed_with(self, said: Place, chance: F64) -> F64 {
-  (1.0 - @rate) * chance + if said == @species { @rate } else { 0.0 }
 }
