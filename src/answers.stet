@@ -29,7 +29,8 @@ pub spec fn Answers.row(self, picture: Str, volunteer: Str) -> Answer? {
 
 pub data Given { volunteer: Text, answer: Answer }
 
-// False for a pass, and for any answer while the member who gave it is suspended.
+// False for a pass, and for any answer while the member who gave it is suspended. `State.witnesses`
+// and `closing.is_heeded` say the same in order to check this, so don't merge them with it.
 pub fn Given.counts(self, members: Members) -> Bool {
   @answer.species is not none and not is_suspended(members, @volunteer)
 }

@@ -100,6 +100,8 @@ fn learn_from(edit state: State, key: SlotKey) {
   set_outcome(edit state, key, :known)
 }
 
+// The claims on `decide` check `Given.counts` against this. So it's spelled out again and doesn't
+// call that, or one slip would change both the code and its claims.
 spec fn is_heeded(given: Given, members: Members) -> Bool {
   given.answer.species is not none and members.get(given.volunteer)?.disabled != true
 }

@@ -117,7 +117,7 @@ fn give_answer(approved: Approved, request: Request, new: NewAnswer) -> Response
 }
 
 pub fn answer(edit state: State, volunteer: Str, key: SlotKey, species: Text?) {
-  // An answer that's accepted is saved as it was given. The rules in state.stet start from there.
+  // An answer that's accepted is saved as it was given. The rules in rules.stet start from there.
   claim if succeeds {
     state.slots.row(key) is some(held)
       and state.answers.row(held.picture, volunteer)
