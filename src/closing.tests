@@ -4,53 +4,25 @@ import ./changes { add_member, broken_for, change_by, no_members, set_suspended 
 import ./experts
 import ./labelling
 import ./model { Model }
-import ./picture { Identification, Picture }
 import ./round { Round, Totals }
 import ./rounds { NewRound }
-import ./samples { Animal, sample_taxa }
+import ./samples { Animal }
 import ./taxonomy { Taxon }
-
-fn new_trust() -> State {
-  var state = State {}
-  for id, taxon in sample_taxa() { state.taxa.put(id, taxon) }
-  state
+import ./trust {
+  add_known, add_picture, close_round, label_all, label_one, new_trust, open_round, play_as_named,
 }
 
 // A picture's id begins with what it really shows.
-fn add_picture(edit state: State, truth: Animal, is_known: Bool) {
-  id = "{truth.name} {state.pictures.size()}"
-  state.pictures.insert(id, Picture { image: id })
-  if is_known { experts.identify(edit state, id, truth.name, "eve") }
-}
-
 fn truth_of(id: Str) -> Animal { Animal.from_name(id.cut(' ').0) else panic("it's in the id") }
-
-// Returns false if there's nothing for them to label.
-fn label_one(edit state: State, volunteer: Str, says: fn(Animal) -> Animal?) -> Bool {
-  key = labelling.deal(edit state, volunteer) else return false
-  said = says(truth_of(state.slot(key).picture))
-  labelling.answer(edit state, volunteer, key, said.map(animal => Text(animal.name)))
-  true
-}
-
-fn close_fully(edit state: State) {
-  number = state.latest_round()
-  begin(edit state, number)
-  while state.round(number).phase is not :closed { do_batch(edit state, no_members(), number) }
-}
 
 test "long records make for shorter batches, and the same results" {
   var state = new_trust()
-  for i in 0..6 { add_picture(edit state, :fox, is_known: i == 0) }
-  _ = rounds.open(
-    edit state,
-    no_members(),
-    NewRound { policy: Policy { min_answers: 1, threshold_percent: 60 } },
-    Moment.epoch(),
-  )
-  while label_one(edit state, "ann", truth => truth) {}
+  add_known(edit state, 1, "fox", "fox")
+  for _ in 0..5 { _ = add_picture(edit state, "fox") }
+  _ = open_round(edit state, NewRound { policy: Policy { min_answers: 1, threshold_percent: 60 } })
+  _ = label_all(edit state, "ann", _ => "fox")
   var at_once = copy state, batches = 0
-  close_fully(edit at_once)
+  close_round(edit at_once)
 
   begin(edit state, 1)
   while state.round(1).phase is not :closed {
@@ -65,10 +37,11 @@ test "long records make for shorter batches, and the same results" {
 
 test "a picture that's identified between batches counts in the weighing of the ones after it" {
   var state = new_trust()
-  for i in 0..4 { add_picture(edit state, :fox, is_known: i == 0) }
+  add_known(edit state, 1, "fox", "fox")
+  for _ in 0..3 { _ = add_picture(edit state, "fox") }
   policy = Policy { min_answers: 1, threshold_percent: 60 }
-  _ = rounds.open(edit state, no_members(), NewRound { policy }, Moment.epoch())
-  while label_one(edit state, "ann", truth => truth) {}
+  _ = open_round(edit state, NewRound { policy })
+  _ = label_all(edit state, "ann", _ => "fox")
   begin(edit state, 1)
   do_batch(edit state, no_members(), 1)
 
@@ -90,15 +63,13 @@ test "a picture that's identified between batches counts in the weighing of the 
 // that they're dealt, and the second round is left open.
 fn with_reused_known(regulars: Int) -> State {
   var state = new_trust()
-  for _ in 0..5 { add_picture(edit state, :fox, is_known: true) }
+  add_known(edit state, 5, "fox", "fox")
   for number in 1..=2 {
-    for _ in 0..50 { add_picture(edit state, :fox, is_known: false) }
-    expect rounds.open(edit state, no_members(), NewRound {}, Moment.epoch()).1.size == 55
-    for regular in 0..regulars {
-      while label_one(edit state, "{regular}", truth => truth) {}
-    }
+    for _ in 0..50 { _ = add_picture(edit state, "fox") }
+    expect open_round(edit state).size == 55
+    for regular in 0..regulars { _ = label_all(edit state, "{regular}", _ => "fox") }
 
-    if number == 1 { close_fully(edit state) }
+    if number == 1 { close_round(edit state) }
   }
 
   state
@@ -109,9 +80,8 @@ test "a newcomer's first pictures aren't the known ones that others labelled bef
   for _ in 0..20 {
     var state = with_reused_known(regulars: 3)
     for _ in 0..5 {
-      key = labelling.deal(edit state, "newcomer") else panic("each picture has places left")
-      labelling.answer(edit state, "newcomer", key, "fox")
-      if state.picture(state.slot(key).picture).stage is :identified(_) { known += 1 }
+      id = label_one(edit state, "newcomer", _ => "fox") else panic("each picture has places left")
+      if state.picture(id).stage is :identified(_) { known += 1 }
     }
   }
 
@@ -121,17 +91,6 @@ test "a newcomer's first pictures aren't the known ones that others labelled bef
 test "nor are those left for a newcomer once the fresh ones are full" {
   var state = with_reused_known(regulars: 5)
   expect labelling.deal(edit state, "newcomer") is none
-}
-
-// Returns the pictures that they were dealt.
-fn label_all_as(edit state: State, volunteer: Str, species: Text?) -> List<Text> {
-  var pictures = List<Text>()
-  while labelling.deal(edit state, volunteer) is some(key) {
-    labelling.answer(edit state, volunteer, key, species)
-    pictures.push(state.slot(key).picture)
-  }
-
-  pictures
 }
 
 type UpToFive = Int where 1 <= it <= 5
@@ -147,35 +106,30 @@ test "a newcomer only gets a reused picture without a fresh one while it's short
 ) {
   var state = new_trust(), members = no_members(), answers = 0
   regulars = List.filled_by(5, regular => add_member(edit members, "regular{regular}"))
-  known = add_scripted(edit state, "known", known_as: "fox")
-  returned = add_scripted(edit state, "returned")
-  _ = rounds.open(
-    edit state,
-    no_members(),
-    NewRound { policy: Policy { min_answers: 10 } },
-    Moment.epoch(),
-  )
+  known = add_picture(edit state, "known", known_as: "fox")
+  returned = add_picture(edit state, "returned")
+  _ = open_round(edit state, NewRound { policy: Policy { min_answers: 10 } })
   for regular, turn in first_turns {
     if turn is :is_away { continue }
-    _ = label_all_as(edit state, regulars[regular], if turn is :passes { none } else { "fox" })
+    _ = label_all(edit state, regulars[regular], _ => if turn is :passes { none } else { "fox" })
     set_suspended(edit members, regulars[regular], turn is :answers_and_is_suspended)
     if turn is :answers { answers += 1 }
   }
 
-  close_fully(edit state)
-  fresh = add_scripted(edit state, "fresh")
+  close_round(edit state)
+  fresh = add_picture(edit state, "fresh")
   policy = Policy { answers_per_picture: places, min_answers }
-  _ = rounds.open(edit state, members, NewRound { policy }, Moment.epoch())
+  _ = open_round(edit state, NewRound { policy }, members)
   var new_answers = 0
   for regular in 0..5 {
-    if comes_back[regular] and label_all_as(edit state, regulars[regular], "fox").has(returned) {
+    if comes_back[regular] and label_all(edit state, regulars[regular], _ => "fox").has(returned) {
       new_answers += 1
     }
   }
 
   for newcomer in 0..6 {
     is_short = answers + new_answers < min_answers and new_answers < places
-    dealt = label_all_as(edit state, "newcomer {newcomer}", "fox")
+    dealt = label_all(edit state, "newcomer {newcomer}", _ => "fox")
     expect dealt.has(known) == dealt.has(fresh)
     expect dealt.has(returned) == (dealt.has(fresh) or is_short)
     if dealt.has(returned) { new_answers += 1 }
@@ -220,18 +174,19 @@ fn plurality(state: State, id: Str) -> Animal? {
 test "with a mixed crowd, results are as sure as the threshold says, and beat a plain vote" {
   var state = new_trust(), rng = random.new(each(1, 2, 3))
   for i in 0..750 {
-    add_picture(edit state, common[i % common.size], is_known: i < 150)
+    truth = common[i % common.size].name
+    _ = add_picture(edit state, truth, known_as: if i < 150 { truth } else { none })
   }
 
-  _ = rounds.open(edit state, no_members(), NewRound { known: 150 }, Moment.epoch())
+  _ = open_round(edit state, NewRound { known: 150 })
   for _ in 0..5_000 {
     volunteer = rng.below(12)
     character = Character.all[volunteer % 4]
     answers = Animal.all.map(truth => answer_by(character, truth, edit rng))
-    _ = label_one(edit state, "{volunteer}", truth => answers[Int(truth)])
+    _ = label_one(edit state, "{volunteer}", id => answers[Int(truth_of(id))].name)
   }
 
-  close_fully(edit state)
+  close_round(edit state)
   var settled = 0, as_groups = 0, wrong = 0, wrong_by_vote = 0
   for (id, picture) in state.pictures.all().to_list() {
     :settled(verdict.Settlement { taxon, .. }) = picture.stage else continue
@@ -253,28 +208,6 @@ fn add_group(edit state: State, group: Str, members: [Text]) {
   }
 }
 
-// Adds a picture whose id lists what each volunteer will say of it, as in "roe fox -", where a
-// hyphen is a pass.
-fn add_scripted(edit state: State, script: Str, known_as: Str? = none) -> Text {
-  id = "{script} {state.pictures.size()}"
-  state.pictures.insert(id, Picture { image: id })
-  if known_as is some(species) { experts.identify(edit state, id, species, "eve") }
-  id
-}
-
-fn play_scripted_round(edit state: State, volunteers: Int) {
-  _ = rounds.open(edit state, no_members(), NewRound { known: 1_000 }, Moment.epoch())
-  for volunteer in 0..volunteers {
-    while labelling.deal(edit state, "{volunteer}") is some(key) {
-      script = state.slot(key).picture
-      said = script.words().list()[volunteer]
-      labelling.answer(edit state, "{volunteer}", key, if said == "-" { none } else { said })
-    }
-  }
-
-  close_fully(edit state)
-}
-
 test "a split between deer and stoat isn't settled as a bird, for want of known birds" {
   var state = State {}
   add_group(edit state, "deer", ["roe", "sika"])
@@ -284,12 +217,12 @@ test "a split between deer and stoat isn't settled as a bird, for want of known 
   for (shown, lookalike) in lookalikes {
     for i in 0..50 {
       said = if i < 20 { lookalike } else { shown }
-      _ = add_scripted(edit state, "{said} ".repeat(4), known_as: shown)
+      _ = add_picture(edit state, "{said} ".repeat(4), known_as: shown)
     }
   }
 
-  split = add_scripted(edit state, "roe roe stoat stoat")
-  play_scripted_round(edit state, volunteers: 4)
+  split = add_picture(edit state, "roe roe stoat stoat")
+  play_as_named(edit state, volunteers: 4)
   expect state.picture(split).stage == :waiting
 }
 
@@ -297,15 +230,15 @@ test "volunteers who call every mammal a fox don't settle a picture as the commo
   var state = State {}
   add_group(edit state, "mammals", ["fox", "roe"] + List.filled_by(18, i => "mammal-{i}"))
   for i in 0..30 {
-    _ = add_scripted(
+    _ = add_picture(
       edit state,
       "fox ".repeat(5),
       known_as: if i < 26 { "roe" } else { "mammal-{i - 26}" },
     )
   }
 
-  id = add_scripted(edit state, "fox ".repeat(5))
-  play_scripted_round(edit state, volunteers: 5)
+  id = add_picture(edit state, "fox ".repeat(5))
+  play_as_named(edit state, volunteers: 5)
   expect state.picture(id).settled_as() == "mammals"
 }
 
@@ -313,15 +246,15 @@ test "volunteers who guess at deer aren't believed about one, for knowing the ot
   var state = new_trust()
   for i in 0..300 {
     shown = [Animal.fox, Animal.badger, Animal.boar][i % 3]
-    _ = add_scripted(edit state, "{shown} ".repeat(3), known_as: shown.name)
+    _ = add_picture(edit state, "{shown} ".repeat(3), known_as: shown.name)
   }
 
   for i in 0..30 {
-    _ = add_scripted(edit state, "{deer[i % 3]} ".repeat(3), known_as: "roe")
+    _ = add_picture(edit state, "{deer[i % 3]} ".repeat(3), known_as: "roe")
   }
 
-  id = add_scripted(edit state, "sika sika sika")
-  play_scripted_round(edit state, volunteers: 3)
+  id = add_picture(edit state, "sika sika sika")
+  play_as_named(edit state, volunteers: 3)
   expect state.picture(id).settled_as() == "deer"
 }
 
@@ -331,31 +264,24 @@ test "a split between two deer isn't settled as a third, because stoats and weas
   add_group(edit state, "mustelids", ["stoat", "weasel"])
   for i in 0..240 {
     for shown in ["roe", "fallow"] {
-      _ = add_scripted(edit state, "{shown} ".repeat(4), known_as: shown)
+      _ = add_picture(edit state, "{shown} ".repeat(4), known_as: shown)
     }
 
     said = if i % 2 == 0 { "stoat" } else { "weasel" }
     for shown in ["stoat", "weasel"] {
-      _ = add_scripted(edit state, "{said} ".repeat(4), known_as: shown)
+      _ = add_picture(edit state, "{said} ".repeat(4), known_as: shown)
     }
   }
 
-  split = add_scripted(edit state, "roe roe fallow fallow")
-  play_scripted_round(edit state, volunteers: 4)
+  split = add_picture(edit state, "roe roe fallow fallow")
+  play_as_named(edit state, volunteers: 4)
   expect state.picture(split).settled_as() == "deer"
-}
-
-// Adds known pictures of a species, to each of which five volunteers will give the answer `said`.
-fn add_known(edit state: State, count: Int, shown: Str, said: Str) {
-  for _ in 0..count {
-    _ = add_scripted(edit state, "{said} ".repeat(5), known_as: shown)
-  }
 }
 
 // Plays a round for five volunteers, and returns what each of these pictures is settled as.
 fn results_of(edit state: State, scripts: [Str]) -> List<Text> {
-  ids = scripts.map(script => add_scripted(edit state, script))
-  play_scripted_round(edit state, volunteers: 5)
+  ids = scripts.map(script => add_picture(edit state, script))
+  play_as_named(edit state, volunteers: 5)
   ids.map(id => Text(state.picture(id).settled_as() else "returned"))
 }
 
@@ -402,16 +328,16 @@ fn add_misnamed_cats(edit state: State, cats: [Text]) -> Text {
   add_group(edit state, "pets", ["tabby"])
   for _ in 0..20 {
     for cat in cats {
-      _ = add_scripted(edit state, "tabby ".repeat(5), known_as: cat)
+      _ = add_picture(edit state, "tabby ".repeat(5), known_as: cat)
     }
 
-    _ = add_scripted(edit state, "fox ".repeat(5), known_as: "tabby")
+    _ = add_picture(edit state, "fox ".repeat(5), known_as: "tabby")
     for animal in common {
-      _ = add_scripted(edit state, "{animal} ".repeat(5), known_as: animal.name)
+      _ = add_picture(edit state, "{animal} ".repeat(5), known_as: animal.name)
     }
   }
 
-  add_scripted(edit state, "tabby ".repeat(5))
+  add_picture(edit state, "tabby ".repeat(5))
 }
 
 fn list_as_rare(edit state: State, species: [Text]) {
@@ -423,7 +349,7 @@ fn list_as_rare(edit state: State, species: [Text]) {
 test "a picture goes to an expert when the species that it's settled as is listed as rare" {
   var state = new_trust()
   id = add_misnamed_cats(edit state, ["lynx"])
-  play_scripted_round(edit state, volunteers: 5)
+  play_as_named(edit state, volunteers: 5)
   expect state.picture(id).stage is :settled(found) and found.taxon == "lynx"
   expect experts.referrals(state, "", 10).is_empty()
 
@@ -437,7 +363,7 @@ test "so does one that's settled as a group, once all of its species are listed"
   var state = new_trust()
   id = add_misnamed_cats(edit state, ["lynx", "manul"])
   list_as_rare(edit state, ["lynx"])
-  play_scripted_round(edit state, volunteers: 5)
+  play_as_named(edit state, volunteers: 5)
   expect state.picture(id).stage is :settled(found) and found.taxon == "cats"
   expect experts.referrals(state, "", 10).is_empty()
 
@@ -449,7 +375,7 @@ test "a picture isn't settled as a group whose species are all rare" {
   var state = new_trust()
   id = add_misnamed_cats(edit state, ["lynx", "manul"])
   list_as_rare(edit state, ["lynx", "manul"])
-  play_scripted_round(edit state, volunteers: 5)
+  play_as_named(edit state, volunteers: 5)
   expect state.picture(id).stage == :referred(:rare_result)
 }
 
@@ -486,18 +412,16 @@ fn Trial.play(edit self, step: Step) {
   phase = @state.rounds.get(@state.latest_round())?.phase else :closed
   match step {
     :add(truth, is_known) => {
-      if is_known {
-        @model.identify("{truth.name} {@state.pictures.size()}", truth)
-      }
-
-      add_picture(edit @state, truth, is_known)
+      id = add_picture(edit @state, truth.name, known_as: if is_known { truth.name } else { none })
+      if is_known { @model.identify(id, truth) }
     }
     :label(number, said) => {
       volunteer = @volunteers[number]
       if @model.suspended.has(volunteer) { return }  // They can't log in.
       key = labelling.deal(edit @state, volunteer) else return
-      expect label_one(edit @state, volunteer, _ => said)
-      @model.answer(volunteer, @state.slot(key).picture, said)
+      id = @state.slot(key).picture
+      expect label_one(edit @state, volunteer, _ => said.map(animal => Text(animal.name))) == id
+      @model.answer(volunteer, id, said)
     }
     :identify(index, animal, listed) => {
       id = @state.pictures.all().keys().get(index) else return
@@ -522,12 +446,7 @@ fn Trial.play(edit self, step: Step) {
     }
     :open_or_close => if phase is :closed {
       new = NewRound { known: 4, policy: @model.policy }
-      _ = rounds.open(
-        edit @state,
-        @members,
-        new,
-        Moment.epoch(),
-      ) catch error.Error { status: 409, .. } {
+      _ = open_round(edit @state, new, copy @members) catch error.Error { status: 409, .. } {
         return
       }
     } else {

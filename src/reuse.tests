@@ -4,6 +4,7 @@ import ./changes { add_member, broken_for, change_by, no_members, set_suspended 
 import ./labelling
 import ./picture { Identification, Picture, Stage }
 import ./round { AnswerCount, Slot }
+import ./trust { label_all }
 
 const names: List<Text> = ["known", "fresh", "returned", "also fresh"]
 
@@ -38,13 +39,7 @@ fn left_by_older_release(regulars: [Text], places: AnswerCount) -> State {
 }
 
 fn dealt_to_newcomer(take state: State) -> List<Text> {
-  var pictures = List<Text>()
-  while labelling.deal(edit state, "newcomer") is some(key) {
-    labelling.answer(edit state, "newcomer", key, none)
-    pictures.push(state.slot(key).picture)
-  }
-
-  pictures
+  label_all(edit state, "newcomer", _ => none)
 }
 
 test "an older release's open round deals to a newcomer as if it had counted skips" {

@@ -1,5 +1,5 @@
-import ./changes { no_members }
 import ./picture { Identification, Picture, Stage }
+import ./trust { open_round }
 
 // Has `waiting` pictures, w00 and so on, and `known` ones, k00 and so on.
 fn with_pictures(waiting: Int, known: Int) -> State {
@@ -22,8 +22,8 @@ fn pictures_in(state: State, number: Int) -> List<Text> {
 
 test "a round takes the oldest waiting pictures, and a known one for every ten" {
   var state = with_pictures(30, 5)
-  (number, round) = open(edit state, no_members(), NewRound { waiting: 11 }, Moment.epoch())
-  expect number == 1 and round.size == 13 and round.known == 2
+  round = open_round(edit state, NewRound { waiting: 11 })
+  expect state.latest_round() == 1 and round.size == 13 and round.known == 2
   expect pictures_in(state, 1).sorted()[2..] == List.filled_by(11, i => "w{i.zero_pad(2)}")
 }
 
@@ -31,7 +31,7 @@ test "a known picture can be in any slot" {
   var slots = Set<Int>()
   for _ in 0..200 {
     var state = with_pictures(4, 1)
-    _ = open(edit state, no_members(), NewRound {}, Moment.epoch())
+    _ = open_round(edit state)
     slots.add(pictures_in(state, 1).find("k00") else panic("it wasn't mixed in"))
   }
 
@@ -41,7 +41,7 @@ test "a known picture can be in any slot" {
 test "the least used known pictures are mixed in first" {
   var state = with_pictures(1, 3)
   expect state.pictures.update(each("k00", "k01", "k02"), picture => { picture.rounds = 1 })
-  _ = open(edit state, no_members(), NewRound { known: 2 }, Moment.epoch())
+  _ = open_round(edit state, NewRound { known: 2 })
   expect pictures_in(state, 1).all(id => state.pictures.get(id)?.rounds == 0)
 }
 
@@ -49,8 +49,5 @@ test "a round needs a waiting picture, and one that's known down to its species"
   var state = each(with_pictures(0, 1), with_pictures(1, 0))
   deer: Stage = :identified(Identification { taxon: "deer", kind: :group, by: "eve" })
   state.pictures.put("blurred", Picture { image: "blurred", stage: deer })
-  expect open(edit state, no_members(), NewRound {}, Moment.epoch()) fails error.Error {
-    status: 409,
-    ..,
-  }
+  expect open_round(edit state) fails error.Error { status: 409, .. }
 }

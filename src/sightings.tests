@@ -5,6 +5,7 @@ import ./paging { PageSize }
 import ./picture { Identification, Stage }
 import ./samples { sample_taxa }
 import ./taxonomy { Taxon }
+import ./trust { new_trust }
 import ./verdict { Settlement }
 
 // ## The model
@@ -231,8 +232,7 @@ test "no picture is lost or counted twice, no visit is split, and nothing rare g
 }
 
 test "the next page follows on, even if the last one's final picture has stopped counting" {
-  var state = State {}
-  for id, taxon in sample_taxa() { state.taxa.put(id, taxon) }
+  var state = new_trust()
   for taxon in ["badger", "fox", "roe"] {
     stage: Stage = :settled(Settlement { taxon, confidence_percent: 95 })
     state.pictures.put(taxon, Picture {
