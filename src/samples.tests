@@ -52,6 +52,8 @@ pub fn taxa_of(list: Str) -> Map<Text, Taxon> {
   taxa
 }
 
+pub fn tree_of(list: Str) -> Tree { Tree.new(taxa_of(list)) }
+
 test "a written list has its groups, its rare species and its numbered ones" {
   expect taxa_of("wildcat! 1; birds/owls: barn 2; bats:") == Map.of_pairs<Text, Taxon>([
     ("wildcat", Taxon { ..species(), is_rare: true }),

@@ -1,27 +1,23 @@
 // What a crowd's records and answers must settle, and mustn't, on lists of any shape. These only
-// look at results, so they hold however the weights are worked out.
+// look at results, so they hold however the weights are worked out. src/weighing.tests has the
+// tests of chances and percentages.
 import random { Rng }
-import ./profile { Profile, Tally, Vote }
+import ./crowds { DrawnLine, all_species, drawn_record, pick, tally, weights_for }
+import ./forks { Place }
+import ./profile { Profile }
 import ./round { Policy, Threshold }
-import ./samples { NewTaxon, drawn_taxa }
-import ./taxonomy { Branch, Taxon, Tree }
+import ./samples { NewTaxon, drawn_taxa, tree_of }
+import ./taxonomy { Branch, Tree }
 import ./verdict { Case }
-import ./weighing
-
-// Species are named by their places.
-fn tally(tree: Tree, shown: Int, said: Int, count: Size) -> Tally {
-  Tally { shown: tree.species[shown], said: tree.species[said], count }
-}
 
 // What a picture is settled as, if each of these volunteers gives the answer in their position.
 fn settled_as(
   tree: Tree,
   edit crowd: [Profile],
-  answers: [Int],
+  answers: [Place],
   threshold: Threshold = 95,
 ) -> Branch? {
-  votes = List.filled_by(answers.size, at => Vote { volunteer: at, said: answers[at] })
-  weights = weighing.weigh(votes, edit crowd, tree.forks)
+  weights = weights_for(tree, edit crowd, answers)
   case = Case { reports: [], weighed: answers.size, weights, rounds: 1 }
   policy = Policy { threshold_percent: threshold, min_answers: 1 }
   :settled(settlement) = verdict.decide(case, tree.branches, Set(), policy) else return none
@@ -32,34 +28,24 @@ fn settled_as(
 
 // A record is about a few species, so that its lines often bear on the ones in dispute.
 type OneOfFew = Int where 0 <= it < 6
-data Line { shown: OneOfFew, said: OneOfFew?, count: u8 }  // `said` is none if they were right
-
-fn profile_of(lines: [Line], species: [Int], tree: Tree) -> Profile {
-  record = lines.map(line => {
-    tally(tree, species[line.shown], species[line.said else line.shown], line.count)
-  })
-
-  Profile.new(record, tree)
-}
-
 type Sides = Int where 2 <= it <= 3
 type Backers = Int where 1 <= it <= 3
 
 test "when volunteers with the same record split evenly, no side wins, at any threshold" (
   additions: List<NewTaxon>,
   few: [u16; 6],
-  lines: List<Line>,
+  lines: List<DrawnLine>,
   sides: Sides,
   backers: Backers,
 ) {
   tree = Tree.new(drawn_taxa(additions))
   if tree.species.is_empty() { return }
-  species = few.map(number => Int(number) % tree.species.size)
+  species = few.map(number => pick(all_species(tree), number))
   disputed = species[..sides]
   if Set.of(disputed).size < sides { return }
 
   answers = List.filled_by(sides * backers, turn => disputed[turn % sides])
-  var crowd = List.filled(answers.size, profile_of(lines, species, tree))
+  var crowd = List.filled(answers.size, Profile.new(drawn_record(tree, lines, species), tree))
   if settled_as(tree, edit crowd, answers, threshold: 51) is some(taxon) {
     expect disputed.count(side => taxon.species.has(side)) != 1
   }
@@ -68,12 +54,12 @@ test "when volunteers with the same record split evenly, no side wins, at any th
 test "whatever their records, a species that nobody named or has been shown never wins" (
   additions: List<NewTaxon>,
   few: [u16; 6],
-  records: List<(List<Line>, OneOfFew)>,
+  records: List<(List<DrawnLine>, OneOfFew)>,
 ) {
   tree = Tree.new(drawn_taxa(additions))
   if tree.species.size < 2 or records.is_empty() { return }
-  species = few.map(number => Int(number) % tree.species.size)
-  var crowd = records.map(record => profile_of(record.0, species, tree))
+  species = few.map(number => pick(all_species(tree), number))
+  var crowd = records.map(record => Profile.new(drawn_record(tree, record.0, species), tree))
   answers = records.map(record => species[record.1])
   if settled_as(tree, edit crowd, answers, threshold: 51) is some(taxon) {
     expect taxon.species.any(at => answers.has(at) or crowd.any(who => who.has_been_shown(at)))
@@ -81,26 +67,6 @@ test "whatever their records, a species that nobody named or has been shown neve
 }
 
 // ## Whole rounds
-
-// A list that has this many species in each group, in this order. "birds/owls" is a subgroup, and
-// "" is the top level.
-fn list_of(groups: [(Str, Int)]) -> Tree {
-  var taxa = Map<Text, Taxon>()
-  for (path, size) in groups {
-    var parent: Text? = none
-    for id in path.split('/') {
-      if id.is_empty() { continue }
-      taxa[id] = Taxon { name: "A group", kind: :group, parent }
-      parent = id
-    }
-
-    for i in 0..size {
-      taxa["{path} {i}"] = Taxon { name: "A species", kind: :species, parent }
-    }
-  }
-
-  Tree.new(taxa)
-}
 
 // How many pictures there are of a species.
 data Pictures { known: Int, waiting: Int }
@@ -115,7 +81,12 @@ data Results {
 }
 
 // Five volunteers label every picture, in each of these draws. The results are added up.
-fn play(tree: Tree, seeds: [Int], pictures: [Pictures], says: fn(Int, edit Rng) -> Int) -> Results {
+fn play(
+  tree: Tree,
+  seeds: [Int],
+  pictures: [Pictures],
+  says: fn(Place, edit Rng) -> Place,
+) -> Results {
   var results = Results {}
   for seed in seeds {
     var rng = random.new(seed)
@@ -147,7 +118,7 @@ fn play(tree: Tree, seeds: [Int], pictures: [Pictures], says: fn(Int, edit Rng) 
 const five_draws = [1, 2, 3, 4, 5]
 
 // In this list, species 0 is `nothing`, for an empty frame.
-fn list_with_nothing() -> Tree { list_of([("", 1), ("mammals", 20), ("birds", 20)]) }
+fn list_with_nothing() -> Tree { tree_of("nothing; mammals: 20; birds: 20") }
 const nothing = 0
 
 fn mostly_empty(waiting: Int) -> List<Pictures> {
@@ -177,20 +148,19 @@ test "a careful crowd settles nearly every picture" {
 }
 
 test "answers that are given at random don't settle a picture as a group" {
-  tree = list_of([("mammals", 25), ("birds", 25)])
+  tree = tree_of("mammals: 25; birds: 25")
   pictures = List.filled(50, Pictures { known: 2, waiting: 20 })
   expect play(tree, five_draws, pictures, (_, rng) => rng.below(50)).returned >= 5 * 980
 }
 
 test "nor does calling everything a fox, when most known pictures are of mammals" {
-  tree = list_of([("mammals", 20), ("birds", 20)])
+  tree = tree_of("mammals: 20; birds: 20")
   pictures = List.filled_by(40, at => Pictures { known: if at < 20 { 4 } else { 1 }, waiting: 1 })
   expect play(tree, [0], pictures, (_, _) => 0) == Results { returned: 40 }
 }
 
 test "being good at mammals doesn't make up for guessing at birds that are in subgroups" {
-  subgroups = ["birds/a", "birds/b", "birds/c", "birds/d", "birds/e"]
-  tree = list_of([("mammals", 4)] + subgroups.map(path => (path, 4)))
+  tree = tree_of("mammals: 4; birds/a: 4; birds/b: 4; birds/c: 4; birds/d: 4; birds/e: 4")
   pictures = List.filled(4, Pictures { known: 15, waiting: 0 })
     + List.filled(20, Pictures { known: 2, waiting: 50 })
   results = play(tree, five_draws, pictures, (shown, rng) => {
@@ -224,16 +194,14 @@ test "a species that they always call nothing isn't erased, for being one of man
 
 // ## A poor record, beside a good one
 
-fn pick(species: [Size], number: u16) -> Size { species[Int(number) % species.size] }
-
 // One of the taxa that hold some of the species, and not all.
 fn some_taxon(tree: Tree, number: u16) -> Branch? {
   taxa = tree.branches.filter(branch => 0 < branch.species.size < tree.species.size)
   if taxa.is_empty() { none } else { taxa[Int(number) % taxa.size] }
 }
 
-fn species_outside(taxon: Branch, tree: Tree) -> List<Size> {
-  List.filled_by<Size>(tree.species.size, at => at).filter(at => not taxon.species.has(at))
+fn species_outside(taxon: Branch, tree: Tree) -> List<Place> {
+  all_species(tree).filter(at => not taxon.species.has(at))
 }
 
 // Twenty pictures take turns among the species in `outside`. The `others` may be of anything, so
@@ -267,7 +235,7 @@ test "five who gave one name to twenty pictures outside a taxon can't settle a p
 
 // Nearly any guess among the birds would be an owl, so choosing the owls shows no habit.
 test "nor can they when it holds nearly all of its group, and each was shown something else" {
-  tree = list_of([("mammals", 6), ("birds", 1), ("birds/owls", 30)])
+  tree = tree_of("mammals: 6; birds: crow; birds/owls: 30")
   (mammal, crow, owl) = (0, 6, 7)
   var crowd = [mammal, mammal, mammal, mammal, crow].map(shown => {
     Profile.new([tally(tree, shown, owl, 20), tally(tree, owl, owl, 1_000)], tree)
@@ -287,13 +255,12 @@ table Poorly         | most_percent_wrong: Int {
 }
 
 // The taxa that hold the same species as this one aren't counted as being around it.
-fn species_around(taxon: Branch, tree: Tree) -> List<Size> {
+fn species_around(taxon: Branch, tree: Tree) -> List<Place> {
   around = tree.branches.filter(branch => {
     branch.species.size > taxon.species.size and branch.species.has(taxon.species[0])
   })
 
-  around.min_by(branch => branch.species.size)?.species
-    else List.filled_by<Size>(tree.species.size, at => at)
+  around.min_by(branch => branch.species.size)?.species else all_species(tree)
 }
 
 // They've been shown every species in the taxon, and 20 of its pictures or more. They're always
@@ -309,7 +276,7 @@ test "however good they are at the rest, they seldom settle a taxon that they're
   taxon = some_taxon(tree, taxon_number) else return
   around = species_around(taxon, tree)
   poorly = each(Poorly.all)
-  answers: List<Size> = match poorly {
+  answers: List<Place> = match poorly {
     :one_name_in_it => [pick(taxon.species, name_number)]
     :one_name_beside_it => [pick(around.filter(at => not taxon.species.has(at)), name_number)]
     :one_name_anywhere => [pick(species_outside(taxon, tree), name_number)]
@@ -347,8 +314,8 @@ test "one mistake is put down to luck, and a second with the same name isn't" {
 test "guessing at a fifth of the list gets through unless those species have a group" {
   pictures = List.filled(80, Pictures { known: 15, waiting: 0 })
     + List.filled(20, Pictures { known: 2, waiting: 50 })
-  (group, most_wrong) = each(("", 130), ("birds", 0))
-  results = play(list_of([("", 80), (group, 20)]), five_draws, pictures, (shown, rng) => {
+  (list, most_wrong) = each(("100", 130), ("80; birds: 20", 0))
+  results = play(tree_of(list), five_draws, pictures, (shown, rng) => {
     if shown < 80 { shown } else { 80 + rng.below(20) }
   })
 

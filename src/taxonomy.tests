@@ -1,4 +1,4 @@
-import ./samples { Animal, sample_tree, taxa_of }
+import ./samples { Animal, sample_tree, tree_of }
 
 fn branch(id: Str) -> Branch {
   sample_tree().branches.first_where(each => each.id == id) else panic("it's in the sample")
@@ -14,9 +14,7 @@ test "a group holds the species of the groups inside it" {
 }
 
 test "each group's species are together, even if they weren't listed so" {
-  tree = Tree.new(
-    taxa_of("deer: roe; fox; birds/owls: barn; deer: sika; birds: crow; birds/owls: tawny")
-  )
+  tree = tree_of("deer: roe; fox; birds/owls: barn; deer: sika; birds: crow; birds/owls: tawny")
   expect tree.species == ["roe", "sika", "fox", "barn", "tawny", "crow"]
   expect tree.species.map(id => tree.place(id)) == [0, 1, 2, 3, 4, 5]
 }

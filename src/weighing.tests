@@ -1,30 +1,41 @@
+// The chances and percentages that the formulas give. What a crowd must or mustn't settle, whatever
+// the formulas, is in src/settling.tests.
+import ./crowds { DrawnLine, all_species, drawn_record, tally, weights_for }
 import ./forks { Place }
 import ./model
 import ./profile { Tally }
-import ./samples { Animal, NewTaxon, drawn_taxa, sample_tree }
-import ./taxonomy { Taxon, Tree }
+import ./samples { Animal, NewTaxon, drawn_taxa, sample_tree, tree_of }
+import ./taxonomy { Tree }
+
+// ## On the sample list
+
+fn profile_of(record: [Tally]) -> Profile { Profile.new(record, sample_tree()) }
+
+fn sample_record(lines: [DrawnLine]) -> List<Tally> {
+  drawn_record(sample_tree(), lines, all_species(sample_tree()))
+}
 
 // A volunteer who has been shown each species `times` times, and always answered by `says`.
 fn who(times: Size, says: fn(Animal) -> Animal) -> Profile {
-  Profile.new(
-    Animal.all.map(shown => Tally { shown: shown.name, said: says(shown).name, count: times }),
-    sample_tree(),
-  )
+  profile_of(Animal.all.map(shown => Tally {
+    shown: shown.name,
+    said: says(shown).name,
+    count: times,
+  }))
 }
 
-fn newcomer() -> Profile { Profile.new([], sample_tree()) }
+fn newcomer() -> Profile { profile_of([]) }
 fn reliable() -> Profile { who(10, shown => shown) }
 
 // The chance of this answer for each species.
-fn Profile.chances_of(take self, said: Place, tree: Tree) -> List<F64> {
-  @chances(said, tree.forks)
+fn chances_of(take profile: Profile, said: Animal) -> List<F64> {
+  profile.chances(Int(said), sample_tree().forks)
 }
 
 // The percentage that these answers give to a species.
 fn percent(animal: Animal, answers: [(Profile, Animal)]) -> Int {
-  var profiles = answers.map(answer => answer.0)
-  votes = List.filled_by(answers.size, at => Vote { volunteer: at, said: Int(answers[at].1) })
-  weights = weigh(votes, edit profiles, sample_tree().forks)
+  var crowd = answers.map(answer => answer.0)
+  weights = weights_for(sample_tree(), edit crowd, answers.map<Place>(answer => Int(answer.1)))
   100 * weights[Int(animal)] / weights.sum()
 }
 
@@ -39,25 +50,17 @@ test "a newcomer's answer, worked by hand" {
   for_sibling = deer * guessing_deer / 3.0
   for_roe = deer - 2.0 * for_sibling
   expected = [for_boar, for_roe, for_sibling, for_sibling, for_others, for_others, for_others]
-  for species, chance in newcomer().chances_of(Int(Animal.roe), sample_tree()) {
+  for species, chance in chances_of(newcomer(), Animal.roe) {
     expect (chance - expected[species]).abs() < 1e-12
   }
 }
 
-data Line { shown: Animal, said: Animal, count: u16 }
-
-fn profile_of(lines: [Line]) -> Profile {
-  record =
-    lines.map(line => Tally { shown: line.shown.name, said: line.said.name, count: line.count })
-  Profile.new(record, sample_tree())
-}
-
 test "whatever the record, the chances of a volunteer's answers add up to 1" (
-  lines: List<Line>,
+  lines: List<DrawnLine>,
   shown: Animal,
 ) {
-  profile = profile_of(lines)
-  chances = Animal.all.map(said => profile.chances_of(Int(said), sample_tree())[Int(shown)])
+  profile = profile_of(sample_record(lines))
+  chances = Animal.all.map(said => chances_of(profile, said)[Int(shown)])
   expect chances.all(chance => chance > 0.0) and (chances.sum() - 1.0).abs() < 1e-9
 }
 
@@ -70,58 +73,61 @@ test "the chances match the plain model's" (
   said: Animal,
 ) {
   pairs = repeats.first_items(16).flat_map(each => List.filled(each.2, (each.0, each.1)))
-  var profile = profile_of(pairs
-    .group_by(pair => pair)
-    .map((pair, all) => { Line { shown: pair.0, said: pair.1, count: u16(all.size) } }))
+  var profile = profile_of(pairs.group_by(pair => pair).map((pair, all) => {
+    Tally { shown: pair.0.name, said: pair.1.name, count: all.size }
+  }))
 
   chance = profile.chance(Int(said), Int(shown), sample_tree().forks)
   expect (chance / model.chance_by_record(pairs, shown, said) - 1.0).abs() < 1e-9
 }
 
 test "asking for one chance gives the same as asking for them all" (
-  lines: List<Line>,
+  lines: List<DrawnLine>,
   said: Animal,
 ) {
-  var profile = profile_of(lines)
-  for shown, chance in profile_of(lines).chances_of(Int(said), sample_tree()) {
+  var profile = profile_of(sample_record(lines))
+  for shown, chance in chances_of(profile_of(sample_record(lines)), said) {
     expect profile.chance(Int(said), shown, sample_tree().forks) == chance
   }
 }
 
-fn is_deer(animal: Animal) -> Bool { animal is :roe | :fallow | :sika }
-fn is_hoofed(animal: Animal) -> Bool { is_deer(animal) or animal is :boar }
+fn is_deer(id: Str) -> Bool { id is "roe" | "fallow" | "sika" }
+fn is_hoofed(animal: Animal) -> Bool { is_deer(animal.name) or animal is :boar }
 
 // If they have given it wrongly, it may be a habit, which they're taken to have for the unseen too.
 test "a new mistake is no likelier for a species that they've never seen than for one that they know" (
-  lines: List<Line>,
+  lines: List<DrawnLine>,
   times_known: u16,
 ) {
   (unseen, known, said) = each((Animal.sika, Animal.roe, Animal.fox), (:wildcat, :badger, :fox))
-  others = lines.filter(line => {
-    line.shown != unseen and line.shown != known and (line.said != said or line.shown == said)
+  others = sample_record(lines).filter(line => {
+    line.shown != unseen.name
+      and line.shown != known.name
+      and (line.said != said.name or line.shown == said.name)
   })
 
-  profile = profile_of(others + [Line { shown: known, said: known, count: times_known }])
-  chances = profile.chances_of(Int(said), sample_tree())
+  profile = profile_of(others + [Tally { shown: known.name, said: known.name, count: times_known }])
+  chances = chances_of(profile, said)
   expect chances[Int(unseen)] <= chances[Int(known)] * (1.0 + 1e-12)
 }
 
 test "mixing up the deer doesn't make a hoofed answer any more a sign of something else" (
-  lines: List<Line>,
+  lines: List<DrawnLine>,
 ) {
   // The foxes keep a deer's name from being most of what they've ever said.
-  right = lines.flat_map(line => {
-    [line.shown, :fox].map(animal => Line { shown: animal, said: animal, count: line.count })
+  record = sample_record(lines)
+  right = record.flat_map(line => {
+    [line.shown, "fox"].map(id => Tally { shown: id, said: id, count: line.count })
   })
 
-  mix_ups = lines.filter(line => is_deer(line.shown) and is_deer(line.said))
+  mix_ups = record.filter(line => is_deer(line.shown) and is_deer(line.said))
   shown = each(Animal.all.filter(animal => not is_hoofed(animal)))
   expect chance_of_hoofed(profile_of(right + mix_ups), shown)
     <= chance_of_hoofed(profile_of(right), shown) * (1.0 + 1e-12)
 }
 
 fn chance_of_hoofed(profile: Profile, shown: Animal) -> F64 {
-  Animal.all.filter(is_hoofed).sum(said => profile.chances_of(Int(said), sample_tree())[Int(shown)])
+  Animal.all.filter(is_hoofed).sum(said => chances_of(profile, said)[Int(shown)])
 }
 
 test "a good record outweighs two volunteers with none" {
@@ -158,7 +164,7 @@ test "calling everything a fox says little, even about species that they've neve
     count: 20,
   })
 
-  spammer = Profile.new(record, sample_tree())
+  spammer = profile_of(record)
   expect percent(:fox, [(spammer, :fox)]) <= 32  // It starts at 25.
   expect percent(:badger, [(spammer, :fox), (spammer, :fox), (reliable(), :badger)]) >= 95
 }
@@ -186,27 +192,10 @@ test "before any answer, taxa that are side by side are equally likely, unless t
   }
 }
 
-// The first `inside` species are in one group, and the rest are in another or in none. Each is
-// named by its place.
-fn two_parts(inside: Int, outside: Int, is_rest_grouped: Bool = true) -> Tree {
-  var taxa = Map<Text, Taxon>()
-  for id in ["first", "rest"] { taxa[id] = Taxon { name: "A group", kind: :group } }
-  for at in 0..inside + outside {
-    parent: Text? = if at < inside { "first" } else if is_rest_grouped { "rest" } else { none }
-    taxa["{at}"] = Taxon { name: "A species", kind: :species, parent }
-  }
-
-  Tree.new(taxa)
-}
-
-fn tally(shown: Int, said: Int, count: Size) -> Tally {
-  Tally { shown: "{shown}", said: "{said}", count }
-}
-
 // Each species' percentage, when volunteers who all have this record give these answers.
-fn percentages(tree: Tree, record: [Tally], answers: [Int]) -> List<Int> {
-  var profiles = [Profile.new(record, tree)]
-  weights = weigh(answers.map(said => Vote { volunteer: 0, said }), edit profiles, tree.forks)
+fn percentages(tree: Tree, record: [Tally], answers: [Place]) -> List<Int> {
+  var crowd = List.filled(answers.size, Profile.new(record, tree))
+  weights = weights_for(tree, edit crowd, answers)
   weights.map(weight => 100 * weight / weights.sum())
 }
 
@@ -222,25 +211,18 @@ test "five who always give one answer never make a species 95% sure" (
   others: List<(u8, FewPictures)>,
   lucky: FewPictures,
 ) {
+  rest = if is_rest_grouped { "rest: {outside}" } else { "rest:; {outside}" }
+  tree = tree_of("first: {inside}; {rest}")
   wrong = ([(commonest, 20)] + others).map(((shown, count)) => {
-    tally(1 + Int(shown) % (inside + outside - 1), 0, count)
+    tally(tree, 1 + Int(shown) % (inside + outside - 1), 0, count)
   })
 
-  tree = two_parts(inside, outside, is_rest_grouped)
-  expect percentages(tree, wrong + [tally(0, 0, lucky)], [0; 5]).all(percent => percent < 95)
+  expect percentages(tree, wrong + [tally(tree, 0, 0, lucky)], [0; 5]).all(percent => percent < 95)
 }
 
 test "they add next to nothing to one that starts with half of the weight" {
-  expect percentages(two_parts(1, 24), [tally(1, 0, 20), tally(0, 0, 14)], [0; 5])[0] == 50
-}
-
-// What they said of the second part's species, which start at `first`.
-data OtherLine { shown: u8, said: u8, count: u16 }
-
-fn other_lines(lines: [OtherLine], first: Int, species: Int) -> List<Tally> {
-  lines.map(
-    line => tally(first + Int(line.shown) % species, first + Int(line.said) % species, line.count)
-  )
+  tree = tree_of("first: 1; rest: 24")
+  expect percentages(tree, [tally(tree, 1, 0, 20), tally(tree, 0, 0, 14)], [0; 5])[0] == 50
 }
 
 type Siblings = Int where 2 <= it <= 30
@@ -250,16 +232,16 @@ test "three who guess within a group never make one of it 95% sure, however they
   inside: Siblings,
   outside: FewSpecies,
   shown: (u8, List<u8>),
-  elsewhere: List<OtherLine>,
+  elsewhere: List<DrawnLine>,
   said: u8,
 ) {
+  tree = tree_of("first: {inside}; rest: {outside}")
   guesses = ([shown.0] + shown.1).flat_map(species => {
-    List.filled_by(inside, guess => tally(Int(species) % inside, guess, 10))
+    List.filled_by(inside, guess => tally(tree, Int(species) % inside, guess, 10))
   })
 
-  record = guesses + other_lines(elsewhere, inside, outside)
-  expect percentages(two_parts(inside, outside), record, [Int(said) % inside; 3])
-    .all(percent => percent < 95)
+  record = guesses + drawn_record(tree, elsewhere, all_species(tree)[inside..])
+  expect percentages(tree, record, [Int(said) % inside; 3]).all(percent => percent < 95)
 }
 
 type Pairs = Int where 1 <= it <= 5
@@ -268,12 +250,13 @@ test "a split between two species that they always get right favours no third on
   siblings: Siblings,
   outside: FewSpecies,
   times: u16,
-  elsewhere: List<OtherLine>,
+  elsewhere: List<DrawnLine>,
   pairs: Pairs,
 ) {
-  right = [tally(0, 0, 10 + Int(times)), tally(1, 1, 10 + Int(times))]
-  record = right + other_lines(elsewhere, siblings + 1, outside)
-  split = List.filled_by(2 * pairs, turn => turn % 2)
-  found = percentages(two_parts(siblings + 1, outside), record, split)
+  tree = tree_of("first: {siblings + 1}; rest: {outside}")
+  right = [tally(tree, 0, 0, 10 + Int(times)), tally(tree, 1, 1, 10 + Int(times))]
+  record = right + drawn_record(tree, elsewhere, all_species(tree)[siblings + 1..])
+  split = List.filled_by<Place>(2 * pairs, turn => turn % 2)
+  found = percentages(tree, record, split)
   expect found[2..].all(percent => percent <= found[0])
 }
