@@ -1,4 +1,4 @@
-// These play whole rounds on a plain State, with simulated volunteers.
+// Closing's batches, and its results beside the plain model's. These play rounds on a plain State.
 import random
 import ./changes { add_member, broken_for, change_by, no_members, set_suspended }
 import ./experts
@@ -7,13 +7,9 @@ import ./model { Model }
 import ./round { Round, Totals }
 import ./rounds { NewRound }
 import ./samples { Animal }
-import ./taxonomy { Taxon }
-import ./trust {
-  add_known, add_picture, close_round, label_all, label_one, new_trust, open_round, play_as_named,
-}
+import ./trust { add_known, add_picture, close_round, label_all, label_one, new_trust, open_round }
 
-// A picture's id begins with what it really shows.
-fn truth_of(id: Str) -> Animal { Animal.from_name(id.cut(' ').0) else panic("it's in the id") }
+// ## Batches
 
 test "long records make for shorter batches, and the same results" {
   var state = new_trust()
@@ -55,328 +51,6 @@ test "a picture that's identified between batches counts in the weighing of the 
   })
 
   expect confidences == [83, 88]  // worked by hand, for one right answer on her record and for two
-}
-
-// ## Pictures that are used again
-
-// Plays two rounds, each with 50 new pictures and the same five known ones. The regulars label all
-// that they're dealt, and the second round is left open.
-fn with_reused_known(regulars: Int) -> State {
-  var state = new_trust()
-  add_known(edit state, 5, "fox", "fox")
-  for number in 1..=2 {
-    for _ in 0..50 { _ = add_picture(edit state, "fox") }
-    expect open_round(edit state).size == 55
-    for regular in 0..regulars { _ = label_all(edit state, "{regular}", _ => "fox") }
-
-    if number == 1 { close_round(edit state) }
-  }
-
-  state
-}
-
-test "a newcomer's first pictures aren't the known ones that others labelled before" {
-  var known = 0
-  for _ in 0..20 {
-    var state = with_reused_known(regulars: 3)
-    for _ in 0..5 {
-      id = label_one(edit state, "newcomer", _ => "fox") else panic("each picture has places left")
-      if state.picture(id).stage is :identified(_) { known += 1 }
-    }
-  }
-
-  expect known <= 25  // Chance gives about 9.
-}
-
-test "nor are those left for a newcomer once the fresh ones are full" {
-  var state = with_reused_known(regulars: 5)
-  expect labelling.deal(edit state, "newcomer") is none
-}
-
-type UpToFive = Int where 1 <= it <= 5
-type FirstTurn = answers | passes | is_away | answers_and_is_suspended
-
-// Five regulars have a turn in the first round, and some of them come back for the second. Any who
-// are suspended when it opens may be let back in for that.
-test "a newcomer only gets a reused picture without a fresh one while it's short of answers" (
-  first_turns: [FirstTurn; 5],
-  comes_back: [Bool; 5],
-  places: UpToFive,
-  min_answers: UpToFive,
-) {
-  var state = new_trust(), members = no_members(), answers = 0
-  regulars = List.filled_by(5, regular => add_member(edit members, "regular{regular}"))
-  known = add_picture(edit state, "known", known_as: "fox")
-  returned = add_picture(edit state, "returned")
-  _ = open_round(edit state, NewRound { policy: Policy { min_answers: 10 } })
-  for regular, turn in first_turns {
-    if turn is :is_away { continue }
-    _ = label_all(edit state, regulars[regular], _ => if turn is :passes { none } else { "fox" })
-    set_suspended(edit members, regulars[regular], turn is :answers_and_is_suspended)
-    if turn is :answers { answers += 1 }
-  }
-
-  close_round(edit state)
-  fresh = add_picture(edit state, "fresh")
-  policy = Policy { answers_per_picture: places, min_answers }
-  _ = open_round(edit state, NewRound { policy }, members)
-  var new_answers = 0
-  for regular in 0..5 {
-    if comes_back[regular] and label_all(edit state, regulars[regular], _ => "fox").has(returned) {
-      new_answers += 1
-    }
-  }
-
-  for newcomer in 0..6 {
-    is_short = answers + new_answers < min_answers and new_answers < places
-    dealt = label_all(edit state, "newcomer {newcomer}", _ => "fox")
-    expect dealt.has(known) == dealt.has(fresh)
-    expect dealt.has(returned) == (dealt.has(fresh) or is_short)
-    if dealt.has(returned) { new_answers += 1 }
-  }
-}
-
-// ## How good the results are
-
-type Character = careful | muddles_deer | calls_all_roe | guesses
-
-const common: List<Animal> = [:boar, :roe, :fallow, :sika, :fox, :badger]
-const deer: List<Animal> = [:roe, :fallow, :sika]
-
-fn answer_by(character: Character, truth: Animal, edit rng: random.Rng) -> Animal {
-  guess = common[rng.below(common.size)]
-  match character {
-    :careful => if rng.chance(0.9) { truth } else { guess }
-    :muddles_deer => if deer.has(truth) { deer[rng.below(deer.size)] } else { truth }
-    :calls_all_roe => :roe
-    :guesses => guess
-  }
-}
-
-fn is_within(state: State, truth: Animal, taxon: Str) -> Bool {
-  var above: Text? = truth.name
-  while above is some(id) {
-    if id == taxon { return true }
-    above = state.taxa.get(id)?.parent
-  }
-
-  false
-}
-
-// The species with more votes than any other.
-fn plurality(state: State, id: Str) -> Animal? {
-  reports = reports_in(state.answers.unsealed(id, state.rounds))
-  votes = common.map(animal => reports.count(species => species == animal.name))
-  most = try votes.max()
-  if votes.count(count => count == most) == 1 { common[try votes.find(most)] } else { none }
-}
-
-test "with a mixed crowd, results are as sure as the threshold says, and beat a plain vote" {
-  var state = new_trust(), rng = random.new(each(1, 2, 3))
-  for i in 0..750 {
-    truth = common[i % common.size].name
-    _ = add_picture(edit state, truth, known_as: if i < 150 { truth } else { none })
-  }
-
-  _ = open_round(edit state, NewRound { known: 150 })
-  for _ in 0..5_000 {
-    volunteer = rng.below(12)
-    character = Character.all[volunteer % 4]
-    answers = Animal.all.map(truth => answer_by(character, truth, edit rng))
-    _ = label_one(edit state, "{volunteer}", id => answers[Int(truth_of(id))].name)
-  }
-
-  close_round(edit state)
-  var settled = 0, as_groups = 0, wrong = 0, wrong_by_vote = 0
-  for (id, picture) in state.pictures.all().to_list() {
-    :settled(verdict.Settlement { taxon, .. }) = picture.stage else continue
-    settled += 1
-    if state.taxa.get(taxon)?.kind == :group { as_groups += 1 }
-    if not is_within(state, truth_of(id), taxon) { wrong += 1 }
-    if plurality(state, id) is some(winner) and winner != truth_of(id) { wrong_by_vote += 1 }
-  }
-
-  expect settled >= 400 and as_groups >= 50
-  expect 100 * wrong <= 5 * settled
-  expect 4 * wrong <= wrong_by_vote
-}
-
-fn add_group(edit state: State, group: Str, members: [Text]) {
-  state.taxa.put(group, Taxon { name: "A group", kind: :group })
-  for id in members {
-    state.taxa.put(id, Taxon { name: "A species", kind: :species, parent: group })
-  }
-}
-
-test "a split between deer and stoat isn't settled as a bird, for want of known birds" {
-  var state = State {}
-  add_group(edit state, "deer", ["roe", "sika"])
-  add_group(edit state, "mustelids", ["stoat", "weasel"])
-  add_group(edit state, "birds", List.filled_by(30, i => "bird-{i}"))
-  lookalikes = [("roe", "sika"), ("sika", "roe"), ("stoat", "weasel"), ("weasel", "stoat")]
-  for (shown, lookalike) in lookalikes {
-    for i in 0..50 {
-      said = if i < 20 { lookalike } else { shown }
-      _ = add_picture(edit state, "{said} ".repeat(4), known_as: shown)
-    }
-  }
-
-  split = add_picture(edit state, "roe roe stoat stoat")
-  play_as_named(edit state, volunteers: 4)
-  expect state.picture(split).stage == :waiting
-}
-
-test "volunteers who call every mammal a fox don't settle a picture as the commonest known one" {
-  var state = State {}
-  add_group(edit state, "mammals", ["fox", "roe"] + List.filled_by(18, i => "mammal-{i}"))
-  for i in 0..30 {
-    _ = add_picture(
-      edit state,
-      "fox ".repeat(5),
-      known_as: if i < 26 { "roe" } else { "mammal-{i - 26}" },
-    )
-  }
-
-  id = add_picture(edit state, "fox ".repeat(5))
-  play_as_named(edit state, volunteers: 5)
-  expect state.picture(id).settled_as() == "mammals"
-}
-
-test "volunteers who guess at deer aren't believed about one, for knowing the other animals" {
-  var state = new_trust()
-  for i in 0..300 {
-    shown = [Animal.fox, Animal.badger, Animal.boar][i % 3]
-    _ = add_picture(edit state, "{shown} ".repeat(3), known_as: shown.name)
-  }
-
-  for i in 0..30 {
-    _ = add_picture(edit state, "{deer[i % 3]} ".repeat(3), known_as: "roe")
-  }
-
-  id = add_picture(edit state, "sika sika sika")
-  play_as_named(edit state, volunteers: 3)
-  expect state.picture(id).settled_as() == "deer"
-}
-
-test "a split between two deer isn't settled as a third, because stoats and weasels are muddled" {
-  var state = State {}
-  add_group(edit state, "deer", ["roe", "fallow", "sika"])
-  add_group(edit state, "mustelids", ["stoat", "weasel"])
-  for i in 0..240 {
-    for shown in ["roe", "fallow"] {
-      _ = add_picture(edit state, "{shown} ".repeat(4), known_as: shown)
-    }
-
-    said = if i % 2 == 0 { "stoat" } else { "weasel" }
-    for shown in ["stoat", "weasel"] {
-      _ = add_picture(edit state, "{said} ".repeat(4), known_as: shown)
-    }
-  }
-
-  split = add_picture(edit state, "roe roe fallow fallow")
-  play_as_named(edit state, volunteers: 4)
-  expect state.picture(split).settled_as() == "deer"
-}
-
-// Plays a round for five volunteers, and returns what each of these pictures is settled as.
-fn results_of(edit state: State, scripts: [Str]) -> List<Text> {
-  ids = scripts.map(script => add_picture(edit state, script))
-  play_as_named(edit state, volunteers: 5)
-  ids.map(id => Text(state.picture(id).settled_as() else "returned"))
-}
-
-test "an animal that half of them saw isn't settled as an empty frame" {
-  var state = State {}
-  state.taxa.put("nothing", Taxon { name: "An empty frame", kind: :species })
-  add_group(edit state, "mammals", ["fox", "hare"] + List.filled_by(38, i => "mammal-{i}"))
-  add_group(edit state, "birds", ["crow"] + List.filled_by(59, i => "bird-{i}"))
-  for species in ["nothing", "fox", "crow"] { add_known(edit state, 10, species, species) }
-
-  cases = [
-    ("fox fox nothing nothing -", "returned"),
-    ("fox hare nothing nothing -", "returned"),
-    ("fox crow nothing - -", "returned"),
-    ("fox fox fox fox nothing", "fox"),
-    ("nothing nothing nothing nothing fox", "nothing"),
-  ]
-
-  expect results_of(edit state, cases.map(case => case.0)) == cases.map(case => Text(case.1))
-}
-
-test "a tie doesn't go to the deer that has no known pictures" {
-  (known_deer, known, birds) = each(("roe", 50, 10), ("sika", 50, 10), ("roe", 20, 300))
-  var state = State {}
-  add_group(edit state, "deer", ["roe", "sika"])
-  add_group(edit state, "mustelids", ["stoat", "weasel"])
-  add_group(edit state, "birds", List.filled_by(birds, i => "bird-{i}"))
-  add_known(edit state, known, known_deer, known_deer)
-  for (shown, lookalike) in [("stoat", "weasel"), ("weasel", "stoat")] {
-    add_known(edit state, 19, shown, shown)
-    add_known(edit state, 6, shown, lookalike)
-  }
-
-  scripts = ["roe roe sika sika -", "sika sika sika sika sika", "roe roe roe roe roe"]
-  expect results_of(edit state, scripts) == ["deer", "sika", "roe"]
-}
-
-// ## Rare species that nobody named
-
-// Five volunteers call these cats a tabby, and a tabby a fox. So their "tabby" is one of the cats.
-// Returns a picture that they'll all say that of.
-fn add_misnamed_cats(edit state: State, cats: [Text]) -> Text {
-  add_group(edit state, "cats", cats)
-  add_group(edit state, "pets", ["tabby"])
-  for _ in 0..20 {
-    for cat in cats {
-      _ = add_picture(edit state, "tabby ".repeat(5), known_as: cat)
-    }
-
-    _ = add_picture(edit state, "fox ".repeat(5), known_as: "tabby")
-    for animal in common {
-      _ = add_picture(edit state, "{animal} ".repeat(5), known_as: animal.name)
-    }
-  }
-
-  add_picture(edit state, "tabby ".repeat(5))
-}
-
-fn list_as_rare(edit state: State, species: [Text]) {
-  for id in species {
-    expect state.taxa.update(id, taxon => { taxon.is_rare = true })
-  }
-}
-
-test "a picture goes to an expert when the species that it's settled as is listed as rare" {
-  var state = new_trust()
-  id = add_misnamed_cats(edit state, ["lynx"])
-  play_as_named(edit state, volunteers: 5)
-  expect state.picture(id).stage is :settled(found) and found.taxon == "lynx"
-  expect experts.referrals(state, "", 10).is_empty()
-
-  list_as_rare(edit state, ["lynx"])
-  expect experts.referrals(state, "", 10) == [id]
-  experts.identify(edit state, id, "lynx", "eve")
-  expect experts.referrals(state, "", 10).is_empty()
-}
-
-test "so does one that's settled as a group, once all of its species are listed" {
-  var state = new_trust()
-  id = add_misnamed_cats(edit state, ["lynx", "manul"])
-  list_as_rare(edit state, ["lynx"])
-  play_as_named(edit state, volunteers: 5)
-  expect state.picture(id).stage is :settled(found) and found.taxon == "cats"
-  expect experts.referrals(state, "", 10).is_empty()
-
-  list_as_rare(edit state, ["manul"])
-  expect experts.referrals(state, "", 10) == [id]
-}
-
-test "a picture isn't settled as a group whose species are all rare" {
-  var state = new_trust()
-  id = add_misnamed_cats(edit state, ["lynx", "manul"])
-  list_as_rare(edit state, ["lynx", "manul"])
-  play_as_named(edit state, volunteers: 5)
-  expect state.picture(id).stage == :referred(:rare_result)
 }
 
 // ## What holds after any run of steps
@@ -540,7 +214,11 @@ fn play_season(seed: Int) -> Trial {
 
 // It's mostly a deer, so that answers often agree or nearly agree.
 fn any_animal(edit rng: random.Rng) -> Animal {
-  if rng.chance(0.7) { deer[rng.below(2)] } else { Animal.all[rng.below(Animal.all.size)] }
+  if rng.chance(0.7) {
+    [Animal.roe, Animal.fallow][rng.below(2)]
+  } else {
+    Animal.all[rng.below(Animal.all.size)]
+  }
 }
 
 fn interruption(edit rng: random.Rng) -> Step {

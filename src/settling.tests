@@ -6,8 +6,13 @@ import ./crowds { DrawnLine, all_species, drawn_record, pick, tally, weights_for
 import ./forks { Place }
 import ./profile { Profile }
 import ./round { Policy, Threshold }
-import ./samples { NewTaxon, drawn_taxa, tree_of }
+import ./rounds { NewRound }
+import ./samples { Animal, NewTaxon, drawn_taxa, taxa_of, tree_of }
+import ./state { State }
 import ./taxonomy { Branch, Tree }
+import ./trust {
+  add_known, add_picture, close_round, label_one, new_trust, open_round, play_as_named,
+}
 import ./verdict { Case }
 
 // What a picture is settled as, if each of these volunteers gives the answer in their position.
@@ -24,7 +29,83 @@ fn settled_as(
   tree.branches.first_where(branch => branch.id == settlement.taxon)
 }
 
-// ## Ties
+// ## Cases that are written out, and closed as a real round is
+
+// Plays a round, and returns what each of these pictures is settled as. Each lists its answers.
+fn results_of(edit state: State, pictures: [Str]) -> List<Text> {
+  ids = pictures.map(name => add_picture(edit state, name))
+  play_as_named(edit state, volunteers: pictures[0].words().count())
+  ids.map<Text>(id => match state.picture(id).stage {
+    :settled(settlement) => settlement.taxon
+    :waiting => "returned"
+    :referred(_) | :identified(_) => "left to an expert"
+  })
+}
+
+test "a split between deer and stoat isn't settled as a bird, for want of known birds" {
+  var state = new_trust(taxa_of("deer: roe sika; mustelids: stoat weasel; birds: 30"))
+  lookalikes = [("roe", "sika"), ("sika", "roe"), ("stoat", "weasel"), ("weasel", "stoat")]
+  for (shown, lookalike) in lookalikes {
+    add_known(edit state, 20, shown, lookalike)
+    add_known(edit state, 30, shown, shown)
+  }
+
+  expect results_of(edit state, ["roe roe stoat stoat"]) == ["returned"]
+}
+
+test "volunteers who call every mammal a fox don't settle a picture as the commonest known one" {
+  var state = new_trust(taxa_of("mammals: fox roe 18"))
+  add_known(edit state, 26, "roe", "fox")
+  for i in 0..4 { add_known(edit state, 1, "mammals-{i}", "fox") }
+  expect results_of(edit state, ["fox fox fox fox fox"]) == ["mammals"]
+}
+
+test "volunteers who guess at deer aren't believed about one, for knowing the other animals" {
+  var state = new_trust()
+  for shown in ["fox", "badger", "boar"] { add_known(edit state, 100, shown, shown) }
+  for said in ["roe", "fallow", "sika"] { add_known(edit state, 10, "roe", said) }
+  expect results_of(edit state, ["sika sika sika"]) == ["deer"]
+}
+
+test "a split between two deer isn't settled as a third, because stoats and weasels are muddled" {
+  var state = new_trust(taxa_of("deer: roe fallow sika; mustelids: stoat weasel"))
+  for shown in ["roe", "fallow"] { add_known(edit state, 240, shown, shown) }
+  for shown in ["stoat", "weasel"] {
+    for said in ["stoat", "weasel"] { add_known(edit state, 120, shown, said) }
+  }
+
+  expect results_of(edit state, ["roe roe fallow fallow"]) == ["deer"]
+}
+
+test "an animal that half of them saw isn't settled as an empty frame" {
+  var state = new_trust(taxa_of("nothing; mammals: fox hare 38; birds: crow 59"))
+  for species in ["nothing", "fox", "crow"] { add_known(edit state, 10, species, species) }
+
+  cases = [
+    ("fox fox nothing nothing -", "returned"),
+    ("fox hare nothing nothing -", "returned"),
+    ("fox crow nothing - -", "returned"),
+    ("fox fox fox fox nothing", "fox"),
+    ("nothing nothing nothing nothing fox", "nothing"),
+  ]
+
+  expect results_of(edit state, cases.map(case => case.0)) == cases.map(case => Text(case.1))
+}
+
+test "a tie doesn't go to the deer that has no known pictures" {
+  (known_deer, known, birds) = each(("roe", 50, 10), ("sika", 50, 10), ("roe", 20, 300))
+  var state = new_trust(taxa_of("deer: roe sika; mustelids: stoat weasel; birds: {birds}"))
+  add_known(edit state, known, known_deer, known_deer)
+  for (shown, lookalike) in [("stoat", "weasel"), ("weasel", "stoat")] {
+    add_known(edit state, 19, shown, shown)
+    add_known(edit state, 6, shown, lookalike)
+  }
+
+  pictures = ["roe roe sika sika -", "sika sika sika sika sika", "roe roe roe roe roe"]
+  expect results_of(edit state, pictures) == ["deer", "sika", "roe"]
+}
+
+// ## Ties, on drawn lists
 
 // A record is about a few species, so that its lines often bear on the ones in dispute.
 type OneOfFew = Int where 0 <= it < 6
@@ -66,7 +147,7 @@ test "whatever their records, a species that nobody named or has been shown neve
   }
 }
 
-// ## Whole rounds
+// ## Simulated crowds
 
 // How many pictures there are of a species.
 data Pictures { known: Int, waiting: Int }
@@ -190,6 +271,76 @@ test "a species that they always call nothing isn't erased, for being one of man
   })
 
   expect results == Results { right: 39, returned: 1 }
+}
+
+// ## A mixed crowd, in a real round
+
+type Character = careful | muddles_deer | calls_all_roe | guesses
+
+const common: List<Animal> = [:boar, :roe, :fallow, :sika, :fox, :badger]
+const deer: List<Animal> = [:roe, :fallow, :sika]
+
+fn answer_by(character: Character, truth: Animal, edit rng: Rng) -> Animal {
+  guess = common[rng.below(common.size)]
+  match character {
+    :careful => if rng.chance(0.9) { truth } else { guess }
+    :muddles_deer => if deer.has(truth) { deer[rng.below(deer.size)] } else { truth }
+    :calls_all_roe => :roe
+    :guesses => guess
+  }
+}
+
+// A picture's id begins with what it really shows.
+fn truth_of(id: Str) -> Animal { Animal.from_name(id.cut(' ').0) else panic("it's in the id") }
+
+fn is_within(state: State, truth: Animal, taxon: Str) -> Bool {
+  var above: Text? = truth.name
+  while above is some(id) {
+    if id == taxon { return true }
+    above = state.taxa.get(id)?.parent
+  }
+
+  false
+}
+
+// The species with more votes than any other.
+fn plurality(answers: [Animal]) -> Animal? {
+  votes = common.map(animal => answers.count(said => said == animal))
+  most = try votes.max()
+  if votes.count(count => count == most) == 1 { common[try votes.find(most)] } else { none }
+}
+
+test "with a mixed crowd, results are as sure as the threshold says, and beat a plain vote" {
+  var state = new_trust(), rng = random.new(each(1, 2, 3))
+  for i in 0..750 {
+    truth = common[i % common.size].name
+    _ = add_picture(edit state, truth, known_as: if i < 150 { truth } else { none })
+  }
+
+  _ = open_round(edit state, NewRound { known: 150 })
+  var said = Map<Text, List<Animal>>()
+  for _ in 0..5_000 {
+    volunteer = rng.below(12)
+    character = Character.all[volunteer % 4]
+    answers = Animal.all.map(truth => answer_by(character, truth, edit rng))
+    id = label_one(edit state, "{volunteer}", dealt => answers[Int(truth_of(dealt))].name)
+      else continue
+    said.get_or_insert(id, []).push(answers[Int(truth_of(id))])
+  }
+
+  close_round(edit state)
+  var settled = 0, as_groups = 0, wrong = 0, wrong_by_vote = 0
+  for (id, picture) in state.pictures.all().to_list() {
+    :settled(verdict.Settlement { taxon, .. }) = picture.stage else continue
+    settled += 1
+    if state.taxa.get(taxon)?.kind == :group { as_groups += 1 }
+    if not is_within(state, truth_of(id), taxon) { wrong += 1 }
+    if plurality(said[id]) is some(winner) and winner != truth_of(id) { wrong_by_vote += 1 }
+  }
+
+  expect settled >= 400 and as_groups >= 50
+  expect 100 * wrong <= 5 * settled
+  expect 4 * wrong <= wrong_by_vote
 }
 
 // ## A poor record, beside a good one
