@@ -1,21 +1,28 @@
 # Camera Trap Consensus
 
-An HTTP service that combines volunteers' identifications of camera pictures. Volunteers label
-pictures in sealed rounds, with known pictures mixed in. When a round closes, each volunteer's
-answers are weighed by their record on the known ones, and each picture is settled as a species,
-settled as a broader group, returned for another round or sent to an expert. The results are
-grouped into sightings, which count visits and not pictures. NOTES.md has the rules.
+This is an HTTP service for a wildlife trust that has more camera pictures than its experts can
+examine. Volunteers say which animal is in each picture, and the service combines their answers.
+
+Volunteers work in sealed rounds, with some known pictures mixed in unannounced. When a round
+closes, each volunteer's answers are weighed by their record on the known ones. Each picture is then
+settled as a species, settled as a broader group such as deer, returned for another round or sent to
+an expert. The results are grouped into sightings, which count visits and not pictures.
+
+Read [Limits](#limits) before you rely on its results. NOTES.md has the exact rules, and AGENTS.md
+says where things are in the code.
 
 ## Running it
+
+Build the server, and start it with a first admin:
 
     stet build
     ADMIN_NAME=admin ADMIN_PASSWORD='a long password' tmp/main
 
 It listens on `HOST` and `PORT` (127.0.0.1:8080), and saves its data in the folder `DATA` (data/).
-Set `HOSTS` to the names that it's served under. It holds all of its rows in memory too. It opens
-an older release's data, even in the middle of a round, but that release can't open the data again.
+Set `HOSTS` to the names that it's served under.
 
-This takes one picture through a round, in which two volunteers disagree about a deer:
+Then run this in a second shell. It takes one picture through a round, in which two volunteers
+disagree about a deer. A taxon is a species or a group, and 1.jpg is the known picture.
 
 ```sh
 api=http://127.0.0.1:8080
@@ -27,7 +34,9 @@ call $admin POST /taxa '{"id":"deer","name":"Deer","kind":"group"}'
 call $admin POST /taxa '{"id":"roe","name":"Roe deer","kind":"species","parent":"deer"}'
 call $admin POST /taxa '{"id":"sika","name":"Sika deer","kind":"species","parent":"deer"}'
 call $admin POST /taxa '{"id":"wildcat","name":"Wildcat","kind":"species","is_rare":true}'
-call $admin POST /pictures '{"pictures":[{"image":"1.jpg","identified_as":"roe"},{"image":"2.jpg"}]}'
+call $admin POST /pictures '{"pictures":[
+  {"image":"1.jpg","identified_as":"roe"},
+  {"image":"2.jpg","camera":"oak","taken_at":"2027-01-05T10:00:00Z"}]}'
 call $admin POST /rounds '{"policy":{"min_answers":2,"threshold_percent":90}}'
 
 for species in roe sika; do
@@ -42,8 +51,10 @@ done
 
 call $admin POST /rounds/1/close
 sleep 3
-call $admin GET '/pictures?status=settled'   # 2.jpg is settled as "deer"
+call $admin GET '/pictures?status=settled'
 ```
+
+The last reply shows that 2.jpg is settled as `deer`, since they agree on that much.
 
 ## The API
 
@@ -79,10 +90,10 @@ ones before it may, except that only volunteers label. Bodies are JSON, and an e
 | coordinator | `PUT /members/:id/role` | Takes `{role}`. A role can only be raised |
 | coordinator | `PUT`, `DELETE /members/:id/suspension` | Shuts a member out, or lets them back in. See [Suspending someone](#suspending-someone) |
 
-An expert sends back the `rare_reports` that they were shown with a picture. If it now has one that's
-neither in that list nor the `taxon`, the reply is 409 `unseen_report`, which names those species,
-and nothing changes. Order, repeats and extra names don't matter. A report that's still sealed causes
-no refusal, and reaches the queue when its round closes.
+An expert sends back the `rare_reports` that they were shown with a picture. If it now has one
+that's neither in that list nor the `taxon`, the reply is 409 `unseen_report`, which names those
+species, and nothing changes. Order, repeats and extra names don't matter. A report that's still
+sealed causes no refusal, and reaches the queue when its round closes.
 
 | A round's setting | Default | Range | Meaning |
 |-|-|-|-|
@@ -93,7 +104,9 @@ no refusal, and reaches the queue when its round closes.
 | `policy.min_answers` | 3 | 1 to 10 | How many answers a picture needs, over all its rounds |
 | `policy.max_rounds` | 3 | 1 to 5 | How many rounds a picture may take before it goes to an expert |
 
-There may be 1,000 taxa in 10 levels, and 1,000 pictures and 2 MB in one request. When you set up:
+There may be 1,000 taxa in 10 levels, and 1,000 pictures and 2 MB in one request.
+
+## Setting up
 
 - Volunteers see `image`, so don't let its name or folder show that a picture is a known one.
 - Known pictures can be used again, but nobody labels one twice. So add fresh ones when you can, or
@@ -102,24 +115,19 @@ There may be 1,000 taxa in 10 levels, and 1,000 pictures and 2 MB in one request
 - Only add groups that are worth having as a result. If everything is in `animal`, every
   disagreement is settled as that.
 - Put species that look alike in a group, so that guessing among them is judged by itself.
-- Short records can mislead, so mix in plenty of known pictures, of many species, and spot-check
-  early results. See [What a record can't show](#what-a-record-cant-show).
-- Nobody can shut out an admin, even one who has left or whose password is stolen. So make everyday
-  staff coordinators.
-- With fewer active volunteers than `min_answers`, unsettled pictures come back in every round, and
-  keep newer ones out. Recruit more volunteers, or lower `min_answers`.
+- Mix in plenty of known pictures, of many species, since short records can mislead.
+- Make everyday staff coordinators, since nobody can shut out an admin.
 
 ## Suspending someone
 
-One person with three accounts can settle a picture alone. If you find such accounts, **suspend them
-before you close the round.** A picture that's already settled or referred isn't decided again, so
-after that only an expert can change it.
+If you find accounts that shouldn't count, **suspend them before you close the round.** A picture
+that's already settled or referred isn't decided again, so after that only an expert can change it.
 
 While a member is suspended, closing treats each of their answers as a pass, whichever round it was
-given in. It carries no weight and doesn't help to reach `min_answers`, though it still helps a round
-to count towards `max_rounds`. So in its last round, a picture that's left short goes to an expert.
-Once they're let back in, their answers count again. Nothing is erased: their answers are still
-listed, are counted in their round's `answers`, and go into their record.
+given in. It carries no weight and doesn't help to reach `min_answers`, though it still helps a
+round to count towards `max_rounds`. So in its last round, a picture that's left short goes to an
+expert. Once they're let back in, their answers count again. Nothing is erased: their answers are
+still listed, are counted in their round's `answers`, and go into their record.
 
 Their reports of rare species are the exception. Those still go to an expert, as anyone's do, even
 if the species is only listed as rare later.
@@ -127,17 +135,17 @@ if the species is only listed as rare later.
 ## Sightings
 
 A sighting is one visit by an animal, however many pictures it took. A picture with no `taken_at`,
-or with no `camera` or an empty one, is *unplaced*. Any other *counts* if it's identified, or if it's
-settled and isn't in the experts' queue. The rest are *pending*.
+or with no `camera` or an empty one, is *unplaced*. Any other *counts* if it's identified, or if
+it's settled and isn't in the experts' queue. The rest are *pending*.
 
 Each camera's counted pictures are taken in order of `taken_at`, and then of `image`. A picture fits
 a sighting whose last picture is at most `gap_minutes` earlier, if their taxa are the same or one is
 inside the other. It joins the one of those whose last picture is latest, or else starts its own. A
 sighting takes the narrower taxon, so "deer" frames among roe frames make one roe sighting.
 
-One misjudged frame in a burst makes a false sighting. So a sighting is *doubtful* if it has just one
-picture, which is settled and not identified, and its camera has another counted picture within 60
-seconds whose taxon is in the same top-level group.
+One misjudged frame in a burst makes a false sighting. So a sighting is *doubtful* if it has just
+one picture, which is settled and not identified, and its camera has another counted picture within
+60 seconds whose taxon is in the same top-level group.
 
 `GET /sightings` lists `{camera, taxon, start, end, pictures, is_doubtful}`, in order of camera and
 then of first picture. `pictures` has their ids, in order. Text is compared exactly, and ordered by
@@ -154,36 +162,28 @@ its bytes. Both routes take these options, of which only the first can change a 
 A bad value, an unknown taxon, or `since` after `until` gets 400.
 
 `GET /sightings/totals` isn't paged, and returns `{items, pending, unplaced}`. It has an item
-`{camera, taxon, sightings, pictures, doubtful}` for each camera and taxon among the chosen sightings,
-in that order. A roe sighting counts only under roe. `pending` counts the pending pictures that match
-`camera`, `since` and `until`, and `unplaced` counts every unplaced picture.
+`{camera, taxon, sightings, pictures, doubtful}` for each camera and taxon among the chosen
+sightings, in that order. A roe sighting counts only under roe. `pending` counts the pending
+pictures that match `camera`, `since` and `until`, and `unplaced` counts every unplaced picture.
 
-To report a month, check its doubtful sightings first, and then get the figures. This goes on from
-the example above, as an expert or higher:
+To report a month, first list its doubtful sightings, and have an expert identify the one picture in
+each. Then get the totals. This goes on from the example above, which has no doubtful sighting, and
+one sighting of deer:
 
 ```sh
 january='since=2027-01-01T00:00:00Z&until=2027-02-01T00:00:00Z'
 call $admin GET "/sightings?$january&is_doubtful=true"
-
-# For each of those, look at the image of its one picture, and say what it shows.
-picture=...   # the id in its `pictures`
-call $admin GET /pictures/$picture
-call $admin PUT /pictures/$picture/identification '{"taxon":"roe"}'
-
-# When none is left, these are the month's figures.
 call $admin GET "/sightings/totals?$january"
 ```
 
-While `pending` isn't 0, the figures may still change. A pending picture just outside the month can
-change them too, by joining a sighting that runs over midnight, so also check `pending` for a period
-that's a day or two longer at each end.
+While `pending` isn't 0, the figures may still change.
 
 ## How answers are weighed
 
-Before any answer is weighed, the taxa at the top level are equally likely, and each group's share is
-split evenly among the taxa directly in it. A group with no species anywhere under it takes no share,
-and how often a species is seen plays no part. So 200 birds together start as likely as a fox that's
-in no group.
+Before any answer is weighed, the taxa at the top level are equally likely, and each group's share
+is split evenly among the taxa directly in it. A group with no species anywhere under it takes no
+share, and how often a species is seen plays no part. So 200 birds together start as likely as a fox
+that's in no group.
 
 A volunteer's record counts what they said about each species on known pictures. That gives the
 chance of each answer for each species, and Bayes's rule combines those over a picture's answers. A
@@ -191,27 +191,50 @@ group's confidence is the sum of its species'. So someone who mixes up roe and s
 good evidence for "deer".
 
 - **An answer is a series of choices,** such as birds, then owls, then the barn owl, and each choice
-  is judged by its own known pictures. So being good at mammals doesn't make up for guessing at birds.
-  A volunteer with no record is taken to guess half of the time at the top level.
+  is judged by its own known pictures. So being good at mammals doesn't make up for guessing at
+  birds. A volunteer with no record is taken to guess half of the time at the top level.
 - **Guessing is measured by the guesses that miss,** so the lucky ones aren't taken for skill. A
-  species or a group can show that they guess more than usual at it, but never less. A common species
-  counts for little more than a rare one, so empty frames can't hide a poor record on animals.
+  species or a group can show that they guess more than usual at it, but never less. A common
+  species counts for little more than a rare one, so empty frames can't hide a poor record on
+  animals.
 - **A mistake that's repeated more than guessing explains is a habit,** and is expected again. So
   someone who calls every bird a pigeon tells us that it's a bird, and someone who calls everything
   a fox, or `nothing`, tells us next to nothing.
-- **Equal records cancel out.** At each choice, the leading side needs more of the answers, or better
-  records. So fox, fox, nothing, nothing is returned. Answers count together for the group that
-  holds them, so fox, hare, nothing, nothing is returned too, if the fox and the hare are in one
-  group. Roe, roe, sika, sika is "deer", whichever of them has known pictures.
+- **Equal records cancel out.** At each choice, the leading side needs more of the answers, or
+  better records. So fox, fox, nothing, nothing is returned. Answers count together for the group
+  that holds them, so fox, hare, nothing, nothing is returned too, if the fox and the hare are in
+  one group. Roe, roe, sika, sika is "deer", whichever of them has known pictures.
 - **A starting share doesn't beat a species that fits the answers as well.** If five volunteers
   have called 20 known otters `nothing`, that answer settles no picture, even one that's empty.
 
-src/weighing.stet has the details.
+src/weighing.stet leads to the details.
+
+## Limits
+
+### Results
+
+- The percentages have only been tried on simulated volunteers. Have an expert spot-check settled
+  pictures before you rely on them.
+- A small majority can be taken as nearly certain. With ten known foxes right on each record, three
+  answers of fox against two of badger are settled as fox, at 98%.
+- A returned picture can reach an expert with no second look. Regulars who labelled it before skip
+  it, and if they ask first, their skips can use up its places in each later round.
+- With fewer active volunteers than `min_answers`, unsettled pictures come back in every round, and
+  keep newer ones out. Recruit more volunteers, or lower `min_answers`.
+- A second expert's identification replaces the first's with no warning, even if the first was of a
+  rare species. No reply says who identified a picture.
+- While a species is off the rare list, its reports bring no picture to the experts' queue, and an
+  identification clears them for good.
+- A month's totals can change even when its `pending` is 0, since a pending picture just outside it
+  can join a sighting that runs over midnight. So also check `pending` for a period that's a day or
+  two longer at each end.
+- A misspelled option in a URL is ignored. `/sightings/totals?sinse=…` gives the figures for all
+  time, with no error.
 
 ### What a record can't show
 
-Where the known pictures can't tell, **one mistake is put down to luck, and a species or a group with
-no known pictures is judged like those around it.** These are the limits of that:
+Where the known pictures can't tell, **one mistake is put down to luck, and a species or a group
+with no known pictures is judged like those around it.** These are the limits of that:
 
 - Someone who has only been shown empty frames, and called them `nothing`, looks faultless. Five of
   them can still settle an animal as `nothing` if each has missed one known animal, but not if each
@@ -226,144 +249,86 @@ no known pictures is judged like those around it.** These are the limits of that
   species are guessed at, and have two known pictures each, about a tenth of their pictures are
   settled wrongly. With a group for those 20, none are.
 
+### Accounts
+
+- The service can't tell that two accounts are the same person, and by default one person with three
+  can settle a picture alone. So a coordinator approves each account before it can label.
+- Two members' names can look alike, as when one has a Cyrillic letter in place of a Latin one.
+  Check the id before you approve or promote someone.
+- A coordinator can let back in someone whom an admin suspended, and their answers then count again.
+- Nobody can shut out an admin, even one who has left or whose password is stolen.
+
+### What volunteers can work out
+
+- Volunteers who compare notes can learn that a picture was in an earlier round, and so is known or
+  was returned. So can one who's dealt an image again, after leaving it unanswered. A regular can
+  see from gaps in the slot numbers, or a slower reply, that they've skipped some.
+- A returned picture that's short of `min_answers` can be dealt after the fresh ones have run out,
+  which shows that it isn't a known one. That takes earlier passes on it, answers from members who
+  were suspended when the round opened, or an `answers_per_picture` below `min_answers`.
+
+### Size and speed
+
+- Closing slows from seconds to minutes once records are very long. That happens at about 200,000
+  lines in all, among the volunteers who label a picture, where a line is one pair of a species that
+  was shown and a species that was named. Ten volunteers with 17,000 `confusions` each had 10,000
+  pictures decided in 6 seconds. With 22,000 each, just 1,000 pictures took 80 seconds. No round can
+  open meanwhile.
+- Each reply about sightings reads all of the pictures of the cameras that it covers, however short
+  its period. With 200,000 pictures, one took up to 0.8 seconds.
+- The server holds all of its data in memory, as well as on disk. It opens an older release's data,
+  even in the middle of a round, but that release may not be able to open the data again.
+
 ## What's proved and what's tested
 
-The rules are numbered as in NOTES.md. "No route" means no route or job, including any that's added
-later. "Checked on every change" means that the server refuses to save a change that breaks the rule.
+The numbers here are those of the rules in NOTES.md. `stet prove` checks the proofs, and
+`stet test --scripts` runs the tests.
 
-Proofs take the store library's word for what it does, and cover the calls that don't panic. They
-stop short of HTTP. So it's only tested that a route reads its request and sends its reply correctly,
-and that each role is kept to its routes. That includes who may read answers, change the rare list or
-add a picture that's already identified.
+### Proved
 
-**1. Nobody labels a picture twice**
+A proof covers every input. It takes the store library's word for what that does, covers only the
+calls that don't panic, and stops short of HTTP.
 
-- *Proved:* No route changes or removes an answer, so nobody has two on one picture. An answer is
-  only saved under the name of whoever sent it, and for the picture in its slot. The search for a
-  volunteer's next picture never finds one that they've labelled.
-- *Only tested:* That the search finds a picture whenever there is one, and finds it quickly. At its
-  slowest, it skips the whole of the largest round, which took about 0.25 seconds. That happens once
-  for that volunteer, and at most ten times in a round.
+- **Answers are kept (1, 7).** An answer that's accepted is saved as it was given, under its
+  sender's name, and is never changed or removed. So nobody has two on one picture. Once a picture
+  has an outcome in a round, that outcome never changes.
+- **Answers are sealed (2, 3).** Only a volunteer can answer, and only while the round is open. The
+  one function that reads answers leaves out an open round's. No round reopens, and no role is
+  lowered. Dealing and answering give away neither what others said nor which pictures are known,
+  except through the choice of picture, which is only tested.
+- **A result follows from the weights (4).** Given each species' weight, a picture is only settled
+  at the narrowest taxon that reaches the round's threshold, and its confidence is that taxon's
+  share.
+- **Rare reports reach an expert (5).** Closing keeps each report of a species, unless the picture
+  is already identified as that. The experts' queue has every picture with a report of a species
+  that's now rare. Only an expert who lists such a report, or agrees with it, can clear it.
+- **Sightings add up (8 to 10).** Given a camera's counted pictures in order, each is put in exactly
+  one sighting, and two sightings of the same taxon, or of one inside the other, are more than the
+  gap apart. A listed sighting of a rare species has a picture that's identified as that species.
+- **Suspended members don't count (11).** Given who is suspended, closing sends only the others'
+  answers to be weighed, and settles no picture with fewer than `min_answers` of those.
 
-**2. Nobody sees another's answer first,** and **3. the known pictures are hidden**
+### Checked on every change
 
-- *Proved:* Only a volunteer's answer is saved, and only while its round is open. No route lowers a
-  role, or reopens a round. The one function that reads answers returns none from an open round.
-- *Proved:* The reply to an answer gives away nothing that's hidden: what anyone has answered, which
-  pictures are known, any result or any record. Nor does the reply that deals a picture, apart from
-  the choice of picture. The compiler keeps that choice from reading what an answer says.
-- *Proved:* When a round opens, the order of its slots doesn't depend on which of its pictures are
-  known. No places are reserved for a known picture, or for one that nobody has labelled.
-- *Only tested:* That the choice of picture gives away no more than is listed below, that the order
-  is random, and that `GET /taxa` shows nothing hidden. The server's replies to a volunteer are
-  compared in two runs, which differ in others' answers or in the known pictures. How long a reply
-  takes isn't tested.
-- *Only tested:* That a picture from an earlier round comes to a newcomer just when a fresh one
-  would, and that one that's short of `min_answers` can still get them. Each deal is compared with a
-  round of fresh pictures, for generated histories. A round that an older release left open has its
-  skips worked out at startup, which is tried on a few cases.
-- *Not hidden:* Volunteers who compare notes can learn that a picture was in an earlier round, and
-  so is known or was returned. So can one who's dealt an image again, after leaving it unanswered.
-  A regular can see from gaps in the slot numbers, or a slower reply, that they've skipped some.
-- *Not hidden:* A returned picture that's short of `min_answers` has places reserved, so it can come
-  after the fresh ones have run out, which shows that it isn't a known one. That takes earlier
-  passes on it, answers from members who were suspended when the round opened, or an
-  `answers_per_picture` below `min_answers`.
+The server refuses to save a change that would do any of these:
 
-**4. The narrowest group that reaches the threshold**
+- It marks a known picture's answers without adding each to its volunteer's record just once (6).
+- It closes a round before each picture has an outcome (7).
+- It settles or returns a picture that has a rare report (5).
+- It settles a picture with too few answers from members who aren't suspended (11).
 
-- *Proved:* A group holds exactly the species under it, each once. No route moves or removes a taxon.
-- *Proved:* The verdict follows from the weight that each species was given. A rare report always
-  refers the picture. Otherwise, if enough answers count and some taxon reaches the threshold, it's
-  settled at the narrowest, or referred if that holds only rare species. If not, it's returned, or
-  referred after its last round. `confidence_percent` is the settled taxon's share of the weight,
-  rounded down, and no taxon inside it reaches the threshold.
-- *Proved:* Closing saves that verdict as it is. A picture is only settled while a round is closing,
-  and never with a confidence below that round's threshold. No route changes a round's policy.
-- *Only tested:* The weights themselves, so **no proof says that a picture settled at 95% is right 95
-  times in 100.** They're tried on cases worked by hand, against a plain model, on generated groups
-  and records, and on simulated crowds, but not on real volunteers. So have an expert spot-check
-  settled pictures before you rely on the percentages.
-- *Only tested:* That closing gives the verdict the right reports, taxa, rare list, policy and count
-  of rounds. It's compared with a plain model that works out every verdict from a log of the answers.
-- *Only tested:* The starting shares, and that they settle nothing by themselves unless one top-level
-  taxon holds every species. Both are tried on generated lists of taxa.
+### Only tested
 
-**5. Rare reports go to an expert**
-
-- *Proved:* Closing keeps a report of each species that was named for a picture, rare or not, unless
-  an expert has already identified it as that species. That covers known pictures and suspended
-  members too. No route drops a report, or replaces a result or a referral, except when an expert
-  identifies the picture.
-- *Proved:* Identifying a picture clears no rare report that the expert didn't list or name as the
-  taxon. An expert who has covered them all isn't refused, and a refusal changes nothing.
-- *Proved:* A picture is in the experts' queue just when it's referred, has a report of a rare
-  species, or is settled as a rare species or a group of nothing else.
-- *Checked on every change:* A picture isn't saved as settled or returned if an answer from a
-  finished round names a rare species.
-- *Only tested:* The order of the queue, and that following the pages of `GET /referrals` skips
-  nothing in it.
-- *Not covered:* All of these go by the rare list as it is at that moment. While a species is off
-  the list, its reports bring no picture to the queue, and an identification clears them for good.
-
-**6. Each answer counts once in a record**
-
-- *Checked on every change:* Each answer on a known picture goes into its volunteer's record once,
-  when its round closes. If an expert corrects the picture, the record is corrected to match. Nothing
-  else changes a record.
-- *Only tested:* That each verdict uses the records as they are then. In the model's runs, experts
-  identify and correct pictures, and the rare list changes, between two batches of a closing.
-
-**7. No answer is lost, and each picture gets one outcome**
-
-- *Proved:* An answer that's accepted is saved as it was given, whether it's a species or a pass.
-- *Proved:* No route changes which pictures are in a round, or an outcome once it's given. Once a
-  round stops taking answers, the function that reads them leaves none of them out.
-- *Checked on every change:* A round doesn't close until each of its pictures has an outcome.
-- *Only tested:* That a valid answer is accepted, that closing finishes, and a round's totals.
-- *Only tested:* Simultaneous requests, and crashes, disk faults and jumps of the clock while
-  answering and closing. The built server is also killed while it closes the largest round. With
-  200,000 answers and 1,000 taxa, closing took 14 seconds on a busy machine, including the restart.
-
-**8. Every counted picture is in one sighting,** and **9. no visit is split in two**
-
-- *Proved:* Given a camera's counted pictures in order of time, grouping puts each in exactly one
-  sighting. A sighting runs from its first picture to its last, with no break of more than the gap,
-  and its taxon is the narrowest of theirs. Two whose taxa are the same, or one inside the other, are
-  more than the gap apart.
-- *Proved:* Only pictures that count are grouped: those that are identified, or are settled and
-  aren't in the experts' queue.
-- *Only tested:* That grouping is given each of the camera's counted pictures once, and that the
-  replies show its sightings as they are. Also the order of ties, which sighting a picture joins if it
-  fits several, `is_doubtful`, the options, the pages and the totals' counts. They're compared with a
-  plain model, on random pictures and page sizes.
-- *Only tested:* The speed, by slow/run.sh, which the gate doesn't run. With 200,000 pictures and the
-  longest names, on one camera or a hundred, a reply took up to 0.8 seconds. Each reply reads all of
-  the pictures of the cameras that it covers, however short its period.
-
-**10. A rare species is only sighted on an expert's word**
-
-- *Proved:* A listed sighting of a rare species, or of a group of nothing else, has a picture that's
-  identified as that very taxon. The totals name such a taxon only if some picture, at any camera, is
-  identified as it.
-- *Only tested:* That the totals put it at the right camera, and count it the right number of times.
-
-**11. A suspended member's answer settles nothing,** and **12. a suspension that has ended changes
-nothing**
-
-- *Proved:* Given who is suspended, closing sends just the other members' answers to be weighed,
-  leaving out passes. Only those count towards `min_answers`, and no picture is settled with fewer.
-- *Checked on every change:* A picture isn't newly saved as settled unless `min_answers` members who
-  aren't suspended at that moment have named a species for it.
-- *Only tested:* That the weights come from those answers alone, and that each picture is decided by
-  who is suspended when its turn comes. In the model's runs, volunteers are suspended and let back in
-  during a round and between two batches of a closing. A suspension is also raced with a closing.
-- *Only tested:* Rule 12, and how many places a round reserves for the answers of those who are
-  suspended when it opens.
-
-**13. No species wins a tie,** **14. a good record doesn't make up for a poor one,** and **15. giving
-one name to everything settles nothing**
-
-- *Only tested:* All three, on generated lists and records, and on simulated crowds who guess or who
-  give one name. Rule 14 is only as good as the record: see
-  [What a record can't show](#what-a-record-cant-show).
+- **The weights are only tested (4, 13 to 15),** so no proof says that a picture settled at 95% is
+  right 95 times in 100. They're tried on cases worked by hand, against a plain model, and on
+  generated lists, records and crowds.
+- A plain model checks that closing uses the right records, reports, rare list, policy and
+  suspensions (6, 11, 12). Another checks which pictures go into sightings, and their doubts, pages
+  and totals (8 to 10).
+- Tests check that a volunteer is dealt a picture whenever there's one for them, and that the choice
+  shows no more than [Limits](#what-volunteers-can-work-out) says (3). What the time of a reply
+  shows isn't tested.
+- Tests run the whole server to check each route's requests and replies, that each role is kept to
+  its routes, and the order and pages of the experts' queue.
+- They also check that closing finishes, and that no answer is lost, under simultaneous requests,
+  crashes, disk faults and jumps of the clock (7).

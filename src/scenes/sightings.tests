@@ -281,3 +281,11 @@ test "sightings are for experts, and a bad option is refused" {
     }
   })
 }
+
+test "a misspelled option is ignored" {
+  with_taxa(four_species, admin => {
+    _ = add_taken(admin, "10:00:00", "fox")
+    expect totals_for(admin, "since={at("11:00:00")}").is_empty()
+    expect totals_for(admin, "sinse={at("11:00:00")}") == ["a fox 1"]
+  })
+}

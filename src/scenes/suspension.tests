@@ -36,6 +36,16 @@ test "a suspended member is shut out until they're reinstated" {
   })
 }
 
+test "a coordinator can let back in someone whom an admin suspended" {
+  with_server(() => {
+    admin = log_in("admin")
+    (ann, cy) = (enroll(admin, "ann"), enroll(admin, "cy", "coordinator").client)
+    suspend(admin, [ann])
+    let_back_in(cy, [ann])
+    expect log_in("ann").get("/taxa").status() == 200
+  })
+}
+
 test "suspended members' answers settle nothing, and none is erased" {
   with_taxa(three_species, admin => {
     id = add_two_pictures(admin)
